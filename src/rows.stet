@@ -1,0 +1,18 @@
+// The rows that the server saves. A form shows the message that follows each `where`.
+//
+// A row's `details` are the part that a person fills in. The rest is the server's to set.
+
+pub type UserName = Text
+  where not it.is_blank() and it.char_count() <= 100, "Enter a name of up to 100 characters."
+
+// ## Storage areas
+
+pub type AreaName = Text
+  where not it.is_blank() and it.char_count() <= 60, "Enter a name of up to 60 characters."
+
+pub type AreaRoot = Text where it.char_count() <= 200, "Keep the path to 200 characters."
+
+// `root` is how the paths in this area begin, such as /home. It may be empty.
+pub data AreaDetails { name: AreaName, root: AreaRoot }
+
+pub data Area { details: AreaDetails }
