@@ -34,7 +34,15 @@ export mutation update(
 export mutation remove(_: Staff, edit db: State, seen: Seen<ListedArea>) {
   id = seen.value.id
   seen.check_unchanged(ListedArea { id, details: find(db, id) })
+  if db.is_area_in_use(id) {
+    fail calls.invalid("A backup or a request names this storage area, so it has to stay.")
+  }
+
   db.areas.remove(id)
+}
+
+pub fn name_of(db: State, id: Str) -> Text {
+  db.areas.get(id)?.details.name else panic("a storage area that's in use isn't removed")
 }
 
 fn find(db: State, id: Str) -> AreaDetails {

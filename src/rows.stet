@@ -1,6 +1,7 @@
 // The rows that the server saves. A form shows the message that follows each `where`.
 //
 // A row's `details` are the part that a person fills in. The rest is the server's to set.
+import time { Date }
 
 pub type UserName = Text
   where not it.is_blank() and it.char_count() <= 100, "Enter a name of up to 100 characters."
@@ -16,3 +17,24 @@ pub type AreaRoot = Text where it.char_count() <= 200, "Keep the path to 200 cha
 pub data AreaDetails { name: AreaName, root: AreaRoot }
 
 pub data Area { details: AreaDetails }
+
+// ## Backups
+
+pub type Label = Text
+  where not it.is_blank() and it.char_count() <= 60, "Enter a label of up to 60 characters."
+
+pub type Location = Text where it.char_count() <= 200, "Keep this to 200 characters."
+pub type AreaIds = List<Text> where not it.is_empty(), "Choose at least one storage area."
+
+pub data BackupDetails {
+  label: Label,
+  area_ids: AreaIds,
+  taken_on: Date,
+  erases_on: Date,
+  location: Location,
+} where taken_on <= erases_on, "A backup can't be erased before it was taken."
+
+pub data Erasure { operator_id: Text, day: Date }
+
+// `erasure` is there once an operator has marked the backup erased.
+pub data Backup { details: BackupDetails, erasure: Erasure? = none }

@@ -1,16 +1,19 @@
 // These tests break each rule on purpose. The mutations never do, so nothing else would notice if a
 // rule were weakened or removed.
+import ./desk { backup_details }
 
 data Caller { id: Text, role: Role }
 
 const ann = Caller { id: "ann", role: :researcher }
 const olga = Caller { id: "olga", role: :operator }
 const home = Area { details: rows.AreaDetails { name: "Home", root: "/home" } }
+const tape = Backup { details: backup_details("T1", "home", -5, 5) }
 
 // Returns the name of the first rule that the edit breaks, or "" if it's allowed.
 fn broken_by(caller: Caller, make_edit: fn(edit State)) -> Text {
   var before = State {}
   before.areas.insert("home", home)
+  before.backups.insert("tape", tape)
   var after = copy before, tx = saved_state.fake_tx(caller.id, Moment.epoch(), caller.role.rank())
   make_edit(edit after)
   saved_state.run_rules(before, after, edit tx)
@@ -28,4 +31,20 @@ test "only operators change the storage areas" {
   expect broken_by(olga, db => db.areas.put("new", home)) == ""
   expect broken_by(ann, db => db.areas.put("new", home))
     == "only operators change the storage areas"
+}
+
+test "only operators change the backups" {
+  expect broken_by(olga, db => db.backups.remove("tape")) == ""
+  expect broken_by(ann, db => db.backups.remove("tape")) == "only operators change the backups"
+}
+
+test "no user changes the time zone" {
+  expect broken_by(olga, db => db.time_zone = "Asia/Tokyo") == "no user changes the time zone"
+}
+
+test "a backup's storage areas exist" {
+  astray = Backup { details: backup_details("T2", "nowhere", -5, 5) }
+  expect broken_by(olga, db => db.backups.put("new", astray)) == "a backup's storage areas exist"
+  expect broken_by(olga, db => db.areas.remove("home"))
+    == "a storage area that's in use isn't removed"
 }

@@ -1,0 +1,80 @@
+import server/scenarios { kill, start }
+import ./desk { backup_details, day, open_desk, refusal }
+import ./main { play, play_in }
+
+with scenarios
+
+test "a backup needs a free label, real storage areas and a day that has come" {
+  play(() => {
+    desk = open_desk()
+    desk.add_backup("T1", -5, 5)
+    refused = [
+      backup_details(" t1", desk.projects, -1, 5),
+      backup_details("T2", desk.home, 1, 5),
+      backup_details("T2", "nowhere", -1, 5),
+      BackupDetails { ..backup_details("T2", "", -1, 5), area_ids: [desk.home, desk.home] },
+    ]
+
+    expect refused.map(details => refusal(desk.omar, Server.backups.add(details))) == [
+      "Another backup that isn't erased has that label.",
+      "List a backup once it has been taken.",
+      "One of those storage areas has been removed.",
+      "Choose each storage area only once.",
+    ]
+  })
+}
+
+test "today is the day in the desk's time zone" {
+  play_in("Pacific/Honolulu", () => {
+    expect open_desk().olga.send(Server.backups.list(false)).today == day(-1)
+  })
+}
+
+test "an erased backup frees its label, and can be put back while that's free" {
+  play(() => {
+    desk = open_desk()
+    first = desk.add_backup("T1", -5, 5)
+    desk.omar.send(Server.backups.mark_erased(Seen.of(desk.backup(first).facts)))
+    expect desk.backup(first).erased_by == "omar" and desk.backup(first).erased_on == day(0)
+
+    second = desk.add_backup("T1", 0, 30)
+    putting_back = Server.backups.put_back(Seen.of(desk.backup(first).facts))
+    expect refusal(desk.olga, putting_back) == "Another backup that isn't erased has that label."
+    desk.olga.send(Server.backups.remove(Seen.of(desk.backup(second).facts)))
+    desk.olga.send(putting_back)
+    expect not desk.backup(first).facts.is_erased
+  })
+}
+
+test "a backup isn't marked erased from a screen that missed its new erase date" {
+  play(() => {
+    desk = open_desk()
+    seen = desk.backup(desk.add_backup("T1", -5, 0)).facts
+    postponed = BackupDetails { ..seen.details, erases_on: day(30) }
+    _ = desk.olga.send(Server.backups.update(seen.id, Edit.of(seen.details, postponed)))
+    expect refusal(desk.omar, Server.backups.mark_erased(Seen.of(seen))).contains("changed since")
+  })
+}
+
+test "a storage area stays while a backup covers it" {
+  play(() => {
+    desk = open_desk()
+    desk.add_backup("T1", -5, 5)
+    listed = desk.olga.send(Server.areas.list())
+    expect listed.map(area => refusal(desk.olga, Server.areas.remove(Seen.of(area))))
+      == ["A backup or a request names this storage area, so it has to stay.", ""]
+  })
+}
+
+test "a backup is listed once, even if it's sent again after the server is killed" {
+  play(() => {
+    desk = open_desk()
+    same_call = desk.olga.with_header("idempotency-key", "k1")
+    adding = Server.backups.add(backup_details("T1", desk.home, -5, 5))
+    id = same_call.send(adding)
+    kill()
+    start([])
+    expect same_call.send(adding) == id
+    expect desk.olga.send(Server.backups.list(false)).backups.size == 1
+  })
+}

@@ -1,0 +1,65 @@
+// What the scenes share: a desk with its people and two storage areas, and short ways to use it.
+import calls
+import time { Date }
+import server/scenarios { TestClient }
+import ./account { joined, signed_in }
+import ./areas
+import ./backups { ListedBackup }
+import ./people { invited }
+import ./rows { AreaDetails, BackupDetails }
+
+// Ann and Bo are researchers, and Olga and Omar are operators. The areas are known by their ids.
+pub data Desk {
+  ann: TestClient,
+  bo: TestClient,
+  olga: TestClient,
+  omar: TestClient,
+  admin: TestClient,
+  home: Text,
+  projects: Text,
+}
+
+pub fn open_desk() -> Desk {
+  admin = signed_in("admin")
+  Desk {
+    ann: joined("ann"),
+    bo: joined("bo"),
+    olga: invited("olga", :operator).0,
+    omar: invited("omar", :operator).0,
+    home: admin.send(Server.areas.add(AreaDetails { name: "Home", root: "/home" })),
+    projects: admin.send(Server.areas.add(AreaDetails { name: "Projects", root: "/projects" })),
+    admin,
+  }
+}
+
+// Days are counted from March 1, 2027, when every scene starts.
+pub fn day(offset: Int) -> Date {
+  Date.of(2027, 3, 1)?.plus_days(offset) else panic("no such day")
+}
+
+pub fn backup_details(label: Str, area_id: Str, taken: Int, erases: Int) -> BackupDetails {
+  BackupDetails {
+    label,
+    area_ids: [area_id],
+    taken_on: day(taken),
+    erases_on: day(erases),
+    location: "",
+  }
+}
+
+// Lists a backup of Home, and returns its id.
+pub fn Desk.add_backup(self, label: Str, taken: Int, erases: Int) -> ignorable Text {
+  @olga.send(Server.backups.add(backup_details(label, @home, taken, erases)))
+}
+
+// Returns a backup as an operator's list shows it now.
+pub fn Desk.backup(self, id: Str) -> ListedBackup {
+  listed = [false, true].flat_map(is_erased => @olga.send(Server.backups.list(is_erased)).backups)
+  copy (listed.first_where(backup => backup.facts.id == id) else panic("it isn't listed"))
+}
+
+// Sends a call, and returns the words that it's refused with, or "" if it works.
+pub fn refusal<T: Owned>(client: TestClient, call: calls.ExportCall<T>) -> Text {
+  _ = client.send(call) catch error { return error.message }
+  ""
+}
