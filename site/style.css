@@ -9,6 +9,14 @@
 .field { display: grid; gap: 0.25rem; align-content: start }
 .field > small { color: var(--muted-foreground) }
 .short-form { max-width: 28rem }
+.pair { display: grid; grid-template-columns: repeat(auto-fit, minmax(10rem, 1fr)); gap: 1rem }
+.choices { display: flex; flex-flow: row wrap; gap: 0.5rem 1.25rem }
+.two-lines { display: inline-grid; line-height: 1.35; vertical-align: middle }
+.two-lines strong { font-weight: 600 }
+.two-lines small { color: var(--muted-foreground); font-weight: 400 }
+
+/* A dialog that opens from a table's cell would inherit the cell's text. */
+td dialog { text-align: start; white-space: normal }
 
 /* The frame */
 .me { flex-wrap: nowrap; justify-content: space-between }

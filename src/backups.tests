@@ -1,5 +1,6 @@
+import test_tabs
 import server/scenarios { kill, start }
-import ./desk { backup_details, day, open_desk, refusal }
+import ./desk { backup_details, column, day, open_desk, refusal }
 import ./main { play, play_in }
 
 with scenarios
@@ -76,5 +77,60 @@ test "a backup is listed once, even if it's sent again after the server is kille
     start([])
     expect same_call.send(adding) == id
     expect desk.olga.send(Server.backups.list(false)).backups.size == 1
+  })
+}
+
+// ## Through the page
+
+test "an operator lists a backup, and then another like it" with test_tabs {
+  play(() => {
+    tab = open_desk().olga.open_tab("/backups")
+    expect tab.is_visible("No backups are listed yet.")
+    tab.click("List a backup")
+    tab.type("Label", "T1")
+    tab.type("Taken on", "2027-02-20")
+    tab.type("To be erased on", "2027-02-19")
+    tab.click("Save")
+    expect tab.is_visible("Choose at least one storage area.")
+    tab.click("Home")
+    tab.click("Projects")
+    tab.click("Save")
+    expect tab.is_visible("A backup can't be erased before it was taken.")
+    tab.click("14 days")
+    tab.click("Save")
+
+    tab.click("Actions for T1")
+    tab.click("List another like it")
+    tab.type("Label", "T2")
+    tab.click("Save")
+    expect column(tab, 2) == ["Home, Projects", "Home, Projects"]
+    expect column(tab, 3) == ["Feb 20", "Mar 1"]
+    expect column(tab, 4) == ["In 5 days Mar 6", "In 14 days Mar 15"]
+  })
+}
+
+test "an operator postpones one backup that's due, and erases another" with test_tabs {
+  play(() => {
+    desk = open_desk()
+    for (label, erases) in [("T1", 1), ("T2", 0), ("T3", -1)] { desk.add_backup(label, -9, erases) }
+
+    tab = desk.omar.open_tab("/backups")
+    tab.click("Due for erasure")
+    expect column(tab, 1) == ["T3", "T2"]
+    tab.click("Actions for T2")
+    tab.click("Edit")
+    tab.type("To be erased on", "2027-03-09")
+    tab.click("Save")
+    tab.click("Actions for T3")
+    tab.click("Mark erased")
+    tab.click("Mark it erased")
+    expect tab.is_visible("No backup has reached its erase date.")
+
+    tab.click("Erased")
+    expect column(tab, 4) == ["Mar 1 by omar"]
+    tab.click("Actions for T3")
+    tab.click("Put back on the shelf")
+    tab.click("On the shelf")
+    expect column(tab, 1) == ["T3", "T1", "T2"]
   })
 }

@@ -1,5 +1,6 @@
 // What the scenes share: a desk with its people and two storage areas, and short ways to use it.
 import calls
+import test_tabs { BrowserTab, css }
 import time { Date }
 import server/scenarios { TestClient }
 import ./account { joined, signed_in }
@@ -62,4 +63,9 @@ pub fn Desk.backup(self, id: Str) -> ListedBackup {
 pub fn refusal<T: Owned>(client: TestClient, call: calls.ExportCall<T>) -> Text {
   _ = client.send(call) catch error { return error.message }
   ""
+}
+
+// Returns the text of each cell in one of a table's columns, which count from 1.
+pub fn column(tab: BrowserTab, number: Int) -> List<Text> {
+  tab.texts(css("tbody tr > :nth-child({number})"))
 }

@@ -4,6 +4,7 @@ import site
 import ./layout { Lobby }
 import ./account_screen
 import ./areas_screen
+import ./backups_screen
 import ./home_screen
 import ./people_screen
 import ./reset_screens
