@@ -2,17 +2,23 @@ import server/access_test { Customer }
 import server/scenarios { anonymous }
 import server/two_worlds
 import ./account { joined, signed_in }
+import ./desk { open_desk, request_details }
 import ./main { play }
 import ./people { invited }
+import ./rows { AreaDetails }
+import ./requests
+import ./areas
 
 // This fails if a user can see or change what's another's, or use what's only for staff. It finds
 // each export by itself, and the list names those that are meant for everyone.
 test "each route keeps users apart" with scenarios {
   set_time_limit(5m)
-  access_test.run(play, set_up_users, [
+  access_test.run(play_with_an_area, set_up_users, [
     :shared("/_calls/account/join"),
     :shared("/_calls/reset/*"),
+    // The storage areas are the same for everyone.
     :shared("/_calls/areas/list"),
+    :shared_input("/_calls/requests/*", "area_id"),
   ])
 }
 
@@ -31,6 +37,20 @@ test "only staff can tell what a member's email address is" with scenarios {
   })
 }
 
+test "another researcher can't tell that a request exists" with scenarios {
+  set_time_limit(5m)
+  two_worlds.run(play, worlds => {
+    desk = open_desk()
+    desk.add_backup("T1", -5, 5)
+    asking = Server.requests.add(request_details("/home/ann/secret", desk.home, -9, -1))
+    _ = worlds.secretly(
+      owner: desk.ann,
+      outsiders: [desk.bo, anonymous()],
+      () => desk.ann.post_call(asking),
+    )
+  })
+}
+
 // List what a lower role may use after `except`, so that a route that's added later is refused too.
 const only_for_admins = """
   /_calls/people/* except /_calls/people/list /_calls/people/invite /_calls/people/withdraw
@@ -44,6 +64,8 @@ fn set_up_users(name: Str) -> Customer {
   expect signed_out.post("/_calls/sign_out", "").status() == 204
   ((clerk, _), (leaver, leaver_id)) =
     (invited("clerk-{name}", :operator), invited("left-{name}", :operator))
+  area_id = copy user.send(Server.areas.list())[0].id
+  _ = user.send(Server.requests.add(request_details("/home/{name}", area_id, -9, -1)))
   Customer {
     people: [user],
     staff: [copy admin, copy clerk],  // They may see every user's data.
@@ -55,4 +77,11 @@ fn set_up_users(name: Str) -> Customer {
     refused: [(signed_out, "/_calls/account/me"), (clerk, only_for_admins)],
     leavers: [(leaver, admin.new_call(Server.people.set_disabled(leaver_id, true)))],
   }
+}
+
+fn play_with_an_area(scene: fn()) {
+  play(() => {
+    _ = signed_in("admin").send(Server.areas.add(AreaDetails { name: "Home", root: "/home" }))
+    scene()
+  })
 }

@@ -7,7 +7,8 @@ import ./account { joined, signed_in }
 import ./areas
 import ./backups { ListedBackup }
 import ./people { invited }
-import ./rows { AreaDetails, BackupDetails }
+import ./requests { ShownRequest }
+import ./rows { AreaDetails, BackupDetails, RequestDetails }
 
 // Ann and Bo are researchers, and Olga and Omar are operators. The areas are known by their ids.
 pub data Desk {
@@ -58,6 +59,18 @@ pub fn Desk.backup(self, id: Str) -> ListedBackup {
   listed = [false, true].flat_map(is_erased => @olga.send(Server.backups.list(is_erased)).backups)
   copy (listed.first_where(backup => backup.facts.id == id) else panic("it isn't listed"))
 }
+
+pub fn request_details(folder: Str, area_id: Str, changed: Int, noticed: Int) -> RequestDetails {
+  RequestDetails { folder, area_id, last_changed: day(changed), noticed: day(noticed), story: "" }
+}
+
+// Has Ann ask for a folder in Home, and returns the request's id.
+pub fn Desk.ask(self, folder: Str, changed: Int, noticed: Int) -> ignorable Text {
+  @ann.send(Server.requests.add(request_details(folder, @home, changed, noticed)))
+}
+
+// Returns a request as an operator sees it now.
+pub fn Desk.request(self, id: Str) -> ShownRequest { @olga.send(Server.requests.one(id)) }
 
 // Sends a call, and returns the words that it's refused with, or "" if it works.
 pub fn refusal<T: Owned>(client: TestClient, call: calls.ExportCall<T>) -> Text {

@@ -11,11 +11,21 @@ import server/compression
 import server/config
 import server/earlier_pages
 import server/http
+import server/private_rows
 import server/rules
 import server/saved_state
+import ./access
 import ./people
 import ./routes
 import ./state { database }
+
+// Only `access.read` and the store's rules can look inside a private row. This doesn't cover a copy
+// of what they've read.
+claim never uses private_rows.read_as except [
+  access.read,
+  state.State.rules,
+  state.State.invariants,
+]
 
 fn main() {
   system.private_file_modes()  // so that this machine's other users can't read what it saves

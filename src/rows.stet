@@ -38,3 +38,21 @@ pub data Erasure { operator_id: Text, day: Date }
 
 // `erasure` is there once an operator has marked the backup erased.
 pub data Backup { details: BackupDetails, erasure: Erasure? = none }
+
+// ## Requests
+
+pub type Folder = Text
+  where not it.is_blank() and it.char_count() <= 1_000, "Enter a path of up to 1,000 characters."
+
+pub type Note = Text where it.char_count() <= 2_000, "Keep this to 2,000 characters."
+
+pub data RequestDetails {
+  folder: Folder,
+  area_id: Text,
+  last_changed: Date,
+  noticed: Date,
+  story: Note,
+} where last_changed <= noticed, "The damage can't have been noticed before the last change."
+
+// The researcher who asked is the owner of the private row that holds this.
+pub data Request { details: RequestDetails, filed_at: Moment }

@@ -1,20 +1,27 @@
 // What the server saves. Rows are held in memory, and each change is synced to a log on disk before
 // the reply is sent.
+part state_rules
+
 import time { Date }
 import tzdata
 import unicode
 import server/members
+import server/private_rows { Private }
 import server/saved_state
 import server/store
+import ./candidates { Entry, Search }
 import ./roles
 import ./roles { Role }
-import ./rows { Area, Backup, UserName }
+import ./rows { Area, Backup, Request, RequestDetails, UserName }
 
 pub type State {
   // By user id. Show these to others, and not email addresses.
   pub names: store.Table<Text, UserName> = store.Table(),
   pub areas: store.Table<Text, Area> = store.Table(),                                     // by id
   pub backups: store.Table<Text, Backup, store.InMemory, BackupIndexes> = store.Table(),  // by id
+
+  // By id. A folder's path can give away unpublished work, so these are read through access.stet.
+  pub requests: store.Table<Text, Private<Request>, store.InMemory, RequestIndexes> = store.Table(),
 
   // The desk's days begin and end in this zone. It's saved so that the rules can read it.
   pub time_zone: Text = "UTC",
@@ -32,6 +39,15 @@ pub BackupIndexes is store.Indexes<Text, Backup> {
   }
 }
 
+pub data RequestIndexes { researcher: store.Index<Text>, area: store.Index<Text> }
+
+pub RequestIndexes is store.Indexes<Text, Private<Request>> {
+  fn add_keys(edit self, _id: Text, row: Private<Request>) {
+    @researcher.add(row.owner)
+    @area.add(row.read_for_index(@area).details.area_id)
+  }
+}
+
 // Returns the date at the desk.
 pub fn State.date_at(self, moment: Moment) -> Date {
   zone = tzdata.load(@time_zone) else panic("main only saves a zone that exists")
@@ -39,7 +55,22 @@ pub fn State.date_at(self, moment: Moment) -> Date {
 }
 
 pub fn State.is_area_in_use(self, area_id: Str) -> Bool {
-  @backups.all().values().any(backup => backup.details.area_ids.has(area_id))
+  @requests.count_by(it => it.area, area_id) > 0
+    or @backups.all().values().any(backup => backup.details.area_ids.has(area_id))
+}
+
+pub fn State.entry(self, id: Str, backup: Backup) -> Entry {
+  Entry { id, backup, is_reserved: false }
+}
+
+// Returns every backup that isn't marked erased.
+pub fn State.shelf(self) -> List<Entry> {
+  @backups.all_with_key(it => it.is_erased, false).map(row => @entry(row.key(), row.value()))
+}
+
+pub fn State.search_for(self, _request_id: Str, details: RequestDetails) -> Search {
+  RequestDetails { area_id, last_changed, noticed, .. } = details
+  Search { area_id, last_changed, noticed }
 }
 
 pub const database = saved_state.Database<State>.new()
@@ -52,45 +83,4 @@ pub const store_options: saved_state.Options = saved_state.Options {
     // This lets an admin who leaves be removed by another.
     top_role: Role.admin.rank(),
   },
-}
-
-pub State is saved_state.Stored {
-  keeps_members = true
-  keeps_jobs = true
-  staff_role = Role.operator.rank()  // This is the lowest rank for an export that takes `Staff`.
-
-  // This runs after every change, whichever mutation, job or sign-up made it. If a rule is broken,
-  // nothing is saved.
-  fn rules(before: State, after: State, edit tx: saved_state.Tx) {
-    State { names, areas, backups, time_zone } = after
-    is_operator = roles.is_operator(tx.role)
-
-    only_own_name = names.all_changes(before.names, (id, _, _) => id == tx.user_id)
-    tx.guard_rule("only operators can set someone else's name", is_operator or only_own_name)
-
-    same_areas = areas.all_changes(before.areas, (_, _, _) => false)
-    tx.guard_rule("only operators change the storage areas", is_operator or same_areas)
-
-    same_backups = backups.all_changes(before.backups, (_, _, _) => false)
-    tx.guard_rule("only operators change the backups", is_operator or same_backups)
-
-    same_zone = time_zone == before.time_zone
-    tx.guard_rule("no user changes the time zone", same_zone or tx.user_id == "")
-  }
-
-  // These are also tested on all the saved rows when a new build starts.
-  fn invariants(before: State, after: State, edit checks: saved_state.Checks) {
-    State { areas, backups, .. } = after
-
-    covers_real_areas = backups.all_new_values(
-      before.backups,
-      backup => backup.details.area_ids,
-      ids => ids.all(id => areas.has(id)),
-    )
-    checks.guard_rule("a backup's storage areas exist", covers_real_areas)
-
-    areas_stay =
-      areas.all_changes(before.areas, (id, _, _) => areas.has(id) or not after.is_area_in_use(id))
-    checks.guard_rule("a storage area that's in use isn't removed", areas_stay)
-  }
 }

@@ -1,6 +1,6 @@
 // These tests break each rule on purpose. The mutations never do, so nothing else would notice if a
 // rule were weakened or removed.
-import ./desk { backup_details }
+import ./desk { backup_details, request_details }
 
 data Caller { id: Text, role: Role }
 
@@ -9,11 +9,17 @@ const olga = Caller { id: "olga", role: :operator }
 const home = Area { details: rows.AreaDetails { name: "Home", root: "/home" } }
 const tape = Backup { details: backup_details("T1", "home", -5, 5) }
 
+const thesis = Request {
+  details: request_details("/home/thesis", "home", -9, -1),
+  filed_at: Moment.epoch(),
+}
+
 // Returns the name of the first rule that the edit breaks, or "" if it's allowed.
 fn broken_by(caller: Caller, make_edit: fn(edit State)) -> Text {
   var before = State {}
   before.areas.insert("home", home)
   before.backups.insert("tape", tape)
+  before.requests.insert("thesis", Private("ann", thesis))
   var after = copy before, tx = saved_state.fake_tx(caller.id, Moment.epoch(), caller.role.rank())
   make_edit(edit after)
   saved_state.run_rules(before, after, edit tx)
@@ -47,4 +53,24 @@ test "a backup's storage areas exist" {
   expect broken_by(olga, db => db.backups.put("new", astray)) == "a backup's storage areas exist"
   expect broken_by(olga, db => db.areas.remove("home"))
     == "a storage area that's in use isn't removed"
+}
+
+test "a request is never deleted or handed to someone else" {
+  rule = "a request is never deleted or handed to someone else"
+  expect broken_by(ann, db => db.requests.remove("thesis")) == rule
+  expect broken_by(olga, db => db.requests.put("thesis", Private("olga", thesis))) == rule
+}
+
+test "only its researcher says what a request asks for" {
+  other = Request { ..thesis, details: request_details("/home/other", "home", -9, -1) }
+  id = each("thesis", "new")
+  expect broken_by(ann, db => db.requests.put(id, Private("ann", other))) == ""
+  expect broken_by(olga, db => db.requests.put(id, Private("ann", other)))
+    == "only its researcher says what a request asks for"
+}
+
+test "a request's storage area exists" {
+  astray = Request { ..thesis, details: request_details("/x", "nowhere", -9, -1) }
+  expect broken_by(ann, db => db.requests.put("new", Private("ann", astray)))
+    == "a request's storage area exists"
 }

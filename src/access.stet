@@ -1,0 +1,47 @@
+// Who may see and do what with a request. The exports get their rows from these functions, and
+// don't test the user themselves. An export that's only for operators takes `Staff` as well.
+import calls
+import server/backend { User }
+import server/private_rows { Private }
+import ./roles
+import ./rows { Request }
+import ./state { State }
+
+// Returns none unless the row is the user's own, or they're an operator.
+pub fn read<T>(user: User, stored: Private<T>) -> read T? {
+  from stored
+
+  claim (result is not none) == (stored.owner == user.id or user.role >= 1)
+
+  if stored.owner != user.id and not roles.is_operator(user.role) { return none }
+  stored.read(private_rows.read_as(stored.owner))
+}
+
+// A request that the user may see, with its id and its researcher's.
+pub data Ticket { id: Text, researcher_id: Text, request: Request }
+
+// Someone else's request gets the same answer as one that doesn't exist.
+pub fn ticket(db: State, user: User, id: Str) -> Ticket {
+  if db.requests.get(id) is some(stored) and read(user, stored) is some(request) {
+    return Ticket { id, researcher_id: stored.owner, request }
+  }
+
+  fail calls.not_found("There's no such request, or it isn't yours.")
+}
+
+// Returns the user's own requests, oldest first.
+pub fn own_tickets(db: State, user: User) -> List<Ticket> {
+  db.requests.all_with_key(it => it.researcher, user.id).keys().map(id => ticket(db, user, id))
+}
+
+pub fn is_researcher_of(user: User, found: Ticket) -> Bool { found.researcher_id == user.id }
+
+// Returns a request for something that only its researcher may do.
+pub fn own_ticket(db: State, user: User, id: Str) -> Ticket {
+  found = ticket(db, user, id)
+  if not is_researcher_of(user, found) {
+    fail calls.forbidden("Only the researcher who asked can do that.")
+  }
+
+  found
+}

@@ -1,0 +1,57 @@
+// How a researcher asks for a folder, and corrects what they asked for.
+import calls { Edit }
+import time { Date }
+import server/backend { Now, Tx, User }
+import server/private_rows { Private }
+import ./access
+import ./rows { Request, RequestDetails }
+import ./state { State }
+import ./summaries { RequestList, Summary }
+
+// Gives the user's own requests, newest first.
+export query mine(user: User, db: State, now: Now) -> RequestList {
+  summaries.list_of(db, access.own_tickets(db, user).reversed(), db.date_at(now))
+}
+
+pub data ShownRequest { today: Date, summary: Summary, details: RequestDetails, is_mine: Bool }
+
+export query one(user: User, db: State, now: Now, id: Text) -> ShownRequest {
+  (ticket, today) = (access.ticket(db, user, id), db.date_at(now))
+  ShownRequest {
+    today,
+    summary: summaries.summary_of(db, ticket, db.shelf(), today),
+    details: ticket.request.details,
+    is_mine: access.is_researcher_of(user, ticket),
+  }
+}
+
+export mutation add(user: User, edit db: State, edit tx: Tx, details: RequestDetails) -> Text {
+  check_details(db, details, db.date_at(tx.now))
+  id = tx.new_id()
+  db.requests.insert(id, Private(user.id, Request { details, filed_at: tx.now }))
+  id
+}
+
+export mutation update(
+  user: User,
+  edit db: State,
+  edit tx: Tx,
+  id: Text,
+  change: Edit<RequestDetails>,
+) -> RequestDetails {
+  ticket = access.own_ticket(db, user, id)
+  details = change.over(ticket.request.details)
+  check_details(db, details, db.date_at(tx.now))
+  db.requests.put(id, Private(user.id, Request { ..ticket.request, details }))
+  details
+}
+
+fn check_details(db: State, details: RequestDetails, today: Date) {
+  if not db.areas.has(details.area_id) {
+    fail calls.invalid("Choose one of the storage areas.", field: "area_id")
+  }
+
+  if details.noticed > today {
+    fail calls.invalid("That day hasn't come yet at the desk.", field: "noticed")
+  }
+}

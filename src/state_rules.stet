@@ -1,0 +1,67 @@
+// The rules that every change has to follow, whichever mutation, job or sign-up makes it. If one is
+// broken, nothing is saved. Mutations check first, so that they can say what's wrong.
+part of state
+
+pub State is saved_state.Stored {
+  keeps_members = true
+  keeps_jobs = true
+  staff_role = Role.operator.rank()  // This is the lowest rank for an export that takes `Staff`.
+
+  fn rules(before: State, after: State, edit tx: saved_state.Tx) {
+    State { names, areas, backups, requests, time_zone } = after
+    (user_id, is_operator) = (copy tx.user_id, roles.is_operator(tx.role))
+
+    only_own_name = names.all_changes(before.names, (id, _, _) => id == user_id)
+    tx.guard_rule("only operators can set someone else's name", is_operator or only_own_name)
+
+    same_zone = time_zone == before.time_zone
+    tx.guard_rule("no user changes the time zone", same_zone or user_id == "")
+
+    same_areas = areas.all_changes(before.areas, (_, _, _) => false)
+    tx.guard_rule("only operators change the storage areas", is_operator or same_areas)
+
+    same_backups = backups.all_changes(before.backups, (_, _, _) => false)
+    tx.guard_rule("only operators change the backups", is_operator or same_backups)
+
+    requests_stay = requests.all_changes(before.requests, (_, old_row, new_row) => {
+      old_row is none or new_row?.owner == old_row?.owner
+    })
+
+    tx.guard_rule("a request is never deleted or handed to someone else", requests_stay)
+
+    in_own_words = requests.all_new_values(
+      before.requests,
+      row => (row.owner, inside(row).details),
+      ((owner, _)) => owner == user_id,
+    )
+    tx.guard_rule("only its researcher says what a request asks for", in_own_words)
+  }
+
+  // These are also tested on all the saved rows when a new build starts.
+  fn invariants(before: State, after: State, edit checks: saved_state.Checks) {
+    State { areas, backups, requests, .. } = after
+
+    covers_real_areas = backups.all_new_values(
+      before.backups,
+      backup => backup.details.area_ids,
+      ids => ids.all(id => areas.has(id)),
+    )
+    checks.guard_rule("a backup's storage areas exist", covers_real_areas)
+
+    names_real_area = requests.all_new_values(
+      before.requests,
+      row => inside(row).details.area_id,
+      id => areas.has(id),
+    )
+    checks.guard_rule("a request's storage area exists", names_real_area)
+
+    areas_stay =
+      areas.all_changes(before.areas, (id, _, _) => areas.has(id) or not after.is_area_in_use(id))
+    checks.guard_rule("a storage area that's in use isn't removed", areas_stay)
+  }
+}
+
+// The rules have to see into everyone's requests. main.stet claims that nothing else does this way.
+fn inside(row: Private<Request>) -> Request {
+  row.read(private_rows.read_as(row.owner)) else panic("a row's owner can read it")
+}
