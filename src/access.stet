@@ -4,7 +4,7 @@ import calls
 import server/backend { User }
 import server/private_rows { Private }
 import ./roles
-import ./rows { Request }
+import ./rows { Backup, Request }
 import ./state { State }
 
 // Returns none unless the row is the user's own, or they're an operator.
@@ -44,4 +44,9 @@ pub fn own_ticket(db: State, user: User, id: Str) -> Ticket {
   }
 
   found
+}
+
+// Researchers aren't told where a backup is kept.
+pub fn location_of(user: User, backup: Backup) -> Text {
+  if roles.is_operator(user.role) { backup.details.location } else { "" }
 }

@@ -18,7 +18,7 @@ test "each route keeps users apart" with scenarios {
     :shared("/_calls/reset/*"),
     // The storage areas are the same for everyone.
     :shared("/_calls/areas/list"),
-    :shared_input("/_calls/requests/*", "area_id"),
+    :shared_input("/_calls/requests/* /_calls/findings/outlook", "area_id"),
   ])
 }
 

@@ -5,6 +5,7 @@ import ./account
 import ./account_mail
 import ./areas
 import ./backups
+import ./findings
 import ./people
 import ./requests
 import ./reset
@@ -22,6 +23,7 @@ pub fn add(edit router: backend.Router) {
   account.add_routes(edit router)
   areas.add_routes(edit router)
   backups.add_routes(edit router)
+  findings.add_routes(edit router)
   people.add_routes(edit router)
   requests.add_routes(edit router)
   reset.add_routes(edit router)

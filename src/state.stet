@@ -30,10 +30,15 @@ pub type State {
 pub State is store.Tables
 
 // Tapes are used again, so a label is only taken until its backup is erased.
-pub data BackupIndexes { label: store.Index<Text>, is_erased: store.Index<Bool> }
+pub data BackupIndexes {
+  label: store.Index<Text>,
+  is_erased: store.Index<Bool>,
+  taken_on: store.Index<Date>,
+}
 
 pub BackupIndexes is store.Indexes<Text, Backup> {
   fn add_keys(edit self, _id: Text, backup: Backup) {
+    @taken_on.add(backup.details.taken_on)
     @is_erased.add(backup.erasure is not none)
     if backup.erasure is none { @label.add_unique(unicode.name_key(backup.details.label)) }
   }

@@ -1,0 +1,89 @@
+// What the backups hold for one request: its candidates, and why the others around them aren't.
+import time { Date }
+import server/backend { Now, User }
+import ./access
+import ./candidates { Entry, Search, Standing }
+import ./rows { BackupDetails }
+import ./state { State }
+
+pub data ShownBackup {
+  key id: Text,
+  label: Text,
+  taken_on: Date,
+  erases_on: Date,
+  location: Text,
+  standing: Standing,
+}
+
+// Both lists are newest first. `ruled_out` has the area's other backups from `first_day` through
+// `last_day`, which reach a little past the request's own dates.
+pub data Findings {
+  first_day: Date,
+  last_day: Date,
+  candidates: List<ShownBackup>,
+  ruled_out: List<ShownBackup>,
+  older_copy: Date?,
+}
+
+export query for_request(user: User, db: State, now: Now, id: Text) -> Findings {
+  ticket = access.ticket(db, user, id)
+  (search, shelf, today) = (db.search_for(id, ticket.request.details), db.shelf(), db.date_at(now))
+  (first_day, last_day) = days_around(search)
+  nearby = db.backups.all_by(it => it.taken_on).from(first_day).through(last_day).reversed()
+  ruled_out = nearby
+    .map(row => db.entry(row.key(), row.value()))
+    .filter(entry => search.standing(entry, today) is :too_early | :too_late | :erased | :expired)
+
+  Findings {
+    first_day,
+    last_day,
+    candidates: search.candidates(shelf, today).map(entry => shown(user, entry, :candidate)),
+    ruled_out: ruled_out.map(entry => shown(user, entry, search.standing(entry, today))),
+    older_copy: older_copy(search, shelf, today),
+  }
+}
+
+pub data Outlook { candidate_count: Int, last_chance: Date?, older_copy: Date? }
+
+// Tells a researcher what a new request would find, while they're still filling it in.
+export query outlook(
+  _: User,
+  db: State,
+  now: Now,
+  area_id: Text,
+  last_changed: Date,
+  noticed: Date,
+) -> Outlook {
+  (search, shelf, today) = (Search { area_id, last_changed, noticed }, db.shelf(), db.date_at(now))
+  found = search.candidates(shelf, today)
+  Outlook {
+    candidate_count: found.size,
+    last_chance: candidates.last_chance(found),
+    older_copy: older_copy(search, shelf, today),
+  }
+}
+
+fn shown(user: User, entry: Entry, standing: Standing) -> ShownBackup {
+  BackupDetails { label, taken_on, erases_on, .. } = entry.backup.details
+  location = access.location_of(user, entry.backup)
+  ShownBackup { id: entry.id, label, taken_on, erases_on, location, standing }
+}
+
+fn days_around(search: Search) -> (Date, Date) {
+  (first, last) = (search.last_changed, search.noticed)
+  margin = max(3, time.days_between(first, last) / 4)
+  (first.plus_days(-margin) else first, last.plus_days(margin) else last)
+}
+
+// Returns the day of the newest backup that would be a candidate but for being too early. It lacks
+// the last change, but it may be better than nothing.
+fn older_copy(search: Search, shelf: [Entry], today: Date) -> Date? {
+  day_before = try search.last_changed.plus_days(-1)
+  earlier = Search {
+    ..search,
+    last_changed: Date { year: 0, month: 1, day: 1 },
+    noticed: day_before,
+  }
+
+  earlier.candidates(shelf, today).first()?.backup.details.taken_on
+}
