@@ -24,6 +24,23 @@ td dialog { text-align: start; white-space: normal }
 .me span { line-height: 1.25; overflow-wrap: anywhere }
 .me small { display: block; color: var(--muted-foreground); text-transform: capitalize }
 
+/* Requests */
+.request-form { max-width: 42rem }
+.request-form [role=status]:empty { display: none }
+.request-cards { display: grid; gap: 0.75rem; padding: 0; list-style: none }
+.request-cards > li { position: relative; display: grid; grid-template-columns: auto 1fr auto; gap: 1rem; align-items: start; margin: 0 }
+.request-cards > li:hover { border-color: var(--primary) }
+.request-cards svg { width: 2rem; height: 2rem; fill: var(--manila); stroke: #b98a2b; stroke-width: 1 }
+.request-cards h2 { font-size: 1.1rem; overflow-wrap: anywhere }
+.request-cards a { color: inherit; text-decoration: none }
+.request-cards a::after { content: ""; position: absolute; inset: 0 }
+.request-cards p { margin-top: 0.4rem }
+.request-header h1 { overflow-wrap: anywhere }
+.facts { display: grid; grid-template-columns: 1fr 1fr; gap: 0.9rem 1rem }
+.facts dt { color: var(--muted-foreground); font-size: 0.85rem; font-weight: 400 }
+.facts dd { margin: 0; font-weight: 500; overflow-wrap: anywhere }
+.prose { white-space: pre-wrap; overflow-wrap: anywhere }
+
 /* Signing in */
 .lobby { display: grid; grid-template-columns: 1fr 1fr; min-height: 100dvh }
 .lobby > aside { display: grid; align-content: center; gap: 1rem; padding: clamp(1.5rem, 6vw, 6rem); background: #17304f; color: #dbe5f2; font-size: 1.1rem }

@@ -8,6 +8,8 @@ import ./rows { Request, RequestDetails }
 import ./state { State }
 import ./summaries { RequestList, Summary }
 
+export query today(_: User, db: State, now: Now) -> Date { db.date_at(now) }
+
 // Gives the user's own requests, newest first.
 export query mine(user: User, db: State, now: Now) -> RequestList {
   summaries.list_of(db, access.own_tickets(db, user).reversed(), db.date_at(now))

@@ -1,4 +1,5 @@
-import server/scenarios { anonymous }
+import test_tabs { css }
+import server/scenarios { anonymous, becomes_true }
 import ./desk { backup_details, day, open_desk, refusal, request_details }
 import ./main { play }
 import ./backups
@@ -47,5 +48,55 @@ test "operators can read a request but not reword it, and other people can do ne
       == "There's no such request, or it isn't yours."
     expect desk.bo.send(Server.requests.mine()).requests.is_empty()
     expect anonymous().send(Server.requests.one(id)) fails e and e.kind is :signed_out
+  })
+}
+
+// ## Through the page
+
+test "a researcher sees what a request would find, sends it, and corrects it" with test_tabs {
+  play(() => {
+    desk = open_desk()
+    desk.add_backup("monthly", -28, 60)
+    desk.add_backup("weekly", -8, 20)
+    desk.add_backup("nightly", -4, 3)
+    tab = desk.ann.open_tab("/")
+    expect tab.is_visible("Nothing lost so far")
+
+    tab.click("Ask for a folder")
+    tab.type("Folder", "/home/ann/thesis")
+    tab.type("Last changed on purpose", "2027-02-26")
+    expect tab.value("Storage area") == desk.home
+    tab.type("Noticed the damage", "2027-02-25")
+    tab.click("Send the request")
+    expect tab.is_visible("The damage can't have been noticed before the last change.")
+    tab.type("Noticed the damage", "2027-02-27")
+    expect tab.has_text(css(".alert"), "There's an older one from Feb 25, 2027")
+    tab.type("Last changed on purpose", "2027-02-20")
+    expect tab.is_visible("2 backups could hold a good copy. The last chance is Mar 21, 2027.")
+    tab.click("Send the request")
+    expect tab.texts(css(".facts dd")) == ["ann", "Home", "Feb 20, 2027", "Feb 27, 2027"]
+
+    tab.click("Correct")
+    tab.type("Storage area", "Projects")
+    expect tab.is_visible("That path looks like one in Home.")
+    tab.type("Storage area", "Home")
+    tab.type("Last changed on purpose", "2027-02-22")
+    tab.click("Save")
+    tab.click("My requests")
+    expect tab.texts(css("li p")) == ["1 backup could hold a good copy. The last chance is Mar 4."]
+  })
+}
+
+test "a request whose reply is lost is only filed once" with test_tabs {
+  play(() => {
+    desk = open_desk()
+    tab = desk.ann.open_tab("/requests/new")
+    tab.type("Folder", "/home/ann/thesis")
+    tab.type("Last changed on purpose", "2027-02-20")
+    tab.type("Noticed the damage", "2027-02-27")
+    tab.set_network(:lost_reply(1), only: "/_calls/requests/add")
+    tab.click("Send the request")
+    expect becomes_true(1m, () => tab.is_visible("No candidates"))
+    expect desk.ann.send(Server.requests.mine()).requests.size == 1
   })
 }

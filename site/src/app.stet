@@ -6,7 +6,10 @@ import ./account_screen
 import ./areas_screen
 import ./backups_screen
 import ./home_screen
+import ./my_requests_screen
 import ./people_screen
+import ./request_forms
+import ./request_screen
 import ./reset_screens
 import ./sign_in { SignInForm }
 

@@ -1,3 +1,6 @@
+import router
 import ./layout { Shell }
 
-view HomeScreen() at "/" in Shell { <h1>"Get My Folder Back"</h1> }
+view HomeScreen() at "/" in Shell {
+  task go_on { router.replace("/requests") }
+}

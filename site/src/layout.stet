@@ -50,6 +50,7 @@ pub view Shell(children: view()) in Layout {
           <NavLink to="/areas"><Icon name={icons.hard_drive}/>"Areas"</NavLink>
           <NavLink to="/people"><Icon name={icons.users}/>"People"</NavLink>
         }
+        <NavLink to="/requests"><Icon name={icons.folder}/>"My requests"</NavLink>
       </nav>
       <div class="row me">
         <a href="/account" aria-label="Your account">

@@ -1,0 +1,16 @@
+// How far a request has got, in a word or two.
+import ../../src/summaries { Stage }
+
+pub table stage_label(stage: Stage) -> Str {
+  :queued       => "In the queue"
+  :nothing_left => "No candidates"
+}
+
+table stage_tone(stage: Stage) -> Literal {
+  :queued       => ""
+  :nothing_left => "danger"
+}
+
+pub view StageBadge(stage: Stage) {
+  <span class="badge {stage_tone(stage)}">{stage_label(stage)}</span>
+}
