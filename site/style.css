@@ -36,6 +36,16 @@ td dialog { text-align: start; white-space: normal }
 .request-cards a::after { content: ""; position: absolute; inset: 0 }
 .request-cards p { margin-top: 0.4rem }
 .request-header h1 { overflow-wrap: anywhere }
+.request { display: grid; grid-template-columns: minmax(0, 1fr) 20rem; gap: 2rem 2.5rem; align-items: start }
+.request > * { display: grid; grid-template-columns: minmax(0, 1fr); gap: 1.75rem }
+.request section { display: grid; grid-template-columns: minmax(0, 1fr); gap: 0.75rem }
+.request h2 small { margin-inline-start: 0.3rem; font-size: 0.85rem; font-weight: 400 }
+@media (max-width: 70rem) { .request { grid-template-columns: minmax(0, 1fr) } }
+.backups > li { flex-wrap: wrap }
+.backups > li > :first-child { flex: 1 1 11rem; overflow-wrap: anywhere }
+.backups small { display: block }
+.backups small.warning, .field > small.warning { color: var(--warning-text, var(--warning)) }
+.lifetime { text-align: end }
 .facts { display: grid; grid-template-columns: 1fr 1fr; gap: 0.9rem 1rem }
 .facts dt { color: var(--muted-foreground); font-size: 0.85rem; font-weight: 400 }
 .facts dd { margin: 0; font-weight: 500; overflow-wrap: anywhere }

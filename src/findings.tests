@@ -1,4 +1,5 @@
 import calls { Seen }
+import test_tabs { BrowserTab, css }
 import server/scenarios
 import ./backups
 import ./desk { backup_details, day, open_desk }
@@ -53,4 +54,55 @@ test "only operators are told where a backup is kept" {
     expect desk.omar.send(asking).candidates[0].location == "Safe 2"
     expect desk.ann.send(asking).candidates[0].location == ""
   })
+}
+
+// ## Through the page
+
+test "a request's screen lists and draws its candidates, and explains the rest" with test_tabs {
+  play(() => {
+    desk = open_desk()
+    for (label, taken, erases) in [
+      ("A", -9, 30), ("C", -6, 1), ("B", -7, 0), ("X", -11, 9), ("Y", -7, -1),
+    ] {
+      desk.add_backup(label, taken, erases)
+    }
+
+    tab = desk.ann.open_tab("/requests/{desk.ask("/home/ann/thesis", -9, -6)}")
+    expect tab.texts(css(".candidates .label")) == ["C", "B", "A"]
+    expect tab.texts(css(".lifetime"))
+      == ["1 day left Mar 2", "Last day Mar 1", "30 days left Mar 31"]
+    expect tab.texts(css(".candidates small.warning")) == [
+      "It may have the damage that was noticed that day.",
+      "It may lack the change that was made that day.",
+    ]
+
+    tab.click("Why not the 2 other backups?")
+    expect tab.texts(css("ul.ruled-out li"))
+      == ["Y Taken Feb 22 Past its erase date", "X Taken Feb 18 From before the last change"]
+
+    // The drawing has ten days, from February 17, and the band covers the fourth to the seventh.
+    expect style_of(tab, ".band") == "left: 30%; right: 30%;"
+    expect style_of(tab, ".candidate[aria-label^=A]") == "left: 35%; --level: 0;"
+    expect style_of(tab, ".candidate[aria-label^=B]") == "left: 55%; --level: 0;"
+    expect style_of(tab, ".ruled-out[aria-label^=Y]") == "left: 55%; --level: 1;"
+    expect style_of(tab, ".ruled-out[aria-label^=X]") == "left: 15%; --level: 0;"
+    expect tab.texts(css(".ends strong")) == ["Feb 20", "Feb 23"]
+  })
+}
+
+test "a request that reaches back to the first day of the calendar can be shown" with test_tabs {
+  play(() => {
+    desk = open_desk()
+    desk.add_backup("A", -1, 2_900_000)
+    id = desk.ask(
+      "/home/ann/thesis",
+      time.days_between(day(0), Date { year: 0, month: 1, day: 1 }),
+      0,
+    )
+    expect desk.ann.open_tab("/requests/{id}").texts(css(".candidates .label")) == ["A"]
+  })
+}
+
+fn style_of(tab: BrowserTab, selector: Str) -> Text {
+  tab.attribute(css(selector), "style") else ""
 }

@@ -1,13 +1,17 @@
 // One request, as its researcher and the operators see it.
 import icons { Icon }
 import locale
+import ../../src/findings
 import ../../src/requests { ShownRequest }
+import ./candidate_list { Candidates, RuledOut }
 import ./layout { Shell }
 import ./paths
 import ./stages { StageBadge }
+import ./timeline { Timeline }
 
 view RequestScreen(id: Text) at "/requests/{id}" in Shell {
   live shown = await Server.requests.one(id)
+  live found = await Server.findings.for_request(id)
   live name = paths.name_of(@shown.details.folder)
 
   <title>{@name}</title>
@@ -20,7 +24,16 @@ view RequestScreen(id: Text) at "/requests/{id}" in Shell {
       <a class="button" href="/requests/{id}/edit"><Icon name={icons.pencil}/>"Correct"</a>
     }
   </header>
-  <Facts shown={@shown}/>
+  <div class="request">
+    <div class="work">
+      <Timeline found={@found} details={@shown.details} today={@shown.today}/>
+      <Candidates shown={@shown} found={@found}/>
+      <RuledOut backups={@found.ruled_out} today={@shown.today}/>
+    </div>
+    <aside>
+      <section class="card"><Facts shown={@shown}/></section>
+    </aside>
+  </div>
 }
 
 view Facts(shown: ShownRequest) {

@@ -1,0 +1,87 @@
+// The backups that bear on a request.
+import time { Date }
+import ../../src/candidates { Standing }
+import ../../src/findings { Findings, ShownBackup }
+import ../../src/requests { ShownRequest }
+import ../../src/rows { RequestDetails }
+import ./deadlines { short_date }
+
+pub view Candidates(shown: ShownRequest, found: Findings) {
+  <section>
+    <h2>"Candidates " <small class="muted">"newest first"</small></h2>
+    if found.candidates.is_empty() {
+      <p class="muted">
+        "No listed backup is left that could hold a good copy."
+        if found.older_copy is some(day) {
+          " There's an older one from {short_date(day, shown.today)}, which would lack the last change. To have it tried, move the request's first date back to that day."
+        }
+      </p>
+    }
+    <ol class="list backups candidates">
+      for backup in found.candidates { <CandidateRow shown={shown} backup={backup}/> }
+    </ol>
+  </section>
+}
+
+view CandidateRow(shown: ShownRequest, backup: ShownBackup) {
+  <li tabindex="-1">
+    <div>
+      <BackupName backup={backup} today={shown.today}/>
+      if doubt_about(backup, shown.details) is some(doubt) { <small class="warning">{doubt}</small> }
+    </div>
+    <span class="two-lines lifetime">
+      <strong class={deadlines.tone(backup.erases_on, shown.today)}>
+        {lifetime(backup.erases_on, shown.today)}
+      </strong>
+      <small>{short_date(backup.erases_on, shown.today)}</small>
+    </span>
+  </li>
+}
+
+view BackupName(backup: ShownBackup, today: Date) {
+  <strong class="label">{backup.label}</strong>
+  <small>
+    "Taken {short_date(backup.taken_on, today)}"
+    if not backup.location.is_blank() { " · {backup.location}" }
+  </small>
+}
+
+fn lifetime(erases_on: Date, today: Date) -> Text {
+  days = time.days_between(today, erases_on)
+  if days == 0 { "Last day" } else { "{days.with_noun("day", "days")} left" }
+}
+
+// Dates don't say which of two things on one day came first.
+fn doubt_about(backup: ShownBackup, details: RequestDetails) -> Str? {
+  match (backup.taken_on == details.last_changed, backup.taken_on == details.noticed) {
+    (true, true) => "It may lack that day's change, or have the damage."
+    (true, false) => "It may lack the change that was made that day."
+    (false, true) => "It may have the damage that was noticed that day."
+    (false, false) => none
+  }
+}
+
+pub view RuledOut(backups: List<ShownBackup>, today: Date) {
+  if backups.is_empty() { return }
+  <details>
+    <summary>"Why not the {backups.size.with_noun("other backup", "other backups")}?"</summary>
+    <ul class="list backups ruled-out">
+      for backup in backups {
+        <li>
+          <div><BackupName backup={backup} today={today}/></div>
+          <span class="muted">{reason(backup.standing)}</span>
+        </li>
+      }
+    </ul>
+  </details>
+}
+
+table reason(standing: Standing) -> Str {
+  :too_early  => "From before the last change"
+  :too_late   => "From after the discovery"
+  :erased     => "Erased"
+  :expired    => "Past its erase date"
+  :tried      => "Already tried"
+  :other_area => "Of another storage area"
+  :candidate  => ""
+}

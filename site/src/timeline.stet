@@ -1,0 +1,69 @@
+// A drawing of when the backups around a request were taken. The band is the days on which a good
+// copy could have been made.
+import locale
+import time { Date }
+import ../../src/findings { Findings, ShownBackup }
+import ../../src/rows { RequestDetails }
+import ./deadlines { short_date }
+
+pub view Timeline(found: Findings, details: RequestDetails, today: Date) {
+  live axis = Axis { first: found.first_day, last: found.last_day }
+  live pins = pins_for(found.candidates + found.ruled_out)
+
+  (start, end) = (@axis.percent(details.last_changed, 0.0), @axis.percent(details.noticed, 1.0))
+  <figure class="timeline" aria-label="When the backups were taken">
+    <div class="track" style.--levels="{(@pins.map(pin => pin.level).max() else 0) + 1}">
+      <div class="band" style.left="{start.round_to(1)}%" style.right="{(100.0 - end).round_to(1)}%"></div>
+      for pin in @pins key pin.backup.id {
+        <span
+          class="pin {look_of(pin.backup)}"
+          role="img"
+          aria-label="{pin.backup.label}, taken {locale.date(pin.backup.taken_on)}"
+          data-tip="{pin.backup.label}, taken {locale.date(pin.backup.taken_on)}"
+          style.left="{@axis.percent(pin.backup.taken_on, 0.5).round_to(1)}%"
+          style.--level="{pin.level}"
+        ></span>
+      }
+    </div>
+    <div class="ends">
+      <span style.width="{start.round_to(1)}%">
+        "Changed"
+        <strong>{short_date(details.last_changed, today)}</strong>
+      </span>
+      <span style.width="{(100.0 - end).round_to(1)}%">
+        "Noticed"
+        <strong>{short_date(details.noticed, today)}</strong>
+      </span>
+    </div>
+    <figcaption>
+      <span><i class="pin candidate"></i>"Candidate"</span>
+      <span><i class="pin ruled-out"></i>"Ruled out"</span>
+    </figcaption>
+  </figure>
+}
+
+data Axis { first: Date, last: Date }
+
+// Each day has an equal width, and `through_day` goes from 0 at its start to 1 at its end.
+fn Axis.percent(self, day: Date, through_day: F64) -> F64 {
+  day_count = F64(time.days_between(@first, @last) + 1)
+  100.0 * (F64(time.days_between(@first, day)) + through_day) / day_count
+}
+
+data Pin { backup: ShownBackup, level: Int }
+
+// Backups that were taken on one day are stacked, so that none hides another.
+fn pins_for(backups: [ShownBackup]) -> List<Pin> {
+  var pins = List<Pin>(), heights = Map<Date, Int>()
+  for backup in backups {
+    level = heights.get(backup.taken_on) else 0
+    pins.push(Pin { backup, level })
+    heights[backup.taken_on] = level + 1
+  }
+
+  pins
+}
+
+fn look_of(backup: ShownBackup) -> Literal {
+  if backup.standing is :candidate { "candidate" } else { "ruled-out" }
+}
