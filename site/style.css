@@ -35,6 +35,7 @@ td dialog { text-align: start; white-space: normal }
 .request-cards a { color: inherit; text-decoration: none }
 .request-cards a::after { content: ""; position: absolute; inset: 0 }
 .request-cards p { margin-top: 0.4rem }
+.request-link a { font-weight: 600; overflow-wrap: anywhere }
 .request-header h1 { overflow-wrap: anywhere }
 .request { display: grid; grid-template-columns: minmax(0, 1fr) 20rem; gap: 2rem 2.5rem; align-items: start }
 .request > * { display: grid; grid-template-columns: minmax(0, 1fr); gap: 1.75rem }
@@ -44,7 +45,7 @@ td dialog { text-align: start; white-space: normal }
 .backups > li { flex-wrap: wrap }
 .backups > li > :first-child { flex: 1 1 11rem; overflow-wrap: anywhere }
 .backups small { display: block }
-.backups small.warning, .field > small.warning { color: var(--warning-text, var(--warning)) }
+.backups small.warning, .field > small.warning { color: var(--warning) }
 .lifetime { text-align: end }
 .facts { display: grid; grid-template-columns: 1fr 1fr; gap: 0.9rem 1rem }
 .facts dt { color: var(--muted-foreground); font-size: 0.85rem; font-weight: 400 }

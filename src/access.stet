@@ -34,6 +34,10 @@ pub fn own_tickets(db: State, user: User) -> List<Ticket> {
   db.requests.all_with_key(it => it.researcher, user.id).keys().map(id => ticket(db, user, id))
 }
 
+pub fn all_tickets(db: State, operator: User) -> List<Ticket> {
+  db.requests.all().keys().map(id => ticket(db, operator, id))
+}
+
 pub fn is_researcher_of(user: User, found: Ticket) -> Bool { found.researcher_id == user.id }
 
 // Returns a request for something that only its researcher may do.

@@ -72,6 +72,7 @@ fn set_up_users(name: Str) -> Customer {
     staff_only: [
       "/_calls/people/*",
       "/_calls/backups/*",
+      "/_calls/queue/*",
       "/_calls/areas/* except /_calls/areas/list",
     ],
     refused: [(signed_out, "/_calls/account/me"), (clerk, only_for_admins)],

@@ -7,6 +7,7 @@ import ./areas
 import ./backups
 import ./findings
 import ./people
+import ./queue
 import ./requests
 import ./reset
 import ./state { database }
@@ -25,6 +26,7 @@ pub fn add(edit router: backend.Router) {
   backups.add_routes(edit router)
   findings.add_routes(edit router)
   people.add_routes(edit router)
+  queue.add_routes(edit router)
   requests.add_routes(edit router)
   reset.add_routes(edit router)
   backend.add_sign_out(edit router, database)

@@ -8,6 +8,7 @@ import ./backups_screen
 import ./home_screen
 import ./my_requests_screen
 import ./people_screen
+import ./queue_screen
 import ./request_forms
 import ./request_screen
 import ./reset_screens

@@ -27,7 +27,9 @@ view CandidateRow(shown: ShownRequest, backup: ShownBackup) {
   <li tabindex="-1">
     <div>
       <BackupName backup={backup} today={shown.today}/>
-      if doubt_about(backup, shown.details) is some(doubt) { <small class="warning">{doubt}</small> }
+      if doubt_about(backup, shown.details) is some(doubt) {
+        <small class="warning">{doubt}</small>
+      }
     </div>
     <span class="two-lines lifetime">
       <strong class={deadlines.tone(backup.erases_on, shown.today)}>

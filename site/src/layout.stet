@@ -48,6 +48,7 @@ pub view Shell(children: view()) in Layout {
       <a class="brand" href="/"><Icon name={icons.folder_clock}/>"Get My Folder Back"</a>
       <nav>
         if @me.role is not :researcher {
+          <NavLink to="/queue"><Icon name={icons.hourglass}/>"Queue"</NavLink>
           <NavLink to="/backups"><Icon name={icons.cassette_tape}/>"Backups"</NavLink>
           <NavLink to="/areas"><Icon name={icons.hard_drive}/>"Areas"</NavLink>
           <NavLink to="/people"><Icon name={icons.users}/>"People"</NavLink>

@@ -11,9 +11,14 @@ pub view Timeline(found: Findings, details: RequestDetails, today: Date) {
   live pins = pins_for(found.candidates + found.ruled_out)
 
   (start, end) = (@axis.percent(details.last_changed, 0.0), @axis.percent(details.noticed, 1.0))
+
   <figure class="timeline" aria-label="When the backups were taken">
     <div class="track" style.--levels="{(@pins.map(pin => pin.level).max() else 0) + 1}">
-      <div class="band" style.left="{start.round_to(1)}%" style.right="{(100.0 - end).round_to(1)}%"></div>
+      <div
+        class="band"
+        style.left="{start.round_to(1)}%"
+        style.right="{(100.0 - end).round_to(1)}%"
+      ></div>
       for pin in @pins key pin.backup.id {
         <span
           class="pin {look_of(pin.backup)}"

@@ -1,0 +1,97 @@
+// The operators' queue.
+import fields
+import time
+import extra/data_table
+import ../../src/queue
+import ../../src/summaries { RequestList, Summary }
+import ./deadlines { Deadline, soon_days }
+import ./layout { Shell }
+import ./paths
+import ./runway { Runway }
+import ./stages { StageBadge, stage_label }
+
+view QueueScreen() at "/queue" in Shell {
+  live list = await Server.queue.open()
+
+  <title>"Queue"</title>
+  <header>
+    <hgroup>
+      <h1>"Queue"</h1>
+      <p>"The request whose last candidate disappears soonest is first."</p>
+    </hgroup>
+  </header>
+  <Totals list={@list}/>
+  <QueueTable list={@list}/>
+}
+
+view Totals(list: RequestList) {
+  live days_left = list.requests.filter_map(request => {
+    request.last_chance.map(day => time.days_between(list.today, day))
+  })
+
+  urgent = @days_left.count(days => days <= soon_days)
+
+  <dl class="stats">
+    <div><dt>"Open requests"</dt><dd>"{list.requests.size}"</dd></div>
+    <div><dt>"Last chance within a week"</dt><dd class.danger={urgent > 0}>"{urgent}"</dd></div>
+    <div>
+      <dt>"No candidates"</dt>
+      <dd>"{list.requests.count(request => request.stage is :nothing_left)}"</dd>
+    </div>
+  </dl>
+}
+
+// What the table sorts, searches and filters by. `place` is the request's place in the queue.
+data Line {
+  id: Text,
+  place: Int,
+  folder: Text,
+  researcher: Text,
+  area: Text,
+  stage: Text,
+  candidate_count: Int,
+}
+
+Line is fields.Fields
+
+fn Line.new(place: Int, request: Summary) -> Line {
+  Summary { id, folder, researcher, area, .. } = request
+  (stage, candidate_count) = (stage_label(request.stage), request.erase_dates.size)
+  Line { id, place, folder, researcher, area, stage, candidate_count }
+}
+
+view QueueTable(list: RequestList) {
+  live lines = List.filled_by(list.requests.size, i => Line(i + 1, list.requests[i]))
+  live columns = [
+    data_table.column("folder", "Request", cell_class: "wrap", also_shows: ["researcher"]),
+    data_table.column("area", "Area", filter: true),
+    data_table.column("stage", "Stage", filter: true),
+    data_table.column("candidate_count", "Candidates"),
+    data_table.column("place", "Last chance", searchable: false),
+  ]
+  live table = data_table.table(@lines, line => line.id, @columns, default_sort: "place")
+
+  <data_table.DataTable
+    table={@table}
+    label="Open requests"
+    empty="Nobody is waiting for a folder."
+  >
+    view cell(line, field) {
+      request = list.requests.get(line.place - 1) else return
+      match field {
+        "folder" => <RequestLink request={request}/>
+        "stage" => <StageBadge stage={request.stage}/>
+        "candidate_count" => <Runway erase_dates={request.erase_dates} today={list.today}/>
+        "place" => if request.last_chance is some(day) { <Deadline day={day} today={list.today}/> }
+        else => "{@table.cell_text(line, field)}"
+      }
+    }
+  </data_table.DataTable>
+}
+
+pub view RequestLink(request: Summary) {
+  <span class="two-lines request-link">
+    <a class="row-link" href="/requests/{request.id}">{paths.name_of(request.folder)}</a>
+    <small>{request.researcher}</small>
+  </span>
+}

@@ -1,0 +1,58 @@
+import test_tabs { css }
+import server/scenarios { becomes_true, wait }
+import ./desk { Desk, column, day, open_desk }
+import ./main { play }
+
+with scenarios
+
+// The order that they're asked in differs from that of their first, their newest and their last
+// candidates.
+fn desk_with_four_requests() -> Desk {
+  desk = open_desk()
+  desk.add_backup("monthly", -20, 15)
+  desk.add_backup("nightly", -19, 0)
+  desk.add_backup("weekly", -10, 7)
+  desk.ask("/home/ann/hopeless", -3, -1)
+  desk.ask("/home/ann/roomy", -20, -18)
+  desk.ask("/home/ann/tight", -11, -9)
+  desk.ask("/home/ann/also tight", -19, -9)
+  desk
+}
+
+test "the queue goes by each request's last candidate, and then by who asked first" with test_tabs {
+  play(() => {
+    tab = desk_with_four_requests().olga.open_tab("/")
+    expect tab.texts(css(".row-link")) == ["tight", "also tight", "roomy", "hopeless"]
+    expect column(tab, 3) == ["In the queue", "In the queue", "In the queue", "No candidates"]
+    expect column(tab, 4) == ["1", "2", "2", "0"]
+    expect column(tab, 5) == ["In 7 days Mar 8", "In 7 days Mar 8", "In 15 days Mar 16", ""]
+    expect tab.texts(css(".stats dd")) == ["4", "2", "1"]
+
+    roomy = "tbody tr:nth-child(3)"
+    expect tab.attribute(css("{roomy} .bar"), "style") == "width: 50%;"
+    expect tab.attribute(css("{roomy} .mark:nth-child(2)"), "style") == "left: 0%;"
+  })
+}
+
+test "a candidate stops counting on the day after its erase date" {
+  play(() => {
+    desk = desk_with_four_requests()
+    wait(7 * 24h)
+    expect desk.olga.send(Server.queue.open()).requests.map(it => it.last_chance)
+      == [day(7), day(7), day(15), none]
+    wait(24h)
+    expect desk.olga.send(Server.queue.open()).requests.map(it => it.last_chance)
+      == [day(15), none, none, none]
+  })
+}
+
+test "an open queue shows a new request by itself, and only to operators" with test_tabs {
+  play(() => {
+    desk = open_desk()
+    tab = desk.olga.open_tab("/queue")
+    expect tab.is_visible("Nobody is waiting for a folder.")
+    desk.ask("/home/ann/thesis", -3, -1)
+    expect becomes_true(10s, () => tab.texts(css(".row-link")) == ["thesis"])
+    expect desk.bo.send(Server.queue.open()) fails e and e.kind is :forbidden
+  })
+}
