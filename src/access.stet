@@ -4,7 +4,7 @@ import calls
 import server/backend { User }
 import server/private_rows { Private }
 import ./roles
-import ./rows { Backup, Request }
+import ./rows { Backup, Event, Request }
 import ./state { State }
 
 // Returns none unless the row is the user's own, or they're an operator.
@@ -48,6 +48,15 @@ pub fn own_ticket(db: State, user: User, id: Str) -> Ticket {
   }
 
   found
+}
+
+// Returns a request's events with their ids, oldest first.
+pub fn history(db: State, user: User, id: Str) -> List<(Text, Event)> {
+  found = ticket(db, user, id)
+  db.history.all().under(found.id).map(row => {
+    stored = row.value()
+    (row.key().1, read(user, stored) else panic("an event has its request's owner"))
+  })
 }
 
 // Researchers aren't told where a backup is kept.

@@ -4,6 +4,7 @@ import time { Date }
 import server/backend { Now, Tx, User }
 import server/private_rows { Private }
 import ./access
+import ./history
 import ./rows { Request, RequestDetails }
 import ./state { State }
 import ./summaries { RequestList, Summary }
@@ -31,6 +32,7 @@ export mutation add(user: User, edit db: State, edit tx: Tx, details: RequestDet
   check_details(db, details, db.date_at(tx.now))
   id = tx.new_id()
   db.requests.insert(id, Private(user.id, Request { details, filed_at: tx.now }))
+  history.record(edit db, edit tx, access.ticket(db, user, id), :asked)
   id
 }
 
@@ -43,8 +45,11 @@ export mutation update(
 ) -> RequestDetails {
   ticket = access.own_ticket(db, user, id)
   details = change.over(ticket.request.details)
+  if details == ticket.request.details { return details }
+
   check_details(db, details, db.date_at(tx.now))
   db.requests.put(id, Private(user.id, Request { ..ticket.request, details }))
+  history.record(edit db, edit tx, ticket, :corrected(ticket.request.details))
   details
 }
 

@@ -6,6 +6,7 @@ import ./account_mail
 import ./areas
 import ./backups
 import ./findings
+import ./history
 import ./people
 import ./queue
 import ./requests
@@ -25,6 +26,7 @@ pub fn add(edit router: backend.Router) {
   areas.add_routes(edit router)
   backups.add_routes(edit router)
   findings.add_routes(edit router)
+  history.add_routes(edit router)
   people.add_routes(edit router)
   queue.add_routes(edit router)
   requests.add_routes(edit router)

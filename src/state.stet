@@ -12,7 +12,7 @@ import server/store
 import ./candidates { Entry, Search }
 import ./roles
 import ./roles { Role }
-import ./rows { Area, Backup, Request, RequestDetails, UserName }
+import ./rows { Area, Backup, Event, Request, RequestDetails, UserName }
 
 pub type State {
   // By user id. Show these to others, and not email addresses.
@@ -22,6 +22,9 @@ pub type State {
 
   // By id. A folder's path can give away unpublished work, so these are read through access.stet.
   pub requests: store.Table<Text, Private<Request>, store.InMemory, RequestIndexes> = store.Table(),
+
+  // By request and id. A row's owner is the request's researcher.
+  pub history: store.Table<(Text, Text), Private<Event>> = store.Table(),
 
   // The desk's days begin and end in this zone. It's saved so that the rules can read it.
   pub time_zone: Text = "UTC",

@@ -14,12 +14,17 @@ const thesis = Request {
   filed_at: Moment.epoch(),
 }
 
+fn event_by(actor_id: Str) -> Private<Event> {
+  Private("ann", Event { actor_id, at: Moment.epoch(), what: :asked })
+}
+
 // Returns the name of the first rule that the edit breaks, or "" if it's allowed.
 fn broken_by(caller: Caller, make_edit: fn(edit State)) -> Text {
   var before = State {}
   before.areas.insert("home", home)
   before.backups.insert("tape", tape)
   before.requests.insert("thesis", Private("ann", thesis))
+  before.history.insert(("thesis", "1"), event_by("ann"))
   var after = copy before, tx = saved_state.fake_tx(caller.id, Moment.epoch(), caller.role.rank())
   make_edit(edit after)
   saved_state.run_rules(before, after, edit tx)
@@ -73,4 +78,12 @@ test "a request's storage area exists" {
   astray = Request { ..thesis, details: request_details("/x", "nowhere", -9, -1) }
   expect broken_by(ann, db => db.requests.put("new", Private("ann", astray)))
     == "a request's storage area exists"
+}
+
+test "a history can be added to in one's own name, and never rewritten" {
+  expect broken_by(olga, db => db.history.put(("thesis", "2"), event_by("olga"))) == ""
+  expect broken_by(olga, db => db.history.put(("thesis", "2"), event_by("ann")))
+    == "nobody adds to a history in someone else's name"
+  expect broken_by(ann, db => db.history.remove(("thesis", "1")))
+    == "a request's history is never rewritten"
 }

@@ -8,7 +8,7 @@ pub State is saved_state.Stored {
   staff_role = Role.operator.rank()  // This is the lowest rank for an export that takes `Staff`.
 
   fn rules(before: State, after: State, edit tx: saved_state.Tx) {
-    State { names, areas, backups, requests, time_zone } = after
+    State { names, areas, backups, requests, history, time_zone } = after
     (user_id, is_operator) = (copy tx.user_id, roles.is_operator(tx.role))
 
     only_own_name = names.all_changes(before.names, (id, _, _) => id == user_id)
@@ -35,6 +35,13 @@ pub State is saved_state.Stored {
       ((owner, _)) => owner == user_id,
     )
     tx.guard_rule("only its researcher says what a request asks for", in_own_words)
+
+    history_stays = history.all_old_rows(before.history, _ => false)
+    tx.guard_rule("a request's history is never rewritten", history_stays)
+
+    is_signed =
+      history.all_new_values(before.history, row => inside(row).actor_id, id => id == user_id)
+    tx.guard_rule("nobody adds to a history in someone else's name", is_signed)
   }
 
   // These are also tested on all the saved rows when a new build starts.
@@ -62,6 +69,6 @@ pub State is saved_state.Stored {
 }
 
 // The rules have to see into everyone's requests. main.stet claims that nothing else does this way.
-fn inside(row: Private<Request>) -> Request {
+fn inside<T: Copy + Owned>(row: Private<T>) -> T {
   row.read(private_rows.read_as(row.owner)) else panic("a row's owner can read it")
 }

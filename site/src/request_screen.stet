@@ -2,8 +2,10 @@
 import icons { Icon }
 import locale
 import ../../src/findings
+import ../../src/history
 import ../../src/requests { ShownRequest }
 import ./candidate_list { Candidates, RuledOut }
+import ./history_panel { HistoryPanel }
 import ./layout { Shell }
 import ./paths
 import ./stages { StageBadge }
@@ -12,6 +14,7 @@ import ./timeline { Timeline }
 view RequestScreen(id: Text) at "/requests/{id}" in Shell {
   live shown = await Server.requests.one(id)
   live found = await Server.findings.for_request(id)
+  live events = await Server.history.list(id)
   live name = paths.name_of(@shown.details.folder)
 
   <title>{@name}</title>
@@ -32,6 +35,7 @@ view RequestScreen(id: Text) at "/requests/{id}" in Shell {
     </div>
     <aside>
       <section class="card"><Facts shown={@shown}/></section>
+      <HistoryPanel request_id={id} events={@events} is_mine={@shown.is_mine}/>
     </aside>
   </div>
 }

@@ -1,0 +1,54 @@
+// A request's history, with the box for sending a message.
+import locale
+import widgets/relative_time { RelativeTime }
+import ../../src/history { ShownEvent }
+import ../../src/rows { Happening }
+
+pub view HistoryPanel(request_id: Text, events: List<ShownEvent>, is_mine: Bool) {
+  <section>
+    <h2>"History"</h2>
+    <ol class="history">
+      for event in events { <EventRow happened={event}/> }
+    </ol>
+    <form
+      key={request_id}
+      on.submit={
+        await Server.history.say(request_id, form)
+        form.reset()
+      }
+    >
+      <div>
+        <textarea
+          name="message"
+          rows="2"
+          aria-label="Message"
+          placeholder={if is_mine { "Write to the desk" } else { "Write to the researcher" }}
+          required
+        ></textarea>
+      </div>
+      <button>"Send"</button>
+    </form>
+  </section>
+}
+
+view EventRow(happened: ShownEvent) {
+  (deed, words) = describe(happened.what)
+
+  <li>
+    <p class="deed"><strong>{happened.who}</strong>" {deed}"</p>
+    <small class="muted"><RelativeTime at={happened.at} is_past={true}/></small>
+    if not words.is_blank() { <blockquote class="prose">{words}</blockquote> }
+  </li>
+}
+
+// Returns what was done, and any words that went with it.
+fn describe(what: Happening) -> (Text, Text) {
+  match what {
+    :asked => ("asked for this folder", "")
+    :corrected(was) => (
+      "corrected the request",
+      "It had {was.folder}, from {locale.date(was.last_changed)} to {locale.date(was.noticed)}.",
+    )
+    :said(message) => ("wrote", message)
+  }
+}

@@ -1,0 +1,29 @@
+// What has happened to a request, and the messages between its researcher and the desk.
+import server/backend { Tx, User }
+import server/private_rows { Private }
+import ./access { Ticket }
+import ./account
+import ./rows { Event, Happening, Message }
+import ./state { State }
+
+pub data ShownEvent { key id: Text, who: Text, at: Moment, what: Happening }
+
+// Gives the oldest first.
+export query list(user: User, db: State, id: Text) -> List<ShownEvent> {
+  access.history(db, user, id).map(((event_id, event)) => ShownEvent {
+    id: event_id,
+    who: account.name_of(db, event.actor_id),
+    at: event.at,
+    what: event.what,
+  })
+}
+
+export mutation say(user: User, edit db: State, edit tx: Tx, id: Text, message: Message) {
+  record(edit db, edit tx, access.ticket(db, user, id), :said(message))
+}
+
+// Adds something that the caller has just done to a request's history.
+pub fn record(edit db: State, edit tx: Tx, ticket: Ticket, what: Happening) {
+  event = Event { actor_id: tx.user_id, at: tx.now, what }
+  db.history.insert((ticket.id, tx.new_id()), Private(ticket.researcher_id, event))
+}
