@@ -4,7 +4,7 @@ import calls
 import server/backend { User }
 import server/private_rows { Private }
 import ./roles
-import ./rows { Backup, Event, Request }
+import ./rows { Backup, Event, Request, Reservation }
 import ./state { State }
 
 // Returns none unless the row is the user's own, or they're an operator.
@@ -57,6 +57,10 @@ pub fn history(db: State, user: User, id: Str) -> List<(Text, Event)> {
     stored = row.value()
     (row.key().1, read(user, stored) else panic("an event has its request's owner"))
   })
+}
+
+pub fn may_release(user: User, reservation: Reservation) -> Bool {
+  roles.is_admin(user.role) or (roles.is_operator(user.role) and reservation.operator_id == user.id)
 }
 
 // Researchers aren't told where a backup is kept.

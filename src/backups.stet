@@ -2,9 +2,11 @@
 import calls { Edit, Seen }
 import time { Date }
 import unicode
-import server/backend { Now, Staff, Tx }
+import server/backend { Now, Staff, Tx, User }
+import ./access
 import ./account
 import ./areas
+import ./reservations
 import ./rows { Backup, BackupDetails, Erasure }
 import ./state { State }
 
@@ -51,6 +53,14 @@ export mutation update(
   saved = find(db, id)
   if saved.erasure is not none { fail calls.invalid("That backup has been marked erased.") }
   details = change.over(saved.details)
+  holds_the_same =
+    details.taken_on == saved.details.taken_on and details.area_ids == saved.details.area_ids
+  if db.is_reserved(id) and not holds_the_same {
+    fail calls.invalid(
+      "That backup is reserved, so its storage areas and the day it was taken can't change."
+    )
+  }
+
   check_details(db, id, details, db.date_at(tx.now))
   db.backups.put(id, Backup { details })
   details
@@ -60,7 +70,16 @@ export mutation mark_erased(staff: Staff, edit db: State, edit tx: Tx, seen: See
   id = seen.value.id
   saved = find(db, id)
   if saved.erasure is not none { fail calls.invalid("That backup is already marked erased.") }
+  if db.reservation_by_another(id, tx.user_id) is some(reservation) {
+    name = account.name_of(db, reservation.operator_id)
+    fail calls.forbidden("{name} has reserved that backup, so nobody else can mark it erased.")
+  }
+
   seen.check_unchanged(facts_of(id, saved))
+  for (_, request_id) in db.reservations.keys_in(:under(id)) {
+    reservations.end(edit db, edit tx, access.ticket(db, User.of_staff(staff), request_id), id)
+  }
+
   erasure = Erasure { operator_id: staff.id, day: db.date_at(tx.now) }
   db.backups.put(id, Backup { ..saved, erasure })
 }
@@ -77,6 +96,10 @@ export mutation put_back(_: Staff, edit db: State, seen: Seen<BackupFacts>) {
 // This is for a backup that was listed by mistake.
 export mutation remove(_: Staff, edit db: State, seen: Seen<BackupFacts>) {
   id = seen.value.id
+  if db.is_reserved(id) {
+    fail calls.invalid("That backup is reserved, so it can't be removed.")
+  }
+
   seen.check_unchanged(facts_of(id, find(db, id)))
   db.backups.remove(id)
 }

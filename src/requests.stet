@@ -5,6 +5,7 @@ import server/backend { Now, Tx, User }
 import server/private_rows { Private }
 import ./access
 import ./history
+import ./reservations
 import ./rows { Request, RequestDetails }
 import ./state { State }
 import ./summaries { RequestList, Summary }
@@ -47,9 +48,16 @@ export mutation update(
   details = change.over(ticket.request.details)
   if details == ticket.request.details { return details }
 
-  check_details(db, details, db.date_at(tx.now))
+  day = db.date_at(tx.now)
+  check_details(db, details, day)
   db.requests.put(id, Private(user.id, Request { ..ticket.request, details }))
   history.record(edit db, edit tx, ticket, :corrected(ticket.request.details))
+  for backup_id in db.reserved_for(id) {
+    if db.standing(id, details, backup_id, day) != some(:candidate) {
+      reservations.end(edit db, edit tx, ticket, backup_id)
+    }
+  }
+
   details
 }
 

@@ -10,6 +10,7 @@ import ./history
 import ./people
 import ./queue
 import ./requests
+import ./reservations
 import ./reset
 import ./state { database }
 
@@ -30,6 +31,7 @@ pub fn add(edit router: backend.Router) {
   people.add_routes(edit router)
   queue.add_routes(edit router)
   requests.add_routes(edit router)
+  reservations.add_routes(edit router)
   reset.add_routes(edit router)
   backend.add_sign_out(edit router, database)
   router.background(() => account_mail.send_codes(database))

@@ -57,11 +57,18 @@ pub data RequestDetails {
 // The researcher who asked is the owner of the private row that holds this.
 pub data Request { details: RequestDetails, filed_at: Moment }
 
+pub data Reservation { operator_id: Text }
+
 // ## History
 
 pub type Message = Text
   where not it.is_blank() and it.char_count() <= 2_000, "Write a message of up to 2,000 characters."
 
-pub type Happening = asked | corrected(was: RequestDetails) | said(Message)
+pub type Happening =
+  | asked
+  | corrected(was: RequestDetails)
+  | said(Message)
+  | reserved(Label)
+  | released(Label)
 
 pub data Event { actor_id: Text, at: Moment, what: Happening }

@@ -9,10 +9,10 @@ import server/members
 import server/private_rows { Private }
 import server/saved_state
 import server/store
-import ./candidates { Entry, Search }
+import ./candidates { Entry, Search, Standing }
 import ./roles
 import ./roles { Role }
-import ./rows { Area, Backup, Event, Request, RequestDetails, UserName }
+import ./rows { Area, Backup, Event, Request, RequestDetails, Reservation, UserName }
 
 pub type State {
   // By user id. Show these to others, and not email addresses.
@@ -22,6 +22,10 @@ pub type State {
 
   // By id. A folder's path can give away unpublished work, so these are read through access.stet.
   pub requests: store.Table<Text, Private<Request>, store.InMemory, RequestIndexes> = store.Table(),
+
+  // By backup and request.
+  pub reservations: store.Table<(Text, Text), Reservation, store.InMemory, ReservationIndexes> =
+    store.Table(),
 
   // By request and id. A row's owner is the request's researcher.
   pub history: store.Table<(Text, Text), Private<Event>> = store.Table(),
@@ -56,6 +60,12 @@ pub RequestIndexes is store.Indexes<Text, Private<Request>> {
   }
 }
 
+pub data ReservationIndexes { request: store.Index<Text> }
+
+pub ReservationIndexes is store.Indexes<(Text, Text), Reservation> {
+  fn add_keys(edit self, key: (Text, Text), _reservation: Reservation) { @request.add(key.1) }
+}
+
 // Returns the date at the desk.
 pub fn State.date_at(self, moment: Moment) -> Date {
   zone = tzdata.load(@time_zone) else panic("main only saves a zone that exists")
@@ -67,8 +77,20 @@ pub fn State.is_area_in_use(self, area_id: Str) -> Bool {
     or @backups.all().values().any(backup => backup.details.area_ids.has(area_id))
 }
 
+pub fn State.is_reserved(self, backup_id: Str) -> Bool { @reservations.count_under(backup_id) > 0 }
+
+// Returns a reservation of this backup that isn't this operator's, if there is one.
+pub fn State.reservation_by_another(self, backup_id: Str, operator_id: Str) -> Reservation? {
+  @reservations.all().under(backup_id).values().first_where(it => it.operator_id != operator_id)
+}
+
+// Returns the ids of the backups that are reserved for a request.
+pub fn State.reserved_for(self, request_id: Str) -> List<Text> {
+  @reservations.all_with_key(it => it.request, request_id).keys().map(key => key.0)
+}
+
 pub fn State.entry(self, id: Str, backup: Backup) -> Entry {
-  Entry { id, backup, is_reserved: false }
+  Entry { id, backup, is_reserved: @is_reserved(id) }
 }
 
 // Returns every backup that isn't marked erased.
@@ -91,4 +113,16 @@ pub const store_options: saved_state.Options = saved_state.Options {
     // This lets an admin who leaves be removed by another.
     top_role: Role.admin.rank(),
   },
+}
+
+// Returns none if there's no such backup.
+pub fn State.standing(
+  self,
+  request_id: Str,
+  details: RequestDetails,
+  backup_id: Str,
+  today: Date,
+) -> Standing? {
+  backup = try @backups.get(backup_id)
+  @search_for(request_id, details).standing(@entry(backup_id, backup), today)
 }

@@ -1,11 +1,13 @@
 // These tests break each rule on purpose. The mutations never do, so nothing else would notice if a
 // rule were weakened or removed.
-import ./desk { backup_details, request_details }
+import ./desk { backup_details, day, request_details }
 
 data Caller { id: Text, role: Role }
 
 const ann = Caller { id: "ann", role: :researcher }
 const olga = Caller { id: "olga", role: :operator }
+const omar = Caller { id: "omar", role: :operator }
+const admin = Caller { id: "admin", role: :admin }
 const home = Area { details: rows.AreaDetails { name: "Home", root: "/home" } }
 const tape = Backup { details: backup_details("T1", "home", -5, 5) }
 
@@ -18,14 +20,18 @@ fn event_by(actor_id: Str) -> Private<Event> {
   Private("ann", Event { actor_id, at: Moment.epoch(), what: :asked })
 }
 
-// Returns the name of the first rule that the edit breaks, or "" if it's allowed.
+// Returns the name of the first rule that the edit breaks, or "" if it's allowed. It starts from
+// Ann's request, which has two candidates. Olga has reserved the one that's "held".
 fn broken_by(caller: Caller, make_edit: fn(edit State)) -> Text {
   var before = State {}
   before.areas.insert("home", home)
   before.backups.insert("tape", tape)
   before.requests.insert("thesis", Private("ann", thesis))
   before.history.insert(("thesis", "1"), event_by("ann"))
-  var after = copy before, tx = saved_state.fake_tx(caller.id, Moment.epoch(), caller.role.rank())
+  before.backups.insert("held", Backup { details: backup_details("T0", "home", -6, 5) })
+  before.reservations.insert(("held", "thesis"), Reservation { operator_id: "olga" })
+  var after = copy before
+  var tx = saved_state.fake_tx(caller.id, day(0).start_of_day(), caller.role.rank())
   make_edit(edit after)
   saved_state.run_rules(before, after, edit tx)
   if tx.broken_rule is some(rule) { "{rule.text()}" } else { "" }
@@ -86,4 +92,47 @@ test "a history can be added to in one's own name, and never rewritten" {
     == "nobody adds to a history in someone else's name"
   expect broken_by(ann, db => db.history.remove(("thesis", "1")))
     == "a request's history is never rewritten"
+}
+
+fn erase(edit db: State, id: Str) {
+  _ = db.backups.update(id, backup => backup.erasure = rows.Erasure {
+    operator_id: "",
+    day: day(0),
+  })
+
+  db.reservations.remove((id, "thesis"))
+}
+
+test "a reserved backup isn't erased or removed by another operator" {
+  (other, rule) =
+    (each(omar, admin), "a reserved backup isn't erased or removed by another operator")
+  expect broken_by(olga, db => erase(edit db, "held")) == ""
+  expect broken_by(other, db => erase(edit db, "tape")) == ""
+  expect broken_by(other, db => erase(edit db, "held")) == rule
+  expect broken_by(other, db => db.backups.remove("held")) == rule
+}
+
+fn reserve(edit db: State, backup_id: Str, operator_id: Str) {
+  db.reservations.put((backup_id, "thesis"), Reservation { operator_id })
+}
+
+test "an operator reserves only a candidate, in their own name" {
+  rule = "an operator reserves only a candidate, in their own name"
+  expect broken_by(omar, db => reserve(edit db, "tape", "omar")) == ""
+  expect broken_by(omar, db => reserve(edit db, "tape", "olga")) == rule
+  expect broken_by(omar, db => reserve(edit db, "no such", "omar")) == rule
+  expect broken_by(ann, db => reserve(edit db, "tape", "ann")) == rule
+}
+
+test "only its operator, an admin or the researcher ends a reservation" {
+  rule = "only its operator, an admin or the researcher ends a reservation"
+  expect broken_by(each(olga, admin, ann), db => db.reservations.remove(("held", "thesis"))) == ""
+  expect broken_by(omar, db => db.reservations.remove(("held", "thesis"))) == rule
+  expect broken_by(omar, db => reserve(edit db, "held", "omar")) == rule
+}
+
+test "a reserved backup is still a candidate" {
+  too_early = Backup { details: backup_details("T0", "home", -30, 5) }
+  expect broken_by(olga, db => db.backups.put("held", too_early))
+    == "a reserved backup is still a candidate"
 }

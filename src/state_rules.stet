@@ -8,7 +8,7 @@ pub State is saved_state.Stored {
   staff_role = Role.operator.rank()  // This is the lowest rank for an export that takes `Staff`.
 
   fn rules(before: State, after: State, edit tx: saved_state.Tx) {
-    State { names, areas, backups, requests, history, time_zone } = after
+    State { names, areas, backups, requests, reservations, history, time_zone } = after
     (user_id, is_operator) = (copy tx.user_id, roles.is_operator(tx.role))
 
     only_own_name = names.all_changes(before.names, (id, _, _) => id == user_id)
@@ -36,6 +36,37 @@ pub State is saved_state.Stored {
     )
     tx.guard_rule("only its researcher says what a request asks for", in_own_words)
 
+    spares_reserved = backups.all_changes(before.backups, (id, _, backup) => {
+      is_kept = backup is some(kept) and kept.erasure is none
+      is_kept or before.reservation_by_another(id, user_id) is none
+    })
+
+    tx.guard_rule("a reserved backup isn't erased or removed by another operator", spares_reserved)
+
+    today = before.date_at(tx.now)
+    reserves_properly = reservations.all_changes(
+      before.reservations,
+      ((backup_id, id), _, made) => {
+        reservation = made else return true
+        is_operator
+          and reservation.operator_id == user_id
+          and before.is_candidate(id, backup_id, today)
+      },
+    )
+    tx.guard_rule("an operator reserves only a candidate, in their own name", reserves_properly)
+
+    releases_properly = reservations.all_changes(before.reservations, ((_, id), ended, _) => {
+      reservation = ended else return true
+      reservation.operator_id == user_id
+        or roles.is_admin(tx.role)
+        or before.requests.get(id)?.owner == user_id
+    })
+
+    tx.guard_rule(
+      "only its operator, an admin or the researcher ends a reservation",
+      releases_properly,
+    )
+
     history_stays = history.all_old_rows(before.history, _ => false)
     tx.guard_rule("a request's history is never rewritten", history_stays)
 
@@ -46,7 +77,7 @@ pub State is saved_state.Stored {
 
   // These are also tested on all the saved rows when a new build starts.
   fn invariants(before: State, after: State, edit checks: saved_state.Checks) {
-    State { areas, backups, requests, .. } = after
+    State { areas, backups, requests, reservations, .. } = after
 
     covers_real_areas = backups.all_new_values(
       before.backups,
@@ -65,7 +96,19 @@ pub State is saved_state.Stored {
     areas_stay =
       areas.all_changes(before.areas, (id, _, _) => areas.has(id) or not after.is_area_in_use(id))
     checks.guard_rule("a storage area that's in use isn't removed", areas_stay)
+
+    // There are only ever a few reservations, so this looks at all of them. The day makes no
+    // difference, since a reserved backup doesn't expire.
+    any_day = time.date(Moment.epoch())
+    still_fit =
+      reservations.all().keys().all(((backup_id, id)) => after.is_candidate(id, backup_id, any_day))
+    checks.guard_rule("a reserved backup is still a candidate", still_fit)
   }
+}
+
+fn State.is_candidate(self, request_id: Str, backup_id: Str, today: Date) -> Bool {
+  row = @requests.get(request_id) else return false
+  @standing(request_id, inside(row).details, backup_id, today) == some(:candidate)
 }
 
 // The rules have to see into everyone's requests. main.stet claims that nothing else does this way.

@@ -4,11 +4,13 @@ import ./access { Ticket }
 import ./account
 import ./areas
 import ./candidates { Entry }
+import ./reservations
 import ./state { State }
 
-pub type Stage = queued | nothing_left
+pub type Stage = queued | in_progress | nothing_left
 
 // `erase_dates` has one date for each candidate, and `last_chance` is the latest of them.
+// `operators` names those who have reserved one.
 pub data Summary {
   key id: Text,
   folder: Text,
@@ -16,6 +18,7 @@ pub data Summary {
   researcher: Text,
   filed_at: Moment,
   stage: Stage,
+  operators: List<Text>,
   erase_dates: List<Date>,
   last_chance: Date?,
 }
@@ -30,14 +33,22 @@ pub fn list_of(db: State, tickets: [Ticket], today: Date) -> RequestList {
 pub fn summary_of(db: State, ticket: Ticket, shelf: [Entry], today: Date) -> Summary {
   details = ticket.request.details
   found = db.search_for(ticket.id, details).candidates(shelf, today)
+  holders = db.reserved_for(ticket.id).filter_map(id => reservations.holder_name(db, id, ticket.id))
   Summary {
     id: ticket.id,
     folder: details.folder,
     area: areas.name_of(db, details.area_id),
     researcher: account.name_of(db, ticket.researcher_id),
     filed_at: ticket.request.filed_at,
-    stage: if found.is_empty() { :nothing_left } else { :queued },
+    stage: stage_of(has_candidates: not found.is_empty(), has_reservations: not holders.is_empty()),
+    operators: Set.of(holders).into_list(),
     erase_dates: found.map(entry => entry.backup.details.erases_on),
     last_chance: candidates.last_chance(found),
   }
+}
+
+table stage_of(has_candidates: Bool, has_reservations: Bool) -> Stage {
+  false | _     => :nothing_left
+  true  | true  => :in_progress
+  true  | false => :queued
 }

@@ -50,5 +50,7 @@ fn describe(what: Happening) -> (Text, Text) {
       "It had {was.folder}, from {locale.date(was.last_changed)} to {locale.date(was.noticed)}.",
     )
     :said(message) => ("wrote", message)
+    :reserved(label) => ("reserved {label}", "")
+    :released(label) => ("released {label}", "")
   }
 }

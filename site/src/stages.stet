@@ -3,11 +3,13 @@ import ../../src/summaries { Stage }
 
 pub table stage_label(stage: Stage) -> Str {
   :queued       => "In the queue"
+  :in_progress  => "Being tried"
   :nothing_left => "No candidates"
 }
 
 table stage_tone(stage: Stage) -> Literal {
   :queued       => ""
+  :in_progress  => "primary"
   :nothing_left => "danger"
 }
 

@@ -1,0 +1,68 @@
+// An operator reserves a candidate to say that they'll try it, and to keep it from being erased.
+import calls { Seen }
+import time { Date }
+import server/backend { Staff, Tx, User }
+import ./access { Ticket }
+import ./account
+import ./backups
+import ./candidates { Standing }
+import ./history
+import ./rows { Reservation }
+import ./state { State }
+
+export mutation reserve(staff: Staff, edit db: State, edit tx: Tx, id: Text, backup_id: Text) {
+  ticket = access.ticket(db, User.of_staff(staff), id)
+  check_is_candidate(db, ticket, backup_id, db.date_at(tx.now))
+  if holder_name(db, backup_id, id) is some(name) {
+    fail calls.invalid("{name} has already reserved that backup for this request.")
+  }
+
+  db.reservations.insert((backup_id, id), Reservation { operator_id: tx.user_id })
+  history.record(edit db, edit tx, ticket, :reserved(backups.find(db, backup_id).details.label))
+}
+
+// `holder` is the name of the operator whose reservation the caller saw.
+export mutation release(
+  staff: Staff,
+  edit db: State,
+  edit tx: Tx,
+  id: Text,
+  backup_id: Text,
+  holder: Seen<Text?>,
+) {
+  ticket = access.ticket(db, User.of_staff(staff), id)
+  reservation = db.reservations.get((backup_id, id)) else return
+  if not access.may_release(User.of_staff(staff), reservation) {
+    name = account.name_of(db, reservation.operator_id)
+    fail calls.forbidden("Only {name} or an admin can release that reservation.")
+  }
+
+  holder.check_unchanged(holder_name(db, backup_id, id))
+  end(edit db, edit tx, ticket, backup_id)
+}
+
+// Ends a reservation, and says so in the request's history.
+pub fn end(edit db: State, edit tx: Tx, ticket: Ticket, backup_id: Str) {
+  db.reservations.remove((backup_id, ticket.id))
+  history.record(edit db, edit tx, ticket, :released(backups.find(db, backup_id).details.label))
+}
+
+pub fn holder_name(db: State, backup_id: Str, request_id: Str) -> Text? {
+  db.reservations.get((backup_id, request_id)).map(it => account.name_of(db, it.operator_id))
+}
+
+pub fn check_is_candidate(db: State, ticket: Ticket, backup_id: Str, today: Date) {
+  standing = db.standing(ticket.id, ticket.request.details, backup_id, today)
+    else fail calls.not_found("That backup has been removed from the list.")
+  if objection(standing) is some(reason) { fail calls.invalid(reason) }
+}
+
+table objection(standing: Standing) -> Str? {
+  :candidate  => none
+  :tried      => "That backup has already been tried for this request."
+  :other_area => "That backup doesn't cover this request's storage area."
+  :too_early  => "That backup was taken before the folder's last change."
+  :too_late   => "That backup was taken after the damage was noticed."
+  :erased     => "That backup has been marked erased."
+  :expired    => "That backup is past its erase date. If it's still there, move that date first."
+}
