@@ -46,6 +46,11 @@ td dialog { text-align: start; white-space: normal }
 .backups > li > :first-child { flex: 1 1 11rem; overflow-wrap: anywhere }
 .backups small { display: block }
 .backups small.warning, .field > small.warning { color: var(--warning) }
+.backups .badge { margin-top: 0.25rem }
+.backups .buttons { --gap: 0.4rem; flex: none }
+.needs { display: grid; gap: 0.25rem; margin: 0; padding: 0; list-style: none }
+.needs li { display: flex; flex-wrap: wrap; align-items: center; gap: 0.2rem 0.4rem; margin: 0; white-space: normal }
+.needs a { overflow-wrap: anywhere }
 .lifetime { text-align: end }
 .facts { display: grid; grid-template-columns: 1fr 1fr; gap: 0.9rem 1rem }
 .facts dt { color: var(--muted-foreground); font-size: 0.85rem; font-weight: 400 }

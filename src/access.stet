@@ -59,6 +59,15 @@ pub fn history(db: State, user: User, id: Str) -> List<(Text, Event)> {
   })
 }
 
+pub type BackupAction = reserve | release
+
+// Returns what the user may do with a candidate, given any reservation of it for this request.
+pub fn candidate_actions(user: User, reservation: Reservation?) -> List<BackupAction> {
+  if not roles.is_operator(user.role) { return [] }
+  held = reservation else return [:reserve]
+  if may_release(user, held) { [:release] } else { [] }
+}
+
 pub fn may_release(user: User, reservation: Reservation) -> Bool {
   roles.is_admin(user.role) or (roles.is_operator(user.role) and reservation.operator_id == user.id)
 }

@@ -6,34 +6,44 @@ import server/backend { Now, Staff, Tx, User }
 import ./access
 import ./account
 import ./areas
-import ./reservations
+import ./history
+import ./needs { Need }
 import ./rows { Backup, BackupDetails, Erasure }
 import ./state { State }
 
-// What an operator goes by when they erase or remove a backup.
-pub data BackupFacts { id: Text, details: BackupDetails, is_erased: Bool }
+// What an operator goes by when they erase or remove a backup. `last_for` has the ids of the
+// requests that have no other candidate.
+pub data BackupFacts { id: Text, details: BackupDetails, is_erased: Bool, last_for: List<Text> }
 
 pub data ListedBackup {
   facts: BackupFacts,
   area_names: List<Text>,
   erased_by: Text?,
   erased_on: Date?,
+  needed_by: List<Need>,
+  may_erase: Bool,
 }
 
 pub data BackupList { today: Date, backups: List<ListedBackup> }
 
 // Gives either the backups that are marked erased, or the rest.
-export query list(_: Staff, db: State, now: Now, is_erased: Bool) -> BackupList {
-  found = db.backups.all_with_key(it => it.is_erased, is_erased).to_list()
-  BackupList {
-    today: db.date_at(now),
-    backups: found.map(((id, backup)) => ListedBackup {
-      facts: facts_of(id, backup),
+export query list(staff: Staff, db: State, now: Now, is_erased: Bool) -> BackupList {
+  today = db.date_at(now)
+  needed = needs.by_backup(db, User.of_staff(staff), today)
+  backups = db.backups.all_with_key(it => it.is_erased, is_erased).map(row => {
+    (id, backup) = (row.key(), row.value())
+    needed_by = needed.get(id) else []
+    ListedBackup {
+      facts: facts_of(id, backup, needed_by),
       area_names: backup.details.area_ids.map(area_id => areas.name_of(db, area_id)),
       erased_by: backup.erasure.map(erasure => account.name_of(db, erasure.operator_id)),
       erased_on: backup.erasure?.day,
-    }),
-  }
+      needed_by,
+      may_erase: db.reservation_by_another(id, staff.id) is none,
+    }
+  })
+
+  BackupList { today, backups }
 }
 
 export mutation add(_: Staff, edit db: State, edit tx: Tx, details: BackupDetails) -> Text {
@@ -75,12 +85,16 @@ export mutation mark_erased(staff: Staff, edit db: State, edit tx: Tx, seen: See
     fail calls.forbidden("{name} has reserved that backup, so nobody else can mark it erased.")
   }
 
-  seen.check_unchanged(facts_of(id, saved))
-  for (_, request_id) in db.reservations.keys_in(:under(id)) {
-    reservations.end(edit db, edit tx, access.ticket(db, User.of_staff(staff), request_id), id)
+  (operator, today) = (User.of_staff(staff), db.date_at(tx.now))
+  needed_by = needs.by_backup(db, operator, today).get(id) else []
+  seen.check_unchanged(facts_of(id, saved, needed_by))
+  for need in needed_by {
+    db.reservations.remove((id, need.request_id))
+    ticket = access.ticket(db, operator, need.request_id)
+    history.record(edit db, edit tx, ticket, :erased(saved.details.label))
   }
 
-  erasure = Erasure { operator_id: staff.id, day: db.date_at(tx.now) }
+  erasure = Erasure { operator_id: staff.id, day: today }
   db.backups.put(id, Backup { ..saved, erasure })
 }
 
@@ -88,19 +102,20 @@ export mutation mark_erased(staff: Staff, edit db: State, edit tx: Tx, seen: See
 export mutation put_back(_: Staff, edit db: State, seen: Seen<BackupFacts>) {
   id = seen.value.id
   saved = find(db, id)
-  seen.check_unchanged(facts_of(id, saved))
+  seen.check_unchanged(facts_of(id, saved, []))
   check_label_is_free(db, id, saved.details.label)
   db.backups.put(id, Backup { ..saved, erasure: none })
 }
 
 // This is for a backup that was listed by mistake.
-export mutation remove(_: Staff, edit db: State, seen: Seen<BackupFacts>) {
+export mutation remove(staff: Staff, edit db: State, edit tx: Tx, seen: Seen<BackupFacts>) {
   id = seen.value.id
   if db.is_reserved(id) {
     fail calls.invalid("That backup is reserved, so it can't be removed.")
   }
 
-  seen.check_unchanged(facts_of(id, find(db, id)))
+  needed_by = needs.by_backup(db, User.of_staff(staff), db.date_at(tx.now)).get(id) else []
+  seen.check_unchanged(facts_of(id, find(db, id), needed_by))
   db.backups.remove(id)
 }
 
@@ -108,8 +123,9 @@ pub fn find(db: State, id: Str) -> Backup {
   db.backups.get(id) else fail calls.not_found("That backup has been removed from the list.")
 }
 
-fn facts_of(id: Str, backup: Backup) -> BackupFacts {
-  BackupFacts { id, details: backup.details, is_erased: backup.erasure is not none }
+fn facts_of(id: Str, backup: Backup, needed_by: [Need]) -> BackupFacts {
+  last_for = needed_by.filter(need => need.is_last).map(need => need.request_id)
+  BackupFacts { id, details: backup.details, is_erased: backup.erasure is not none, last_for }
 }
 
 fn check_details(db: State, id: Str, details: BackupDetails, today: Date) {

@@ -1,8 +1,9 @@
 // What the backups hold for one request: its candidates, and why the others around them aren't.
 import time { Date }
 import server/backend { Now, User }
-import ./access
+import ./access { BackupAction }
 import ./candidates { Entry, Search, Standing }
+import ./reservations
 import ./rows { BackupDetails }
 import ./state { State }
 
@@ -13,6 +14,8 @@ pub data ShownBackup {
   erases_on: Date,
   location: Text,
   standing: Standing,
+  reserved_by: Text?,
+  may: List<BackupAction>,
 }
 
 // Both lists are newest first. `ruled_out` has the area's other backups from `first_day` through
@@ -37,8 +40,9 @@ export query for_request(user: User, db: State, now: Now, id: Text) -> Findings 
   Findings {
     first_day,
     last_day,
-    candidates: search.candidates(shelf, today).map(entry => shown(user, entry, :candidate)),
-    ruled_out: ruled_out.map(entry => shown(user, entry, search.standing(entry, today))),
+    candidates: search.candidates(shelf, today)
+      .map(entry => shown(db, user, id, entry, :candidate)),
+    ruled_out: ruled_out.map(entry => shown(db, user, id, entry, search.standing(entry, today))),
     older_copy: older_copy(search, shelf, today),
   }
 }
@@ -63,10 +67,19 @@ export query outlook(
   }
 }
 
-fn shown(user: User, entry: Entry, standing: Standing) -> ShownBackup {
+fn shown(db: State, user: User, request_id: Str, entry: Entry, standing: Standing) -> ShownBackup {
   BackupDetails { label, taken_on, erases_on, .. } = entry.backup.details
-  location = access.location_of(user, entry.backup)
-  ShownBackup { id: entry.id, label, taken_on, erases_on, location, standing }
+  reservation = db.reservations.get((entry.id, request_id))
+  ShownBackup {
+    id: entry.id,
+    label,
+    taken_on,
+    erases_on,
+    location: access.location_of(user, entry.backup),
+    standing,
+    reserved_by: reservations.holder_name(db, entry.id, request_id),
+    may: if standing is :candidate { access.candidate_actions(user, reservation) } else { [] },
+  }
 }
 
 fn days_around(search: Search) -> (Date, Date) {

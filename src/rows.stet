@@ -70,5 +70,6 @@ pub type Happening =
   | said(Message)
   | reserved(Label)
   | released(Label)
+  | erased(Label)
 
 pub data Event { actor_id: Text, at: Moment, what: Happening }

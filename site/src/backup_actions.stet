@@ -11,6 +11,7 @@ import ./deadlines { short_date }
 pub view BackupActions(backup: ListedBackup, today: Date) {
   live facts = backup.facts
   live label = @facts.details.label
+  live is_reserved = backup.needed_by.any(need => need.reserved_by is not none)
   live decision = calls.deciding_on(@facts)
   var is_editing = false
   var is_listing_next = false
@@ -32,7 +33,7 @@ pub view BackupActions(backup: ListedBackup, today: Date) {
   action remove() {
     skip if running
 
-    detail = "This is for a backup that was listed by mistake. It can't be undone."
+    detail = "This is for a backup that was listed by mistake. {who_needs(backup)}"
     if await dialog.confirm(
       "Remove {@label}?",
       detail: detail,
@@ -52,8 +53,12 @@ pub view BackupActions(backup: ListedBackup, today: Date) {
     } else {
       <menus.MenuItem on.click={@is_editing = true}>"Edit"</menus.MenuItem>
       <menus.MenuItem on.click={@is_listing_next = true}>"List another like it"</menus.MenuItem>
-      <menus.MenuItem on.click={mark_erased()}>"Mark erased"</menus.MenuItem>
-      <menus.MenuItem on.click={remove()}>"Remove from the list"</menus.MenuItem>
+      <menus.MenuItem disabled={not backup.may_erase} on.click={mark_erased()}>
+        "Mark erased"
+      </menus.MenuItem>
+      <menus.MenuItem disabled={@is_reserved} on.click={remove()}>
+        "Remove from the list"
+      </menus.MenuItem>
     }
   </menus.Menu>
   if @is_editing {
@@ -66,9 +71,17 @@ pub view BackupActions(backup: ListedBackup, today: Date) {
 
 fn erase_warning(backup: ListedBackup, today: Date) -> Text {
   erases_on = backup.facts.details.erases_on
-  if erases_on > today {
-    "It isn't due to be erased until {short_date(erases_on, today)}."
+  if erases_on <= today { return who_needs(backup) }
+  "It isn't due to be erased until {short_date(erases_on, today)}. {who_needs(backup)}"
+}
+
+fn who_needs(backup: ListedBackup) -> Text {
+  (last_for, needed_by) = (backup.facts.last_for.size, backup.needed_by.size)
+  if last_for > 0 {
+    "It's the last candidate for {last_for.with_noun("open request", "open requests")}."
+  } else if needed_by > 0 {
+    "It's a candidate for {needed_by.with_noun("open request", "open requests")}, but not the only one."
   } else {
-    ""
+    "It isn't a candidate for any open request."
   }
 }

@@ -5,10 +5,13 @@ import time { Date }
 import extra/data_table
 import widgets/tabs
 import ../../src/backups { ListedBackup }
+import ../../src/needs { Need }
 import ./backup_actions { BackupActions }
 import ./backup_forms { NewBackupDialog }
+import ./candidate_list { Reserved }
 import ./deadlines { Deadline, short_date }
 import ./layout { Shell }
+import ./paths
 
 table Shelf | title: Str        | default_sort: Str | when_empty: Str {
   kept      | "On the shelf"    | "erases_on"       | "No backups are listed yet."
@@ -28,7 +31,9 @@ view BackupsScreen(edit shelf: Shelf = :kept) at "/backups" in Shell {
   <header>
     <hgroup>
       <h1>"Backups"</h1>
-      <p>"A backup counts through its erase date. After that it's presumed gone."</p>
+      <p>
+        "A backup counts through its erase date. After that it's presumed gone, unless it's reserved."
+      </p>
     </hgroup>
     <button class="primary" on.click={@is_adding = true}>
       <Icon name={icons.plus}/>
@@ -76,6 +81,7 @@ view BackupTable(shelf: Shelf, listed: List<ListedBackup>, today: Date) {
     data_table.column("areas", "Covers", cell_class: "wrap"),
     data_table.column("taken_on", "Taken"),
     data_table.column("erases_on", if shelf is :erased { "Erased" } else { "Erase date" }),
+    data_table.column("needs", "Needed for", hidden: shelf is :erased, has_data: false),
     data_table.actions_column("Actions"),
   ]
   live table = data_table.table(
@@ -94,6 +100,7 @@ view BackupTable(shelf: Shelf, listed: List<ListedBackup>, today: Date) {
         </span>
         "taken_on" => "{short_date(line.taken_on, today)}"
         "erases_on" => <EraseDate backup={backup} today={today}/>
+        "needs" => <Needs needs={backup.needed_by}/>
         "actions" => <BackupActions backup={backup} today={today}/>
         else => "{@table.cell_text(line, field)}"
       }
@@ -107,4 +114,16 @@ view EraseDate(backup: ListedBackup, today: Date) {
   } else {
     <Deadline day={backup.facts.details.erases_on} today={today}/>
   }
+}
+
+view Needs(needs: List<Need>) {
+  <ul class="needs">
+    for need in needs {
+      <li>
+        <a href="/requests/{need.request_id}">{paths.name_of(need.folder)}</a>
+        if need.is_last { <span class="badge danger">"Last candidate"</span> }
+        if need.reserved_by is some(name) { <Reserved by={name}/> }
+      </li>
+    }
+  </ul>
 }

@@ -1,9 +1,11 @@
 // The backups that bear on a request.
+import icons { Icon }
 import time { Date }
 import ../../src/candidates { Standing }
 import ../../src/findings { Findings, ShownBackup }
 import ../../src/requests { ShownRequest }
 import ../../src/rows { RequestDetails }
+import ./candidate_actions { CandidateActions }
 import ./deadlines { short_date }
 
 pub view Candidates(shown: ShownRequest, found: Findings) {
@@ -30,6 +32,7 @@ view CandidateRow(shown: ShownRequest, backup: ShownBackup) {
       if doubt_about(backup, shown.details) is some(doubt) {
         <small class="warning">{doubt}</small>
       }
+      if backup.reserved_by is some(name) { <Reserved by={name}/> }
     </div>
     <span class="two-lines lifetime">
       <strong class={deadlines.tone(backup.erases_on, shown.today)}>
@@ -37,7 +40,14 @@ view CandidateRow(shown: ShownRequest, backup: ShownBackup) {
       </strong>
       <small>{short_date(backup.erases_on, shown.today)}</small>
     </span>
+    if not backup.may.is_empty() {
+      <div class="row buttons"><CandidateActions shown={shown} backup={backup}/></div>
+    }
   </li>
+}
+
+pub view Reserved(by: Str) {
+  <span class="badge primary"><Icon name={icons.lock}/>"Reserved by {by}"</span>
 }
 
 view BackupName(backup: ShownBackup, today: Date) {
@@ -50,6 +60,7 @@ view BackupName(backup: ShownBackup, today: Date) {
 
 fn lifetime(erases_on: Date, today: Date) -> Text {
   days = time.days_between(today, erases_on)
+  if days < 0 { return "Held past its date" }
   if days == 0 { "Last day" } else { "{days.with_noun("day", "days")} left" }
 }
 

@@ -52,5 +52,6 @@ fn describe(what: Happening) -> (Text, Text) {
     :said(message) => ("wrote", message)
     :reserved(label) => ("reserved {label}", "")
     :released(label) => ("released {label}", "")
+    :erased(label) => ("marked the candidate {label} erased", "")
   }
 }

@@ -1,5 +1,6 @@
 // The operators' queue.
 import fields
+import locale
 import time
 import extra/data_table
 import ../../src/queue
@@ -80,7 +81,7 @@ view QueueTable(list: RequestList) {
       request = list.requests.get(line.place - 1) else return
       match field {
         "folder" => <RequestLink request={request}/>
-        "stage" => <StageBadge stage={request.stage}/>
+        "stage" => <StageCell request={request}/>
         "candidate_count" => <Runway erase_dates={request.erase_dates} today={list.today}/>
         "place" => if request.last_chance is some(day) { <Deadline day={day} today={list.today}/> }
         else => "{@table.cell_text(line, field)}"
@@ -93,5 +94,12 @@ pub view RequestLink(request: Summary) {
   <span class="two-lines request-link">
     <a class="row-link" href="/requests/{request.id}">{paths.name_of(request.folder)}</a>
     <small>{request.researcher}</small>
+  </span>
+}
+
+view StageCell(request: Summary) {
+  <span class="two-lines">
+    <span><StageBadge stage={request.stage}/></span>
+    if request.stage is :in_progress { <small>"by {locale.list(request.operators)}"</small> }
   </span>
 }

@@ -1,0 +1,62 @@
+import calls { Seen }
+import test_tabs { css }
+import server/scenarios { becomes_true }
+import ./backups
+import ./desk { column, open_desk, refusal }
+import ./history
+import ./main { play }
+
+with scenarios
+
+test "a backup isn't erased from a screen that doesn't show it as someone's last chance" {
+  play(() => {
+    desk = open_desk()
+    tape = desk.add_backup("T1", -5, 0)
+    stale = desk.backup(tape).facts
+    id = desk.ask("/home/ann/thesis", -9, -3)
+    expect refusal(desk.omar, Server.backups.mark_erased(Seen.of(stale))).contains("changed since")
+    desk.omar.send(Server.backups.mark_erased(Seen.of(desk.backup(tape).facts)))
+    expect desk.ann.send(Server.history.list(id)).map(it => it.what) == [:asked, :erased("T1")]
+  })
+}
+
+test "the list of backups says who needs each, and warns before the last is erased" with test_tabs {
+  play(() => {
+    desk = open_desk()
+    for (label, taken, erases) in [("T1", -5, 0), ("T2", -8, 1), ("T3", -1, 2)] {
+      desk.add_backup(label, taken, erases)
+    }
+
+    desk.ask("/home/ann/thesis", -6, -3)
+    desk.ask("/home/ann/data", -9, -3)
+    tab = desk.omar.open_tab("/backups")
+    expect column(tab, 5) == ["thesis Last candidate data", "data", ""]
+    tab.click("Actions for T1")
+    tab.click("Mark erased")
+    expect tab.has_text(css("dialog"), "It's the last candidate for 1 open request.")
+  })
+}
+
+test "an operator reserves a backup, and another sees that they can't erase it" with test_tabs {
+  play(() => {
+    desk = open_desk()
+    desk.add_backup("T1", -5, 0)
+    address = "/requests/{desk.ask("/home/ann/thesis", -6, -3)}"
+    (olgas, omars) = (desk.olga.open_tab(address), desk.omar.open_tab(address))
+    olgas.click("Reserve T1")
+    expect becomes_true(10s, () => omars.is_visible("Reserved by olga"))
+    expect not omars.is_visible("Reserve T1") and not omars.is_visible("Release T1")
+    expect not desk.ann.open_tab(address).is_visible("Release T1")
+
+    omars.click("Queue")
+    expect column(omars, 3) == ["Being tried by olga"]
+    omars.click("Backups")
+    expect column(omars, 5) == ["thesis Last candidate Reserved by olga"]
+    omars.click("Actions for T1")
+    expect omars.is_disabled("Mark erased")
+
+    olgas.click("Release T1")
+    expect olgas.texts(css(".deed"))[1..] == ["olga reserved T1", "olga released T1"]
+    expect becomes_true(10s, () => omars.is_enabled("Mark erased"))
+  })
+}
