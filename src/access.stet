@@ -20,6 +20,8 @@ pub fn read<T>(user: User, stored: Private<T>) -> read T? {
 // A request that the user may see, with its id and its researcher's.
 pub data Ticket { id: Text, researcher_id: Text, request: Request }
 
+pub fn Ticket.save(self, edit db: State) { db.requests.put(@id, Private(@researcher_id, @request)) }
+
 // Someone else's request gets the same answer as one that doesn't exist.
 pub fn ticket(db: State, user: User, id: Str) -> Ticket {
   if db.requests.get(id) is some(stored) and read(user, stored) is some(request) {

@@ -74,6 +74,7 @@ fn set_up_users(name: Str) -> Customer {
       "/_calls/backups/*",
       "/_calls/queue/*",
       "/_calls/reservations/*",
+      "/_calls/tries/*",
       "/_calls/areas/* except /_calls/areas/list",
     ],
     refused: [(signed_out, "/_calls/account/me"), (clerk, only_for_admins)],

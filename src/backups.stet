@@ -114,6 +114,10 @@ export mutation remove(staff: Staff, edit db: State, edit tx: Tx, seen: Seen<Bac
     fail calls.invalid("That backup is reserved, so it can't be removed.")
   }
 
+  if db.tries.count_by(it => it.backup, id) > 0 {
+    fail calls.invalid("That backup has been tried for a request, so it has to stay listed.")
+  }
+
   needed_by = needs.by_backup(db, User.of_staff(staff), db.date_at(tx.now)).get(id) else []
   seen.check_unchanged(facts_of(id, find(db, id), needed_by))
   db.backups.remove(id)

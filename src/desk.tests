@@ -1,5 +1,5 @@
 // What the scenes share: a desk with its people and two storage areas, and short ways to use it.
-import calls
+import calls { ExportCall, Seen }
 import test_tabs { BrowserTab, css }
 import time { Date }
 import server/scenarios { TestClient }
@@ -8,7 +8,8 @@ import ./areas
 import ./backups { ListedBackup }
 import ./people { invited }
 import ./requests { ShownRequest }
-import ./rows { AreaDetails, BackupDetails, RequestDetails }
+import ./rows { AreaDetails, BackupDetails, Outcome, RequestDetails }
+import ./tries
 
 // Ann and Bo are researchers, and Olga and Omar are operators. The areas are known by their ids.
 pub data Desk {
@@ -72,8 +73,13 @@ pub fn Desk.ask(self, folder: Str, changed: Int, noticed: Int) -> ignorable Text
 // Returns a request as an operator sees it now.
 pub fn Desk.request(self, id: Str) -> ShownRequest { @olga.send(Server.requests.one(id)) }
 
+// Returns the call that records a try, from a screen that shows the request as it is now.
+pub fn Desk.trying(self, id: Str, backup_id: Str, outcome: Outcome) -> ExportCall<()> {
+  Server.tries.record(id, backup_id, Seen.of(@request(id).details), outcome, "See /restores/ann")
+}
+
 // Sends a call, and returns the words that it's refused with, or "" if it works.
-pub fn refusal<T: Owned>(client: TestClient, call: calls.ExportCall<T>) -> Text {
+pub fn refusal<T: Owned>(client: TestClient, call: ExportCall<T>) -> Text {
   _ = client.send(call) catch error { return error.message }
   ""
 }

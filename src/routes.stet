@@ -13,6 +13,7 @@ import ./requests
 import ./reservations
 import ./reset
 import ./state { database }
+import ./tries
 
 // To keep one user from filling the server, add `calls_per_tenant` (`stet doc OVERLOAD`).
 pub fn config() -> http.Config {
@@ -33,6 +34,7 @@ pub fn add(edit router: backend.Router) {
   requests.add_routes(edit router)
   reservations.add_routes(edit router)
   reset.add_routes(edit router)
+  tries.add_routes(edit router)
   backend.add_sign_out(edit router, database)
   router.background(() => account_mail.send_codes(database))
   router.background(() => account_mail.send_links(database))

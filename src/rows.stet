@@ -54,10 +54,16 @@ pub data RequestDetails {
   story: Note,
 } where last_changed <= noticed, "The damage can't have been noticed before the last change."
 
+// A good copy that's been put back for the researcher. The note says where it is.
+pub data Restore { backup_id: Text, note: Note }
+
 // The researcher who asked is the owner of the private row that holds this.
-pub data Request { details: RequestDetails, filed_at: Moment }
+pub data Request { details: RequestDetails, filed_at: Moment, restore: Restore? = none }
 
 pub data Reservation { operator_id: Text }
+
+pub type Outcome = good | damaged | missing
+pub data Try { outcome: Outcome, operator_id: Text }
 
 // ## History
 
@@ -71,5 +77,7 @@ pub type Happening =
   | reserved(Label)
   | released(Label)
   | erased(Label)
+  | tried(Label, Outcome, Note)
+  | undid_try(Label)
 
 pub data Event { actor_id: Text, at: Moment, what: Happening }

@@ -12,7 +12,7 @@ import server/store
 import ./candidates { Entry, Search, Standing }
 import ./roles
 import ./roles { Role }
-import ./rows { Area, Backup, Event, Request, RequestDetails, Reservation, UserName }
+import ./rows { Area, Backup, Event, Request, RequestDetails, Reservation, Try, UserName }
 
 pub type State {
   // By user id. Show these to others, and not email addresses.
@@ -26,6 +26,9 @@ pub type State {
   // By backup and request.
   pub reservations: store.Table<(Text, Text), Reservation, store.InMemory, ReservationIndexes> =
     store.Table(),
+
+  // By request and backup.
+  pub tries: store.Table<(Text, Text), Try, store.InMemory, TryIndexes> = store.Table(),
 
   // By request and id. A row's owner is the request's researcher.
   pub history: store.Table<(Text, Text), Private<Event>> = store.Table(),
@@ -66,6 +69,12 @@ pub ReservationIndexes is store.Indexes<(Text, Text), Reservation> {
   fn add_keys(edit self, key: (Text, Text), _reservation: Reservation) { @request.add(key.1) }
 }
 
+pub data TryIndexes { backup: store.Index<Text> }
+
+pub TryIndexes is store.Indexes<(Text, Text), Try> {
+  fn add_keys(edit self, key: (Text, Text), _made: Try) { @backup.add(key.1) }
+}
+
 // Returns the date at the desk.
 pub fn State.date_at(self, moment: Moment) -> Date {
   zone = tzdata.load(@time_zone) else panic("main only saves a zone that exists")
@@ -98,9 +107,10 @@ pub fn State.shelf(self) -> List<Entry> {
   @backups.all_with_key(it => it.is_erased, false).map(row => @entry(row.key(), row.value()))
 }
 
-pub fn State.search_for(self, _request_id: Str, details: RequestDetails) -> Search {
+pub fn State.search_for(self, request_id: Str, details: RequestDetails) -> Search {
   RequestDetails { area_id, last_changed, noticed, .. } = details
-  Search { area_id, last_changed, noticed }
+  tried = @tries.keys_in(:under(request_id)).map(key => key.1)
+  Search { area_id, last_changed, noticed, tried }
 }
 
 pub const database = saved_state.Database<State>.new()

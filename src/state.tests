@@ -29,6 +29,8 @@ fn broken_by(caller: Caller, make_edit: fn(edit State)) -> Text {
   before.requests.insert("thesis", Private("ann", thesis))
   before.history.insert(("thesis", "1"), event_by("ann"))
   before.backups.insert("held", Backup { details: backup_details("T0", "home", -6, 5) })
+  before.backups.insert("tried", Backup { details: backup_details("T9", "home", -7, 5) })
+  record(edit before, "tried", "olga", :damaged)
   before.reservations.insert(("held", "thesis"), Reservation { operator_id: "olga" })
   var after = copy before
   var tx = saved_state.fake_tx(caller.id, day(0).start_of_day(), caller.role.rank())
@@ -135,4 +137,34 @@ test "a reserved backup is still a candidate" {
   too_early = Backup { details: backup_details("T0", "home", -30, 5) }
   expect broken_by(olga, db => db.backups.put("held", too_early))
     == "a reserved backup is still a candidate"
+}
+
+fn record(edit db: State, backup_id: Str, operator_id: Str, outcome: rows.Outcome = :good) {
+  db.tries.put(("thesis", backup_id), Try { outcome, operator_id })
+}
+
+test "only operators record tries, of candidates and in their own name" {
+  rule = "only operators record tries, of candidates and in their own name"
+  expect broken_by(omar, db => record(edit db, "tape", "omar")) == ""
+  expect broken_by(omar, db => record(edit db, "tape", "olga")) == rule
+  expect broken_by(omar, db => record(edit db, "tried", "omar")) == rule
+  expect broken_by(ann, db => record(edit db, "tape", "ann")) == rule
+  expect broken_by(ann, db => db.tries.remove(("thesis", "tried"))) == rule
+}
+
+test "a backup that was tried isn't removed" {
+  expect broken_by(olga, db => db.backups.remove("tried"))
+    == "a backup that was tried isn't removed"
+}
+
+fn restore_from(edit db: State, backup_id: Str, outcome: rows.Outcome) {
+  record(edit db, backup_id, "olga", outcome)
+  restored = Request { ..thesis, restore: rows.Restore { backup_id, note: "" } }
+  db.requests.put("thesis", Private("ann", restored))
+}
+
+test "a restored copy comes from a good try" {
+  expect broken_by(olga, db => restore_from(edit db, "tape", :good)) == ""
+  expect broken_by(olga, db => restore_from(edit db, "tape", :damaged))
+    == "a restored copy comes from a good try"
 }

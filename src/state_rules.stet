@@ -8,7 +8,7 @@ pub State is saved_state.Stored {
   staff_role = Role.operator.rank()  // This is the lowest rank for an export that takes `Staff`.
 
   fn rules(before: State, after: State, edit tx: saved_state.Tx) {
-    State { names, areas, backups, requests, reservations, history, time_zone } = after
+    State { names, areas, backups, requests, reservations, tries, history, time_zone } = after
     (user_id, is_operator) = (copy tx.user_id, roles.is_operator(tx.role))
 
     only_own_name = names.all_changes(before.names, (id, _, _) => id == user_id)
@@ -67,6 +67,16 @@ pub State is saved_state.Stored {
       releases_properly,
     )
 
+    tries_properly = tries.all_changes(before.tries, ((id, backup_id), _, made) => {
+      recorded = made else return is_operator
+      is_operator and recorded.operator_id == user_id and before.is_candidate(id, backup_id, today)
+    })
+
+    tx.guard_rule(
+      "only operators record tries, of candidates and in their own name",
+      tries_properly,
+    )
+
     history_stays = history.all_old_rows(before.history, _ => false)
     tx.guard_rule("a request's history is never rewritten", history_stays)
 
@@ -77,7 +87,7 @@ pub State is saved_state.Stored {
 
   // These are also tested on all the saved rows when a new build starts.
   fn invariants(before: State, after: State, edit checks: saved_state.Checks) {
-    State { areas, backups, requests, reservations, .. } = after
+    State { areas, backups, requests, reservations, tries, .. } = after
 
     covers_real_areas = backups.all_new_values(
       before.backups,
@@ -103,12 +113,30 @@ pub State is saved_state.Stored {
     still_fit =
       reservations.all().keys().all(((backup_id, id)) => after.is_candidate(id, backup_id, any_day))
     checks.guard_rule("a reserved backup is still a candidate", still_fit)
+
+    tried_backups_stay = backups.all_changes(before.backups, (id, _, _) => {
+      backups.has(id) or tries.count_by(it => it.backup, id) == 0
+    })
+
+    checks.guard_rule("a backup that was tried isn't removed", tried_backups_stay)
+
+    rests_on_good_try = requests.all_changes(
+      before.requests,
+      (id, _, _) => after.has_sound_restore(id),
+    ) and tries.all_changes(before.tries, ((id, _), _, _) => after.has_sound_restore(id))
+    checks.guard_rule("a restored copy comes from a good try", rests_on_good_try)
   }
 }
 
 fn State.is_candidate(self, request_id: Str, backup_id: Str, today: Date) -> Bool {
   row = @requests.get(request_id) else return false
   @standing(request_id, inside(row).details, backup_id, today) == some(:candidate)
+}
+
+fn State.has_sound_restore(self, request_id: Str) -> Bool {
+  row = @requests.get(request_id) else return true
+  restore = inside(row).restore else return true
+  @tries.get((request_id, restore.backup_id))?.outcome == some(:good)
 }
 
 // The rules have to see into everyone's requests. main.stet claims that nothing else does this way.

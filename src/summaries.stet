@@ -7,7 +7,7 @@ import ./candidates { Entry }
 import ./reservations
 import ./state { State }
 
-pub type Stage = queued | in_progress | nothing_left
+pub type Stage = queued | in_progress | to_confirm | nothing_left
 
 // `erase_dates` has one date for each candidate, and `last_chance` is the latest of them.
 // `operators` names those who have reserved one.
@@ -40,15 +40,20 @@ pub fn summary_of(db: State, ticket: Ticket, shelf: [Entry], today: Date) -> Sum
     area: areas.name_of(db, details.area_id),
     researcher: account.name_of(db, ticket.researcher_id),
     filed_at: ticket.request.filed_at,
-    stage: stage_of(has_candidates: not found.is_empty(), has_reservations: not holders.is_empty()),
+    stage: stage_of(
+      is_restored: ticket.request.restore is not none,
+      has_candidates: not found.is_empty(),
+      has_reservations: not holders.is_empty(),
+    ),
     operators: Set.of(holders).into_list(),
     erase_dates: found.map(entry => entry.backup.details.erases_on),
     last_chance: candidates.last_chance(found),
   }
 }
 
-table stage_of(has_candidates: Bool, has_reservations: Bool) -> Stage {
-  false | _     => :nothing_left
-  true  | true  => :in_progress
-  true  | false => :queued
+table stage_of(is_restored: Bool, has_candidates: Bool, has_reservations: Bool) -> Stage {
+  true | _     | _     => :to_confirm
+  _    | false | _     => :nothing_left
+  _    | true  | true  => :in_progress
+  _    | true  | false => :queued
 }

@@ -53,5 +53,7 @@ fn describe(what: Happening) -> (Text, Text) {
     :reserved(label) => ("reserved {label}", "")
     :released(label) => ("released {label}", "")
     :erased(label) => ("marked the candidate {label} erased", "")
+    :tried(label, outcome, note) => ("tried {label}: {outcome.name}", note)
+    :undid_try(label) => ("undid the try of {label}", "")
   }
 }

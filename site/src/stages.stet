@@ -4,12 +4,14 @@ import ../../src/summaries { Stage }
 pub table stage_label(stage: Stage) -> Str {
   :queued       => "In the queue"
   :in_progress  => "Being tried"
+  :to_confirm   => "To confirm"
   :nothing_left => "No candidates"
 }
 
 table stage_tone(stage: Stage) -> Literal {
   :queued       => ""
   :in_progress  => "primary"
+  :to_confirm   => "warning"
   :nothing_left => "danger"
 }
 

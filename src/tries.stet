@@ -1,0 +1,75 @@
+// An operator records what they found in a candidate.
+import calls { Seen }
+import server/backend { Staff, Tx, User }
+import ./access { Ticket }
+import ./account
+import ./backups
+import ./history
+import ./reservations
+import ./rows { Note, Outcome, RequestDetails, Restore, Try }
+import ./state { State }
+
+// `looked_for` is the request as the operator saw it. If its path has been corrected since, they
+// may have looked in the wrong place.
+export mutation record(
+  staff: Staff,
+  edit db: State,
+  edit tx: Tx,
+  id: Text,
+  backup_id: Text,
+  looked_for: Seen<RequestDetails>,
+  outcome: Outcome,
+  note: Note,
+) {
+  var ticket = access.ticket(db, User.of_staff(staff), id)
+  reservations.check_is_candidate(db, ticket, backup_id, db.date_at(tx.now))
+  check_is_free_to_try(db, ticket, backup_id, tx.user_id)
+  looked_for.check_unchanged(ticket.request.details)
+  if outcome is :good {
+    if note.is_blank() {
+      fail calls.invalid("Tell the researcher where to find the copy.", field: "note")
+    }
+
+    ticket.request.restore = Restore { backup_id, note }
+    ticket.save(edit db)
+  }
+
+  db.tries.insert((id, backup_id), Try { outcome, operator_id: tx.user_id })
+  db.reservations.remove((backup_id, id))
+  label = backups.find(db, backup_id).details.label
+  history.record(edit db, edit tx, ticket, :tried(label, outcome, note))
+}
+
+// Takes back a try that was recorded by mistake, or that looked for the wrong path. Without this,
+// one slip would hide a good copy for ever.
+export mutation undo(
+  staff: Staff,
+  edit db: State,
+  edit tx: Tx,
+  id: Text,
+  backup_id: Text,
+  outcome: Seen<Outcome>,
+) {
+  var ticket = access.ticket(db, User.of_staff(staff), id)
+  saved = db.tries.get((id, backup_id)) else return
+  outcome.check_unchanged(saved.outcome)
+  if ticket.request.restore?.backup_id == backup_id {
+    ticket.request.restore = none
+    ticket.save(edit db)
+  }
+
+  db.tries.remove((id, backup_id))
+  history.record(edit db, edit tx, ticket, :undid_try(backups.find(db, backup_id).details.label))
+}
+
+fn check_is_free_to_try(db: State, ticket: Ticket, backup_id: Str, operator_id: Str) {
+  if ticket.request.restore is not none {
+    fail calls.invalid("A good copy is already waiting for the researcher's answer.")
+  }
+
+  holder_id = db.reservations.get((backup_id, ticket.id))?.operator_id else return
+  if holder_id != operator_id {
+    name = account.name_of(db, holder_id)
+    fail calls.forbidden("{name} has reserved that backup for this request, so the try is theirs.")
+  }
+}

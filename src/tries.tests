@@ -1,0 +1,83 @@
+import calls { Edit }
+import tasks
+import server/scenarios
+import ./desk { day, open_desk, refusal }
+import ./main { play }
+import ./requests
+
+with scenarios
+
+test "a tried backup stops being a candidate for that request alone, until the try is undone" {
+  play(() => {
+    desk = open_desk()
+    (id, other) = (desk.ask("/home/ann/thesis", -9, -3), desk.ask("/home/ann/data", -9, -3))
+    tape = desk.add_backup("T1", -5, 20)
+    desk.add_backup("T2", -6, 2)
+    desk.olga.send(Server.reservations.reserve(id, tape))
+    desk.olga.send(desk.trying(id, tape, :damaged))
+    expect desk.request(id).summary.last_chance == day(2)
+    expect desk.request(id).summary.operators.is_empty()
+    expect desk.request(other).summary.last_chance == day(20)
+    expect refusal(desk.omar, Server.reservations.reserve(id, tape))
+      == "That backup has already been tried for this request."
+    expect refusal(desk.omar, Server.backups.remove(Seen.of(desk.backup(tape).facts)))
+      == "That backup has been tried for a request, so it has to stay listed."
+
+    desk.omar.send(Server.tries.undo(id, tape, Seen.of(Outcome.damaged)))
+    expect desk.request(id).summary.last_chance == day(20)
+  })
+}
+
+test "only a candidate can be tried, and not one that another operator has reserved" {
+  play(() => {
+    desk = open_desk()
+    id = desk.ask("/home/ann/thesis", -9, -3)
+    tapes = [("early", -10, 9), ("late", -2, 9), ("expired", -5, -1), ("held", -5, 9)].map(
+      ((label, taken, erases)) => desk.add_backup(label, taken, erases)
+    )
+    desk.olga.send(Server.reservations.reserve(id, tapes[3]))
+    expect tapes.map(tape => refusal(desk.admin, desk.trying(id, tape, :missing))) == [
+      "That backup was taken before the folder's last change.",
+      "That backup was taken after the damage was noticed.",
+      "That backup is past its erase date. If it's still there, move that date first.",
+      "olga has reserved that backup for this request, so the try is theirs.",
+    ]
+
+    expect desk.ann.send(desk.trying(id, tapes[3], :good)) fails e and e.kind is :forbidden
+  })
+}
+
+test "a try isn't recorded if the path was corrected while the operator was looking" {
+  play(() => {
+    desk = open_desk()
+    id = desk.ask("/home/ann/tehsis", -9, -3)
+    (stale, was) =
+      (desk.trying(id, desk.add_backup("T1", -5, 9), :missing), desk.request(id).details)
+    corrected = RequestDetails { ..was, folder: "/home/ann/thesis" }
+    _ = desk.ann.send(Server.requests.update(id, Edit.of(was, corrected)))
+    expect refusal(desk.olga, stale).contains("changed since")
+  })
+}
+
+test "a good try waits for the researcher, and undoing it takes the offer back" {
+  play(() => {
+    desk = open_desk()
+    id = desk.ask("/home/ann/thesis", -9, -3)
+    (first, second) = (desk.add_backup("T1", -5, 9), desk.add_backup("T2", -6, 9))
+    desk.olga.send(desk.trying(id, first, :good))
+    expect desk.request(id).summary.stage is :to_confirm
+    expect refusal(desk.omar, desk.trying(id, second, :good))
+      == "A good copy is already waiting for the researcher's answer."
+    desk.olga.send(Server.tries.undo(id, first, Seen.of(Outcome.good)))
+    expect desk.request(id).summary.stage is :queued
+  })
+}
+
+test "when two operators record a try of one backup at once, the second is told" {
+  play(() => {
+    desk = open_desk()
+    call = desk.trying(desk.ask("/home/ann/thesis", -9, -3), desk.add_backup("T1", -5, 9), :damaged)
+    answers = tasks.map([copy desk.olga, copy desk.omar], operator => refusal(operator, call))
+    expect answers.sorted() == ["", "That backup has already been tried for this request."]
+  })
+}
