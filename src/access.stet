@@ -6,6 +6,7 @@ import server/private_rows { Private }
 import ./roles
 import ./rows { Backup, Event, Request, Reservation }
 import ./state { State }
+import ./summaries { Stage }
 
 // Returns none unless the row is the user's own, or they're an operator.
 pub fn read<T>(user: User, stored: Private<T>) -> read T? {
@@ -36,20 +37,51 @@ pub fn own_tickets(db: State, user: User) -> List<Ticket> {
   db.requests.all_with_key(it => it.researcher, user.id).keys().map(id => ticket(db, user, id))
 }
 
-pub fn all_tickets(db: State, operator: User) -> List<Ticket> {
-  db.requests.all().keys().map(id => ticket(db, operator, id))
+// Returns everyone's open requests, or else those that have ended.
+pub fn all_tickets(db: State, operator: User, is_open: Bool = true) -> List<Ticket> {
+  db.requests.all_with_key(it => it.is_open, is_open).keys().map(id => ticket(db, operator, id))
+}
+
+// Returns a request for an operator to work on.
+pub fn open_ticket(db: State, operator: User, id: Str) -> Ticket {
+  found = ticket(db, operator, id)
+  if found.request.ending is not none { fail calls.invalid(has_ended) }
+  found
 }
 
 pub fn is_researcher_of(user: User, found: Ticket) -> Bool { found.researcher_id == user.id }
 
-// Returns a request for something that only its researcher may do.
-pub fn own_ticket(db: State, user: User, id: Str) -> Ticket {
-  found = ticket(db, user, id)
-  if not is_researcher_of(user, found) {
-    fail calls.forbidden("Only the researcher who asked can do that.")
-  }
+pub type RequestAction = correct | confirm | turn_down | accept_loss | close | reopen
 
-  found
+// The page is sent this, so that it offers only what `permit` allows.
+pub fn request_actions(user: User, found: Ticket, stage: Stage) -> List<RequestAction> {
+  RequestAction.all.filter(
+    action => objection(action, stage, is_researcher_of(user, found)) is none
+  )
+}
+
+pub fn permit(user: User, found: Ticket, stage: Stage, action: RequestAction) {
+  if objection(action, stage, is_researcher_of(user, found)) is some(reason) {
+    fail calls.forbidden(reason)
+  }
+}
+
+const not_yours = "Only the researcher who asked can do that."
+const has_ended = "That request has ended."
+
+// The first row that matches wins.
+table objection(action: RequestAction, stage: Stage, is_researcher: Bool) -> Str? {
+  :correct or :confirm or :turn_down or :accept_loss | _  | false => not_yours
+  :reopen                | :recovered or :lost            | false => not_yours
+  :reopen                | :recovered or :lost or :closed | _     => none
+  :reopen                | _                              | _     => "That request is already open."
+  _                      | :recovered or :lost or :closed | _     => has_ended
+  :confirm or :turn_down | :to_confirm                    | _     => none
+  :confirm or :turn_down | _                              | _     => "No copy is waiting for an answer."
+  :correct               | :to_confirm                    | _     => "First say whether the copy is right."
+  :accept_loss           | :nothing_left                  | _     => none
+  :accept_loss           | _                              | _     => "There's still hope for that folder."
+  :correct or :close     | _                              | _     => none
 }
 
 // Returns a request's events with their ids, oldest first.

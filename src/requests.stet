@@ -3,12 +3,12 @@ import calls { Edit }
 import time { Date }
 import server/backend { Now, Tx, User }
 import server/private_rows { Private }
-import ./access
+import ./access { RequestAction }
 import ./history
 import ./reservations
 import ./rows { Request, RequestDetails }
 import ./state { State }
-import ./summaries { RequestList, Summary }
+import ./summaries { RequestList, Situation, Summary }
 
 export query today(_: User, db: State, now: Now) -> Date { db.date_at(now) }
 
@@ -17,13 +17,23 @@ export query mine(user: User, db: State, now: Now) -> RequestList {
   summaries.list_of(db, access.own_tickets(db, user).reversed(), db.date_at(now))
 }
 
-pub data ShownRequest { today: Date, summary: Summary, details: RequestDetails, is_mine: Bool }
+pub data ShownRequest {
+  today: Date,
+  summary: Summary,
+  situation: Situation,
+  details: RequestDetails,
+  is_mine: Bool,
+  may: List<RequestAction>,
+}
 
 export query one(user: User, db: State, now: Now, id: Text) -> ShownRequest {
   (ticket, today) = (access.ticket(db, user, id), db.date_at(now))
+  situation = summaries.situation_of(db, ticket, today)
   ShownRequest {
     today,
     summary: summaries.summary_of(db, ticket, db.shelf(), today),
+    may: access.request_actions(user, ticket, situation.stage),
+    situation,
     details: ticket.request.details,
     is_mine: access.is_researcher_of(user, ticket),
   }
@@ -44,11 +54,11 @@ export mutation update(
   id: Text,
   change: Edit<RequestDetails>,
 ) -> RequestDetails {
-  ticket = access.own_ticket(db, user, id)
+  (ticket, day) = (access.ticket(db, user, id), db.date_at(tx.now))
+  access.permit(user, ticket, summaries.situation_of(db, ticket, day).stage, :correct)
   details = change.over(ticket.request.details)
   if details == ticket.request.details { return details }
 
-  day = db.date_at(tx.now)
   check_details(db, details, day)
   db.requests.put(id, Private(user.id, Request { ..ticket.request, details }))
   history.record(edit db, edit tx, ticket, :corrected(ticket.request.details))

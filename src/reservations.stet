@@ -11,7 +11,7 @@ import ./rows { Reservation }
 import ./state { State }
 
 export mutation reserve(staff: Staff, edit db: State, edit tx: Tx, id: Text, backup_id: Text) {
-  ticket = access.ticket(db, User.of_staff(staff), id)
+  ticket = access.open_ticket(db, User.of_staff(staff), id)
   check_is_candidate(db, ticket, backup_id, db.date_at(tx.now))
   if holder_name(db, backup_id, id) is some(name) {
     fail calls.invalid("{name} has already reserved that backup for this request.")

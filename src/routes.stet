@@ -12,6 +12,7 @@ import ./queue
 import ./requests
 import ./reservations
 import ./reset
+import ./results
 import ./state { database }
 import ./tries
 
@@ -34,6 +35,7 @@ pub fn add(edit router: backend.Router) {
   requests.add_routes(edit router)
   reservations.add_routes(edit router)
   reset.add_routes(edit router)
+  results.add_routes(edit router)
   tries.add_routes(edit router)
   backend.add_sign_out(edit router, database)
   router.background(() => account_mail.send_codes(database))

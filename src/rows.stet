@@ -57,8 +57,16 @@ pub data RequestDetails {
 // A good copy that's been put back for the researcher. The note says where it is.
 pub data Restore { backup_id: Text, note: Note }
 
+// The first two are results, which the researcher has confirmed.
+pub type Ending = recovered | lost | closed
+
 // The researcher who asked is the owner of the private row that holds this.
-pub data Request { details: RequestDetails, filed_at: Moment, restore: Restore? = none }
+pub data Request {
+  details: RequestDetails,
+  filed_at: Moment,
+  restore: Restore? = none,
+  ending: Ending? = none,
+} where ending != some(:recovered) or restore is not none
 
 pub data Reservation { operator_id: Text }
 
@@ -79,5 +87,10 @@ pub type Happening =
   | erased(Label)
   | tried(Label, Outcome, Note)
   | undid_try(Label)
+  | confirmed
+  | turned_down(Message)
+  | accepted_loss
+  | closed(Note)
+  | reopened
 
 pub data Event { actor_id: Text, at: Moment, what: Happening }

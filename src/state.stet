@@ -12,7 +12,9 @@ import server/store
 import ./candidates { Entry, Search, Standing }
 import ./roles
 import ./roles { Role }
-import ./rows { Area, Backup, Event, Request, RequestDetails, Reservation, Try, UserName }
+import ./rows {
+  Area, Backup, Ending, Event, Request, RequestDetails, Reservation, Restore, Try, UserName,
+}
 
 pub type State {
   // By user id. Show these to others, and not email addresses.
@@ -54,11 +56,16 @@ pub BackupIndexes is store.Indexes<Text, Backup> {
   }
 }
 
-pub data RequestIndexes { researcher: store.Index<Text>, area: store.Index<Text> }
+pub data RequestIndexes {
+  researcher: store.Index<Text>,
+  area: store.Index<Text>,
+  is_open: store.Index<Bool>,
+}
 
 pub RequestIndexes is store.Indexes<Text, Private<Request>> {
   fn add_keys(edit self, _id: Text, row: Private<Request>) {
     @researcher.add(row.owner)
+    @is_open.add(row.read_for_index(@is_open).ending is none)
     @area.add(row.read_for_index(@area).details.area_id)
   }
 }

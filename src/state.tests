@@ -168,3 +168,15 @@ test "a restored copy comes from a good try" {
   expect broken_by(olga, db => restore_from(edit db, "tape", :damaged))
     == "a restored copy comes from a good try"
 }
+
+fn end_as(edit db: State, ending: Ending) {
+  db.requests.put("thesis", Private("ann", Request { ..thesis, ending }))
+  db.reservations.remove(("held", "thesis"))
+}
+
+test "only its researcher confirms a request's result, though the desk can close it" {
+  expect broken_by(ann, db => end_as(edit db, :lost)) == ""
+  expect broken_by(olga, db => end_as(edit db, :closed)) == ""
+  expect broken_by(each(olga, admin), db => end_as(edit db, :lost))
+    == "only its researcher confirms a request's result, or takes that back"
+}

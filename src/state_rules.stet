@@ -36,6 +36,15 @@ pub State is saved_state.Stored {
     )
     tx.guard_rule("only its researcher says what a request asks for", in_own_words)
 
+    own_results = requests.all_changes(before.requests, (_, old_row, new_row) => {
+      result_in(old_row) == result_in(new_row) or new_row?.owner == user_id
+    })
+
+    tx.guard_rule(
+      "only its researcher confirms a request's result, or takes that back",
+      own_results,
+    )
+
     spares_reserved = backups.all_changes(before.backups, (id, _, backup) => {
       is_kept = backup is some(kept) and kept.erasure is none
       is_kept or before.reservation_by_another(id, user_id) is none
@@ -128,15 +137,25 @@ pub State is saved_state.Stored {
   }
 }
 
+// A request that has ended has no candidates.
 fn State.is_candidate(self, request_id: Str, backup_id: Str, today: Date) -> Bool {
   row = @requests.get(request_id) else return false
-  @standing(request_id, inside(row).details, backup_id, today) == some(:candidate)
+  request = inside(row)
+  request.ending is none
+    and @standing(request_id, request.details, backup_id, today) == some(:candidate)
 }
 
 fn State.has_sound_restore(self, request_id: Str) -> Bool {
   row = @requests.get(request_id) else return true
   restore = inside(row).restore else return true
   @tries.get((request_id, restore.backup_id))?.outcome == some(:good)
+}
+
+// Returns what a researcher has confirmed, if anything.
+fn result_in(row: Private<Request>?) -> (Ending, Restore?)? {
+  request = inside(try row)
+  ending = try request.ending
+  if ending is :closed { none } else { (ending, request.restore) }
 }
 
 // The rules have to see into everyone's requests. main.stet claims that nothing else does this way.

@@ -1,13 +1,14 @@
-// A request as a list shows it.
+// How far a request has got, and how long it has left.
 import time { Date }
 import ./access { Ticket }
 import ./account
 import ./areas
 import ./candidates { Entry }
 import ./reservations
+import ./rows { BackupDetails, Ending, Request }
 import ./state { State }
 
-pub type Stage = queued | in_progress | to_confirm | nothing_left
+pub type Stage = queued | in_progress | to_confirm | nothing_left | recovered | lost | closed
 
 // `erase_dates` has one date for each candidate, and `last_chance` is the latest of them.
 // `operators` names those who have reserved one.
@@ -31,17 +32,23 @@ pub fn list_of(db: State, tickets: [Ticket], today: Date) -> RequestList {
 }
 
 pub fn summary_of(db: State, ticket: Ticket, shelf: [Entry], today: Date) -> Summary {
-  details = ticket.request.details
-  found = db.search_for(ticket.id, details).candidates(shelf, today)
+  Request { details, filed_at, restore, ending } = ticket.request
+  found = if ending is none {
+    db.search_for(ticket.id, details).candidates(shelf, today)
+  } else {
+    []
+  }
+
   holders = db.reserved_for(ticket.id).filter_map(id => reservations.holder_name(db, id, ticket.id))
   Summary {
     id: ticket.id,
     folder: details.folder,
     area: areas.name_of(db, details.area_id),
     researcher: account.name_of(db, ticket.researcher_id),
-    filed_at: ticket.request.filed_at,
+    filed_at,
     stage: stage_of(
-      is_restored: ticket.request.restore is not none,
+      ending,
+      is_restored: restore is not none,
       has_candidates: not found.is_empty(),
       has_reservations: not holders.is_empty(),
     ),
@@ -51,9 +58,33 @@ pub fn summary_of(db: State, ticket: Ticket, shelf: [Entry], today: Date) -> Sum
   }
 }
 
-table stage_of(is_restored: Bool, has_candidates: Bool, has_reservations: Bool) -> Stage {
-  true | _     | _     => :to_confirm
-  _    | false | _     => :nothing_left
-  _    | true  | true  => :in_progress
-  _    | true  | false => :queued
+table stage_of(
+  ending: Ending?,
+  is_restored: Bool,
+  has_candidates: Bool,
+  has_reservations: Bool,
+) -> Stage {
+  some(:recovered) | _    | _     | _     => :recovered
+  some(:lost)      | _    | _     | _     => :lost
+  some(:closed)    | _    | _     | _     => :closed
+  none             | true | _     | _     => :to_confirm
+  none             | _    | false | _     => :nothing_left
+  none             | _    | true  | true  => :in_progress
+  none             | _    | true  | false => :queued
+}
+
+// A good copy, as its researcher is told of it.
+pub data Offer { backup_id: Text, label: Text, taken_on: Date, note: Text }
+
+// What someone goes by when they answer, close or reopen a request.
+pub data Situation { id: Text, stage: Stage, offer: Offer? }
+
+pub fn situation_of(db: State, ticket: Ticket, today: Date) -> Situation {
+  offer = ticket.request.restore.map(restore => {
+    backup = db.backups.get(restore.backup_id) else panic("a backup that was tried isn't removed")
+    BackupDetails { label, taken_on, .. } = backup.details
+    Offer { backup_id: restore.backup_id, label, taken_on, note: restore.note }
+  })
+
+  Situation { id: ticket.id, stage: summary_of(db, ticket, db.shelf(), today).stage, offer }
 }

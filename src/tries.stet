@@ -21,7 +21,7 @@ export mutation record(
   outcome: Outcome,
   note: Note,
 ) {
-  var ticket = access.ticket(db, User.of_staff(staff), id)
+  var ticket = access.open_ticket(db, User.of_staff(staff), id)
   reservations.check_is_candidate(db, ticket, backup_id, db.date_at(tx.now))
   check_is_free_to_try(db, ticket, backup_id, tx.user_id)
   looked_for.check_unchanged(ticket.request.details)
@@ -50,7 +50,7 @@ export mutation undo(
   backup_id: Text,
   outcome: Seen<Outcome>,
 ) {
-  var ticket = access.ticket(db, User.of_staff(staff), id)
+  var ticket = access.open_ticket(db, User.of_staff(staff), id)
   saved = db.tries.get((id, backup_id)) else return
   outcome.check_unchanged(saved.outcome)
   if ticket.request.restore?.backup_id == backup_id {

@@ -55,5 +55,10 @@ fn describe(what: Happening) -> (Text, Text) {
     :erased(label) => ("marked the candidate {label} erased", "")
     :tried(label, outcome, note) => ("tried {label}: {outcome.name}", note)
     :undid_try(label) => ("undid the try of {label}", "")
+    :confirmed => ("confirmed that the folder is back", "")
+    :turned_down(reason) => ("turned the copy down", reason)
+    :accepted_loss => ("accepted that the folder is lost", "")
+    :closed(reason) => ("closed the request", reason)
+    :reopened => ("reopened the request", "")
   }
 }

@@ -23,7 +23,7 @@ view RequestScreen(id: Text) at "/requests/{id}" in Shell {
       <div class="row"><h1>{@name}</h1><StageBadge stage={@shown.summary.stage}/></div>
       <p class="path">{@shown.details.folder}</p>
     </hgroup>
-    if @shown.is_mine {
+    if @shown.may.has(:correct) {
       <a class="button" href="/requests/{id}/edit"><Icon name={icons.pencil}/>"Correct"</a>
     }
   </header>

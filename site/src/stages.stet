@@ -6,13 +6,18 @@ pub table stage_label(stage: Stage) -> Str {
   :in_progress  => "Being tried"
   :to_confirm   => "To confirm"
   :nothing_left => "No candidates"
+  :recovered    => "Recovered"
+  :lost         => "Not recovered"
+  :closed       => "Closed"
 }
 
 table stage_tone(stage: Stage) -> Literal {
-  :queued       => ""
-  :in_progress  => "primary"
-  :to_confirm   => "warning"
-  :nothing_left => "danger"
+  :queued          => ""
+  :in_progress     => "primary"
+  :to_confirm      => "warning"
+  :nothing_left    => "danger"
+  :recovered       => "success"
+  :lost or :closed => ""
 }
 
 pub view StageBadge(stage: Stage) {

@@ -1,0 +1,90 @@
+// How a request ends. Its researcher confirms the result, whether that's a copy or a loss.
+import calls { Seen }
+import server/backend { Tx, User }
+import ./access { RequestAction, Ticket }
+import ./account
+import ./history
+import ./reservations
+import ./rows { Ending, Message, Note }
+import ./state { State }
+import ./summaries { Situation }
+
+export mutation confirm(user: User, edit db: State, edit tx: Tx, seen: Seen<Situation>) {
+  ticket = decide(db, user, tx, seen, :confirm)
+  history.record(edit db, edit tx, ticket, :confirmed)
+  finish(edit db, edit tx, ticket, :recovered)
+}
+
+// The request goes back in the queue, and the backup stays tried.
+export mutation turn_down(
+  user: User,
+  edit db: State,
+  edit tx: Tx,
+  seen: Seen<Situation>,
+  reason: Message,
+) {
+  var ticket = decide(db, user, tx, seen, :turn_down)
+  ticket.request.restore = none
+  ticket.save(edit db)
+  history.record(edit db, edit tx, ticket, :turned_down(reason))
+}
+
+export mutation accept_loss(user: User, edit db: State, edit tx: Tx, seen: Seen<Situation>) {
+  ticket = decide(db, user, tx, seen, :accept_loss)
+  history.record(edit db, edit tx, ticket, :accepted_loss)
+  finish(edit db, edit tx, ticket, :lost)
+}
+
+// Ends a request with no result, as when the folder turns up or its researcher never answers.
+export mutation close(
+  user: User,
+  edit db: State,
+  edit tx: Tx,
+  seen: Seen<Situation>,
+  reason: Note,
+) {
+  ticket = decide(db, user, tx, seen, :close)
+  if not access.is_researcher_of(user, ticket) { check_desk_may_close(db, user, ticket, reason) }
+  history.record(edit db, edit tx, ticket, :closed(reason))
+  finish(edit db, edit tx, ticket, :closed)
+}
+
+export mutation reopen(user: User, edit db: State, edit tx: Tx, seen: Seen<Situation>) {
+  var ticket = decide(db, user, tx, seen, :reopen)
+  ticket.request.ending = none
+  ticket.save(edit db)
+  history.record(edit db, edit tx, ticket, :reopened)
+}
+
+// Returns the request, if the user may do this to it and it's still as they saw it.
+fn decide(db: State, user: User, tx: Tx, seen: Seen<Situation>, action: RequestAction) -> Ticket {
+  ticket = access.ticket(db, user, seen.value.id)
+  situation = summaries.situation_of(db, ticket, db.date_at(tx.now))
+  access.permit(user, ticket, situation.stage, action)
+  seen.check_unchanged(situation)
+  ticket
+}
+
+// Closing ends every reservation, so it mustn't be a way around another operator's.
+fn check_desk_may_close(db: State, operator: User, ticket: Ticket, reason: Str) {
+  for reservation in db.reservations.all_with_key(it => it.request, ticket.id).values() {
+    if not access.may_release(operator, reservation) {
+      name = account.name_of(db, reservation.operator_id)
+      fail calls.forbidden(
+        "{name} has reserved a backup for this request, and has to release it first."
+      )
+    }
+  }
+
+  if reason.is_blank() {
+    fail calls.invalid("Tell the researcher why.", field: "reason")
+  }
+}
+
+fn finish(edit db: State, edit tx: Tx, take ticket: Ticket, ending: Ending) {
+  ticket.request.ending = ending
+  ticket.save(edit db)
+  for backup_id in db.reserved_for(ticket.id) {
+    reservations.end(edit db, edit tx, ticket, backup_id)
+  }
+}

@@ -1,0 +1,90 @@
+import server/scenarios { wait }
+import ./desk { Desk, open_desk, refusal }
+import ./main { play }
+import ./queue
+import ./rows { Outcome }
+import ./tries
+
+with scenarios
+
+// Returns a request that has been restored from T1, and its other candidate, T2.
+fn with_a_good_copy() -> (Desk, Text, Text) {
+  desk = open_desk()
+  (id, fallback) = (desk.ask("/home/ann/thesis", -9, -3), desk.add_backup("T2", -6, 9))
+  desk.olga.send(desk.trying(id, desk.add_backup("T1", -5, 1), :good))
+  (desk, id, fallback)
+}
+
+fn seen(desk: Desk, id: Str) -> Seen<Situation> { Seen.of(desk.request(id).situation) }
+
+test "only the researcher confirms a copy, which ends the request and frees its backups" {
+  play(() => {
+    (desk, id, fallback) = with_a_good_copy()
+    desk.omar.send(Server.reservations.reserve(id, fallback))
+    confirming = Server.results.confirm(seen(desk, id))
+    expect refusal(desk.admin, confirming) == "Only the researcher who asked can do that."
+    expect refusal(desk.bo, confirming) == "There's no such request, or it isn't yours."
+
+    desk.ann.send(confirming)
+    expect desk.request(id).summary.stage is :recovered
+    expect desk.olga.send(Server.queue.open()).requests.is_empty()
+    expect desk.backup(fallback).may_erase and desk.backup(fallback).needed_by.is_empty()
+    expect refusal(desk.olga, Server.reservations.reserve(id, fallback))
+      == "That request has ended."
+    expect refusal(desk.olga, desk.trying(id, fallback, :damaged)) == "That request has ended."
+    expect refusal(desk.olga, Server.results.reopen(seen(desk, id)))
+      == "Only the researcher who asked can do that."
+  })
+}
+
+test "a copy that's turned down stays tried, and an old screen can't confirm the next one" {
+  play(() => {
+    (desk, id, fallback) = with_a_good_copy()
+    stale = Server.results.confirm(seen(desk, id))
+    desk.ann.send(Server.results.turn_down(seen(desk, id), "Chapter 4 is empty."))
+    expect desk.request(id).summary.erase_dates.size == 1
+    expect refusal(desk.ann, stale) == "No copy is waiting for an answer."
+    desk.olga.send(desk.trying(id, fallback, :good))
+    expect refusal(desk.ann, stale).contains("changed since")
+  })
+}
+
+test "a loss can only be accepted while there's nothing left to try" {
+  play(() => {
+    desk = open_desk()
+    id = desk.ask("/home/ann/thesis", -9, -3)
+    accepting = Server.results.accept_loss(seen(desk, id))
+    desk.add_backup("T1", -5, 0)
+    expect refusal(desk.ann, accepting) == "There's still hope for that folder."
+    wait(24h)
+    expect refusal(desk.olga, accepting) == "Only the researcher who asked can do that."
+    desk.ann.send(accepting)
+    expect desk.request(id).summary.stage is :lost
+  })
+}
+
+test "an operator can't get around a reservation by closing its request" {
+  play(() => {
+    desk = open_desk()
+    (id, tape) = (desk.ask("/home/ann/thesis", -9, -3), desk.add_backup("T1", -5, 1))
+    desk.olga.send(Server.reservations.reserve(id, tape))
+    expect refusal(desk.omar, Server.results.close(seen(desk, id), "I need the tape."))
+      == "olga has reserved a backup for this request, and has to release it first."
+    expect refusal(desk.olga, Server.results.close(seen(desk, id), " "))
+      == "Tell the researcher why."
+    desk.ann.send(Server.results.close(seen(desk, id), ""))
+    expect desk.backup(tape).may_erase
+  })
+}
+
+test "a request that the desk closed unanswered still has its copy when it's reopened" {
+  play(() => {
+    (desk, id, _) = with_a_good_copy()
+    desk.olga.send(Server.results.close(seen(desk, id), "We haven't heard from you."))
+    offer = desk.request(id).situation.offer else panic("the copy is still there")
+    expect refusal(desk.olga, Server.tries.undo(id, offer.backup_id, Seen.of(Outcome.good)))
+      == "That request has ended."
+    desk.ann.send(Server.results.reopen(seen(desk, id)))
+    expect desk.request(id).summary.stage is :to_confirm
+  })
+}
