@@ -48,6 +48,9 @@ td dialog { text-align: start; white-space: normal }
 .backups small.warning, .field > small.warning { color: var(--warning) }
 .backups .badge { margin-top: 0.25rem }
 .backups .buttons { --gap: 0.4rem; flex: none }
+.outcomes { display: grid; gap: 0.5rem }
+.outcomes label { display: flex; align-items: center; gap: 0.75rem; padding: 0.6rem 0.8rem; border: 1px solid var(--border); border-radius: var(--radius); cursor: pointer }
+.outcomes label:has(:checked) { border-color: var(--primary); background: var(--selected) }
 .needs { display: grid; gap: 0.25rem; margin: 0; padding: 0; list-style: none }
 .needs li { display: flex; flex-wrap: wrap; align-items: center; gap: 0.2rem 0.4rem; margin: 0; white-space: normal }
 .needs a { overflow-wrap: anywhere }

@@ -3,6 +3,7 @@
 import calls
 import server/backend { User }
 import server/private_rows { Private }
+import ./candidates { Standing }
 import ./roles
 import ./rows { Backup, Event, Request, Reservation }
 import ./state { State }
@@ -93,13 +94,19 @@ pub fn history(db: State, user: User, id: Str) -> List<(Text, Event)> {
   })
 }
 
-pub type BackupAction = reserve | release
+pub type BackupAction = reserve | release | record_try | undo_try
 
-// Returns what the user may do with a candidate, given any reservation of it for this request.
-pub fn candidate_actions(user: User, reservation: Reservation?) -> List<BackupAction> {
-  if not roles.is_operator(user.role) { return [] }
-  held = reservation else return [:reserve]
-  if may_release(user, held) { [:release] } else { [] }
+// Returns what the user may do with a backup, for this request.
+pub fn backup_actions(db: State, user: User, found: Ticket, backup_id: Str, standing: Standing) -> List<BackupAction> {
+  if not roles.is_operator(user.role) or found.request.ending is not none { return [] }
+  reservation = db.reservations.get((backup_id, found.id))
+  is_anothers = reservation is some(held) and held.operator_id != user.id
+  BackupAction.all.filter(action => match action {
+    :reserve => standing is :candidate and reservation is none
+    :release => reservation is some(held) and may_release(user, held)
+    :record_try => standing is :candidate and not is_anothers and found.request.restore is none
+    :undo_try => standing is :tried
+  })
 }
 
 pub fn may_release(user: User, reservation: Reservation) -> Bool {

@@ -1,10 +1,11 @@
 // What the backups hold for one request: its candidates, and why the others around them aren't.
 import time { Date }
 import server/backend { Now, User }
-import ./access { BackupAction }
+import ./access { BackupAction, Ticket }
+import ./backups
 import ./candidates { Entry, Search, Standing }
 import ./reservations
-import ./rows { BackupDetails }
+import ./rows { BackupDetails, Outcome }
 import ./state { State }
 
 pub data ShownBackup {
@@ -15,15 +16,17 @@ pub data ShownBackup {
   location: Text,
   standing: Standing,
   reserved_by: Text?,
+  outcome: Outcome?,
   may: List<BackupAction>,
 }
 
-// Both lists are newest first. `ruled_out` has the area's other backups from `first_day` through
+// Each list is newest first. `ruled_out` has the area's other backups from `first_day` through
 // `last_day`, which reach a little past the request's own dates.
 pub data Findings {
   first_day: Date,
   last_day: Date,
   candidates: List<ShownBackup>,
+  tried: List<ShownBackup>,
   ruled_out: List<ShownBackup>,
   older_copy: Date?,
 }
@@ -32,6 +35,10 @@ export query for_request(user: User, db: State, now: Now, id: Text) -> Findings 
   ticket = access.ticket(db, user, id)
   (search, shelf, today) = (db.search_for(id, ticket.request.details), db.shelf(), db.date_at(now))
   (first_day, last_day) = days_around(search)
+  found = if ticket.request.ending is none { search.candidates(shelf, today) } else { [] }
+  tried = search.tried
+    .map(backup_id => db.entry(backup_id, backups.find(db, backup_id)))
+    .sorted_by(entry => -entry.backup.details.taken_on.day_number())
   nearby = db.backups.all_by(it => it.taken_on).from(first_day).through(last_day).reversed()
   ruled_out = nearby
     .map(row => db.entry(row.key(), row.value()))
@@ -40,9 +47,11 @@ export query for_request(user: User, db: State, now: Now, id: Text) -> Findings 
   Findings {
     first_day,
     last_day,
-    candidates: search.candidates(shelf, today)
-      .map(entry => shown(db, user, id, entry, :candidate)),
-    ruled_out: ruled_out.map(entry => shown(db, user, id, entry, search.standing(entry, today))),
+    candidates: found.map(entry => shown(db, user, ticket, entry, :candidate)),
+    tried: tried.map(entry => shown(db, user, ticket, entry, :tried)),
+    ruled_out: ruled_out.map(
+      entry => shown(db, user, ticket, entry, search.standing(entry, today))
+    ),
     older_copy: older_copy(search, shelf, today),
   }
 }
@@ -67,9 +76,8 @@ export query outlook(
   }
 }
 
-fn shown(db: State, user: User, request_id: Str, entry: Entry, standing: Standing) -> ShownBackup {
+fn shown(db: State, user: User, ticket: Ticket, entry: Entry, standing: Standing) -> ShownBackup {
   BackupDetails { label, taken_on, erases_on, .. } = entry.backup.details
-  reservation = db.reservations.get((entry.id, request_id))
   ShownBackup {
     id: entry.id,
     label,
@@ -77,8 +85,9 @@ fn shown(db: State, user: User, request_id: Str, entry: Entry, standing: Standin
     erases_on,
     location: access.location_of(user, entry.backup),
     standing,
-    reserved_by: reservations.holder_name(db, entry.id, request_id),
-    may: if standing is :candidate { access.candidate_actions(user, reservation) } else { [] },
+    reserved_by: reservations.holder_name(db, entry.id, ticket.id),
+    outcome: db.tries.get((ticket.id, entry.id))?.outcome,
+    may: access.backup_actions(db, user, ticket, entry.id, standing),
   }
 }
 

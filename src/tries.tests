@@ -1,5 +1,6 @@
 import calls { Edit }
 import tasks
+import test_tabs { css }
 import server/scenarios
 import ./desk { day, open_desk, refusal }
 import ./main { play }
@@ -79,5 +80,41 @@ test "when two operators record a try of one backup at once, the second is told"
     call = desk.trying(desk.ask("/home/ann/thesis", -9, -3), desk.add_backup("T1", -5, 9), :damaged)
     answers = tasks.map([copy desk.olga, copy desk.omar], operator => refusal(operator, call))
     expect answers.sorted() == ["", "That backup has already been tried for this request."]
+  })
+}
+
+// ## Through the page
+
+test "an operator works down the candidates until one is good, and undoes a slip" with test_tabs {
+  play(() => {
+    desk = open_desk()
+    for (label, taken) in [("Mon", -7), ("Tue", -6), ("Wed", -5)] {
+      desk.add_backup(label, taken, 9)
+    }
+
+    tab = desk.olga.open_tab("/requests/{desk.ask("/home/ann/thesis", -9, -3)}")
+    for (label, outcome) in [("Wed", "Damaged"), ("Mon", "Missing"), ("Tue", "Good")] {
+      tab.click("Record a try of {label}")
+      tab.click(outcome)
+      tab.click("Record")
+    }
+
+    expect tab.is_visible("Tell the researcher where to find the copy.")
+    tab.type("Note for the researcher", "It's in /restores/ann.")
+    tab.click("Record")
+    expect tab.texts(css(".tried .label")) == ["Wed", "Tue", "Mon"]
+    expect tab.texts(css(".tried .badge")) == ["Damaged", "Good", "Missing"]
+    expect tab.count(css(".track .failed")) == 2 and tab.count(css(".track .good")) == 1
+
+    tab.click("Undo the try of Mon")
+    tab.click("Undo it")
+    expect tab.texts(css(".candidates .label")) == ["Mon"]
+    expect tab.is_visible("Reserve Mon") and not tab.is_visible("Record a try of Mon")
+    expect tab.texts(css(".deed"))[1..] == [
+      "olga tried Wed: damaged",
+      "olga tried Mon: missing",
+      "olga tried Tue: good",
+      "olga undid the try of Mon",
+    ]
   })
 }

@@ -5,10 +5,12 @@ import widgets/dialog
 import ../../src/findings { ShownBackup }
 import ../../src/requests { ShownRequest }
 import ../../src/reservations
+import ./try_dialog { TryDialog }
 
 pub view CandidateActions(shown: ShownRequest, backup: ShownBackup) {
   live id = shown.summary.id
   live holder = calls.deciding_on(backup.reserved_by)
+  var is_recording = false
 
   action release() {
     skip if running
@@ -38,4 +40,14 @@ pub view CandidateActions(shown: ShownRequest, backup: ShownBackup) {
       "Release"
     </button>
   }
+  if backup.may.has(:record_try) {
+    <button
+      class.primary={backup.reserved_by is not none}
+      aria-label="Record a try of {backup.label}"
+      on.click={@is_recording = true}
+    >
+      "Record a try"
+    </button>
+  }
+  if @is_recording { <TryDialog shown={shown} backup={backup} on.close={@is_recording = false}/> }
 }

@@ -50,7 +50,7 @@ pub view Reserved(by: Str) {
   <span class="badge primary"><Icon name={icons.lock}/>"Reserved by {by}"</span>
 }
 
-view BackupName(backup: ShownBackup, today: Date) {
+pub view BackupName(backup: ShownBackup, today: Date) {
   <strong class="label">{backup.label}</strong>
   <small>
     "Taken {short_date(backup.taken_on, today)}"

@@ -10,6 +10,7 @@ import ./layout { Shell }
 import ./paths
 import ./stages { StageBadge }
 import ./timeline { Timeline }
+import ./tried_list { Tried }
 
 view RequestScreen(id: Text) at "/requests/{id}" in Shell {
   live shown = await Server.requests.one(id)
@@ -31,6 +32,7 @@ view RequestScreen(id: Text) at "/requests/{id}" in Shell {
     <div class="work">
       <Timeline found={@found} details={@shown.details} today={@shown.today}/>
       <Candidates shown={@shown} found={@found}/>
+      <Tried shown={@shown} backups={@found.tried}/>
       <RuledOut backups={@found.ruled_out} today={@shown.today}/>
     </div>
     <aside>

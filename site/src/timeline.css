@@ -4,6 +4,8 @@
 
 .pin { display: inline-block; width: 0.85rem; height: 0.85rem; border-radius: 50%; border: 2px solid var(--tint); background: var(--tint) }
 .pin.candidate { --tint: var(--primary-text) }
+.pin.good { --tint: var(--success-mark); border-radius: 2px }
+.pin.failed { --tint: var(--destructive); border-radius: 2px; background: var(--background) }
 .pin.ruled-out { --tint: var(--input); background: var(--background) }
 .track .pin { position: absolute; bottom: calc(1rem + var(--level) * 1.1rem); translate: -50% }
 .track .pin::after { content: ""; position: absolute; top: 100%; left: calc(50% - 1px); width: 2px; height: 1.1rem; background: var(--tint); opacity: 0.45 }

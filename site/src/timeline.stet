@@ -8,7 +8,10 @@ import ./deadlines { short_date }
 
 pub view Timeline(found: Findings, details: RequestDetails, today: Date) {
   live axis = Axis { first: found.first_day, last: found.last_day }
-  live pins = pins_for(found.candidates + found.ruled_out)
+
+  // A backup can be tried and then left outside the drawing, by a correction to the dates.
+  live tried = found.tried.filter(backup => found.first_day <= backup.taken_on <= found.last_day)
+  live pins = pins_for(found.candidates + @tried + found.ruled_out)
 
   (start, end) = (@axis.percent(details.last_changed, 0.0), @axis.percent(details.noticed, 1.0))
 
@@ -42,6 +45,8 @@ pub view Timeline(found: Findings, details: RequestDetails, today: Date) {
     </div>
     <figcaption>
       <span><i class="pin candidate"></i>"Candidate"</span>
+      <span><i class="pin good"></i>"Good"</span>
+      <span><i class="pin failed"></i>"Damaged or missing"</span>
       <span><i class="pin ruled-out"></i>"Ruled out"</span>
     </figcaption>
   </figure>
@@ -70,5 +75,9 @@ fn pins_for(backups: [ShownBackup]) -> List<Pin> {
 }
 
 fn look_of(backup: ShownBackup) -> Literal {
-  if backup.standing is :candidate { "candidate" } else { "ruled-out" }
+  match backup.outcome {
+    some(:good) => "good"
+    some(_) => "failed"
+    none => if backup.standing is :candidate { "candidate" } else { "ruled-out" }
+  }
 }

@@ -1,0 +1,57 @@
+// The dialog in which an operator records a try.
+import calls
+import widgets/dialog
+import ../../src/findings { ShownBackup }
+import ../../src/requests { ShownRequest }
+import ../../src/rows { Outcome }
+import ../../src/tries
+
+pub view TryDialog(shown: ShownRequest, backup: ShownBackup, on.close) {
+  live looked_for = calls.deciding_on(shown.details)
+
+  <dialog.AlertDialog aria-label="Record a try" on.close={on.close()}>
+    <form
+      key={backup.id}
+      on.submit={
+        await Server.tries.record(shown.summary.id, backup.id, @looked_for.seen, form)
+        on.close()
+      }
+    >
+      <hgroup>
+        <h2>"What was in {backup.label}?"</h2>
+        <p class="path">{shown.details.folder}</p>
+      </hgroup>
+      <fieldset class="outcomes" aria-label="Outcome">
+        for outcome in Outcome.all {
+          <label>
+            <input type="radio" name="outcome" value={outcome} aria-label={outcome_label(outcome)} required/>
+            <span class="two-lines">
+              <strong>{outcome_label(outcome)}</strong>
+              <small>{meaning(outcome)}</small>
+            </span>
+          </label>
+        }
+      </fieldset>
+      <div class="field">
+        <label>"Note for the researcher" <textarea name="note" rows="2"></textarea></label>
+        <small>"For a good copy, say where you've put it."</small>
+      </div>
+      <footer>
+        <button type="button" on.click={on.close()}>"Cancel"</button>
+        <button class="primary">"Record"</button>
+      </footer>
+    </form>
+  </dialog.AlertDialog>
+}
+
+pub table outcome_label(outcome: Outcome) -> Str {
+  :good    => "Good"
+  :damaged => "Damaged"
+  :missing => "Missing"
+}
+
+table meaning(outcome: Outcome) -> Str {
+  :good    => "The folder is restored, for the researcher to check."
+  :damaged => "The folder is there, but it's spoiled or can't be read."
+  :missing => "The folder isn't in this backup."
+}
