@@ -97,7 +97,13 @@ pub fn history(db: State, user: User, id: Str) -> List<(Text, Event)> {
 pub type BackupAction = reserve | release | record_try | undo_try
 
 // Returns what the user may do with a backup, for this request.
-pub fn backup_actions(db: State, user: User, found: Ticket, backup_id: Str, standing: Standing) -> List<BackupAction> {
+pub fn backup_actions(
+  db: State,
+  user: User,
+  found: Ticket,
+  backup_id: Str,
+  standing: Standing,
+) -> List<BackupAction> {
   if not roles.is_operator(user.role) or found.request.ending is not none { return [] }
   reservation = db.reservations.get((backup_id, found.id))
   is_anothers = reservation is some(held) and held.operator_id != user.id

@@ -7,6 +7,7 @@ import ./candidates { Entry, Search, Standing }
 import ./reservations
 import ./rows { BackupDetails, Outcome }
 import ./state { State }
+import ./summaries
 
 pub data ShownBackup {
   key id: Text,
@@ -35,7 +36,7 @@ export query for_request(user: User, db: State, now: Now, id: Text) -> Findings 
   ticket = access.ticket(db, user, id)
   (search, shelf, today) = (db.search_for(id, ticket.request.details), db.shelf(), db.date_at(now))
   (first_day, last_day) = days_around(search)
-  found = if ticket.request.ending is none { search.candidates(shelf, today) } else { [] }
+  found = summaries.candidates_of(db, ticket, shelf, today)
   tried = search.tried
     .map(backup_id => db.entry(backup_id, backups.find(db, backup_id)))
     .sorted_by(entry => -entry.backup.details.taken_on.day_number())

@@ -26,7 +26,7 @@ test "the queue goes by each request's last candidate, and then by who asked fir
     expect column(tab, 3) == ["In the queue", "In the queue", "In the queue", "No candidates"]
     expect column(tab, 4) == ["1", "2", "2", "0"]
     expect column(tab, 5) == ["In 7 days Mar 8", "In 7 days Mar 8", "In 15 days Mar 16", ""]
-    expect tab.texts(css(".stats dd")) == ["4", "2", "1"]
+    expect tab.texts(css(".stats dd")) == ["4", "2", "0", "1"]
 
     roomy = "tbody tr:nth-child(3)"
     expect tab.attribute(css("{roomy} .bar"), "style") == "width: 50%;"

@@ -31,7 +31,11 @@ export query one(user: User, db: State, now: Now, id: Text) -> ShownRequest {
   situation = summaries.situation_of(db, ticket, today)
   ShownRequest {
     today,
-    summary: summaries.summary_of(db, ticket, db.shelf(), today),
+    summary: summaries.summary_of(
+      db,
+      ticket,
+      summaries.candidates_of(db, ticket, db.shelf(), today),
+    ),
     may: access.request_actions(user, ticket, situation.stage),
     situation,
     details: ticket.request.details,

@@ -1,5 +1,6 @@
-import server/scenarios { wait }
-import ./desk { Desk, open_desk, refusal }
+import test_tabs { css }
+import server/scenarios { becomes_true, wait }
+import ./desk { Desk, column, open_desk, refusal }
 import ./main { play }
 import ./queue
 import ./rows { Outcome }
@@ -86,5 +87,58 @@ test "a request that the desk closed unanswered still has its copy when it's reo
       == "That request has ended."
     desk.ann.send(Server.results.reopen(seen(desk, id)))
     expect desk.request(id).summary.stage is :to_confirm
+  })
+}
+
+// ## Through the page
+
+test "a researcher turns one copy down, and confirms the next" with test_tabs {
+  play(() => {
+    (desk, id, fallback) = with_a_good_copy()
+    (hers, theirs) = (desk.ann.open_tab("/"), desk.olga.open_tab("/queue"))
+    expect theirs.texts(css(".stats dd")) == ["1", "0", "1", "0"]
+    theirs.click("thesis")
+    expect theirs.is_visible("Waiting for ann to check the copy")
+    expect not theirs.is_visible("Yes, that's my folder")
+
+    hers.click("thesis")
+    expect hers.texts(css(".next-step p"))
+      == ["It was restored from T1, as it was on Feb 24.", "See /restores/ann"]
+    hers.click("No, keep looking")
+    hers.type("What's wrong with this copy?", "Chapter 4 is empty.")
+    hers.click("Turn it down")
+    expect hers.is_visible("1 backup could hold a good copy. The last chance is Mar 10.")
+
+    desk.olga.send(desk.trying(id, fallback, :good))
+    expect becomes_true(10s, () => hers.is_visible("Yes, that's my folder"))
+    hers.reload()
+    hers.click("Yes, that's my folder")
+    expect hers.is_visible("The folder is back")
+    expect hers.texts(css(".tried .badge")) == ["Good, but turned down", "Good"]
+    theirs.click("Ended")
+    expect column(theirs, 1) == ["thesis ann"] and column(theirs, 3) == ["Recovered"]
+  })
+}
+
+test "a researcher accepts a loss and reopens it, and the desk then closes it" with test_tabs {
+  play(() => {
+    desk = open_desk()
+    desk.add_backup("monthly", -28, 60)
+    address = "/requests/{desk.ask("/home/ann/thesis", -9, -3)}"
+    hers = desk.ann.open_tab(address)
+    expect hers.has_text(css("main"), "There's an older one from Feb 1,")
+    hers.click("Accept the loss")
+    hers.click("Accept")
+    expect hers.is_visible("No good copy was found") and not hers.is_visible("Correct")
+    hers.click("Reopen")
+
+    theirs = desk.olga.open_tab(address)
+    theirs.click("Close request")
+    theirs.click("Close it")
+    expect theirs.is_visible("Tell the researcher why.")
+    theirs.type("Why?", "It turned up in the trash.")
+    theirs.click("Close it")
+    expect becomes_true(10s, () => hers.is_visible("This request was closed without a result"))
+    expect hers.is_visible("It turned up in the trash.")
   })
 }

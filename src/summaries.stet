@@ -28,17 +28,19 @@ pub data RequestList { today: Date, requests: List<Summary> }
 
 pub fn list_of(db: State, tickets: [Ticket], today: Date) -> RequestList {
   shelf = db.shelf()
-  RequestList { today, requests: tickets.map(ticket => summary_of(db, ticket, shelf, today)) }
+  requests = tickets.map(ticket => summary_of(db, ticket, candidates_of(db, ticket, shelf, today)))
+  RequestList { today, requests }
 }
 
-pub fn summary_of(db: State, ticket: Ticket, shelf: [Entry], today: Date) -> Summary {
-  Request { details, filed_at, restore, ending } = ticket.request
-  found = if ending is none {
-    db.search_for(ticket.id, details).candidates(shelf, today)
-  } else {
-    []
-  }
+// Returns them newest first. A request that has ended has none.
+pub fn candidates_of(db: State, ticket: Ticket, shelf: [Entry], today: Date) -> List<Entry> {
+  if ticket.request.ending is not none { return [] }
+  db.search_for(ticket.id, ticket.request.details).candidates(shelf, today)
+}
 
+// `found` is the request's candidates.
+pub fn summary_of(db: State, ticket: Ticket, found: [Entry]) -> Summary {
+  Request { details, filed_at, restore, ending } = ticket.request
   holders = db.reserved_for(ticket.id).filter_map(id => reservations.holder_name(db, id, ticket.id))
   Summary {
     id: ticket.id,
@@ -86,5 +88,6 @@ pub fn situation_of(db: State, ticket: Ticket, today: Date) -> Situation {
     Offer { backup_id: restore.backup_id, label, taken_on, note: restore.note }
   })
 
-  Situation { id: ticket.id, stage: summary_of(db, ticket, db.shelf(), today).stage, offer }
+  summary = summary_of(db, ticket, candidates_of(db, ticket, db.shelf(), today))
+  Situation { id: ticket.id, stage: summary.stage, offer }
 }

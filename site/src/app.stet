@@ -5,6 +5,7 @@ import ./layout { Lobby }
 import ./account_screen
 import ./areas_screen
 import ./backups_screen
+import ./ended_screen
 import ./home_screen
 import ./my_requests_screen
 import ./people_screen

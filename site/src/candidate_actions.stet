@@ -49,5 +49,7 @@ pub view CandidateActions(shown: ShownRequest, backup: ShownBackup) {
       "Record a try"
     </button>
   }
-  if @is_recording { <TryDialog shown={shown} backup={backup} on.close={@is_recording = false}/> }
+  if @is_recording {
+    <TryDialog shown={shown} backup={backup} on.close={@is_recording = false}/>
+  }
 }

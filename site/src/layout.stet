@@ -49,6 +49,7 @@ pub view Shell(children: view()) in Layout {
       <nav>
         if @me.role is not :researcher {
           <NavLink to="/queue"><Icon name={icons.hourglass}/>"Queue"</NavLink>
+          <NavLink to="/ended"><Icon name={icons.archive}/>"Ended"</NavLink>
           <NavLink to="/backups"><Icon name={icons.cassette_tape}/>"Backups"</NavLink>
           <NavLink to="/areas"><Icon name={icons.hard_drive}/>"Areas"</NavLink>
           <NavLink to="/people"><Icon name={icons.users}/>"People"</NavLink>

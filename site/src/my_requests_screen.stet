@@ -1,12 +1,12 @@
 // A researcher's own requests.
 import icons { Icon }
+import locale
 import time { Date }
 import ../../src/requests
 import ../../src/summaries { Summary }
-import ./deadlines { short_date }
 import ./layout { Empty, Shell }
 import ./paths
-import ./stages { StageBadge }
+import ./stages { StageBadge, prospects }
 
 view MyRequestsScreen() at "/requests" in Shell {
   live mine = await Server.requests.mine()
@@ -39,7 +39,9 @@ view RequestCard(request: Summary, today: Date) {
 }
 
 fn progress(request: Summary, today: Date) -> Text {
-  day = request.last_chance else return "No listed backup is left to try."
-  count = request.erase_dates.size.with_noun("backup", "backups")
-  "{count} could hold a good copy. The last chance is {short_date(day, today)}."
+  match request.stage {
+    :queued | :in_progress | :nothing_left => prospects(request, today)
+    :to_confirm => "A copy is ready. Please check it, and tell the desk whether it's right."
+    :recovered | :lost | :closed => "You asked on {locale.moment_date(request.filed_at)}."
+  }
 }

@@ -36,6 +36,10 @@ view Totals(list: RequestList) {
     <div><dt>"Open requests"</dt><dd>"{list.requests.size}"</dd></div>
     <div><dt>"Last chance within a week"</dt><dd class.danger={urgent > 0}>"{urgent}"</dd></div>
     <div>
+      <dt>"To confirm"</dt>
+      <dd>"{list.requests.count(request => request.stage is :to_confirm)}"</dd>
+    </div>
+    <div>
       <dt>"No candidates"</dt>
       <dd>"{list.requests.count(request => request.stage is :nothing_left)}"</dd>
     </div>

@@ -7,7 +7,9 @@ import ../../src/requests { ShownRequest }
 import ./candidate_list { Candidates, RuledOut }
 import ./history_panel { HistoryPanel }
 import ./layout { Shell }
+import ./next_step { NextStep }
 import ./paths
+import ./reason_dialogs { CloseDialog }
 import ./stages { StageBadge }
 import ./timeline { Timeline }
 import ./tried_list { Tried }
@@ -17,6 +19,7 @@ view RequestScreen(id: Text) at "/requests/{id}" in Shell {
   live found = await Server.findings.for_request(id)
   live events = await Server.history.list(id)
   live name = paths.name_of(@shown.details.folder)
+  var is_closing = false
 
   <title>{@name}</title>
   <header class="request-header">
@@ -25,15 +28,30 @@ view RequestScreen(id: Text) at "/requests/{id}" in Shell {
       <p class="path">{@shown.details.folder}</p>
     </hgroup>
     if @shown.may.has(:correct) {
-      <a class="button" href="/requests/{id}/edit"><Icon name={icons.pencil}/>"Correct"</a>
+      <a class="button ghost" href="/requests/{id}/edit"><Icon name={icons.pencil}/>"Correct"</a>
+    }
+    if @shown.may.has(:close) {
+      <button class="ghost" on.click={@is_closing = true}>"Close request"</button>
     }
   </header>
+  if @is_closing {
+    <CloseDialog
+      situation={@shown.situation}
+      is_mine={@shown.is_mine}
+      on.close={@is_closing = false}
+    />
+  }
   <div class="request">
     <div class="work">
-      <Timeline found={@found} details={@shown.details} today={@shown.today}/>
-      <Candidates shown={@shown} found={@found}/>
-      <Tried shown={@shown} backups={@found.tried}/>
-      <RuledOut backups={@found.ruled_out} today={@shown.today}/>
+      <NextStep shown={@shown}/>
+      if @shown.summary.stage is :recovered | :lost | :closed {
+        <Tried shown={@shown} backups={@found.tried}/>
+      } else {
+        <Timeline found={@found} details={@shown.details} today={@shown.today}/>
+        <Candidates shown={@shown} found={@found}/>
+        <Tried shown={@shown} backups={@found.tried}/>
+        <RuledOut backups={@found.ruled_out} today={@shown.today}/>
+      }
     </div>
     <aside>
       <section class="card"><Facts shown={@shown}/></section>

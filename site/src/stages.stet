@@ -1,5 +1,7 @@
-// How far a request has got, in a word or two.
-import ../../src/summaries { Stage }
+// How far a request has got, in words.
+import time { Date }
+import ../../src/summaries { Stage, Summary }
+import ./deadlines { short_date }
 
 pub table stage_label(stage: Stage) -> Str {
   :queued       => "In the queue"
@@ -11,7 +13,7 @@ pub table stage_label(stage: Stage) -> Str {
   :closed       => "Closed"
 }
 
-table stage_tone(stage: Stage) -> Literal {
+pub table stage_tone(stage: Stage) -> Literal {
   :queued          => ""
   :in_progress     => "primary"
   :to_confirm      => "warning"
@@ -22,4 +24,14 @@ table stage_tone(stage: Stage) -> Literal {
 
 pub view StageBadge(stage: Stage) {
   <span class="badge {stage_tone(stage)}">{stage_label(stage)}</span>
+}
+
+pub fn prospects(request: Summary, today: Date) -> Text {
+  day = request.last_chance else return "No listed backup is left to try."
+  count = request.erase_dates.size.with_noun("backup", "backups")
+  if day < today {
+    "{count} could hold a good copy, and only a reservation keeps that chance alive."
+  } else {
+    "{count} could hold a good copy. The last chance is {short_date(day, today)}."
+  }
 }

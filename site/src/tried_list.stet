@@ -14,7 +14,9 @@ pub view Tried(shown: ShownRequest, backups: List<ShownBackup>) {
     <h2>"Already tried"</h2>
     <ul class="list backups tried">
       for backup in backups {
-        if backup.outcome is some(outcome) { <TriedRow shown={shown} backup={backup} outcome={outcome}/> }
+        if backup.outcome is some(outcome) {
+          <TriedRow shown={shown} backup={backup} outcome={outcome}/>
+        }
       }
     </ul>
   </section>
@@ -40,10 +42,14 @@ view TriedRow(shown: ShownRequest, backup: ShownBackup, outcome: Outcome) {
     if @is_turned_down {
       <span class="badge warning">"Good, but turned down"</span>
     } else {
-      <span class="badge {if outcome is :good { "success" } else { "danger" }}">{outcome_label(outcome)}</span>
+      <span class="badge {if outcome is :good { "success" } else { "danger" }}">
+        {outcome_label(outcome)}
+      </span>
     }
     if backup.may.has(:undo_try) {
-      <button class="ghost" aria-label="Undo the try of {backup.label}" on.click={undo()}>"Undo"</button>
+      <button class="ghost" aria-label="Undo the try of {backup.label}" on.click={undo()}>
+        "Undo"
+      </button>
     }
   </li>
 }

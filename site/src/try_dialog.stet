@@ -24,7 +24,13 @@ pub view TryDialog(shown: ShownRequest, backup: ShownBackup, on.close) {
       <fieldset class="outcomes" aria-label="Outcome">
         for outcome in Outcome.all {
           <label>
-            <input type="radio" name="outcome" value={outcome} aria-label={outcome_label(outcome)} required/>
+            <input
+              type="radio"
+              name="outcome"
+              value={outcome}
+              aria-label={outcome_label(outcome)}
+              required
+            />
             <span class="two-lines">
               <strong>{outcome_label(outcome)}</strong>
               <small>{meaning(outcome)}</small>
