@@ -13,7 +13,8 @@
 .choices { display: flex; flex-flow: row wrap; gap: 0.5rem 1.25rem }
 .two-lines { display: inline-grid; line-height: 1.35; vertical-align: middle }
 .two-lines strong { font-weight: 600 }
-.two-lines small { color: var(--muted-foreground); font-weight: 400 }
+.two-lines small { font-weight: 400 }
+.two-lines small:not([class]) { color: var(--muted-foreground) }
 
 /* A dialog that opens from a table's cell would inherit the cell's text. */
 td dialog { text-align: start; white-space: normal }

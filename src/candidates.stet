@@ -48,6 +48,11 @@ pub fn Search.candidates(self, entries: [Entry], today: Date) -> List<Entry> {
   found
 }
 
+// Returns the backups that would be candidates if their erase dates hadn't passed.
+pub fn Search.expired(self, entries: [Entry], today: Date) -> List<Entry> {
+  entries.filter(entry => @standing(entry, today) is :expired)
+}
+
 // Returns the day that the last of these candidates is to be erased. That needn't be the newest
 // one's, since a monthly backup outlives the nightly ones that follow it.
 pub fn last_chance(candidates: [Entry]) -> Date? {

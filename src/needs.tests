@@ -30,10 +30,10 @@ test "the list of backups says who needs each, and warns before the last is eras
     desk.ask("/home/ann/thesis", -6, -3)
     desk.ask("/home/ann/data", -9, -3)
     tab = desk.omar.open_tab("/backups")
-    expect column(tab, 5) == ["thesis Last candidate data", "data", ""]
+    expect column(tab, 5) == ["thesis Last chance data", "data", ""]
     tab.click("Actions for T1")
     tab.click("Mark erased")
-    expect tab.has_text(css("dialog"), "It's the last candidate for 1 open request.")
+    expect tab.has_text(css("dialog"), "It's the last chance for 1 open request.")
   })
 }
 
@@ -51,12 +51,33 @@ test "an operator reserves a backup, and another sees that they can't erase it" 
     omars.click("Queue")
     expect column(omars, 3) == ["Being tried by olga"]
     omars.click("Backups")
-    expect column(omars, 5) == ["thesis Last candidate Reserved by olga"]
+    expect column(omars, 5) == ["thesis Last chance Reserved by olga"]
     omars.click("Actions for T1")
     expect omars.is_disabled("Mark erased")
 
     olgas.click("Release T1")
     expect olgas.texts(css(".deed"))[1..] == ["olga reserved T1", "olga released T1"]
     expect becomes_true(10s, () => omars.is_enabled("Mark erased"))
+  })
+}
+
+test "a backup that's past its erase date is pointed out to whoever could save it" with test_tabs {
+  play(() => {
+    desk = open_desk()
+    desk.add_backup("T1", -8, -1)
+    desk.ask("/home/ann/thesis", -9, -3)
+    tab = desk.olga.open_tab("/queue")
+    expect column(tab, 3) == ["No candidates Check the shelf"]
+    tab.click("thesis")
+    expect tab.has_text(css(".expired"), "not marked erased: T1.")
+
+    tab.click("Backups")
+    expect column(tab, 5) == ["thesis Last chance"]
+    tab.click("Actions for T1")
+    tab.click("Edit")
+    tab.type("To be erased on", "2027-03-02")
+    tab.click("Save")
+    tab.click("Queue")
+    expect column(tab, 3) == ["In the queue"] and column(tab, 5) == ["Tomorrow Mar 2"]
   })
 }

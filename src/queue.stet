@@ -1,12 +1,41 @@
 // The operators' queue, in which the request that will lose its last chance first comes first.
+import time { Date }
 import server/backend { Now, Staff, User }
-import ./access
+import ./access { Ticket }
 import ./state { State }
-import ./summaries { RequestList, Summary }
+import ./summaries { Summary }
 
-export query open(staff: Staff, db: State, now: Now) -> RequestList {
-  list = summaries.list_of(db, access.all_tickets(db, User.of_staff(staff)), db.date_at(now))
-  RequestList { ..list, requests: most_urgent_first(list.requests) }
+// The last two have the ids of requests that call for something other than a try. `worth_a_look`
+// has those that an expired backup would fit, and `unanswered` those that end with a message from
+// their researcher.
+pub data Queue {
+  today: Date,
+  requests: List<Summary>,
+  worth_a_look: List<Text>,
+  unanswered: List<Text>,
+}
+
+export query open(staff: Staff, db: State, now: Now) -> Queue {
+  (operator, shelf, today) = (User.of_staff(staff), db.shelf(), db.date_at(now))
+  tickets = access.all_tickets(db, operator)
+  with_expired = tickets.filter(ticket => {
+    not db.search_for(ticket.id, ticket.request.details).expired(shelf, today).is_empty()
+  })
+
+  Queue {
+    today,
+    requests: most_urgent_first(summaries.list_of(db, tickets, today).requests),
+    worth_a_look: with_expired.map(ticket => ticket.id),
+    unanswered: tickets
+      .filter(ticket => is_unanswered(db, operator, ticket))
+      .map(ticket => ticket.id),
+  }
+}
+
+fn is_unanswered(db: State, operator: User, ticket: Ticket) -> Bool {
+  events = access.history(db, operator, ticket.id)
+  (_, latest) = events.last() else return false
+  latest.actor_id == ticket.researcher_id and latest.what is :said(_) | :turned_down(_)
 }
 
 // This doesn't take the time, so that an open screen only asks again when something has changed.

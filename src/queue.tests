@@ -2,6 +2,7 @@ import test_tabs { css }
 import server/scenarios { becomes_true, wait }
 import ./desk { Desk, column, day, open_desk }
 import ./main { play }
+import ./history
 
 with scenarios
 
@@ -54,5 +55,16 @@ test "an open queue shows a new request by itself, and only to operators" with t
     desk.ask("/home/ann/thesis", -3, -1)
     expect becomes_true(10s, () => tab.texts(css(".row-link")) == ["thesis"])
     expect desk.bo.send(Server.queue.open()) fails e and e.kind is :forbidden
+  })
+}
+
+test "the queue shows a researcher's message until the desk has answered it" with test_tabs {
+  play(() => {
+    desk = open_desk()
+    id = desk.ask("/home/ann/thesis", -3, -1)
+    desk.ann.send(Server.history.say(id, "Any news?"))
+    expect column(desk.olga.open_tab("/queue"), 3) == ["No candidates New message"]
+    desk.omar.send(Server.history.say(id, "Not yet."))
+    expect column(desk.olga.open_tab("/queue"), 3) == ["No candidates"]
   })
 }

@@ -78,10 +78,10 @@ fn erase_warning(backup: ListedBackup, today: Date) -> Text {
 fn who_needs(backup: ListedBackup) -> Text {
   (last_for, needed_by) = (backup.facts.last_for.size, backup.needed_by.size)
   if last_for > 0 {
-    "It's the last candidate for {last_for.with_noun("open request", "open requests")}."
+    "It's the last chance for {last_for.with_noun("open request", "open requests")}."
   } else if needed_by > 0 {
-    "It's a candidate for {needed_by.with_noun("open request", "open requests")}, but not the only one."
+    "It could help with {needed_by.with_noun("open request", "open requests")}, but it isn't the last chance for any."
   } else {
-    "It isn't a candidate for any open request."
+    "No open request needs it."
   }
 }

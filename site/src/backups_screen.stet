@@ -121,7 +121,7 @@ view Needs(needs: List<Need>) {
     for need in needs {
       <li>
         <a href="/requests/{need.request_id}">{paths.name_of(need.folder)}</a>
-        if need.is_last { <span class="badge danger">"Last candidate"</span> }
+        if need.is_last { <span class="badge danger">"Last chance"</span> }
         if need.reserved_by is some(name) { <Reserved by={name}/> }
       </li>
     }

@@ -1,5 +1,6 @@
 // The backups that bear on a request.
 import icons { Icon }
+import locale
 import time { Date }
 import ../../src/candidates { Standing }
 import ../../src/findings { Findings, ShownBackup }
@@ -18,11 +19,21 @@ pub view Candidates(shown: ShownRequest, found: Findings) {
           " There's an older one from {short_date(day, shown.today)}, which would lack the last change. To have it tried, move the request's first date back to that day."
         }
       </p>
+      <ExpiredAlert backups={found.ruled_out}/>
     }
     <ol class="list backups candidates">
       for backup in found.candidates { <CandidateRow shown={shown} backup={backup}/> }
     </ol>
   </section>
+}
+
+view ExpiredAlert(backups: List<ShownBackup>) {
+  live labels = backups.filter(backup => backup.standing is :expired).map(backup => backup.label)
+
+  if @labels.is_empty() { return }
+  <p class="alert warning expired">
+    "Past the erase date, but not marked erased: {locale.list(@labels)}. If one is still on the shelf, an operator can make it a candidate by moving that date."
+  </p>
 }
 
 view CandidateRow(shown: ShownRequest, backup: ShownBackup) {

@@ -52,7 +52,7 @@ fn describe(what: Happening) -> (Text, Text) {
     :said(message) => ("wrote", message)
     :reserved(label) => ("reserved {label}", "")
     :released(label) => ("released {label}", "")
-    :erased(label) => ("marked the candidate {label} erased", "")
+    :erased(label) => ("marked {label} erased", "")
     :tried(label, outcome, note) => ("tried {label}: {outcome.name}", note)
     :undid_try(label) => ("undid the try of {label}", "")
     :confirmed => ("confirmed that the folder is back", "")

@@ -1,10 +1,11 @@
 // The operators' queue.
 import fields
+import icons { Icon }
 import locale
 import time
 import extra/data_table
-import ../../src/queue
-import ../../src/summaries { RequestList, Summary }
+import ../../src/queue { Queue }
+import ../../src/summaries { Summary }
 import ./deadlines { Deadline, soon_days }
 import ./layout { Shell }
 import ./paths
@@ -25,7 +26,7 @@ view QueueScreen() at "/queue" in Shell {
   <QueueTable list={@list}/>
 }
 
-view Totals(list: RequestList) {
+view Totals(list: Queue) {
   live days_left = list.requests.filter_map(request => {
     request.last_chance.map(day => time.days_between(list.today, day))
   })
@@ -65,7 +66,7 @@ fn Line.new(place: Int, request: Summary) -> Line {
   Line { id, place, folder, researcher, area, stage, candidate_count }
 }
 
-view QueueTable(list: RequestList) {
+view QueueTable(list: Queue) {
   live lines = List.filled_by(list.requests.size, i => Line(i + 1, list.requests[i]))
   live columns = [
     data_table.column("folder", "Request", cell_class: "wrap", also_shows: ["researcher"]),
@@ -85,7 +86,7 @@ view QueueTable(list: RequestList) {
       request = list.requests.get(line.place - 1) else return
       match field {
         "folder" => <RequestLink request={request}/>
-        "stage" => <StageCell request={request}/>
+        "stage" => <StageCell request={request} list={list}/>
         "candidate_count" => <Runway erase_dates={request.erase_dates} today={list.today}/>
         "place" => if request.last_chance is some(day) { <Deadline day={day} today={list.today}/> }
         else => "{@table.cell_text(line, field)}"
@@ -101,9 +102,15 @@ pub view RequestLink(request: Summary) {
   </span>
 }
 
-view StageCell(request: Summary) {
+view StageCell(request: Summary, list: Queue) {
   <span class="two-lines">
     <span><StageBadge stage={request.stage}/></span>
     if request.stage is :in_progress { <small>"by {locale.list(request.operators)}"</small> }
+    if request.stage is :nothing_left and list.worth_a_look.has(request.id) {
+      <small class="warning">"Check the shelf"</small>
+    }
+    if list.unanswered.has(request.id) {
+      <small class="primary"><Icon name={icons.message_circle}/>" New message"</small>
+    }
   </span>
 }
