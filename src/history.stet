@@ -3,6 +3,7 @@ import server/backend { Tx, User }
 import server/private_rows { Private }
 import ./access { Ticket }
 import ./account
+import ./notices
 import ./rows { Event, Happening, Message }
 import ./state { State }
 
@@ -19,7 +20,9 @@ export query list(user: User, db: State, id: Text) -> List<ShownEvent> {
 }
 
 export mutation say(user: User, edit db: State, edit tx: Tx, id: Text, message: Message) {
-  record(edit db, edit tx, access.ticket(db, user, id), :said(message))
+  ticket = access.ticket(db, user, id)
+  record(edit db, edit tx, ticket, :said(message))
+  notices.tell_researcher(edit tx, ticket, :message)
 }
 
 // Adds something that the caller has just done to a request's history.

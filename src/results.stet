@@ -4,6 +4,7 @@ import server/backend { Tx, User }
 import ./access { RequestAction, Ticket }
 import ./account
 import ./history
+import ./notices
 import ./reservations
 import ./rows { Ending, Message, Note }
 import ./state { State }
@@ -46,6 +47,7 @@ export mutation close(
   ticket = decide(db, user, tx, seen, :close)
   if not access.is_researcher_of(user, ticket) { check_desk_may_close(db, user, ticket, reason) }
   history.record(edit db, edit tx, ticket, :closed(reason))
+  notices.tell_researcher(edit tx, ticket, :closed)
   finish(edit db, edit tx, ticket, :closed)
 }
 

@@ -5,9 +5,11 @@ import ./access { Ticket }
 import ./account
 import ./backups
 import ./history
+import ./notices
 import ./reservations
 import ./rows { Note, Outcome, RequestDetails, Restore, Try }
 import ./state { State }
+import ./summaries
 
 // `looked_for` is the request as the operator saw it. If its path has been corrected since, they
 // may have looked in the wrong place.
@@ -38,6 +40,11 @@ export mutation record(
   db.reservations.remove((backup_id, id))
   label = backups.find(db, backup_id).details.label
   history.record(edit db, edit tx, ticket, :tried(label, outcome, note))
+  match summaries.situation_of(db, ticket, db.date_at(tx.now)).stage {
+    :to_confirm => notices.tell_researcher(edit tx, ticket, :copy_ready)
+    :nothing_left => notices.tell_researcher(edit tx, ticket, :nothing_left)
+    else => {}
+  }
 }
 
 // Takes back a try that was recorded by mistake, or that looked for the wrong path. Without this,
