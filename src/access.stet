@@ -109,14 +109,14 @@ pub fn backup_actions(
   is_anothers = reservation is some(held) and held.operator_id != user.id
   BackupAction.all.filter(action => match action {
     :reserve => standing is :candidate and reservation is none
-    :release => reservation is some(held) and may_release(user, held)
+    :release => reservation is some(held) and may_release(user.id, user.role, found, held)
     :record_try => standing is :candidate and not is_anothers and found.request.restore is none
     :undo_try => standing is :tried
   })
 }
 
-pub fn may_release(user: User, reservation: Reservation) -> Bool {
-  roles.is_admin(user.role) or (roles.is_operator(user.role) and reservation.operator_id == user.id)
+pub fn may_release(user_id: Str, role: Int, found: Ticket, reservation: Reservation) -> Bool {
+  reservation.operator_id == user_id or found.researcher_id == user_id or roles.is_admin(role)
 }
 
 // Researchers aren't told where a backup is kept.

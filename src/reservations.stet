@@ -31,20 +31,23 @@ export mutation release(
   holder: Seen<Text?>,
 ) {
   ticket = access.ticket(db, User.of_staff(staff), id)
-  reservation = db.reservations.get((backup_id, id)) else return
-  if not access.may_release(User.of_staff(staff), reservation) {
-    name = account.name_of(db, reservation.operator_id)
-    fail calls.forbidden("Only {name} or an admin can release that reservation.")
-  }
-
-  holder.check_unchanged(holder_name(db, backup_id, id))
+  holder_now = holder_name(db, backup_id, id) else return
+  holder.check_unchanged(holder_now)
   end(edit db, edit tx, ticket, backup_id)
 }
 
-// Ends a reservation, and says so in the request's history.
+// Ends a reservation, and says so in the request's history. Closing a request comes through here
+// too, so that it's no way around another operator's reservation.
 pub fn end(edit db: State, edit tx: Tx, ticket: Ticket, backup_id: Str) {
+  reservation = db.reservations.get((backup_id, ticket.id)) else return
+  label = backups.find(db, backup_id).details.label
+  if not access.may_release(tx.user_id, tx.role, ticket, reservation) {
+    name = account.name_of(db, reservation.operator_id)
+    fail calls.forbidden("{name} has reserved {label}, and only they or an admin can release it.")
+  }
+
   db.reservations.remove((backup_id, ticket.id))
-  history.record(edit db, edit tx, ticket, :released(backups.find(db, backup_id).details.label))
+  history.record(edit db, edit tx, ticket, :released(label))
 }
 
 pub fn holder_name(db: State, backup_id: Str, request_id: Str) -> Text? {

@@ -48,7 +48,8 @@ test "another operator can't take a reservation away, but an admin can" {
   play(() => {
     (desk, id, tape) = with_a_reservation()
     releasing = Server.reservations.release(id, tape, Seen.of(some("olga")))
-    expect refusal(desk.omar, releasing) == "Only olga or an admin can release that reservation."
+    expect refusal(desk.omar, releasing)
+      == "olga has reserved T1, and only they or an admin can release it."
     expect refusal(desk.omar, Server.reservations.reserve(id, tape))
       == "olga has already reserved that backup for this request."
 

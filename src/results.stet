@@ -2,7 +2,6 @@
 import calls { Seen }
 import server/backend { Tx, User }
 import ./access { RequestAction, Ticket }
-import ./account
 import ./history
 import ./notices
 import ./reservations
@@ -45,7 +44,10 @@ export mutation close(
   reason: Note,
 ) {
   ticket = decide(db, user, tx, seen, :close)
-  if not access.is_researcher_of(user, ticket) { check_desk_may_close(db, user, ticket, reason) }
+  if reason.is_blank() and not access.is_researcher_of(user, ticket) {
+    fail calls.invalid("Tell the researcher why.", field: "reason")
+  }
+
   history.record(edit db, edit tx, ticket, :closed(reason))
   notices.tell_researcher(edit tx, ticket, :closed)
   finish(edit db, edit tx, ticket, :closed)
@@ -65,22 +67,6 @@ fn decide(db: State, user: User, tx: Tx, seen: Seen<Situation>, action: RequestA
   access.permit(user, ticket, situation.stage, action)
   seen.check_unchanged(situation)
   ticket
-}
-
-// Closing ends every reservation, so it mustn't be a way around another operator's.
-fn check_desk_may_close(db: State, operator: User, ticket: Ticket, reason: Str) {
-  for reservation in db.reservations.all_with_key(it => it.request, ticket.id).values() {
-    if not access.may_release(operator, reservation) {
-      name = account.name_of(db, reservation.operator_id)
-      fail calls.forbidden(
-        "{name} has reserved a backup for this request, and has to release it first."
-      )
-    }
-  }
-
-  if reason.is_blank() {
-    fail calls.invalid("Tell the researcher why.", field: "reason")
-  }
 }
 
 fn finish(edit db: State, edit tx: Tx, take ticket: Ticket, ending: Ending) {

@@ -70,7 +70,7 @@ test "an operator can't get around a reservation by closing its request" {
     (id, tape) = (desk.ask("/home/ann/thesis", -9, -3), desk.add_backup("T1", -5, 1))
     desk.olga.send(Server.reservations.reserve(id, tape))
     expect refusal(desk.omar, Server.results.close(seen(desk, id), "I need the tape."))
-      == "olga has reserved a backup for this request, and has to release it first."
+      == "olga has reserved T1, and only they or an admin can release it."
     expect refusal(desk.olga, Server.results.close(seen(desk, id), " "))
       == "Tell the researcher why."
     desk.ann.send(Server.results.close(seen(desk, id), ""))

@@ -93,10 +93,23 @@ pub fn State.is_area_in_use(self, area_id: Str) -> Bool {
     or @backups.all().values().any(backup => backup.details.area_ids.has(area_id))
 }
 
-pub fn State.is_reserved(self, backup_id: Str) -> Bool { @reservations.count_under(backup_id) > 0 }
+pub fn State.is_reserved(self, backup_id: Str) -> Bool {
+  claim result == any request_id: Text { @reservations.row((backup_id, request_id)) is not none }
+
+  @reservations.count_under(backup_id) > 0
+}
 
 // Returns a reservation of this backup that isn't this operator's, if there is one.
 pub fn State.reservation_by_another(self, backup_id: Str, operator_id: Str) -> Reservation? {
+  // The rule and the mutation both call this, so only these claims would notice a mistake in it.
+  claim if result is some(found) { found.operator_id != operator_id }
+  claim every request_id: Text {
+    if @reservations.row((backup_id, request_id)) is some(held)
+        and held.operator_id != operator_id {
+      result is not none
+    }
+  }
+
   @reservations.all().under(backup_id).values().first_where(it => it.operator_id != operator_id)
 }
 
@@ -111,10 +124,25 @@ pub fn State.entry(self, id: Str, backup: Backup) -> Entry {
 
 // Returns every backup that isn't marked erased.
 pub fn State.shelf(self) -> List<Entry> {
-  @backups.all_with_key(it => it.is_erased, false).map(row => @entry(row.key(), row.value()))
+  claim every id: Text {
+    if @backups.row(id) is some(backup) and backup.erasure is none {
+      result.has(@entry(id, backup))
+    }
+  }
+
+  @backups
+    .all_with_key(it => it.is_erased, false)
+    .to_list()
+    .map(((id, backup)) => @entry(id, backup))
 }
 
 pub fn State.search_for(self, request_id: Str, details: RequestDetails) -> Search {
+  claim result.area_id == details.area_id
+  claim result.last_changed == details.last_changed and result.noticed == details.noticed
+  claim every id: Text {
+    result.tried.has(id) == (@tries.row((request_id, id)) is not none)
+  }
+
   RequestDetails { area_id, last_changed, noticed, .. } = details
   tried = @tries.keys_in(:under(request_id)).map(key => key.1)
   Search { area_id, last_changed, noticed, tried }

@@ -2,12 +2,12 @@
 // rule were weakened or removed.
 import ./desk { backup_details, day, request_details }
 
-data Caller { id: Text, role: Role }
+data Person { id: Text, role: Role }
 
-const ann = Caller { id: "ann", role: :researcher }
-const olga = Caller { id: "olga", role: :operator }
-const omar = Caller { id: "omar", role: :operator }
-const admin = Caller { id: "admin", role: :admin }
+const ann = Person { id: "ann", role: :researcher }
+const olga = Person { id: "olga", role: :operator }
+const omar = Person { id: "omar", role: :operator }
+const admin = Person { id: "admin", role: :admin }
 const home = Area { details: rows.AreaDetails { name: "Home", root: "/home" } }
 const tape = Backup { details: backup_details("T1", "home", -5, 5) }
 
@@ -22,7 +22,7 @@ fn event_by(actor_id: Str) -> Private<Event> {
 
 // Returns the name of the first rule that the edit breaks, or "" if it's allowed. It starts from
 // Ann's request, which has two candidates. Olga has reserved the one that's "held".
-fn broken_by(caller: Caller, make_edit: fn(edit State)) -> Text {
+fn broken_by(caller: Person, make_edit: fn(edit State)) -> Text {
   var before = State {}
   before.areas.insert("home", home)
   before.backups.insert("tape", tape)
@@ -126,8 +126,8 @@ test "an operator reserves only a candidate, in their own name" {
   expect broken_by(ann, db => reserve(edit db, "tape", "ann")) == rule
 }
 
-test "only its operator, an admin or the researcher ends a reservation" {
-  rule = "only its operator, an admin or the researcher ends a reservation"
+test "only its operator, its researcher or an admin ends a reservation" {
+  rule = "only its operator, its researcher or an admin ends a reservation"
   expect broken_by(each(olga, admin, ann), db => db.reservations.remove(("held", "thesis"))) == ""
   expect broken_by(omar, db => db.reservations.remove(("held", "thesis"))) == rule
   expect broken_by(omar, db => reserve(edit db, "held", "omar")) == rule
@@ -143,8 +143,8 @@ fn record(edit db: State, backup_id: Str, operator_id: Str, outcome: rows.Outcom
   db.tries.put(("thesis", backup_id), Try { outcome, operator_id })
 }
 
-test "only operators record tries, of candidates and in their own name" {
-  rule = "only operators record tries, of candidates and in their own name"
+test "an operator tries only a candidate, in their own name" {
+  rule = "an operator tries only a candidate, in their own name"
   expect broken_by(omar, db => record(edit db, "tape", "omar")) == ""
   expect broken_by(omar, db => record(edit db, "tape", "olga")) == rule
   expect broken_by(omar, db => record(edit db, "tried", "omar")) == rule
@@ -178,5 +178,5 @@ test "only its researcher confirms a request's result, though the desk can close
   expect broken_by(ann, db => end_as(edit db, :lost)) == ""
   expect broken_by(olga, db => end_as(edit db, :closed)) == ""
   expect broken_by(each(olga, admin), db => end_as(edit db, :lost))
-    == "only its researcher confirms a request's result, or takes that back"
+    == "only its researcher confirms a result or takes it back"
 }

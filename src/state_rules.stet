@@ -7,94 +7,105 @@ pub State is saved_state.Stored {
   keeps_jobs = true
   staff_role = Role.operator.rank()  // This is the lowest rank for an export that takes `Staff`.
 
+  // `stet prove` shows that no mutation can break a `keeps_rule`. It only follows a mutation's
+  // loops if the rule compares the tables right here, so this is one long function. In
+  // `all_changes`, a row is none before it's added, and after it's removed.
   fn rules(before: State, after: State, edit tx: saved_state.Tx) {
     State { names, areas, backups, requests, reservations, tries, history, time_zone } = after
-    (user_id, is_operator) = (copy tx.user_id, roles.is_operator(tx.role))
+    (caller, today) = (copy tx.user_id, before.date_at(tx.now))
+    (is_operator, is_admin) = (roles.is_operator(tx.role), roles.is_admin(tx.role))
 
-    only_own_name = names.all_changes(before.names, (id, _, _) => id == user_id)
-    tx.guard_rule("only operators can set someone else's name", is_operator or only_own_name)
+    // ## The desk's own lists
+
+    own_name = names.all_changes(before.names, (id, _, _) => id == caller)
+    naming = tx.keeps_rule("only operators can set someone else's name", is_operator or own_name)
+    proved require naming
 
     same_zone = time_zone == before.time_zone
-    tx.guard_rule("no user changes the time zone", same_zone or user_id == "")
+    zoning = tx.keeps_rule("no user changes the time zone", same_zone or caller == "")
+    proved require zoning
 
     same_areas = areas.all_changes(before.areas, (_, _, _) => false)
-    tx.guard_rule("only operators change the storage areas", is_operator or same_areas)
+    mapping = tx.keeps_rule("only operators change the storage areas", is_operator or same_areas)
+    proved require mapping
 
     same_backups = backups.all_changes(before.backups, (_, _, _) => false)
-    tx.guard_rule("only operators change the backups", is_operator or same_backups)
+    listing = tx.keeps_rule("only operators change the backups", is_operator or same_backups)
+    proved require listing
 
-    requests_stay = requests.all_changes(before.requests, (_, old_row, new_row) => {
+    // ## Requests
+
+    same_owners = requests.all_changes(before.requests, (_, old_row, new_row) => {
       old_row is none or new_row?.owner == old_row?.owner
     })
 
-    tx.guard_rule("a request is never deleted or handed to someone else", requests_stay)
+    owning = tx.keeps_rule("a request is never deleted or handed to someone else", same_owners)
+    proved require owning
 
-    in_own_words = requests.all_new_values(
+    own_words = requests.all_new_values(
       before.requests,
       row => (row.owner, inside(row).details),
-      ((owner, _)) => owner == user_id,
+      ((owner, _)) => owner == caller,
     )
-    tx.guard_rule("only its researcher says what a request asks for", in_own_words)
+    asking = tx.keeps_rule("only its researcher says what a request asks for", own_words)
+    proved require asking
 
-    own_results = requests.all_changes(before.requests, (_, old_row, new_row) => {
-      result_in(old_row) == result_in(new_row) or new_row?.owner == user_id
+    own_result = requests.all_changes(before.requests, (_, old_row, new_row) => {
+      result_in(old_row) == result_in(new_row) or new_row?.owner == caller
     })
 
-    tx.guard_rule(
-      "only its researcher confirms a request's result, or takes that back",
-      own_results,
-    )
+    confirming = tx.keeps_rule("only its researcher confirms a result or takes it back", own_result)
+    proved require confirming
 
-    spares_reserved = backups.all_changes(before.backups, (id, _, backup) => {
+    // ## Reservations and tries
+
+    spared = backups.all_changes(before.backups, (id, _, backup) => {
       is_kept = backup is some(kept) and kept.erasure is none
-      is_kept or before.reservation_by_another(id, user_id) is none
+      is_kept or before.reservation_by_another(id, caller) is none
     })
 
-    tx.guard_rule("a reserved backup isn't erased or removed by another operator", spares_reserved)
+    erasing = tx.keeps_rule("a reserved backup isn't erased or removed by another operator", spared)
+    proved require erasing
 
-    today = before.date_at(tx.now)
-    reserves_properly = reservations.all_changes(
-      before.reservations,
-      ((backup_id, id), _, made) => {
-        reservation = made else return true
-        is_operator
-          and reservation.operator_id == user_id
-          and before.is_candidate(id, backup_id, today)
-      },
-    )
-    tx.guard_rule("an operator reserves only a candidate, in their own name", reserves_properly)
-
-    releases_properly = reservations.all_changes(before.reservations, ((_, id), ended, _) => {
-      reservation = ended else return true
-      reservation.operator_id == user_id
-        or roles.is_admin(tx.role)
-        or before.requests.get(id)?.owner == user_id
+    fair_holds = reservations.all_changes(before.reservations, ((backup_id, id), _, new_row) => {
+      made = new_row else return true
+      is_operator and made.operator_id == caller and before.is_candidate(id, backup_id, today)
     })
 
-    tx.guard_rule(
-      "only its operator, an admin or the researcher ends a reservation",
-      releases_properly,
-    )
+    holding = tx.keeps_rule("an operator reserves only a candidate, in their own name", fair_holds)
+    proved require holding
 
-    tries_properly = tries.all_changes(before.tries, ((id, backup_id), _, made) => {
-      recorded = made else return is_operator
-      is_operator and recorded.operator_id == user_id and before.is_candidate(id, backup_id, today)
+    fair_ends = reservations.all_changes(before.reservations, ((_, id), old_row, _) => {
+      ended = old_row else return true
+      ended.operator_id == caller or is_admin or before.requests.get(id)?.owner == caller
     })
 
-    tx.guard_rule(
-      "only operators record tries, of candidates and in their own name",
-      tries_properly,
-    )
+    ending =
+      tx.keeps_rule("only its operator, its researcher or an admin ends a reservation", fair_ends)
+    proved require ending
 
-    history_stays = history.all_old_rows(before.history, _ => false)
-    tx.guard_rule("a request's history is never rewritten", history_stays)
+    fair_tries = tries.all_changes(before.tries, ((id, backup_id), _, new_row) => {
+      made = new_row else return is_operator
+      is_operator and made.operator_id == caller and before.is_candidate(id, backup_id, today)
+    })
 
-    is_signed =
-      history.all_new_values(before.history, row => inside(row).actor_id, id => id == user_id)
-    tx.guard_rule("nobody adds to a history in someone else's name", is_signed)
+    trying = tx.keeps_rule("an operator tries only a candidate, in their own name", fair_tries)
+    proved require trying
+
+    // ## History
+
+    same_past = history.all_old_rows(before.history, _ => false)
+    keeping = tx.keeps_rule("a request's history is never rewritten", same_past)
+    proved require keeping
+
+    // This one is checked on every change, but isn't proved.
+    own_deeds =
+      history.all_new_values(before.history, row => inside(row).actor_id, id => id == caller)
+    tx.guard_rule("nobody adds to a history in someone else's name", own_deeds)
   }
 
-  // These are also tested on all the saved rows when a new build starts.
+  // These aren't proved. They're checked after each change, and on all the saved rows when a new
+  // build starts.
   fn invariants(before: State, after: State, edit checks: saved_state.Checks) {
     State { areas, backups, requests, reservations, tries, .. } = after
 
@@ -137,18 +148,18 @@ pub State is saved_state.Stored {
   }
 }
 
+fn State.has_sound_restore(self, request_id: Str) -> Bool {
+  row = @requests.get(request_id) else return true
+  restore = inside(row).restore else return true
+  @tries.get((request_id, restore.backup_id))?.outcome == some(:good)
+}
+
 // A request that has ended has no candidates.
 fn State.is_candidate(self, request_id: Str, backup_id: Str, today: Date) -> Bool {
   row = @requests.get(request_id) else return false
   request = inside(row)
   request.ending is none
     and @standing(request_id, request.details, backup_id, today) == some(:candidate)
-}
-
-fn State.has_sound_restore(self, request_id: Str) -> Bool {
-  row = @requests.get(request_id) else return true
-  restore = inside(row).restore else return true
-  @tries.get((request_id, restore.backup_id))?.outcome == some(:good)
 }
 
 // Returns what a researcher has confirmed, if anything.

@@ -82,6 +82,8 @@ pub data Offer { backup_id: Text, label: Text, taken_on: Date, note: Text }
 pub data Situation { id: Text, stage: Stage, offer: Offer? }
 
 pub fn situation_of(db: State, ticket: Ticket, today: Date) -> Situation {
+  claim (result.stage is :recovered | :lost | :closed) == (ticket.request.ending is not none)
+
   offer = ticket.request.restore.map(restore => {
     backup = db.backups.get(restore.backup_id) else panic("a backup that was tried isn't removed")
     BackupDetails { label, taken_on, .. } = backup.details
