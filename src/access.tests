@@ -1,24 +1,29 @@
+import calls { Seen }
 import server/access_test { Customer }
-import server/scenarios { anonymous }
+import server/scenarios { TestClient, anonymous }
 import server/two_worlds
 import ./account { joined, signed_in }
-import ./desk { open_desk, request_details }
+import ./areas
+import ./backups
+import ./desk { backup_details, open_desk, request_details }
 import ./main { play }
 import ./people { invited }
-import ./rows { AreaDetails }
 import ./requests
-import ./areas
+import ./results
+import ./rows { AreaDetails, RequestDetails }
+import ./tries
 
 // This fails if a user can see or change what's another's, or use what's only for staff. It finds
 // each export by itself, and the list names those that are meant for everyone.
 test "each route keeps users apart" with scenarios {
   set_time_limit(5m)
-  access_test.run(play_with_an_area, set_up_users, [
+  access_test.run(play_with_a_backup, set_up_users, [
     :shared("/_calls/account/join"),
     :shared("/_calls/reset/*"),
-    // The storage areas are the same for everyone.
+    // The storage areas and the backups' dates are the same for everyone.
+    :shared("/_calls/findings/outlook"),
     :shared("/_calls/areas/list"),
-    :shared_input("/_calls/requests/* /_calls/findings/outlook", "area_id"),
+    :shared_input("/_calls/requests/*", "area_id"),
   ])
 }
 
@@ -64,8 +69,7 @@ fn set_up_users(name: Str) -> Customer {
   expect signed_out.post("/_calls/sign_out", "").status() == 204
   ((clerk, _), (leaver, leaver_id)) =
     (invited("clerk-{name}", :operator), invited("left-{name}", :operator))
-  area_id = copy user.send(Server.areas.list())[0].id
-  _ = user.send(Server.requests.add(request_details("/home/{name}", area_id, -9, -1)))
+  add_requests(user, admin, name)
   Customer {
     people: [user],
     staff: [copy admin, copy clerk],  // They may see every user's data.
@@ -82,9 +86,30 @@ fn set_up_users(name: Str) -> Customer {
   }
 }
 
-fn play_with_an_area(scene: fn()) {
+// Leaves the user with a request at each stage that a route needs.
+fn add_requests(user: TestClient, operator: TestClient, name: Str) {
+  backup = copy operator.send(Server.backups.list(false)).backups[0].facts
+  details = request_details("/home/{name}", backup.details.area_ids[0], -9, -1)
+  ids = List.filled_by(4, _ => user.send(Server.requests.add(details)))
+  for id in ids[1..] {
+    operator.send(Server.tries.record(id, backup.id, Seen.of(details), :good, "In /tmp/{name}"))
+  }
+
+  hopeless =
+    user.send(Server.requests.add(RequestDetails { ..details, last_changed: details.noticed }))
+  user.send(Server.results.accept_loss(Seen.of(user.send(Server.requests.one(hopeless)).situation)))
+
+  situations = ids.map(id => Seen.of(user.send(Server.requests.one(id)).situation))
+  user.send(Server.results.turn_down(situations[1], "That isn't {name}'s."))
+  user.send(Server.results.confirm(situations[2]))
+  user.send(Server.results.reopen(Seen.of(user.send(Server.requests.one(ids[2])).situation)))
+}
+
+fn play_with_a_backup(scene: fn()) {
   play(() => {
-    _ = signed_in("admin").send(Server.areas.add(AreaDetails { name: "Home", root: "/home" }))
+    admin = signed_in("admin")
+    area_id = admin.send(Server.areas.add(AreaDetails { name: "Home", root: "/home" }))
+    _ = admin.send(Server.backups.add(backup_details("T1", area_id, -5, 30)))
     scene()
   })
 }

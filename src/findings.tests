@@ -45,6 +45,14 @@ test "the older copy that's suggested is one that's still there" {
   })
 }
 
+test "another researcher isn't shown a request's candidates" {
+  play(() => {
+    desk = open_desk()
+    asking = Server.findings.for_request(desk.ask("/home/ann/thesis", -10, -4))
+    expect desk.bo.send(asking) fails e and e.kind is :not_found
+  })
+}
+
 test "only operators are told where a backup is kept" {
   play(() => {
     desk = open_desk()
