@@ -26,29 +26,38 @@ td dialog { text-align: start; white-space: normal }
 .me small { display: block; color: var(--muted-foreground); text-transform: capitalize }
 
 /* Requests */
+.stats { padding-bottom: 0.75rem }
 .request-form { max-width: 42rem }
+.request-form .alert { max-width: none }
 .request-form [role=status]:empty { display: none }
 .request-cards { display: grid; gap: 0.75rem; padding: 0; list-style: none }
 .request-cards > li { position: relative; display: grid; grid-template-columns: auto 1fr auto; gap: 1rem; align-items: start; margin: 0 }
 .request-cards > li:hover { border-color: var(--primary) }
 .request-cards svg { width: 2rem; height: 2rem; fill: var(--manila); stroke: #b98a2b; stroke-width: 1 }
-.request-cards h2 { font-size: 1.1rem; overflow-wrap: anywhere }
+.request-cards h2 { font-size: 1.1rem; line-height: 1.3; overflow-wrap: anywhere }
 .request-cards a { color: inherit; text-decoration: none }
 .request-cards a::after { content: ""; position: absolute; inset: 0 }
 .request-cards p { margin-top: 0.4rem }
+@media (max-width: 40rem) {
+  .request-cards > li { grid-template-columns: auto 1fr; gap: 0.5rem 0.75rem }
+  .request-cards .badge { grid-column: 2; justify-self: start }
+}
 .request-link a { font-weight: 600; overflow-wrap: anywhere }
 .request-header h1 { overflow-wrap: anywhere }
 .request { display: grid; grid-template-columns: minmax(0, 1fr) 20rem; gap: 2rem 2.5rem; align-items: start }
 .request > * { display: grid; grid-template-columns: minmax(0, 1fr); gap: 1.75rem }
 .request section { display: grid; grid-template-columns: minmax(0, 1fr); gap: 0.75rem }
+.request p, .request-cards h2 { margin: 0 }
 .request h2 small { margin-inline-start: 0.3rem; font-size: 0.85rem; font-weight: 400 }
 @media (max-width: 70rem) { .request { grid-template-columns: minmax(0, 1fr) } }
-.backups > li { flex-wrap: wrap }
+.backups > li { flex-wrap: wrap; align-items: center }
 .backups > li > :first-child { flex: 1 1 11rem; overflow-wrap: anywhere }
 .backups small { display: block }
 .backups small.warning, .field > small.warning { color: var(--warning) }
-.backups .badge { margin-top: 0.25rem }
-.backups .buttons { --gap: 0.4rem; flex: none }
+.backups div > .badge { margin-top: 0.25rem }
+.backups .buttons { --gap: 0.4rem; flex: none; justify-content: end; min-width: 12.75rem }
+.backups .buttons:empty { display: none }
+@media (min-width: 48rem) { .backups:has(button) .buttons:empty { display: flex } }
 .outcomes { display: grid; gap: 0.5rem }
 .outcomes label { display: flex; align-items: center; gap: 0.75rem; padding: 0.6rem 0.8rem; border: 1px solid var(--border); border-radius: var(--radius); cursor: pointer }
 .outcomes label:has(:checked) { border-color: var(--primary); background: var(--selected) }
@@ -65,6 +74,7 @@ td dialog { text-align: start; white-space: normal }
 .lobby { display: grid; grid-template-columns: 1fr 1fr; min-height: 100dvh }
 .lobby > aside { display: grid; align-content: center; gap: 1rem; padding: clamp(1.5rem, 6vw, 6rem); background: #17304f; color: #dbe5f2; font-size: 1.1rem }
 .lobby > aside > svg { width: 4rem; height: 4rem; color: var(--manila) }
+.lobby > aside > p { margin: 0 }
 .lobby .name { font-size: clamp(1.6rem, 3vw, 2.6rem); font-weight: 700; letter-spacing: -0.02em; line-height: 1.1; color: white }
 .lobby > main { place-self: center; width: min(100%, 27rem); padding: 1.5rem }
 @media (max-width: 48rem) {

@@ -11,7 +11,6 @@ import ./queue
 import ./requests
 import ./reservations
 import ./results
-import ./tries
 
 data Tape { id: Text, area: Text, taken: Int, erases: Int, is_erased: Bool = false }
 

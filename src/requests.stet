@@ -12,9 +12,15 @@ import ./summaries { RequestList, Situation, Summary }
 
 export query today(_: User, db: State, now: Now) -> Date { db.date_at(now) }
 
-// Gives the user's own requests, newest first.
+// Gives the user's own requests, newest first. Those that wait for their answer go before the rest,
+// and those that have ended after.
 export query mine(user: User, db: State, now: Now) -> RequestList {
-  summaries.list_of(db, access.own_tickets(db, user).reversed(), db.date_at(now))
+  tickets = access.own_tickets(db, user).reversed().sorted_by(ticket => group_of(ticket.request))
+  summaries.list_of(db, tickets, db.date_at(now))
+}
+
+fn group_of(request: Request) -> Int {
+  if request.ending is not none { 2 } else if request.restore is none { 1 } else { 0 }
 }
 
 pub data ShownRequest {

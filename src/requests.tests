@@ -1,8 +1,10 @@
+import calls { Seen }
 import test_tabs { css }
 import server/scenarios { anonymous, becomes_true }
 import ./desk { backup_details, day, open_desk, refusal, request_details }
 import ./main { play }
 import ./backups
+import ./results
 
 with scenarios
 
@@ -48,6 +50,17 @@ test "operators can read a request but not reword it, and other people can do ne
       == "There's no such request, or it isn't yours."
     expect desk.bo.send(Server.requests.mine()).requests.is_empty()
     expect anonymous().send(Server.requests.one(id)) fails e and e.kind is :signed_out
+  })
+}
+
+test "a researcher's list starts with what they have to answer, and ends with what's over" {
+  play(() => {
+    desk = open_desk()
+    ids = ["restored", "older", "newer", "closed"].map(folder => desk.ask(folder, -9, -3))
+    desk.olga.send(desk.trying(ids[0], desk.add_backup("T1", -5, 9), :good))
+    desk.ann.send(Server.results.close(Seen.of(desk.request(ids[3]).situation), ""))
+    expect desk.ann.send(Server.requests.mine()).requests.map(it => it.folder)
+      == ["restored", "newer", "older", "closed"]
   })
 }
 

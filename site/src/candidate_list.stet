@@ -16,7 +16,7 @@ pub view Candidates(shown: ShownRequest, found: Findings) {
       <p class="muted">
         "No listed backup is left that could hold a good copy."
         if found.older_copy is some(day) {
-          " There's an older one from {short_date(day, shown.today)}, which would lack the last change. To have it tried, move the request's first date back to that day."
+          " There's an older one from {short_date(day, shown.today)}, which would lack the last change. To have it tried, the researcher can correct “Last changed” to that day."
         }
       </p>
       <ExpiredAlert backups={found.ruled_out}/>
@@ -51,9 +51,7 @@ view CandidateRow(shown: ShownRequest, backup: ShownBackup) {
       </strong>
       <small>{short_date(backup.erases_on, shown.today)}</small>
     </span>
-    if not backup.may.is_empty() {
-      <div class="row buttons"><CandidateActions shown={shown} backup={backup}/></div>
-    }
+    <div class="row buttons"><CandidateActions shown={shown} backup={backup}/></div>
   </li>
 }
 

@@ -23,8 +23,9 @@ pub view Layout(children: view()) {
   if Server.session_ended { <title>"Sign in again"</title> }
 }
 
-// Goes around the screens that a visitor may see.
-pub view Lobby(children: view()) in Layout {
+// Goes around what a visitor may see. It isn't a layout, since the sign-in form is drawn in place
+// of a screen that's in `Shell`.
+pub view Lobby(children: view()) {
   <div class="lobby">
     <aside>
       <Icon name={icons.folder_clock}/>

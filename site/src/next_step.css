@@ -1,4 +1,5 @@
-.next-step { --tint: var(--input); gap: 0.5rem; padding: 1rem 1.25rem; border-inline-start: 4px solid var(--tint); border-radius: var(--radius); background: var(--secondary) }
+section.next-step { gap: 0.4rem }
+.next-step { --tint: var(--input); padding: 1rem 1.25rem; border-inline-start: 4px solid var(--tint); border-radius: var(--radius); background: var(--secondary) }
 .tone-primary { --tint: var(--primary-text); background: var(--selected) }
 .tone-warning { --tint: var(--warning-mark); background: var(--warning-soft) }
 .tone-success { --tint: var(--success-mark); background: var(--success-soft) }

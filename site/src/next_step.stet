@@ -31,6 +31,8 @@ pub view NextStep(shown: ShownRequest) {
       <p class="prose note">{offer.note}</p>
     } else if shown.summary.last_chance is not none {
       <p>{prospects(shown.summary, shown.today)}</p>
+    } else if shown.summary.stage is :nothing_left {
+      <p>"The request stays open, in case a backup that fits is listed later."</p>
     }
     <div class="row">
       if shown.may.has(:confirm) {

@@ -1,10 +1,10 @@
 // The operators' list of accounts. Anyone else's query is refused, and they get the error page.
 import fields
 import icons { Icon }
+import extra/data_table
 import widgets/dialog
 import widgets/menus
 import widgets/toasts
-import extra/data_table
 import ../../src/account
 import ../../src/people { Person }
 import ../../src/roles { Role }
@@ -19,7 +19,8 @@ view PeopleScreen() at "/people" in Shell {
   live everyone = await Server.people.list()
   live me = await Server.account.me()
   live by_id = Map.of(@everyone, person => (person.id, person))
-  live lines = @everyone.map(it => Line { id: it.id, name: it.name, email: it.email, role: it.role.name })
+  live lines =
+    @everyone.map(it => Line { id: it.id, name: it.name, email: it.email, role: it.role.name })
   live columns = [
     data_table.column("name", "Name"),
     data_table.column("email", "Email"),
@@ -35,19 +36,25 @@ view PeopleScreen() at "/people" in Shell {
       <h1>"People"</h1>
       <p>"Researchers can join by themselves. Only an admin can make someone an operator."</p>
     </hgroup>
-    <button class="primary" on.click={@is_inviting = true}><Icon name={icons.plus}/>"Invite someone"</button>
+    <button class="primary" on.click={@is_inviting = true}>
+      <Icon name={icons.plus}/>"Invite someone"
+    </button>
   </header>
   <data_table.DataTable table={@table} label="People">
     view cell(line, field) {
       person = @by_id.get(line.id) else return
       match field {
         "name" => <PersonName person={person}/>
-        "actions" => if person.may_change { <PersonActions person={person} is_admin={@me.role is :admin}/> }
+        "actions" => if person.may_change {
+          <PersonActions person={person} is_admin={@me.role is :admin}/>
+        }
         else => "{@table.cell_text(line, field)}"
       }
     }
   </data_table.DataTable>
-  if @is_inviting { <InviteDialog is_admin={@me.role is :admin} on.close={@is_inviting = false}/> }
+  if @is_inviting {
+    <InviteDialog is_admin={@me.role is :admin} on.close={@is_inviting = false}/>
+  }
 }
 
 view PersonName(person: Person) {
@@ -62,13 +69,17 @@ view PersonActions(person: Person, is_admin: Bool) {
   <menus.Menu class="ghost icon" aria-label="Actions for {person.email}">
     view label() { <Icon name={icons.ellipsis}/> }
     for role in Role.all.filter(it => is_admin and it != person.role) key role {
-      <menus.MenuItem on.click={await Server.people.set_role(person.id, role)}>"Make {role.name}"</menus.MenuItem>
+      <menus.MenuItem on.click={await Server.people.set_role(person.id, role)}>
+        "Make {role.name}"
+      </menus.MenuItem>
     }
     <menus.MenuItem on.click={await Server.people.set_disabled(person.id, not person.is_disabled)}>
       if person.is_disabled { "Enable" } else { "Disable" }
     </menus.MenuItem>
     if person.is_invited {
-      <menus.MenuItem on.click={await Server.people.withdraw(person.id)}>"Withdraw the invitation"</menus.MenuItem>
+      <menus.MenuItem on.click={await Server.people.withdraw(person.id)}>
+        "Withdraw the invitation"
+      </menus.MenuItem>
     }
   </menus.Menu>
 }

@@ -4,16 +4,18 @@ import icons { Icon }
 import locale
 import time
 import extra/data_table
+import ../../src/areas
 import ../../src/queue { Queue }
 import ../../src/summaries { Summary }
 import ./deadlines { Deadline, soon_days }
-import ./layout { Shell }
+import ./layout { Empty, Shell }
 import ./paths
 import ./runway { Runway }
 import ./stages { StageBadge, stage_label }
 
 view QueueScreen() at "/queue" in Shell {
   live list = await Server.queue.open()
+  live storage_areas = await Server.areas.list()
 
   <title>"Queue"</title>
   <header>
@@ -22,8 +24,15 @@ view QueueScreen() at "/queue" in Shell {
       <p>"The request whose last candidate disappears soonest is first."</p>
     </hgroup>
   </header>
-  <Totals list={@list}/>
-  <QueueTable list={@list}/>
+  if @storage_areas.is_empty() {
+    <Empty title="The desk isn't open yet">
+      <a href="/areas">"Add your storage areas"</a>
+      ", and then list your backups."
+    </Empty>
+  } else {
+    <Totals list={@list}/>
+    <QueueTable list={@list}/>
+  }
 }
 
 view Totals(list: Queue) {

@@ -53,7 +53,7 @@ view EditRequestScreen(id: Text) at "/requests/{id}/edit" in Shell {
   <header>
     <hgroup>
       <h1>"Correct your request"</h1>
-      <p>"Its candidates will be worked out again."</p>
+      <p>"Backups that have been tried stay tried, unless you ask the desk to undo that."</p>
     </hgroup>
   </header>
   <form

@@ -28,10 +28,10 @@ view RequestScreen(id: Text) at "/requests/{id}" in Shell {
       <p class="path">{@shown.details.folder}</p>
     </hgroup>
     if @shown.may.has(:correct) {
-      <a class="button ghost" href="/requests/{id}/edit"><Icon name={icons.pencil}/>"Correct"</a>
+      <a class="button" href="/requests/{id}/edit"><Icon name={icons.pencil}/>"Correct"</a>
     }
     if @shown.may.has(:close) {
-      <button class="ghost" on.click={@is_closing = true}>"Close request"</button>
+      <button on.click={@is_closing = true}>"Close request"</button>
     }
   </header>
   if @is_closing {

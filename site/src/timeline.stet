@@ -35,11 +35,11 @@ pub view Timeline(found: Findings, details: RequestDetails, today: Date) {
     </div>
     <div class="ends">
       <span style.width="{start.round_to(1)}%">
-        "Changed"
+        "Changed "
         <strong>{short_date(details.last_changed, today)}</strong>
       </span>
       <span style.width="{(100.0 - end).round_to(1)}%">
-        "Noticed"
+        "Noticed "
         <strong>{short_date(details.noticed, today)}</strong>
       </span>
     </div>
