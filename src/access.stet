@@ -43,9 +43,9 @@ pub fn all_tickets(db: State, operator: User, is_open: Bool = true) -> List<Tick
   db.requests.all_with_key(it => it.is_open, is_open).keys().map(id => ticket(db, operator, id))
 }
 
-// Returns a request for an operator to work on.
-pub fn open_ticket(db: State, operator: User, id: Str) -> Ticket {
-  found = ticket(db, operator, id)
+// Refuses a request that has ended.
+pub fn open_ticket(db: State, user: User, id: Str) -> Ticket {
+  found = ticket(db, user, id)
   if found.request.ending is not none { fail calls.invalid(has_ended) }
   found
 }

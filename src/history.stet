@@ -19,8 +19,9 @@ export query list(user: User, db: State, id: Text) -> List<ShownEvent> {
   })
 }
 
+// A request that has ended takes no messages, since nobody at the desk would notice them.
 export mutation say(user: User, edit db: State, edit tx: Tx, id: Text, message: Message) {
-  ticket = access.ticket(db, user, id)
+  ticket = access.open_ticket(db, user, id)
   record(edit db, edit tx, ticket, :said(message))
   notices.tell_researcher(edit tx, ticket, :message)
 }

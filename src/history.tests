@@ -1,9 +1,10 @@
-import calls { Edit }
+import calls { Edit, Seen }
 import test_tabs { css }
 import server/scenarios { becomes_true }
 import ./desk { open_desk, refusal }
 import ./main { play }
 import ./requests
+import ./results
 
 with scenarios
 
@@ -44,5 +45,15 @@ test "another researcher can't read a request's history or write in it" {
       (desk.ask("/home/ann/thesis", -9, -3), "There's no such request, or it isn't yours.")
     expect refusal(desk.bo, Server.history.list(id)) == no_such
     expect refusal(desk.bo, Server.history.say(id, "Hello")) == no_such
+  })
+}
+
+test "a request that has ended takes no messages" with test_tabs {
+  play(() => {
+    desk = open_desk()
+    id = desk.ask("/home/ann/thesis", -9, -3)
+    desk.ann.send(Server.results.close(Seen.of(desk.request(id).situation), ""))
+    expect not desk.ann.open_tab("/requests/{id}").is_visible("Send")
+    expect refusal(desk.ann, Server.history.say(id, "Hello")) == "That request has ended."
   })
 }

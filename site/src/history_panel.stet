@@ -4,31 +4,35 @@ import widgets/relative_time { RelativeTime }
 import ../../src/history { ShownEvent }
 import ../../src/rows { Happening }
 
-pub view HistoryPanel(request_id: Text, events: List<ShownEvent>, is_mine: Bool) {
+pub view HistoryPanel(events: List<ShownEvent>, children: view()) {
   <section>
     <h2>"History"</h2>
     <ol class="history">
       for event in events { <EventRow happened={event}/> }
     </ol>
-    <form
-      key={request_id}
-      on.submit={
-        await Server.history.say(request_id, form)
-        form.reset()
-      }
-    >
-      <div>
-        <textarea
-          name="message"
-          rows="2"
-          aria-label="Message"
-          placeholder={if is_mine { "Write to the desk" } else { "Write to the researcher" }}
-          required
-        ></textarea>
-      </div>
-      <button>"Send"</button>
-    </form>
+    children()
   </section>
+}
+
+pub view MessageBox(request_id: Text, is_mine: Bool) {
+  <form
+    key={request_id}
+    on.submit={
+      await Server.history.say(request_id, form)
+      form.reset()
+    }
+  >
+    <div>
+      <textarea
+        name="message"
+        rows="2"
+        aria-label="Message"
+        placeholder={if is_mine { "Write to the desk" } else { "Write to the researcher" }}
+        required
+      ></textarea>
+    </div>
+    <button>"Send"</button>
+  </form>
 }
 
 view EventRow(happened: ShownEvent) {

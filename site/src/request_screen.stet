@@ -5,7 +5,7 @@ import ../../src/findings
 import ../../src/history
 import ../../src/requests { ShownRequest }
 import ./candidate_list { Candidates, RuledOut }
-import ./history_panel { HistoryPanel }
+import ./history_panel { HistoryPanel, MessageBox }
 import ./layout { Shell }
 import ./next_step { NextStep }
 import ./paths
@@ -19,6 +19,7 @@ view RequestScreen(id: Text) at "/requests/{id}" in Shell {
   live found = await Server.findings.for_request(id)
   live events = await Server.history.list(id)
   live name = paths.name_of(@shown.details.folder)
+  live has_ended = @shown.summary.stage is :recovered | :lost | :closed
   var is_closing = false
 
   <title>{@name}</title>
@@ -44,7 +45,7 @@ view RequestScreen(id: Text) at "/requests/{id}" in Shell {
   <div class="request">
     <div class="work">
       <NextStep shown={@shown}/>
-      if @shown.summary.stage is :recovered | :lost | :closed {
+      if @has_ended {
         <Tried shown={@shown} backups={@found.tried}/>
       } else {
         <Timeline found={@found} details={@shown.details} today={@shown.today}/>
@@ -55,7 +56,9 @@ view RequestScreen(id: Text) at "/requests/{id}" in Shell {
     </div>
     <aside>
       <section class="card"><Facts shown={@shown}/></section>
-      <HistoryPanel request_id={id} events={@events} is_mine={@shown.is_mine}/>
+      <HistoryPanel events={@events}>
+        if not @has_ended { <MessageBox request_id={id} is_mine={@shown.is_mine}/> }
+      </HistoryPanel>
     </aside>
   </div>
 }
