@@ -64,7 +64,7 @@ td dialog { text-align: start; white-space: normal }
 .needs { display: grid; gap: 0.25rem; margin: 0; padding: 0; list-style: none }
 .needs li { display: flex; flex-wrap: wrap; align-items: center; gap: 0.2rem 0.4rem; margin: 0; white-space: normal }
 .needs a { overflow-wrap: anywhere }
-.lifetime { text-align: end }
+.lifetime, .coverage { text-align: end }
 .facts { display: grid; grid-template-columns: 1fr 1fr; gap: 0.9rem 1rem }
 .facts dt { color: var(--muted-foreground); font-size: 0.85rem; font-weight: 400 }
 .facts dd { margin: 0; font-weight: 500; overflow-wrap: anywhere }

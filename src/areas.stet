@@ -1,5 +1,6 @@
 // The storage areas, such as the home directories. Everyone may read them, and operators keep them.
 import calls { Edit, Seen }
+import time { Date }
 import unicode
 import server/backend { Staff, Tx, User }
 import ./rows { Area, AreaDetails }
@@ -7,7 +8,22 @@ import ./state { State }
 
 pub data ListedArea { key id: Text, details: AreaDetails }
 
-export query list(_: User, db: State) -> List<ListedArea> {
+export query list(_: User, db: State) -> List<ListedArea> { by_name(db) }
+
+// These count only the backups that aren't marked erased.
+pub data Coverage { area: ListedArea, backup_count: Int, newest: Date?, is_in_use: Bool }
+
+// Shows an operator where the list of backups has fallen behind.
+export query coverage(_: Staff, db: State) -> List<Coverage> {
+  shelf = db.shelf()
+  by_name(db).map(area => {
+    covering = shelf.filter(entry => entry.backup.details.area_ids.has(area.id))
+    newest = covering.map(entry => entry.backup.details.taken_on).max()
+    Coverage { area, backup_count: covering.size, newest, is_in_use: db.is_area_in_use(area.id) }
+  })
+}
+
+fn by_name(db: State) -> List<ListedArea> {
   listed = db.areas.all().map(row => ListedArea { id: row.key(), details: row.value().details })
   listed.sorted_by(area => unicode.name_key(area.details.name))
 }

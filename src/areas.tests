@@ -1,8 +1,10 @@
 import test_tabs { css }
 import server/scenarios
 import ./account { joined }
+import ./desk { open_desk }
 import ./main { play }
 import ./people { invited }
+import ./backups
 
 test "an operator adds, renames and removes storage areas" with scenarios, test_tabs {
   play(() => {
@@ -34,5 +36,18 @@ test "a researcher can read the storage areas, but not add one" with scenarios {
     expect ann.send(adding) fails e and e.kind is :forbidden
     _ = olga.send(adding)
     expect ann.send(Server.areas.list()).map(area => area.details.root) == ["/home"]
+  })
+}
+
+test "each storage area shows how many backups cover it, and the newest" with scenarios, test_tabs {
+  play(() => {
+    desk = open_desk()
+    for (label, taken) in [("T1", -3), ("T2", -9)] { desk.add_backup(label, taken, 9) }
+    erased = desk.backup(desk.add_backup("T3", -1, 9))
+    desk.olga.send(Server.backups.mark_erased(Seen.of(erased.facts)))
+    tab = desk.olga.open_tab("/areas")
+    expect tab.texts(css(".coverage"))
+      == ["2 backups on the shelf The newest is from Feb 26, 2027", "No backups on the shelf"]
+    expect tab.is_visible("Remove Projects") and not tab.is_visible("Remove Home")
   })
 }

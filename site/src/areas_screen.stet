@@ -2,13 +2,14 @@
 import calls
 import editing { Draft }
 import icons { Icon }
+import locale
 import widgets/dialog
-import ../../src/areas { ListedArea }
+import ../../src/areas { Coverage, ListedArea }
 import ../../src/rows { AreaDetails }
 import ./layout { Empty, Field, Shell }
 
 view AreasScreen() at "/areas" in Shell {
-  live listed = await Server.areas.list()
+  live listed = await Server.areas.coverage()
   var is_adding = false
 
   <title>"Storage areas"</title>
@@ -26,33 +27,40 @@ view AreasScreen() at "/areas" in Shell {
     <Empty title="No storage areas yet">"Nobody can ask for a folder until there's one."</Empty>
   }
   <ul class="list">
-    for area in @listed { <AreaRow area={area}/> }
+    for covered in @listed key covered.area.id { <AreaRow covered={covered}/> }
   </ul>
   if @is_adding { <NewAreaDialog on.close={@is_adding = false}/> }
 }
 
-view AreaRow(area: ListedArea) {
-  live name = area.details.name
-  live decision = calls.deciding_on(area)
+view AreaRow(covered: Coverage) {
+  live area = covered.area
+  live name = @area.details.name
+  live decision = calls.deciding_on(@area)
   var is_editing = false
 
-  <li tabindex="-1">
-    <div><strong>{@name}</strong><small class="path">{area.details.root}</small></div>
-    <button class="ghost" aria-label="Edit {@name}" on.click={@is_editing = true}>"Edit"</button>
-    <button
-      class="ghost"
-      aria-label="Remove {@name}"
-      on.click={
-        if await dialog.confirm("Remove {@name}?", accept: "Remove it", is_destructive: true) {
-          await Server.areas.remove(@decision.seen)
-        }
-      }
-    >
-      "Remove"
-    </button>
-    if @is_editing {
-      <EditAreaDialog area={area} on.close={@is_editing = false}/>
+  action remove() {
+    skip if running
+
+    if await dialog.confirm("Remove {@name}?", accept: "Remove it", is_destructive: true) {
+      await Server.areas.remove(@decision.seen)
     }
+  }
+
+  <li tabindex="-1">
+    <div><strong>{@name}</strong><small class="path">{@area.details.root}</small></div>
+    <span class="two-lines coverage">
+      if covered.newest is some(day) {
+        <span>"{covered.backup_count.with_noun("backup", "backups")} on the shelf"</span>
+        <small>"The newest is from {locale.date(day)}"</small>
+      } else {
+        <span class="warning">"No backups on the shelf"</span>
+      }
+    </span>
+    if not covered.is_in_use {
+      <button aria-label="Remove {@name}" on.click={remove()}>"Remove"</button>
+    }
+    <button aria-label="Edit {@name}" on.click={@is_editing = true}>"Edit"</button>
+    if @is_editing { <EditAreaDialog area={@area} on.close={@is_editing = false}/> }
   </li>
 }
 
