@@ -1,6 +1,6 @@
 import calls { Seen }
 import test_tabs { css }
-import server/scenarios { becomes_true }
+import server/scenarios { becomes_true, wait }
 import ./backups
 import ./desk { column, open_desk, refusal }
 import ./history
@@ -79,5 +79,28 @@ test "a backup that's past its erase date is pointed out to whoever could save i
     tab.click("Save")
     tab.click("Queue")
     expect column(tab, 3) == ["In the queue"] and column(tab, 5) == ["Tomorrow Mar 2"]
+  })
+}
+
+test "erasing early is pointed out, and so is letting go of an overdue backup" with test_tabs {
+  play(() => {
+    desk = open_desk()
+    (id, tape) = (desk.ask("/home/ann/thesis", -9, -3), desk.add_backup("T1", -5, 0))
+    desk.add_backup("T2", -1, 9)
+    desk.olga.send(Server.reservations.reserve(id, tape))
+    wait(24h)
+    tab = desk.olga.open_tab("/backups")
+    tab.click("Actions for T2")
+    tab.click("Mark erased")
+    expect tab.is_visible("It isn't due to be erased until Mar 10. No open request needs it.")
+    tab.click("Cancel")
+
+    tab.click("thesis")
+    expect tab.texts(css(".lifetime")) == ["Held past its date Mar 1"]
+    expect tab.has_text(css(".next-step"), "only a reservation keeps that chance alive")
+    tab.click("Release T1")
+    expect tab.has_text(css("dialog"), "it will be presumed gone")
+    tab.click("Release it")
+    expect tab.is_visible("There's nothing left to try")
   })
 }

@@ -1,10 +1,12 @@
+import calls { Edit }
 import test_tabs { css }
 import server/scenarios { becomes_true, wait }
 import ./desk { Desk, column, open_desk, refusal }
 import ./main { play }
 import ./queue
-import ./rows { Outcome }
+import ./rows { Outcome, RequestDetails }
 import ./tries
+import ./requests
 
 with scenarios
 
@@ -47,6 +49,15 @@ test "a copy that's turned down stays tried, and an old screen can't confirm the
     expect refusal(desk.ann, stale) == "No copy is waiting for an answer."
     desk.olga.send(desk.trying(id, fallback, :good))
     expect refusal(desk.ann, stale).contains("changed since")
+  })
+}
+
+test "a request can't be corrected while a copy is waiting for an answer" {
+  play(() => {
+    (desk, id, _) = with_a_good_copy()
+    was = desk.request(id).details
+    correcting = Server.requests.update(id, Edit.of(was, RequestDetails { ..was, folder: "/x" }))
+    expect refusal(desk.ann, correcting) == "First say whether the copy is right."
   })
 }
 

@@ -118,3 +118,16 @@ test "an operator works down the candidates until one is good, and undoes a slip
     ]
   })
 }
+
+test "a try stays listed when a correction leaves it outside the drawing" with test_tabs {
+  play(() => {
+    desk = open_desk()
+    id = desk.ask("/home/ann/thesis", -30, -3)
+    desk.olga.send(desk.trying(id, desk.add_backup("T1", -25, 9), :missing))
+    was = desk.request(id).details
+    later = RequestDetails { ..was, last_changed: day(-5) }
+    _ = desk.ann.send(Server.requests.update(id, Edit.of(was, later)))
+    tab = desk.ann.open_tab("/requests/{id}")
+    expect tab.texts(css(".tried .label")) == ["T1"] and tab.count(css(".track .pin")) == 0
+  })
+}
