@@ -1,5 +1,6 @@
 // What the server saves. Rows are held in memory, and each change is synced to a log on disk before
 // the reply is sent.
+part state_lookups
 part state_rules
 
 import time { Date }
@@ -82,72 +83,6 @@ pub TryIndexes is store.Indexes<(Text, Text), Try> {
   fn add_keys(edit self, key: (Text, Text), _made: Try) { @backup.add(key.1) }
 }
 
-// Returns the date at the desk.
-pub fn State.date_at(self, moment: Moment) -> Date {
-  zone = tzdata.load(@time_zone) else panic("main only saves a zone that exists")
-  zone.to_local(moment).date
-}
-
-pub fn State.is_area_in_use(self, area_id: Str) -> Bool {
-  @requests.count_by(it => it.area, area_id) > 0
-    or @backups.all().values().any(backup => backup.details.area_ids.has(area_id))
-}
-
-pub fn State.is_reserved(self, backup_id: Str) -> Bool {
-  claim result == any request_id: Text { @reservations.row((backup_id, request_id)) is not none }
-
-  @reservations.count_under(backup_id) > 0
-}
-
-// Returns a reservation of this backup that isn't this operator's, if there is one.
-pub fn State.reservation_by_another(self, backup_id: Str, operator_id: Str) -> Reservation? {
-  // The rule and the mutation both call this, so only these claims would notice a mistake in it.
-  claim if result is some(found) { found.operator_id != operator_id }
-  claim every request_id: Text {
-    if @reservations.row((backup_id, request_id)) is some(held)
-        and held.operator_id != operator_id {
-      result is not none
-    }
-  }
-
-  @reservations.all().under(backup_id).values().first_where(it => it.operator_id != operator_id)
-}
-
-// Returns the ids of the backups that are reserved for a request.
-pub fn State.reserved_for(self, request_id: Str) -> List<Text> {
-  @reservations.all_with_key(it => it.request, request_id).keys().map(key => key.0)
-}
-
-pub fn State.entry(self, id: Str, backup: Backup) -> Entry {
-  Entry { id, backup, is_reserved: @is_reserved(id) }
-}
-
-// Returns every backup that isn't marked erased.
-pub fn State.shelf(self) -> List<Entry> {
-  claim every id: Text {
-    if @backups.row(id) is some(backup) and backup.erasure is none {
-      result.has(@entry(id, backup))
-    }
-  }
-
-  @backups
-    .all_with_key(it => it.is_erased, false)
-    .to_list()
-    .map(((id, backup)) => @entry(id, backup))
-}
-
-pub fn State.search_for(self, request_id: Str, details: RequestDetails) -> Search {
-  claim result.area_id == details.area_id
-  claim result.last_changed == details.last_changed and result.noticed == details.noticed
-  claim every id: Text {
-    result.tried.has(id) == (@tries.row((request_id, id)) is not none)
-  }
-
-  RequestDetails { area_id, last_changed, noticed, .. } = details
-  tried = @tries.keys_in(:under(request_id)).map(key => key.1)
-  Search { area_id, last_changed, noticed, tried }
-}
-
 pub const database = saved_state.Database<State>.new()
 
 // Users sign in with an email address that they've shown is theirs. Their session is in a cookie.
@@ -158,16 +93,4 @@ pub const store_options: saved_state.Options = saved_state.Options {
     // This lets an admin who leaves be removed by another.
     top_role: Role.admin.rank(),
   },
-}
-
-// Returns none if there's no such backup.
-pub fn State.standing(
-  self,
-  request_id: Str,
-  details: RequestDetails,
-  backup_id: Str,
-  today: Date,
-) -> Standing? {
-  backup = try @backups.get(backup_id)
-  @search_for(request_id, details).standing(@entry(backup_id, backup), today)
 }

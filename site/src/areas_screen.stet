@@ -60,7 +60,9 @@ view AreaRow(covered: Coverage) {
       <button aria-label="Remove {@name}" on.click={remove()}>"Remove"</button>
     }
     <button aria-label="Edit {@name}" on.click={@is_editing = true}>"Edit"</button>
-    if @is_editing { <EditAreaDialog area={@area} on.close={@is_editing = false}/> }
+    if @is_editing {
+      <EditAreaDialog area={@area} on.close={@is_editing = false}/>
+    }
   </li>
 }
 
