@@ -8,9 +8,11 @@ The brief leaves these open. Each says what the app does today.
    to check the shelf, and moving the date makes it a candidate again.
 2. **Does "between the last change and the discovery" include those two days?** Yes, since leaving
    out a good copy is worse than trying a bad one. Such a candidate carries a warning.
-3. **What if the operator who reserved a backup is away?** An admin can release the reservation, and
+3. **Is a try final?** No. Any operator can undo one while its request is open, since a slip or a
+   mistyped path would otherwise hide a good copy. The history keeps both the try and the undoing.
+4. **What if the operator who reserved a backup is away?** An admin can release the reservation, and
    the request's history says who did. Not even an admin can mark the backup erased while it stands.
-4. **Which result does the researcher confirm?** The request's, and not each try's. They accept or
+5. **Which result does the researcher confirm?** The request's, and not each try's. They accept or
    turn down a good copy, or accept the loss when nothing is left to try.
 
 ## Rules that must always hold
@@ -33,11 +35,36 @@ The brief leaves these open. Each says what the app does today.
 - Only operators change the storage areas and the backups.
 - A backup that one operator has reserved can't be marked erased, or removed, by another.
 - An operator reserves in their own name, and only a candidate of an open request.
-- No operator can end another's reservation. An admin can, and so can the request's researcher, by
-  closing the request or changing it so that the backup no longer fits.
+- No operator can end another's reservation, even by closing the request. An admin can, and so can
+  the request's researcher, as by closing it or correcting it so that the backup no longer fits.
 
 ### Requests
 - Nobody asks in someone else's name, or changes what they asked for. No request is ever deleted.
 - Only a candidate can be tried, so no backup has two tries for one request.
 - Only the researcher confirms the result, and a folder only counts as recovered after a good try.
 - A request's history is never rewritten.
+
+## Other rules that a user would notice
+- Requests with the same last chance go in the order that they were asked. Those with no candidate
+  come last, and stay open in case a backup is listed later.
+- Reserving a backup doesn't move its request down the queue, and nor does a copy that's waiting to
+  be confirmed, since the researcher may turn it down.
+- A backup can be reserved for several requests, but by only one operator for each. If two operators
+  have it reserved, neither can mark it erased.
+- A try needs no reservation, but not even an admin can record one over another operator's.
+  Recording it ends the reservation.
+- A good try has to say where the copy is. Until the researcher answers, no other try is recorded
+  and the request can't be corrected.
+- A copy that's turned down stays tried, and so does every backup when a request is corrected.
+- An operator can close a request without a result, giving a reason, and can reopen a closed one.
+  Only its researcher reopens one whose result they confirmed.
+- Ending a request ends its reservations, and it takes no messages until it's reopened.
+- The researcher is mailed when a copy is ready, when the last candidate is tried in vain, and when
+  the desk writes to them or closes their request. The mail names no folder.
+- A backup covers one or more storage areas. It can't be taken in the future, or erased before it's
+  taken, and damage can't be noticed in the future or before the last change.
+- Two backups can share a label only if one is marked erased. Storage areas have different names.
+- A backup that was marked erased by mistake can be put back. One that's reserved or has been tried
+  can't be removed, and a reserved one keeps its storage areas and the day it was taken.
+- A storage area can't be removed while a backup or a request names it.
+- Only operators see where a backup is kept. They can also invite researchers and disable them.
