@@ -3,6 +3,7 @@
 import calls
 import server/backend { User }
 import server/private_rows { Private }
+import ./brief
 import ./candidates { Standing }
 import ./roles
 import ./rows { Backup, Event, Request, Reservation }
@@ -26,6 +27,13 @@ pub fn Ticket.save(self, edit db: State) { db.requests.put(@id, Private(@researc
 
 // Someone else's request gets the same answer as one that doesn't exist.
 pub fn ticket(db: State, user: User, id: Str) -> Ticket {
+  claim succeeds == brief.may_see(db, user, id)
+  claim if succeeds {
+    result.id == id
+      and db.requests.row(id)?.owner == result.researcher_id
+      and brief.request(db, id) == result.request
+  }
+
   if db.requests.get(id) is some(stored) and read(user, stored) is some(request) {
     return Ticket { id, researcher_id: stored.owner, request }
   }
@@ -35,12 +43,31 @@ pub fn ticket(db: State, user: User, id: Str) -> Ticket {
 
 // Returns the user's own requests, oldest first.
 pub fn own_tickets(db: State, user: User) -> List<Ticket> {
+  claim succeeds and are_saved(db, result)
+  claim succeeds and every id: Text {
+    result.any(it => it.id == id) == (db.requests.row(id)?.owner == user.id)
+  }
+
   db.requests.all_with_key(it => it.researcher, user.id).keys().map(id => ticket(db, user, id))
 }
 
 // Returns everyone's open requests, or else those that have ended.
 pub fn all_tickets(db: State, operator: User, is_open: Bool = true) -> List<Ticket> {
+  claim if operator.role >= 1 { succeeds }
+  claim if succeeds { are_saved(db, result) }
+  claim if succeeds {
+    every id: Text {
+      result.any(it => it.id == id)
+        == (db.requests.row(id) is not none and brief.is_open(db, id) == is_open)
+    }
+  }
+
   db.requests.all_with_key(it => it.is_open, is_open).keys().map(id => ticket(db, operator, id))
+}
+
+spec fn are_saved(db: State, tickets: [Ticket]) -> Bool {
+  tickets.all_distinct(it => it.id)
+    and every it in tickets { brief.request(db, it.id) == it.request }
 }
 
 // Refuses a request that has ended.

@@ -3,6 +3,7 @@ import time { Date }
 import server/backend { Now, User }
 import ./access { BackupAction, Ticket }
 import ./backups
+import ./brief
 import ./candidates { Entry, Search, Standing }
 import ./reservations
 import ./rows { BackupDetails, Outcome }
@@ -33,6 +34,28 @@ pub data Findings {
 }
 
 export query for_request(user: User, db: State, now: Now, id: Text) -> Findings {
+  claim if succeeds { brief.may_see(db, user, id) }
+
+  // It lists each of the request's candidates once, as it's saved, and nothing else.
+  claim if succeeds {
+    every backup_id: Text {
+      result.candidates.any(it => it.id == backup_id)
+        == brief.is_candidate(db, id, backup_id, db.date_at(now))
+    }
+  }
+
+  claim if succeeds { result.candidates.all_distinct(it => it.id) }
+  claim if succeeds {
+    every it in result.candidates { is_as_saved(db, it) }
+  }
+
+  // The newest comes first.
+  claim if succeeds {
+    every i in 1..result.candidates.size {
+      result.candidates[i - 1].taken_on >= result.candidates[i].taken_on
+    }
+  }
+
   ticket = access.ticket(db, user, id)
   (search, shelf, today) = (db.search_for(id, ticket.request.details), db.shelf(), db.date_at(now))
   (first_day, last_day) = days_around(search)
@@ -57,6 +80,12 @@ export query for_request(user: User, db: State, now: Now, id: Text) -> Findings 
   }
 }
 
+spec fn is_as_saved(db: State, backup: ShownBackup) -> Bool {
+  saved = db.backups.row(backup.id)?.details else return false
+  (backup.label, backup.taken_on, backup.erases_on)
+    == (saved.label, saved.taken_on, saved.erases_on)
+}
+
 pub data Outlook { candidate_count: Int, last_chance: Date?, older_copy: Date? }
 
 // Tells a researcher what a new request would find, while they're still filling it in.
@@ -68,6 +97,13 @@ export query outlook(
   last_changed: Date,
   noticed: Date,
 ) -> Outlook {
+  claim succeeds
+    and brief.is_last_erase_date(
+      db,
+      result.last_chance,
+      id => brief.fits(db, id, area_id, last_changed, noticed, db.date_at(now)),
+    )
+
   (search, shelf, today) = (Search { area_id, last_changed, noticed }, db.shelf(), db.date_at(now))
   found = search.candidates(shelf, today)
   Outlook {

@@ -2,6 +2,7 @@
 import time { Date }
 import server/backend { Now, Staff, User }
 import ./access { Ticket }
+import ./brief
 import ./state { State }
 import ./summaries { Summary }
 
@@ -16,6 +17,22 @@ pub data Queue {
 }
 
 export query open(staff: Staff, db: State, now: Now) -> Queue {
+  claim if staff.role >= 1 { succeeds }
+  claim if succeeds { result.today == db.date_at(now) }
+
+  // It has each open request once, with the last chance that the saved rows give it.
+  claim if succeeds {
+    result.requests.all_distinct(it => it.id) and every id: Text {
+      result.requests.any(it => it.id == id) == brief.is_open(db, id)
+    }
+  }
+
+  claim if succeeds {
+    every it in result.requests { brief.is_true(db, it, result.today) }
+  }
+
+  claim if succeeds { brief.is_in_queue_order(result.requests) }
+
   (operator, shelf, today) = (User.of_staff(staff), db.shelf(), db.date_at(now))
   tickets = access.all_tickets(db, operator)
   with_expired = tickets.filter(ticket => {
@@ -48,15 +65,7 @@ export query ended(staff: Staff, db: State) -> List<Summary> {
 // asked first.
 pub fn most_urgent_first(requests: [Summary]) -> List<Summary> {
   claim is_permutation(result, requests)
-
-  // Nobody waits behind a request that has longer than theirs, or that nothing can be done for.
-  claim every behind in 0..result.size {
-    every ahead in 0..behind {
-      if result[behind].last_chance is some(deadline) {
-        result[ahead].last_chance is some(earlier) and earlier <= deadline
-      }
-    }
-  }
+  claim brief.is_in_queue_order(result)
 
   requests.sorted_by(request => {
     (request.last_chance?.day_number() else Int.max_value(), request.filed_at)

@@ -35,6 +35,24 @@ test "the queue goes by each request's last candidate, and then by who asked fir
   })
 }
 
+test "requests with the same last chance, or with none, go in the order that they were asked" {
+  asked = [(5, some(9)), (1, none), (3, some(9)), (0, none), (4, some(2_000_000)), (2, some(9))]
+  requests = asked.map(((minute, last)) => Summary {
+    id: "{minute}",
+    folder: "/home",
+    area: "Home",
+    researcher: "ann",
+    filed_at: Moment.epoch() + 1m * minute,
+    stage: :queued,
+    operators: [],
+    erase_dates: [],
+    last_chance: last.map(offset => day(offset)),
+  })
+
+  expect most_urgent_first(requests).map(it => it.id) == ["2", "3", "5", "4", "0", "1"]
+  expect most_urgent_first([]).is_empty()
+}
+
 test "a candidate stops counting on the day after its erase date" {
   play(() => {
     desk = desk_with_four_requests()

@@ -4,6 +4,7 @@ import time { Date }
 import server/backend { Now, Tx, User }
 import server/private_rows { Private }
 import ./access { RequestAction }
+import ./brief
 import ./history
 import ./reservations
 import ./rows { Request, RequestDetails }
@@ -15,6 +16,13 @@ export query today(_: User, db: State, now: Now) -> Date { db.date_at(now) }
 // Gives the user's own requests, newest first. Those that wait for their answer go before the rest,
 // and those that have ended after.
 export query mine(user: User, db: State, now: Now) -> RequestList {
+  claim succeeds and result.today == db.date_at(now)
+  claim succeeds and every id: Text {
+    result.requests.any(it => it.id == id) == (db.requests.row(id)?.owner == user.id)
+  }
+
+  claim succeeds and every it in result.requests { brief.is_true(db, it, result.today) }
+
   tickets = access.own_tickets(db, user).reversed().sorted_by(ticket => group_of(ticket.request))
   summaries.list_of(db, tickets, db.date_at(now))
 }
@@ -33,6 +41,13 @@ pub data ShownRequest {
 }
 
 export query one(user: User, db: State, now: Now, id: Text) -> ShownRequest {
+  claim succeeds == brief.may_see(db, user, id)
+  claim if succeeds {
+    result.today == db.date_at(now)
+      and result.summary.id == id
+      and brief.is_true(db, result.summary, result.today)
+  }
+
   (ticket, today) = (access.ticket(db, user, id), db.date_at(now))
   situation = summaries.situation_of(db, ticket, today)
   ShownRequest {

@@ -10,6 +10,7 @@ import server/members
 import server/private_rows { Private }
 import server/saved_state
 import server/store
+import ./brief
 import ./candidates { Entry, Search, Standing }
 import ./roles
 import ./roles { Role }

@@ -43,11 +43,7 @@ pub fn State.entry(self, id: Str, backup: Backup) -> Entry {
 
 // Returns every backup that isn't marked erased.
 pub fn State.shelf(self) -> List<Entry> {
-  claim every id: Text {
-    if @backups.row(id) is some(backup) and backup.erasure is none {
-      result.has(@entry(id, backup))
-    }
-  }
+  claim brief.is_shelf(self, result)
 
   @backups
     .all_with_key(it => it.is_erased, false)

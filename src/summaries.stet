@@ -3,6 +3,7 @@ import time { Date }
 import ./access { Ticket }
 import ./account
 import ./areas
+import ./brief
 import ./candidates { Entry }
 import ./reservations
 import ./rows { BackupDetails, Ending, Request }
@@ -27,6 +28,11 @@ pub data Summary {
 pub data RequestList { today: Date, requests: List<Summary> }
 
 pub fn list_of(db: State, tickets: [Ticket], today: Date) -> RequestList {
+  proved require every ticket in tickets { brief.request(db, ticket.id) == ticket.request }
+  claim result.today == today and result.requests.size == tickets.size
+  claim every i in 0..tickets.size { result.requests[i].id == tickets[i].id }
+  claim every summary in result.requests { brief.is_true(db, summary, today) }
+
   shelf = db.shelf()
   requests = tickets.map(ticket => summary_of(db, ticket, candidates_of(db, ticket, shelf, today)))
   RequestList { today, requests }
@@ -34,12 +40,26 @@ pub fn list_of(db: State, tickets: [Ticket], today: Date) -> RequestList {
 
 // Returns them newest first. A request that has ended has none.
 pub fn candidates_of(db: State, ticket: Ticket, shelf: [Entry], today: Date) -> List<Entry> {
+  proved require brief.request(db, ticket.id) == ticket.request and brief.is_shelf(db, shelf)
+  claim brief.are_candidates(db, ticket.id, result, today)
+  claim every i in 1..result.size {
+    result[i - 1].backup.details.taken_on >= result[i].backup.details.taken_on
+  }
+
   if ticket.request.ending is not none { return [] }
   db.search_for(ticket.id, ticket.request.details).candidates(shelf, today)
 }
 
 // `found` is the request's candidates.
 pub fn summary_of(db: State, ticket: Ticket, found: [Entry]) -> Summary {
+  claim result.id == ticket.id and result.erase_dates.size == found.size
+  claim every today: Date {
+    if brief.request(db, ticket.id) == ticket.request
+        and brief.are_candidates(db, ticket.id, found, today) {
+      brief.is_true(db, result, today)
+    }
+  }
+
   Request { details, filed_at, restore, ending } = ticket.request
   holders = db.reserved_for(ticket.id).filter_map(id => reservations.holder_name(db, id, ticket.id))
   Summary {
@@ -82,7 +102,12 @@ pub data Offer { backup_id: Text, label: Text, taken_on: Date, note: Text }
 pub data Situation { id: Text, stage: Stage, offer: Offer? }
 
 pub fn situation_of(db: State, ticket: Ticket, today: Date) -> Situation {
+  proved require brief.request(db, ticket.id) == ticket.request
   claim (result.stage is :recovered | :lost | :closed) == (ticket.request.ending is not none)
+  claim (result.stage is :closed) == (ticket.request.ending == some(:closed))
+
+  // A researcher is never told to give up while there's a backup to try.
+  claim if result.stage is :nothing_left { brief.is_last_chance(db, ticket.id, none, today) }
 
   offer = ticket.request.restore.map(restore => {
     backup = db.backups.get(restore.backup_id) else panic("a backup that was tried isn't removed")

@@ -1,0 +1,121 @@
+// What the brief says of the saved rows, for the claims on the routes to go by. None of this is
+// built. It reads the tables by itself, so that a slip in the code's lookups can't change it too.
+import time { Date }
+import server/backend { User }
+import server/private_rows
+import ./candidates { Entry }
+import ./rows { Request }
+import ./state { State }
+import ./summaries { Summary }
+
+pub spec fn request(db: State, id: Str) -> Request? {
+  row = try db.requests.row(id)
+  row.read(private_rows.read_as(row.owner))
+}
+
+pub spec fn may_see(db: State, user: User, id: Str) -> Bool {
+  db.requests.row(id) is some(row) and (row.owner == user.id or user.role >= 1)
+}
+
+pub spec fn is_open(db: State, id: Str) -> Bool {
+  request(db, id) is some(it) and it.ending is none
+}
+
+spec fn is_reserved(db: State, backup_id: Str) -> Bool {
+  any id: Text { db.reservations.row((backup_id, id)) is not none }
+}
+
+// Says whether a backup covers the area, was taken between these days, and is still there. A
+// reservation for any request keeps it past its erase date.
+pub spec fn fits(
+  db: State,
+  backup_id: Str,
+  area_id: Text,
+  last_changed: Date,
+  noticed: Date,
+  today: Date,
+) -> Bool {
+  backup = db.backups.row(backup_id) else return false
+  backup.details.area_ids.has(area_id)
+    and last_changed <= backup.details.taken_on <= noticed
+    and backup.erasure is none
+    and (today <= backup.details.erases_on or is_reserved(db, backup_id))
+}
+
+pub spec fn is_candidate(db: State, id: Str, backup_id: Str, today: Date) -> Bool {
+  Request { details, ending, .. } = request(db, id) else return false
+  ending is none
+    and fits(db, backup_id, details.area_id, details.last_changed, details.noticed, today)
+    and db.tries.row((id, backup_id)) is none
+}
+
+spec fn erases_on(db: State, backup_id: Str) -> Date? {
+  db.backups.row(backup_id)?.details.erases_on
+}
+
+// Says whether `day` is when a request's last candidate disappears, or is none if it has none.
+pub spec fn is_last_chance(db: State, id: Str, day: Date?, today: Date) -> Bool {
+  is_last_erase_date(db, day, backup_id => is_candidate(db, id, backup_id, today))
+}
+
+pub spec fn is_last_erase_date(db: State, day: Date?, counts: fn(Text) -> Bool) -> Bool {
+  last = day else return every id: Text { not counts(id) }
+  (any id: Text { counts(id) and erases_on(db, id) == day }) and every id: Text {
+    if counts(id) { erases_on(db, id) is some(erased) and erased <= last }
+  }
+}
+
+// Says whether a summary has its request's own last chance and time of asking, and whether it
+// says that nothing is left, or that the folder is back, just when that's so.
+pub spec fn is_true(db: State, summary: Summary, today: Date) -> Bool {
+  Request { filed_at, restore, ending, .. } = request(db, summary.id) else return false
+  summary.filed_at == filed_at
+    and is_last_chance(db, summary.id, summary.last_chance, today)
+    and (summary.stage is :nothing_left)
+      == (ending is none and restore is none and summary.last_chance is none)
+    and (summary.stage is :recovered) == (ending == some(:recovered))
+}
+
+// Nobody waits behind a request that has longer than theirs, or that nothing can be done for, or
+// that has just as long and was asked later.
+pub spec fn is_in_queue_order(queue: [Summary]) -> Bool {
+  every behind in 0..queue.size {
+    every ahead in 0..behind { may_go_before(queue[ahead], queue[behind]) }
+  }
+}
+
+spec fn may_go_before(ahead: Summary, behind: Summary) -> Bool {
+  if ahead.last_chance == behind.last_chance { return ahead.filed_at <= behind.filed_at }
+  deadline = behind.last_chance else return true
+  ahead.last_chance is some(earlier) and earlier < deadline
+}
+
+// ## The lists that the code passes along
+
+// Says whether these are the backups that aren't marked erased, each once and as it's saved.
+pub spec fn is_shelf(db: State, entries: [Entry]) -> Bool {
+  are_saved = every entry in entries {
+    db.backups.row(entry.id) == entry.backup
+      and entry.backup.erasure is none
+      and entry.is_reserved == is_reserved(db, entry.id)
+  }
+
+  are_saved and entries.all_distinct(entry => entry.id) and every id: Text {
+    if db.backups.row(id) is some(backup) and backup.erasure is none {
+      any entry in entries { entry.id == id }
+    }
+  }
+}
+
+// Says whether these are a request's candidates, each once and as it's saved.
+pub spec fn are_candidates(db: State, id: Str, entries: [Entry], today: Date) -> Bool {
+  are_saved = every entry in entries {
+    db.backups.row(entry.id) == entry.backup and is_candidate(db, id, entry.id, today)
+  }
+
+  are_saved and entries.all_distinct(entry => entry.id) and every backup_id: Text {
+    if is_candidate(db, id, backup_id, today) {
+      any entry in entries { entry.id == backup_id }
+    }
+  }
+}
