@@ -87,6 +87,8 @@ export mutation update(
   check_details(db, details, day)
   db.requests.put(id, Private(user.id, Request { ..ticket.request, details }))
   history.record(edit db, edit tx, ticket, :corrected(ticket.request.details))
+  prove brief.request(old db, id) == ticket.request
+  prove brief.request(db, id) == Request { ..ticket.request, details }
   for backup_id in db.reserved_for(id) {
     if db.standing(id, details, backup_id, day) != some(:candidate) {
       reservations.end(edit db, edit tx, ticket, backup_id)

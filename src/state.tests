@@ -13,7 +13,7 @@ const tape = Backup { details: backup_details("T1", "home", -5, 5) }
 
 const thesis = Request {
   details: request_details("/home/thesis", "home", -9, -1),
-  filed_at: Moment.epoch(),
+  filed_at: day(0).start_of_day(),
 }
 
 fn event_by(actor_id: Str) -> Private<Event> {
@@ -23,6 +23,11 @@ fn event_by(actor_id: Str) -> Private<Event> {
 // Returns the name of the first rule that the edit breaks, or "" if it's allowed. It starts from
 // Ann's request, which has two candidates. Olga has reserved the one that's "held".
 fn broken_by(caller: Person, make_edit: fn(edit State)) -> Text {
+  broken_after(_ => {}, caller, make_edit)
+}
+
+// Does the same from a start that `prepare` has changed.
+fn broken_after(prepare: fn(edit State), caller: Person, make_edit: fn(edit State)) -> Text {
   var before = State {}
   before.areas.insert("home", home)
   before.backups.insert("tape", tape)
@@ -32,6 +37,7 @@ fn broken_by(caller: Person, make_edit: fn(edit State)) -> Text {
   before.backups.insert("tried", Backup { details: backup_details("T9", "home", -7, 5) })
   record(edit before, "tried", "olga", :damaged)
   before.reservations.insert(("held", "thesis"), Reservation { operator_id: "olga" })
+  prepare(edit before)
   var after = copy before
   var tx = saved_state.fake_tx(caller.id, day(0).start_of_day(), caller.role.rank())
   make_edit(edit after)
@@ -80,6 +86,12 @@ test "only its researcher says what a request asks for" {
   expect broken_by(ann, db => db.requests.put(id, Private("ann", other))) == ""
   expect broken_by(olga, db => db.requests.put(id, Private("ann", other)))
     == "only its researcher says what a request asks for"
+}
+
+test "a request keeps the time at which it was asked" {
+  (id, backdated) = (each("thesis", "new"), Request { ..thesis, filed_at: Moment.epoch() })
+  expect broken_by(ann, db => db.requests.put(id, Private("ann", backdated)))
+    == "a request keeps the time at which it was asked"
 }
 
 test "a request's storage area exists" {
@@ -149,7 +161,35 @@ test "an operator tries only a candidate, in their own name" {
   expect broken_by(omar, db => record(edit db, "tape", "olga")) == rule
   expect broken_by(omar, db => record(edit db, "tried", "omar")) == rule
   expect broken_by(ann, db => record(edit db, "tape", "ann")) == rule
-  expect broken_by(ann, db => db.tries.remove(("thesis", "tried"))) == rule
+}
+
+fn try_held(edit db: State, operator_id: Str) {
+  record(edit db, "held", operator_id, :damaged)
+  db.reservations.remove(("held", "thesis"))
+}
+
+test "not even an admin records a try over another's reservation" {
+  expect broken_by(olga, db => try_held(edit db, "olga")) == ""
+  expect broken_by(admin, db => try_held(edit db, "admin"))
+    == "nobody records a try over another's reservation"
+}
+
+test "no try is recorded while a copy waits for an answer" {
+  expect broken_after(
+    db => restore_from(edit db, "tape", :good),
+    olga,
+    db => try_held(edit db, "olga"),
+  ) == "no try is recorded while a copy waits for an answer"
+}
+
+fn undo(edit db: State, backup_id: Str) { db.tries.remove(("thesis", backup_id)) }
+
+test "only an operator undoes a try, and only on an open request" {
+  (ending, rule) =
+    (each(Ending.lost, Ending.closed), "only an operator undoes a try, and only on an open request")
+  expect broken_by(omar, db => undo(edit db, "tried")) == ""
+  expect broken_by(ann, db => undo(edit db, "tried")) == rule
+  expect broken_after(db => end_as(edit db, ending), admin, db => undo(edit db, "tried")) == rule
 }
 
 test "a backup that was tried isn't removed" {
@@ -159,8 +199,7 @@ test "a backup that was tried isn't removed" {
 
 fn restore_from(edit db: State, backup_id: Str, outcome: rows.Outcome) {
   record(edit db, backup_id, "olga", outcome)
-  restored = Request { ..thesis, restore: rows.Restore { backup_id, note: "" } }
-  db.requests.put("thesis", Private("ann", restored))
+  offer(edit db, backup_id)
 }
 
 test "a restored copy comes from a good try" {
@@ -169,14 +208,45 @@ test "a restored copy comes from a good try" {
     == "a restored copy comes from a good try"
 }
 
+fn withdraw(edit db: State) { db.requests.put("thesis", Private("ann", thesis)) }
+
+fn offer(edit db: State, backup_id: Str) {
+  restored = Request { ..thesis, restore: rows.Restore { backup_id, note: "" } }
+  db.requests.put("thesis", Private("ann", restored))
+}
+
+test "a copy is offered once, and only its researcher turns it down" {
+  rule = "a copy is offered once, and only its researcher turns it down"
+  expect broken_after(db => restore_from(edit db, "tape", :good), ann, withdraw) == ""
+  expect broken_after(db => restore_from(edit db, "tape", :good), admin, withdraw) == rule
+  expect broken_after(db => record(edit db, "tape", "olga"), olga, db => offer(edit db, "tape"))
+    == rule
+  expect broken_after(db => restore_from(edit db, "tape", :good), omar, db => {
+    undo(edit db, "tape")
+    withdraw(edit db)
+  }) == ""
+}
+
 fn end_as(edit db: State, ending: Ending) {
   db.requests.put("thesis", Private("ann", Request { ..thesis, ending }))
   db.reservations.remove(("held", "thesis"))
 }
 
 test "only its researcher confirms a request's result, though the desk can close it" {
-  expect broken_by(ann, db => end_as(edit db, :lost)) == ""
+  expect broken_after(erase_all, ann, db => end_as(edit db, :lost)) == ""
   expect broken_by(olga, db => end_as(edit db, :closed)) == ""
-  expect broken_by(each(olga, admin), db => end_as(edit db, :lost))
-    == "only its researcher confirms a result or takes it back"
+  other = each(olga, admin)
+  rule = "only its researcher confirms a result or takes it back"
+  expect broken_after(erase_all, other, db => end_as(edit db, :lost)) == rule
+  expect broken_after(db => end_as(edit db, :lost), other, withdraw) == rule
+}
+
+fn erase_all(edit db: State) {
+  erase(edit db, "tape")
+  erase(edit db, "held")
+}
+
+test "a folder isn't given up for lost while it has a candidate" {
+  expect broken_after(db => erase(edit db, "held"), ann, db => end_as(edit db, :lost))
+    == "a folder isn't given up for lost while it has a candidate"
 }

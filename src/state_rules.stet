@@ -57,6 +57,38 @@ pub State is saved_state.Stored {
     confirming = tx.keeps_rule("only its researcher confirms a result or takes it back", own_result)
     proved require confirming
 
+    true_losses = requests.all_changes(before.requests, (id, old_row, new_row) => {
+      is_new_loss =
+        opened(new_row)?.ending == some(:lost) and opened(old_row)?.ending != some(:lost)
+      not is_new_loss or not before.has_candidate(id, today)
+    })
+
+    losing = tx.keeps_rule("a folder isn't given up for lost while it has a candidate", true_losses)
+    proved require losing
+
+    // The queue's ties go by this.
+    true_times = requests.all_changes(before.requests, (_, old_row, new_row) => {
+      opened(new_row)?.filed_at == (opened(old_row)?.filed_at else tx.now)
+    })
+
+    timing = tx.keeps_rule("a request keeps the time at which it was asked", true_times)
+    proved require timing
+
+    // Otherwise the desk could offer a copy that was turned down, or turn one down itself.
+    fair_offers = requests.all_changes(before.requests, (id, old_row, new_row) => {
+      (was, offer) = (opened(old_row)?.restore, opened(new_row)?.restore)
+      if offer == was { return true }
+      if offer is some(made) {
+        return was is none and not before.tries.has((id, made.backup_id))
+      }
+
+      new_row?.owner == caller or (was is some(gone) and not tries.has((id, gone.backup_id)))
+    })
+
+    offering =
+      tx.keeps_rule("a copy is offered once, and only its researcher turns it down", fair_offers)
+    proved require offering
+
     // ## Reservations and tries
 
     spared = backups.all_changes(before.backups, (id, _, backup) => {
@@ -85,12 +117,35 @@ pub State is saved_state.Stored {
     proved require ending
 
     fair_tries = tries.all_changes(before.tries, ((id, backup_id), _, new_row) => {
-      made = new_row else return is_operator
+      made = new_row else return true
       is_operator and made.operator_id == caller and before.is_candidate(id, backup_id, today)
     })
 
     trying = tx.keeps_rule("an operator tries only a candidate, in their own name", fair_tries)
     proved require trying
+
+    free_to_try = tries.all_changes(before.tries, ((id, backup_id), _, new_row) => {
+      holder_id = before.reservations.get((backup_id, id))?.operator_id
+      new_row is none or holder_id is none or holder_id == caller
+    })
+
+    yielding = tx.keeps_rule("nobody records a try over another's reservation", free_to_try)
+    proved require yielding
+
+    none_waiting = tries.all_changes(before.tries, ((id, _), _, new_row) => {
+      new_row is none or before.request(id)?.restore is none
+    })
+
+    waiting = tx.keeps_rule("no try is recorded while a copy waits for an answer", none_waiting)
+    proved require waiting
+
+    fair_undoing = tries.all_changes(before.tries, ((id, _), _, new_row) => {
+      new_row is not none or (is_operator and before.request(id) is some(it) and it.ending is none)
+    })
+
+    undoing =
+      tx.keeps_rule("only an operator undoes a try, and only on an open request", fair_undoing)
+    proved require undoing
 
     // ## History
 
@@ -148,26 +203,36 @@ pub State is saved_state.Stored {
   }
 }
 
+fn State.request(self, id: Str) -> Request? { opened(@requests.get(id)) }
+
 fn State.has_sound_restore(self, request_id: Str) -> Bool {
-  row = @requests.get(request_id) else return true
-  restore = inside(row).restore else return true
+  restore = @request(request_id)?.restore else return true
   @tries.get((request_id, restore.backup_id))?.outcome == some(:good)
 }
 
 // A request that has ended has no candidates.
 fn State.is_candidate(self, request_id: Str, backup_id: Str, today: Date) -> Bool {
-  row = @requests.get(request_id) else return false
-  request = inside(row)
+  claim result == brief.is_candidate(self, request_id, backup_id, today)
+
+  request = @request(request_id) else return false
   request.ending is none
     and @standing(request_id, request.details, backup_id, today) == some(:candidate)
 }
 
+fn State.has_candidate(self, request_id: Str, today: Date) -> Bool {
+  claim result == any id: Text { brief.is_candidate(self, request_id, id, today) }
+
+  @backups.all().keys().any(id => @is_candidate(request_id, id, today))
+}
+
 // Returns what a researcher has confirmed, if anything.
 fn result_in(row: Private<Request>?) -> (Ending, Restore?)? {
-  request = inside(try row)
+  request = try opened(row)
   ending = try request.ending
   if ending is :closed { none } else { (ending, request.restore) }
 }
+
+fn opened(row: Private<Request>?) -> Request? { inside(try row) }
 
 // The rules have to see into everyone's requests. main.stet claims that nothing else does this way.
 fn inside<T: Copy + Owned>(row: Private<T>) -> T {
