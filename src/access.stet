@@ -23,7 +23,12 @@ pub fn read<T>(user: User, stored: Private<T>) -> read T? {
 // A request that the user may see, with its id and its researcher's.
 pub data Ticket { id: Text, researcher_id: Text, request: Request }
 
-pub fn Ticket.save(self, edit db: State) { db.requests.put(@id, Private(@researcher_id, @request)) }
+pub fn Ticket.save(self, edit db: State) {
+  claim db.requests.differs_only_at(old db.requests, @id)
+  claim db.requests.row(@id)?.owner == @researcher_id and brief.request(db, @id) == @request
+
+  db.requests.put(@id, Private(@researcher_id, @request))
+}
 
 // Someone else's request gets the same answer as one that doesn't exist.
 pub fn ticket(db: State, user: User, id: Str) -> Ticket {

@@ -88,14 +88,26 @@ export mutation mark_erased(staff: Staff, edit db: State, edit tx: Tx, seen: See
   (operator, today) = (User.of_staff(staff), db.date_at(tx.now))
   needed_by = needs.by_backup(db, operator, today).get(id) else []
   seen.check_unchanged(facts_of(id, saved, needed_by))
-  for need in needed_by {
-    db.reservations.remove((id, need.request_id))
-    ticket = access.ticket(db, operator, need.request_id)
-    history.record(edit db, edit tx, ticket, :erased(saved.details.label))
-  }
-
+  take_from_requests(edit db, edit tx, operator, id, needed_by)
   erasure = Erasure { operator_id: staff.id, day: today }
   db.backups.put(id, Backup { ..saved, erasure })
+}
+
+// Tells each request that was counting on a backup that it's erased, and ends its reservation.
+fn take_from_requests(edit db: State, edit tx: Tx, operator: User, id: Text, needed_by: [Need]) {
+  claim if succeeds { db.has_only_let_go(old db, tx.user_id) }
+  claim every key: (Text, Text) {
+    if key.0 != id { db.reservations.row(key) == (old db).reservations.row(key) }
+  }
+
+  label = find(db, id).details.label
+  for need in needed_by {
+    invariant db.has_only_let_go(old db, tx.user_id)
+
+    ticket = access.ticket(db, operator, need.request_id)
+    db.reservations.remove((id, need.request_id))
+    history.record(edit db, edit tx, ticket, :erased(label))
+  }
 }
 
 // This is for a backup that was marked erased by mistake.

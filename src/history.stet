@@ -28,6 +28,13 @@ export mutation say(user: User, edit db: State, edit tx: Tx, id: Text, message: 
 
 // Adds something that the caller has just done to a request's history.
 pub fn record(edit db: State, edit tx: Tx, ticket: Ticket, what: Happening) {
+  claim any id: Text {
+    (old db).history.row((ticket.id, id)) is none
+      and db.history.differs_only_at(old db.history, (ticket.id, id))
+      and db.history.row((ticket.id, id))?.owner == ticket.researcher_id
+      and db.event((ticket.id, id)) == Event { actor_id: tx.user_id, at: tx.now, what }
+  }
+
   event = Event { actor_id: tx.user_id, at: tx.now, what }
   db.history.insert((ticket.id, tx.new_id()), Private(ticket.researcher_id, event))
 }

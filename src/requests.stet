@@ -3,7 +3,7 @@ import calls { Edit }
 import time { Date }
 import server/backend { Now, Tx, User }
 import server/private_rows { Private }
-import ./access { RequestAction }
+import ./access { RequestAction, Ticket }
 import ./brief
 import ./history
 import ./reservations
@@ -85,16 +85,10 @@ export mutation update(
   if details == ticket.request.details { return details }
 
   check_details(db, details, day)
-  db.requests.put(id, Private(user.id, Request { ..ticket.request, details }))
+  corrected = Ticket { ..ticket, request: Request { ..ticket.request, details } }
+  corrected.save(edit db)
   history.record(edit db, edit tx, ticket, :corrected(ticket.request.details))
-  prove brief.request(old db, id) == ticket.request
-  prove brief.request(db, id) == Request { ..ticket.request, details }
-  for backup_id in db.reserved_for(id) {
-    if db.standing(id, details, backup_id, day) != some(:candidate) {
-      reservations.end(edit db, edit tx, ticket, backup_id)
-    }
-  }
-
+  reservations.end_unfit(edit db, edit tx, corrected, day)
   details
 }
 

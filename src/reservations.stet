@@ -36,9 +36,36 @@ export mutation release(
   end(edit db, edit tx, ticket, backup_id)
 }
 
+// Ends those of a request's reservations that aren't for a candidate, now that it has been
+// corrected or has ended.
+pub fn end_unfit(edit db: State, edit tx: Tx, ticket: Ticket, today: Date) {
+  proved require db.requests.row(ticket.id)?.owner == ticket.researcher_id
+  claim if succeeds { db.has_only_let_go(old db, tx.user_id) }
+  claim if succeeds { were_free_to_end(old db, db, tx, ticket) }
+
+  for backup_id in db.reserved_for(ticket.id) {
+    invariant db.has_only_let_go(old db, tx.user_id)
+    invariant were_free_to_end(old db, db, tx, ticket)
+
+    standing = db.standing(ticket.id, ticket.request.details, backup_id, today)
+    if ticket.request.ending is not none or standing != some(:candidate) {
+      end(edit db, edit tx, ticket, backup_id)
+    }
+  }
+}
+
+// Says whether each reservation that has ended was this request's, and the caller's to end.
+spec fn were_free_to_end(before: State, after: State, tx: Tx, ticket: Ticket) -> Bool {
+  every key: (Text, Text) {
+    if before.reservations.row(key) is some(held) and after.reservations.row(key) is none {
+      key.1 == ticket.id and access.may_release(tx.user_id, tx.role, ticket, held)
+    }
+  }
+}
+
 // Ends a reservation, and says so in the request's history. Closing a request comes through here
 // too, so that it's no way around another operator's reservation.
-pub fn end(edit db: State, edit tx: Tx, ticket: Ticket, backup_id: Str) {
+fn end(edit db: State, edit tx: Tx, ticket: Ticket, backup_id: Str) {
   reservation = db.reservations.get((backup_id, ticket.id)) else return
   label = backups.find(db, backup_id).details.label
   if not access.may_release(tx.user_id, tx.role, ticket, reservation) {

@@ -72,7 +72,5 @@ fn decide(db: State, user: User, tx: Tx, seen: Seen<Situation>, action: RequestA
 fn finish(edit db: State, edit tx: Tx, take ticket: Ticket, ending: Ending) {
   ticket.request.ending = ending
   ticket.save(edit db)
-  for backup_id in db.reserved_for(ticket.id) {
-    reservations.end(edit db, edit tx, ticket, backup_id)
-  }
+  reservations.end_unfit(edit db, edit tx, ticket, db.date_at(tx.now))
 }

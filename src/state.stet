@@ -1,5 +1,6 @@
 // What the server saves. Rows are held in memory, and each change is synced to a log on disk before
 // the reply is sent.
+part state_history
 part state_lookups
 part state_rules
 
@@ -15,7 +16,8 @@ import ./candidates { Entry, Search, Standing }
 import ./roles
 import ./roles { Role }
 import ./rows {
-  Area, Backup, Ending, Event, Request, RequestDetails, Reservation, Restore, Try, UserName,
+  Area, Backup, Ending, Event, Happening, Outcome, Request, RequestDetails, Reservation, Restore,
+  Try, UserName,
 }
 
 pub type State {

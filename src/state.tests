@@ -9,15 +9,24 @@ const olga = Person { id: "olga", role: :operator }
 const omar = Person { id: "omar", role: :operator }
 const admin = Person { id: "admin", role: :admin }
 const home = Area { details: rows.AreaDetails { name: "Home", root: "/home" } }
-const tape = Backup { details: backup_details("T1", "home", -5, 5) }
 
 const thesis = Request {
   details: request_details("/home/thesis", "home", -9, -1),
   filed_at: day(0).start_of_day(),
 }
 
-fn event_by(actor_id: Str) -> Private<Event> {
-  Private("ann", Event { actor_id, at: Moment.epoch(), what: :asked })
+fn event_by(actor_id: Str, what: Happening = :asked, owner: Str = "ann") -> Private<Event> {
+  Private(owner, Event { actor_id, at: Moment.epoch(), what })
+}
+
+// Adds to the history of Ann's request.
+fn tell(edit db: State, actor_id: Str, what: Happening) {
+  db.history.insert(("thesis", "{db.history.size() + 1}"), event_by(actor_id, what))
+}
+
+// Each backup's label is its id.
+fn backup(id: Str, taken: Int) -> Backup {
+  Backup { details: backup_details(id, "home", taken, 5) }
 }
 
 // Returns the name of the first rule that the edit breaks, or "" if it's allowed. It starts from
@@ -30,11 +39,11 @@ fn broken_by(caller: Person, make_edit: fn(edit State)) -> Text {
 fn broken_after(prepare: fn(edit State), caller: Person, make_edit: fn(edit State)) -> Text {
   var before = State {}
   before.areas.insert("home", home)
-  before.backups.insert("tape", tape)
+  before.backups.insert("tape", backup("tape", -5))
   before.requests.insert("thesis", Private("ann", thesis))
   before.history.insert(("thesis", "1"), event_by("ann"))
-  before.backups.insert("held", Backup { details: backup_details("T0", "home", -6, 5) })
-  before.backups.insert("tried", Backup { details: backup_details("T9", "home", -7, 5) })
+  before.backups.insert("held", backup("held", -6))
+  before.backups.insert("tried", backup("tried", -7))
   record(edit before, "tried", "olga", :damaged)
   before.reservations.insert(("held", "thesis"), Reservation { operator_id: "olga" })
   prepare(edit before)
@@ -101,33 +110,72 @@ test "a request's storage area exists" {
 }
 
 test "a history can be added to in one's own name, and never rewritten" {
-  expect broken_by(olga, db => db.history.put(("thesis", "2"), event_by("olga"))) == ""
-  expect broken_by(olga, db => db.history.put(("thesis", "2"), event_by("ann")))
-    == "nobody adds to a history in someone else's name"
+  rule = "an event names whoever made it, and belongs to its request's researcher"
+  expect broken_by(olga, db => tell(edit db, "olga", :said("Hello"))) == ""
+  expect broken_by(olga, db => tell(edit db, "ann", :said("Hello"))) == rule
+  expect broken_by(olga, db => db.history.put(("thesis", "9"), event_by("olga", owner: "bo")))
+    == rule
+  expect broken_by(ann, db => db.history.put(("no such", "1"), event_by("ann"))) == rule
   expect broken_by(ann, db => db.history.remove(("thesis", "1")))
     == "a request's history is never rewritten"
 }
 
-fn erase(edit db: State, id: Str) {
-  _ = db.backups.update(id, backup => backup.erasure = rows.Erasure {
-    operator_id: "",
-    day: day(0),
-  })
+test "a try, or its undoing, is added to the history" {
+  rule = "a try, or its undoing, is added to the history"
+  wrong: Happening = each(
+    :said("Done"),
+    :tried("held", :missing, ""),
+    :tried("tape", :damaged, ""),
+    :undid_try("tape"),
+  )
+  expect broken_by(olga, db => {
+    db.tries.put(("thesis", "tape"), Try { outcome: :missing, operator_id: "olga" })
+    tell(edit db, "olga", wrong)
+  }) == rule
 
+  expect broken_by(olga, db => {
+    db.tries.remove(("thesis", "tried"))
+    tell(edit db, "olga", wrong)
+  }) == rule
+}
+
+test "a reservation, or its end, is added to the history, even if an older event says the same" {
+  rule = "a reservation, or its end, is added to the history"
+  expect broken_after(
+    db => tell(edit db, "olga", :reserved("tape")),
+    olga,
+    db => db.reservations.put(("tape", "thesis"), Reservation { operator_id: "olga" }),
+  ) == rule
+  expect broken_after(
+    db => tell(edit db, "admin", :released("held")),
+    admin,
+    db => db.reservations.remove(("held", "thesis")),
+  ) == rule
+}
+
+fn erase(edit db: State, id: Str, operator_id: Str = "olga") {
+  _ = db.backups.update(id, saved => saved.erasure = rows.Erasure { operator_id, day: day(0) })
   db.reservations.remove((id, "thesis"))
+  tell(edit db, operator_id, :erased(id))
 }
 
 test "a reserved backup isn't erased or removed by another operator" {
   (other, rule) =
     (each(omar, admin), "a reserved backup isn't erased or removed by another operator")
   expect broken_by(olga, db => erase(edit db, "held")) == ""
-  expect broken_by(other, db => erase(edit db, "tape")) == ""
-  expect broken_by(other, db => erase(edit db, "held")) == rule
+  expect broken_by(other, db => erase(edit db, "tape", other.id)) == ""
+  expect broken_by(other, db => erase(edit db, "held", other.id)) == rule
   expect broken_by(other, db => db.backups.remove("held")) == rule
 }
 
 fn reserve(edit db: State, backup_id: Str, operator_id: Str) {
   db.reservations.put((backup_id, "thesis"), Reservation { operator_id })
+  tell(edit db, operator_id, :reserved(backup_id))
+}
+
+fn release(edit db: State, actor_id: Str) {
+  db.reservations.remove(("held", "thesis"))
+  tell(edit db, actor_id, :released("held"))
 }
 
 test "an operator reserves only a candidate, in their own name" {
@@ -140,19 +188,21 @@ test "an operator reserves only a candidate, in their own name" {
 
 test "only its operator, its researcher or an admin ends a reservation" {
   rule = "only its operator, its researcher or an admin ends a reservation"
-  expect broken_by(each(olga, admin, ann), db => db.reservations.remove(("held", "thesis"))) == ""
-  expect broken_by(omar, db => db.reservations.remove(("held", "thesis"))) == rule
+  caller = each(olga, admin, ann)
+  expect broken_by(caller, db => release(edit db, caller.id)) == ""
+  expect broken_by(omar, db => release(edit db, "omar")) == rule
   expect broken_by(omar, db => reserve(edit db, "held", "omar")) == rule
 }
 
 test "a reserved backup is still a candidate" {
-  too_early = Backup { details: backup_details("T0", "home", -30, 5) }
+  too_early = backup("held", -30)
   expect broken_by(olga, db => db.backups.put("held", too_early))
     == "a reserved backup is still a candidate"
 }
 
 fn record(edit db: State, backup_id: Str, operator_id: Str, outcome: rows.Outcome = :good) {
   db.tries.put(("thesis", backup_id), Try { outcome, operator_id })
+  tell(edit db, operator_id, :tried(backup_id, outcome, ""))
 }
 
 test "an operator tries only a candidate, in their own name" {
@@ -182,14 +232,18 @@ test "no try is recorded while a copy waits for an answer" {
   ) == "no try is recorded while a copy waits for an answer"
 }
 
-fn undo(edit db: State, backup_id: Str) { db.tries.remove(("thesis", backup_id)) }
+fn undo(edit db: State, backup_id: Str, actor_id: Str) {
+  db.tries.remove(("thesis", backup_id))
+  tell(edit db, actor_id, :undid_try(backup_id))
+}
 
 test "only an operator undoes a try, and only on an open request" {
   (ending, rule) =
     (each(Ending.lost, Ending.closed), "only an operator undoes a try, and only on an open request")
-  expect broken_by(omar, db => undo(edit db, "tried")) == ""
-  expect broken_by(ann, db => undo(edit db, "tried")) == rule
-  expect broken_after(db => end_as(edit db, ending), admin, db => undo(edit db, "tried")) == rule
+  expect broken_by(omar, db => undo(edit db, "tried", "omar")) == ""
+  expect broken_by(ann, db => undo(edit db, "tried", "ann")) == rule
+  expect broken_after(db => end_as(edit db, ending), admin, db => undo(edit db, "tried", "admin"))
+    == rule
 }
 
 test "a backup that was tried isn't removed" {
@@ -222,22 +276,22 @@ test "a copy is offered once, and only its researcher turns it down" {
   expect broken_after(db => record(edit db, "tape", "olga"), olga, db => offer(edit db, "tape"))
     == rule
   expect broken_after(db => restore_from(edit db, "tape", :good), omar, db => {
-    undo(edit db, "tape")
+    undo(edit db, "tape", "omar")
     withdraw(edit db)
   }) == ""
 }
 
-fn end_as(edit db: State, ending: Ending) {
+fn end_as(edit db: State, ending: Ending, actor_id: Str = "ann") {
   db.requests.put("thesis", Private("ann", Request { ..thesis, ending }))
-  db.reservations.remove(("held", "thesis"))
+  release(edit db, actor_id)
 }
 
 test "only its researcher confirms a request's result, though the desk can close it" {
   expect broken_after(erase_all, ann, db => end_as(edit db, :lost)) == ""
-  expect broken_by(olga, db => end_as(edit db, :closed)) == ""
+  expect broken_by(olga, db => end_as(edit db, :closed, "olga")) == ""
   other = each(olga, admin)
   rule = "only its researcher confirms a result or takes it back"
-  expect broken_after(erase_all, other, db => end_as(edit db, :lost)) == rule
+  expect broken_after(erase_all, other, db => end_as(edit db, :lost, other.id)) == rule
   expect broken_after(db => end_as(edit db, :lost), other, withdraw) == rule
 }
 

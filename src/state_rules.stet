@@ -153,10 +153,31 @@ pub State is saved_state.Stored {
     keeping = tx.keeps_rule("a request's history is never rewritten", same_past)
     proved require keeping
 
-    // This one is checked on every change, but isn't proved.
-    own_deeds =
-      history.all_new_values(before.history, row => inside(row).actor_id, id => id == caller)
-    tx.guard_rule("nobody adds to a history in someone else's name", own_deeds)
+    own_deeds = history.all_changes(before.history, ((id, _), _, new_row) => {
+      row = new_row else return true
+      inside(row).actor_id == caller and requests.get(id)?.owner == row.owner
+    })
+
+    signing = tx.keeps_rule(
+      "an event names whoever made it, and belongs to its request's researcher",
+      own_deeds,
+    )
+    proved require signing
+
+    told_tries = tries.all_changes(before.tries, ((id, backup_id), _, new_row) => {
+      deed = if new_row is some(made) { Deed.tried(made.outcome) } else { Deed.undid_try }
+      after.tells_of(before, id, backup_id, deed)
+    })
+
+    telling_tries = tx.keeps_rule("a try, or its undoing, is added to the history", told_tries)
+    proved require telling_tries
+
+    told_holds = reservations.all_changes(before.reservations, ((backup_id, id), _, new_row) => {
+      after.tells_of(before, id, backup_id, if new_row is none { :let_go } else { :reserved })
+    })
+
+    telling_holds = tx.keeps_rule("a reservation, or its end, is added to the history", told_holds)
+    proved require telling_holds
   }
 
   // These aren't proved. They're checked after each change, and on all the saved rows when a new
