@@ -100,8 +100,13 @@ fn take_from_requests(edit db: State, edit tx: Tx, operator: User, id: Text, nee
     if key.0 != id { db.reservations.row(key) == (old db).reservations.row(key) }
   }
 
+  claim if succeeds {
+    every need in needed_by { db.reservations.row((id, need.request_id)) is none }
+  }
+
   label = find(db, id).details.label
-  for need in needed_by {
+  for done, need in needed_by {
+    invariant every i in 0..done { db.reservations.row((id, needed_by[i].request_id)) is none }
     invariant db.has_only_let_go(old db, tx.user_id)
 
     ticket = access.ticket(db, operator, need.request_id)

@@ -49,6 +49,17 @@ pub spec fn is_candidate(db: State, id: Str, backup_id: Str, today: Date) -> Boo
     and db.tries.row((id, backup_id)) is none
 }
 
+// Says whether a backup is a candidate, or would be if its erase date hadn't passed.
+pub spec fn would_fit(db: State, id: Str, backup_id: Str) -> Bool {
+  Request { details, ending, .. } = request(db, id) else return false
+  backup = db.backups.row(backup_id) else return false
+  ending is none
+    and backup.details.area_ids.has(details.area_id)
+    and details.last_changed <= backup.details.taken_on <= details.noticed
+    and backup.erasure is none
+    and db.tries.row((id, backup_id)) is none
+}
+
 spec fn erases_on(db: State, backup_id: Str) -> Date? {
   db.backups.row(backup_id)?.details.erases_on
 }

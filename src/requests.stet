@@ -68,6 +68,7 @@ export mutation add(user: User, edit db: State, edit tx: Tx, details: RequestDet
   check_details(db, details, db.date_at(tx.now))
   id = tx.new_id()
   db.requests.insert(id, Private(user.id, Request { details, filed_at: tx.now }))
+  prove brief.request(db, id) == Request { details, filed_at: tx.now }
   history.record(edit db, edit tx, access.ticket(db, user, id), :asked)
   id
 }

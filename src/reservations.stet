@@ -5,6 +5,7 @@ import server/backend { Staff, Tx, User }
 import ./access { Ticket }
 import ./account
 import ./backups
+import ./brief
 import ./candidates { Standing }
 import ./history
 import ./rows { Reservation }
@@ -40,10 +41,24 @@ export mutation release(
 // corrected or has ended.
 pub fn end_unfit(edit db: State, edit tx: Tx, ticket: Ticket, today: Date) {
   proved require db.requests.row(ticket.id)?.owner == ticket.researcher_id
+  proved require brief.request(db, ticket.id) == ticket.request
   claim if succeeds { db.has_only_let_go(old db, tx.user_id) }
   claim if succeeds { were_free_to_end(old db, db, tx, ticket) }
+  claim if succeeds {
+    every backup_id: Text {
+      if db.reservations.row((backup_id, ticket.id)) is not none {
+        brief.would_fit(db, ticket.id, backup_id)
+      }
+    }
+  }
 
-  for backup_id in db.reserved_for(ticket.id) {
+  backup_ids = db.reserved_for(ticket.id)
+  for done, backup_id in backup_ids {
+    invariant every i in 0..done {
+      db.reservations.row((backup_ids[i], ticket.id)) is none
+        or brief.would_fit(db, ticket.id, backup_ids[i])
+    }
+
     invariant db.has_only_let_go(old db, tx.user_id)
     invariant were_free_to_end(old db, db, tx, ticket)
 

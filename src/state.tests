@@ -196,8 +196,13 @@ test "only its operator, its researcher or an admin ends a reservation" {
 
 test "a reserved backup is still a candidate" {
   too_early = backup("held", -30)
-  expect broken_by(olga, db => db.backups.put("held", too_early))
-    == "a reserved backup is still a candidate"
+  rule = "a reserved backup is still a candidate"
+  expect broken_by(olga, db => db.backups.put("held", too_early)) == rule
+  expect broken_by(olga, db => record(edit db, "held", "olga", :damaged)) == rule
+
+  later = Request { ..thesis, details: request_details("/home/thesis", "home", -5, -1) }
+  changed = each(later, Request { ..thesis, ending: :closed })
+  expect broken_by(ann, db => db.requests.put("thesis", Private("ann", changed))) == rule
 }
 
 fn record(edit db: State, backup_id: Str, operator_id: Str, outcome: rows.Outcome = :good) {
@@ -258,8 +263,14 @@ fn restore_from(edit db: State, backup_id: Str, outcome: rows.Outcome) {
 
 test "a restored copy comes from a good try" {
   expect broken_by(olga, db => restore_from(edit db, "tape", :good)) == ""
-  expect broken_by(olga, db => restore_from(edit db, "tape", :damaged))
-    == "a restored copy comes from a good try"
+  rule = "a restored copy comes from a good try"
+  expect broken_by(olga, db => restore_from(edit db, "tape", :damaged)) == rule
+  expect broken_by(olga, db => offer(edit db, "tape")) == rule
+  expect broken_after(
+    db => restore_from(edit db, "tape", :good),
+    olga,
+    db => undo(edit db, "tape", "olga"),
+  ) == rule
 }
 
 fn withdraw(edit db: State) { db.requests.put("thesis", Private("ann", thesis)) }

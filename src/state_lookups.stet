@@ -34,6 +34,10 @@ pub fn State.reservation_by_another(self, backup_id: Str, operator_id: Str) -> R
 
 // Returns the ids of the backups that are reserved for a request.
 pub fn State.reserved_for(self, request_id: Str) -> List<Text> {
+  claim every id: Text {
+    result.has(id) == (@reservations.row((id, request_id)) is not none)
+  }
+
   @reservations.all_with_key(it => it.request, request_id).keys().map(key => key.0)
 }
 

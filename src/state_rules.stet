@@ -178,12 +178,20 @@ pub State is saved_state.Stored {
 
     telling_holds = tx.keeps_rule("a reservation, or its end, is added to the history", told_holds)
     proved require telling_holds
+
+    // ## How the rows agree with one another
+
+    // No mutation breaks these. `invariants` sees that they're true of the rows that a build starts
+    // with.
+    if not tx.skips_proof {
+      proved require if before.has_good_restores() { after.has_good_restores() }
+      proved require if before.has_fitting_reservations() { after.has_fitting_reservations() }
+    }
   }
 
-  // These aren't proved. They're checked after each change, and on all the saved rows when a new
-  // build starts.
+  // These are checked after each change, and on all the saved rows when a new build starts.
   fn invariants(before: State, after: State, edit checks: saved_state.Checks) {
-    State { areas, backups, requests, reservations, tries, .. } = after
+    State { areas, backups, requests, tries, .. } = after
 
     covers_real_areas = backups.all_new_values(
       before.backups,
@@ -203,12 +211,7 @@ pub State is saved_state.Stored {
       areas.all_changes(before.areas, (id, _, _) => areas.has(id) or not after.is_area_in_use(id))
     checks.guard_rule("a storage area that's in use isn't removed", areas_stay)
 
-    // There are only ever a few reservations, so this looks at all of them. The day makes no
-    // difference, since a reserved backup doesn't expire.
-    any_day = time.date(Moment.epoch())
-    still_fit =
-      reservations.all().keys().all(((backup_id, id)) => after.is_candidate(id, backup_id, any_day))
-    checks.guard_rule("a reserved backup is still a candidate", still_fit)
+    checks.guard_rule("a reserved backup is still a candidate", after.reservations_still_fit())
 
     tried_backups_stay = backups.all_changes(before.backups, (id, _, _) => {
       backups.has(id) or tries.count_by(it => it.backup, id) == 0
@@ -220,16 +223,23 @@ pub State is saved_state.Stored {
       before.requests,
       (id, _, _) => after.has_sound_restore(id),
     ) and tries.all_changes(before.tries, ((id, _), _, _) => after.has_sound_restore(id))
-    checks.guard_rule("a restored copy comes from a good try", rests_on_good_try)
+
+    // A start has no rows before it, and the proof needs this walk to see that it covers them all.
+    started_well = before.requests.size() > 0 or after.has_only_sound_restores()
+    checks.guard_rule("a restored copy comes from a good try", rests_on_good_try and started_well)
+
+    // Those guards are enough to show that the rows are as the proofs in `rules` suppose.
+    proved require if before.has_good_restores() and checks.have_passed() {
+      after.has_good_restores()
+    }
+
+    proved require if before.has_fitting_reservations() and checks.have_passed() {
+      after.has_fitting_reservations()
+    }
   }
 }
 
 fn State.request(self, id: Str) -> Request? { opened(@requests.get(id)) }
-
-fn State.has_sound_restore(self, request_id: Str) -> Bool {
-  restore = @request(request_id)?.restore else return true
-  @tries.get((request_id, restore.backup_id))?.outcome == some(:good)
-}
 
 // A request that has ended has no candidates.
 fn State.is_candidate(self, request_id: Str, backup_id: Str, today: Date) -> Bool {
