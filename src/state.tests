@@ -107,6 +107,14 @@ test "a request's storage area exists" {
   astray = Request { ..thesis, details: request_details("/x", "nowhere", -9, -1) }
   expect broken_by(ann, db => db.requests.put("new", Private("ann", astray)))
     == "a request's storage area exists"
+  expect broken_after(
+    db => {
+      db.areas.put("nowhere", home)
+      db.requests.put("new", Private("ann", astray))
+    },
+    olga,
+    db => db.areas.remove("nowhere"),
+  ) == "a storage area that's in use isn't removed"
 }
 
 test "a history can be added to in one's own name, and never rewritten" {

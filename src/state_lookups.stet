@@ -8,6 +8,12 @@ pub fn State.date_at(self, moment: Moment) -> Date {
 }
 
 pub fn State.is_area_in_use(self, area_id: Str) -> Bool {
+  // The rule and the mutation both call this, so only this claim would notice a mistake in it.
+  claim result == any id: Text {
+    brief.request(self, id)?.details.area_id == area_id
+      or (@backups.row(id) is some(backup) and backup.details.area_ids.has(area_id))
+  }
+
   @requests.count_by(it => it.area, area_id) > 0
     or @backups.all().values().any(backup => backup.details.area_ids.has(area_id))
 }

@@ -198,18 +198,21 @@ pub State is saved_state.Stored {
       backup => backup.details.area_ids,
       ids => ids.all(id => areas.has(id)),
     )
-    checks.guard_rule("a backup's storage areas exist", covers_real_areas)
+    covering = checks.keeps_rule("a backup's storage areas exist", covers_real_areas)
+    proved require covering
 
     names_real_area = requests.all_new_values(
       before.requests,
       row => inside(row).details.area_id,
       id => areas.has(id),
     )
-    checks.guard_rule("a request's storage area exists", names_real_area)
+    naming = checks.keeps_rule("a request's storage area exists", names_real_area)
+    proved require naming
 
     areas_stay =
       areas.all_changes(before.areas, (id, _, _) => areas.has(id) or not after.is_area_in_use(id))
-    checks.guard_rule("a storage area that's in use isn't removed", areas_stay)
+    using = checks.keeps_rule("a storage area that's in use isn't removed", areas_stay)
+    proved require using
 
     checks.guard_rule("a reserved backup is still a candidate", after.reservations_still_fit())
 
@@ -217,7 +220,8 @@ pub State is saved_state.Stored {
       backups.has(id) or tries.count_by(it => it.backup, id) == 0
     })
 
-    checks.guard_rule("a backup that was tried isn't removed", tried_backups_stay)
+    trying = checks.keeps_rule("a backup that was tried isn't removed", tried_backups_stay)
+    proved require trying
 
     rests_on_good_try = requests.all_changes(
       before.requests,
