@@ -1,180 +1,206 @@
-// Several people take random steps on the real server, and after each it has to agree with a plain
-// model of the brief. The model is kept apart from the server's code on purpose.
-import calls { Seen }
-import random
-import server/scenarios { TestClient, wait }
-import ./backups
-import ./desk { Desk, backup_details, day, open_desk, request_details }
-import ./findings
-import ./main { play }
-import ./queue
-import ./requests
-import ./reservations
-import ./results
+// A plain model of SPEC.md and NOTES.md, which random_steps.tests compares the server with. It's
+// kept apart from the server's code on purpose, and shares only the types of what's sent.
+import ./desk { day }
+import ./rows { BackupDetails, Ending, Happening, Outcome, RequestDetails }
+import ./summaries { Stage }
 
-data Tape { id: Text, area: Text, taken: Int, erases: Int, is_erased: Bool = false }
+pub type Person = ann | bo | olga | omar | admin
 
-// `tried` and `held` go by a tape's position, and `held` gives the operator's.
-data Ask {
-  id: Text,
-  area: Text,
-  changed: Int,
-  noticed: Int,
-  tried: Set<Int> = Set(),
-  held: Map<Int, Int> = Map(),
-  is_restored: Bool = false,
-  has_ended: Bool = false,
+pub fn Person.is_operator(self) -> Bool { self is :olga | :omar | :admin }
+
+pub data Tape { details: BackupDetails, is_erased: Bool = false, is_removed: Bool = false }
+
+// A tape goes by its position in the model. `offer` is the one that a good copy came from.
+pub data Ask {
+  owner: Person,
+  details: RequestDetails,
+  tried: Map<Int, Outcome> = Map(),
+  held: Map<Int, Person> = Map(),
+  offer: Int? = none,
+  ending: Ending? = none,
+  events: List<(Person, Happening)>,
 }
 
-data Model { tapes: List<Tape> = [], asks: List<Ask> = [], today: Int = 0 }
+pub data Model { tapes: List<Tape> = [], asks: List<Ask> = [], today: Int = 0 }
 
-fn Model.is_candidate(self, ask: Ask, t: Int) -> Bool {
-  tape = @tapes[t]
-  is_there = not tape.is_erased and (tape.erases >= @today or @asks.any(it => it.held.has(t)))
-  fits = tape.area == ask.area and ask.changed <= tape.taken <= ask.noticed
-  is_there and fits and not ask.tried.has(t) and not ask.has_ended
+// ## What it shows
+
+pub fn Ask.is_shown_to(self, who: Person) -> Bool { who == @owner or who.is_operator() }
+
+pub fn Model.positions(self) -> List<Int> { List.filled_by(@tapes.size, t => t) }
+
+// Says whether a request could use a tape, if that's still on the shelf.
+pub fn Model.would_fit(self, ask: Ask, t: Int) -> Bool {
+  Tape { details, is_erased, is_removed } = @tapes[t]
+  details.area_ids.has(ask.details.area_id)
+    and ask.details.last_changed <= details.taken_on <= ask.details.noticed
+    and not (is_erased or is_removed or ask.tried.has(t))
+    and ask.ending is none
 }
 
-fn Model.candidates(self, ask: Ask) -> List<Tape> {
-  positions = List.filled_by(@tapes.size, t => t).filter(t => @is_candidate(ask, t))
-  positions.map(t => @tapes[t]).sorted_by(tape => -tape.taken)
+fn Model.is_held(self, t: Int) -> Bool { @asks.any(ask => ask.held.has(t)) }
+
+pub fn Model.candidates(self, ask: Ask) -> List<Int> {
+  @positions()
+    .filter(t => @would_fit(ask, t) and (@tapes[t].details.erases_on >= day(@today) or @is_held(t)))
+    .sorted_by(t => -@tapes[t].details.taken_on.day_number())
 }
 
-type Step = reserve | release | try_bad | try_good | erase | confirm | turn_down | reopen | next_day
+pub fn Model.stage(self, ask: Ask) -> Stage {
+  match ask.ending {
+    some(:recovered) => :recovered
+    some(:lost) => :lost
+    some(:closed) => :closed
+    none if ask.offer is not none => :to_confirm
+    none if @candidates(ask).is_empty() => :nothing_left
+    none => if ask.held.is_empty() { :queued } else { :in_progress }
+  }
+}
 
-// Takes a step as operator `who`, or as the researcher, and returns whether it's allowed.
-fn Model.apply(edit self, step: Step, who: Int, a: Int, t: Int) -> Bool {
-  var ask = copy @asks[a]
+// ## What people do
+
+pub type TapeStep = edit_to(BackupDetails) | erase | put_back | remove
+
+// These are an operator's, with one tape for one request.
+pub type WorkStep = reserve | release | record(Outcome) | undo
+
+pub type AskStep =
+  | correct(RequestDetails)
+  | say
+  | confirm
+  | turn_down
+  | accept_loss
+  | close
+  | reopen
+
+pub type Step =
+  | list(BackupDetails)
+  | ask(RequestDetails)
+  | on_tape(t: Int, step: TapeStep)
+  | on_ask(a: Int, step: AskStep)
+  | work(a: Int, t: Int, step: WorkStep)
+  | next_day
+  | restart
+
+// Every message, reason and note has these words.
+pub const words = "See /restores/ann"
+
+// Returns the model after a step, or none if the step has to be refused.
+pub fn Model.after(self, who: Person, step: Step) -> Model? {
+  var next = copy self
   match step {
-    :reserve if @is_candidate(ask, t) and not ask.held.has(t) => ask.held[t] = who
-    :release if (ask.held.get(t) else who) == who => _ = ask.held.swap_remove(t)
-    :try_bad | :try_good
-        if @is_candidate(ask, t) and not ask.is_restored and (ask.held.get(t) else who) == who => {
-      ask.tried.add(t)
-      _ = ask.held.swap_remove(t)
-      ask.is_restored = step is :try_good
-    }
-    :confirm if ask.is_restored and not ask.has_ended => {
-      ask.has_ended = true
-      ask.held = Map()
-    }
-    :turn_down if ask.is_restored and not ask.has_ended => ask.is_restored = false
-    :reopen if ask.has_ended => ask.has_ended = false
-    :erase => return @erase(who, t)
-    :next_day => @today += 1
-    else => return false
+    :list(details) if who.is_operator() and @may_list(details, none) =>
+      next.tapes.push(Tape { details })
+    :ask(details) if details.noticed <= day(@today) =>
+      next.asks.push(Ask { owner: who, details, events: [(who, :asked)] })
+    :on_tape(t, it) if who.is_operator() => return @after_tape_step(who, t, it)
+    :on_ask(a, it) if @asks[a].is_shown_to(who) => next.asks[a] = try @after_ask_step(who, a, it)
+    :work(a, t, it) if who.is_operator() => next.asks[a] = try @after_work(who, a, t, it)
+    :next_day => next.today += 1
+    :restart => {}
+    else => return none
   }
 
-  @asks[a] = ask
-  true
+  next
 }
 
-fn Model.erase(edit self, who: Int, t: Int) -> Bool {
-  if @tapes[t].is_erased or @asks.any(ask => (ask.held.get(t) else who) != who) { return false }
-  @tapes[t].is_erased = true
-  for edit ask in @asks { _ = ask.held.swap_remove(t) }
-  true
+fn Model.may_list(self, details: BackupDetails, own: Int?) -> Bool {
+  details.taken_on <= day(@today) and @positions().all(t => {
+    tape = @tapes[t]
+    t == own or tape.is_erased or tape.is_removed or tape.details.label != details.label
+  })
 }
 
-// Takes the same step on the server, from a screen that's up to date.
-fn send(desk: Desk, operator: TestClient, step: Step, id: Str, tape: Str) {
-  situation = Seen.of(desk.request(id).situation)
-  holder = desk.backup(tape).needed_by.first_where(need => need.request_id == id)?.reserved_by
+fn Model.after_tape_step(self, who: Person, t: Int, step: TapeStep) -> Model? {
+  Tape { details, is_erased, is_removed } = @tapes[t]
+  if is_removed { return none }
+
+  var next = copy self
   match step {
-    :reserve => operator.send(Server.reservations.reserve(id, tape))
-    :release => operator.send(Server.reservations.release(id, tape, Seen.of(holder)))
-    :try_bad => operator.send(desk.trying(id, tape, :damaged))
-    :try_good => operator.send(desk.trying(id, tape, :good))
-    :erase => operator.send(Server.backups.mark_erased(Seen.of(desk.backup(tape).facts)))
-    :confirm => desk.ann.send(Server.results.confirm(situation))
-    :turn_down => desk.ann.send(Server.results.turn_down(situation, "It's empty."))
-    :reopen => desk.ann.send(Server.results.reopen(situation))
-    :next_day => wait(24h)
-  }
-}
-
-// Returns whether the screens would offer this step, or none if they don't say.
-fn is_offered(desk: Desk, operator: TestClient, step: Step, id: Str, tape: Str) -> Bool? {
-  shown = operator.send(Server.findings.for_request(id)).candidates.first_where(it => it.id == tape)
-  may = desk.ann.send(Server.requests.one(id)).may
-  match step {
-    :reserve => shown?.may.has(:reserve) else false
-    :try_bad | :try_good => shown?.may.has(:record_try) else false
-    :release => if shown?.reserved_by is none { none } else { shown?.may.has(:release) }
-    :erase => operator.send(Server.backups.list(false)).backups
-      .any(it => it.facts.id == tape and it.may_erase)
-    :confirm => may.has(:confirm)
-    :turn_down => may.has(:turn_down)
-    :reopen => may.has(:reopen)
-    :next_day => none
-  }
-}
-
-fn expect_to_agree(desk: Desk, model: Model) {
-  for ask in model.asks {
-    expect desk.ann.send(Server.findings.for_request(ask.id)).candidates.map(it => it.id)
-      == model.candidates(ask).map(tape => tape.id)
-  }
-
-  deadlines = model.asks
-    .filter(ask => not ask.has_ended)
-    .map(ask => (ask.id, model.candidates(ask).map(tape => tape.erases).max()))
-    .sorted_by(((_, last)) => last else 999)
-  expect desk.olga.send(Server.queue.open()).requests.map(it => (it.id, it.last_chance))
-    == deadlines.map(((id, last)) => (id, last.map(offset => day(offset))))
-}
-
-fn fill(desk: Desk, edit rng: random.Rng) -> Model {
-  var model = Model {}
-  for number in 0..8 {
-    area = if number == 0 { copy desk.projects } else { copy desk.home }
-    (taken, erases) = (-1 - number * 3 % 8, rng.below(7) - 1)
-    id = desk.olga.send(Server.backups.add(backup_details("T{number}", area, taken, erases)))
-    model.tapes.push(Tape { id, area, taken, erases })
-  }
-
-  for number in 0..3 {
-    (changed, noticed) = (-5 - rng.below(5), -rng.below(4))
-    id = desk.ann.send(
-      Server.requests.add(request_details("/{number}", desk.home, changed, noticed))
-    )
-    model.asks.push(Ask { id, area: desk.home, changed, noticed })
-  }
-
-  model
-}
-
-// Erasing and waiting are rare, so that there's something left to do.
-fn draw_step(edit rng: random.Rng) -> Step {
-  common: [Step] = [
-    :reserve, :reserve, :reserve, :release, :try_bad, :try_good, :confirm, :turn_down, :reopen,
-  ]
-  match rng.below(20) {
-    0 => :next_day
-    1 | 2 => :erase
-    else => common[rng.below(common.size)]
-  }
-}
-
-test "the server allows, offers and lists just what a plain model does" with scenarios {
-  set_time_limit(3m)
-  var rng = random.new(each(1, 2, 3, 4))
-  play(() => {
-    desk = open_desk()
-    var model = fill(desk, edit rng)
-    for _ in 0..80 {
-      (step, who, a, t) = (draw_step(edit rng), rng.below(2), rng.below(3), rng.below(8))
-      operator = if who == 0 { copy desk.olga } else { copy desk.omar }
-      (id, tape) = (copy model.asks[a].id, copy model.tapes[t].id)
-      is_allowed = model.apply(step, who, a, t)
-      expect (is_offered(desk, operator, step, id, tape) else is_allowed) == is_allowed
-      if is_allowed {
-        send(desk, operator, step, id, tape)
-      } else {
-        expect send(desk, operator, step, id, tape) fails e and e.kind is :invalid | :forbidden
+    :edit_to(new) if not is_erased and @may_list(new, t) => {
+      if @is_held(t) and (new.area_ids != details.area_ids or new.taken_on != details.taken_on) {
+        return none
       }
 
-      expect_to_agree(desk, model)
+      next.tapes[t].details = new
     }
-  })
+    :erase if not is_erased and @asks.all(ask => (ask.held.get(t) else who) == who) => {
+      next.tapes[t].is_erased = true
+      for edit ask in next.asks {
+        if @would_fit(ask, t) { ask.events.push((who, :erased(details.label))) }
+        _ = ask.held.swap_remove(t)
+      }
+    }
+    :put_back if @may_list(details, t) => next.tapes[t].is_erased = false
+    :remove if @asks.all(ask => not ask.held.has(t) and not ask.tried.has(t)) =>
+      next.tapes[t].is_removed = true
+    else => return none
+  }
+
+  next
+}
+
+fn Model.after_work(self, who: Person, a: Int, t: Int, step: WorkStep) -> Ask? {
+  var ask = copy @asks[a]
+  (label, holder, is_candidate) =
+    (@tapes[t].details.label, @asks[a].held.get(t), @candidates(ask).has(t))
+  match step {
+    :reserve if is_candidate and holder is none => {
+      ask.held[t] = who
+      ask.events.push((who, :reserved(label)))
+    }
+    :release => return @released(ask, who, [t])
+    :record(outcome) if is_candidate and ask.offer is none and (holder else who) == who => {
+      ask.tried[t] = outcome
+      _ = ask.held.swap_remove(t)
+      if outcome is :good { ask.offer = t }
+      ask.events.push((who, :tried(label, outcome, words)))
+    }
+    :undo if ask.ending is none => if ask.tried.swap_remove(t) is not none {
+      if ask.offer == t { ask.offer = none }
+      ask.events.push((who, :undid_try(label)))
+    }
+    else => return none
+  }
+
+  ask
+}
+
+fn Model.after_ask_step(self, who: Person, a: Int, step: AskStep) -> Ask? {
+  var ask = copy @asks[a]
+  (is_own, is_open, stage) = (who == ask.owner, ask.ending is none, @stage(ask))
+  match step {
+    :correct(new) if is_own and is_open and ask.offer is none and new.noticed <= day(@today) => {
+      if new != ask.details { ask.events.push((who, :corrected(ask.details))) }
+      ask.details = new
+    }
+    :say if is_open => ask.events.push((who, :said(words)))
+    :confirm if is_own and stage is :to_confirm => ask.end(who, :recovered, :confirmed)
+    :turn_down if is_own and stage is :to_confirm => {
+      ask.offer = none
+      ask.events.push((who, :turned_down(words)))
+    }
+    :accept_loss if is_own and stage is :nothing_left => ask.end(who, :lost, :accepted_loss)
+    :close if is_open => ask.end(who, :closed, :closed(words))
+    :reopen if not is_open and (is_own or stage is :closed) => ask.end(who, none, :reopened)
+    else => return none
+  }
+
+  @released(ask, who, @positions().filter(t => not @would_fit(ask, t)))
+}
+
+fn Ask.end(edit self, who: Person, ending: Ending?, what: Happening) {
+  @ending = ending
+  @events.push((who, what))
+}
+
+// Returns none if one of these tapes is held by someone whose reservation `who` can't end.
+fn Model.released(self, take ask: Ask, who: Person, tapes: [Int]) -> Ask? {
+  for t in tapes {
+    holder = ask.held.swap_remove(t) else continue
+    if who != holder and who != ask.owner and who is not :admin { return none }
+    ask.events.push((who, :released(@tapes[t].details.label)))
+  }
+
+  ask
 }
