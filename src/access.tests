@@ -1,20 +1,21 @@
 import calls { Seen }
 import server/access_test { Customer }
-import server/scenarios { TestClient, anonymous }
-import server/two_worlds
+import server/scenarios { TestClient }
 import ./account { joined, signed_in }
 import ./areas
 import ./backups
-import ./desk { backup_details, open_desk, request_details }
+import ./desk { backup_details, request_details }
 import ./main { play }
 import ./people { invited }
 import ./requests
+import ./reservations
 import ./results
 import ./rows { AreaDetails, RequestDetails }
 import ./tries
 
 // This fails if a user can see or change what's another's, or use what's only for staff. It finds
-// each export by itself, and the list names those that are meant for everyone.
+// each export by itself, and the list names those that are meant for everyone. Those may
+// send anything here, so privacy.tests sees that they give nothing away.
 test "each route keeps users apart" with scenarios {
   set_time_limit(5m)
   access_test.run(play_with_a_backup, set_up_users, [
@@ -25,35 +26,6 @@ test "each route keeps users apart" with scenarios {
     :shared("/_calls/areas/list"),
     :shared_input("/_calls/requests/*", "area_id"),
   ])
-}
-
-// The test above lets a `:shared` route send anything. This one plays a scene twice, changing only
-// a secret, and fails if any route then sends an outsider something different.
-test "only staff can tell what a member's email address is" with scenarios {
-  set_time_limit(5m)
-  two_worlds.run(play, worlds => {
-    (admin, (bo, _)) = (signed_in("admin"), invited("bo"))
-    _ = worlds.secretly_either(
-      owner: admin,
-      outsiders: [bo, anonymous()],
-      () => admin.post_call(Server.people.invite("Ann", "ann@example.com", :researcher)),
-      () => admin.post_call(Server.people.invite("Ann", "amy@example.com", :researcher)),
-    )
-  })
-}
-
-test "another researcher can't tell that a request exists" with scenarios {
-  set_time_limit(5m)
-  two_worlds.run(play, worlds => {
-    desk = open_desk()
-    desk.add_backup("T1", -5, 5)
-    asking = Server.requests.add(request_details("/home/ann/secret", desk.home, -9, -1))
-    _ = worlds.secretly(
-      owner: desk.ann,
-      outsiders: [desk.bo, anonymous()],
-      () => desk.ann.post_call(asking),
-    )
-  })
 }
 
 // List what a lower role may use after `except`, so that a route that's added later is refused too.
@@ -69,7 +41,7 @@ fn set_up_users(name: Str) -> Customer {
   expect signed_out.post("/_calls/sign_out", "").status() == 204
   ((clerk, _), (leaver, leaver_id)) =
     (invited("clerk-{name}", :operator), invited("left-{name}", :operator))
-  add_requests(user, admin, name)
+  add_requests(user, clerk, name)
   Customer {
     people: [user],
     staff: [copy admin, copy clerk],  // They may see every user's data.
@@ -94,6 +66,9 @@ fn add_requests(user: TestClient, operator: TestClient, name: Str) {
   for id in ids[1..] {
     operator.send(Server.tries.record(id, backup.id, Seen.of(details), :good, "In /tmp/{name}"))
   }
+
+  // The operator's name is all that a request's findings have of its customer.
+  operator.send(Server.reservations.reserve(ids[0], backup.id))
 
   hopeless =
     user.send(Server.requests.add(RequestDetails { ..details, last_changed: details.noticed }))
