@@ -21,7 +21,7 @@ pub spec fn is_open(db: State, id: Str) -> Bool {
   request(db, id) is some(it) and it.ending is none
 }
 
-spec fn is_reserved(db: State, backup_id: Str) -> Bool {
+pub spec fn is_reserved(db: State, backup_id: Str) -> Bool {
   any id: Text { db.reservations.row((backup_id, id)) is not none }
 }
 
