@@ -60,6 +60,12 @@ pub spec fn would_fit(db: State, id: Str, backup_id: Str) -> Bool {
     and db.tries.row((id, backup_id)) is none
 }
 
+pub spec fn lists_tried_backups(db: State, id: Str) -> Bool {
+  every backup_id: Text {
+    if db.tries.row((id, backup_id)) is not none { db.backups.row(backup_id) is not none }
+  }
+}
+
 spec fn erases_on(db: State, backup_id: Str) -> Date? {
   db.backups.row(backup_id)?.details.erases_on
 }

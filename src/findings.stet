@@ -35,6 +35,7 @@ pub data Findings {
 
 export query for_request(user: User, db: State, now: Now, id: Text) -> Findings {
   claim if succeeds { brief.may_see(db, user, id) }
+  claim if brief.may_see(db, user, id) and brief.lists_tried_backups(db, id) { succeeds }
 
   // It lists each of the request's candidates once, as it's saved, and nothing else.
   claim if succeeds {

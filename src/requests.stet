@@ -46,6 +46,7 @@ export query one(user: User, db: State, now: Now, id: Text) -> ShownRequest {
     result.today == db.date_at(now)
       and result.summary.id == id
       and brief.is_true(db, result.summary, result.today)
+      and (result.situation.stage is :nothing_left) == (result.summary.stage is :nothing_left)
   }
 
   (ticket, today) = (access.ticket(db, user, id), db.date_at(now))
@@ -68,6 +69,8 @@ export mutation add(user: User, edit db: State, edit tx: Tx, details: RequestDet
   check_details(db, details, db.date_at(tx.now))
   id = tx.new_id()
   db.requests.insert(id, Private(user.id, Request { details, filed_at: tx.now }))
+
+  // The proofs of the store's rules need to be told what's inside the new row.
   prove brief.request(db, id) == Request { details, filed_at: tx.now }
   history.record(edit db, edit tx, access.ticket(db, user, id), :asked)
   id

@@ -15,8 +15,18 @@ pub fn with_rank(rank: Int) -> Role {
   Role.all.filter(role => role.rank() <= rank).max_by(role => role.rank()) else :researcher
 }
 
-pub fn is_operator(rank: Int) -> Bool { rank >= Role.operator.rank() }
-pub fn is_admin(rank: Int) -> Bool { rank >= Role.admin.rank() }
+// The rules and the mutations both call these, so only their claims would notice a mistake in one.
+pub fn is_operator(rank: Int) -> Bool {
+  claim result == (rank >= 1)
+
+  rank >= Role.operator.rank()
+}
+
+pub fn is_admin(rank: Int) -> Bool {
+  claim result == (rank >= 5)
+
+  rank >= Role.admin.rank()
+}
 
 pub fn check_at_least(rank: Int, least: Role) {
   if rank < least.rank() { fail calls.forbidden("You aren't allowed to do that.") }

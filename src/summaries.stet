@@ -107,7 +107,10 @@ pub fn situation_of(db: State, ticket: Ticket, today: Date) -> Situation {
   claim (result.stage is :closed) == (ticket.request.ending == some(:closed))
 
   // A researcher is never told to give up while there's a backup to try.
-  claim if result.stage is :nothing_left { brief.is_last_chance(db, ticket.id, none, today) }
+  claim (result.stage is :nothing_left)
+    == (ticket.request.ending is none
+      and ticket.request.restore is none
+      and brief.is_last_chance(db, ticket.id, none, today))
 
   offer = ticket.request.restore.map(restore => {
     backup = db.backups.get(restore.backup_id) else panic("a backup that was tried isn't removed")
