@@ -14,6 +14,9 @@ The brief leaves these open. Each says what the app does today.
    the request's history says who did. Not even an admin can mark the backup erased while it stands.
 5. **Which result does the researcher confirm?** The request's, and not each try's. They accept or
    turn down a good copy, or accept the loss when nothing is left to try.
+6. **Should a reservation keep an overdue backup for other people's requests too?** It does, since
+   the backup is still there and may be their last chance. So another researcher can tell that it's
+   reserved, though not by whom or for what.
 
 ## Rules that must always hold
 
@@ -24,6 +27,7 @@ The brief leaves these open. Each says what the app does today.
   backups and records tries.
 - An **admin** is an operator who also gives out roles.
 - A visitor sees nothing but the way in.
+- No reply tells a researcher anything of another's request, except as question 6 says.
 
 ### Candidates and the queue
 - A candidate covers the request's storage area, was taken between the last change and the
@@ -34,7 +38,8 @@ The brief leaves these open. Each says what the app does today.
 ### Backups
 - Only operators change the storage areas and the backups.
 - A backup that one operator has reserved can't be marked erased, or removed, by another.
-- An operator reserves in their own name, and only a candidate of an open request.
+- An operator reserves in their own name, and only a candidate of an open request. It stays a
+  candidate for as long as it's reserved.
 - No operator can end another's reservation, even by closing the request. An admin can, and so can
   the request's researcher, as by closing it or correcting it so that the backup no longer fits.
 
@@ -42,7 +47,9 @@ The brief leaves these open. Each says what the app does today.
 - Nobody asks in someone else's name, or changes what they asked for. No request is ever deleted.
 - Only a candidate can be tried, so no backup has two tries for one request.
 - Only the researcher confirms the result, and a folder only counts as recovered after a good try.
-- A request's history is never rewritten.
+- A try is only undone by an operator, and only while its request is open.
+- A request's history tells of each reservation and try, and of its end or undoing, in the name of
+  whoever did it. It's never rewritten.
 
 ## Other rules that a user would notice
 - Requests with the same last chance go in the order that they were asked. Those with no candidate
