@@ -65,6 +65,20 @@ test "another operator can't take a reservation away, but an admin can" {
   })
 }
 
+test "another operator can't free a reserved backup's label, to list it again and erase that" {
+  play(() => {
+    (desk, _, tape) = with_a_reservation()
+    was = desk.backup(tape).facts.details
+    relabeling = Server.backups.update(tape, Edit.of(was, BackupDetails { ..was, label: "T7" }))
+    for other in [copy desk.omar, copy desk.admin] {
+      expect refusal(other, relabeling)
+        == "olga has reserved that backup, so nobody else can change its label."
+    }
+
+    expect desk.olga.send(relabeling).label == "T7"
+  })
+}
+
 test "a reservation keeps a backup past its erase date, and can't be made after that" {
   play(() => {
     (desk, id, tape) = with_a_reservation()
