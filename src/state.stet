@@ -17,8 +17,8 @@ import ./candidates { Entry, Search, Standing }
 import ./roles
 import ./roles { Role }
 import ./rows {
-  Area, Backup, Ending, Event, Happening, Outcome, Request, RequestDetails, Reservation, Restore,
-  Try, UserName,
+  Area, Backup, BackupDetails, Ending, Event, Happening, Outcome, Request, RequestDetails,
+  Reservation, Restore, Try, UserName,
 }
 
 pub type State {

@@ -176,6 +176,23 @@ test "a reserved backup isn't erased or removed by another operator" {
   expect broken_by(other, db => db.backups.remove("held")) == rule
 }
 
+fn edit_held(edit db: State, details: BackupDetails) { db.backups.put("held", Backup { details }) }
+
+test "another operator can't make a reserved backup a different one" {
+  was = backup("held", -6).details
+  different = each(
+    BackupDetails { ..was, label: "T7" },
+    BackupDetails { ..was, taken_on: day(-5) },
+    BackupDetails { ..was, area_ids: ["home", "projects"] },
+  )
+  expect broken_by(each(omar, admin), db => edit_held(edit db, different))
+    == "another operator can't make a reserved backup a different one"
+  expect broken_by(olga, db => edit_held(edit db, BackupDetails { ..was, label: "T7" })) == ""
+
+  moved = BackupDetails { ..was, erases_on: day(30), location: "Olga's desk" }
+  expect broken_by(omar, db => edit_held(edit db, moved)) == ""
+}
+
 fn reserve(edit db: State, backup_id: Str, operator_id: Str) {
   db.reservations.put((backup_id, "thesis"), Reservation { operator_id })
   tell(edit db, operator_id, :reserved(backup_id))

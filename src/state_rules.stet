@@ -99,6 +99,15 @@ pub State is saved_state.Stored {
     erasing = tx.keeps_rule("a reserved backup isn't erased or removed by another operator", spared)
     proved require erasing
 
+    same_copies = backups.all_changes(before.backups, (id, old_row, new_row) => {
+      (was, now) = (old_row else return true, new_row else return true)
+      is_same_copy(was.details, now.details) or before.reservation_by_another(id, caller) is none
+    })
+
+    swapping =
+      tx.keeps_rule("another operator can't make a reserved backup a different one", same_copies)
+    proved require swapping
+
     fair_holds = reservations.all_changes(before.reservations, ((backup_id, id), _, new_row) => {
       made = new_row else return true
       is_operator and made.operator_id == caller and before.is_candidate(id, backup_id, today)
@@ -258,6 +267,13 @@ fn State.has_candidate(self, request_id: Str, today: Date) -> Bool {
   claim result == any id: Text { brief.is_candidate(self, request_id, id, today) }
 
   @backups.all().keys().any(id => @is_candidate(request_id, id, today))
+}
+
+// People know a backup by its label and by what it holds, and not by its id. Every field is named
+// here, so that a new one has to be thought about.
+fn is_same_copy(was: BackupDetails, now: BackupDetails) -> Bool {
+  BackupDetails { label, area_ids, taken_on, erases_on: _, location: _ } = was
+  (label, area_ids, taken_on) == (now.label, now.area_ids, now.taken_on)
 }
 
 // Returns what a researcher has confirmed, if anything.
