@@ -37,7 +37,8 @@ The brief leaves these open. Each says what the app does today.
 
 ### Backups
 - Only operators change the storage areas and the backups.
-- A backup that one operator has reserved can't be marked erased, or removed, by another.
+- A backup that one operator has reserved can't be marked erased, or removed, by another. Nor can
+  another change its label, its storage areas or the day it was taken.
 - An operator reserves in their own name, and only a candidate of an open request. It stays a
   candidate for as long as it's reserved.
 - No operator can end another's reservation, even by closing the request. An admin can, and so can

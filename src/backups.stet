@@ -71,6 +71,12 @@ export mutation update(
     )
   }
 
+  // Otherwise they could list its label again, and mark that erased.
+  if details.label != saved.details.label and db.reservation_by_another(id, tx.user_id) is some(held) {
+    name = account.name_of(db, held.operator_id)
+    fail calls.forbidden("{name} has reserved that backup, so nobody else can change its label.")
+  }
+
   check_details(db, id, details, db.date_at(tx.now))
   db.backups.put(id, Backup { details })
   details

@@ -40,6 +40,10 @@ pub fn Model.would_fit(self, ask: Ask, t: Int) -> Bool {
 
 fn Model.is_held(self, t: Int) -> Bool { @asks.any(ask => ask.held.has(t)) }
 
+fn Model.is_held_by_another(self, t: Int, who: Person) -> Bool {
+  @asks.any(ask => (ask.held.get(t) else who) != who)
+}
+
 pub fn Model.candidates(self, ask: Ask) -> List<Int> {
   @positions()
     .filter(t => @would_fit(ask, t) and (@tapes[t].details.erases_on >= day(@today) or @is_held(t)))
@@ -122,9 +126,10 @@ fn Model.after_tape_step(self, who: Person, t: Int, step: TapeStep) -> Model? {
         return none
       }
 
+      if new.label != details.label and @is_held_by_another(t, who) { return none }
       next.tapes[t].details = new
     }
-    :erase if not is_erased and @asks.all(ask => (ask.held.get(t) else who) == who) => {
+    :erase if not is_erased and not @is_held_by_another(t, who) => {
       next.tapes[t].is_erased = true
       for edit ask in next.asks {
         if @would_fit(ask, t) { ask.events.push((who, :erased(details.label))) }

@@ -253,11 +253,12 @@ fn Run.draw_tape_step(self, edit rng: Rng) -> Step {
   t = aim(edit rng, @model.asks.flat_map(ask => ask.held.keys()) + [pick(edit rng, all)], all)
   erased = all.filter(it => @model.tapes[it].is_erased)
   (was, new) = (@model.tapes[t].details, @draw_backup(edit rng))
-  match rng.below(7) {
+  match rng.below(8) {
     0 => :on_tape(t, :edit_to(new))
     1 => :on_tape(t, :edit_to(BackupDetails { ..was, erases_on: max(was.taken_on, new.erases_on) }))
     2 => :on_tape(t, :remove)
     3 | 4 if not erased.is_empty() => :on_tape(pick(edit rng, erased), :put_back)
+    5 => :on_tape(t, :edit_to(BackupDetails { ..was, label: new.label }))
     else => :on_tape(t, :erase)
   }
 }
