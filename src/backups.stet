@@ -72,7 +72,8 @@ export mutation update(
   }
 
   // Otherwise they could list its label again, and mark that erased.
-  if details.label != saved.details.label and db.reservation_by_another(id, tx.user_id) is some(held) {
+  if details.label != saved.details.label
+      and db.reservation_by_another(id, tx.user_id) is some(held) {
     name = account.name_of(db, held.operator_id)
     fail calls.forbidden("{name} has reserved that backup, so nobody else can change its label.")
   }

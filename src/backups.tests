@@ -2,6 +2,7 @@ import test_tabs
 import server/scenarios { kill, start }
 import ./desk { backup_details, column, day, open_desk, refusal }
 import ./main { play, play_in }
+import ./reservations
 
 with scenarios
 
@@ -132,5 +133,22 @@ test "an operator postpones one backup that's due, and erases another" with test
     tab.click("Put back on the shelf")
     tab.click("On the shelf")
     expect column(tab, 1) == ["T3", "T1", "T2"]
+  })
+}
+
+test "a reserved backup can be edited after an area is unticked and ticked again" with test_tabs {
+  play(() => {
+    desk = open_desk()
+    both = BackupDetails { ..backup_details("T1", "", -5, 1), area_ids: [desk.home, desk.projects] }
+    tape = desk.olga.send(Server.backups.add(both))
+    desk.olga.send(Server.reservations.reserve(desk.ask("/home/ann/thesis", -9, -3), tape))
+    tab = desk.omar.open_tab("/backups")
+    tab.click("Actions for T1")
+    tab.click("Edit")
+    tab.click("Home")
+    tab.click("Home")
+    tab.type("To be erased on", "2027-03-09")
+    tab.click("Save")
+    expect desk.backup(tape).facts.details.erases_on == day(8)
   })
 }
