@@ -122,10 +122,8 @@ fn Model.after_tape_step(self, who: Person, t: Int, step: TapeStep) -> Model? {
   var next = copy self
   match step {
     :edit_to(new) if not is_erased and @may_list(new, t) => {
-      if @is_held(t) and (new.area_ids != details.area_ids or new.taken_on != details.taken_on) {
-        return none
-      }
-
+      if @is_held(t) and new.area_ids.sorted() != details.area_ids.sorted() { return none }
+      if @is_held(t) and new.taken_on != details.taken_on { return none }
       if new.label != details.label and @is_held_by_another(t, who) { return none }
       next.tapes[t].details = new
     }

@@ -252,7 +252,9 @@ fn Run.draw_tape_step(self, edit rng: Rng) -> Step {
   all = @model.positions()
   t = aim(edit rng, @model.asks.flat_map(ask => ask.held.keys()) + [pick(edit rng, all)], all)
   erased = all.filter(it => @model.tapes[it].is_erased)
-  (was, new) = (@model.tapes[t].details, @draw_backup(edit rng))
+  var was = copy @model.tapes[t].details
+  rng.shuffle(edit was.area_ids)  // A form sends them in the order that they were ticked.
+  new = @draw_backup(edit rng)
   match rng.below(8) {
     0 => :on_tape(t, :edit_to(new))
     1 => :on_tape(t, :edit_to(BackupDetails { ..was, erases_on: max(was.taken_on, new.erases_on) }))
