@@ -63,8 +63,8 @@ export mutation update(
   saved = find(db, id)
   if saved.erasure is not none { fail calls.invalid("That backup has been marked erased.") }
   details = change.over(saved.details)
-  holds_the_same =
-    details.taken_on == saved.details.taken_on and details.area_ids == saved.details.area_ids
+  holds_the_same = details.taken_on == saved.details.taken_on
+    and rows.are_same_areas(details.area_ids, saved.details.area_ids)
   if db.is_reserved(id) and not holds_the_same {
     fail calls.invalid(
       "That backup is reserved, so its storage areas and the day it was taken can't change."

@@ -34,6 +34,13 @@ pub data BackupDetails {
   location: Location,
 } where taken_on <= erases_on, "A backup can't be erased before it was taken."
 
+// A form lists the areas in the order that they were ticked, which means nothing.
+pub fn are_same_areas(some_ids: [Text], others: [Text]) -> Bool {
+  claim result == every id: Text { some_ids.has(id) == others.has(id) }
+
+  some_ids.all(id => others.has(id)) and others.all(id => some_ids.has(id))
+}
+
 pub data Erasure { operator_id: Text, day: Date }
 
 // `erasure` is there once an operator has marked the backup erased.

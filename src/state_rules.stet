@@ -273,7 +273,7 @@ fn State.has_candidate(self, request_id: Str, today: Date) -> Bool {
 // here, so that a new one has to be thought about.
 fn is_same_copy(was: BackupDetails, now: BackupDetails) -> Bool {
   BackupDetails { label, area_ids, taken_on, erases_on: _, location: _ } = was
-  (label, area_ids, taken_on) == (now.label, now.area_ids, now.taken_on)
+  label == now.label and taken_on == now.taken_on and rows.are_same_areas(area_ids, now.area_ids)
 }
 
 // Returns what a researcher has confirmed, if anything.
