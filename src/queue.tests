@@ -1,8 +1,12 @@
+import calls { Edit, Seen }
 import test_tabs { css }
 import server/scenarios { becomes_true, wait }
 import ./desk { Desk, column, day, open_desk }
 import ./main { play }
+import ./backups
 import ./history
+import ./requests
+import ./rows { RequestDetails }
 
 with scenarios
 
@@ -84,5 +88,25 @@ test "the queue shows a researcher's message until the desk has answered it" wit
     expect column(desk.olga.open_tab("/queue"), 3) == ["No candidates New message"]
     desk.omar.send(Server.history.say(id, "Not yet."))
     expect column(desk.olga.open_tab("/queue"), 3) == ["No candidates"]
+  })
+}
+
+test "a message still shows after a backup is erased, or its researcher corrects the request" {
+  is_erasing = each(true, false)
+  play(() => {
+    desk = open_desk()
+    (id, tape) = (desk.ask("/home/ann/thesis", -9, -1), desk.add_backup("T1", -5, 0))
+    desk.ann.send(Server.history.say(id, "Please try the oldest one first."))
+    if is_erasing {
+      desk.omar.send(Server.backups.mark_erased(Seen.of(desk.backup(tape).facts)))
+    } else {
+      was = desk.request(id).details
+      _ = desk.ann.send(Server.requests.update(id, Edit.of(was, RequestDetails {
+        ..was,
+        story: "rm",
+      })))
+    }
+
+    expect desk.olga.send(Server.queue.open()).unanswered == [id]
   })
 }
