@@ -19,6 +19,7 @@ pub data Ask {
   offer: Int? = none,
   ending: Ending? = none,
   events: List<(Person, Happening)>,
+  is_unanswered: Bool = false,
 }
 
 pub data Model { tapes: List<Tape> = [], asks: List<Ask> = [], today: Int = 0 }
@@ -103,6 +104,15 @@ pub fn Model.after(self, who: Person, step: Step) -> Model? {
     :next_day => next.today += 1
     :restart => {}
     else => return none
+  }
+
+  // A researcher's words wait until someone else has done something on their request's screen.
+  if step is :on_ask(a, _) | :work(a, _, _) and next.asks[a] != @asks[a] {
+    if who != @asks[a].owner {
+      next.asks[a].is_unanswered = false
+    } else if step is :on_ask(_, :say | :turn_down) {
+      next.asks[a].is_unanswered = true
+    }
   }
 
   next

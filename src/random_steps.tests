@@ -143,8 +143,10 @@ fn Run.expect_same_lists(self, who: Person) {
     (@ask_ids[a], @model.stage(@model.asks[a]), dates.max(), dates)
   })
 
-  queued = @desk.olga.send(Server.queue.open()).requests
-  expect queued.map(it => (it.id, it.stage, it.last_chance, it.erase_dates))
+  queued = @desk.olga.send(Server.queue.open())
+  expect queued.unanswered
+    == @asks_where(ask => ask.ending is none and ask.is_unanswered).map(a => @ask_ids[a])
+  expect queued.requests.map(it => (it.id, it.stage, it.last_chance, it.erase_dates))
     == rows.sorted_by(row => row.2 else day(9_999))
 
   operator = if who.is_operator() { who } else { Person.omar }
