@@ -57,6 +57,8 @@ The brief leaves these open. Each says what the app does today.
   come last, and stay open in case a backup is listed later.
 - Reserving a backup doesn't move its request down the queue, and nor does a copy that's waiting to
   be confirmed, since the researcher may turn it down.
+- The queue marks a request once its researcher has written or turned a copy down, until someone
+  else does something on that request's screen.
 - A backup can be reserved for several requests, but by only one operator for each. If two operators
   have it reserved, neither can mark it erased.
 - A try needs no reservation, but not even an admin can record one over another operator's.

@@ -126,6 +126,20 @@ pub fn history(db: State, user: User, id: Str) -> List<(Text, Event)> {
   })
 }
 
+// Returns the newest of a request's events that `counts`, without reading those before it.
+pub fn latest_event(db: State, user: User, id: Str, counts: fn(Event) -> Bool) -> Event? {
+  claim succeeds == brief.may_see(db, user, id)
+
+  found = ticket(db, user, id)
+  for row in db.history.all().under(found.id).reversed() {
+    stored = row.value()
+    event = read(user, stored) else panic("an event has its request's owner")
+    if counts(event) { return event }
+  }
+
+  none
+}
+
 pub type BackupAction = reserve | release | record_try | undo_try
 
 // Returns what the user may do with a backup, for this request.

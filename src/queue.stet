@@ -3,12 +3,13 @@ import time { Date }
 import server/backend { Now, Staff, User }
 import ./access { Ticket }
 import ./brief
+import ./rows { Event }
 import ./state { State }
 import ./summaries { Summary }
 
 // The last two have the ids of requests that call for something other than a try. `worth_a_look`
-// has those that an expired backup would fit, and `unanswered` those that end with a message from
-// their researcher.
+// has those that an expired backup would fit, and `unanswered` those whose researcher is waiting
+// for an answer.
 pub data Queue {
   today: Date,
   requests: List<Summary>,
@@ -50,9 +51,18 @@ export query open(staff: Staff, db: State, now: Now) -> Queue {
 }
 
 fn is_unanswered(db: State, operator: User, ticket: Ticket) -> Bool {
-  events = access.history(db, operator, ticket.id)
-  (_, latest) = events.last() else return false
-  latest.actor_id == ticket.researcher_id and latest.what is :said(_) | :turned_down(_)
+  latest = access.latest_event(db, operator, ticket.id, event => takes_a_turn(ticket, event))
+  latest?.actor_id == ticket.researcher_id
+}
+
+// Says whether an event is the researcher's words, or shows that the desk has been to look. A
+// backup is marked erased from another screen, so that shows nothing.
+fn takes_a_turn(ticket: Ticket, event: Event) -> Bool {
+  if event.actor_id == ticket.researcher_id {
+    event.what is :said(_) | :turned_down(_)
+  } else {
+    event.what is not :erased(_)
+  }
 }
 
 // This doesn't take the time, so that an open screen only asks again when something has changed.
