@@ -14,6 +14,7 @@ import server/saved_state
 import server/store
 import ./brief
 import ./candidates { Entry, Search, Standing }
+import ./quotas
 import ./roles
 import ./roles { Role }
 import ./rows {
@@ -38,7 +39,8 @@ pub type State {
   pub tries: store.Table<(Text, Text), Try, store.InMemory, TryIndexes> = store.Table(),
 
   // By request and id. A row's owner is the request's researcher.
-  pub history: store.Table<(Text, Text), Private<Event>> = store.Table(),
+  pub history: store.Table<(Text, Text), Private<Event>, store.InMemory, EventIndexes> =
+    store.Table(),
 
   // The desk's days begin and end in this zone. It's saved so that the rules can read it.
   pub time_zone: Text = "UTC",
@@ -65,6 +67,7 @@ pub data RequestIndexes {
   researcher: store.Index<Text>,
   area: store.Index<Text>,
   is_open: store.Index<Bool>,
+  open_for: store.Index<Text>,  // by researcher
 }
 
 pub RequestIndexes is store.Indexes<Text, Private<Request>> {
@@ -72,6 +75,7 @@ pub RequestIndexes is store.Indexes<Text, Private<Request>> {
     @researcher.add(row.owner)
     @is_open.add(row.read_for_index(@is_open).ending is none)
     @area.add(row.read_for_index(@area).details.area_id)
+    if row.read_for_index(@open_for).ending is none { @open_for.add(row.owner) }
   }
 }
 
@@ -85,6 +89,16 @@ pub data TryIndexes { backup: store.Index<Text> }
 
 pub TryIndexes is store.Indexes<(Text, Text), Try> {
   fn add_keys(edit self, key: (Text, Text), _made: Try) { @backup.add(key.1) }
+}
+
+// By who made it, and the day in UTC.
+pub data EventIndexes { made: store.Index<(Text, Date)> }
+
+pub EventIndexes is store.Indexes<(Text, Text), Private<Event>> {
+  fn add_keys(edit self, _key: (Text, Text), row: Private<Event>) {
+    event = row.read_for_index(@made)
+    @made.add((event.actor_id, time.date(event.at)))
+  }
 }
 
 pub const database = saved_state.Database<State>.new()

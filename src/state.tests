@@ -340,3 +340,43 @@ test "a folder isn't given up for lost while it has a candidate" {
   expect broken_after(db => erase(edit db, "held"), ann, db => end_as(edit db, :lost))
     == "a folder isn't given up for lost while it has a candidate"
 }
+
+fn ask(edit db: State, id: Str, owner: Str = "ann", ending: Ending? = none) {
+  db.requests.put(id, Private(owner, Request { ..thesis, ending }))
+}
+
+// Leaves someone with this many more open requests, and one that's closed.
+fn crowd(edit db: State, owner: Str, count: Int) {
+  for i in 0..count { ask(edit db, "{i}", owner) }
+  ask(edit db, "closed", owner, :closed)
+}
+
+test "a researcher has only so many requests open" {
+  id = each("new", "closed")
+  expect broken_after(db => crowd(edit db, "ann", 48), ann, db => ask(edit db, id)) == ""
+  expect broken_after(db => crowd(edit db, "ann", 49), ann, db => ask(edit db, id))
+    == "a researcher has only so many requests open"
+  expect broken_after(db => crowd(edit db, "olga", 50), olga, db => ask(edit db, id, "olga")) == ""
+}
+
+fn chatter(edit db: State, actor_id: Str, count: Int, offset: Int = 0) {
+  event = Event { actor_id, at: day(offset).start_of_day(), what: :said("Hello") }
+  for i in 0..count {
+    db.history.insert(("thesis", "said {i}"), Private("ann", event))
+  }
+}
+
+test "a researcher writes only so much in a day" {
+  what: Happening = each(:asked, :said("Hello"), :corrected(thesis.details), :reopened)
+  expect broken_after(db => chatter(edit db, "ann", 300), ann, db => tell(edit db, "ann", what))
+    == "a researcher writes only so much in a day"
+  for (actor_id, count, offset) in [("ann", 299, 0), ("ann", 300, -1), ("olga", 300, 0)] {
+    for caller in [ann, olga] {
+      expect broken_after(
+        db => chatter(edit db, actor_id, count, offset),
+        caller,
+        db => tell(edit db, caller.id, what),
+      ) == ""
+    }
+  }
+}

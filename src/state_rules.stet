@@ -188,6 +188,26 @@ pub State is saved_state.Stored {
     telling_holds = tx.keeps_rule("a reservation, or its end, is added to the history", told_holds)
     proved require telling_holds
 
+    // ## Quotas
+
+    few_open = requests.all_changes(before.requests, (_, old_row, new_row) => {
+      is_opening = is_open(new_row) and not is_open(old_row)
+      not is_opening or requests.count_by(it => it.open_for, caller) <= quotas.max_open_requests
+    })
+
+    crowding = tx.keeps_rule("a researcher has only so many requests open", is_operator or few_open)
+    proved require crowding
+
+    made_today = before.history.count_by(it => it.made, (caller, time.date(tx.now)))
+    few_events = made_today < quotas.max_events_in_a_day
+      or history.all_changes(before.history, (_, _, new_row) => {
+        row = new_row else return true
+        winds_up(inside(row).what)
+      })
+
+    flooding = tx.keeps_rule("a researcher writes only so much in a day", is_operator or few_events)
+    proved require flooding
+
     // ## How the rows agree with one another
 
     // No mutation breaks these. `invariants` sees that they're true of the rows that a build starts
@@ -281,6 +301,13 @@ fn result_in(row: Private<Request>?) -> (Ending, Restore?)? {
   request = try opened(row)
   ending = try request.ending
   if ending is :closed { none } else { (ending, request.restore) }
+}
+
+fn is_open(row: Private<Request>?) -> Bool { opened(row) is some(it) and it.ending is none }
+
+// Each of these uses up an open request, a copy or a reservation, so they need no quota.
+fn winds_up(what: Happening) -> Bool {
+  what is :confirmed | :turned_down(_) | :accepted_loss | :closed(_) | :released(_)
 }
 
 fn opened(row: Private<Request>?) -> Request? { inside(try row) }
