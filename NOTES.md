@@ -52,6 +52,12 @@ The brief leaves these open. Each says what the app does today.
 - A request's history tells of each reservation and try, and of its end or undoing, in the name of
   whoever did it. It's never rewritten.
 
+### Quotas
+- A researcher can't ask, or reopen a request, while they have 50 open.
+- Once they've added 300 events to their histories in a day (UTC), they can't ask, correct, write or
+  reopen until the next. They can always answer a copy, accept a loss or close a request.
+- Operators have no quota, and can reopen a closed request for a researcher who is at theirs.
+
 ## Other rules that a user would notice
 - Requests with the same last chance go in the order that they were asked. Those with no candidate
   come last, and stay open in case a backup is listed later.

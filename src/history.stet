@@ -4,6 +4,7 @@ import server/private_rows { Private }
 import ./access { Ticket }
 import ./account
 import ./notices
+import ./quotas
 import ./rows { Event, Happening, Message }
 import ./state { State }
 
@@ -22,6 +23,7 @@ export query list(user: User, db: State, id: Text) -> List<ShownEvent> {
 // A request that has ended takes no messages, since nobody at the desk would notice them.
 export mutation say(user: User, edit db: State, edit tx: Tx, id: Text, message: Message) {
   ticket = access.open_ticket(db, user, id)
+  quotas.check_may_write(db, tx)
   record(edit db, edit tx, ticket, :said(message))
   notices.tell_researcher(edit tx, ticket, :message)
 }

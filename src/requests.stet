@@ -6,6 +6,7 @@ import server/private_rows { Private }
 import ./access { RequestAction, Ticket }
 import ./brief
 import ./history
+import ./quotas
 import ./reservations
 import ./rows { Request, RequestDetails }
 import ./state { State }
@@ -67,6 +68,7 @@ export query one(user: User, db: State, now: Now, id: Text) -> ShownRequest {
 
 export mutation add(user: User, edit db: State, edit tx: Tx, details: RequestDetails) -> Text {
   check_details(db, details, db.date_at(tx.now))
+  quotas.check_may_open(db, tx)
   id = tx.new_id()
   db.requests.insert(id, Private(user.id, Request { details, filed_at: tx.now }))
 
@@ -89,6 +91,7 @@ export mutation update(
   if details == ticket.request.details { return details }
 
   check_details(db, details, day)
+  quotas.check_may_write(db, tx)
   corrected = Ticket { ..ticket, request: Request { ..ticket.request, details } }
   corrected.save(edit db)
   history.record(edit db, edit tx, ticket, :corrected(ticket.request.details))

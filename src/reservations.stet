@@ -44,6 +44,7 @@ pub fn end_unfit(edit db: State, edit tx: Tx, ticket: Ticket, today: Date) {
   proved require brief.request(db, ticket.id) == ticket.request
   claim if succeeds { db.has_only_let_go(old db, tx.user_id) }
   claim if succeeds { were_free_to_end(old db, db, tx, ticket) }
+  claim if succeeds { tells_only_of_releases(old db, db) }
   claim if succeeds {
     every backup_id: Text {
       if db.reservations.row((backup_id, ticket.id)) is not none {
@@ -61,6 +62,7 @@ pub fn end_unfit(edit db: State, edit tx: Tx, ticket: Ticket, today: Date) {
 
     invariant db.has_only_let_go(old db, tx.user_id)
     invariant were_free_to_end(old db, db, tx, ticket)
+    invariant tells_only_of_releases(old db, db)
 
     standing = db.standing(ticket.id, ticket.request.details, backup_id, today)
     if ticket.request.ending is not none or standing != some(:candidate) {
@@ -75,6 +77,12 @@ spec fn were_free_to_end(before: State, after: State, tx: Tx, ticket: Ticket) ->
     if before.reservations.row(key) is some(held) and after.reservations.row(key) is none {
       key.1 == ticket.id and access.may_release(tx.user_id, tx.role, ticket, held)
     }
+  }
+}
+
+spec fn tells_only_of_releases(before: State, after: State) -> Bool {
+  every key: (Text, Text) {
+    if before.history.row(key) is none and after.event(key) is some(event) { event.what is :released(_) }
   }
 }
 

@@ -4,6 +4,7 @@ import server/backend { Tx, User }
 import ./access { RequestAction, Ticket }
 import ./history
 import ./notices
+import ./quotas
 import ./reservations
 import ./rows { Ending, Message, Note }
 import ./state { State }
@@ -55,6 +56,7 @@ export mutation close(
 
 export mutation reopen(user: User, edit db: State, edit tx: Tx, seen: Seen<Situation>) {
   var ticket = decide(db, user, tx, seen, :reopen)
+  quotas.check_may_open(db, tx)
   ticket.request.ending = none
   ticket.save(edit db)
   history.record(edit db, edit tx, ticket, :reopened)
