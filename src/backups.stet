@@ -24,12 +24,13 @@ pub data ListedBackup {
   may_erase: Bool,
 }
 
-pub data BackupList { today: Date, backups: List<ListedBackup> }
+// `folders` has each open request's path, by its id.
+pub data BackupList { today: Date, backups: List<ListedBackup>, folders: Map<Text, Text> }
 
 // Gives either the backups that are marked erased, or the rest.
 export query list(staff: Staff, db: State, now: Now, is_erased: Bool) -> BackupList {
-  today = db.date_at(now)
-  needed = needs.by_backup(db, User.of_staff(staff), today)
+  (operator, today) = (User.of_staff(staff), db.date_at(now))
+  needed = needs.by_backup(db, operator, today)
   backups = db.backups.all_with_key(it => it.is_erased, is_erased).map(row => {
     (id, backup) = (row.key(), row.value())
     needed_by = needed.get(id) else []
@@ -43,7 +44,8 @@ export query list(staff: Staff, db: State, now: Now, is_erased: Bool) -> BackupL
     }
   })
 
-  BackupList { today, backups }
+  folders = Map.of(access.all_tickets(db, operator), it => (it.id, Text(it.request.details.folder)))
+  BackupList { today, backups, folders }
 }
 
 export mutation add(_: Staff, edit db: State, edit tx: Tx, details: BackupDetails) -> Text {

@@ -7,8 +7,9 @@ import ./candidates { Entry }
 import ./reservations
 import ./state { State }
 
-// `is_last` says that the request has no other candidate.
-pub data Need { key request_id: Text, folder: Text, is_last: Bool, reserved_by: Text? }
+// `is_last` says that the request has no other candidate. There's one of these for each backup that
+// fits each request, so it holds nothing that a researcher has typed.
+pub data Need { key request_id: Text, is_last: Bool, reserved_by: Text? }
 
 // The map's keys are the backups' ids. One that has expired counts here as well as a candidate
 // does, since whoever is about to erase it has just found that it's still there.
@@ -64,7 +65,6 @@ fn add_needs_of(
 
     needs.get_or_insert(entry.id, []).push(Need {
       request_id: ticket.id,
-      folder: ticket.request.details.folder,
       is_last: found.all(other => other.id == entry.id),
       reserved_by: reservations.holder_name(db, entry.id, ticket.id),
     })

@@ -50,7 +50,7 @@ view BackupsScreen(edit shelf: Shelf = :kept) at "/backups" in Shell {
     view label(choice) { {choice.title} }
   </tabs.Tabs>
   <tabs.Panel id="shelves">
-    <BackupTable key={@shelf} shelf={@shelf} listed={@shown} today={@list.today}/>
+    <BackupTable key={@shelf} shelf={@shelf} listed={@shown} folders={@list.folders} today={@list.today}/>
   </tabs.Panel>
   if @is_adding {
     <NewBackupDialog today={@list.today} on.close={@is_adding = false}/>
@@ -74,7 +74,7 @@ fn Line.new(backup: ListedBackup) -> Line {
   }
 }
 
-view BackupTable(shelf: Shelf, listed: List<ListedBackup>, today: Date) {
+view BackupTable(shelf: Shelf, listed: List<ListedBackup>, folders: Map<Text, Text>, today: Date) {
   live by_id = Map.of(listed, backup => (backup.facts.id, backup))
   live columns = [
     data_table.column("label", "Backup", also_shows: ["location"]),
@@ -100,7 +100,7 @@ view BackupTable(shelf: Shelf, listed: List<ListedBackup>, today: Date) {
         </span>
         "taken_on" => "{short_date(line.taken_on, today)}"
         "erases_on" => <EraseDate backup={backup} today={today}/>
-        "needs" => <Needs needs={backup.needed_by}/>
+        "needs" => <Needs needs={backup.needed_by} folders={folders}/>
         "actions" => <BackupActions backup={backup} today={today}/>
         else => "{@table.cell_text(line, field)}"
       }
@@ -116,11 +116,12 @@ view EraseDate(backup: ListedBackup, today: Date) {
   }
 }
 
-view Needs(needs: List<Need>) {
+view Needs(needs: List<Need>, folders: Map<Text, Text>) {
   <ul class="needs">
     for need in needs {
+      folder = folders.get(need.request_id) else panic("only an open request needs a backup")
       <li>
-        <a href="/requests/{need.request_id}">{paths.name_of(need.folder)}</a>
+        <a href="/requests/{need.request_id}">{paths.name_of(folder)}</a>
         if need.is_last { <span class="badge danger">"Last chance"</span> }
         if need.reserved_by is some(name) { <Reserved by={name}/> }
       </li>
