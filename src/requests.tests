@@ -1,9 +1,10 @@
 import calls { Seen }
 import test_tabs { css }
-import server/scenarios { anonymous, becomes_true }
+import server/scenarios { anonymous, becomes_true, wait }
 import ./desk { backup_details, day, open_desk, refusal, request_details }
 import ./main { play }
 import ./backups
+import ./reservations
 import ./results
 
 with scenarios
@@ -97,6 +98,21 @@ test "a researcher sees what a request would find, sends it, and corrects it" wi
     tab.click("Save")
     tab.click("My requests")
     expect tab.texts(css("li p")) == ["1 backup could hold a good copy. The last chance is Mar 4."]
+  })
+}
+
+test "a request that's being typed isn't promised a last chance that has passed" with test_tabs {
+  play(() => {
+    desk = open_desk()
+    (id, tape) = (desk.ask("/home/ann/thesis", -9, -3), desk.add_backup("T1", -5, 0))
+    desk.olga.send(Server.reservations.reserve(id, tape))
+    wait(24h)
+    tab = desk.bo.open_tab("/requests/new")
+    tab.type("Folder", "/home/bo/data")
+    tab.type("Last changed on purpose", "2027-02-20")
+    tab.type("Noticed the damage", "2027-02-27")
+    expect tab.texts(css(".alert"))
+      == ["1 backup could hold a good copy, and only a reservation keeps that chance alive."]
   })
 }
 
