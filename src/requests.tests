@@ -86,7 +86,7 @@ test "a researcher sees what a request would find, sends it, and corrects it" wi
     tab.type("Noticed the damage", "2027-02-27")
     expect tab.has_text(css(".alert"), "There's an older one from Feb 25, 2027")
     tab.type("Last changed on purpose", "2027-02-20")
-    expect tab.is_visible("2 backups could hold a good copy. The last chance is Mar 21, 2027.")
+    expect tab.is_visible("2 backups could hold a good copy. The last chance is Mar 21.")
     tab.click("Send the request")
     expect tab.texts(css(".facts dd")) == ["ann", "Home", "Feb 20, 2027", "Feb 27, 2027"]
 

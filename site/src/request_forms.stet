@@ -9,6 +9,7 @@ import ../../src/requests
 import ../../src/rows { RequestDetails }
 import ./layout { Empty, Field, Shell }
 import ./paths
+import ./stages
 
 view NewRequestScreen() at "/requests/new" in Shell {
   live listed = await Server.areas.list()
@@ -35,7 +36,7 @@ view NewRequestScreen() at "/requests/new" in Shell {
       }
     >
       <RequestFields request={edit @draft} listed={@listed} today={@today}/>
-      <Outlook request={@draft}/>
+      <Outlook request={@draft} today={@today}/>
       <footer>
         <button type="button" on.click={router.push("/requests")}>"Cancel"</button>
         <button class="primary">"Send the request"</button>
@@ -126,25 +127,25 @@ view RequestFields(edit request: Draft<RequestDetails>, listed: List<ListedArea>
 }
 
 // Says what the request would find, as soon as it has an area and both dates.
-view Outlook(request: Draft<RequestDetails>) {
+view Outlook(request: Draft<RequestDetails>, today: Date) {
   <div role="status">
     if not request.area_id.text().is_empty()
         and request.last_changed.value() is some(last_changed)
         and request.noticed.value() is some(noticed)
         and last_changed <= noticed {
-      <Prospects area_id={request.area_id.text()} last_changed={last_changed} noticed={noticed}/>
+      <Prospects area_id={request.area_id.text()} last_changed={last_changed} noticed={noticed} today={today}/>
     }
   </div>
 }
 
-view Prospects(area_id: Text, last_changed: Date, noticed: Date) {
+view Prospects(area_id: Text, last_changed: Date, noticed: Date, today: Date) {
   live outlook = Server.findings.outlook(area_id, last_changed, noticed)
 
   found = @outlook else return
 
   if found.last_chance is some(day) {
-    <p class="alert success">
-      "{found.candidate_count.with_noun("backup", "backups")} could hold a good copy. The last chance is {locale.date(day)}."
+    <p class="alert {if day < today { "warning" } else { "success" }}">
+      {stages.chances(found.candidate_count, day, today)}
     </p>
   } else {
     <p class="alert warning">

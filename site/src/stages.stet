@@ -28,10 +28,14 @@ pub view StageBadge(stage: Stage) {
 
 pub fn prospects(request: Summary, today: Date) -> Text {
   day = request.last_chance else return "No listed backup is left to try."
-  count = request.erase_dates.size.with_noun("backup", "backups")
-  if day < today {
+  chances(request.erase_dates.size, day, today)
+}
+
+pub fn chances(candidate_count: Int, last_chance: Date, today: Date) -> Text {
+  count = candidate_count.with_noun("backup", "backups")
+  if last_chance < today {
     "{count} could hold a good copy, and only a reservation keeps that chance alive."
   } else {
-    "{count} could hold a good copy. The last chance is {short_date(day, today)}."
+    "{count} could hold a good copy. The last chance is {short_date(last_chance, today)}."
   }
 }
