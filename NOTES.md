@@ -36,7 +36,8 @@ The brief leaves these open. Each says what the app does today.
 - The request whose last candidate disappears soonest is first in the queue.
 
 ### Backups
-- Only operators change the storage areas and the backups.
+- Only operators change the storage areas and the backups. Each marks a backup erased in their own
+  name.
 - A backup that one operator has reserved can't be marked erased, or removed, by another. Nor can
   another change its label, its storage areas or the day it was taken.
 - An operator reserves in their own name, and only a candidate of an open request. It stays a
@@ -46,6 +47,7 @@ The brief leaves these open. Each says what the app does today.
 
 ### Requests
 - Nobody asks in someone else's name, or changes what they asked for. No request is ever deleted.
+- No researcher changes another's request, or adds to its history.
 - Only a candidate can be tried, so no backup has two tries for one request.
 - Only the researcher confirms the result, and a folder only counts as recovered after a good try.
 - A try is only undone by an operator, and only while its request is open.

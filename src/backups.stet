@@ -98,7 +98,7 @@ export mutation mark_erased(staff: Staff, edit db: State, edit tx: Tx, seen: See
   needed_by = needs.by_backup(db, operator, today).get(id) else []
   seen.check_unchanged(facts_of(id, saved, needed_by))
   take_from_requests(edit db, edit tx, operator, id, needed_by)
-  erasure = Erasure { operator_id: staff.id, day: today }
+  erasure = Erasure { operator_id: tx.user_id, day: today }
   db.backups.put(id, Backup { ..saved, erasure })
 }
 

@@ -44,7 +44,7 @@ pub fn end_unfit(edit db: State, edit tx: Tx, ticket: Ticket, today: Date) {
   proved require brief.request(db, ticket.id) == ticket.request
   claim if succeeds { db.has_only_let_go(old db, tx.user_id) }
   claim if succeeds { were_free_to_end(old db, db, tx, ticket) }
-  claim if succeeds { tells_only_of_releases(old db, db) }
+  claim if succeeds { tells_only_of_releases(old db, db, ticket.id) }
   claim if succeeds {
     every backup_id: Text {
       if db.reservations.row((backup_id, ticket.id)) is not none {
@@ -62,7 +62,7 @@ pub fn end_unfit(edit db: State, edit tx: Tx, ticket: Ticket, today: Date) {
 
     invariant db.has_only_let_go(old db, tx.user_id)
     invariant were_free_to_end(old db, db, tx, ticket)
-    invariant tells_only_of_releases(old db, db)
+    invariant tells_only_of_releases(old db, db, ticket.id)
 
     standing = db.standing(ticket.id, ticket.request.details, backup_id, today)
     if ticket.request.ending is not none or standing != some(:candidate) {
@@ -80,9 +80,9 @@ spec fn were_free_to_end(before: State, after: State, tx: Tx, ticket: Ticket) ->
   }
 }
 
-spec fn tells_only_of_releases(before: State, after: State) -> Bool {
+spec fn tells_only_of_releases(before: State, after: State, id: Text) -> Bool {
   every key: (Text, Text) {
-    if before.history.row(key) is none and after.event(key) is some(event) { event.what is :released(_) }
+    if before.history.row(key) is none and after.event(key) is some(event) { key.0 == id and event.what is :released(_) }
   }
 }
 

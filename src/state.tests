@@ -5,6 +5,7 @@ import ./desk { backup_details, day, request_details }
 data Person { id: Text, role: Role }
 
 const ann = Person { id: "ann", role: :researcher }
+const bo = Person { id: "bo", role: :researcher }
 const olga = Person { id: "olga", role: :operator }
 const omar = Person { id: "omar", role: :operator }
 const admin = Person { id: "admin", role: :admin }
@@ -97,6 +98,17 @@ test "only its researcher says what a request asks for" {
     == "only its researcher says what a request asks for"
 }
 
+test "a researcher leaves other people's requests alone" {
+  rule = "a researcher leaves other people's requests alone"
+  expect broken_by(bo, db => tell(edit db, "bo", :said("Hello"))) == rule
+  expect broken_after(
+    db => release(edit db, "olga"),
+    bo,
+    db => ask(edit db, "thesis", ending: :closed),
+  ) == rule
+  expect broken_after(db => end_as(edit db, :closed), bo, withdraw) == rule
+}
+
 test "a request keeps the time at which it was asked" {
   (id, backdated) = (each("thesis", "new"), Request { ..thesis, filed_at: Moment.epoch() })
   expect broken_by(ann, db => db.requests.put(id, Private("ann", backdated)))
@@ -174,6 +186,16 @@ test "a reserved backup isn't erased or removed by another operator" {
   expect broken_by(other, db => erase(edit db, "tape", other.id)) == ""
   expect broken_by(other, db => erase(edit db, "held", other.id)) == rule
   expect broken_by(other, db => db.backups.remove("held")) == rule
+}
+
+test "an operator marks a backup erased in their own name" {
+  forged = Backup {
+    ..backup("tape", -5),
+    erasure: rows.Erasure { operator_id: "olga", day: day(0) },
+  }
+
+  expect broken_by(omar, db => db.backups.put("tape", forged))
+    == "an operator marks a backup erased in their own name"
 }
 
 fn edit_held(edit db: State, details: BackupDetails) { db.backups.put("held", Backup { details }) }

@@ -33,6 +33,14 @@ pub State is saved_state.Stored {
     listing = tx.keeps_rule("only operators change the backups", is_operator or same_backups)
     proved require listing
 
+    own_erasures = backups.all_new_values(
+      before.backups,
+      backup => backup.erasure,
+      erasure => erasure is none or erasure?.operator_id == caller,
+    )
+    marking = tx.keeps_rule("an operator marks a backup erased in their own name", own_erasures)
+    proved require marking
+
     // ## Requests
 
     same_owners = requests.all_changes(before.requests, (_, old_row, new_row) => {
@@ -41,6 +49,14 @@ pub State is saved_state.Stored {
 
     owning = tx.keeps_rule("a request is never deleted or handed to someone else", same_owners)
     proved require owning
+
+    own_requests = requests.all_changes(before.requests, (_, _, row) => row?.owner == caller)
+      and history.all_changes(before.history, (_, _, row) => row is none or row?.owner == caller)
+    meddling = tx.keeps_rule(
+      "a researcher leaves other people's requests alone",
+      is_operator or own_requests,
+    )
+    proved require meddling
 
     own_words = requests.all_new_values(
       before.requests,
