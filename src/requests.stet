@@ -46,6 +46,7 @@ export query one(user: User, db: State, now: Now, id: Text) -> ShownRequest {
   claim if succeeds {
     result.today == db.date_at(now)
       and result.summary.id == id
+      and brief.request(db, id)?.details == result.details
       and brief.is_true(db, result.summary, result.today)
       and (result.situation.stage is :nothing_left) == (result.summary.stage is :nothing_left)
   }
