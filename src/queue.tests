@@ -2,7 +2,7 @@ import calls { Edit, Seen }
 import test_tabs { css }
 import server/scenarios { becomes_true, wait }
 import ./desk { Desk, column, day, open_desk }
-import ./main { play }
+import ./main { play, play_in }
 import ./backups
 import ./history
 import ./requests
@@ -66,6 +66,26 @@ test "a candidate stops counting on the day after its erase date" {
     wait(24h)
     expect desk.olga.send(Server.queue.open()).requests.map(it => it.last_chance)
       == [day(15), none, none, none]
+  })
+}
+
+// A scene starts just after 09:00 UTC on day 0, and Berlin's clocks go forward on day 27.
+test "a last chance ends at the desk's midnight, in winter and in summer" {
+  (zone, last_day, midnight) = each(
+    ("UTC", 1, 39h),
+    ("Europe/Berlin", 1, 38h),
+    ("Europe/Berlin", 27, 26 * 24h + 37h),
+    ("Pacific/Honolulu", 1, 49h),
+  )
+
+  play_in(zone, () => {
+    desk = open_desk()
+    desk.add_backup("T1", -5, last_day)
+    id = desk.ask("/home/ann/thesis", -9, -3)
+    wait(midnight - 5m)
+    expect desk.request(id).summary.last_chance == day(last_day)
+    wait(5m)
+    expect desk.request(id).summary.stage is :nothing_left
   })
 }
 
