@@ -12,11 +12,29 @@ The brief leaves these open. Each says what the app does today.
    mistyped path would otherwise hide a good copy. The history keeps both the try and the undoing.
 4. **What if the operator who reserved a backup is away?** An admin can release the reservation, and
    the request's history says who did. Not even an admin can mark the backup erased while it stands.
+   But they can release it and then erase it, and so can an operator on a request of their own. The
+   alternative is that only its holder ever releases it.
 5. **Which result does the researcher confirm?** The request's, and not each try's. They accept or
    turn down a good copy, or accept the loss when nothing is left to try.
 6. **Should a reservation keep an overdue backup for other people's requests too?** It does, since
    the backup is still there and may be their last chance. So another researcher can tell that it's
-   reserved, though not by whom or for what.
+   reserved, though not by whom or for what. When that reservation ends, the other requests lose the
+   backup at once, and the queue says "Check the shelf" of any that it leaves with none.
+7. **How does the desk know who is asking?** It doesn't. Anyone with a mailbox can join under any
+   name, even another member's, and ask for any path, and a request shows only that name. So an
+   operator could hand a folder to a stranger. The alternatives are to show operators the
+   researcher's address on the request, and to let in only invited people (share/joining.stet).
+8. **Are the quotas below right?** The brief has none, but without them one account could stop the
+   operators' screens. They're for each account, so with 1,500 backups, some 80 accounts that all
+   file their costliest requests can still stop the Backups screen. Only invitations prevent that.
+9. **Should a reserved candidate count as disappearing on its erase date?** It does, so a request
+   whose backup is safely reserved can be ahead of one that's about to lose its last. The
+   alternative is to put it behind those that have no reservation.
+10. **When is a backup someone's "last chance", as it's erased?** Only when they have no other
+    candidate. So erasing a monthly backup early can move a request's last chance to today, after a
+    dialog that says it isn't the last chance for any. The alternative is to warn of that too.
+11. **Should a researcher be mailed when their last candidate is erased, or passes its date?** They
+    aren't. Only their request's page and their list say so.
 
 ## Rules that must always hold
 
