@@ -82,7 +82,9 @@ spec fn were_free_to_end(before: State, after: State, tx: Tx, ticket: Ticket) ->
 
 spec fn tells_only_of_releases(before: State, after: State, id: Text) -> Bool {
   every key: (Text, Text) {
-    if before.history.row(key) is none and after.event(key) is some(event) { key.0 == id and event.what is :released(_) }
+    if before.history.row(key) is none and after.event(key) is some(event) {
+      key.0 == id and event.what is :released(_)
+    }
   }
 }
 

@@ -50,7 +50,13 @@ view BackupsScreen(edit shelf: Shelf = :kept) at "/backups" in Shell {
     view label(choice) { {choice.title} }
   </tabs.Tabs>
   <tabs.Panel id="shelves">
-    <BackupTable key={@shelf} shelf={@shelf} listed={@shown} folders={@list.folders} today={@list.today}/>
+    <BackupTable
+      key={@shelf}
+      shelf={@shelf}
+      listed={@shown}
+      folders={@list.folders}
+      today={@list.today}
+    />
   </tabs.Panel>
   if @is_adding {
     <NewBackupDialog today={@list.today} on.close={@is_adding = false}/>

@@ -133,7 +133,12 @@ view Outlook(request: Draft<RequestDetails>, today: Date) {
         and request.last_changed.value() is some(last_changed)
         and request.noticed.value() is some(noticed)
         and last_changed <= noticed {
-      <Prospects area_id={request.area_id.text()} last_changed={last_changed} noticed={noticed} today={today}/>
+      <Prospects
+        area_id={request.area_id.text()}
+        last_changed={last_changed}
+        noticed={noticed}
+        today={today}
+      />
     }
   </div>
 }
