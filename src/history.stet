@@ -12,6 +12,8 @@ pub data ShownEvent { key id: Text, who: Text, at: Moment, what: Happening }
 
 // Gives the oldest first.
 export query list(user: User, db: State, id: Text) -> List<ShownEvent> {
+  claim if succeeds { result.size <= 100 }
+
   access.history(db, user, id).map(((event_id, event)) => ShownEvent {
     id: event_id,
     who: account.name_of(db, event.actor_id),

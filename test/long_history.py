@@ -1,10 +1,10 @@
 #!/usr/bin/env python3
-"""Gives a request a history that's larger than the memory which one call may use, and checks that
-the desk can still open it and close it. The admin writes it all, since they have no quota. A
-researcher would need ten weeks."""
+"""Gives a request a history that's larger than the 256 MB which one call may use, and then does
+everything that can be done with a request. So this fails if any route, or any of the store's rules,
+holds a whole history. The admin writes it all, since they have no quota. A researcher would need
+some months."""
 from built_server import call, day, running, timed
 
-ENTRIES = 20_000
 EMOJI = "\N{CARD INDEX DIVIDERS}"
 
 
@@ -14,11 +14,53 @@ def open_page(id):
     return timed("requests/one", id=id)
 
 
+def decide(route, id, **arguments):
+    timed(f"results/{route}", seen=call("requests/one", id=id)["situation"], **arguments)
+
+
+def correct(id, was, now):
+    return call("requests/update", id=id, change={"was": was, "now": now})
+
+
+def use_every_route(id, details):
+    backup = {"area_ids": [details["area_id"]], "taken_on": day(-5), "erases_on": day(9), "location": ""}
+    tape, spare = (call("backups/add", details=backup | {"label": label}) for label in ["T1", "T2"])
+    for route in ["queue/open", "requests/mine"]:
+        timed(route)
+
+    timed("reservations/reserve", id=id, backup_id=tape)
+    timed("reservations/release", id=id, backup_id=tape, holder="Admin")
+    timed("reservations/reserve", id=id, backup_id=tape)
+    decide("close", id, reason="This ends the reservation too.")
+    timed("queue/ended")
+    decide("reopen", id)
+
+    good_try = {"id": id, "backup_id": tape, "looked_for": details, "outcome": "good", "note": "In /tmp"}
+    timed("tries/record", **good_try)
+    decide("confirm", id)
+    decide("reopen", id)
+    decide("turn_down", id, reason="It's empty.")
+    timed("tries/undo", id=id, backup_id=tape, outcome="good")
+
+    timed("reservations/reserve", id=id, backup_id=tape)
+    for route, backup_id in [("mark_erased", tape), ("remove", spare)]:
+        listed = timed("backups/list", is_erased=False)["backups"]
+        timed(f"backups/{route}", seen=next(it["facts"] for it in listed if it["facts"]["id"] == backup_id))
+    decide("accept_loss", id)
+    assert open_page(id)["summary"]["stage"] == "lost"
+
+
 with running():
     area = call("areas/add", details={"name": "Home", "root": "/home"})
-    details = {"folder": "/home/ann/thesis", "area_id": area, "last_changed": day(-9), "noticed": day(-1), "story": ""}
+    details = {"folder": EMOJI * 1000, "area_id": area, "last_changed": day(-9), "noticed": day(-1), "story": ""}
     id = call("requests/add", details=details)
-    for _ in range(ENTRIES):
+    for _ in range(20_000):
         call("history/say", id=id, message=EMOJI * 2000)
     timed("results/close", seen=open_page(id)["situation"], reason="That's enough.")
     assert open_page(id)["summary"]["stage"] == "closed"
+
+    # These are the largest entries, and the queue has to look past them for the last message.
+    decide("reopen", id)
+    for n in range(12_000):
+        details = correct(id, details, details | {"story": f"{n:5}" + EMOJI * 1995})
+    use_every_route(id, details)
