@@ -42,6 +42,7 @@ None.
 - A try is only undone by an operator, and only while its request is open.
 - A request's history tells of each reservation and try, and of its end or undoing, in the name of
   whoever did it. It's never rewritten.
+- However much is written on a request, the desk can open it, close it and reach all of its history.
 
 ### Quotas
 - A researcher can't ask, or reopen a request, while they have 50 open.
@@ -83,6 +84,9 @@ None.
 - Anyone can join under any name, and ask for any path. So a request's page shows operators and
   admins the researcher's email address beside their name, also when the request has ended or the
   account is disabled.
+- A request's page shows the newest 100 entries of its history, oldest first, and new ones appear at
+  once. Going back shows the 100 before those in their place, and so on to the first, with none
+  skipped or repeated. The box for a message is under the newest.
 - In a request's history, each entry that its researcher made is marked as the researcher's.
 - The researcher confirms the request's result, and not each try's. They accept or turn down a good
   copy, or accept the loss when nothing is left to try.

@@ -3,11 +3,12 @@
 import calls
 import server/backend { User }
 import server/private_rows { Private }
+import server/store
 import ./brief
 import ./candidates { Standing }
 import ./roles
 import ./rows { Backup, Event, Request, Reservation }
-import ./state { State }
+import ./state { EventIndexes, State }
 import ./summaries { Stage }
 
 // Returns none unless the row is the user's own, or they're an operator.
@@ -117,10 +118,23 @@ table objection(action: RequestAction, stage: Stage, is_researcher: Bool) -> Str
   :correct or :close     | _                              | _     => none
 }
 
-// Returns a request's events with their ids, oldest first.
-pub fn history(db: State, user: User, id: Str) -> List<(Text, Event)> {
+// Returns up to `count` of a request's events with their ids, newest first. They start from the
+// one that precedes the id `before`, or else from the newest.
+pub fn history(db: State, user: User, id: Str, before: Text?, count: Size) -> List<(Text, Event)> {
   found = ticket(db, user, id)
-  db.history.all().under(found.id).map(row => {
+  events_before(db.history, user, found.id, before, count)
+}
+
+// This takes only its own table, so that privacy.stet can prove that the others make no difference.
+fn events_before(
+  events: store.Table<(Text, Text), Private<Event>, store.InMemory, EventIndexes>,
+  user: User,
+  id: Text,
+  before: Text?,
+  count: Size,
+) -> List<(Text, Event)> {
+  end = before.map(event_id => (id, event_id))
+  events.all().under(id).before(end).reversed().limit(count).map(row => {
     stored = row.value()
     (row.key().1, read(user, stored) else panic("an event has its request's owner"))
   })

@@ -6,9 +6,10 @@ import server/scenarios { TestClient }
 import ./account { joined, signed_in }
 import ./areas
 import ./backups { ListedBackup }
+import ./history { ShownEvent }
 import ./people { invited }
 import ./requests { ShownRequest }
-import ./rows { AreaDetails, BackupDetails, Outcome, RequestDetails }
+import ./rows { AreaDetails, BackupDetails, Happening, Outcome, RequestDetails }
 import ./tries
 
 // Ann and Bo are researchers, and Olga and Omar are operators. The areas are known by their ids.
@@ -72,6 +73,21 @@ pub fn Desk.ask(self, folder: Str, changed: Int, noticed: Int) -> ignorable Text
 
 // Returns a request as an operator sees it now.
 pub fn Desk.request(self, id: Str) -> ShownRequest { @olga.send(Server.requests.one(id)) }
+
+// Returns what Ann is told has happened to her request.
+pub fn Desk.happenings(self, id: Str) -> List<Happening> {
+  whole_history(@ann, id).map(event => event.what)
+}
+
+// Goes back through a request's history, and returns it oldest first.
+pub fn whole_history(client: TestClient, id: Str, before: Text? = none) -> List<ShownEvent> {
+  page = client.send(Server.history.list(id, before))
+  if page.earlier is none {
+    page.events
+  } else {
+    whole_history(client, id, page.earlier) + page.events
+  }
+}
 
 // Returns the call that records a try, from a screen that shows the request as it is now.
 pub fn Desk.trying(self, id: Str, backup_id: Str, outcome: Outcome) -> ExportCall<()> {

@@ -10,16 +10,27 @@ import ./state { State }
 
 pub data ShownEvent { key id: Text, who: Text, at: Moment, what: Happening }
 
-// Gives the oldest first.
-export query list(user: User, db: State, id: Text) -> List<ShownEvent> {
-  claim if succeeds { result.size <= 100 }
+// The events are oldest first. If there are any before them, `earlier` is what to pass as `before`.
+pub data HistoryPage { events: List<ShownEvent>, earlier: Text? }
 
-  access.history(db, user, id).map(((event_id, event)) => ShownEvent {
+const page_size = 100
+
+// Gives a request's newest events, or the newest that came before the one with this id. A history
+// has no limit, so nothing may hold all of one.
+export query list(user: User, db: State, id: Text, before: Text?) -> HistoryPage {
+  claim if succeeds { result.events.size <= 100 }
+
+  var newest = access.history(db, user, id, before, page_size + 1)
+  has_earlier = newest.size > page_size
+  newest.truncate(page_size)
+  events = newest.reversed().map(((event_id, event)) => ShownEvent {
     id: event_id,
     who: account.name_of(db, event.actor_id),
     at: event.at,
     what: event.what,
   })
+
+  HistoryPage { earlier: if has_earlier { events[0].id } else { none }, events }
 }
 
 // A request that has ended takes no messages, since nobody at the desk would notice them.

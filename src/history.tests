@@ -1,10 +1,11 @@
 import calls { Edit, Seen }
-import test_tabs { css }
-import server/scenarios { becomes_true }
-import ./desk { open_desk, refusal }
+import test_tabs { BrowserTab, css }
+import server/scenarios { becomes_true, wait }
+import ./desk { open_desk, refusal, whole_history }
 import ./main { play }
 import ./requests
 import ./results
+import ./rows { Happening }
 
 with scenarios
 
@@ -34,7 +35,7 @@ test "a correction is recorded with what it replaced, unless it changes nothing"
     _ = desk.ann.send(Server.requests.update(id, Edit.of(was, details)))
     details.folder = "/home/ann/paper"
     _ = desk.ann.send(Server.requests.update(id, Edit.of(was, details)))
-    expect desk.ann.send(Server.history.list(id)).map(it => it.what) == [:asked, :corrected(was)]
+    expect desk.happenings(id) == [:asked, :corrected(was)]
   })
 }
 
@@ -43,7 +44,7 @@ test "another researcher can't read a request's history or write in it" {
     desk = open_desk()
     (id, no_such) =
       (desk.ask("/home/ann/thesis", -9, -3), "There's no such request, or it isn't yours.")
-    expect refusal(desk.bo, Server.history.list(id)) == no_such
+    expect refusal(desk.bo, Server.history.list(id, none)) == no_such
     expect refusal(desk.bo, Server.history.say(id, "Hello")) == no_such
   })
 }
@@ -55,5 +56,71 @@ test "a request that has ended takes no messages" with test_tabs {
     desk.ann.send(Server.results.close(Seen.of(desk.request(id).situation), ""))
     expect not desk.ann.open_tab("/requests/{id}").is_visible("Send")
     expect refusal(desk.ann, Server.history.say(id, "Hello")) == "That request has ended."
+  })
+}
+
+// ## Long histories
+
+fn numbers(first: Int, last: Int) -> List<Text> {
+  List.filled_by(last - first + 1, i => Text("{first + i}"))
+}
+
+fn messages(tab: BrowserTab) -> List<Text> { tab.texts(css(".history blockquote")) }
+
+test "a long history shows its newest hundred entries, and goes back by hundreds" with test_tabs {
+  set_time_limit(2m)
+  play(() => {
+    desk = open_desk()
+    id = desk.ask("/home/ann/thesis", -9, -3)
+    for number in 1..=249 { desk.ann.send(Server.history.say(id, "{number}")) }
+    tab = desk.olga.open_tab("/requests/{id}")
+    expect messages(tab) == numbers(150, 249) and not tab.is_visible("Back to the newest")
+    tab.type("Message", "251")
+    tab.click("Earlier entries")
+    expect messages(tab) == numbers(50, 149) and not tab.is_visible("Send")
+
+    // This doesn't move the earlier entries.
+    desk.ann.send(Server.history.say(id, "250"))
+    wait(5s)
+    expect messages(tab) == numbers(50, 149)
+    tab.click("Earlier entries")
+    expect messages(tab) == numbers(1, 49) and not tab.is_visible("Earlier entries")
+    expect tab.count(css(".deed")) == 50
+    expect tab.texts(css(".deed"))[0].ends_with("asked for this folder")
+    tab.back()
+    expect messages(tab) == numbers(50, 149)
+
+    tab.click("Back to the newest")
+    tab.click("Send")
+    expect messages(tab) == numbers(152, 251)
+    desk.ann.send(Server.history.say(id, "252"))
+    expect becomes_true(1s, () => messages(tab) == numbers(153, 252))
+    wait(1s)
+    tab.click("Earlier entries")
+    expect messages(tab) == numbers(53, 152)
+  })
+}
+
+test "going back gives each entry once, whatever the length, and nothing of the next request's" {
+  set_time_limit(2m)
+  play(() => {
+    desk = open_desk()
+    ids = ["a", "b", "c"].map(folder => desk.ask(folder, -9, -3))
+    var expected: List<Happening> = [:asked]
+    for size in 1..=301 {
+      if size % 100 is 99 | 0 | 1 {
+        expect desk.happenings(ids[1]) == expected
+        newest = desk.ann.send(Server.history.list(ids[1], none))
+        expect newest.events.size == min(size, 100) and (newest.earlier is none) == (size <= 100)
+      }
+
+      desk.olga.send(Server.history.say(ids[1], "{size}"))
+      expected.push(:said("{size}"))
+    }
+
+    // Anyone can put anything in the address.
+    for (before, size) in [("", 0), ("z", 1), ("z".repeat(10_000), 1)] {
+      expect desk.ann.send(Server.history.list(ids[2], before)).events.size == size
+    }
   })
 }

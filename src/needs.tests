@@ -3,7 +3,6 @@ import test_tabs { css }
 import server/scenarios { becomes_true, wait }
 import ./backups
 import ./desk { column, open_desk, refusal }
-import ./history
 import ./main { play }
 
 with scenarios
@@ -16,7 +15,7 @@ test "a backup isn't erased from a screen that doesn't show it as someone's last
     id = desk.ask("/home/ann/thesis", -9, -3)
     expect refusal(desk.omar, Server.backups.mark_erased(Seen.of(stale))).contains("changed since")
     desk.omar.send(Server.backups.mark_erased(Seen.of(desk.backup(tape).facts)))
-    expect desk.ann.send(Server.history.list(id)).map(it => it.what) == [:asked, :erased("T1")]
+    expect desk.happenings(id) == [:asked, :erased("T1")]
   })
 }
 

@@ -30,6 +30,7 @@ pub fn hides_requests(
   user: User,
   now: Now,
   asked: Text,
+  before: Text?,
   id: Text,
   row: Private<Request>,
 ) -> ProofOnly<Bool> fails nothing {
@@ -37,10 +38,10 @@ pub fn hides_requests(
 
   if not is_outsider(db, user, id) or row.owner == user.id { return proof_only(true) }
   shown = outcome_of(() => requests.one(user, db, now, asked))
-  events = outcome_of(() => history.list(user, db, asked))
+  events = outcome_of(() => history.list(user, db, asked, before))
   db.requests.put(id, row)
   shown_after = outcome_of(() => requests.one(user, db, now, asked))
-  events_after = outcome_of(() => history.list(user, db, asked))
+  events_after = outcome_of(() => history.list(user, db, asked, before))
   proof_only(identical(shown, shown_after) and identical(events, events_after))
 }
 

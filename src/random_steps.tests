@@ -5,7 +5,7 @@ import random { Rng }
 import server/scenarios { TestClient, kill, start, wait }
 import ./access { BackupAction, RequestAction }
 import ./backups { BackupFacts }
-import ./desk { Desk, backup_details, day, open_desk, request_details }
+import ./desk { Desk, backup_details, day, open_desk, request_details, whole_history }
 import ./findings
 import ./history
 import ./main { play }
@@ -167,7 +167,7 @@ fn Run.expect_same_request(self, who: Person, a: Int) {
   (id, ask) = (@ask_ids[a], @model.asks[a])
   viewer = if ask.is_shown_to(who) { who } else { ask.owner }
   client = @client(viewer)
-  expect client.send(Server.history.list(id)).map(it => (it.who, it.what))
+  expect whole_history(client, id).map(it => (it.who, it.what))
     == ask.events.map(((actor, what)) => (name_of(actor), what))
 
   shown = client.send(Server.requests.one(id))

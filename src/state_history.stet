@@ -13,14 +13,26 @@ fn is_told_by(deed: Deed, label: Str, what: Happening) -> Bool {
   }
 }
 
-// Says whether a request's history has gained an event that tells of this deed.
+// Says whether a request's history has gained an event that tells of this deed. What it has gained
+// is at its end, so this starts there, and doesn't read the older events.
 fn State.tells_of(self, before: State, request_id: Str, backup_id: Str, deed: Deed) -> Bool {
   claim result == @has_gained(before, request_id, backup_id, deed)
 
   backup = before.backups.get(backup_id) else return false
-  @history.all().under(request_id).to_list().any(((key, row)) => {
-    not before.history.has(key) and is_told_by(deed, backup.details.label, inside(row).what)
-  })
+  for row in @history.all().under(request_id).reversed() {
+    invariant every id: Text {
+      if before.history.row((request_id, id)) is none
+          and @event((request_id, id)) is some(event)
+          and is_told_by(deed, backup.details.label, event.what) {
+        _rest.rows_left().has((request_id, id))
+      }
+    }
+
+    if before.history.has(row.key()) { continue }
+    if is_told_by(deed, backup.details.label, inside(row.value()).what) { return true }
+  }
+
+  false
 }
 
 pub spec fn State.has_gained(

@@ -22,6 +22,17 @@ def correct(id, was, now):
     return call("requests/update", id=id, change={"was": was, "now": now})
 
 
+def count_entries(id):
+    seen, before = set(), None
+    while True:
+        page = call("history/list", id=id, before=before)
+        ids = [event["id"] for event in page["events"]]
+        assert seen.isdisjoint(ids)
+        seen.update(ids)
+        if not (before := page.get("earlier")):
+            return len(seen)
+
+
 def use_every_route(id, details):
     backup = {"area_ids": [details["area_id"]], "taken_on": day(-5), "erases_on": day(9), "location": ""}
     tape, spare = (call("backups/add", details=backup | {"label": label}) for label in ["T1", "T2"])
@@ -58,6 +69,7 @@ with running():
         call("history/say", id=id, message=EMOJI * 2000)
     timed("results/close", seen=open_page(id)["situation"], reason="That's enough.")
     assert open_page(id)["summary"]["stage"] == "closed"
+    assert count_entries(id) == 20_002
 
     # These are the largest entries, and the queue has to look past them for the last message.
     decide("reopen", id)

@@ -1,16 +1,27 @@
 // A request's history, with the box for sending a message.
 import locale
+import router
 import widgets/relative_time { RelativeTime }
-import ../../src/history { ShownEvent }
+import ../../src/history { HistoryPage, ShownEvent }
 import ../../src/rows { Happening }
 
-pub view HistoryPanel(events: List<ShownEvent>, children: view()) {
+// Earlier entries take the place of the newest, since a browser couldn't hold them all either. The
+// children go after the newest only, where whatever is sent will appear.
+pub view HistoryPanel(request_id: Text, page: HistoryPage, is_newest: Bool, children: view()) {
   <section>
     <h2>"History"</h2>
+    if page.earlier is some(before) {
+      <button on.click={router.step("/requests/{request_id}?before={before}")}>
+        "Earlier entries"
+      </button>
+    }
     <ol class="history">
-      for event in events { <EventRow happened={event}/> }
+      for event in page.events { <EventRow happened={event}/> }
     </ol>
-    children()
+    if not is_newest {
+      <button on.click={router.step("/requests/{request_id}")}>"Back to the newest"</button>
+    }
+    <div hidden={not is_newest}>children()</div>
   </section>
 }
 

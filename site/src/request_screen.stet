@@ -14,10 +14,11 @@ import ./stages { StageBadge }
 import ./timeline { Timeline }
 import ./tried_list { Tried }
 
-view RequestScreen(id: Text) at "/requests/{id}" in Shell {
+// `before` is in the address while the history shows its earlier entries.
+view RequestScreen(id: Text, before: Text?) at "/requests/{id}" in Shell {
   live shown = await Server.requests.one(id)
   live found = await Server.findings.for_request(id)
-  live events = await Server.history.list(id)
+  live page = await Server.history.list(id, before)
   live name = paths.name_of(@shown.details.folder)
   live has_ended = @shown.summary.stage is :recovered | :lost | :closed
   var is_closing = false
@@ -56,7 +57,7 @@ view RequestScreen(id: Text) at "/requests/{id}" in Shell {
     </div>
     <aside>
       <section class="card"><Facts shown={@shown}/></section>
-      <HistoryPanel events={@events}>
+      <HistoryPanel request_id={id} page={@page} is_newest={before is none}>
         if not @has_ended { <MessageBox request_id={id} is_mine={@shown.is_mine}/> }
       </HistoryPanel>
     </aside>
