@@ -2,14 +2,14 @@
 import calls { ExportCall, Seen }
 import test_tabs { BrowserTab, css }
 import time { Date }
-import server/scenarios { TestClient }
+import server/scenarios { TestClient, move_clock }
 import ./account { joined, signed_in }
 import ./areas
 import ./backups { ListedBackup }
 import ./history { ShownEvent }
 import ./people { invited }
 import ./requests { ShownRequest }
-import ./rows { AreaDetails, BackupDetails, Happening, Outcome, RequestDetails }
+import ./rows { AreaDetails, BackupDetails, Happening, Note, Outcome, RequestDetails }
 import ./tries
 
 // Ann and Bo are researchers, and Olga and Omar are operators. The areas are known by their ids.
@@ -103,4 +103,39 @@ pub fn refusal<T: Owned>(client: TestClient, call: ExportCall<T>) -> Text {
 // Returns the text of each cell in one of a table's columns, which count from 1.
 pub fn column(tab: BrowserTab, number: Int) -> List<Text> {
   tab.texts(css("tbody tr > :nth-child({number})"))
+}
+
+// ## Ann's thesis
+// These scenes are on January 8, 2027. Ann has asked for her thesis, which has two candidates.
+
+pub data Thesis { desk: Desk, id: Text, nightly: Text, monthly: Text }
+
+// Returns a day of that January, as `day` counts it.
+pub fn january(number: Int) -> Int { number - 60 }
+
+pub const february_1 = -28
+pub const november_4 = 248
+
+expect [january(8), february_1, november_4].map(offset => Text("{day(offset)}"))
+  == ["2027-01-08", "2027-02-01", "2027-11-04"]
+
+pub fn lose_thesis(story: Note = "") -> Thesis {
+  move_clock(24h * january(8))
+  desk = open_desk()
+  details = request_details("/home/ann/thesis", desk.home, january(-1), january(7))
+  Thesis {
+    id: desk.ann.send(Server.requests.add(RequestDetails { ..details, story })),
+    nightly: desk.add_backup("Nightly", january(5), january(8)),
+    monthly: desk.add_backup("Monthly", january(2), november_4),
+    desk,
+  }
+}
+
+// Each of these is Olga's, from a screen that's up to date.
+pub fn Desk.erase(self, backup_id: Str) {
+  @olga.send(Server.backups.mark_erased(Seen.of(@backup(backup_id).facts)))
+}
+
+pub fn Desk.remove(self, backup_id: Str) {
+  @olga.send(Server.backups.remove(Seen.of(@backup(backup_id).facts)))
 }

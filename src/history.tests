@@ -1,11 +1,12 @@
 import calls { Edit, Seen }
 import test_tabs { BrowserTab, css }
 import server/scenarios { becomes_true, wait }
-import ./desk { open_desk, refusal, whole_history }
+import ./areas
+import ./desk { Thesis, lose_thesis, open_desk, refusal }
 import ./main { play }
 import ./requests
 import ./results
-import ./rows { Happening }
+import ./rows { Happening, RequestDetails }
 
 with scenarios
 
@@ -36,6 +37,26 @@ test "a correction is recorded with what it replaced, unless it changes nothing"
     details.folder = "/home/ann/paper"
     _ = desk.ann.send(Server.requests.update(id, Edit.of(was, details)))
     expect desk.happenings(id) == [:asked, :corrected(was)]
+  })
+}
+
+test "a correction's entry has the old storage area and story, or says that the area has gone"
+    with test_tabs {
+  play(() => {
+    Thesis { desk, id, nightly, monthly } = lose_thesis(story: "I ran rm")
+    was = desk.request(id).details
+    corrected = RequestDetails { ..was, area_id: desk.projects, story: "It was a sync" }
+    _ = desk.ann.send(Server.requests.update(id, Edit.of(was, corrected)))
+    tab = desk.olga.open_tab("/requests/{id}")
+    expect messages(tab)
+      == ["It had /home/ann/thesis in Home, from Dec 30, 2026 to Jan 7, 2027. It said: I ran rm"]
+
+    for backup_id in [nightly, monthly] { desk.remove(backup_id) }
+    desk.olga.send(Server.areas.remove(Seen.of(desk.olga.send(Server.areas.list())[0])))
+    tab.reload()
+    expect messages(tab) == [
+      "It had /home/ann/thesis in a storage area that has since been removed, from Dec 30, 2026 to Jan 7, 2027. It said: I ran rm",
+    ]
   })
 }
 
