@@ -2,7 +2,7 @@ import calls { Edit, Seen }
 import test_tabs { BrowserTab, css }
 import server/scenarios { becomes_true, wait }
 import ./areas
-import ./desk { Thesis, lose_thesis, open_desk, refusal }
+import ./desk { Desk, Thesis, day, lose_thesis, open_desk, refusal }
 import ./main { play }
 import ./requests
 import ./results
@@ -57,6 +57,46 @@ test "a correction's entry has the old storage area and story, or says that the 
     expect messages(tab) == [
       "It had /home/ann/thesis in a storage area that has since been removed, from Dec 30, 2026 to Jan 7, 2027. It said: I ran rm",
     ]
+  })
+}
+
+// Returns each detail as the request's page puts it. A new one won't compile until it's here.
+fn in_words(desk: Desk, details: RequestDetails) -> List<Text> {
+  RequestDetails { folder, area_id, last_changed, noticed, story } = details
+  area = if area_id == desk.home { "Home" } else { "Projects" }
+  [folder, area, "Feb {last_changed.day}, 2027", "Feb {noticed.day}, 2027", story]
+}
+
+test "whichever details are corrected, the entry gives all that the request had" with test_tabs {
+  set_time_limit(2m)
+  play(() => {
+    desk = open_desk()
+    id = desk.ask("/home/ann/thesis", -9, -3)
+    tab = desk.ann.open_tab("/requests/{id}")
+
+    // Each bit says whether one detail changes.
+    for bits in 1..32 {
+      was = desk.request(id).details
+      var now = copy was
+      if (bits & 1) != 0 { now.folder = "/home/ann/draft {bits}/" }
+      if (bits & 2) != 0 {
+        now.area_id = if was.area_id == desk.home { desk.projects } else { desk.home }
+      }
+
+      if (bits & 4) != 0 {
+        now.last_changed = day(if was.last_changed == day(-9) { -8 } else { -9 })
+      }
+
+      if (bits & 8) != 0 {
+        now.noticed = day(if was.noticed == day(-3) { -2 } else { -3 })
+      }
+
+      if (bits & 16) != 0 { now.story = "Story {bits}." }
+      _ = desk.ann.send(Server.requests.update(id, Edit.of(was, now)))
+      expect becomes_true(5s, () => messages(tab).size == bits)
+      entry = copy messages(tab)[bits - 1]
+      for words in in_words(desk, was) { expect entry.contains(words) }
+    }
   })
 }
 
