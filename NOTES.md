@@ -87,6 +87,8 @@ None.
 - A request's page shows the newest 100 entries of its history, oldest first, and new ones appear at
   once. Going back shows the 100 before those in their place, and so on to the first, with none
   skipped or repeated. The box for a message is under the newest.
+- A correction's entry gives the old path, storage area, dates and story. The area goes by its name
+  today, and if it has been removed, the entry says so in place of the name.
 - In a request's history, each entry that its researcher made is marked as the researcher's.
 - The researcher confirms the request's result, and not each try's. They accept or turn down a good
   copy, or accept the loss when nothing is left to try.

@@ -8,7 +8,8 @@ import ./quotas
 import ./rows { Event, Happening, Message }
 import ./state { State }
 
-pub data ShownEvent { key id: Text, who: Text, at: Moment, what: Happening }
+// For a correction, `old_area` names the storage area that the request had, unless that's removed.
+pub data ShownEvent { key id: Text, who: Text, at: Moment, what: Happening, old_area: Text? }
 
 // The events are oldest first. If there are any before them, `earlier` is what to pass as `before`.
 pub data HistoryPage { events: List<ShownEvent>, earlier: Text? }
@@ -28,9 +29,15 @@ export query list(user: User, db: State, id: Text, before: Text?) -> HistoryPage
     who: account.name_of(db, event.actor_id),
     at: event.at,
     what: event.what,
+    old_area: old_area_of(db, event.what),
   })
 
   HistoryPage { earlier: if has_earlier { events[0].id } else { none }, events }
+}
+
+fn old_area_of(db: State, what: Happening) -> Text? {
+  :corrected(was) = what else return none
+  db.areas.get(was.area_id)?.details.name
 }
 
 // A request that has ended takes no messages, since nobody at the desk would notice them.

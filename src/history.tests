@@ -96,6 +96,7 @@ test "whichever details are corrected, the entry gives all that the request had"
       expect becomes_true(5s, () => messages(tab).size == bits)
       entry = copy messages(tab)[bits - 1]
       for words in in_words(desk, was) { expect entry.contains(words) }
+      expect entry.ends_with("It didn't say what happened.") == was.story.is_empty()
     }
   })
 }

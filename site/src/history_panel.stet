@@ -3,7 +3,7 @@ import locale
 import router
 import widgets/relative_time { RelativeTime }
 import ../../src/history { HistoryPage, ShownEvent }
-import ../../src/rows { Happening }
+import ../../src/rows { RequestDetails }
 
 // Earlier entries take the place of the newest, since a browser couldn't hold them all either. The
 // children go after the newest only, where whatever is sent will appear.
@@ -47,7 +47,7 @@ pub view MessageBox(request_id: Text, is_mine: Bool) {
 }
 
 view EventRow(happened: ShownEvent) {
-  (deed, words) = describe(happened.what)
+  (deed, words) = describe(happened)
 
   <li>
     <p class="deed"><strong>{happened.who}</strong>" {deed}"</p>
@@ -57,13 +57,10 @@ view EventRow(happened: ShownEvent) {
 }
 
 // Returns what was done, and any words that went with it.
-fn describe(what: Happening) -> (Text, Text) {
-  match what {
+fn describe(happened: ShownEvent) -> (Text, Text) {
+  match happened.what {
     :asked => ("asked for this folder", "")
-    :corrected(was) => (
-      "corrected the request",
-      "It had {was.folder}, from {locale.date(was.last_changed)} to {locale.date(was.noticed)}.",
-    )
+    :corrected(was) => ("corrected the request", what_it_had(was, happened.old_area))
     :said(message) => ("wrote", message)
     :reserved(label) => ("reserved {label}", "")
     :released(label) => ("released {label}", "")
@@ -76,4 +73,11 @@ fn describe(what: Happening) -> (Text, Text) {
     :closed(reason) => ("closed the request", reason)
     :reopened => ("reopened the request", "")
   }
+}
+
+fn what_it_had(was: RequestDetails, area_name: Text?) -> Text {
+  RequestDetails { folder, area_id: _, last_changed, noticed, story } = was
+  area = area_name else "a storage area that has since been removed"
+  said: Text = if story.is_blank() { "It didn't say what happened." } else { "It said: {story}" }
+  "It had {folder} in {area}, from {locale.date(last_changed)} to {locale.date(noticed)}.\n{said}"
 }
