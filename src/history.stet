@@ -8,8 +8,16 @@ import ./quotas
 import ./rows { Event, Happening, Message }
 import ./state { State }
 
-// For a correction, `old_area` names the storage area that the request had, unless that's removed.
-pub data ShownEvent { key id: Text, who: Text, at: Moment, what: Happening, old_area: Text? }
+// Anyone can take any name, so `is_researchers` says whether the request's researcher did this. For
+// a correction, `old_area` names the storage area that the request had, unless that's removed.
+pub data ShownEvent {
+  key id: Text,
+  who: Text,
+  is_researchers: Bool,
+  at: Moment,
+  what: Happening,
+  old_area: Text?,
+}
 
 // The events are oldest first. If there are any before them, `earlier` is what to pass as `before`.
 pub data HistoryPage { events: List<ShownEvent>, earlier: Text? }
@@ -21,12 +29,14 @@ const page_size = 100
 export query list(user: User, db: State, id: Text, before: Text?) -> HistoryPage {
   claim if succeeds { result.events.size <= 100 }
 
+  researcher_id = access.ticket(db, user, id).researcher_id
   var newest = access.history(db, user, id, before, page_size + 1)
   has_earlier = newest.size > page_size
   newest.truncate(page_size)
   events = newest.reversed().map(((event_id, event)) => ShownEvent {
     id: event_id,
     who: account.name_of(db, event.actor_id),
+    is_researchers: event.actor_id == researcher_id,
     at: event.at,
     what: event.what,
     old_area: old_area_of(db, event.what),

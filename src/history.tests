@@ -1,8 +1,9 @@
 import calls { Edit, Seen }
 import test_tabs { BrowserTab, css }
 import server/scenarios { becomes_true, wait }
+import ./account { joined_as }
 import ./areas
-import ./desk { Desk, Thesis, day, lose_thesis, open_desk, refusal }
+import ./desk { Desk, Thesis, day, lose_thesis, open_desk, refusal, request_details }
 import ./main { play }
 import ./requests
 import ./results
@@ -23,7 +24,21 @@ test "a researcher and an operator write to each other on the request's screen" 
     expect hers.is_visible("Write a message of up to 2,000 characters.")
     hers.type("Message", "Yes.")
     hers.click("Send")
-    expect hers.texts(css(".deed")) == ["ann asked for this folder", "olga wrote", "ann wrote"]
+    expect hers.texts(css(".deed"))
+      == ["ann Researcher asked for this folder", "olga wrote", "ann Researcher wrote"]
+  })
+}
+
+test "a researcher who takes an operator's name is still marked as the researcher" with test_tabs {
+  play(() => {
+    desk = open_desk()
+    impostor = joined_as("olga", "stranger@example.net")
+    id = impostor.send(Server.requests.add(request_details("/home/olga", desk.home, -9, -3)))
+    impostor.send(Server.history.say(id, "I've checked who this is."))
+    desk.olga.send(Server.history.say(id, "No, I haven't."))
+    tab = desk.omar.open_tab("/requests/{id}")
+    expect tab.texts(css(".deed"))[1..] == ["olga Researcher wrote", "olga wrote"]
+    expect tab.count(css(".history .badge")) == 2
   })
 }
 

@@ -167,8 +167,8 @@ fn Run.expect_same_request(self, who: Person, a: Int) {
   (id, ask) = (@ask_ids[a], @model.asks[a])
   viewer = if ask.is_shown_to(who) { who } else { ask.owner }
   client = @client(viewer)
-  expect whole_history(client, id).map(it => (it.who, it.what))
-    == ask.events.map(((actor, what)) => (name_of(actor), what))
+  expect whole_history(client, id).map(it => (it.who, it.is_researchers, it.what))
+    == ask.events.map(((actor, what)) => (name_of(actor), actor == ask.owner, what))
 
   shown = client.send(Server.requests.one(id))
   expect (shown.details, shown.summary.stage) == (ask.details, @model.stage(ask))

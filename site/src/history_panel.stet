@@ -50,7 +50,12 @@ view EventRow(happened: ShownEvent) {
   (deed, words) = describe(happened)
 
   <li>
-    <p class="deed"><strong>{happened.who}</strong>" {deed}"</p>
+    <p class="deed">
+      // Without the bdi, a name could turn the words that follow it around.
+      <strong><bdi>{happened.who}</bdi></strong>
+      if happened.is_researchers { " " <span class="badge">"Researcher"</span> }
+      " {deed}"
+    </p>
     <small class="muted"><RelativeTime at={happened.at} is_past={true}/></small>
     if not words.is_blank() { <blockquote class="prose">{words}</blockquote> }
   </li>
