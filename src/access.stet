@@ -183,3 +183,5 @@ pub fn may_release(user_id: Str, role: Int, found: Ticket, reservation: Reservat
 pub fn location_of(user: User, backup: Backup) -> Text {
   if roles.is_operator(user.role) { backup.details.location } else { "" }
 }
+
+pub fn may_see_emails(user: User) -> Bool { roles.is_operator(user.role) }

@@ -1,8 +1,9 @@
 // What a researcher can learn of other people. `two_worlds` plays a scene twice, changing only a
 // secret, and fails if any route then sends Bo or a visitor something different.
 import calls { Edit, Seen }
-import server/scenarios { Reply, anonymous, wait }
+import server/scenarios { Reply, TestClient, anonymous, wait }
 import server/two_worlds
+import ./account { joined_as }
 import ./backups
 import ./desk { Desk, day, open_desk, request_details }
 import ./findings
@@ -120,6 +121,33 @@ test "only staff can tell what a member's email address is" {
 
     scene.pry()
   })
+}
+
+test "a researcher can't tell which of two people with one name has asked, or has helped" {
+  set_time_limit(5m)
+  two_worlds.run(play, worlds => {
+    scene = set_scene()
+    (one, other) = (joined_as("Cy", "cyd@example.com"), joined_as("Cy", "cyr@example.com"))
+    _ = worlds.secretly_either(
+      owner: scene.desk.admin,
+      outsiders: [scene.desk.bo, anonymous()],
+      () => scene.ask_and_help(one, "cyd@example.com"),
+      () => scene.ask_and_help(other, "cyr@example.com"),
+    )
+
+    _ = scene.desk.bo.post_call(Server.history.list(scene.bos_id, none))
+    _ = scene.desk.bo.post_call(Server.requests.researcher_email(scene.bos_id))
+    scene.pry()
+  })
+}
+
+// Has someone ask for a folder as a researcher, and then work on Bo's request as an operator.
+fn Scene.ask_and_help(self, client: TestClient, email: Str) -> Reply {
+  _ = client.send(Server.requests.add(secret_details(@desk)))
+  person = @desk.admin.send(Server.people.list()).filter(it => it.email == email)[0]
+  @desk.admin.send(Server.people.set_role(person.id, :operator))
+  client.send(Server.reservations.reserve(@bos_id, @tapes[0]))
+  client.post_call(Server.history.say(@bos_id, "We'll look."))
 }
 
 // ## The one thing that shows

@@ -9,7 +9,7 @@ import ./history
 import ./quotas
 import ./reservations
 import ./rows { Request, RequestDetails }
-import ./state { State }
+import ./state { database, State }
 import ./summaries { RequestList, Situation, Summary }
 
 export query today(_: User, db: State, now: Now) -> Date { db.date_at(now) }
@@ -65,6 +65,16 @@ export query one(user: User, db: State, now: Now, id: Text) -> ShownRequest {
     details: ticket.request.details,
     is_mine: access.is_researcher_of(user, ticket),
   }
+}
+
+// Tells an operator who is asking, since a name proves nothing. It isn't part of `one`, because a
+// query that takes `db` can't read the accounts.
+export query researcher_email(user: User, id: Text) -> Text? {
+  claim if succeeds and user.role < 1 { result is none }
+
+  ticket = access.ticket(database.state(), user, id)
+  if not access.may_see_emails(user) { return none }
+  database.members().get(ticket.researcher_id)?.name
 }
 
 export mutation add(user: User, edit db: State, edit tx: Tx, details: RequestDetails) -> Text {

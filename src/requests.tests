@@ -1,9 +1,12 @@
 import calls { Seen }
 import test_tabs { css }
 import server/scenarios { anonymous, becomes_true, wait }
+import ./account { joined_as }
 import ./desk { backup_details, day, open_desk, refusal, request_details }
 import ./main { play }
 import ./backups
+import ./history
+import ./people
 import ./reservations
 import ./results
 
@@ -127,5 +130,41 @@ test "a request whose reply is lost is only filed once" with test_tabs {
     tab.click("Send the request")
     expect becomes_true(1m, () => tab.is_visible("No candidates"))
     expect desk.ann.send(Server.requests.mine()).requests.size == 1
+  })
+}
+
+// ## Who is asking
+
+test "an operator tells two researchers of one name apart by their addresses" with test_tabs {
+  play(() => {
+    desk = open_desk()
+    details = request_details("/home/ann/thesis", desk.home, -9, -3)
+    emails: List<Text> = ["ann@example.com", "stranger@example.net"]
+    anns = [copy desk.ann, joined_as("ann", emails[1])]
+    ids = anns.map(ann => ann.send(Server.requests.add(details)))
+    for i, id in ids {
+      desk.olga.send(Server.history.say(id, "We'll look."))
+      for operator in [copy desk.olga, copy desk.admin] {
+        expect operator.open_tab("/requests/{id}").texts(css(".facts dd"))[..2]
+          == ["ann", emails[i]]
+      }
+
+      expect not anns[i].open_tab("/requests/{id}").screen().contains("@")
+      expect anns[i].send(Server.requests.researcher_email(id)) is none
+      expect refusal(anns[1 - i], Server.requests.researcher_email(id))
+        == "There's no such request, or it isn't yours."
+    }
+  })
+}
+
+test "the address stays when the request has ended and the account is disabled" with test_tabs {
+  play(() => {
+    desk = open_desk()
+    id = desk.ask("/home/ann/thesis", -9, -3)
+    desk.olga.send(Server.results.close(Seen.of(desk.request(id).situation), "That isn't yours."))
+    ann = desk.olga.send(Server.people.list()).filter(it => it.name == "ann")[0]
+    desk.olga.send(Server.people.set_disabled(ann.id, true))
+    tab = desk.olga.open_tab("/requests/{id}")
+    expect tab.texts(css(".facts dd"))[..2] == ["ann", "ann@example.com"]
   })
 }

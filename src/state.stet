@@ -23,7 +23,7 @@ import ./rows {
 }
 
 pub type State {
-  // By user id. Show these to others, and not email addresses.
+  // By user id. Show these to researchers, and not email addresses.
   pub names: store.Table<Text, UserName> = store.Table(),
   pub areas: store.Table<Text, Area> = store.Table(),                                     // by id
   pub backups: store.Table<Text, Backup, store.InMemory, BackupIndexes> = store.Table(),  // by id

@@ -17,6 +17,7 @@ import ./tried_list { Tried }
 // `before` is in the address while the history shows its earlier entries.
 view RequestScreen(id: Text, before: Text?) at "/requests/{id}" in Shell {
   live shown = await Server.requests.one(id)
+  live email = await Server.requests.researcher_email(id)
   live found = await Server.findings.for_request(id)
   live page = await Server.history.list(id, before)
   live name = paths.name_of(@shown.details.folder)
@@ -56,7 +57,7 @@ view RequestScreen(id: Text, before: Text?) at "/requests/{id}" in Shell {
       }
     </div>
     <aside>
-      <section class="card"><Facts shown={@shown}/></section>
+      <section class="card"><Facts shown={@shown} email={@email}/></section>
       <HistoryPanel request_id={id} page={@page} is_newest={before is none}>
         if not @has_ended { <MessageBox request_id={id} is_mine={@shown.is_mine}/> }
       </HistoryPanel>
@@ -64,9 +65,12 @@ view RequestScreen(id: Text, before: Text?) at "/requests/{id}" in Shell {
   </div>
 }
 
-view Facts(shown: ShownRequest) {
+view Facts(shown: ShownRequest, email: Text?) {
   <dl class="facts">
     <div><dt>"Asked by"</dt><dd>{shown.summary.researcher}</dd></div>
+    if email is some(address) {
+      <div><dt>"Email address"</dt><dd>{address}</dd></div>
+    }
     <div><dt>"Storage area"</dt><dd>{shown.summary.area}</dd></div>
     <div><dt>"Last changed"</dt><dd>{locale.date(shown.details.last_changed)}</dd></div>
     <div><dt>"Damage noticed"</dt><dd>{locale.date(shown.details.noticed)}</dd></div>
