@@ -13,7 +13,16 @@ import ./state { State }
 
 // What an operator goes by when they erase or remove a backup. `last_for` has the ids of the
 // requests that have no other candidate.
-pub data BackupFacts { id: Text, details: BackupDetails, is_erased: Bool, last_for: List<Text> }
+pub data BackupFacts {
+  id: Text,
+  details: BackupDetails,
+  is_erased: Bool,
+  last_for: List<Text>,
+  brings_forward: EarlierChances?,
+}
+
+// How many requests would keep a candidate but get an earlier last chance, and the earliest one.
+pub data EarlierChances { request_count: Int, earliest: Date }
 
 pub data ListedBackup {
   facts: BackupFacts,
@@ -155,7 +164,15 @@ pub fn find(db: State, id: Str) -> Backup {
 
 fn facts_of(id: Str, backup: Backup, needed_by: [Need]) -> BackupFacts {
   last_for = needed_by.filter(need => need.is_last).map(need => need.request_id)
-  BackupFacts { id, details: backup.details, is_erased: backup.erasure is not none, last_for }
+  days = needed_by.filter_map(need => need.falls_back_to)
+  BackupFacts {
+    id,
+    details: backup.details,
+    is_erased: backup.erasure is not none,
+    last_for,
+    brings_forward: days.min()
+      .map(earliest => EarlierChances { request_count: days.size, earliest }),
+  }
 }
 
 fn check_details(db: State, id: Str, details: BackupDetails, today: Date) {

@@ -65,6 +65,13 @@ pub fn last_chance(candidates: [Entry]) -> Date? {
   candidates.max_by(entry => entry.backup.details.erases_on.day_number())?.backup.details.erases_on
 }
 
+// If one of these candidates outlasts all the rest, returns its id, and the last chance without it.
+pub fn fallback(candidates: [Entry]) -> (Text, Date)? {
+  longest = try candidates.max_by(entry => entry.backup.details.erases_on.day_number())
+  day = try last_chance(candidates.filter(entry => entry.id != longest.id))
+  if day < longest.backup.details.erases_on { (longest.id, day) } else { none }
+}
+
 // The harm to avoid is that the desk trusts the day that it's shown, and finds every copy gone.
 pub proof fn no_copy_is_lost_by_waiting(
   search: Search,

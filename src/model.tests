@@ -1,5 +1,6 @@
 // A plain model of SPEC.md and NOTES.md, which random_steps.tests compares the server with. It's
 // kept apart from the server's code on purpose, and shares only the types of what's sent.
+import time { Date }
 import ./desk { day }
 import ./rows { BackupDetails, Ending, Happening, Outcome, RequestDetails }
 import ./summaries { Stage }
@@ -49,6 +50,20 @@ pub fn Model.candidates(self, ask: Ask) -> List<Int> {
   @positions()
     .filter(t => @would_fit(ask, t) and (@tapes[t].details.erases_on >= day(@today) or @is_held(t)))
     .sorted_by(t => -@tapes[t].details.taken_on.day_number())
+}
+
+pub fn Model.last_chance(self, ask: Ask) -> Date? {
+  @candidates(ask).map(t => @tapes[t].details.erases_on).max()
+}
+
+// Takes a tape away, and returns each last chance that's then earlier than it was.
+pub fn Model.earlier_chances_without(self, t: Int) -> List<Date> {
+  var without = copy self
+  without.tapes[t].is_removed = true
+  @asks.filter_map(ask => {
+    (was, now) = (try @last_chance(ask), try without.last_chance(ask))
+    if now < was { now } else { none }
+  })
 }
 
 pub fn Model.stage(self, ask: Ask) -> Stage {

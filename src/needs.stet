@@ -7,9 +7,10 @@ import ./candidates { Entry }
 import ./reservations
 import ./state { State }
 
-// `is_last` says that the request has no other candidate. There's one of these for each backup that
-// fits each request, so it holds nothing that a researcher has typed.
-pub data Need { key request_id: Text, is_last: Bool, reserved_by: Text? }
+// `is_last` says that the request has no other candidate. If it has others, but they're all erased
+// sooner, `falls_back_to` is its last chance without this one. There's one of these for each backup
+// that fits each request, so it holds nothing that a researcher has typed.
+pub data Need { key request_id: Text, is_last: Bool, falls_back_to: Date?, reserved_by: Text? }
 
 // The map's keys are the backups' ids. One that has expired counts here as well as a candidate
 // does, since whoever is about to erase it has just found that it's still there.
@@ -54,6 +55,7 @@ fn add_needs_of(
 
   search = db.search_for(ticket.id, ticket.request.details)
   found = search.candidates(shelf, today)
+  fallback = candidates.fallback(found)
   wanted = found + search.expired(shelf, today)
   prove every entry in shelf {
     if brief.would_fit(db, ticket.id, entry.id) { wanted.has(entry) }
@@ -66,6 +68,7 @@ fn add_needs_of(
     needs.get_or_insert(entry.id, []).push(Need {
       request_id: ticket.id,
       is_last: found.all(other => other.id == entry.id),
+      falls_back_to: if fallback is some((id, day)) and id == entry.id { day } else { none },
       reserved_by: reservations.holder_name(db, entry.id, ticket.id),
     })
   }

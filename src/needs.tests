@@ -1,8 +1,10 @@
 import calls { Seen }
-import test_tabs { css }
+import test_tabs { BrowserTab, css }
 import server/scenarios { becomes_true, wait }
 import ./backups
-import ./desk { column, open_desk, refusal }
+import ./desk {
+  Thesis, column, day, february_1, january, lose_thesis, november_4, open_desk, refusal,
+}
 import ./main { play }
 
 with scenarios
@@ -101,5 +103,129 @@ test "erasing early is pointed out, and so is letting go of an overdue backup" w
     expect tab.has_text(css("dialog"), "it will be presumed gone")
     tab.click("Release it")
     expect tab.is_visible("There's nothing left to try")
+  })
+}
+
+// ## Bringing a last chance forward
+
+table Way  | choice: Str            | accept: Str {
+  erasing  | "Mark erased"          | "Mark it erased"
+  removing | "Remove from the list" | "Remove it"
+}
+
+// Opens the dialog, and returns what it says after its first sentence, which is about the backup.
+fn open_warning(tab: BrowserTab, label: Str, way: Way) -> Text {
+  tab.click("Actions for {label}")
+  tab.click(way.choice)
+  words = copy tab.texts(css("dialog p"))[0]
+  Text(words.cut_text(". ").1 else words)
+}
+
+fn warning(tab: BrowserTab, label: Str, way: Way) -> Text {
+  words = open_warning(tab, label, way)
+  tab.click("Cancel")
+  words
+}
+
+const to_today = "This brings the last chance forward for 1 open request, to Jan 8."
+const to_february = "This brings the last chance forward for 1 open request, to Feb 1."
+
+test "an operator is warned only of a last chance that would move" with test_tabs {
+  way = each(Way.all)
+  play(() => {
+    desk = lose_thesis().desk
+    tab = desk.omar.open_tab("/backups")
+    harmless = "It could help with 1 open request, but it isn't the last chance for any."
+    expect warning(tab, "Monthly", way) == to_today
+    expect warning(tab, "Nightly", way) == harmless
+
+    desk.add_backup("Twin", january(3), november_4)
+    wait(5s)
+    expect warning(tab, "Monthly", way) == harmless
+  })
+}
+
+test "requests that would have no candidate are counted apart from the rest" with test_tabs {
+  way = each(Way.all)
+  play(() => {
+    Thesis { desk, id, .. } = lose_thesis()
+    desk.add_backup("Weekly", january(1), february_1)
+    others =
+      [january(7), january(2)].map(noticed => desk.ask("/home/ann/data", january(2), noticed))
+    tab = desk.omar.open_tab("/backups")
+    expect open_warning(tab, "Monthly", way)
+      == "It's the last chance for 1 open request. This brings the last chance forward for 2 open requests, the earliest to Jan 8."
+    tab.click(way.accept)
+    expect [id, others[0], others[1]].map(it => desk.request(it).summary.last_chance)
+      == [day(february_1), day(january(8)), none]
+  })
+}
+
+test "an operator whose warning has changed has to look again" with test_tabs {
+  // The page may or may not have heard of the change.
+  (way, delay) = (each(Way.all), each(0s, 5s))
+  play(() => {
+    Thesis { desk, monthly, .. } = lose_thesis()
+    weekly = desk.add_backup("Weekly", january(1), february_1)
+    tab = desk.omar.open_tab("/backups")
+    expect open_warning(tab, "Monthly", way) == to_february
+    desk.erase(weekly)
+    wait(delay)
+    tab.click(way.accept)
+    wait(5s)
+    expect tab.screen().contains("changed") and not desk.backup(monthly).facts.is_erased
+
+    expect open_warning(tab, "Monthly", way) == to_today
+    tab.click(way.accept)
+    expect column(tab, 1) == ["Nightly"]
+  })
+}
+
+test "a warning isn't passed once the operator's own slow save has changed it" with test_tabs {
+  way = each(Way.all)
+  play(() => {
+    Thesis { desk, id, .. } = lose_thesis()
+    desk.add_backup("Weekly", january(1), february_1)
+    tab = desk.omar.open_tab("/backups")
+    _ = open_warning(tab, "Weekly", :erasing)
+    tab.set_network(:lost_request(9), only: "/_calls/backups/mark_erased")
+    tab.click("Mark it erased")
+    expect open_warning(tab, "Monthly", way) == to_february
+    tab.set_network(:ok)
+    wait(1m)
+    tab.click(way.accept)
+    wait(5s)
+    expect column(tab, 1) == ["Nightly", "Monthly"]
+    expect desk.request(id).summary.last_chance == day(november_4)
+  })
+}
+
+test "an operator isn't stopped by a change that their warning already shows" with test_tabs {
+  way = each(Way.all)
+  play(() => {
+    desk = lose_thesis().desk
+    desk.add_backup("Weekly", january(1), february_1)
+    tab = desk.omar.open_tab("/backups")
+    _ = open_warning(tab, "Weekly", way)
+    tab.click(way.accept)
+    expect open_warning(tab, "Monthly", way) == to_today
+    tab.click(way.accept)
+    expect column(tab, 1) == ["Nightly"]
+  })
+}
+
+test "the server refuses a warning that's out of date, and takes one that's still true" {
+  play(() => {
+    Thesis { desk, nightly, monthly, .. } = lose_thesis()
+    weekly = desk.add_backup("Weekly", january(1), february_1)
+    seen = Seen.of(desk.backup(monthly).facts)
+    desk.erase(weekly)
+    for call in [Server.backups.mark_erased(seen), Server.backups.remove(seen)] {
+      expect refusal(desk.omar, call).contains("changed since")
+    }
+
+    desk.olga.send(Server.backups.put_back(Seen.of(desk.backup(weekly).facts)))
+    desk.erase(nightly)
+    desk.omar.send(Server.backups.mark_erased(seen))
   })
 }

@@ -4,7 +4,7 @@ import calls { Edit, Seen }
 import random { Rng }
 import server/scenarios { TestClient, kill, start, wait }
 import ./access { BackupAction, RequestAction }
-import ./backups { BackupFacts }
+import ./backups { BackupFacts, EarlierChances }
 import ./desk { Desk, backup_details, day, open_desk, request_details, whole_history }
 import ./findings
 import ./history
@@ -125,11 +125,14 @@ fn Run.asks_where(self, is_wanted: fn(model.Ask) -> Bool) -> List<Int> {
 fn Run.facts_of(self, t: Int) -> BackupFacts {
   last_for =
     @asks_where(ask => @model.would_fit(ask, t) and @model.candidates(ask).all(it => it == t))
+  earlier = @model.earlier_chances_without(t)
   BackupFacts {
     id: @tape_ids[t],
     details: @model.tapes[t].details,
     is_erased: @model.tapes[t].is_erased,
     last_for: last_for.map(a => @ask_ids[a]),
+    brings_forward: earlier.min()
+      .map(earliest => EarlierChances { request_count: earlier.size, earliest }),
   }
 }
 

@@ -1,10 +1,10 @@
 // The menu on each row of the list of backups.
-import calls
+import calls { Seen }
 import icons { Icon }
 import time { Date }
 import widgets/dialog
 import widgets/menus
-import ../../src/backups { ListedBackup }
+import ../../src/backups { EarlierChances, ListedBackup }
 import ./backup_forms { EditBackupDialog, NewBackupDialog }
 import ./deadlines { short_date }
 
@@ -16,9 +16,12 @@ pub view BackupActions(backup: ListedBackup, today: Date) {
   var is_editing = false
   var is_listing_next = false
 
+  // These two send the facts that their warning was made from, so they're refused just when it has
+  // gone out of date. `decision` would also stop them for a change that the warning shows.
   action mark_erased() {
     skip if running
 
+    seen = Seen.of(backup.facts)
     detail = erase_warning(backup, today)
     if await dialog.confirm(
       "Mark {@label} erased?",
@@ -26,21 +29,22 @@ pub view BackupActions(backup: ListedBackup, today: Date) {
       accept: "Mark it erased",
       is_destructive: true,
     ) {
-      await Server.backups.mark_erased(@decision.seen)
+      await Server.backups.mark_erased(seen)
     }
   }
 
   action remove() {
     skip if running
 
-    detail = "This is for a backup that was listed by mistake. {who_needs(backup)}"
+    seen = Seen.of(backup.facts)
+    detail = "This is for a backup that was listed by mistake. {who_needs(backup, today)}"
     if await dialog.confirm(
       "Remove {@label}?",
       detail: detail,
       accept: "Remove it",
       is_destructive: true,
     ) {
-      await Server.backups.remove(@decision.seen)
+      await Server.backups.remove(seen)
     }
   }
 
@@ -71,17 +75,30 @@ pub view BackupActions(backup: ListedBackup, today: Date) {
 
 fn erase_warning(backup: ListedBackup, today: Date) -> Text {
   erases_on = backup.facts.details.erases_on
-  if erases_on <= today { return who_needs(backup) }
-  "It isn't due to be erased until {short_date(erases_on, today)}. {who_needs(backup)}"
+  if erases_on <= today { return who_needs(backup, today) }
+  "It isn't due to be erased until {short_date(erases_on, today)}. {who_needs(backup, today)}"
 }
 
-fn who_needs(backup: ListedBackup) -> Text {
-  (last_for, needed_by) = (backup.facts.last_for.size, backup.needed_by.size)
-  if last_for > 0 {
-    "It's the last chance for {last_for.with_noun("open request", "open requests")}."
-  } else if needed_by > 0 {
-    "It could help with {needed_by.with_noun("open request", "open requests")}, but it isn't the last chance for any."
+fn who_needs(backup: ListedBackup, today: Date) -> Text {
+  var warnings = List<Text>()
+  if not backup.facts.last_for.is_empty() {
+    warnings.push("It's the last chance for {open_requests(backup.facts.last_for.size)}.")
+  }
+
+  if backup.facts.brings_forward is some(EarlierChances { request_count, earliest }) {
+    to = if request_count == 1 { "to" } else { "the earliest to" }
+    warnings.push(
+      "This brings the last chance forward for {open_requests(request_count)}, {to} {short_date(earliest, today)}."
+    )
+  }
+
+  if not warnings.is_empty() {
+    warnings.join(" ")
+  } else if not backup.needed_by.is_empty() {
+    "It could help with {open_requests(backup.needed_by.size)}, but it isn't the last chance for any."
   } else {
     "No open request needs it."
   }
 }
+
+fn open_requests(count: Int) -> Text { count.with_noun("open request", "open requests") }
