@@ -8,6 +8,7 @@ import ./account
 import ./areas
 import ./history
 import ./needs { Need }
+import ./notices
 import ./rows { Backup, BackupDetails, Erasure }
 import ./state { State }
 
@@ -106,9 +107,24 @@ export mutation mark_erased(staff: Staff, edit db: State, edit tx: Tx, seen: See
   (operator, today) = (User.of_staff(staff), db.date_at(tx.now))
   needed_by = needs.by_backup(db, operator, today).get(id) else []
   seen.check_unchanged(facts_of(id, saved, needed_by))
+  tell_of_last_candidate(db, edit tx, operator, id, needed_by)
   take_from_requests(edit db, edit tx, operator, id, needed_by)
   erasure = Erasure { operator_id: tx.user_id, day: today }
   db.backups.put(id, Backup { ..saved, erasure })
+}
+
+// Mails each researcher whose last candidate is about to go, unless they have a copy to check. Call
+// it before the backup's reservations end, since those may be all that keeps it a candidate.
+fn tell_of_last_candidate(db: State, edit tx: Tx, operator: User, id: Str, needed_by: [Need]) {
+  today = db.date_at(tx.now)
+  for need in needed_by {
+    if not need.is_last { continue }
+    ticket = access.ticket(db, operator, need.request_id)
+    is_candidate = db.standing(ticket.id, ticket.request.details, id, today) == some(:candidate)
+    if is_candidate and ticket.request.restore is none {
+      notices.tell_researcher(edit tx, ticket, :last_gone)
+    }
+  }
 }
 
 // Tells each request that was counting on a backup that it's erased, and ends its reservation.
@@ -153,8 +169,10 @@ export mutation remove(staff: Staff, edit db: State, edit tx: Tx, seen: Seen<Bac
     fail calls.invalid("That backup has been tried for a request, so it has to stay listed.")
   }
 
-  needed_by = needs.by_backup(db, User.of_staff(staff), db.date_at(tx.now)).get(id) else []
+  operator = User.of_staff(staff)
+  needed_by = needs.by_backup(db, operator, db.date_at(tx.now)).get(id) else []
   seen.check_unchanged(facts_of(id, find(db, id), needed_by))
+  tell_of_last_candidate(db, edit tx, operator, id, needed_by)
   db.backups.remove(id)
 }
 

@@ -21,6 +21,7 @@ pub data Ask {
   ending: Ending? = none,
   events: List<(Person, Happening)>,
   is_unanswered: Bool = false,
+  told_none_left: Int = 0,  // how many mails have said that no backup is left to try
 }
 
 pub data Model { tapes: List<Tape> = [], asks: List<Ask> = [], today: Int = 0 }
@@ -163,6 +164,13 @@ fn Model.after_tape_step(self, who: Person, t: Int, step: TapeStep) -> Model? {
     :remove if @asks.all(ask => not ask.held.has(t) and not ask.tried.has(t)) =>
       next.tapes[t].is_removed = true
     else => return none
+  }
+
+  if step is :erase | :remove {
+    for a, ask in @asks {
+      has_lost_last = not @candidates(ask).is_empty() and next.candidates(next.asks[a]).is_empty()
+      if has_lost_last and ask.offer is none and ask.owner != who { next.asks[a].told_none_left += 1 }
+    }
   }
 
   next

@@ -15,6 +15,7 @@ pub table News | subject: Str {
   nothing_left | "The last backup has been tried, without a good copy"
   message      | "The desk has written to you about your folder"
   closed       | "The desk has closed your request"
+  last_gone    | "No backup is left to try for your folder"
 }
 
 pub News is Json

@@ -1,8 +1,10 @@
 import calls { Seen }
 import server/scenarios { Checkpoint, checkpoint, kill, set_peer, start, wait }
-import ./desk { open_desk }
+import ./desk { Thesis, january, lose_thesis, open_desk, request_details }
 import ./history
 import ./main { play }
+import ./requests
+import ./reservations
 import ./results
 
 with scenarios
@@ -50,5 +52,64 @@ test "a notice waits out a mail outage and a restart" {
     start([])
     wait(15m)
     expect mail_to_ann(since) == ["The desk has written to you about your folder."]
+  })
+}
+
+// ## When the last candidate goes
+
+const none_left = "No backup is left to try for your folder."
+
+test "a researcher gets one mail when their last candidate is erased or removed" {
+  is_removed = each(false, true)
+  play(() => {
+    (Thesis { desk, id, nightly, monthly }, since) = (lose_thesis(), checkpoint())
+    desk.erase(nightly)
+    expect mail_to_ann(since).is_empty()
+    if is_removed { desk.remove(monthly) } else { desk.erase(monthly) }
+    expect mail_to_ann(since) == [none_left]
+
+    mail = since.outgoing_calls("MAIL")
+    expect mail.size == 1 and mail[0].contains("https://app.example/requests/{id}")
+    expect not mail[0].contains("thesis") and not mail[0].contains("tried")
+  })
+}
+
+test "each open request that loses its last candidate has its own mail, but not the operator's" {
+  play(() => {
+    (Thesis { desk, id, nightly, monthly }, since) = (lose_thesis(), checkpoint())
+    details = request_details("/home/data", desk.home, january(2), january(7))
+    (second, closed) =
+      (desk.ann.send(Server.requests.add(details)), desk.ann.send(Server.requests.add(details)))
+    desk.ann.send(Server.results.close(Seen.of(desk.request(closed).situation), ""))
+    _ = desk.olga.send(Server.requests.add(details))
+    desk.erase(nightly)
+    desk.erase(monthly)
+    expect mail_to_ann(since) == [none_left, none_left]
+    mail = since.outgoing_calls("MAIL")
+    expect mail.size == 2 and [id, second].all(it => mail.any(call => call.contains(it)))
+  })
+}
+
+test "nobody is told that nothing is left while a copy waits for their answer" {
+  play(() => {
+    Thesis { desk, id, nightly, monthly } = lose_thesis()
+    since = checkpoint()
+    desk.olga.send(desk.trying(id, nightly, :good))
+    desk.erase(monthly)
+    expect mail_to_ann(since) == ["A copy of your folder is ready to check."]
+  })
+}
+
+test "a backup that's past its erase date is only mailed about if it was still a candidate" {
+  is_reserved = each(false, true)
+  play(() => {
+    (Thesis { desk, id, nightly, monthly }, since) = (lose_thesis(), checkpoint())
+    desk.remove(monthly)
+    if is_reserved { desk.olga.send(Server.reservations.reserve(id, nightly)) }
+    wait(24h)
+    expect (desk.request(id).summary.stage is :nothing_left) != is_reserved
+    expect mail_to_ann(since).is_empty()
+    desk.erase(nightly)
+    expect mail_to_ann(since) == (if is_reserved { [none_left] } else { [] })
   })
 }

@@ -2,7 +2,7 @@
 // model in model.tests.
 import calls { Edit, Seen }
 import random { Rng }
-import server/scenarios { TestClient, kill, start, wait }
+import server/scenarios { Checkpoint, TestClient, checkpoint, kill, start, wait }
 import ./access { BackupAction, RequestAction }
 import ./backups { BackupFacts, EarlierChances }
 import ./desk { Desk, backup_details, day, open_desk, request_details, whole_history }
@@ -185,6 +185,15 @@ fn Run.expect_same_request(self, who: Person, a: Int) {
     == ask.tried.keys().sorted().map(t => (@tape_ids[t], ask.tried.get(t), @work_on(viewer, a, t)))
 }
 
+fn Run.expect_same_mail(self, since: Checkpoint) {
+  wait(1m)
+  for a, ask in @model.asks {
+    mail = since.outgoing_calls("MAIL {ask.owner.name}@example.com")
+    expect mail.count(it => it.contains(@ask_ids[a]) and it.contains("No backup is left"))
+      == ask.told_none_left
+  }
+}
+
 fn Run.is_offered(self, who: Person, a: Int, action: RequestAction) -> Bool {
   step: AskStep = match action {
     :correct => :correct(@model.asks[a].details)
@@ -336,6 +345,7 @@ test "the server allows, offers and lists just what a plain model does" with sce
   var rng = random.new(each(1..=6))
   play(() => {
     var run = Run { desk: open_desk() }
+    since = checkpoint()
     while run.tape_ids.size < 8 { _ = run.take_step(:olga, :list(run.draw_backup(edit rng))) }
 
     // Olga is an operator who has lost a folder of her own.
@@ -356,5 +366,6 @@ test "the server allows, offers and lists just what a plain model does" with sce
 
     for a in 0..run.ask_ids.size { run.expect_same_request(:admin, a) }
     expect taken.size == kinds_of_step
+    run.expect_same_mail(since)
   })
 }
