@@ -169,7 +169,9 @@ fn Model.after_tape_step(self, who: Person, t: Int, step: TapeStep) -> Model? {
   if step is :erase | :remove {
     for a, ask in @asks {
       has_lost_last = not @candidates(ask).is_empty() and next.candidates(next.asks[a]).is_empty()
-      if has_lost_last and ask.offer is none and ask.owner != who { next.asks[a].told_none_left += 1 }
+      if has_lost_last and ask.offer is none and ask.owner != who {
+        next.asks[a].told_none_left += 1
+      }
     }
   }
 

@@ -21,6 +21,7 @@ pub view BackupActions(backup: ListedBackup, today: Date) {
   action mark_erased() {
     skip if running
 
+    // allow(unchecked-edit): it's taken as the warning is written, so no refresh can change it
     seen = Seen.of(backup.facts)
     detail = erase_warning(backup, today)
     if await dialog.confirm(
@@ -36,6 +37,7 @@ pub view BackupActions(backup: ListedBackup, today: Date) {
   action remove() {
     skip if running
 
+    // allow(unchecked-edit): it's taken as the warning is written, so no refresh can change it
     seen = Seen.of(backup.facts)
     detail = "This is for a backup that was listed by mistake. {who_needs(backup, today)}"
     if await dialog.confirm(
