@@ -6,6 +6,7 @@ import server/backend { Now, Staff, Tx, User }
 import ./access
 import ./account
 import ./areas
+import ./brief
 import ./history
 import ./needs { Need }
 import ./notices
@@ -96,6 +97,10 @@ export mutation update(
 }
 
 export mutation mark_erased(staff: Staff, edit db: State, edit tx: Tx, seen: Seen<BackupFacts>) {
+  claim if succeeds {
+    brief.was_warned(old db, db, seen.value, (old db).date_at(tx.now))
+  }
+
   id = seen.value.id
   saved = find(db, id)
   if saved.erasure is not none { fail calls.invalid("That backup is already marked erased.") }
@@ -160,6 +165,10 @@ export mutation put_back(_: Staff, edit db: State, seen: Seen<BackupFacts>) {
 
 // This is for a backup that was listed by mistake.
 export mutation remove(staff: Staff, edit db: State, edit tx: Tx, seen: Seen<BackupFacts>) {
+  claim if succeeds {
+    brief.was_warned(old db, db, seen.value, (old db).date_at(tx.now))
+  }
+
   id = seen.value.id
   if db.is_reserved(id) {
     fail calls.invalid("That backup is reserved, so it can't be removed.")
@@ -181,6 +190,14 @@ pub fn find(db: State, id: Str) -> Backup {
 }
 
 fn facts_of(id: Str, backup: Backup, needed_by: [Need]) -> BackupFacts {
+  claim every need in needed_by {
+    if need.is_last { result.last_for.has(need.request_id) }
+  }
+
+  claim every need in needed_by {
+    if need.falls_back_to is some(day) { result.brings_forward is some(it) and it.earliest <= day }
+  }
+
   last_for = needed_by.filter(need => need.is_last).map(need => need.request_id)
   days = needed_by.filter_map(need => need.falls_back_to)
   BackupFacts {

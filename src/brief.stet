@@ -3,6 +3,7 @@
 import time { Date }
 import server/backend { User }
 import server/private_rows
+import ./backups { BackupFacts }
 import ./candidates { Entry }
 import ./rows { Request }
 import ./state { State }
@@ -79,6 +80,34 @@ pub spec fn is_last_erase_date(db: State, day: Date?, counts: fn(Text) -> Bool) 
   last = day else return every id: Text { not counts(id) }
   (any id: Text { counts(id) and erases_on(db, id) == day }) and every id: Text {
     if counts(id) { erases_on(db, id) is some(erased) and erased <= last }
+  }
+}
+
+// Says whether a request has a candidate, besides this backup, that's kept until `day` or later.
+pub spec fn lasts_without(db: State, id: Str, backup_id: Str, day: Date, today: Date) -> Bool {
+  any other: Text {
+    other != backup_id
+      and is_candidate(db, id, other, today)
+      and erases_on(db, other) is some(erased)
+      and day <= erased
+  }
+}
+
+// Says whether an operator who saw these facts was warned of all that the change has cost. Each
+// request that isn't in `last_for` has as long as it had, or at least until the date they were
+// told.
+pub spec fn was_warned(before: State, after: State, seen: BackupFacts, today: Date) -> Bool {
+  every id: Text {
+    every had: Text {
+      if is_candidate(before, id, had, today) and not seen.last_for.has(id) {
+        any kept: Text {
+          is_candidate(after, id, kept, today)
+            and erases_on(before, had) is some(was)
+            and erases_on(after, kept) is some(now)
+            and (was <= now or (seen.brings_forward is some(told) and told.earliest <= now))
+        }
+      }
+    }
   }
 }
 

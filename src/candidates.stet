@@ -67,6 +67,21 @@ pub fn last_chance(candidates: [Entry]) -> Date? {
 
 // If one of these candidates outlasts all the rest, returns its id, and the last chance without it.
 pub fn fallback(candidates: [Entry]) -> (Text, Date)? {
+  claim if result is some((id, day)) {
+    last_chance(candidates.filter(entry => entry.id != id)) == day
+      and last_chance(candidates) is some(last)
+      and day < last
+  }
+
+  // Losing any other leaves none, or leaves one that's kept as long.
+  claim every lost in candidates {
+    result?.0 == lost.id
+      or (every other in candidates { other.id == lost.id })
+      or any other in candidates {
+        other.id != lost.id and other.backup.details.erases_on >= lost.backup.details.erases_on
+      }
+  }
+
   longest = try candidates.max_by(entry => entry.backup.details.erases_on.day_number())
   day = try last_chance(candidates.filter(entry => entry.id != longest.id))
   if day < longest.backup.details.erases_on { (longest.id, day) } else { none }

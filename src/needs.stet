@@ -6,6 +6,7 @@ import ./brief
 import ./candidates { Entry }
 import ./reservations
 import ./state { State }
+import ./summaries
 
 // `is_last` says that the request has no other candidate. If it has others, but they're all erased
 // sooner, `falls_back_to` is its last chance without this one. There's one of these for each backup
@@ -15,7 +16,7 @@ pub data Need { key request_id: Text, is_last: Bool, falls_back_to: Date?, reser
 // The map's keys are the backups' ids. One that has expired counts here as well as a candidate
 // does, since whoever is about to erase it has just found that it's still there.
 pub fn by_backup(db: State, operator: User, today: Date) -> Map<Text, List<Need>> {
-  // No request that could use a backup is left out.
+  // No request that could use a backup is left out, and none has more at stake than it says.
   claim if succeeds {
     every id: Text {
       every backup_id: Text {
@@ -23,6 +24,8 @@ pub fn by_backup(db: State, operator: User, today: Date) -> Map<Text, List<Need>
       }
     }
   }
+
+  claim if succeeds { are_true(db, result, today) }
 
   shelf = db.shelf()
   var needs = Map<Text, List<Need>>()
@@ -33,6 +36,8 @@ pub fn by_backup(db: State, operator: User, today: Date) -> Map<Text, List<Need>
         if brief.would_fit(db, tickets[i].id, backup_id) { lists(needs, backup_id, tickets[i].id) }
       }
     }
+
+    invariant are_true(db, needs, today)
 
     add_needs_of(edit needs, db, ticket, shelf, today)
   }
@@ -49,29 +54,64 @@ fn add_needs_of(
 ) {
   proved require brief.request(db, ticket.id) == ticket.request and brief.is_shelf(db, shelf)
   claim keeps_all(needs, old needs)
+  claim if are_true(db, old needs, today) { are_true(db, needs, today) }
   claim every backup_id: Text {
     if brief.would_fit(db, ticket.id, backup_id) { lists(needs, backup_id, ticket.id) }
   }
 
-  search = db.search_for(ticket.id, ticket.request.details)
-  found = search.candidates(shelf, today)
+  found = summaries.candidates_of(db, ticket, shelf, today)
   fallback = candidates.fallback(found)
-  wanted = found + search.expired(shelf, today)
+  wanted = found + db.search_for(ticket.id, ticket.request.details).expired(shelf, today)
   prove every entry in shelf {
     if brief.would_fit(db, ticket.id, entry.id) { wanted.has(entry) }
   }
 
   for done, entry in wanted {
     invariant keeps_all(needs, old needs)
+    invariant if are_true(db, old needs, today) { are_true(db, needs, today) }
     invariant every i in 0..done { lists(needs, wanted[i].id, ticket.id) }
 
-    needs.get_or_insert(entry.id, []).push(Need {
-      request_id: ticket.id,
-      is_last: found.all(other => other.id == entry.id),
-      falls_back_to: if fallback is some((id, day)) and id == entry.id { day } else { none },
-      reserved_by: reservations.holder_name(db, entry.id, ticket.id),
-    })
+    need = need_of(db, ticket.id, entry.id, found, fallback)
+    prove is_true(db, need, entry.id, today)
+    needs.get_or_insert(entry.id, []).push(need)
   }
+}
+
+// `found` is the request's candidates. Their fallback is passed in so that it's only found once.
+fn need_of(db: State, id: Text, backup_id: Text, found: [Entry], fallback: (Text, Date)?) -> Need {
+  proved require fallback == candidates.fallback(found)
+  claim result.request_id == id
+  claim every today: Date {
+    if brief.are_candidates(db, id, found, today) { is_true(db, result, backup_id, today) }
+  }
+
+  Need {
+    request_id: id,
+    is_last: found.all(other => other.id == backup_id),
+    falls_back_to: if fallback is some((longest, day)) and longest == backup_id {
+      day
+    } else {
+      none
+    },
+    reserved_by: reservations.holder_name(db, backup_id, id),
+  }
+}
+
+spec fn are_true(db: State, needs: Map<Text, List<Need>>, today: Date) -> Bool {
+  every backup_id: Text {
+    if needs.get(backup_id) is some(listed) {
+      every need in listed { is_true(db, need, backup_id, today) }
+    }
+  }
+}
+
+// Says whether the request would be left with at least as long as the need says.
+spec fn is_true(db: State, need: Need, backup_id: Text, today: Date) -> Bool {
+  backup = db.backups.row(backup_id) else return true
+  day = need.falls_back_to else backup.details.erases_on
+  need.is_last
+    or not brief.is_candidate(db, need.request_id, backup_id, today)
+    or brief.lasts_without(db, need.request_id, backup_id, day, today)
 }
 
 spec fn keeps_all(needs: Map<Text, List<Need>>, earlier: Map<Text, List<Need>>) -> Bool {
