@@ -121,6 +121,10 @@ table objection(action: RequestAction, stage: Stage, is_researcher: Bool) -> Str
 // Returns up to `count` of a request's events with their ids, newest first. They start from the
 // one that precedes the id `before`, or else from the newest.
 pub fn history(db: State, user: User, id: Str, before: Text?, count: Size) -> List<(Text, Event)> {
+  claim if succeeds {
+    every (event_id, event) in result { db.event((id, event_id)) == event }
+  }
+
   found = ticket(db, user, id)
   events_before(db.history, user, found.id, before, count)
 }
@@ -133,10 +137,13 @@ fn events_before(
   before: Text?,
   count: Size,
 ) -> List<(Text, Event)> {
+  claim every (event_id, event) in result {
+    events.row((id, event_id)) is some(stored) and read(user, stored) == event
+  }
+
   end = before.map(event_id => (id, event_id))
-  events.all().under(id).before(end).reversed().limit(count).map(row => {
-    stored = row.value()
-    (row.key().1, read(user, stored) else panic("an event has its request's owner"))
+  events.all().under(id).before(end).reversed().limit(count).to_list().map(((key, stored)) => {
+    (key.1, read(user, stored) else panic("an event has its request's owner"))
   })
 }
 

@@ -28,6 +28,9 @@ const page_size = 100
 // has no limit, so nothing may hold all of one.
 export query list(user: User, db: State, id: Text, before: Text?) -> HistoryPage {
   claim if succeeds { result.events.size <= 100 }
+  claim if succeeds {
+    every shown in result.events { is_as_saved(db, id, shown) }
+  }
 
   researcher_id = access.ticket(db, user, id).researcher_id
   var newest = access.history(db, user, id, before, page_size + 1)
@@ -43,6 +46,12 @@ export query list(user: User, db: State, id: Text, before: Text?) -> HistoryPage
   })
 
   HistoryPage { earlier: if has_earlier { events[0].id } else { none }, events }
+}
+
+spec fn is_as_saved(db: State, id: Text, shown: ShownEvent) -> Bool {
+  event = db.event((id, shown.id)) else return false
+  (shown.at, shown.what) == (event.at, event.what)
+    and shown.is_researchers == (db.requests.row(id)?.owner == event.actor_id)
 }
 
 fn old_area_of(db: State, what: Happening) -> Text? {
