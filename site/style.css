@@ -65,7 +65,8 @@ td dialog { text-align: start; white-space: normal }
 .needs li { display: flex; flex-wrap: wrap; align-items: center; gap: 0.2rem 0.4rem; margin: 0; white-space: normal }
 .needs a { overflow-wrap: anywhere }
 .lifetime, .coverage { text-align: end }
-.facts { display: grid; grid-template-columns: 1fr 1fr; gap: 0.9rem 1rem }
+.facts { display: grid; grid-template-columns: 1fr 1fr; grid-auto-flow: dense; gap: 0.9rem 1rem }
+.facts .email { grid-column: 1 / -1 }
 .facts dt { color: var(--muted-foreground); font-size: 0.85rem; font-weight: 400 }
 .facts dd { margin: 0; font-weight: 500; overflow-wrap: anywhere }
 .prose { white-space: pre-wrap; overflow-wrap: anywhere }

@@ -11,7 +11,7 @@ pub view HistoryPanel(request_id: Text, page: HistoryPage, is_newest: Bool, chil
   <section>
     <h2>"History"</h2>
     if page.earlier is some(before) {
-      <button on.click={router.step("/requests/{request_id}?before={before}")}>
+      <button class="link" on.click={router.step("/requests/{request_id}?before={before}")}>
         "Earlier entries"
       </button>
     }
@@ -19,7 +19,7 @@ pub view HistoryPanel(request_id: Text, page: HistoryPage, is_newest: Bool, chil
       for event in page.events { <EventRow happened={event}/> }
     </ol>
     if not is_newest {
-      <button on.click={router.step("/requests/{request_id}")}>"Back to the newest"</button>
+      <button class="link" on.click={router.step("/requests/{request_id}")}>"Back to the newest"</button>
     }
     <div hidden={not is_newest}>children()</div>
   </section>

@@ -69,7 +69,7 @@ view Facts(shown: ShownRequest, email: Text?) {
   <dl class="facts">
     <div><dt>"Asked by"</dt><dd>{shown.summary.researcher}</dd></div>
     if email is some(address) {
-      <div><dt>"Email address"</dt><dd>{address}</dd></div>
+      <div class="email"><dt>"Email address"</dt><dd>{address}</dd></div>
     }
     <div><dt>"Storage area"</dt><dd>{shown.summary.area}</dd></div>
     <div><dt>"Last changed"</dt><dd>{locale.date(shown.details.last_changed)}</dd></div>
