@@ -19,7 +19,9 @@ pub view HistoryPanel(request_id: Text, page: HistoryPage, is_newest: Bool, chil
       for event in page.events { <EventRow happened={event}/> }
     </ol>
     if not is_newest {
-      <button class="link" on.click={router.step("/requests/{request_id}")}>"Back to the newest"</button>
+      <button class="link" on.click={router.step("/requests/{request_id}")}>
+        "Back to the newest"
+      </button>
     }
     <div hidden={not is_newest}>children()</div>
   </section>
