@@ -22,13 +22,28 @@ None.
 - Candidates are listed newest first.
 - The request whose last candidate disappears soonest is first in the queue.
 
+### Unlikely candidates
+- A candidate is unlikely just when a try that counts for its request makes it so. Every other is
+  likely, and the likely last chance is the latest erase date among those.
+- A try that's missing, spoiled, or turned down as damaged too makes every candidate from a later day
+  unlikely, if its backup was taken after the day of the last change. A copy that's turned down as
+  lacking the latest work makes every one from an earlier day unlikely. No other try shows anything.
+- A try counts only for its own request, while that has the path and storage area that it had at the
+  try, and by the dates as they now stand. It counts once its backup is erased, but not once it's
+  undone.
+- A try that was saved before the app learned from tries never counts, even if its copy is turned
+  down afterward.
+- Being unlikely never changes which backups are candidates, their order, the last chance or the
+  queue's usual order.
+
 ### Backups
 - Only operators change the storage areas and the backups. Each marks a backup erased in their own
   name.
 - A backup that one operator has reserved can't be marked erased, or removed, by another. Nor can
   another change its label, its storage areas or the day it was taken.
-- No erasure or removal ends a request's last chance, or brings it forward, without a warning. If
-  the warning has changed since it was shown, the operator is refused and has to look again.
+- No erasure or removal ends a request's last chance or its likely last chance, or brings either
+  forward, without a warning. If the warning has changed since it was shown, the operator is refused
+  and has to look again.
 - An operator reserves in their own name, and only a candidate of an open request. It stays a
   candidate for as long as it's reserved.
 - No operator can end another's reservation, even by closing the request. An admin can, and so can
@@ -68,6 +83,19 @@ None.
 - The queue marks a request once its researcher has written or turned a copy down, until someone
   else does something on that request's screen.
 
+### What the tries show
+- An unlikely candidate looks different in the list and on the timeline, and names a try that makes
+  it so, for the researcher too. It can be reserved and tried, and while it's left the loss can't be
+  accepted.
+- Where the likely last chance is earlier than the last chance, the request's page, the queue and the
+  researcher's list show both. Where there are candidates but none is likely, they say "Only unlikely
+  backups are left". They do both while a copy is waiting too, since it may be turned down.
+- An operator can sort the queue by likely last chance: earliest first, those with none last, and
+  ties in the queue's usual order.
+- Operators see one candidate marked "Try next". Of the likely ones that no other operator has
+  reserved for the request, it's the middle one in the list, or the lower of the middle two. There's
+  no mark while a copy is waiting for an answer.
+
 ### Reservations and tries
 - A backup can be reserved for several requests, but by only one operator for each. If two operators
   have it reserved, neither can mark it erased.
@@ -78,6 +106,9 @@ None.
 - Any operator can undo a try, and the history keeps both the try and the undoing.
 - A good try has to say where the copy is. Until the researcher answers, no other try is recorded
   and the request can't be corrected.
+- A damaged try has to say whether the folder was spoiled or the backup unreadable. Turning a copy
+  down has to say, besides the reason, whether it's damaged too, lacks the latest work, or something
+  else. The list of tries and the history show these choices, and older entries have none.
 - A copy that's turned down stays tried, and so does every backup when a request is corrected.
 
 ### Requests
@@ -109,6 +140,9 @@ None.
 - The dialogs for marking a backup erased and for removing it say how many open requests would have
   no candidate without it. Apart from those, they say how many would keep a candidate but get an
   earlier last chance, and the earliest of those new dates. The operator can still go ahead.
+- Those dialogs also count the open requests that have an unlikely candidate, and whose likely last
+  chance would end or come earlier, unless there are none. A request can be in this count and another.
+  The warning has changed if it's about different requests, even just as many.
 - A backup covers one or more storage areas. It can't be taken in the future, or erased before it's
   taken, and damage can't be noticed in the future or before the last change.
 - Two backups can share a label only if one is marked erased. Storage areas have different names.
