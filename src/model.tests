@@ -188,6 +188,7 @@ fn Model.after_work(self, who: Person, a: Int, t: Int, step: WorkStep) -> Ask? {
       ask.events.push((who, :reserved(label)))
     }
     :release => return @released(ask, who, [t])
+    :record(:damaged) => return none
     :record(outcome) if is_candidate and ask.offer is none and (holder else who) == who => {
       ask.tried[t] = outcome
       _ = ask.held.swap_remove(t)

@@ -21,7 +21,7 @@ test "a researcher is mailed when there's something for them to do, and not at e
     id = desk.ask("/home/ann/secret", -9, -3)
     tapes = ["T1", "T2", "T3"].map(label => desk.add_backup(label, -5, 9))
     desk.ann.send(Server.history.say(id, "Please hurry."))
-    desk.olga.send(desk.trying(id, tapes[0], :damaged))
+    desk.olga.send(desk.trying(id, tapes[0], :spoiled))
     expect mail_to_ann(since).is_empty()
 
     desk.olga.send(desk.trying(id, tapes[1], :good))

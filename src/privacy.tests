@@ -60,7 +60,7 @@ fn Scene.work_on(self, id: Str) -> Reply {
   was = @desk.request(id).details
   _ = ann.send(Server.requests.update(id, Edit.of(was, RequestDetails { ..was, story: "rm -rf" })))
   omar.send(Server.reservations.reserve(id, @tapes[0]))
-  olga.send(@desk.trying(id, @tapes[1], :damaged))
+  olga.send(@desk.trying(id, @tapes[1], :spoiled))
   olga.post_call(@desk.trying(id, @tapes[2], :good))
 }
 

@@ -214,7 +214,7 @@ fn Run.work_on(self, who: Person, a: Int, t: Int) -> List<BackupAction> {
     step: WorkStep = match action {
       :reserve => :reserve
       :release => :release
-      :record_try => :record(:damaged)
+      :record_try => :record(:spoiled)
       :undo_try => :undo
     }
 
@@ -285,7 +285,7 @@ fn Run.draw_work(self, edit rng: Rng, a: Int) -> Step {
   match rng.below(11) {
     0 | 1 => :work(a, aim(edit rng, ask.held.keys(), all), :release)
     2 => :work(a, aim(edit rng, ask.tried.keys(), all), :undo)
-    3..=6 => :work(a, candidate, :record(aim(edit rng, [:good, :damaged], Outcome.all)))
+    3..=6 => :work(a, candidate, :record(aim(edit rng, [:good, :spoiled], Outcome.all)))
     else => :work(a, candidate, :reserve)
   }
 }

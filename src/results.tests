@@ -34,7 +34,7 @@ test "only the researcher confirms a copy, which ends the request and frees its 
     expect desk.backup(fallback).may_erase and desk.backup(fallback).needed_by.is_empty()
     expect refusal(desk.olga, Server.reservations.reserve(id, fallback))
       == "That request has ended."
-    expect refusal(desk.olga, desk.trying(id, fallback, :damaged)) == "That request has ended."
+    expect refusal(desk.olga, desk.trying(id, fallback, :spoiled)) == "That request has ended."
     expect refusal(desk.olga, Server.results.reopen(seen(desk, id)))
       == "Only the researcher who asked can do that."
   })

@@ -77,7 +77,10 @@ pub data Request {
 
 pub data Reservation { operator_id: Text }
 
-pub type Outcome = good | damaged | missing
+// A damaged try is `spoiled` or `unreadable`. Only those that were saved before it had to say which
+// are just `damaged`.
+pub type Outcome = good | damaged | missing | spoiled | unreadable
+
 pub data Try { outcome: Outcome, operator_id: Text }
 
 // ## History

@@ -27,6 +27,13 @@ export mutation record(
   reservations.check_is_candidate(db, ticket, backup_id, db.date_at(tx.now))
   check_is_free_to_try(db, ticket, backup_id, tx.user_id)
   looked_for.check_unchanged(ticket.request.details)
+  if outcome is :damaged {
+    fail calls.invalid(
+      "Say whether the folder was spoiled or the backup was unreadable.",
+      field: "outcome",
+    )
+  }
+
   if outcome is :good {
     if note.is_blank() {
       fail calls.invalid("Tell the researcher where to find the copy.", field: "note")

@@ -15,7 +15,7 @@ test "a tried backup stops being a candidate for that request alone, until the t
     tape = desk.add_backup("T1", -5, 20)
     desk.add_backup("T2", -6, 2)
     desk.olga.send(Server.reservations.reserve(id, tape))
-    desk.olga.send(desk.trying(id, tape, :damaged))
+    desk.olga.send(desk.trying(id, tape, :spoiled))
     expect desk.request(id).summary.last_chance == day(2)
     expect desk.request(id).summary.operators.is_empty()
     expect desk.request(other).summary.last_chance == day(20)
@@ -24,7 +24,7 @@ test "a tried backup stops being a candidate for that request alone, until the t
     expect refusal(desk.omar, Server.backups.remove(Seen.of(desk.backup(tape).facts)))
       == "That backup has been tried for a request, so it has to stay listed."
 
-    desk.omar.send(Server.tries.undo(id, tape, Seen.of(Outcome.damaged)))
+    desk.omar.send(Server.tries.undo(id, tape, Seen.of(Outcome.spoiled)))
     expect desk.request(id).summary.last_chance == day(20)
   })
 }
@@ -77,7 +77,7 @@ test "a good try waits for the researcher, and undoing it takes the offer back" 
 test "when two operators record a try of one backup at once, the second is told" {
   play(() => {
     desk = open_desk()
-    call = desk.trying(desk.ask("/home/ann/thesis", -9, -3), desk.add_backup("T1", -5, 9), :damaged)
+    call = desk.trying(desk.ask("/home/ann/thesis", -9, -3), desk.add_backup("T1", -5, 9), :spoiled)
     answers = tasks.map([copy desk.olga, copy desk.omar], operator => refusal(operator, call))
     expect answers.sorted() == ["", "That backup has already been tried for this request."]
   })
@@ -93,7 +93,7 @@ test "an operator works down the candidates until one is good, and undoes a slip
     }
 
     tab = desk.olga.open_tab("/requests/{desk.ask("/home/ann/thesis", -9, -3)}")
-    for (label, outcome) in [("Wed", "Damaged"), ("Mon", "Missing"), ("Tue", "Good")] {
+    for (label, outcome) in [("Wed", "Damaged (spoiled)"), ("Mon", "Missing"), ("Tue", "Good")] {
       tab.click("Record a try of {label}")
       tab.click(outcome)
       tab.click("Record")
@@ -103,7 +103,7 @@ test "an operator works down the candidates until one is good, and undoes a slip
     tab.type("Note for the researcher", "It's in /restores/ann.")
     tab.click("Record")
     expect tab.texts(css(".tried .label")) == ["Wed", "Tue", "Mon"]
-    expect tab.texts(css(".tried .badge")) == ["Damaged", "Good", "Missing"]
+    expect tab.texts(css(".tried .badge")) == ["Damaged (spoiled)", "Good", "Missing"]
     expect tab.count(css(".track .failed")) == 2 and tab.count(css(".track .good")) == 1
 
     tab.click("Undo the try of Mon")
@@ -111,11 +111,29 @@ test "an operator works down the candidates until one is good, and undoes a slip
     expect tab.texts(css(".candidates .label")) == ["Mon"]
     expect tab.is_visible("Reserve Mon") and not tab.is_visible("Record a try of Mon")
     expect tab.texts(css(".deed"))[1..] == [
-      "olga tried Wed: damaged",
+      "olga tried Wed: damaged (spoiled)",
       "olga tried Mon: missing",
       "olga tried Tue: good",
       "olga undid the try of Mon",
     ]
+  })
+}
+
+test "a damaged try has to say which kind, and the list and the history show it" with test_tabs {
+  play(() => {
+    desk = open_desk()
+    (id, tape) = (desk.ask("/home/ann/thesis", -9, -3), desk.add_backup("T1", -5, 9))
+    expect refusal(desk.olga, desk.trying(id, tape, :damaged))
+      == "Say whether the folder was spoiled or the backup was unreadable."
+
+    tab = desk.olga.open_tab("/requests/{id}")
+    tab.click("Record a try of T1")
+    expect tab.texts(css(".outcomes strong"))
+      == ["Good", "Damaged (spoiled)", "Damaged (unreadable)", "Missing"]
+    tab.click("Damaged (unreadable)")
+    tab.click("Record")
+    expect tab.texts(css(".tried .badge")) == ["Damaged (unreadable)"]
+    expect tab.texts(css(".deed"))[1..] == ["olga tried T1: damaged (unreadable)"]
   })
 }
 

@@ -4,6 +4,7 @@ import router
 import widgets/relative_time { RelativeTime }
 import ../../src/history { HistoryPage, ShownEvent }
 import ../../src/rows { RequestDetails }
+import ./try_dialog { outcome_label }
 
 // Earlier entries take the place of the newest, since a browser couldn't hold them all either. The
 // children go after the newest only, where whatever is sent will appear.
@@ -72,7 +73,7 @@ fn describe(happened: ShownEvent) -> (Text, Text) {
     :reserved(label) => ("reserved {label}", "")
     :released(label) => ("released {label}", "")
     :erased(label) => ("marked {label} erased", "")
-    :tried(label, outcome, note) => ("tried {label}: {outcome.name}", note)
+    :tried(label, outcome, note) => ("tried {label}: {outcome_label(outcome).lower_ascii()}", note)
     :undid_try(label) => ("undid the try of {label}", "")
     :confirmed => ("confirmed that the folder is back", "")
     :turned_down(reason) => ("turned the copy down", reason)

@@ -22,7 +22,7 @@ pub view TryDialog(shown: ShownRequest, backup: ShownBackup, on.close) {
         <p class="path">{shown.details.folder}</p>
       </hgroup>
       <fieldset class="outcomes" aria-label="Outcome">
-        for outcome in Outcome.all {
+        for outcome in [Outcome.good, :spoiled, :unreadable, :missing] {
           <label>
             <input
               type="radio"
@@ -53,11 +53,15 @@ pub view TryDialog(shown: ShownRequest, backup: ShownBackup, on.close) {
 pub table outcome_label(outcome: Outcome) -> Str {
   :good    => "Good"
   :damaged => "Damaged"
+  :spoiled => "Damaged (spoiled)"
+  :unreadable => "Damaged (unreadable)"
   :missing => "Missing"
 }
 
 table meaning(outcome: Outcome) -> Str {
   :good    => "The folder is restored, for the researcher to check."
   :damaged => "The folder is there, but it's spoiled or can't be read."
+  :spoiled => "The folder is there, but it's spoiled."
+  :unreadable => "The backup can't be read."
   :missing => "The folder isn't in this backup."
 }
