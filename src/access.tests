@@ -10,7 +10,7 @@ import ./people { invited }
 import ./requests
 import ./reservations
 import ./results
-import ./rows { AreaDetails, RequestDetails }
+import ./rows { AreaDetails, Complaint, RequestDetails }
 import ./tries
 
 // This fails if a user can see or change what's another's, or use what's only for staff. It finds
@@ -62,7 +62,7 @@ fn set_up_users(name: Str) -> Customer {
 fn add_requests(user: TestClient, operator: TestClient, name: Str) {
   backup = copy operator.send(Server.backups.list(false)).backups[0].facts
   details = request_details("/home/{name}", backup.details.area_ids[0], -9, -1)
-  ids = List.filled_by(4, _ => user.send(Server.requests.add(details)))
+  ids = List.filled_by(6, _ => user.send(Server.requests.add(details)))
   for id in ids[1..] {
     operator.send(Server.tries.record(id, backup.id, Seen.of(details), :good, "In /tmp/{name}"))
   }
@@ -75,7 +75,10 @@ fn add_requests(user: TestClient, operator: TestClient, name: Str) {
   user.send(Server.results.accept_loss(Seen.of(user.send(Server.requests.one(hopeless)).situation)))
 
   situations = ids.map(id => Seen.of(user.send(Server.requests.one(id)).situation))
-  user.send(Server.results.turn_down(situations[1], "That isn't {name}'s."))
+  for i, complaint in Complaint.all {
+    user.send(Server.results.turn_down(situations[3 + i], complaint, "That isn't {name}'s."))
+  }
+
   user.send(Server.results.confirm(situations[2]))
   user.send(Server.results.reopen(Seen.of(user.send(Server.requests.one(ids[2])).situation)))
 }

@@ -6,7 +6,7 @@ import ./backups
 import ./brief
 import ./candidates { Entry, Search, Standing }
 import ./reservations
-import ./rows { BackupDetails, Outcome }
+import ./rows { BackupDetails, Complaint, Outcome }
 import ./state { State }
 import ./summaries
 
@@ -19,6 +19,7 @@ pub data ShownBackup {
   standing: Standing,
   reserved_by: Text?,
   outcome: Outcome?,
+  complaint: Complaint?,
   may: List<BackupAction>,
 }
 
@@ -116,6 +117,7 @@ export query outlook(
 
 fn shown(db: State, user: User, ticket: Ticket, entry: Entry, standing: Standing) -> ShownBackup {
   BackupDetails { label, taken_on, erases_on, .. } = entry.backup.details
+  made = db.tries.get((ticket.id, entry.id))
   ShownBackup {
     id: entry.id,
     label,
@@ -124,7 +126,8 @@ fn shown(db: State, user: User, ticket: Ticket, entry: Entry, standing: Standing
     location: access.location_of(user, entry.backup),
     standing,
     reserved_by: reservations.holder_name(db, entry.id, ticket.id),
-    outcome: db.tries.get((ticket.id, entry.id))?.outcome,
+    outcome: made?.outcome,
+    complaint: made?.complaint,
     may: access.backup_actions(db, user, ticket, entry.id, standing),
   }
 }

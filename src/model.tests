@@ -2,7 +2,7 @@
 // kept apart from the server's code on purpose, and shares only the types of what's sent.
 import time { Date }
 import ./desk { day }
-import ./rows { BackupDetails, Ending, Happening, Outcome, RequestDetails }
+import ./rows { BackupDetails, Complaint, Ending, Happening, Outcome, RequestDetails }
 import ./summaries { Stage }
 
 pub type Person = ann | bo | olga | omar | admin
@@ -16,6 +16,7 @@ pub data Ask {
   owner: Person,
   details: RequestDetails,
   tried: Map<Int, Outcome> = Map(),
+  complaints: Map<Int, Complaint> = Map(),
   held: Map<Int, Person> = Map(),
   offer: Int? = none,
   ending: Ending? = none,
@@ -89,7 +90,7 @@ pub type AskStep =
   | correct(RequestDetails)
   | say
   | confirm
-  | turn_down
+  | turn_down(Complaint)
   | accept_loss
   | close
   | reopen
@@ -126,7 +127,7 @@ pub fn Model.after(self, who: Person, step: Step) -> Model? {
   if step is :on_ask(a, _) | :work(a, _, _) and next.asks[a] != @asks[a] {
     if who != @asks[a].owner {
       next.asks[a].is_unanswered = false
-    } else if step is :on_ask(_, :say | :turn_down) {
+    } else if step is :on_ask(_, :say | :turn_down(_)) {
       next.asks[a].is_unanswered = true
     }
   }
@@ -197,6 +198,7 @@ fn Model.after_work(self, who: Person, a: Int, t: Int, step: WorkStep) -> Ask? {
     }
     :undo if ask.ending is none => if ask.tried.swap_remove(t) is not none {
       if ask.offer == t { ask.offer = none }
+      _ = ask.complaints.swap_remove(t)
       ask.events.push((who, :undid_try(label)))
     }
     else => return none
@@ -215,9 +217,10 @@ fn Model.after_ask_step(self, who: Person, a: Int, step: AskStep) -> Ask? {
     }
     :say if is_open => ask.events.push((who, :said(words)))
     :confirm if is_own and stage is :to_confirm => ask.end(who, :recovered, :confirmed)
-    :turn_down if is_own and stage is :to_confirm => {
+    :turn_down(complaint) if is_own and stage is :to_confirm => {
+      ask.complaints[try ask.offer] = complaint
       ask.offer = none
-      ask.events.push((who, :turned_down(words)))
+      ask.events.push((who, :turned_down_as(complaint, words)))
     }
     :accept_loss if is_own and stage is :nothing_left => ask.end(who, :lost, :accepted_loss)
     :close if is_open => ask.end(who, :closed, :closed(words))

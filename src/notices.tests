@@ -26,7 +26,9 @@ test "a researcher is mailed when there's something for them to do, and not at e
 
     desk.olga.send(desk.trying(id, tapes[1], :good))
     expect mail_to_ann(since) == ["A copy of your folder is ready to check."]
-    desk.ann.send(Server.results.turn_down(Seen.of(desk.request(id).situation), "It's empty."))
+    desk.ann.send(
+      Server.results.turn_down(Seen.of(desk.request(id).situation), :damaged_too, "It's empty.")
+    )
     desk.olga.send(desk.trying(id, tapes[2], :missing))
     expect mail_to_ann(since)[1..] == ["The last backup has been tried, without a good copy."]
     desk.olga.send(Server.history.say(id, "Sorry about the secret folder."))

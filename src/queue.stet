@@ -59,7 +59,7 @@ fn is_unanswered(db: State, operator: User, ticket: Ticket) -> Bool {
 // backup is marked erased from another screen, so that shows nothing.
 fn takes_a_turn(ticket: Ticket, event: Event) -> Bool {
   if event.actor_id == ticket.researcher_id {
-    event.what is :said(_) | :turned_down(_)
+    event.what is :said(_) | :turned_down(_) | :turned_down_as(_, _)
   } else {
     event.what is not :erased(_)
   }

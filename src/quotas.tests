@@ -31,7 +31,7 @@ test "someone who has lost a whole lab's folders can see all fifty through in on
       _ = desk.ann.send(Server.requests.update(id, correction(desk, id)))
       desk.ann.send(Server.history.say(id, "It's urgent."))
       desk.olga.send(desk.trying(id, tapes[0], :good))
-      desk.ann.send(Server.results.turn_down(seen(desk, id), "That's too old."))
+      desk.ann.send(Server.results.turn_down(seen(desk, id), :lacks_latest_work, "That's too old."))
       desk.olga.send(desk.trying(id, tapes[1], :good))
       desk.ann.send(Server.history.say(id, "Thank you."))
       desk.ann.send(Server.results.confirm(seen(desk, id)))
@@ -75,7 +75,7 @@ test "a researcher who has written too much can still answer and close, and writ
     desk.olga.send(Server.reservations.reserve(ids[0], tapes[1]))
     for id in ids { desk.olga.send(desk.trying(id, tapes[0], :good)) }
     desk.ann.send(Server.results.confirm(seen(desk, ids[0])))
-    desk.ann.send(Server.results.turn_down(seen(desk, ids[1]), "It's empty."))
+    desk.ann.send(Server.results.turn_down(seen(desk, ids[1]), :damaged_too, "It's empty."))
     desk.ann.send(Server.results.close(seen(desk, ids[1]), ""))
     reopening = Server.results.reopen(seen(desk, ids[1]))
     expect refusal(desk.ann, reopening) == too_much

@@ -14,7 +14,7 @@ import ./queue
 import ./requests
 import ./reservations
 import ./results
-import ./rows { BackupDetails, Outcome, RequestDetails }
+import ./rows { BackupDetails, Complaint, Outcome, RequestDetails }
 import ./tries
 
 // The ids are the server's, in the order of the model's tapes and asks.
@@ -99,7 +99,7 @@ fn Run.send_ask_step(self, client: TestClient, a: Int, step: AskStep) {
     :correct(new) => _ = client.send(Server.requests.update(id, Edit.of(was, new)))
     :say => client.send(Server.history.say(id, words))
     :confirm => client.send(Server.results.confirm(seen))
-    :turn_down => client.send(Server.results.turn_down(seen, words))
+    :turn_down(complaint) => client.send(Server.results.turn_down(seen, complaint, words))
     :accept_loss => client.send(Server.results.accept_loss(seen))
     :close => client.send(Server.results.close(seen, words))
     :reopen => client.send(Server.results.reopen(seen))
@@ -181,8 +181,10 @@ fn Run.expect_same_request(self, who: Person, a: Int) {
   found = client.send(Server.findings.for_request(id))
   expect found.candidates.map(it => (it.id, it.reserved_by, it.may)) == @model.candidates(ask)
     .map(t => (@tape_ids[t], ask.held.get(t).map(name_of), @work_on(viewer, a, t)))
-  expect found.tried.sorted_by(it => it.id).map(it => (it.id, it.outcome, it.may))
-    == ask.tried.keys().sorted().map(t => (@tape_ids[t], ask.tried.get(t), @work_on(viewer, a, t)))
+  expect found.tried.sorted_by(it => it.id).map(it => (it.id, it.outcome, it.complaint, it.may))
+    == ask.tried.keys()
+      .sorted()
+      .map(t => (@tape_ids[t], ask.tried.get(t), ask.complaints.get(t), @work_on(viewer, a, t)))
 }
 
 fn Run.expect_same_mail(self, since: Checkpoint) {
@@ -198,7 +200,7 @@ fn Run.is_offered(self, who: Person, a: Int, action: RequestAction) -> Bool {
   step: AskStep = match action {
     :correct => :correct(@model.asks[a].details)
     :confirm => :confirm
-    :turn_down => :turn_down
+    :turn_down => :turn_down(:something_else)
     :accept_loss => :accept_loss
     :reopen => :reopen
     // This is offered even if another's reservation is in the way, and the refusal says whose.
@@ -292,8 +294,9 @@ fn Run.draw_work(self, edit rng: Rng, a: Int) -> Step {
 
 fn Run.draw_ask_step(self, edit rng: Rng, a: Int) -> Step {
   correct = AskStep.correct(@draw_request(edit rng))
+  turn_down = AskStep.turn_down(pick(edit rng, Complaint.all))
   likely: List<AskStep> = match @model.stage(@model.asks[a]) {
-    :to_confirm => [:confirm, :confirm, :turn_down]
+    :to_confirm => [:confirm, :confirm, turn_down]
     :nothing_left => [:accept_loss, correct]
     :queued | :in_progress => [correct, correct, :close, :say]
     :recovered | :lost | :closed => [:reopen]
@@ -303,7 +306,7 @@ fn Run.draw_ask_step(self, edit rng: Rng, a: Int) -> Step {
     correct,
     :say,
     :confirm,
-    :turn_down,
+    turn_down,
     :accept_loss,
     :close,
     :reopen,

@@ -6,7 +6,7 @@ import ./history
 import ./notices
 import ./quotas
 import ./reservations
-import ./rows { Ending, Message, Note }
+import ./rows { Complaint, Ending, Message, Note }
 import ./state { State }
 import ./summaries { Situation }
 
@@ -22,12 +22,14 @@ export mutation turn_down(
   edit db: State,
   edit tx: Tx,
   seen: Seen<Situation>,
+  complaint: Complaint,
   reason: Message,
 ) {
   var ticket = decide(db, user, tx, seen, :turn_down)
-  ticket.request.restore = none
+  restore = ticket.request.restore.take() else panic("only a copy that's waiting is turned down")
+  _ = db.tries.update((ticket.id, restore.backup_id), made => made.complaint = complaint)
   ticket.save(edit db)
-  history.record(edit db, edit tx, ticket, :turned_down(reason))
+  history.record(edit db, edit tx, ticket, :turned_down_as(complaint, reason))
 }
 
 export mutation accept_loss(user: User, edit db: State, edit tx: Tx, seen: Seen<Situation>) {

@@ -44,7 +44,7 @@ test "a copy that's turned down stays tried, and an old screen can't confirm the
   play(() => {
     (desk, id, fallback) = with_a_good_copy()
     stale = Server.results.confirm(seen(desk, id))
-    desk.ann.send(Server.results.turn_down(seen(desk, id), "Chapter 4 is empty."))
+    desk.ann.send(Server.results.turn_down(seen(desk, id), :damaged_too, "Chapter 4 is empty."))
     expect desk.request(id).summary.erase_dates.size == 1
     expect refusal(desk.ann, stale) == "No copy is waiting for an answer."
     desk.olga.send(desk.trying(id, fallback, :good))
@@ -117,6 +117,7 @@ test "a researcher turns one copy down, and confirms the next" with test_tabs {
       == ["It was restored from T1, as it was on Feb 24.", "See /restores/ann"]
     hers.click("No, keep looking")
     hers.type("What's wrong with this copy?", "Chapter 4 is empty.")
+    hers.click("It's damaged too")
     hers.click("Turn it down")
     expect hers.is_visible("1 backup could hold a good copy. The last chance is Mar 10.")
 
@@ -125,9 +126,32 @@ test "a researcher turns one copy down, and confirms the next" with test_tabs {
     hers.reload()
     hers.click("Yes, that's my folder")
     expect hers.is_visible("The folder is back")
-    expect hers.texts(css(".tried .badge")) == ["Good, but turned down", "Good"]
+    expect hers.texts(css(".tried .badge")) == ["Good, but turned down: damaged too", "Good"]
     theirs.click("Ended")
     expect column(theirs, 1) == ["thesis ann"] and column(theirs, 3) == ["Recovered"]
+  })
+}
+
+test "turning a copy down has to say which way it's wrong, and the page shows that" with test_tabs {
+  (choice, words) = each(
+    ("It's damaged too", "damaged too"),
+    ("It lacks my latest work", "lacks the latest work"),
+    ("Something else", "something else"),
+  )
+
+  play(() => {
+    (desk, id, _) = with_a_good_copy()
+    tab = desk.ann.open_tab("/requests/{id}")
+    tab.click("No, keep looking")
+    tab.type("What's wrong with this copy?", "Look at chapter 4.")
+    tab.click("Turn it down")
+    expect desk.request(id).summary.stage is :to_confirm
+
+    tab.click(choice)
+    tab.click("Turn it down")
+    expect tab.texts(css(".tried .badge")) == ["Good, but turned down: {words}"]
+    expect tab.texts(css(".deed"))[2..] == ["ann Researcher turned the copy down: {words}"]
+    expect tab.is_visible("Look at chapter 4.")
   })
 }
 

@@ -81,7 +81,10 @@ pub data Reservation { operator_id: Text }
 // are just `damaged`.
 pub type Outcome = good | damaged | missing | spoiled | unreadable
 
-pub data Try { outcome: Outcome, operator_id: Text }
+// What a researcher says is wrong with a copy that they turn down.
+pub type Complaint = damaged_too | lacks_latest_work | something_else
+
+pub data Try { outcome: Outcome, operator_id: Text, complaint: Complaint? = none }
 
 // ## History
 
@@ -98,9 +101,10 @@ pub type Happening =
   | tried(Label, Outcome, Note)
   | undid_try(Label)
   | confirmed
-  | turned_down(Message)
+  | turned_down(Message)  // This is only in histories from before there were complaints.
   | accepted_loss
   | closed(Note)
   | reopened
+  | turned_down_as(Complaint, Message)
 
 pub data Event { actor_id: Text, at: Moment, what: Happening }

@@ -339,6 +339,31 @@ test "a copy is offered once, and only its researcher turns it down" {
   }) == ""
 }
 
+fn complain(edit db: State, backup_id: Str) {
+  _ = db.tries.update(("thesis", backup_id), made => made.complaint = :damaged_too)
+}
+
+fn turn_down(edit db: State, backup_id: Str) {
+  complain(edit db, backup_id)
+  withdraw(edit db)
+}
+
+// Starts with a copy from "tape" waiting for Ann's answer.
+fn broken_with_a_copy(caller: Person, make_edit: fn(edit State)) -> Text {
+  broken_after(db => restore_from(edit db, "tape", :good), caller, make_edit)
+}
+
+test "only its researcher says what's wrong with a copy, as they turn it down" {
+  rule = "only its researcher says what's wrong with a copy, as they turn it down"
+  expect broken_with_a_copy(ann, db => turn_down(edit db, "tape")) == ""
+  expect broken_with_a_copy(ann, db => turn_down(edit db, "tried")) == rule
+  expect broken_with_a_copy(each(ann, bo, olga), db => complain(edit db, "tape")) == rule
+  expect broken_with_a_copy(ann, db => {
+    turn_down(edit db, "tape")
+    _ = db.tries.update(("thesis", "tape"), made => made.outcome = :missing)
+  }) == "an operator tries only a candidate, in their own name"
+}
+
 fn end_as(edit db: State, ending: Ending, actor_id: Str = "ann") {
   db.requests.put("thesis", Private("ann", Request { ..thesis, ending }))
   release(edit db, actor_id)

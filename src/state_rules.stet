@@ -141,24 +141,24 @@ pub State is saved_state.Stored {
       tx.keeps_rule("only its operator, its researcher or an admin ends a reservation", fair_ends)
     proved require ending
 
-    fair_tries = tries.all_changes(before.tries, ((id, backup_id), _, new_row) => {
-      made = new_row else return true
+    fair_tries = tries.all_changes(before.tries, ((id, backup_id), old_row, new_row) => {
+      made = recorded(old_row, new_row) else return true
       is_operator and made.operator_id == caller and before.is_candidate(id, backup_id, today)
     })
 
     trying = tx.keeps_rule("an operator tries only a candidate, in their own name", fair_tries)
     proved require trying
 
-    free_to_try = tries.all_changes(before.tries, ((id, backup_id), _, new_row) => {
+    free_to_try = tries.all_changes(before.tries, ((id, backup_id), old_row, new_row) => {
       holder_id = before.reservations.get((backup_id, id))?.operator_id
-      new_row is none or holder_id is none or holder_id == caller
+      recorded(old_row, new_row) is none or holder_id is none or holder_id == caller
     })
 
     yielding = tx.keeps_rule("nobody records a try over another's reservation", free_to_try)
     proved require yielding
 
-    none_waiting = tries.all_changes(before.tries, ((id, _), _, new_row) => {
-      new_row is none or before.request(id)?.restore is none
+    none_waiting = tries.all_changes(before.tries, ((id, _), old_row, new_row) => {
+      recorded(old_row, new_row) is none or before.request(id)?.restore is none
     })
 
     waiting = tx.keeps_rule("no try is recorded while a copy waits for an answer", none_waiting)
@@ -171,6 +171,19 @@ pub State is saved_state.Stored {
     undoing =
       tx.keeps_rule("only an operator undoes a try, and only on an open request", fair_undoing)
     proved require undoing
+
+    fair_complaints = tries.all_changes(before.tries, ((id, backup_id), old_row, new_row) => {
+      if new_row is none or new_row?.complaint == old_row?.complaint { return true }
+      before.requests.get(id)?.owner == caller
+        and before.request(id)?.restore?.backup_id == backup_id
+        and after.request(id)?.restore is none
+    })
+
+    complaining = tx.keeps_rule(
+      "only its researcher says what's wrong with a copy, as they turn it down",
+      fair_complaints,
+    )
+    proved require complaining
 
     // ## History
 
@@ -189,9 +202,10 @@ pub State is saved_state.Stored {
     )
     proved require signing
 
-    told_tries = tries.all_changes(before.tries, ((id, backup_id), _, new_row) => {
-      deed = if new_row is some(made) { Deed.tried(made.outcome) } else { Deed.undid_try }
-      after.tells_of(before, id, backup_id, deed)
+    told_tries = tries.all_changes(before.tries, ((id, backup_id), old_row, new_row) => {
+      if new_row is none { return after.tells_of(before, id, backup_id, :undid_try) }
+      made = recorded(old_row, new_row) else return true
+      after.tells_of(before, id, backup_id, :tried(made.outcome))
     })
 
     telling_tries = tx.keeps_rule("a try, or its undoing, is added to the history", told_tries)
@@ -312,6 +326,13 @@ fn is_same_copy(was: BackupDetails, now: BackupDetails) -> Bool {
   label == now.label and taken_on == now.taken_on and rows.are_same_areas(area_ids, now.area_ids)
 }
 
+// Returns the try that a change to a row records. Turning its copy down doesn't record it again.
+fn recorded(old_row: Try?, new_row: Try?) -> Try? {
+  made = try new_row
+  if old_row is some(was) and made == Try { ..was, complaint: made.complaint } { return none }
+  made
+}
+
 // Returns what a researcher has confirmed, if anything.
 fn result_in(row: Private<Request>?) -> (Ending, Restore?)? {
   request = try opened(row)
@@ -323,7 +344,12 @@ fn is_open(row: Private<Request>?) -> Bool { opened(row) is some(it) and it.endi
 
 // Each of these uses up an open request, a copy or a reservation, so they need no quota.
 fn winds_up(what: Happening) -> Bool {
-  what is :confirmed | :turned_down(_) | :accepted_loss | :closed(_) | :released(_)
+  what is :confirmed
+    | :turned_down(_)
+    | :turned_down_as(_, _)
+    | :accepted_loss
+    | :closed(_)
+    | :released(_)
 }
 
 fn opened(row: Private<Request>?) -> Request? { inside(try row) }

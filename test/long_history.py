@@ -50,7 +50,7 @@ def use_every_route(id, details):
     timed("tries/record", **good_try)
     decide("confirm", id)
     decide("reopen", id)
-    decide("turn_down", id, reason="It's empty.")
+    decide("turn_down", id, complaint="damaged_too", reason="It's empty.")
     timed("tries/undo", id=id, backup_id=tape, outcome="good")
 
     timed("reservations/reserve", id=id, backup_id=tape)

@@ -4,6 +4,7 @@ import router
 import widgets/relative_time { RelativeTime }
 import ../../src/history { HistoryPage, ShownEvent }
 import ../../src/rows { RequestDetails }
+import ./reason_dialogs { complaint_label }
 import ./try_dialog { outcome_label }
 
 // Earlier entries take the place of the newest, since a browser couldn't hold them all either. The
@@ -76,6 +77,7 @@ fn describe(happened: ShownEvent) -> (Text, Text) {
     :tried(label, outcome, note) => ("tried {label}: {outcome_label(outcome).lower_ascii()}", note)
     :undid_try(label) => ("undid the try of {label}", "")
     :confirmed => ("confirmed that the folder is back", "")
+    :turned_down_as(it, reason) => ("turned the copy down: {complaint_label(it)}", reason)
     :turned_down(reason) => ("turned the copy down", reason)
     :accepted_loss => ("accepted that the folder is lost", "")
     :closed(reason) => ("closed the request", reason)

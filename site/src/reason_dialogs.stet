@@ -2,6 +2,7 @@
 import calls
 import widgets/dialog
 import ../../src/results
+import ../../src/rows { Complaint }
 import ../../src/summaries { Situation }
 
 pub view TurnDownDialog(situation: Situation, on.close) {
@@ -16,6 +17,14 @@ pub view TurnDownDialog(situation: Situation, on.close) {
     >
       <h2>"Keep looking"</h2>
       <p>"Your request goes back in the queue, with any candidates that are left."</p>
+      <fieldset class="outcomes" aria-label="The kind of problem">
+        for complaint in Complaint.all {
+          <label>
+            <input type="radio" name="complaint" value={complaint} required/>
+            {choice_label(complaint)}
+          </label>
+        }
+      </fieldset>
       <ReasonFields
         label="What's wrong with this copy?"
         accept="Turn it down"
@@ -23,6 +32,18 @@ pub view TurnDownDialog(situation: Situation, on.close) {
       />
     </form>
   </dialog.AlertDialog>
+}
+
+table choice_label(complaint: Complaint) -> Str {
+  :damaged_too       => "It's damaged too"
+  :lacks_latest_work => "It lacks my latest work"
+  :something_else    => "Something else"
+}
+
+pub table complaint_label(complaint: Complaint) -> Str {
+  :damaged_too       => "damaged too"
+  :lacks_latest_work => "lacks the latest work"
+  :something_else    => "something else"
 }
 
 pub view CloseDialog(situation: Situation, is_mine: Bool, on.close) {

@@ -6,6 +6,7 @@ import ../../src/requests { ShownRequest }
 import ../../src/rows { Outcome }
 import ../../src/tries
 import ./candidate_list { BackupName }
+import ./reason_dialogs { complaint_label }
 import ./try_dialog { outcome_label }
 
 pub view Tried(shown: ShownRequest, backups: List<ShownBackup>) {
@@ -40,7 +41,10 @@ view TriedRow(shown: ShownRequest, backup: ShownBackup, outcome: Outcome) {
   <li tabindex="-1">
     <div><BackupName backup={backup} today={shown.today}/></div>
     if @is_turned_down {
-      <span class="badge warning">"Good, but turned down"</span>
+      <span class="badge warning">
+        "Good, but turned down"
+        if backup.complaint is some(complaint) { ": {complaint_label(complaint)}" }
+      </span>
     } else {
       <span class="badge {if outcome is :good { "success" } else { "danger" }}">
         {outcome_label(outcome)}
