@@ -7,7 +7,7 @@ import server/store
 import ./brief
 import ./candidates { Standing }
 import ./roles
-import ./rows { Backup, Event, Request, Reservation }
+import ./rows { Backup, Event, Place, Request, Reservation }
 import ./state { EventIndexes, State }
 import ./summaries { Stage }
 
@@ -29,6 +29,11 @@ pub fn Ticket.save(self, edit db: State) {
   claim db.requests.row(@id)?.owner == @researcher_id and brief.request(db, @id) == @request
 
   db.requests.put(@id, Private(@researcher_id, @request))
+}
+
+// Returns where the request says to look. Two of these can be compared without opening either.
+pub fn Ticket.place(self) -> Private<Place> {
+  Private(@researcher_id, Place { folder: @request.details.folder, area_id: @request.details.area_id })
 }
 
 // Someone else's request gets the same answer as one that doesn't exist.

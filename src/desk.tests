@@ -9,7 +9,8 @@ import ./backups { ListedBackup }
 import ./history { ShownEvent }
 import ./people { invited }
 import ./requests { ShownRequest }
-import ./rows { AreaDetails, BackupDetails, Happening, Note, Outcome, RequestDetails }
+import ./results
+import ./rows { AreaDetails, BackupDetails, Complaint, Happening, Note, Outcome, RequestDetails }
 import ./tries
 
 // Ann and Bo are researchers, and Olga and Omar are operators. The areas are known by their ids.
@@ -138,4 +139,35 @@ pub fn Desk.erase(self, backup_id: Str) {
 
 pub fn Desk.remove(self, backup_id: Str) {
   @olga.send(Server.backups.remove(Seen.of(@backup(backup_id).facts)))
+}
+
+// ## The hunt for it
+// This is the same request on the same day, but with seven candidates. `tapes` has their ids.
+
+pub data Hunt { desk: Desk, id: Text, tapes: Map<Text, Text> }
+
+pub fn start_hunt() -> Hunt {
+  move_clock(24h * january(8))
+  desk = open_desk()
+  var tapes = Map<Text, Text>()
+  tapes["Monthly"] = desk.add_backup("Monthly", january(5), november_4)
+  for i, label in ["J4", "J3", "J2", "J1", "D31", "D30"] {
+    tapes[label] = desk.add_backup(label, january(4 - i), january(14 - i))
+  }
+
+  Hunt { id: desk.ask("/home/ann/thesis", january(-1), january(7)), tapes, desk }
+}
+
+pub fn Hunt.tape(self, label: Str) -> Text { @tapes.get(label) else panic("no such backup") }
+
+pub fn Hunt.record(self, label: Str, outcome: Outcome) {
+  @desk.olga.send(@desk.trying(@id, @tape(label), outcome))
+}
+
+pub fn Hunt.undo(self, label: Str, outcome: Outcome) {
+  @desk.olga.send(Server.tries.undo(@id, @tape(label), Seen.of(outcome)))
+}
+
+pub fn Hunt.turn_down(self, complaint: Complaint) {
+  @desk.ann.send(Server.results.turn_down(Seen.of(@desk.request(@id).situation), complaint, "No."))
 }

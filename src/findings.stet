@@ -5,6 +5,7 @@ import ./access { BackupAction, Ticket }
 import ./backups
 import ./brief
 import ./candidates { Entry, Search, Standing }
+import ./likelihood
 import ./reservations
 import ./rows { BackupDetails, Complaint, Outcome }
 import ./state { State }
@@ -20,6 +21,7 @@ pub data ShownBackup {
   reserved_by: Text?,
   outcome: Outcome?,
   complaint: Complaint?,
+  unlikely_by: Text? = none,  // the id of a tried backup that makes this candidate unlikely
   may: List<BackupAction>,
 }
 
@@ -62,6 +64,7 @@ export query for_request(user: User, db: State, now: Now, id: Text) -> Findings 
   (search, shelf, today) = (db.search_for(id, ticket.request.details), db.shelf(), db.date_at(now))
   (first_day, last_day) = days_around(search)
   found = summaries.candidates_of(db, ticket, shelf, today)
+  clues = likelihood.clues_of(db, ticket)
   tried = search.tried
     .map(backup_id => db.entry(backup_id, backups.find(db, backup_id)))
     .sorted_by(entry => -entry.backup.details.taken_on.day_number())
@@ -73,7 +76,10 @@ export query for_request(user: User, db: State, now: Now, id: Text) -> Findings 
   Findings {
     first_day,
     last_day,
-    candidates: found.map(entry => shown(db, user, ticket, entry, :candidate)),
+    candidates: found.map(entry => ShownBackup {
+      ..shown(db, user, ticket, entry, :candidate),
+      unlikely_by: likelihood.unlikely_by(clues, entry),
+    }),
     tried: tried.map(entry => shown(db, user, ticket, entry, :tried)),
     ruled_out: ruled_out.map(
       entry => shown(db, user, ticket, entry, search.standing(entry, today))

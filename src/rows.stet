@@ -2,6 +2,7 @@
 //
 // A row's `details` are the part that a person fills in. The rest is the server's to set.
 import time { Date }
+import server/private_rows { Private }
 
 pub type UserName = Text
   where not it.is_blank() and it.char_count() <= 100, "Enter a name of up to 100 characters."
@@ -84,7 +85,16 @@ pub type Outcome = good | damaged | missing | spoiled | unreadable
 // What a researcher says is wrong with a copy that they turn down.
 pub type Complaint = damaged_too | lacks_latest_work | something_else
 
-pub data Try { outcome: Outcome, operator_id: Text, complaint: Complaint? = none }
+pub data Place { folder: Folder, area_id: Text }
+
+// `looked_in` is private to the researcher, as the request's own path is. The tries that were saved
+// before the app learned from them don't have it.
+pub data Try {
+  outcome: Outcome,
+  operator_id: Text,
+  complaint: Complaint? = none,
+  looked_in: Private<Place>? = none,
+}
 
 // ## History
 

@@ -43,7 +43,8 @@ export mutation record(
     ticket.save(edit db)
   }
 
-  db.tries.insert((id, backup_id), Try { outcome, operator_id: tx.user_id })
+  made = Try { outcome, operator_id: tx.user_id, looked_in: ticket.place() }
+  db.tries.insert((id, backup_id), made)
   db.reservations.remove((backup_id, id))
   label = backups.find(db, backup_id).details.label
   history.record(edit db, edit tx, ticket, :tried(label, outcome, note))

@@ -22,7 +22,7 @@ pub view Candidates(shown: ShownRequest, found: Findings) {
       <ExpiredAlert backups={found.ruled_out}/>
     }
     <ol class="list backups candidates">
-      for backup in found.candidates { <CandidateRow shown={shown} backup={backup}/> }
+      for backup in found.candidates { <CandidateRow shown={shown} backup={backup} clue={why_unlikely(backup, found.tried)}/> }
     </ol>
   </section>
 }
@@ -36,13 +36,14 @@ view ExpiredAlert(backups: List<ShownBackup>) {
   </p>
 }
 
-view CandidateRow(shown: ShownRequest, backup: ShownBackup) {
-  <li tabindex="-1">
+view CandidateRow(shown: ShownRequest, backup: ShownBackup, clue: Text?) {
+  <li tabindex="-1" class.unlikely={clue is not none}>
     <div>
       <BackupName backup={backup} today={shown.today}/>
       if doubt_about(backup, shown.details) is some(doubt) {
         <small class="warning">{doubt}</small>
       }
+      if clue is some(words) { <small class="clue"><span class="badge">"Unlikely"</span>" {words}"</small> }
       if backup.reserved_by is some(name) { <Reserved by={name}/> }
     </div>
     <span class="two-lines lifetime">
@@ -53,6 +54,19 @@ view CandidateRow(shown: ShownRequest, backup: ShownBackup) {
     </span>
     <div class="row buttons"><CandidateActions shown={shown} backup={backup}/></div>
   </li>
+}
+
+// Returns none unless the backup is an unlikely candidate.
+pub fn why_unlikely(backup: ShownBackup, tried: [ShownBackup]) -> Text? {
+  id = try backup.unlikely_by
+  cause = tried.first_where(it => it.id == id) else panic("a request's tries are all listed")
+  match (cause.complaint, cause.outcome) {
+    (some(:lacks_latest_work), _) => "The newer copy from {cause.label} lacked the latest work."
+    (some(:damaged_too), _) => "The older copy from {cause.label} was damaged too."
+    (_, some(:spoiled)) => "The folder was already spoiled in {cause.label}."
+    (_, some(:missing)) => "The folder was already missing in {cause.label}."
+    else => panic("no other try shows anything")
+  }
 }
 
 pub view Reserved(by: Str) {

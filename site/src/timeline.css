@@ -4,6 +4,7 @@
 
 .pin { display: inline-block; width: 0.85rem; height: 0.85rem; border-radius: 50%; border: 2px solid var(--tint); background: var(--tint) }
 .pin.candidate { --tint: var(--primary-text) }
+.pin.unlikely { --tint: var(--primary-text); border-style: dotted; background: var(--background) }
 .pin.good { --tint: var(--success-mark); border-radius: 2px }
 .pin.failed { --tint: var(--destructive); border-radius: 2px; background: var(--background) }
 .pin.ruled-out { --tint: var(--input); background: var(--background) }

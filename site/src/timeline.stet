@@ -4,6 +4,7 @@ import locale
 import time { Date }
 import ../../src/findings { Findings, ShownBackup }
 import ../../src/rows { RequestDetails }
+import ./candidate_list { why_unlikely }
 import ./deadlines { short_date }
 
 pub view Timeline(found: Findings, details: RequestDetails, today: Date) {
@@ -23,11 +24,12 @@ pub view Timeline(found: Findings, details: RequestDetails, today: Date) {
         style.right="{(100.0 - end).round_to(1)}%"
       ></div>
       for pin in @pins key pin.backup.id {
+        words = describe(pin.backup, found.tried)
         <span
           class="pin {look_of(pin.backup)}"
           role="img"
-          aria-label="{pin.backup.label}, taken {locale.date(pin.backup.taken_on)}"
-          data-tip="{pin.backup.label}, taken {locale.date(pin.backup.taken_on)}"
+          aria-label={words}
+          data-tip={words}
           style.left="{@axis.percent(pin.backup.taken_on, 0.5).round_to(1)}%"
           style.--level="{pin.level}"
         ></span>
@@ -45,6 +47,7 @@ pub view Timeline(found: Findings, details: RequestDetails, today: Date) {
     </div>
     <figcaption>
       <span><i class="pin candidate"></i>"Candidate"</span>
+      <span><i class="pin unlikely"></i>"Unlikely"</span>
       <span><i class="pin good"></i>"Good"</span>
       <span><i class="pin failed"></i>"Damaged or missing"</span>
       <span><i class="pin ruled-out"></i>"Ruled out"</span>
@@ -74,10 +77,16 @@ fn pins_for(backups: [ShownBackup]) -> List<Pin> {
   pins
 }
 
+fn describe(backup: ShownBackup, tried: [ShownBackup]) -> Text {
+  name: Text = "{backup.label}, taken {locale.date(backup.taken_on)}"
+  if why_unlikely(backup, tried) is some(clue) { "{name}. Unlikely: {clue}" } else { name }
+}
+
 fn look_of(backup: ShownBackup) -> Literal {
   match backup.outcome {
     some(:good) => "good"
     some(_) => "failed"
+    none if backup.unlikely_by is not none => "unlikely"
     none => if backup.standing is :candidate { "candidate" } else { "ruled-out" }
   }
 }
