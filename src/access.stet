@@ -33,7 +33,10 @@ pub fn Ticket.save(self, edit db: State) {
 
 // Returns where the request says to look. Two of these can be compared without opening either.
 pub fn Ticket.place(self) -> Private<Place> {
-  Private(@researcher_id, Place { folder: @request.details.folder, area_id: @request.details.area_id })
+  Private(@researcher_id, Place {
+    folder: @request.details.folder,
+    area_id: @request.details.area_id,
+  })
 }
 
 // Someone else's request gets the same answer as one that doesn't exist.

@@ -40,3 +40,10 @@ pub fn unlikely_by(clues: [Clue], candidate: Entry) -> Text? {
     :later => day > clue.taken_on
   })?.backup_id
 }
+
+// Returns the likely ones among a request's candidates, in the same order.
+pub fn likely_among(db: State, ticket: Ticket, found: [Entry]) -> List<Entry> {
+  if found.is_empty() { return [] }  // so that listing the ended requests reads no tries
+  clues = clues_of(db, ticket)
+  found.filter(entry => unlikely_by(clues, entry) is none)
+}

@@ -7,7 +7,6 @@ import ./findings
 import ./main { play }
 import ./requests
 import ./rows { Backup, BackupDetails, Request, RequestDetails, Try }
-import ./tries
 
 with scenarios
 

@@ -51,6 +51,7 @@ test "requests with the same last chance, or with none, go in the order that the
     operators: [],
     erase_dates: [],
     last_chance: last.map(offset => day(offset)),
+    likely_last_chance: none,
   })
 
   expect most_urgent_first(requests).map(it => it.id) == ["2", "3", "5", "4", "0", "1"]

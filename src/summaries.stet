@@ -5,6 +5,7 @@ import ./account
 import ./areas
 import ./brief
 import ./candidates { Entry }
+import ./likelihood
 import ./reservations
 import ./rows { BackupDetails, Ending, Request }
 import ./state { State }
@@ -23,6 +24,7 @@ pub data Summary {
   operators: List<Text>,
   erase_dates: List<Date>,
   last_chance: Date?,
+  likely_last_chance: Date?,
 }
 
 pub data RequestList { today: Date, requests: List<Summary> }
@@ -77,6 +79,7 @@ pub fn summary_of(db: State, ticket: Ticket, found: [Entry]) -> Summary {
     operators: Set.of(holders).into_list(),
     erase_dates: found.map(entry => entry.backup.details.erases_on),
     last_chance: candidates.last_chance(found),
+    likely_last_chance: candidates.last_chance(likelihood.likely_among(db, ticket, found)),
   }
 }
 

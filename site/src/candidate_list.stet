@@ -22,7 +22,9 @@ pub view Candidates(shown: ShownRequest, found: Findings) {
       <ExpiredAlert backups={found.ruled_out}/>
     }
     <ol class="list backups candidates">
-      for backup in found.candidates { <CandidateRow shown={shown} backup={backup} clue={why_unlikely(backup, found.tried)}/> }
+      for backup in found.candidates {
+        <CandidateRow shown={shown} backup={backup} clue={why_unlikely(backup, found.tried)}/>
+      }
     </ol>
   </section>
 }
@@ -43,7 +45,9 @@ view CandidateRow(shown: ShownRequest, backup: ShownBackup, clue: Text?) {
       if doubt_about(backup, shown.details) is some(doubt) {
         <small class="warning">{doubt}</small>
       }
-      if clue is some(words) { <small class="clue"><span class="badge">"Unlikely"</span>" {words}"</small> }
+      if clue is some(words) {
+        <small class="clue"><span class="badge">"Unlikely"</span>" {words}"</small>
+      }
       if backup.reserved_by is some(name) { <Reserved by={name}/> }
     </div>
     <span class="two-lines lifetime">

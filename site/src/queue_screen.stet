@@ -2,7 +2,7 @@
 import fields
 import icons { Icon }
 import locale
-import time
+import time { Date }
 import extra/data_table
 import ../../src/areas
 import ../../src/queue { Queue }
@@ -11,7 +11,7 @@ import ./deadlines { Deadline, soon_days }
 import ./layout { Empty, Shell }
 import ./paths
 import ./runway { Runway }
-import ./stages { StageBadge, stage_label }
+import ./stages { StageBadge, only_unlikely, stage_label }
 
 view QueueScreen() at "/queue" in Shell {
   live list = await Server.queue.open()
@@ -56,7 +56,8 @@ view Totals(list: Queue) {
   </dl>
 }
 
-// What the table sorts, searches and filters by. `place` is the request's place in the queue.
+// What the table sorts, searches and filters by. `place` is the request's place in the queue. The
+// lines are in that order, which the table keeps for ties, and it puts a blank date last.
 data Line {
   id: Text,
   place: Int,
@@ -65,14 +66,15 @@ data Line {
   area: Text,
   stage: Text,
   candidate_count: Int,
+  likely_last_chance: Date?,
 }
 
 Line is fields.Fields
 
 fn Line.new(place: Int, request: Summary) -> Line {
-  Summary { id, folder, researcher, area, .. } = request
+  Summary { id, folder, researcher, area, likely_last_chance, .. } = request
   (stage, candidate_count) = (stage_label(request.stage), request.erase_dates.size)
-  Line { id, place, folder, researcher, area, stage, candidate_count }
+  Line { id, place, folder, researcher, area, stage, candidate_count, likely_last_chance }
 }
 
 view QueueTable(list: Queue) {
@@ -83,6 +85,12 @@ view QueueTable(list: Queue) {
     data_table.column("stage", "Stage", filter: true),
     data_table.column("candidate_count", "Candidates"),
     data_table.column("place", "Last chance", searchable: false),
+    data_table.column(
+      "likely_last_chance",
+      "Likely last chance",
+      cell_class: "wrap",
+      searchable: false,
+    ),
   ]
   live table = data_table.table(@lines, line => line.id, @columns, default_sort: "place")
 
@@ -98,10 +106,20 @@ view QueueTable(list: Queue) {
         "stage" => <StageCell request={request} list={list}/>
         "candidate_count" => <Runway erase_dates={request.erase_dates} today={list.today}/>
         "place" => if request.last_chance is some(day) { <Deadline day={day} today={list.today}/> }
+        "likely_last_chance" => <LikelyChance request={request} today={list.today}/>
         else => "{@table.cell_text(line, field)}"
       }
     }
   </data_table.DataTable>
+}
+
+view LikelyChance(request: Summary, today: Date) {
+  if request.likely_last_chance == request.last_chance { return }
+  if request.likely_last_chance is some(day) {
+    <Deadline day={day} today={today}/>
+  } else {
+    <small class="warning">{only_unlikely}</small>
+  }
 }
 
 pub view RequestLink(request: Summary) {

@@ -51,17 +51,17 @@ pub view TryDialog(shown: ShownRequest, backup: ShownBackup, on.close) {
 }
 
 pub table outcome_label(outcome: Outcome) -> Str {
-  :good    => "Good"
-  :damaged => "Damaged"
-  :spoiled => "Damaged (spoiled)"
+  :good       => "Good"
+  :damaged    => "Damaged"
+  :spoiled    => "Damaged (spoiled)"
   :unreadable => "Damaged (unreadable)"
-  :missing => "Missing"
+  :missing    => "Missing"
 }
 
 table meaning(outcome: Outcome) -> Str {
-  :good    => "The folder is restored, for the researcher to check."
-  :damaged => "The folder is there, but it's spoiled or can't be read."
-  :spoiled => "The folder is there, but it's spoiled."
+  :good       => "The folder is restored, for the researcher to check."
+  :damaged    => "The folder is there, but it's spoiled or can't be read."
+  :spoiled    => "The folder is there, but it's spoiled."
   :unreadable => "The backup can't be read."
-  :missing => "The folder isn't in this backup."
+  :missing    => "The folder isn't in this backup."
 }
