@@ -14,13 +14,15 @@ import ./rows { Backup, BackupDetails, Erasure }
 import ./state { State }
 
 // What an operator goes by when they erase or remove a backup. `last_for` has the ids of the
-// requests that have no other candidate.
+// requests that have no other candidate. `last_likely_for` has those with an unlikely candidate
+// whose likely last chance would end or come earlier.
 pub data BackupFacts {
   id: Text,
   details: BackupDetails,
   is_erased: Bool,
   last_for: List<Text>,
   brings_forward: EarlierChances?,
+  last_likely_for: List<Text>,
 }
 
 // How many requests would keep a candidate but get an earlier last chance, and the earliest one.
@@ -207,6 +209,7 @@ fn facts_of(id: Str, backup: Backup, needed_by: [Need]) -> BackupFacts {
     last_for,
     brings_forward: days.min()
       .map(earliest => EarlierChances { request_count: days.size, earliest }),
+    last_likely_for: needed_by.filter(need => need.is_last_likely).map(need => need.request_id),
   }
 }
 

@@ -47,3 +47,11 @@ pub fn likely_among(db: State, ticket: Ticket, found: [Entry]) -> List<Entry> {
   clues = clues_of(db, ticket)
   found.filter(entry => unlikely_by(clues, entry) is none)
 }
+
+// Returns the id of the candidate without which the likely last chance would end or come earlier.
+// It's none if they're all likely, since the warnings about the last chance then say as much.
+pub fn last_likely(db: State, ticket: Ticket, found: [Entry]) -> Text? {
+  likely = likely_among(db, ticket, found)
+  if likely.size == found.size { return none }
+  if likely is [only] { only.id } else { candidates.fallback(likely)?.0 }
+}

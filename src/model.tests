@@ -16,6 +16,7 @@ pub data Ask {
   owner: Person,
   details: RequestDetails,
   tried: Map<Int, Outcome> = Map(),
+  asked_at_try: Map<Int, RequestDetails> = Map(),
   complaints: Map<Int, Complaint> = Map(),
   held: Map<Int, Person> = Map(),
   offer: Int? = none,
@@ -66,6 +67,35 @@ pub fn Model.earlier_chances_without(self, t: Int) -> List<Date> {
     (was, now) = (try @last_chance(ask), try without.last_chance(ask))
     if now < was { now } else { none }
   })
+}
+
+// Says whether the try of one tape makes another unlikely.
+pub fn Model.tells_against(self, ask: Ask, tried: Int, t: Int) -> Bool {
+  (outcome, then) =
+    (ask.tried.get(tried) else return false, ask.asked_at_try.get(tried) else return false)
+  if then.folder != ask.details.folder or then.area_id != ask.details.area_id { return false }
+
+  (tried_day, own_day) = (@tapes[tried].details.taken_on, @tapes[t].details.taken_on)
+  complaint = ask.complaints.get(tried)
+  if complaint == some(:lacks_latest_work) { return own_day < tried_day }
+  (outcome is :missing | :spoiled or complaint == some(:damaged_too))
+    and ask.details.last_changed < tried_day < own_day
+}
+
+pub fn Model.likely(self, ask: Ask) -> List<Int> {
+  @candidates(ask).filter(t => not @positions().any(tried => @tells_against(ask, tried, t)))
+}
+
+pub fn Model.likely_last_chance(self, ask: Ask) -> Date? {
+  @likely(ask).map(t => @tapes[t].details.erases_on).max()
+}
+
+// Takes a tape away, and says whether that calls for a warning about the likely last chance.
+pub fn Model.loses_likely_time_without(self, ask: Ask, t: Int) -> Bool {
+  if @likely(ask) == @candidates(ask) { return false }
+  var without = copy self
+  without.tapes[t].is_removed = true
+  without.likely_last_chance(ask) != @likely_last_chance(ask)
 }
 
 pub fn Model.stage(self, ask: Ask) -> Stage {
@@ -192,6 +222,7 @@ fn Model.after_work(self, who: Person, a: Int, t: Int, step: WorkStep) -> Ask? {
     :record(:damaged) => return none
     :record(outcome) if is_candidate and ask.offer is none and (holder else who) == who => {
       ask.tried[t] = outcome
+      ask.asked_at_try[t] = ask.details
       _ = ask.held.swap_remove(t)
       if outcome is :good { ask.offer = t }
       ask.events.push((who, :tried(label, outcome, words)))

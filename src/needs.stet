@@ -4,14 +4,22 @@ import server/backend { User }
 import ./access { Ticket }
 import ./brief
 import ./candidates { Entry }
+import ./likelihood
 import ./reservations
 import ./state { State }
 import ./summaries
 
 // `is_last` says that the request has no other candidate. If it has others, but they're all erased
-// sooner, `falls_back_to` is its last chance without this one. There's one of these for each backup
-// that fits each request, so it holds nothing that a researcher has typed.
-pub data Need { key request_id: Text, is_last: Bool, falls_back_to: Date?, reserved_by: Text? }
+// sooner, `falls_back_to` is its last chance without this one. `is_last_likely` says that it has an
+// unlikely candidate, and that its likely last chance rests on this one. There's one of these for
+// each backup that fits each request, so it holds nothing that a researcher has typed.
+pub data Need {
+  key request_id: Text,
+  is_last: Bool,
+  falls_back_to: Date?,
+  is_last_likely: Bool,
+  reserved_by: Text?,
+}
 
 // The map's keys are the backups' ids. One that has expired counts here as well as a candidate
 // does, since whoever is about to erase it has just found that it's still there.
@@ -61,6 +69,7 @@ fn add_needs_of(
 
   found = summaries.candidates_of(db, ticket, shelf, today)
   fallback = candidates.fallback(found)
+  last_likely = likelihood.last_likely(db, ticket, found)
   wanted = found + db.search_for(ticket.id, ticket.request.details).expired(shelf, today)
   prove every entry in shelf {
     if brief.would_fit(db, ticket.id, entry.id) { wanted.has(entry) }
@@ -71,14 +80,21 @@ fn add_needs_of(
     invariant if are_true(db, old needs, today) { are_true(db, needs, today) }
     invariant every i in 0..done { lists(needs, wanted[i].id, ticket.id) }
 
-    need = need_of(db, ticket.id, entry.id, found, fallback)
+    need = need_of(db, ticket.id, entry.id, found, fallback, last_likely)
     prove is_true(db, need, entry.id, today)
     needs.get_or_insert(entry.id, []).push(need)
   }
 }
 
-// `found` is the request's candidates. Their fallback is passed in so that it's only found once.
-fn need_of(db: State, id: Text, backup_id: Text, found: [Entry], fallback: (Text, Date)?) -> Need {
+// `found` is the request's candidates. The last two are passed in so that they're only found once.
+fn need_of(
+  db: State,
+  id: Text,
+  backup_id: Text,
+  found: [Entry],
+  fallback: (Text, Date)?,
+  last_likely: Text?,
+) -> Need {
   proved require fallback == candidates.fallback(found)
   claim result.request_id == id
   claim every today: Date {
@@ -93,6 +109,7 @@ fn need_of(db: State, id: Text, backup_id: Text, found: [Entry], fallback: (Text
     } else {
       none
     },
+    is_last_likely: last_likely == backup_id,
     reserved_by: reservations.holder_name(db, backup_id, id),
   }
 }

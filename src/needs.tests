@@ -1,9 +1,10 @@
 import calls { Seen }
+import tasks
 import test_tabs { BrowserTab, css }
 import server/scenarios { becomes_true, wait }
 import ./backups
 import ./desk {
-  Thesis, column, day, february_1, january, lose_thesis, november_4, open_desk, refusal,
+  Thesis, column, day, february_1, january, lose_thesis, november_4, open_desk, refusal, start_hunt,
 }
 import ./main { play }
 
@@ -127,6 +128,7 @@ fn warning(tab: BrowserTab, label: Str, way: Way) -> Text {
   words
 }
 
+const harmless = "It could help with 1 open request, but it isn't the last chance for any."
 const to_today = "This brings the last chance forward for 1 open request, to Jan 8."
 const to_february = "This brings the last chance forward for 1 open request, to Feb 1."
 
@@ -135,7 +137,6 @@ test "an operator is warned only of a last chance that would move" with test_tab
   play(() => {
     desk = lose_thesis().desk
     tab = desk.omar.open_tab("/backups")
-    harmless = "It could help with 1 open request, but it isn't the last chance for any."
     expect warning(tab, "Monthly", way) == to_today
     expect warning(tab, "Nightly", way) == harmless
 
@@ -227,5 +228,77 @@ test "the server refuses a warning that's out of date, and takes one that's stil
     desk.olga.send(Server.backups.put_back(Seen.of(desk.backup(weekly).facts)))
     desk.erase(nightly)
     desk.omar.send(Server.backups.mark_erased(seen))
+  })
+}
+
+// ## The likely last chance
+
+const of_likely = "The likely last chance of 1 open request would end or come earlier."
+
+test "an operator is warned only of a likely last chance that would move or end" with test_tabs {
+  way = each(Way.all)
+  play(() => {
+    hunt = start_hunt()
+    hunt.record("J2", :missing)
+    tab = hunt.desk.omar.open_tab("/backups")
+    expect ["J1", "D31", "J3", "Monthly"].map(label => warning(tab, label, way)) == [
+      of_likely,
+      harmless,
+      harmless,
+      "This brings the last chance forward for 1 open request, to Jan 14.",
+    ]
+
+    hunt.record("D31", :spoiled)
+    wait(5s)
+    expect open_warning(tab, "D30", way) == of_likely
+    tab.click(way.accept)
+    expect hunt.desk.request(hunt.id).summary.likely_last_chance is none
+  })
+}
+
+test "a request whose two chances rest on one backup is in both warnings" with test_tabs {
+  play(() => {
+    hunt = start_hunt()
+    hunt.record("J2", :good)
+    hunt.turn_down(:lacks_latest_work)
+    hunt.desk.ask("/home/ann/data", january(-1), january(7))
+    expect warning(hunt.desk.omar.open_tab("/backups"), "Monthly", :erasing)
+      == "This brings the last chance forward for 2 open requests, the earliest to Jan 14. {of_likely}"
+  })
+}
+
+test "an operator who wasn't warned of a likely last chance has to look again" with test_tabs {
+  (way, delay) = (each(Way.all), each(0s, 5s))
+  play(() => {
+    hunt = start_hunt()
+    hunt.record("J2", :missing)
+    tab = hunt.desk.omar.open_tab("/backups")
+    expect open_warning(tab, "D31", way) == harmless
+    hunt.desk.erase(hunt.tape("J1"))
+    wait(delay)
+    tab.click(way.accept)
+    wait(5s)
+    expect tab.screen().contains("changed")
+      and not hunt.desk.backup(hunt.tape("D31")).facts.is_erased
+    expect open_warning(tab, "D31", way) == of_likely
+  })
+}
+
+test "when two operators erase the last two likely candidates at once, the second is refused" {
+  play(() => {
+    hunt = start_hunt()
+    desk = hunt.desk
+    hunt.record("D31", :missing)
+    twin = desk.add_backup("Twin", january(-1), january(9))
+    erasures = [
+      (copy desk.olga, desk.backup(hunt.tape("D30")).facts),
+      (copy desk.omar, desk.backup(twin).facts),
+    ]
+    answers = tasks.map(erasures, ((operator, facts)) => {
+      refusal(operator, Server.backups.mark_erased(Seen.of(facts)))
+    })
+
+    expect answers.has("") and answers.any(answer => answer.contains("changed since"))
+    expect desk.request(hunt.id).summary.likely_last_chance == day(january(9))
   })
 }

@@ -133,6 +133,8 @@ fn Run.facts_of(self, t: Int) -> BackupFacts {
     last_for: last_for.map(a => @ask_ids[a]),
     brings_forward: earlier.min()
       .map(earliest => EarlierChances { request_count: earlier.size, earliest }),
+    last_likely_for: @asks_where(ask => @model.loses_likely_time_without(ask, t))
+      .map(a => @ask_ids[a]),
   }
 }
 
@@ -175,6 +177,7 @@ fn Run.expect_same_request(self, who: Person, a: Int) {
 
   shown = client.send(Server.requests.one(id))
   expect (shown.details, shown.summary.stage) == (ask.details, @model.stage(ask))
+  expect shown.summary.likely_last_chance == @model.likely_last_chance(ask)
   expect shown.situation.offer?.backup_id == ask.offer.map(t => @tape_ids[t])
   expect shown.may == RequestAction.all.filter(action => @is_offered(viewer, a, action))
 
@@ -185,6 +188,16 @@ fn Run.expect_same_request(self, who: Person, a: Int) {
     == ask.tried.keys()
       .sorted()
       .map(t => (@tape_ids[t], ask.tried.get(t), ask.complaints.get(t), @work_on(viewer, a, t)))
+
+  for i, t in @model.candidates(ask) {
+    causes =
+      @model.positions().filter(it => @model.tells_against(ask, it, t)).map(it => @tape_ids[it])
+    expect if found.candidates[i].unlikely_by is some(named) {
+      causes.has(named)
+    } else {
+      causes.is_empty()
+    }
+  }
 }
 
 fn Run.expect_same_mail(self, since: Checkpoint) {

@@ -94,6 +94,12 @@ fn who_needs(backup: ListedBackup, today: Date) -> Text {
     )
   }
 
+  if not backup.facts.last_likely_for.is_empty() {
+    warnings.push(
+      "The likely last chance of {open_requests(backup.facts.last_likely_for.size)} would end or come earlier."
+    )
+  }
+
   if not warnings.is_empty() {
     warnings.join(" ")
   } else if not backup.needed_by.is_empty() {
