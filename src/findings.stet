@@ -26,7 +26,7 @@ pub data ShownBackup {
 }
 
 // Each list is newest first. `ruled_out` has the area's other backups from `first_day` through
-// `last_day`, which reach a little past the request's own dates.
+// `last_day`, which reach a little past the request's own dates. `try_next` is a candidate's id.
 pub data Findings {
   first_day: Date,
   last_day: Date,
@@ -34,6 +34,7 @@ pub data Findings {
   tried: List<ShownBackup>,
   ruled_out: List<ShownBackup>,
   older_copy: Date?,
+  try_next: Text?,
 }
 
 export query for_request(user: User, db: State, now: Now, id: Text) -> Findings {
@@ -65,6 +66,11 @@ export query for_request(user: User, db: State, now: Now, id: Text) -> Findings 
   (first_day, last_day) = days_around(search)
   found = summaries.candidates_of(db, ticket, shelf, today)
   clues = likelihood.clues_of(db, ticket)
+  listed = found.map(entry => ShownBackup {
+    ..shown(db, user, ticket, entry, :candidate),
+    unlikely_by: likelihood.unlikely_by(clues, entry),
+  })
+
   tried = search.tried
     .map(backup_id => db.entry(backup_id, backups.find(db, backup_id)))
     .sorted_by(entry => -entry.backup.details.taken_on.day_number())
@@ -76,10 +82,8 @@ export query for_request(user: User, db: State, now: Now, id: Text) -> Findings 
   Findings {
     first_day,
     last_day,
-    candidates: found.map(entry => ShownBackup {
-      ..shown(db, user, ticket, entry, :candidate),
-      unlikely_by: likelihood.unlikely_by(clues, entry),
-    }),
+    try_next: try_next(listed),
+    candidates: listed,
     tried: tried.map(entry => shown(db, user, ticket, entry, :tried)),
     ruled_out: ruled_out.map(
       entry => shown(db, user, ticket, entry, search.standing(entry, today))
@@ -136,6 +140,13 @@ fn shown(db: State, user: User, ticket: Ticket, entry: Entry, standing: Standing
     complaint: made?.complaint,
     may: access.backup_actions(db, user, ticket, entry.id, standing),
   }
+}
+
+// Halves the search. The user can't try a backup that another operator has reserved, and can try
+// none if they're a researcher or a copy is waiting.
+fn try_next(listed: [ShownBackup]) -> Text? {
+  choices = listed.filter(it => it.unlikely_by is none and it.may.has(:record_try))
+  choices.get(choices.size / 2)?.id
 }
 
 fn days_around(search: Search) -> (Date, Date) {

@@ -1,8 +1,8 @@
 import calls { Seen }
 import test_tabs { BrowserTab, css }
-import server/scenarios
+import server/scenarios { TestClient }
 import ./backups
-import ./desk { backup_details, day, open_desk }
+import ./desk { Hunt, backup_details, day, january, open_desk, start_hunt }
 import ./main { play }
 import ./rows { BackupDetails }
 
@@ -64,7 +64,75 @@ test "only operators are told where a backup is kept" {
   })
 }
 
+// ## Try next
+
+fn next_for(client: TestClient, hunt: Hunt) -> Text? {
+  found = client.send(Server.findings.for_request(hunt.id))
+  found.try_next.map(id => found.candidates.filter(it => it.id == id)[0].label)
+}
+
+fn next(hunt: Hunt) -> Text? { next_for(hunt.desk.olga, hunt) }
+
+test "each next try halves the likely candidates, until none is left" {
+  play(() => {
+    hunt = start_hunt()
+    for (label, outcome) in [("J2", Outcome.missing), ("D31", :spoiled), ("D30", :unreadable)] {
+      expect next(hunt) == label
+      hunt.record(label, outcome)
+    }
+
+    expect next(hunt) is none
+  })
+}
+
+test "of two middle candidates, the one that's lower in the list is next" {
+  (label, outcome, expected) =
+    each(("J2", Outcome.unreadable, "J1"), ("D30", Outcome.missing, "J2"))
+  play(() => {
+    hunt = start_hunt()
+    hunt.record(label, outcome)
+    expect next(hunt) == expected
+  })
+}
+
+test "nothing is next while a copy is waiting for an answer" {
+  play(() => {
+    hunt = start_hunt()
+    hunt.record("J2", :good)
+    expect next(hunt) is none
+    hunt.turn_down(:lacks_latest_work)
+    expect next(hunt) == "J4"
+  })
+}
+
+test "a reservation for another request doesn't change what's next" {
+  play(() => {
+    hunt = start_hunt()
+    other = hunt.desk.ask("/home/ann/data", january(-1), january(7))
+    hunt.desk.omar.send(Server.reservations.reserve(other, hunt.tape("J2")))
+    expect next(hunt) == "J2"
+  })
+}
+
 // ## Through the page
+
+test "each operator is shown a next try that's free for them, and a researcher none"
+    with test_tabs {
+  play(() => {
+    hunt = start_hunt()
+    Hunt { desk, id, .. } = hunt
+    hunt.record("J2", :missing)
+    desk.olga.send(Server.reservations.reserve(id, hunt.tape("D31")))
+    marked = css(".candidates li:has(.try-next) .label")
+    expect desk.olga.open_tab("/requests/{id}").texts(marked) == ["D31"]
+    omars = desk.omar.open_tab("/requests/{id}")
+    expect omars.texts(marked) == ["D30"] and omars.is_visible("Try next")
+
+    anns = desk.ann.open_tab("/requests/{id}")
+    expect anns.count(css(".candidates .unlikely")) == 3 and not anns.is_visible("Try next")
+    expect next_for(desk.ann, hunt) is none
+  })
+}
 
 test "a request's screen lists and draws its candidates, and explains the rest" with test_tabs {
   play(() => {

@@ -98,6 +98,13 @@ pub fn Model.loses_likely_time_without(self, ask: Ask, t: Int) -> Bool {
   without.likely_last_chance(ask) != @likely_last_chance(ask)
 }
 
+pub fn Model.try_next(self, ask: Ask, who: Person) -> Int? {
+  if not who.is_operator() or ask.offer is not none { return none }
+  var left = @likely(ask).filter(t => (ask.held.get(t) else who) == who)
+  while left.size > 2 { left = left[1..left.size - 1].list() }
+  left.pop()
+}
+
 pub fn Model.stage(self, ask: Ask) -> Stage {
   match ask.ending {
     some(:recovered) => :recovered

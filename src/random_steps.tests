@@ -189,6 +189,7 @@ fn Run.expect_same_request(self, who: Person, a: Int) {
       .sorted()
       .map(t => (@tape_ids[t], ask.tried.get(t), ask.complaints.get(t), @work_on(viewer, a, t)))
 
+  expect found.try_next == @model.try_next(ask, viewer).map(t => @tape_ids[t])
   for i, t in @model.candidates(ask) {
     causes =
       @model.positions().filter(it => @model.tells_against(ask, it, t)).map(it => @tape_ids[it])

@@ -23,7 +23,12 @@ pub view Candidates(shown: ShownRequest, found: Findings) {
     }
     <ol class="list backups candidates">
       for backup in found.candidates {
-        <CandidateRow shown={shown} backup={backup} clue={why_unlikely(backup, found.tried)}/>
+        <CandidateRow
+          shown={shown}
+          backup={backup}
+          clue={why_unlikely(backup, found.tried)}
+          is_next={backup.id == found.try_next}
+        />
       }
     </ol>
   </section>
@@ -38,7 +43,7 @@ view ExpiredAlert(backups: List<ShownBackup>) {
   </p>
 }
 
-view CandidateRow(shown: ShownRequest, backup: ShownBackup, clue: Text?) {
+view CandidateRow(shown: ShownRequest, backup: ShownBackup, clue: Text?, is_next: Bool) {
   <li tabindex="-1" class.unlikely={clue is not none}>
     <div>
       <BackupName backup={backup} today={shown.today}/>
@@ -47,6 +52,9 @@ view CandidateRow(shown: ShownRequest, backup: ShownBackup, clue: Text?) {
       }
       if clue is some(words) {
         <small class="clue"><span class="badge">"Unlikely"</span>" {words}"</small>
+      }
+      if is_next {
+        <span class="badge success try-next"><Icon name={icons.arrow_right}/>"Try next"</span>
       }
       if backup.reserved_by is some(name) { <Reserved by={name}/> }
     </div>
