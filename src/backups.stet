@@ -160,6 +160,7 @@ fn take_from_requests(edit db: State, edit tx: Tx, operator: User, id: Text, nee
 export mutation put_back(_: Staff, edit db: State, seen: Seen<BackupFacts>) {
   id = seen.value.id
   saved = find(db, id)
+  if not seen.value.is_erased { fail calls.invalid("That backup isn't marked erased.") }
   seen.check_unchanged(facts_of(id, saved, []))
   check_label_is_free(db, id, saved.details.label)
   db.backups.put(id, Backup { ..saved, erasure: none })

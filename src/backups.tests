@@ -81,6 +81,16 @@ test "a backup is listed once, even if it's sent again after the server is kille
   })
 }
 
+test "a backup that isn't erased can't be put back, whether or not a request needs it" {
+  is_needed = each(false, true)
+  play(() => {
+    desk = open_desk()
+    if is_needed { desk.ask("/home/ann/thesis", -9, -3) }
+    seen = Seen.of(desk.backup(desk.add_backup("T1", -5, 9)).facts)
+    expect refusal(desk.olga, Server.backups.put_back(seen)) == "That backup isn't marked erased."
+  })
+}
+
 // ## Through the page
 
 test "an operator lists a backup, and then another like it" with test_tabs {

@@ -198,7 +198,7 @@ fn Model.after_tape_step(self, who: Person, t: Int, step: TapeStep) -> Model? {
         _ = ask.held.swap_remove(t)
       }
     }
-    :put_back if @may_list(details, t) => next.tapes[t].is_erased = false
+    :put_back if is_erased and @may_list(details, t) => next.tapes[t].is_erased = false
     :remove if @asks.all(ask => not ask.held.has(t) and not ask.tried.has(t)) =>
       next.tapes[t].is_removed = true
     else => return none

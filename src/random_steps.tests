@@ -386,3 +386,62 @@ test "the server allows, offers and lists just what a plain model does" with sce
     run.expect_same_mail(since)
   })
 }
+
+// ## A crowded fortnight
+// Those steps seldom leave a try with candidates on both sides. Here nearly every backup fits, and
+// a correction often takes a request back to where it was.
+
+fn Run.draw_close_backup(self, edit rng: Rng, label: Str) -> BackupDetails {
+  BackupDetails {
+    ..backup_details(label, @desk.home, -2 - rng.below(9), @model.today + rng.below(6)),
+    area_ids: [@desk.home, @desk.projects],
+  }
+}
+
+fn Run.draw_close_request(self, edit rng: Rng) -> RequestDetails {
+  folder = pick(edit rng, ["/x", "/x", "/x", "/y"])
+  area_id = aim(edit rng, [@desk.home], [@desk.projects])
+  request_details(folder, area_id, -7 - rng.below(4), -1 - rng.below(4))
+}
+
+fn Run.draw_close(self, edit rng: Rng, a: Int) -> (Person, Step) {
+  (ask, t, operator) =
+    (@model.asks[a], pick(edit rng, @model.positions()), pick(edit rng, [Person.olga, :omar]))
+  match rng.below(40) {
+    0 => (operator, :next_day)
+    1..=4 => (ask.owner, :on_ask(a, :correct(@draw_close_request(edit rng))))
+    5..=11 => (operator, :on_tape(t, :edit_to(@draw_close_backup(edit rng, "T{t}"))))
+    12..=15 => (operator, :on_tape(t, aim(edit rng, [:put_back], [:erase, :erase, :remove])))
+    16..=30 if ask.offer is not none =>
+      (ask.owner, :on_ask(a, :turn_down(pick(edit rng, Complaint.all))))
+    16..=20 => (operator, :work(a, t, :undo))
+    else => (operator, @draw_work(edit rng, a))
+  }
+}
+
+test "the server learns from each try just what a plain model does" with scenarios {
+  set_time_limit(5m)
+  var rng = random.new(each(1..=4))
+  play(() => {
+    var run = Run { desk: open_desk() }, steps_with_doubt = 0
+    for t in 0..14 {
+      expect run.take_step(:olga, :list(run.draw_close_backup(edit rng, "T{t}")))
+    }
+
+    for who in [Person.ann, :olga] {
+      expect run.take_step(who, :ask(run.draw_close_request(edit rng)))
+    }
+
+    for _ in 0..250 {
+      a = rng.below(2)
+      (who, step) = run.draw_close(edit rng, a)
+      _ = run.take_step(who, step)
+      run.expect_same_lists(who)
+      run.expect_same_request(who, a)
+      ask = run.model.asks[a]
+      if run.model.likely(ask) != run.model.candidates(ask) { steps_with_doubt += 1 }
+    }
+
+    expect steps_with_doubt >= 50
+  })
+}
