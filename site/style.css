@@ -56,7 +56,7 @@ td dialog { text-align: start; white-space: normal }
 .backups small.warning, .field > small.warning { color: var(--warning) }
 .backups div > .badge { margin-top: 0.25rem }
 .backups .try-next { margin-inline-end: 0.4rem }
-.backups .clue { margin-top: 0.25rem }
+.backups .clue { margin-top: 0.25rem; white-space: normal }
 .backups .unlikely .label { color: var(--muted-foreground); font-weight: 400 }
 .backups .buttons { --gap: 0.4rem; flex: none; justify-content: end; min-width: 12.75rem }
 .backups .buttons:empty { display: none }

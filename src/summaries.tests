@@ -54,7 +54,7 @@ test "both chances are shown just when the likely one is earlier" with test_tabs
     hunt.record("J4", :missing)
     expect_shown(hunt, "5 backups {both}", "In 5 days Jan 13")
     hunt.record("J1", :good)
-    expect_shown(hunt, "If it's turned down, 4 backups {both}", "In 5 days Jan 13")
+    expect_shown(hunt, "Besides that one, 4 backups {both}", "In 5 days Jan 13")
   })
 }
 

@@ -6,7 +6,7 @@ import ../../src/requests
 import ../../src/summaries { Summary }
 import ./layout { Empty, Shell }
 import ./paths
-import ./stages { IfTurnedDown, StageBadge, prospects }
+import ./stages { OtherProspects, StageBadge, prospects }
 
 view MyRequestsScreen() at "/requests" in Shell {
   live mine = await Server.requests.mine()
@@ -33,7 +33,7 @@ view RequestCard(request: Summary, today: Date) {
       <h2><a href="/requests/{request.id}">{paths.name_of(request.folder)}</a></h2>
       <small class="path muted">{request.folder}</small>
       <p>{progress(request, today)}</p>
-      <IfTurnedDown request={request} today={today}/>
+      <OtherProspects request={request} today={today}/>
     </div>
     <StageBadge stage={request.stage}/>
   </li>

@@ -7,7 +7,7 @@ import ../../src/requests { ShownRequest }
 import ../../src/results
 import ./deadlines { short_date }
 import ./reason_dialogs { TurnDownDialog }
-import ./stages { IfTurnedDown, prospects, stage_tone }
+import ./stages { OtherProspects, prospects, stage_tone }
 
 pub view NextStep(shown: ShownRequest) {
   live decision = calls.deciding_on(shown.situation)
@@ -29,7 +29,7 @@ pub view NextStep(shown: ShownRequest) {
         "It was restored from {offer.label}, as it was on {short_date(offer.taken_on, shown.today)}."
       </p>
       <p class="prose note">{offer.note}</p>
-      <IfTurnedDown request={shown.summary} today={shown.today}/>
+      <OtherProspects request={shown.summary} today={shown.today}/>
     } else if shown.summary.last_chance is not none {
       <p>{prospects(shown.summary, shown.today)}</p>
     } else if shown.summary.stage is :nothing_left {

@@ -47,8 +47,8 @@ pub fn chances(candidate_count: Int, last_chance: Date, today: Date) -> Text {
 }
 
 // This goes with a copy that's waiting, if the tries have cast doubt on the last chance.
-pub view IfTurnedDown(request: Summary, today: Date) {
+pub view OtherProspects(request: Summary, today: Date) {
   if request.stage is :to_confirm and request.likely_last_chance != request.last_chance {
-    <p>"If it's turned down, {prospects(request, today)}"</p>
+    <p>"Besides that one, {prospects(request, today)}"</p>
   }
 }
