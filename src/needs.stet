@@ -1,4 +1,5 @@
 // Which requests are counting on each backup, so that nobody erases one unawares.
+import json { Json }
 import time { Date }
 import server/backend { User }
 import ./access { Ticket }
@@ -17,9 +18,12 @@ pub data Need {
   key request_id: Text,
   is_last: Bool,
   falls_back_to: Date?,
-  is_last_likely: Bool,
+  is_last_likely: Bool = false,
   reserved_by: Text?,
 }
+
+// The page has this in a backup's facts, and it would add a fifth to the largest reply.
+pub Need is Json { skip is_last_likely }
 
 // The map's keys are the backups' ids. One that has expired counts here as well as a candidate
 // does, since whoever is about to erase it has just found that it's still there.

@@ -28,6 +28,23 @@ def fill():
     return chances
 
 
+def try_some(ids):
+    """Returns each request's likely last chance, once the next backup to try has been found missing."""
+    chances = {}
+    for id in ids:
+        found = call("findings/for_request", id=id)
+        if not found["candidates"]:
+            chances[id] = None
+            continue
+        details = call("requests/one", id=id)["details"]
+        tried = next(backup for backup in found["candidates"] if backup["id"] == found["try_next"])
+        call("tries/record", id=id, backup_id=tried["id"], looked_for=details, outcome="missing", note="")
+        newest = tried["taken_on"] if tried["taken_on"] > details["last_changed"] else details["noticed"]
+        likely = [backup for backup in found["candidates"] if backup != tried and backup["taken_on"] <= newest]
+        chances[id] = max((backup["erases_on"] for backup in likely), default=None)
+    return chances
+
+
 def send_until_refused(route, **arguments):
     """Returns what the calls that were taken returned, and why the next was refused."""
     results = []
@@ -45,6 +62,7 @@ def flood():
     details = {"folder": longest * 1000, "story": longest * 2000, "last_changed": day(-400), "noticed": day(-1)}
     ids, asking = send_until_refused("requests/add", details=details | {"area_id": call("areas/list")[0]["id"]})
     _, writing = send_until_refused("history/say", id=ids[0], message=longest * 2000)
+    try_some(ids * 5)
 
     timed("queue/open")
     timed("history/list", id=ids[0])
@@ -61,4 +79,7 @@ with running():
     assert [(request["id"], request.get("last_chance")) for request in queue] == expected
     assert len(timed("backups/list", is_erased=False)["backups"]) == BACKUPS
     assert timed("findings/for_request", id=expected[0][0])["candidates"]
+    likely = try_some(id for id, _ in expected)
+    queue = timed("queue/open")["requests"]
+    assert {request["id"]: request.get("likely_last_chance") for request in queue} == likely
     flood()
