@@ -24,6 +24,10 @@ pub fn read<T>(user: User, stored: Private<T>) -> read T? {
 // A request that the user may see, with its id and its researcher's.
 pub data Ticket { id: Text, researcher_id: Text, request: Request }
 
+pub spec fn Ticket.is_saved_in(self, db: State) -> Bool {
+  db.requests.row(@id)?.owner == @researcher_id and brief.request(db, @id) == @request
+}
+
 pub fn Ticket.save(self, edit db: State) {
   claim db.requests.differs_only_at(old db.requests, @id)
   claim db.requests.row(@id)?.owner == @researcher_id and brief.request(db, @id) == @request
@@ -80,8 +84,7 @@ pub fn all_tickets(db: State, operator: User, is_open: Bool = true) -> List<Tick
 }
 
 spec fn are_saved(db: State, tickets: [Ticket]) -> Bool {
-  tickets.all_distinct(it => it.id)
-    and every it in tickets { brief.request(db, it.id) == it.request }
+  tickets.all_distinct(it => it.id) and every it in tickets { it.is_saved_in(db) }
 }
 
 // Refuses a request that has ended.
@@ -179,6 +182,12 @@ pub fn backup_actions(
   backup_id: Str,
   standing: Standing,
 ) -> List<BackupAction> {
+  claim if result.has(:record_try) {
+    user.role >= 1
+      and found.request.restore is none
+      and (db.reservations.row((backup_id, found.id))?.operator_id else user.id) == user.id
+  }
+
   if not roles.is_operator(user.role) or found.request.ending is not none { return [] }
   reservation = db.reservations.get((backup_id, found.id))
   is_anothers = reservation is some(held) and held.operator_id != user.id

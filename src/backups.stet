@@ -103,6 +103,10 @@ export mutation mark_erased(staff: Staff, edit db: State, edit tx: Tx, seen: See
     brief.was_warned(old db, db, seen.value, (old db).date_at(tx.now))
   }
 
+  claim if succeeds {
+    brief.was_warned_of_likely(old db, db, seen.value, (old db).date_at(tx.now))
+  }
+
   id = seen.value.id
   saved = find(db, id)
   if saved.erasure is not none { fail calls.invalid("That backup is already marked erased.") }
@@ -114,10 +118,26 @@ export mutation mark_erased(staff: Staff, edit db: State, edit tx: Tx, seen: See
   (operator, today) = (User.of_staff(staff), db.date_at(tx.now))
   needed_by = needs.by_backup(db, operator, today).get(id) else []
   seen.check_unchanged(facts_of(id, saved, needed_by))
+  prove every request_id: Text {
+    if brief.has_unlikely(db, request_id, today)
+        and not seen.value.last_likely_for.has(request_id) {
+      brief.can_spare(db, request_id, id, today)
+    }
+  }
+
   tell_of_last_candidate(db, edit tx, operator, id, needed_by)
   take_from_requests(edit db, edit tx, operator, id, needed_by)
   erasure = Erasure { operator_id: tx.user_id, day: today }
   db.backups.put(id, Backup { ..saved, erasure })
+
+  // A try still counts once its backup is erased, so every other candidate is as likely as it was.
+  prove every request_id: Text {
+    every other: Text {
+      other == id
+        or brief.is_likely(db, request_id, other, today)
+          == brief.is_likely(old db, request_id, other, today)
+    }
+  }
 }
 
 // Mails each researcher whose last candidate is about to go, unless they have a copy to check. Call
@@ -172,6 +192,10 @@ export mutation remove(staff: Staff, edit db: State, edit tx: Tx, seen: Seen<Bac
     brief.was_warned(old db, db, seen.value, (old db).date_at(tx.now))
   }
 
+  claim if succeeds {
+    brief.was_warned_of_likely(old db, db, seen.value, (old db).date_at(tx.now))
+  }
+
   id = seen.value.id
   if db.is_reserved(id) {
     fail calls.invalid("That backup is reserved, so it can't be removed.")
@@ -199,6 +223,10 @@ fn facts_of(id: Str, backup: Backup, needed_by: [Need]) -> BackupFacts {
 
   claim every need in needed_by {
     if need.falls_back_to is some(day) { result.brings_forward is some(it) and it.earliest <= day }
+  }
+
+  claim every need in needed_by {
+    if need.is_last_likely { result.last_likely_for.has(need.request_id) }
   }
 
   last_for = needed_by.filter(need => need.is_last).map(need => need.request_id)

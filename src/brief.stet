@@ -2,10 +2,10 @@
 // built. It reads the tables by itself, so that a slip in the code's lookups can't change it too.
 import time { Date }
 import server/backend { User }
-import server/private_rows
+import server/private_rows { Private }
 import ./backups { BackupFacts }
 import ./candidates { Entry }
-import ./rows { Request }
+import ./rows { Place, Request }
 import ./state { State }
 import ./summaries { Summary }
 
@@ -111,12 +111,86 @@ pub spec fn was_warned(before: State, after: State, seen: BackupFacts, today: Da
   }
 }
 
-// Says whether a summary has its request's own last chance and time of asking, and whether it
+// Says whether a try is of the path and the storage area that its request has now.
+pub spec fn try_counts(db: State, id: Str, tried_id: Str) -> Bool {
+  row = db.requests.row(id) else return false
+  asked = request(db, id)?.details else return false
+  made = db.tries.row((id, tried_id)) else return false
+  made.looked_in == Private(row.owner, Place { folder: asked.folder, area_id: asked.area_id })
+}
+
+// Says whether a request's try of one backup makes those that were taken on `day` unlikely.
+pub spec fn makes_unlikely(db: State, id: Str, tried_id: Str, day: Date) -> Bool {
+  last_changed = request(db, id)?.details.last_changed else return false
+  made = db.tries.row((id, tried_id)) else return false
+  tried_day = db.backups.row(tried_id)?.details.taken_on else return false
+  is_bad = made.outcome is :missing | :spoiled
+    or (made.outcome is :good and made.complaint == some(:damaged_too))
+  is_stale = made.outcome is :good and made.complaint == some(:lacks_latest_work)
+  try_counts(db, id, tried_id)
+    and ((is_bad and last_changed < tried_day < day) or (is_stale and day < tried_day))
+}
+
+pub spec fn is_likely(db: State, id: Str, backup_id: Str, today: Date) -> Bool {
+  day = db.backups.row(backup_id)?.details.taken_on else return false
+  is_candidate(db, id, backup_id, today)
+    and every tried_id: Text { not makes_unlikely(db, id, tried_id, day) }
+}
+
+pub spec fn is_likely_last_chance(db: State, id: Str, day: Date?, today: Date) -> Bool {
+  is_last_erase_date(db, day, backup_id => is_likely(db, id, backup_id, today))
+}
+
+pub spec fn has_unlikely(db: State, id: Str, today: Date) -> Bool {
+  any backup_id: Text {
+    is_candidate(db, id, backup_id, today) and not is_likely(db, id, backup_id, today)
+  }
+}
+
+// Says whether a request's likely last chance would be the same without this backup.
+pub spec fn can_spare(db: State, id: Str, backup_id: Str, today: Date) -> Bool {
+  not is_likely(db, id, backup_id, today) or any other: Text {
+    other != backup_id
+      and is_likely(db, id, other, today)
+      and erases_on(db, backup_id) is some(lost)
+      and erases_on(db, other) is some(kept)
+      and lost <= kept
+  }
+}
+
+// Says whether each request with an unlikely candidate keeps its likely last chance, unless it's in
+// `last_likely_for`. For any other request the two chances are one, so `was_warned` covers it.
+pub spec fn was_warned_of_likely(
+  before: State,
+  after: State,
+  seen: BackupFacts,
+  today: Date,
+) -> Bool {
+  every id: Text {
+    if not has_unlikely(before, id, today) {
+      not has_unlikely(after, id, today)
+    } else if not seen.last_likely_for.has(id) {
+      every had: Text {
+        if is_likely(before, id, had, today) {
+          any kept: Text {
+            is_likely(after, id, kept, today)
+              and erases_on(before, had) is some(was)
+              and erases_on(after, kept) is some(now)
+              and was <= now
+          }
+        }
+      }
+    }
+  }
+}
+
+// Says whether a summary has its request's own last chances and time of asking, and whether it
 // says that nothing is left, or that the folder is back, just when that's so.
 pub spec fn is_true(db: State, summary: Summary, today: Date) -> Bool {
   Request { filed_at, restore, ending, .. } = request(db, summary.id) else return false
   summary.filed_at == filed_at
     and is_last_chance(db, summary.id, summary.last_chance, today)
+    and is_likely_last_chance(db, summary.id, summary.likely_last_chance, today)
     and (summary.stage is :nothing_left)
       == (ending is none and restore is none and summary.last_chance is none)
     and (summary.stage is :recovered) == (ending == some(:recovered))
@@ -161,6 +235,19 @@ pub spec fn are_candidates(db: State, id: Str, entries: [Entry], today: Date) ->
 
   are_saved and entries.all_distinct(entry => entry.id) and every backup_id: Text {
     if is_candidate(db, id, backup_id, today) {
+      any entry in entries { entry.id == backup_id }
+    }
+  }
+}
+
+// Says the same of its likely candidates.
+pub spec fn are_likely(db: State, id: Str, entries: [Entry], today: Date) -> Bool {
+  are_saved = every entry in entries {
+    db.backups.row(entry.id) == entry.backup and is_likely(db, id, entry.id, today)
+  }
+
+  are_saved and entries.all_distinct(entry => entry.id) and every backup_id: Text {
+    if is_likely(db, id, backup_id, today) {
       any entry in entries { entry.id == backup_id }
     }
   }

@@ -87,6 +87,24 @@ pub fn fallback(candidates: [Entry]) -> (Text, Date)? {
   if day < longest.backup.details.erases_on { (longest.id, day) } else { none }
 }
 
+// Returns the id of the one candidate that outlasts any others, if there is one.
+pub fn longest_kept(candidates: [Entry]) -> Text? {
+  claim if candidates.all_distinct(entry => entry.id) {
+    every lost in candidates {
+      result == lost.id or any other in candidates {
+        other.id != lost.id and other.backup.details.erases_on >= lost.backup.details.erases_on
+      }
+    }
+  }
+
+  if candidates is [only] { return only.id }
+  prove if candidates.size > 1 and candidates.all_distinct(entry => entry.id) {
+    candidates[0].id != candidates[1].id
+  }
+
+  fallback(candidates)?.0
+}
+
 // The harm to avoid is that the desk trusts the day that it's shown, and finds every copy gone.
 pub proof fn no_copy_is_lost_by_waiting(
   search: Search,

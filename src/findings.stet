@@ -61,6 +61,25 @@ export query for_request(user: User, db: State, now: Now, id: Text) -> Findings 
     }
   }
 
+  // Each is likely, or else names a try that makes it unlikely.
+  claim if succeeds {
+    every it in result.candidates {
+      if it.unlikely_by is some(tried_id) {
+        brief.makes_unlikely(db, id, tried_id, it.taken_on)
+      } else {
+        brief.is_likely(db, id, it.id, db.date_at(now))
+      }
+    }
+  }
+
+  // Only an operator is told what to try next, and never a backup that they shouldn't try.
+  claim if succeeds and result.try_next is some(next) {
+    user.role >= 1
+      and brief.is_likely(db, id, next, db.date_at(now))
+      and brief.request(db, id)?.restore is none
+      and (db.reservations.row((next, id))?.operator_id else user.id) == user.id
+  }
+
   ticket = access.ticket(db, user, id)
   (search, shelf, today) = (db.search_for(id, ticket.request.details), db.shelf(), db.date_at(now))
   (first_day, last_day) = days_around(search)
@@ -145,6 +164,12 @@ fn shown(db: State, user: User, ticket: Ticket, entry: Entry, standing: Standing
 // Halves the search. The user can't try a backup that another operator has reserved, and can try
 // none if they're a researcher or a copy is waiting.
 fn try_next(listed: [ShownBackup]) -> Text? {
+  claim if result is some(id) {
+    any it in listed {
+      it.id == id and it.unlikely_by is none and it.may.has(:record_try)
+    }
+  }
+
   choices = listed.filter(it => it.unlikely_by is none and it.may.has(:record_try))
   choices.get(choices.size / 2)?.id
 }

@@ -64,7 +64,7 @@ fn add_needs_of(
   shelf: [Entry],
   today: Date,
 ) {
-  proved require brief.request(db, ticket.id) == ticket.request and brief.is_shelf(db, shelf)
+  proved require ticket.is_saved_in(db) and brief.is_shelf(db, shelf)
   claim keeps_all(needs, old needs)
   claim if are_true(db, old needs, today) { are_true(db, needs, today) }
   claim every backup_id: Text {
@@ -85,7 +85,7 @@ fn add_needs_of(
     invariant every i in 0..done { lists(needs, wanted[i].id, ticket.id) }
 
     need = need_of(db, ticket.id, entry.id, found, fallback, last_likely)
-    prove is_true(db, need, entry.id, today)
+    prove is_true(db, need, entry.id, today) and is_true_of_likely(db, need, entry.id, today)
     needs.get_or_insert(entry.id, []).push(need)
   }
 }
@@ -100,7 +100,7 @@ fn need_of(
   last_likely: Text?,
 ) -> Need {
   proved require fallback == candidates.fallback(found)
-  claim result.request_id == id
+  claim result.request_id == id and result.is_last_likely == (last_likely == backup_id)
   claim every today: Date {
     if brief.are_candidates(db, id, found, today) { is_true(db, result, backup_id, today) }
   }
@@ -121,7 +121,9 @@ fn need_of(
 spec fn are_true(db: State, needs: Map<Text, List<Need>>, today: Date) -> Bool {
   every backup_id: Text {
     if needs.get(backup_id) is some(listed) {
-      every need in listed { is_true(db, need, backup_id, today) }
+      every need in listed {
+        is_true(db, need, backup_id, today) and is_true_of_likely(db, need, backup_id, today)
+      }
     }
   }
 }
@@ -133,6 +135,12 @@ spec fn is_true(db: State, need: Need, backup_id: Text, today: Date) -> Bool {
   need.is_last
     or not brief.is_candidate(db, need.request_id, backup_id, today)
     or brief.lasts_without(db, need.request_id, backup_id, day, today)
+}
+
+spec fn is_true_of_likely(db: State, need: Need, backup_id: Text, today: Date) -> Bool {
+  need.is_last_likely
+    or not brief.has_unlikely(db, need.request_id, today)
+    or brief.can_spare(db, need.request_id, backup_id, today)
 }
 
 spec fn keeps_all(needs: Map<Text, List<Need>>, earlier: Map<Text, List<Need>>) -> Bool {

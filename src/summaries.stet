@@ -30,7 +30,7 @@ pub data Summary {
 pub data RequestList { today: Date, requests: List<Summary> }
 
 pub fn list_of(db: State, tickets: [Ticket], today: Date) -> RequestList {
-  proved require every ticket in tickets { brief.request(db, ticket.id) == ticket.request }
+  proved require every ticket in tickets { ticket.is_saved_in(db) }
   claim result.today == today and result.requests.size == tickets.size
   claim every i in 0..tickets.size { result.requests[i].id == tickets[i].id }
   claim every summary in result.requests { brief.is_true(db, summary, today) }
@@ -56,8 +56,7 @@ pub fn candidates_of(db: State, ticket: Ticket, shelf: [Entry], today: Date) -> 
 pub fn summary_of(db: State, ticket: Ticket, found: [Entry]) -> Summary {
   claim result.id == ticket.id and result.erase_dates.size == found.size
   claim every today: Date {
-    if brief.request(db, ticket.id) == ticket.request
-        and brief.are_candidates(db, ticket.id, found, today) {
+    if ticket.is_saved_in(db) and brief.are_candidates(db, ticket.id, found, today) {
       brief.is_true(db, result, today)
     }
   }

@@ -4,6 +4,7 @@ import server/backend { Staff, Tx, User }
 import ./access { Ticket }
 import ./account
 import ./backups
+import ./brief
 import ./history
 import ./notices
 import ./reservations
@@ -23,6 +24,10 @@ export mutation record(
   outcome: Outcome,
   note: Note,
 ) {
+  claim if succeeds {
+    outcome is not :damaged and brief.try_counts(db, id, backup_id)
+  }
+
   var ticket = access.open_ticket(db, User.of_staff(staff), id)
   reservations.check_is_candidate(db, ticket, backup_id, db.date_at(tx.now))
   check_is_free_to_try(db, ticket, backup_id, tx.user_id)
