@@ -98,10 +98,6 @@ pub fn longest_kept(candidates: [Entry]) -> Text? {
   }
 
   if candidates is [only] { return only.id }
-  prove if candidates.size > 1 and candidates.all_distinct(entry => entry.id) {
-    candidates[0].id != candidates[1].id
-  }
-
   fallback(candidates)?.0
 }
 

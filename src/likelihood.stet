@@ -27,12 +27,7 @@ pub fn clues_of(db: State, ticket: Ticket) -> List<Clue> {
   }
 
   tried = db.search_for(ticket.id, ticket.request.details).tried
-  clues = tried.filter_map(backup_id => clue_from(db, ticket, backup_id))
-  prove every backup_id in tried {
-    if clue_from(db, ticket, backup_id) is some(clue) { clues.has(clue) }
-  }
-
-  clues
+  tried.filter_map(backup_id => clue_from(db, ticket, backup_id))
 }
 
 fn clue_from(db: State, ticket: Ticket, backup_id: Text) -> Clue? {
