@@ -54,6 +54,7 @@ None.
 - No researcher changes another's request, or adds to its history.
 - Only a candidate can be tried, so no backup has two tries for one request.
 - Only the researcher confirms the result, and a folder only counts as recovered after a good try.
+- Only the researcher says what's wrong with a copy, as they turn it down.
 - A try is only undone by an operator, and only while its request is open.
 - A request's history tells of each reservation and try, and of its end or undoing, in the name of
   whoever did it. It's never rewritten.
