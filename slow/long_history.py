@@ -2,7 +2,18 @@
 """Gives a request a history that's larger than the 256 MB which one call may use, and then does
 everything that can be done with a request. So this fails if any route, or any of the store's rules,
 holds a whole history. The admin writes it all, since they have no quota. A researcher would need
-some months."""
+some months.
+
+It takes over a minute, so the gate doesn't run it. Run `stet build && slow/long_history.py`."""
+import os
+import pathlib
+import sys
+import tempfile
+
+PROJECT = pathlib.Path(__file__).resolve().parent.parent
+sys.dont_write_bytecode = True
+sys.path.insert(0, str(PROJECT / "test"))
+
 from built_server import call, day, running, timed
 
 EMOJI = "\N{CARD INDEX DIVIDERS}"
@@ -60,6 +71,11 @@ def use_every_route(id, details):
     decide("accept_loss", id)
     assert open_page(id)["summary"]["stage"] == "lost"
 
+
+os.environ.setdefault("PROGRAM", str(PROJECT / "tmp/main"))
+os.environ.setdefault("PORT", "8089")
+scratch = tempfile.TemporaryDirectory()
+os.chdir(scratch.name)
 
 with running():
     area = call("areas/add", details={"name": "Home", "root": "/home"})
