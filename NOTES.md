@@ -1,7 +1,13 @@
 # Notes
 
 ## Open questions
-None.
+- **What should "Mark all erased" do with a due backup that another operator has reserved?** The
+  ticket says that it's for every backup in the tab, but SPEC.md says that nobody else can mark that
+  one erased. For now it's left out, the dialog names it and doesn't count it, and the rest are
+  marked.
+- **Should a request that has ended have a timeline?** It had none, but the ticket says that a
+  confirmed copy's pin stays "Good". For now a recovered request has one, and a lost or closed one
+  doesn't.
 
 ## Rules that must always hold
 
@@ -44,6 +50,8 @@ None.
 - No erasure or removal ends a request's last chance or its likely last chance, or brings either
   forward, without a warning. If the warning has changed since it was shown, the operator is refused
   and has to look again.
+- "Mark all erased" marks exactly the backups that its dialog counted, or none. It never marks one
+  whose erase date is still to come.
 - An operator reserves in their own name, and only a candidate of an open request. It stays a
   candidate for as long as it's reserved.
 - No operator can end another's reservation, even by closing the request. An admin can, and so can
@@ -96,6 +104,9 @@ None.
 - Operators see one candidate marked "Try next". Of the likely ones that no other operator has
   reserved for the request, it's the middle one in the list, or the lower of the middle two. There's
   no mark while a copy is waiting for an answer.
+- On the timeline, a good copy's pin is "Turned down" once its researcher has turned it down,
+  whichever choice they made, or if there were none to make. It's "Good" while it waits for an answer,
+  and once it's confirmed.
 
 ### Reservations and tries
 - A backup can be reserved for several requests, but by only one operator for each. If two operators
@@ -151,3 +162,14 @@ None.
   can't be removed, and a reserved one keeps its storage areas and the day it was taken.
 - A storage area can't be removed while a backup or a request names it.
 - Only operators see where a backup is kept. They can also invite researchers and disable them.
+
+### Marking the due backups erased
+- The "Due for erasure" tab has "Mark all erased" whenever it has a backup. It's for the whole tab,
+  whatever search or page the table shows, apart from those that another operator has reserved.
+- Its dialog says how many it will mark, and gives the first ten labels and how many more there are.
+  The earliest erase date comes first, and ties go by label, ignoring case and with T2 before T10.
+- The dialog has the same warnings as for one backup, about losing all of these together.
+- Going ahead leaves the desk as if the operator had marked each singly, in that order, with the same
+  history entries and mail. Each can be put back singly.
+- It's refused, and marks none, unless the tab has the same backups as when the dialog opened, with
+  the same ones left out and the same warning. An edit that changes none of those doesn't stop it.
