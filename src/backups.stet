@@ -8,25 +8,14 @@ import ./account
 import ./areas
 import ./brief
 import ./history
-import ./needs { Need }
+import ./needs { Need, Warning }
 import ./notices
 import ./rows { Backup, BackupDetails, Erasure }
 import ./state { State }
+import ./summaries
 
-// What an operator goes by when they erase or remove a backup. `last_for` has the ids of the
-// requests that have no other candidate. `last_likely_for` has those with an unlikely candidate
-// whose likely last chance would end or come earlier.
-pub data BackupFacts {
-  id: Text,
-  details: BackupDetails,
-  is_erased: Bool,
-  last_for: List<Text>,
-  brings_forward: EarlierChances?,
-  last_likely_for: List<Text>,
-}
-
-// How many requests would keep a candidate but get an earlier last chance, and the earliest one.
-pub data EarlierChances { request_count: Int, earliest: Date }
+// What an operator goes by when they erase or remove a backup.
+pub data BackupFacts { id: Text, details: BackupDetails, is_erased: Bool, warning: Warning }
 
 pub data ListedBackup {
   facts: BackupFacts,
@@ -100,11 +89,11 @@ export mutation update(
 
 export mutation mark_erased(staff: Staff, edit db: State, edit tx: Tx, seen: Seen<BackupFacts>) {
   claim if succeeds {
-    brief.was_warned(old db, db, seen.value, (old db).date_at(tx.now))
+    brief.was_warned(old db, db, seen.value.warning, (old db).date_at(tx.now))
   }
 
   claim if succeeds {
-    brief.was_warned_of_likely(old db, db, seen.value, (old db).date_at(tx.now))
+    brief.was_warned_of_likely(old db, db, seen.value.warning, (old db).date_at(tx.now))
   }
 
   id = seen.value.id
@@ -120,12 +109,12 @@ export mutation mark_erased(staff: Staff, edit db: State, edit tx: Tx, seen: See
   seen.check_unchanged(facts_of(id, saved, needed_by))
   prove every request_id: Text {
     if brief.has_unlikely(db, request_id, today)
-        and not seen.value.last_likely_for.has(request_id) {
+        and not seen.value.warning.last_likely_for.has(request_id) {
       brief.can_spare(db, request_id, id, today)
     }
   }
 
-  tell_of_last_candidate(db, edit tx, operator, id, needed_by)
+  tell_of_last_candidates(db, edit tx, operator, seen.value.warning)
   take_from_requests(edit db, edit tx, operator, id, needed_by)
   erasure = Erasure { operator_id: tx.user_id, day: today }
   db.backups.put(id, Backup { ..saved, erasure })
@@ -141,14 +130,13 @@ export mutation mark_erased(staff: Staff, edit db: State, edit tx: Tx, seen: See
 }
 
 // Mails each researcher whose last candidate is about to go, unless they have a copy to check. Call
-// it before the backup's reservations end, since those may be all that keeps it a candidate.
-fn tell_of_last_candidate(db: State, edit tx: Tx, operator: User, id: Str, needed_by: [Need]) {
-  today = db.date_at(tx.now)
-  for need in needed_by {
-    if not need.is_last { continue }
-    ticket = access.ticket(db, operator, need.request_id)
-    is_candidate = db.standing(ticket.id, ticket.request.details, id, today) == some(:candidate)
-    if is_candidate and ticket.request.restore is none {
+// it before any reservation ends, since that may be all that keeps a backup a candidate.
+fn tell_of_last_candidates(db: State, edit tx: Tx, operator: User, warning: Warning) {
+  (shelf, today) = (db.shelf(), db.date_at(tx.now))
+  for request_id in warning.last_for {
+    ticket = access.ticket(db, operator, request_id)
+    has_candidate = not summaries.candidates_of(db, ticket, shelf, today).is_empty()
+    if has_candidate and ticket.request.restore is none {
       notices.tell_researcher(edit tx, ticket, :last_gone)
     }
   }
@@ -189,11 +177,11 @@ export mutation put_back(_: Staff, edit db: State, seen: Seen<BackupFacts>) {
 // This is for a backup that was listed by mistake.
 export mutation remove(staff: Staff, edit db: State, edit tx: Tx, seen: Seen<BackupFacts>) {
   claim if succeeds {
-    brief.was_warned(old db, db, seen.value, (old db).date_at(tx.now))
+    brief.was_warned(old db, db, seen.value.warning, (old db).date_at(tx.now))
   }
 
   claim if succeeds {
-    brief.was_warned_of_likely(old db, db, seen.value, (old db).date_at(tx.now))
+    brief.was_warned_of_likely(old db, db, seen.value.warning, (old db).date_at(tx.now))
   }
 
   id = seen.value.id
@@ -208,7 +196,7 @@ export mutation remove(staff: Staff, edit db: State, edit tx: Tx, seen: Seen<Bac
   operator = User.of_staff(staff)
   needed_by = needs.by_backup(db, operator, db.date_at(tx.now)).get(id) else []
   seen.check_unchanged(facts_of(id, find(db, id), needed_by))
-  tell_of_last_candidate(db, edit tx, operator, id, needed_by)
+  tell_of_last_candidates(db, edit tx, operator, seen.value.warning)
   db.backups.remove(id)
 }
 
@@ -217,28 +205,11 @@ pub fn find(db: State, id: Str) -> Backup {
 }
 
 fn facts_of(id: Str, backup: Backup, needed_by: [Need]) -> BackupFacts {
-  claim every need in needed_by {
-    if need.is_last { result.last_for.has(need.request_id) }
-  }
-
-  claim every need in needed_by {
-    if need.falls_back_to is some(day) { result.brings_forward is some(it) and it.earliest <= day }
-  }
-
-  claim every need in needed_by {
-    if need.is_last_likely { result.last_likely_for.has(need.request_id) }
-  }
-
-  last_for = needed_by.filter(need => need.is_last).map(need => need.request_id)
-  days = needed_by.filter_map(need => need.falls_back_to)
   BackupFacts {
     id,
     details: backup.details,
     is_erased: backup.erasure is not none,
-    last_for,
-    brings_forward: days.min()
-      .map(earliest => EarlierChances { request_count: days.size, earliest }),
-    last_likely_for: needed_by.filter(need => need.is_last_likely).map(need => need.request_id),
+    warning: needs.warning_of(needed_by),
   }
 }
 

@@ -3,8 +3,8 @@
 import time { Date }
 import server/backend { User }
 import server/private_rows { Private }
-import ./backups { BackupFacts }
 import ./candidates { Entry }
+import ./needs { Warning }
 import ./rows { Place, Request }
 import ./state { State }
 import ./summaries { Summary }
@@ -93,10 +93,10 @@ pub spec fn lasts_without(db: State, id: Str, backup_id: Str, day: Date, today: 
   }
 }
 
-// Says whether an operator who saw these facts was warned of all that the change has cost. Each
+// Says whether an operator who saw this warning was told of all that the change has cost. Each
 // request that isn't in `last_for` has as long as it had, or at least until the date they were
 // told.
-pub spec fn was_warned(before: State, after: State, seen: BackupFacts, today: Date) -> Bool {
+pub spec fn was_warned(before: State, after: State, seen: Warning, today: Date) -> Bool {
   every id: Text {
     every had: Text {
       if is_candidate(before, id, had, today) and not seen.last_for.has(id) {
@@ -160,12 +160,7 @@ pub spec fn can_spare(db: State, id: Str, backup_id: Str, today: Date) -> Bool {
 
 // Says whether each request with an unlikely candidate keeps its likely last chance, unless it's in
 // `last_likely_for`. For any other request the two chances are one, so `was_warned` covers it.
-pub spec fn was_warned_of_likely(
-  before: State,
-  after: State,
-  seen: BackupFacts,
-  today: Date,
-) -> Bool {
+pub spec fn was_warned_of_likely(before: State, after: State, seen: Warning, today: Date) -> Bool {
   every id: Text {
     if not has_unlikely(before, id, today) {
       not has_unlikely(after, id, today)

@@ -59,10 +59,15 @@ pub fn Model.last_chance(self, ask: Ask) -> Date? {
   @candidates(ask).map(t => @tapes[t].details.erases_on).max()
 }
 
-// Takes a tape away, and returns each last chance that's then earlier than it was.
-pub fn Model.earlier_chances_without(self, t: Int) -> List<Date> {
-  var without = copy self
-  without.tapes[t].is_removed = true
+fn Model.without(self, lost: [Int]) -> Model {
+  var next = copy self
+  for t in lost { next.tapes[t].is_removed = true }
+  next
+}
+
+// Takes some tapes away, and returns each last chance that's then earlier than it was.
+pub fn Model.earlier_chances_without(self, lost: [Int]) -> List<Date> {
+  without = @without(lost)
   @asks.filter_map(ask => {
     (was, now) = (try @last_chance(ask), try without.last_chance(ask))
     if now < was { now } else { none }
@@ -90,12 +95,10 @@ pub fn Model.likely_last_chance(self, ask: Ask) -> Date? {
   @likely(ask).map(t => @tapes[t].details.erases_on).max()
 }
 
-// Takes a tape away, and says whether that calls for a warning about the likely last chance.
-pub fn Model.loses_likely_time_without(self, ask: Ask, t: Int) -> Bool {
+// Takes some tapes away, and says whether that calls for a warning about the likely last chance.
+pub fn Model.loses_likely_time_without(self, ask: Ask, lost: [Int]) -> Bool {
   if @likely(ask) == @candidates(ask) { return false }
-  var without = copy self
-  without.tapes[t].is_removed = true
-  without.likely_last_chance(ask) != @likely_last_chance(ask)
+  @without(lost).likely_last_chance(ask) != @likely_last_chance(ask)
 }
 
 pub fn Model.try_next(self, ask: Ask, who: Person) -> Int? {

@@ -25,6 +25,40 @@ pub data Need {
 // The page has this in a backup's facts, and it would add a fifth to the largest reply.
 pub Need is Json { skip is_last_likely }
 
+// What an operator is told that a loss would cost. `last_for` has the ids of the requests that
+// would have no candidate. `last_likely_for` has those with an unlikely candidate whose likely last
+// chance would end or come earlier.
+pub data Warning {
+  last_for: List<Text>,
+  brings_forward: EarlierChances?,
+  last_likely_for: List<Text>,
+}
+
+// How many requests would keep a candidate but get an earlier last chance, and the earliest one.
+pub data EarlierChances { request_count: Int, earliest: Date }
+
+pub fn warning_of(needed_by: [Need]) -> Warning {
+  claim every need in needed_by {
+    if need.is_last { result.last_for.has(need.request_id) }
+  }
+
+  claim every need in needed_by {
+    if need.falls_back_to is some(day) { result.brings_forward is some(it) and it.earliest <= day }
+  }
+
+  claim every need in needed_by {
+    if need.is_last_likely { result.last_likely_for.has(need.request_id) }
+  }
+
+  days = needed_by.filter_map(need => need.falls_back_to)
+  Warning {
+    last_for: needed_by.filter(need => need.is_last).map(need => need.request_id),
+    brings_forward: days.min()
+      .map(earliest => EarlierChances { request_count: days.size, earliest }),
+    last_likely_for: needed_by.filter(need => need.is_last_likely).map(need => need.request_id),
+  }
+}
+
 // The map's keys are the backups' ids. One that has expired counts here as well as a candidate
 // does, since whoever is about to erase it has just found that it's still there.
 pub fn by_backup(db: State, operator: User, today: Date) -> Map<Text, List<Need>> {

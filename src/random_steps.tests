@@ -4,12 +4,13 @@ import calls { Edit, Seen }
 import random { Rng }
 import server/scenarios { Checkpoint, TestClient, checkpoint, kill, start, wait }
 import ./access { BackupAction, RequestAction }
-import ./backups { BackupFacts, EarlierChances }
+import ./backups { BackupFacts }
 import ./desk { Desk, backup_details, day, open_desk, request_details, whole_history }
 import ./findings
 import ./history
 import ./main { play }
 import ./model { AskStep, Model, Person, Step, TapeStep, WorkStep, words }
+import ./needs { EarlierChances, Warning }
 import ./queue
 import ./requests
 import ./reservations
@@ -122,19 +123,27 @@ fn Run.asks_where(self, is_wanted: fn(model.Ask) -> Bool) -> List<Int> {
   List.filled_by(@ask_ids.size, a => a).filter(a => is_wanted(@model.asks[a]))
 }
 
+fn Run.warning_for(self, lost: [Int]) -> Warning {
+  last_for = @asks_where(ask => {
+    lost.any(t => @model.would_fit(ask, t)) and @model.candidates(ask).all(t => lost.has(t))
+  })
+
+  earlier = @model.earlier_chances_without(lost)
+  Warning {
+    last_for: last_for.map(a => @ask_ids[a]),
+    brings_forward: earlier.min()
+      .map(earliest => EarlierChances { request_count: earlier.size, earliest }),
+    last_likely_for: @asks_where(ask => @model.loses_likely_time_without(ask, lost))
+      .map(a => @ask_ids[a]),
+  }
+}
+
 fn Run.facts_of(self, t: Int) -> BackupFacts {
-  last_for =
-    @asks_where(ask => @model.would_fit(ask, t) and @model.candidates(ask).all(it => it == t))
-  earlier = @model.earlier_chances_without(t)
   BackupFacts {
     id: @tape_ids[t],
     details: @model.tapes[t].details,
     is_erased: @model.tapes[t].is_erased,
-    last_for: last_for.map(a => @ask_ids[a]),
-    brings_forward: earlier.min()
-      .map(earliest => EarlierChances { request_count: earlier.size, earliest }),
-    last_likely_for: @asks_where(ask => @model.loses_likely_time_without(ask, t))
-      .map(a => @ask_ids[a]),
+    warning: @warning_for([t]),
   }
 }
 

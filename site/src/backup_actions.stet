@@ -4,7 +4,8 @@ import icons { Icon }
 import time { Date }
 import widgets/dialog
 import widgets/menus
-import ../../src/backups { EarlierChances, ListedBackup }
+import ../../src/backups { ListedBackup }
+import ../../src/needs { EarlierChances, Warning }
 import ./backup_forms { EditBackupDialog, NewBackupDialog }
 import ./deadlines { short_date }
 
@@ -82,31 +83,36 @@ fn erase_warning(backup: ListedBackup, today: Date) -> Text {
 }
 
 fn who_needs(backup: ListedBackup, today: Date) -> Text {
-  var warnings = List<Text>()
-  if not backup.facts.last_for.is_empty() {
-    warnings.push("It's the last chance for {open_requests(backup.facts.last_for.size)}.")
-  }
-
-  if backup.facts.brings_forward is some(EarlierChances { request_count, earliest }) {
-    to = if request_count == 1 { "to" } else { "the earliest to" }
-    warnings.push(
-      "This brings the last chance forward for {open_requests(request_count)}, {to} {short_date(earliest, today)}."
-    )
-  }
-
-  if not backup.facts.last_likely_for.is_empty() {
-    warnings.push(
-      "The likely last chance of {open_requests(backup.facts.last_likely_for.size)} would end or come earlier."
-    )
-  }
-
-  if not warnings.is_empty() {
-    warnings.join(" ")
+  if warning_words(backup.facts.warning, "It's", today) is some(words) {
+    words
   } else if not backup.needed_by.is_empty() {
     "It could help with {open_requests(backup.needed_by.size)}, but it isn't the last chance for any."
   } else {
     "No open request needs it."
   }
+}
+
+// `subject` is "It's" or "They're". Returns none if there's nothing to warn of.
+fn warning_words(warning: Warning, subject: Str, today: Date) -> Text? {
+  var sentences = List<Text>()
+  if not warning.last_for.is_empty() {
+    sentences.push("{subject} the last chance for {open_requests(warning.last_for.size)}.")
+  }
+
+  if warning.brings_forward is some(EarlierChances { request_count, earliest }) {
+    to = if request_count == 1 { "to" } else { "the earliest to" }
+    sentences.push(
+      "This brings the last chance forward for {open_requests(request_count)}, {to} {short_date(earliest, today)}."
+    )
+  }
+
+  if not warning.last_likely_for.is_empty() {
+    sentences.push(
+      "The likely last chance of {open_requests(warning.last_likely_for.size)} would end or come earlier."
+    )
+  }
+
+  if sentences.is_empty() { none } else { sentences.join(" ") }
 }
 
 fn open_requests(count: Int) -> Text { count.with_noun("open request", "open requests") }
