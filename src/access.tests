@@ -48,6 +48,7 @@ fn set_up_users(name: Str) -> Customer {
     staff_only: [
       "/_calls/people/*",
       "/_calls/backups/*",
+      "/_calls/due/*",
       "/_calls/queue/*",
       "/_calls/reservations/*",
       "/_calls/tries/*",

@@ -131,7 +131,7 @@ export mutation mark_erased(staff: Staff, edit db: State, edit tx: Tx, seen: See
 
 // Mails each researcher whose last candidate is about to go, unless they have a copy to check. Call
 // it before any reservation ends, since that may be all that keeps a backup a candidate.
-fn tell_of_last_candidates(db: State, edit tx: Tx, operator: User, warning: Warning) {
+pub fn tell_of_last_candidates(db: State, edit tx: Tx, operator: User, warning: Warning) {
   (shelf, today) = (db.shelf(), db.date_at(tx.now))
   for request_id in warning.last_for {
     ticket = access.ticket(db, operator, request_id)
@@ -143,7 +143,7 @@ fn tell_of_last_candidates(db: State, edit tx: Tx, operator: User, warning: Warn
 }
 
 // Tells each request that was counting on a backup that it's erased, and ends its reservation.
-fn take_from_requests(edit db: State, edit tx: Tx, operator: User, id: Text, needed_by: [Need]) {
+pub fn take_from_requests(edit db: State, edit tx: Tx, operator: User, id: Text, needed_by: [Need]) {
   claim if succeeds { db.has_only_let_go(old db, tx.user_id) }
   claim every key: (Text, Text) {
     if key.0 != id { db.reservations.row(key) == (old db).reservations.row(key) }

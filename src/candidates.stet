@@ -65,6 +65,10 @@ pub fn last_chance(candidates: [Entry]) -> Date? {
   candidates.max_by(entry => entry.backup.details.erases_on.day_number())?.backup.details.erases_on
 }
 
+pub fn last_chance_without(candidates: [Entry], lost: Set<Text>) -> Date? {
+  last_chance(candidates.filter(entry => not lost.has(entry.id)))
+}
+
 // If one of these candidates outlasts all the rest, returns its id, and the last chance without it.
 pub fn fallback(candidates: [Entry]) -> (Text, Date)? {
   claim if result is some((id, day)) {

@@ -59,6 +59,33 @@ pub fn warning_of(needed_by: [Need]) -> Warning {
   }
 }
 
+// Two backups may be a request's last chance together, though neither is alone.
+pub fn warning_for_all(db: State, operator: User, lost: Set<Text>, today: Date) -> Warning {
+  shelf = db.shelf()
+  tickets = access.all_tickets(db, operator)
+  warning_of(tickets.filter_map(ticket => need_of_all(db, ticket, shelf, lost, today)))
+}
+
+// Treats these backups as one. Returns none if the request could use none of them.
+fn need_of_all(db: State, ticket: Ticket, shelf: [Entry], lost: Set<Text>, today: Date) -> Need? {
+  proved require ticket.is_saved_in(db) and brief.is_shelf(db, shelf)
+
+  found = summaries.candidates_of(db, ticket, shelf, today)
+  expired = db.search_for(ticket.id, ticket.request.details).expired(shelf, today)
+  if not found.any(it => lost.has(it.id)) and not expired.any(it => lost.has(it.id)) { return none }
+
+  left = candidates.last_chance_without(found, lost)
+  likely = likelihood.likely_among(db, ticket, found)
+  Need {
+    request_id: ticket.id,
+    is_last: left is none,
+    falls_back_to: if left == candidates.last_chance(found) { none } else { left },
+    is_last_likely: likely.size != found.size
+      and candidates.last_chance_without(likely, lost) != candidates.last_chance(likely),
+    reserved_by: none,
+  }
+}
+
 // The map's keys are the backups' ids. One that has expired counts here as well as a candidate
 // does, since whoever is about to erase it has just found that it's still there.
 pub fn by_backup(db: State, operator: User, today: Date) -> Map<Text, List<Need>> {

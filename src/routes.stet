@@ -5,6 +5,7 @@ import ./account
 import ./account_mail
 import ./areas
 import ./backups
+import ./due
 import ./findings
 import ./history
 import ./notices
@@ -28,6 +29,7 @@ pub fn add(edit router: backend.Router) {
   account.add_routes(edit router)
   areas.add_routes(edit router)
   backups.add_routes(edit router)
+  due.add_routes(edit router)
   findings.add_routes(edit router)
   history.add_routes(edit router)
   people.add_routes(edit router)
