@@ -8,6 +8,8 @@
 - **Should a request that has ended have a timeline?** It had none, but the ticket says that a
   confirmed copy's pin stays "Good". For now a recovered request has one, and a lost or closed one
   doesn't.
+- **Should a table's search look for a whole phrase?** The ticket has "Tape A" find one row, but the
+  search looks for each word by itself, so it also finds Tape B and Tape C. For now it still does.
 
 ## Rules that must always hold
 

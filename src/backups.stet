@@ -143,7 +143,13 @@ pub fn tell_of_last_candidates(db: State, edit tx: Tx, operator: User, warning: 
 }
 
 // Tells each request that was counting on a backup that it's erased, and ends its reservation.
-pub fn take_from_requests(edit db: State, edit tx: Tx, operator: User, id: Text, needed_by: [Need]) {
+pub fn take_from_requests(
+  edit db: State,
+  edit tx: Tx,
+  operator: User,
+  id: Text,
+  needed_by: [Need],
+) {
   claim if succeeds { db.has_only_let_go(old db, tx.user_id) }
   claim every key: (Text, Text) {
     if key.0 != id { db.reservations.row(key) == (old db).reservations.row(key) }

@@ -1,7 +1,10 @@
 import calls { Edit, ExportCall }
 import tasks
+import test_tabs { BrowserTab, css }
 import server/scenarios { Checkpoint, TestClient, checkpoint, move_clock, wait }
-import ./desk { Desk, day, january, november_4, open_desk, refusal, whole_history }
+import ./desk {
+  Desk, backup_details, column, day, january, november_4, open_desk, refusal, whole_history,
+}
 import ./findings
 import ./main { play }
 import ./requests
@@ -183,5 +186,181 @@ test "when two operators go ahead at once, one marks them all and the other is r
     expect desk.olga.send(Server.backups.list(true)).backups.map(it => it.erased_by else "")
       == [winner, winner, winner]
     expect desk.happenings(id) == [:asked, :erased("Tape B"), :erased("Tape A")]
+  })
+}
+
+// ## Through the page
+
+fn open_due_tab(client: TestClient) -> BrowserTab {
+  tab = client.open_tab("/backups")
+  tab.click("Due for erasure")
+  tab
+}
+
+// Opens the dialog, and returns its title and then each of its lines.
+fn open_dialog(tab: BrowserTab) -> List<Text> {
+  tab.click("Mark all erased")
+  tab.texts(css("dialog h2, dialog li, dialog p"))
+}
+
+const all_three: List<Text> = ["Mark 3 backups erased?", "Tape C", "Tape B", "Tape A"]
+
+test "an operator cancels, then marks the due backups erased, and puts one back" with test_tabs {
+  play(() => {
+    tab = open_due_tab(fill_crate().desk.olga)
+    expect open_dialog(tab) == all_three
+    tab.click("Cancel")
+    tab.click("On the shelf")
+    expect column(tab, 1) == ["Tape C", "Tape B", "Tape A", "Tape D", "Monthly"]
+    expect not tab.is_visible("Mark all erased")
+
+    tab.click("Due for erasure")
+    expect open_dialog(tab) == all_three
+    tab.click("Mark them erased")
+    expect tab.is_visible("No backup has reached its erase date.")
+    expect not tab.is_visible("Mark all erased")
+    tab.click("On the shelf")
+    expect column(tab, 1) == ["Tape D", "Monthly"]
+    tab.click("Erased")
+    expect column(tab, 1) == ["Tape A", "Tape B", "Tape C"]
+    expect column(tab, 4) == ["Jan 9 by olga", "Jan 9 by olga", "Jan 9 by olga"]
+    expect not tab.is_visible("Mark all erased")
+
+    tab.click("Actions for Tape B")
+    tab.click("Put back on the shelf")
+    tab.click("Due for erasure")
+    expect open_dialog(tab) == ["Mark 1 backup erased?", "Tape B"]
+  })
+}
+
+test "a search doesn't narrow what's marked" with test_tabs {
+  // The table looks for each word by itself, and every "Tape" has an A. So it takes the day that
+  // Tape A was taken to leave one row.
+  (search, found) = each(("Tape A", "Tape C, Tape B, Tape A"), ("Tape A 2027-01-02", "Tape A"))
+  play(() => {
+    crate = fill_crate()
+    tab = open_due_tab(crate.desk.olga)
+    tab.type(css("input[type=search]"), search)
+    wait(1s)
+    expect column(tab, 1).join(", ") == found
+    expect open_dialog(tab) == all_three
+    tab.click("Mark them erased")
+    expect crate.erased() == ["Tape A", "Tape B", "Tape C"]
+  })
+}
+
+test "the dialog gives ten labels, and says how many more there are" with test_tabs {
+  (added, rest) =
+    each((7, "Tape B, Tape A"), (8, "X08, Tape B, and 1 more"), (40, "X08, X09, and 33 more"))
+  play(() => {
+    crate = fill_crate()
+    labels = List.filled_by(added, i => Text("X{(i + 1).zero_pad(2)}"))
+    for label in reverse labels { crate.desk.add_backup(label, january(1), january(7)) }
+
+    tab = open_due_tab(crate.desk.olga)
+    lines = open_dialog(tab)
+    expect lines[0] == "Mark {added + 3} backups erased?" and lines[1] == "Tape C"
+    expect lines[2..].join(", ") == "X01, X02, X03, X04, X05, X06, X07, {rest}"
+    tab.click("Mark them erased")
+    expect crate.erased().join(", ") == "Tape A, Tape B, Tape C, {labels.join(", ")}"
+    tab.click("On the shelf")
+    expect column(tab, 1) == ["Tape D", "Monthly"]
+  })
+}
+
+table Change | next_dialog: Str {
+  postponed  | "Mark 2 backups erased?, Tape C, Tape B"
+  erased     | "Mark 2 backups erased?, Tape B, Tape A"
+  listed     | "Mark 4 backups erased?, Tape C, Late, Tape B, Tape A"
+  midnight   | "Mark 4 backups erased?, Tape C, Tape B, Tape A, Tape D"
+}
+
+test "an operator has to look again if a backup has joined or left the tab" with test_tabs {
+  set_time_limit(2m)
+
+  // The page may or may not have heard of the change.
+  (change, delay) = (each(Change.all), each(0s, 5s))
+  play(() => {
+    crate = fill_crate()
+    desk = crate.desk
+    move_clock(14h + 50m)
+    tab = open_due_tab(desk.olga)
+    expect open_dialog(tab) == all_three
+    match change {
+      :postponed => crate.edit_tape("Tape A", it => it.erases_on = day(january(20)))
+      :erased =>
+        desk.omar.send(Server.backups.mark_erased(Seen.of(desk.backup(crate.tape("Tape C")).facts)))
+      :listed => _ = desk.omar.send(
+        Server.backups.add(backup_details("Late", desk.home, january(1), january(8)))
+      )
+      :midnight => wait(10m)
+    }
+
+    wait(delay)
+    tab.click("Mark them erased")
+    expect tab.screen().contains(has_changed)
+    expect crate.erased() == (if change is :erased { ["Tape C"] } else { [] })
+
+    expect open_dialog(tab).join(", ") == change.next_dialog
+    tab.click("Mark them erased")
+    expect tab.is_visible("No backup has reached its erase date.")
+  })
+}
+
+test "an operator is refused in words if the tab has emptied behind the dialog" with test_tabs {
+  play(() => {
+    desk = fill_crate().desk
+    tab = open_due_tab(desk.olga)
+    expect open_dialog(tab) == all_three
+    desk.omar.send(marking(desk.omar))
+    wait(5s)
+    tab.click("Mark them erased")
+    expect tab.screen().contains(has_changed)
+  })
+}
+
+const left_out = "Left out, because another operator has reserved it:"
+
+test "the dialog names what's left out, and warns of what the rest would cost" with test_tabs {
+  play(() => {
+    crate = fill_crate()
+    desk = crate.desk
+    desk.add_backup("Twin", january(-1), january(9))
+    desk.add_backup("Spare", january(0), january(9))
+    id = desk.ask("/home/ann/thesis", january(-1), january(0))
+    desk.ask("/home/ann/data", january(2), january(2))
+
+    // Omar reserves Tape C while it's still a candidate, and so holds it past its erase date.
+    crate.edit_tape("Tape C", it => it.erases_on = day(january(9)))
+    desk.omar.send(Server.reservations.reserve(id, crate.tape("Tape C")))
+    crate.edit_tape("Tape C", it => it.erases_on = day(january(6)))
+
+    tab = open_due_tab(desk.olga)
+    expect open_dialog(tab) == [
+      "Mark 4 backups erased?",
+      "Tape B",
+      "Spare",
+      "Tape A",
+      "Twin",
+      "They're the last chance for 1 open request. This brings the last chance forward for 1 open request, to Jan 6.",
+      left_out,
+      "Tape C",
+    ]
+
+    tab.click("Mark them erased")
+    expect column(tab, 1) == ["Tape C"]
+    expect open_dialog(tab) == ["There's none that you can mark erased", left_out, "Tape C"]
+    expect tab.texts(css("dialog button")) == ["Cancel"]
+  })
+}
+
+test "the dialog warns of a likely last chance that the due backups hold together" with test_tabs {
+  play(() => {
+    crate = fill_crate()
+    desk = crate.desk
+    for label in ["Twin 1", "Twin 2"] { desk.add_backup(label, january(0), january(9)) }
+    desk.olga.send(desk.trying(crate.ask(), crate.tape("Monthly"), :missing))
+    expect open_dialog(open_due_tab(desk.olga)).last()
+      == "The likely last chance of 1 open request would end or come earlier."
   })
 }

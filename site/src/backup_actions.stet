@@ -93,7 +93,7 @@ fn who_needs(backup: ListedBackup, today: Date) -> Text {
 }
 
 // `subject` is "It's" or "They're". Returns none if there's nothing to warn of.
-fn warning_words(warning: Warning, subject: Str, today: Date) -> Text? {
+pub fn warning_words(warning: Warning, subject: Str, today: Date) -> Text? {
   var sentences = List<Text>()
   if not warning.last_for.is_empty() {
     sentences.push("{subject} the last chance for {open_requests(warning.last_for.size)}.")

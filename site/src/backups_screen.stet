@@ -10,6 +10,7 @@ import ./backup_actions { BackupActions }
 import ./backup_forms { NewBackupDialog }
 import ./candidate_list { Reserved }
 import ./deadlines { Deadline, short_date }
+import ./due_dialog { MarkAllErased }
 import ./layout { Shell }
 import ./paths
 
@@ -50,6 +51,7 @@ view BackupsScreen(edit shelf: Shelf = :kept) at "/backups" in Shell {
     view label(choice) { {choice.title} }
   </tabs.Tabs>
   <tabs.Panel id="shelves">
+    <MarkAllErased is_offered={@shelf is :due and not @shown.is_empty()}/>
     <BackupTable
       key={@shelf}
       shelf={@shelf}
