@@ -108,6 +108,18 @@ pub fn Model.try_next(self, ask: Ask, who: Person) -> Int? {
   left.pop()
 }
 
+// Returns the tapes in the "Due for erasure" tab. Each label is a T and a number, so a shorter one
+// has a lower number.
+pub fn Model.due(self) -> List<Int> {
+  @positions()
+    .filter(t => not (@tapes[t].is_erased or @tapes[t].is_removed))
+    .filter(t => @tapes[t].details.erases_on <= day(@today))
+    .sorted_by(t => {
+      details = @tapes[t].details
+      (details.erases_on, details.label.size, Text(details.label))
+    })
+}
+
 pub fn Model.stage(self, ask: Ask) -> Stage {
   match ask.ending {
     some(:recovered) => :recovered
@@ -139,6 +151,7 @@ pub type Step =
   | list(BackupDetails)
   | ask(RequestDetails)
   | on_tape(t: Int, step: TapeStep)
+  | erase_due
   | on_ask(a: Int, step: AskStep)
   | work(a: Int, t: Int, step: WorkStep)
   | next_day
@@ -156,6 +169,9 @@ pub fn Model.after(self, who: Person, step: Step) -> Model? {
     :ask(details) if details.noticed <= day(@today) =>
       next.asks.push(Ask { owner: who, details, events: [(who, :asked)] })
     :on_tape(t, it) if who.is_operator() => return @after_tape_step(who, t, it)
+    :erase_due if who.is_operator() => for t in @due() {
+      if next.after_tape_step(who, t, :erase) is some(marked) { next = marked }
+    }
     :on_ask(a, it) if @asks[a].is_shown_to(who) => next.asks[a] = try @after_ask_step(who, a, it)
     :work(a, t, it) if who.is_operator() => next.asks[a] = try @after_work(who, a, t, it)
     :next_day => next.today += 1

@@ -6,6 +6,7 @@ import server/scenarios { Checkpoint, TestClient, checkpoint, kill, start, wait 
 import ./access { BackupAction, RequestAction }
 import ./backups { BackupFacts }
 import ./desk { Desk, backup_details, day, open_desk, request_details, whole_history }
+import ./due { DueFacts, DueList }
 import ./findings
 import ./history
 import ./main { play }
@@ -58,7 +59,9 @@ fn Run.take_step(edit self, who: Person, step: Step) -> Bool {
 
 fn Run.refusals_of(self, who: Person, step: Step) -> List<Text> {
   match step {
-    :list(_) | :on_tape(_, _) | :work(_, _, _) if not who.is_operator() => ["forbidden"]
+    :list(_) | :on_tape(_, _) | :erase_due | :work(_, _, _) if not who.is_operator() => [
+      "forbidden",
+    ]
     :on_ask(a, _) if not @model.asks[a].is_shown_to(who) => ["not_found"]
     :on_tape(t, _) if @model.tapes[t].is_removed => ["not_found"]
     :work(a, t, _) if @model.tapes[t].is_removed and @model.asks[a].ending is none => ["not_found"]
@@ -73,6 +76,7 @@ fn Run.send(edit self, who: Person, step: Step) {
     :list(details) => @tape_ids.push(client.send(Server.backups.add(details)))
     :ask(details) => @ask_ids.push(client.send(Server.requests.add(details)))
     :on_tape(t, it) => @send_tape_step(client, t, it)
+    :erase_due => client.send(Server.due.mark_erased(Seen.of(@due_list(who).facts)))
     :on_ask(a, it) => @send_ask_step(client, a, it)
     :work(a, t, it) => @send_work(client, a, t, it)
     :next_day => wait(24h)
@@ -147,6 +151,21 @@ fn Run.facts_of(self, t: Int) -> BackupFacts {
   }
 }
 
+fn Run.due_list(self, who: Person) -> DueList {
+  marked = @model.due().filter(t => @model.after(who, :on_tape(t, :erase)) is not none)
+  left_out = @model.due().filter(t => not marked.has(t))
+  DueList {
+    today: day(@model.today),
+    facts: DueFacts {
+      ids: marked.sorted().map(t => @tape_ids[t]),
+      left_out: left_out.sorted().map(t => @tape_ids[t]),
+      warning: @warning_for(marked),
+    },
+    labels: marked.map(t => Text(@model.tapes[t].details.label)),
+    left_out_labels: left_out.map(t => Text(@model.tapes[t].details.label)),
+  }
+}
+
 fn Run.expect_same_lists(self, who: Person) {
   mine = @client(who).send(Server.requests.mine()).requests
   expect mine.map(it => it.id).sorted()
@@ -164,6 +183,7 @@ fn Run.expect_same_lists(self, who: Person) {
     == rows.sorted_by(row => row.2 else day(9_999))
 
   operator = if who.is_operator() { who } else { Person.omar }
+  expect @client(operator).send(Server.due.list()) == @due_list(operator)
   on_shelf =
     @model.positions().filter(t => not @model.tapes[t].is_erased and not @model.tapes[t].is_removed)
   listed = @client(operator).send(Server.backups.list(false)).backups
@@ -344,18 +364,19 @@ fn Run.draw_ask(self, edit rng: Rng) -> Int {
 
 fn Run.draw(self, edit rng: Rng, a: Int) -> (Person, Step) {
   operator = aim(edit rng, [:olga, :omar, :admin], Person.all)
-  match rng.below(60) {
+  match rng.below(61) {
     0 => (operator, :next_day)
     1 => (operator, if rng.below(2) == 0 { :restart } else { :ask(@draw_request(edit rng)) })
     2 => (operator, :list(@draw_backup(edit rng)))
     3..=5 => (operator, :list(@draw_candidate(edit rng, @model.asks[a].details)))
     6..=14 => (operator, @draw_tape_step(edit rng))
+    60 => (operator, :erase_due)
     15..=30 => (aim(edit rng, [@model.asks[a].owner], Person.all), @draw_ask_step(edit rng, a))
     else => (operator, @draw_work(edit rng, a))
   }
 }
 
-const kinds_of_step = 19
+const kinds_of_step = 20
 
 fn kind_of(step: Step) -> Text {
   match step {
@@ -433,6 +454,7 @@ test "the server learns from each try just what a plain model does" with scenari
   var rng = random.new(each(1..=4))
   play(() => {
     var run = Run { desk: open_desk() }, steps_with_doubt = 0
+    since = checkpoint()
     for t in 0..14 {
       expect run.take_step(:olga, :list(run.draw_close_backup(edit rng, "T{t}")))
     }
@@ -452,5 +474,11 @@ test "the server learns from each try just what a plain model does" with scenari
     }
 
     expect steps_with_doubt >= 50
+
+    // This comes last, since it would thin the crowd.
+    expect run.take_step(:olga, :next_day) and run.take_step(:omar, :erase_due)
+    run.expect_same_lists(:omar)
+    for a in 0..2 { run.expect_same_request(:omar, a) }
+    run.expect_same_mail(since)
   })
 }

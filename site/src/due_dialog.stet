@@ -6,13 +6,14 @@ import ./backup_actions { warning_words }
 
 // The dialog stays open if the tab empties behind it, so that going ahead is refused in words.
 pub view MarkAllErased(is_offered: Bool) {
-  // This is fetched as the dialog opens, so that no refresh can change what it counted.
   var counted: DueList? = none
 
   action go_ahead(list: DueList) {
     skip if running
 
     @counted = none
+
+    // allow(unchecked-edit): it's fetched as the dialog opens, so no refresh can change it
     await Server.due.mark_erased(Seen.of(list.facts))
   }
 
