@@ -1,10 +1,12 @@
 import calls { Seen }
 import test_tabs { BrowserTab, css }
-import server/scenarios { TestClient }
+import server/scenarios { TestClient, wait }
 import ./backups
 import ./desk { Hunt, backup_details, day, january, open_desk, start_hunt }
+import ./due { fill_crate }
 import ./main { play }
-import ./rows { BackupDetails }
+import ./results
+import ./rows { BackupDetails, Complaint }
 
 with scenarios
 
@@ -177,6 +179,41 @@ test "a request that reaches back to the first day of the calendar can be shown"
     )
     expect desk.ann.open_tab("/requests/{id}").texts(css(".candidates .label")) == ["A"]
   })
+}
+
+test "a good copy's pin changes if it's turned down, and not if it's confirmed" with test_tabs {
+  complaint = each(Complaint.all)
+  play(() => {
+    crate = fill_crate()
+    (desk, id) = (copy crate.desk, crate.ask())
+    desk.olga.send(desk.trying(id, crate.tape("Tape A"), :good))
+    tab = desk.ann.open_tab("/requests/{id}")
+    expect looks_of_a_and_d(tab) == ("good", "candidate")
+    expect tab.texts(css("figcaption span:has(.good)")) == ["Good"]
+    expect tab.texts(css("figcaption span:has(.turned-down)")) == ["Turned down"]
+
+    desk.ann.send(Server.results.turn_down(Seen.of(desk.request(id).situation), complaint, "No."))
+    wait(5s)
+    expect looks_of_a_and_d(tab)
+      == ("turned-down", if complaint is :damaged_too { "unlikely" } else { "candidate" })
+    expect tab.attribute(css(".track .turned-down"), "aria-label")
+      == "Tape A, taken Jan 2, 2027. Turned down"
+
+    desk.olga.send(desk.trying(id, crate.tape("Tape D"), :good))
+    tab.reload()
+    expect looks_of_a_and_d(tab) == ("turned-down", "good")
+    tab.click("Yes, that's my folder")
+    expect tab.is_visible("The folder is back") and looks_of_a_and_d(tab) == ("turned-down", "good")
+  })
+}
+
+fn looks_of_a_and_d(tab: BrowserTab) -> (Text, Text) {
+  (look_of(tab, "Tape A"), look_of(tab, "Tape D"))
+}
+
+fn look_of(tab: BrowserTab, label: Str) -> Text {
+  classes = tab.attribute(css(".track .pin[aria-label^='{label}']"), "class") else ""
+  classes.replace("pin ", "")
 }
 
 fn style_of(tab: BrowserTab, selector: Str) -> Text {

@@ -47,10 +47,17 @@ view RequestScreen(id: Text, before: Text?) at "/requests/{id}" in Shell {
   <div class="request">
     <div class="work">
       <NextStep shown={@shown}/>
+      if not @has_ended or @shown.summary.stage is :recovered {
+        <Timeline
+          found={@found}
+          details={@shown.details}
+          offer={@shown.situation.offer}
+          today={@shown.today}
+        />
+      }
       if @has_ended {
         <Tried shown={@shown} backups={@found.tried}/>
       } else {
-        <Timeline found={@found} details={@shown.details} today={@shown.today}/>
         <Candidates shown={@shown} found={@found}/>
         <Tried shown={@shown} backups={@found.tried}/>
         <RuledOut backups={@found.ruled_out} today={@shown.today}/>

@@ -6,6 +6,7 @@
 .pin.candidate { --tint: var(--primary-text) }
 .pin.unlikely { --tint: var(--primary-text); border-style: dotted; background: var(--background) }
 .pin.good { --tint: var(--success-mark); border-radius: 2px }
+.pin.turned-down { --tint: var(--warning); border-radius: 2px; background: linear-gradient(135deg, var(--tint) 50%, var(--background) 50%) }
 .pin.failed { --tint: var(--destructive); border-radius: 2px; background: var(--background) }
 .pin.ruled-out { --tint: var(--input); background: var(--background) }
 .track .pin { position: absolute; bottom: calc(1rem + var(--level) * 1.1rem); translate: -50% }

@@ -4,10 +4,12 @@ import locale
 import time { Date }
 import ../../src/findings { Findings, ShownBackup }
 import ../../src/rows { RequestDetails }
+import ../../src/summaries { Offer }
 import ./candidate_list { why_unlikely }
 import ./deadlines { short_date }
+import ./tried_list { is_turned_down }
 
-pub view Timeline(found: Findings, details: RequestDetails, today: Date) {
+pub view Timeline(found: Findings, details: RequestDetails, offer: Offer?, today: Date) {
   live axis = Axis { first: found.first_day, last: found.last_day }
 
   // A backup can be tried and then left outside the drawing, by a correction to the dates.
@@ -24,9 +26,9 @@ pub view Timeline(found: Findings, details: RequestDetails, today: Date) {
         style.right="{(100.0 - end).round_to(1)}%"
       ></div>
       for pin in @pins key pin.backup.id {
-        words = describe(pin.backup, found.tried)
+        words = describe(pin.backup, found.tried, offer)
         <span
-          class="pin {look_of(pin.backup)}"
+          class="pin {look_of(pin.backup, offer)}"
           role="img"
           aria-label={words}
           data-tip={words}
@@ -49,6 +51,7 @@ pub view Timeline(found: Findings, details: RequestDetails, today: Date) {
       <span><i class="pin candidate"></i>"Candidate"</span>
       <span><i class="pin unlikely"></i>"Unlikely"</span>
       <span><i class="pin good"></i>"Good"</span>
+      <span><i class="pin turned-down"></i>"Turned down"</span>
       <span><i class="pin failed"></i>"Damaged or missing"</span>
       <span><i class="pin ruled-out"></i>"Ruled out"</span>
     </figcaption>
@@ -77,14 +80,15 @@ fn pins_for(backups: [ShownBackup]) -> List<Pin> {
   pins
 }
 
-fn describe(backup: ShownBackup, tried: [ShownBackup]) -> Text {
+fn describe(backup: ShownBackup, tried: [ShownBackup], offer: Offer?) -> Text {
   name: Text = "{backup.label}, taken {locale.date(backup.taken_on)}"
+  if is_turned_down(backup, offer) { return "{name}. Turned down" }
   if why_unlikely(backup, tried) is some(clue) { "{name}. Unlikely: {clue}" } else { name }
 }
 
-fn look_of(backup: ShownBackup) -> Literal {
+fn look_of(backup: ShownBackup, offer: Offer?) -> Literal {
   match backup.outcome {
-    some(:good) => "good"
+    some(:good) => if is_turned_down(backup, offer) { "turned-down" } else { "good" }
     some(_) => "failed"
     none if backup.unlikely_by is not none => "unlikely"
     none => if backup.standing is :candidate { "candidate" } else { "ruled-out" }

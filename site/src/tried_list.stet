@@ -4,6 +4,7 @@ import widgets/dialog
 import ../../src/findings { ShownBackup }
 import ../../src/requests { ShownRequest }
 import ../../src/rows { Outcome }
+import ../../src/summaries { Offer }
 import ../../src/tries
 import ./candidate_list { BackupName }
 import ./reason_dialogs { complaint_label }
@@ -23,11 +24,14 @@ pub view Tried(shown: ShownRequest, backups: List<ShownBackup>) {
   </section>
 }
 
+// A good copy only stops being the one on offer when its researcher turns it down. This doesn't go
+// by the complaint, since older tries have none.
+pub fn is_turned_down(backup: ShownBackup, offer: Offer?) -> Bool {
+  backup.outcome == some(:good) and offer?.backup_id != backup.id
+}
+
 view TriedRow(shown: ShownRequest, backup: ShownBackup, outcome: Outcome) {
   live decision = calls.deciding_on(outcome)
-
-  // A good copy only stops being the one on offer when its researcher turns it down.
-  live is_turned_down = outcome is :good and shown.situation.offer?.backup_id != backup.id
 
   action undo() {
     skip if running
@@ -40,7 +44,7 @@ view TriedRow(shown: ShownRequest, backup: ShownBackup, outcome: Outcome) {
 
   <li tabindex="-1">
     <div><BackupName backup={backup} today={shown.today}/></div>
-    if @is_turned_down {
+    if is_turned_down(backup, shown.situation.offer) {
       <span class="badge warning">
         "Good, but turned down"
         if backup.complaint is some(complaint) { ": {complaint_label(complaint)}" }
