@@ -3,9 +3,10 @@ import test_tabs { BrowserTab, css }
 import server/scenarios { becomes_true, wait }
 import ./account { joined_as }
 import ./areas
-import ./desk { Desk, Thesis, day, lose_thesis, open_desk, refusal, request_details }
-import ./main { play }
+import ./desk { Desk, Thesis, day, lose_thesis, open_desk, refusal, request_details, whole_history }
+import ./main { play, play_with_memory }
 import ./requests
+import ./reservations
 import ./results
 import ./rows { Happening, RequestDetails }
 
@@ -199,5 +200,34 @@ test "going back gives each entry once, whatever the length, and nothing of the 
     for (before, size) in [("", 0), ("z", 1), ("z".repeat(10_000), 1)] {
       expect desk.ann.send(Server.history.list(ids[2], before)).events.size == size
     }
+  })
+}
+
+// The real limit on a call's memory takes slow/long_history.py a minute to outgrow. This history is
+// twice the size of a lower one, so the test fails if a route, or one of the store's rules, holds
+// all of it.
+test "a history that's larger than a call's memory can be opened, paged and closed" with test_tabs {
+  set_time_limit(2m)
+  (memory, longest) = (6_000_000, "🗂".repeat(2_000))
+  count = 2 * memory / longest.size
+  play_with_memory(memory, () => {
+    desk = open_desk()
+    (id, tape) = (desk.ask("/home/ann/thesis", -9, -3), desk.add_backup("T1", -5, 9))
+    for _ in 0..count { desk.olga.send(Server.history.say(id, longest)) }
+
+    // The rules look in the history for a reservation, and for its end when the request is closed.
+    desk.olga.send(Server.reservations.reserve(id, tape))
+    tab = desk.olga.open_tab("/queue")
+    tab.click("thesis")
+    expect messages(tab).size == 99
+    tab.click("Earlier entries")
+    expect messages(tab).size == 100
+    tab.click("Close request")
+    tab.type("Why?", "That's enough.")
+    tab.click("Close it")
+    expect desk.request(id).summary.stage is :closed
+
+    expect desk.ann.open_tab("/requests/{id}").texts(css(".deed")).last() == "olga released T1"
+    expect Set.of(whole_history(desk.ann, id).map(event => event.id)).size == count + 4
   })
 }

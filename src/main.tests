@@ -6,7 +6,19 @@ import ./account { joined }  // so that stet eval has it
 pub fn play(scene: fn()) { play_in("UTC", scene) }
 
 pub fn play_in(time_zone: Str, scene: fn()) {
-  settings: [Str] = [
+  scenarios.run(main, settings: settings_for(time_zone), scene)
+}
+
+// Each call to this server may hold only so many bytes.
+pub fn play_with_memory(memory: http.PositiveSize, scene: fn()) {
+  scenarios.run(() => {
+    serve(http.Config { ..routes.config(), memory })
+    0
+  }, settings: settings_for("UTC"), scene)
+}
+
+fn settings_for(time_zone: Str) -> List<Text> {
+  [
     "ADMIN_EMAIL=admin@example.com",
     "ADMIN_PASSWORD=a-password",
     "SMTP={scenarios.mail_relay_address("smtp")}",
@@ -14,6 +26,4 @@ pub fn play_in(time_zone: Str, scene: fn()) {
     "MAIL_FROM=app@example.com",
     "SITE_URL=https://app.example",
   ]
-
-  scenarios.run(main, settings: settings, scene)
 }
