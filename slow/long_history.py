@@ -4,7 +4,7 @@ everything that can be done with a request. So this fails if any route, or any o
 holds a whole history. The admin writes it all, since they have no quota. A researcher would need
 some months.
 
-It takes over a minute, so the gate doesn't run it. Run `stet build && slow/long_history.py`."""
+It can take over a minute, so the gate doesn't run it. Run `stet build && slow/long_history.py`."""
 import os
 import pathlib
 import sys
@@ -68,6 +68,9 @@ def use_every_route(id, details):
     for route, backup_id in [("mark_erased", tape), ("remove", spare)]:
         listed = timed("backups/list", is_erased=False)["backups"]
         timed(f"backups/{route}", seen=next(it["facts"] for it in listed if it["facts"]["id"] == backup_id))
+    due = call("backups/add", details=backup | {"label": "T3", "erases_on": day(0)})
+    timed("reservations/reserve", id=id, backup_id=due)
+    timed("due/mark_erased", seen=timed("due/list")["facts"])
     decide("accept_loss", id)
     assert open_page(id)["summary"]["stage"] == "lost"
 

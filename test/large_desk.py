@@ -2,7 +2,7 @@
 """Fills the built server with far more than a desk would list by hand, and checks that its queue is
 still right, and quick enough for screens that ask for it every two seconds. Then one
 researcher sends the costliest things that it will take, and the operators' screens have to go on
-working."""
+working. Last, as many backups again fall due, and are marked erased in one go."""
 import random
 
 from built_server import Refused, call, day, join, running, timed
@@ -72,6 +72,22 @@ def flood():
     assert asking and writing, "one researcher can store as much as they like"
 
 
+def wipe_a_crate():
+    areas = [area["id"] for area in call("areas/list")]
+    on_shelf = len(call("backups/list", is_erased=False)["backups"])
+    for n in range(BACKUPS):
+        label = f"{n:04}" + "\N{CARD INDEX DIVIDERS}" * 56
+        dates = {"taken_on": day(-1 - random.randrange(365)), "erases_on": day(-random.randrange(2))}
+        call("backups/add", details={"label": label, "area_ids": [random.choice(areas)], "location": ""} | dates)
+
+    due = timed("due/list")
+    assert len(due["labels"]) == BACKUPS
+    timed("due/mark_erased", seen=due["facts"])
+    assert not timed("due/list")["labels"]
+    assert len(timed("backups/list", is_erased=False)["backups"]) == on_shelf
+    timed("queue/open")
+
+
 random.seed(1)
 with running():
     expected = sorted(fill(), key=lambda pair: pair[1] or "never")
@@ -83,3 +99,4 @@ with running():
     queue = timed("queue/open")["requests"]
     assert {request["id"]: request.get("likely_last_chance") for request in queue} == likely
     flood()
+    wipe_a_crate()
