@@ -67,7 +67,7 @@ pub spec fn lists_tried_backups(db: State, id: Str) -> Bool {
   }
 }
 
-spec fn erases_on(db: State, backup_id: Str) -> Date? {
+pub spec fn erases_on(db: State, backup_id: Str) -> Date? {
   db.backups.row(backup_id)?.details.erases_on
 }
 
@@ -108,6 +108,17 @@ pub spec fn was_warned(before: State, after: State, seen: Warning, today: Date) 
         }
       }
     }
+  }
+}
+
+// Says whether a backup is in the "Due for erasure" tab.
+pub spec fn is_due(db: State, backup_id: Str, today: Date) -> Bool {
+  db.backups.row(backup_id) is some(it) and it.erasure is none and it.details.erases_on <= today
+}
+
+pub spec fn is_reserved_by_another(db: State, backup_id: Str, operator_id: Str) -> Bool {
+  any id: Text {
+    db.reservations.row((backup_id, id)) is some(held) and held.operator_id != operator_id
   }
 }
 

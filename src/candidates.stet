@@ -66,6 +66,13 @@ pub fn last_chance(candidates: [Entry]) -> Date? {
 }
 
 pub fn last_chance_without(candidates: [Entry], lost: Set<Text>) -> Date? {
+  claim (result is none) == every entry in candidates { lost.has(entry.id) }
+  claim if result is some(day) {
+    any entry in candidates {
+      not lost.has(entry.id) and entry.backup.details.erases_on == day
+    }
+  }
+
   last_chance(candidates.filter(entry => not lost.has(entry.id)))
 }
 

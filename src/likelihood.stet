@@ -66,6 +66,7 @@ pub fn likely_among(db: State, ticket: Ticket, found: [Entry]) -> List<Entry> {
   claim every today: Date {
     if ticket.is_saved_in(db) and brief.are_candidates(db, ticket.id, found, today) {
       brief.are_likely(db, ticket.id, result, today)
+        and (result.size < found.size or not brief.has_unlikely(db, ticket.id, today))
     }
   }
 

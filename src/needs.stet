@@ -61,27 +61,47 @@ pub fn warning_of(needed_by: [Need]) -> Warning {
 
 // Two backups may be a request's last chance together, though neither is alone.
 pub fn warning_for_all(db: State, operator: User, lost: Set<Text>, today: Date) -> Warning {
+  claim if succeeds {
+    every id: Text { covers(db, result, id, lost, today) }
+  }
+
   shelf = db.shelf()
   tickets = access.all_tickets(db, operator)
-  warning_of(tickets.filter_map(ticket => need_of_all(db, ticket, shelf, lost, today)))
+  var needs = List<Need>()
+  for done, ticket in tickets {
+    invariant every i in 0..done {
+      any need in needs {
+        need.request_id == tickets[i].id and is_true_of_all(db, need, lost, today)
+      }
+    }
+
+    needs.push(need_of_all(db, ticket, shelf, lost, today))
+  }
+
+  warning_of(needs)
 }
 
-// Treats these backups as one. Returns none if the request could use none of them.
-fn need_of_all(db: State, ticket: Ticket, shelf: [Entry], lost: Set<Text>, today: Date) -> Need? {
+// Treats these backups as one. A request that could use none of them has nothing at stake.
+fn need_of_all(db: State, ticket: Ticket, shelf: [Entry], lost: Set<Text>, today: Date) -> Need {
   proved require ticket.is_saved_in(db) and brief.is_shelf(db, shelf)
+  claim result.request_id == ticket.id and is_true_of_all(db, result, lost, today)
 
   found = summaries.candidates_of(db, ticket, shelf, today)
   expired = db.search_for(ticket.id, ticket.request.details).expired(shelf, today)
-  if not found.any(it => lost.has(it.id)) and not expired.any(it => lost.has(it.id)) { return none }
-
   left = candidates.last_chance_without(found, lost)
   likely = likelihood.likely_among(db, ticket, found)
+  likely_left = candidates.last_chance_without(likely, lost)
+  prove if left is not none { keeps_time(db, ticket.id, lost, left, today) }
+  prove if left == candidates.last_chance(found) { keeps_time(db, ticket.id, lost, none, today) }
+  prove if likely_left == candidates.last_chance(likely) {
+    keeps_likely_time(db, ticket.id, lost, today)
+  }
+
   Need {
     request_id: ticket.id,
-    is_last: left is none,
+    is_last: left is none and (not found.is_empty() or expired.any(entry => lost.has(entry.id))),
     falls_back_to: if left == candidates.last_chance(found) { none } else { left },
-    is_last_likely: likely.size != found.size
-      and candidates.last_chance_without(likely, lost) != candidates.last_chance(likely),
+    is_last_likely: likely.size != found.size and likely_left != candidates.last_chance(likely),
     reserved_by: none,
   }
 }
@@ -176,6 +196,51 @@ fn need_of(
     },
     is_last_likely: last_likely == backup_id,
     reserved_by: reservations.holder_name(db, backup_id, id),
+  }
+}
+
+// Says whether a warning tells of all that losing these backups would cost one request.
+pub spec fn covers(db: State, warning: Warning, id: Text, lost: Set<Text>, today: Date) -> Bool {
+  (warning.last_for.has(id) or keeps_time(db, id, lost, warning.brings_forward?.earliest, today))
+    and (warning.last_likely_for.has(id)
+      or not brief.has_unlikely(db, id, today)
+      or keeps_likely_time(db, id, lost, today))
+}
+
+spec fn is_true_of_all(db: State, need: Need, lost: Set<Text>, today: Date) -> Bool {
+  id = need.request_id
+  (need.is_last or keeps_time(db, id, lost, need.falls_back_to, today))
+    and (need.is_last_likely
+      or not brief.has_unlikely(db, id, today)
+      or keeps_likely_time(db, id, lost, today))
+}
+
+// Says whether the request would keep a candidate for as long as it has one now, or until `told`.
+spec fn keeps_time(db: State, id: Text, lost: Set<Text>, told: Date?, today: Date) -> Bool {
+  every had: Text {
+    if brief.is_candidate(db, id, had, today) {
+      any kept: Text {
+        not lost.has(kept)
+          and brief.is_candidate(db, id, kept, today)
+          and brief.erases_on(db, had) is some(was)
+          and brief.erases_on(db, kept) is some(now)
+          and (was <= now or (told is some(day) and day <= now))
+      }
+    }
+  }
+}
+
+spec fn keeps_likely_time(db: State, id: Text, lost: Set<Text>, today: Date) -> Bool {
+  every had: Text {
+    if brief.is_likely(db, id, had, today) {
+      any kept: Text {
+        not lost.has(kept)
+          and brief.is_likely(db, id, kept, today)
+          and brief.erases_on(db, had) is some(was)
+          and brief.erases_on(db, kept) is some(now)
+          and was <= now
+      }
+    }
   }
 }
 

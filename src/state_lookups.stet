@@ -28,6 +28,7 @@ pub fn State.is_reserved(self, backup_id: Str) -> Bool {
 pub fn State.reservation_by_another(self, backup_id: Str, operator_id: Str) -> Reservation? {
   // The rule and the mutation both call this, so only these claims would notice a mistake in it.
   claim if result is some(found) { found.operator_id != operator_id }
+  claim if result is not none { brief.is_reserved_by_another(self, backup_id, operator_id) }
   claim every request_id: Text {
     if @reservations.row((backup_id, request_id)) is some(held)
         and held.operator_id != operator_id {
@@ -35,7 +36,10 @@ pub fn State.reservation_by_another(self, backup_id: Str, operator_id: Str) -> R
     }
   }
 
-  @reservations.all().under(backup_id).values().first_where(it => it.operator_id != operator_id)
+  rows_held = @reservations.all().under(backup_id).to_list()
+  (key, found) = try rows_held.first_where(it => it.1.operator_id != operator_id)
+  prove @reservations.row((backup_id, key.1)) == found
+  found
 }
 
 // Returns the ids of the backups that are reserved for a request.
