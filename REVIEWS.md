@@ -78,3 +78,74 @@ Each of these was seen. They may be deliberate, but could hurt someone.
   requests", but may mean only the one about likely last chances.
 - **A recovered request's timeline leaves out the candidates that weren't tried,** though it still draws
   the backups that were ruled out.
+
+## 9 January 2027, second review, at 26648cc
+
+The code is the same as at the review above, so this one looked elsewhere, and didn't retry those bugs.
+
+**Tried.** On the built server: a mail relay that refuses one mailbox, no mail settings, data saved by
+two older builds, going back to an older build, a data file cut short, a second server on the same
+data, ten years of nightly backups (36,200 erased, also in Chromium), and the queue behind 36,000
+corrections. In scenes: invitations, odd addresses and paths, an operator who is demoted or disabled,
+two people on one browser, a clock that's set back, two edits of one backup, the tables' searches and
+filters, and other people's changes behind the dialogs for trying, undoing, turning down and closing.
+No saved data was lost, nobody was sent what wasn't theirs, and nothing was slow.
+
+Below, "the hunt" is Ann's request for /home/ann/thesis on 8 January 2027, as `start_hunt` in
+src/desk.tests sets it up. Its candidates are D30, D31 and J1 to J4, taken from 30 December to 4 January
+and each kept for ten days, and Monthly, taken on 5 January and kept until 4 November.
+
+### Bugs, worst first
+
+1. **A stranger's request can look exactly like a member's, email address and all.**
+   - *Input.* In the hunt, a stranger joins under Ann's name as `ann@exаmple.com`, where the "а" of the
+     domain is Cyrillic (U+0430). They need to get mail at that domain, which is another one,
+     `xn--exmple-4nf.com`. They ask for Ann's folder, with her dates, and an operator opens each request.
+   - *Right answer.* The operator can tell the two apart, or the address is refused. The owner had the
+     address put on the page because "the two requests look the same", and README.md makes it the only
+     check before a copy of someone's folder is handed over.
+   - *What it did.* The built server mailed the code to `ann@xn--exmple-4nf.com`, let the stranger join,
+     and gave operators the address in its Cyrillic form. In Chromium, the pictures of the two requests'
+     pages were the same, byte for byte. Both read "ann@example.com".
+
+2. **A request's page gives operators a different path from the one that was asked for.**
+   - *Input.* Ask for `/home/ann/run  7/final`, with two spaces before the 7, and open it as an operator.
+   - *Right answer.* Both spaces are there. The page is where an operator learns what to restore. With
+     the wrong path they'd record "missing", which uses up a good backup and makes the later ones unlikely.
+   - *What it did.* The server kept both spaces. In Chromium, the page and the dialog for a try showed
+     `/home/ann/run 7/final`, and selecting the page's path to copy it also gave one space. A folder with
+     a Hebrew name is misplaced too: /home/ann/NAME/2026/07 was drawn as /home/ann/2026/07/NAME.
+
+### For the owner to decide
+Each of these was seen. They may be deliberate, but could hurt someone.
+
+- **Nobody is told to check the shelf while an unlikely candidate is left.** In the hunt, J2 is tried as
+  missing. On 12 January the three likely tapes are past their dates, but not marked erased. The queue
+  says "Only unlikely backups are left", without "Check the shelf", and the request's page has no alert
+  about them. "Mark all erased" offers all three with no warning, though they're Ann's best hope.
+- **A correction can cost a researcher their last chance, with no warning.** Ann's only candidate was
+  past its date, and reserved for her. She moved "Last changed" to the day after it was taken, which
+  released it. Moving it back left her with "There's nothing left to try" and "Accept the loss". The
+  form for correcting doesn't say what the new dates would find, as the form for asking does.
+- **An operator who is restoring a backup isn't told that the path has been corrected.** Olga reserved
+  J2, and Ann then corrected her path to /home/ann/phd/thesis. The queue's row looked the same, with no
+  mark. Olga's "missing" was taken as a try of the new path, and made three candidates unlikely. Only a
+  correction that comes while her dialog is open stops her, though the page does show the new path.
+- **A request can be closed for a fault that has just been corrected.** While Olga typed "Not yours",
+  Ann corrected /home/bo/thesis to /home/ann/thesis. Closing went through.
+- **An unreadable backup is still everyone else's last chance.** A monthly tape was tried for Ann as
+  unreadable. Bo's page still gave its erase date, 200 days off, as his last chance, and marked it "Try
+  next", while his only other candidate had one day left. NOTES.md does say that a try counts only for
+  its own request.
+- **"Undo" can take back more than the operator saw.** While Omar's dialog for J2's good try was open,
+  Ann turned the copy down as damaged too. Going ahead wasn't refused, so J2 became "Try next" and
+  nothing was unlikely. When his page was offline as Olga undid that try and recorded a new good one,
+  going ahead withdrew her new copy.
+- **Editing a tried backup changes what the researcher is told of their copy.** While J2's copy waited
+  for Ann, Omar gave J2 another label, area and day, as for a tape that's used again. Her page then said
+  "It was restored from P9, as it was on Jan 8", which is after she noticed the damage.
+- **A disabled operator is still shown as working on a request.** The queue said "Being tried by cy",
+  and another operator's try of that backup was refused, with nothing to say that Cy had gone.
+- **A colleague's change can close or block a backup's form.** Listing a backup pushed the row that was
+  being edited onto page 2, which closed its dialog, though a notice quoted what had been typed. And
+  once a ticked storage area is removed, "List a backup" is refused, with no box left to untick.
