@@ -15,11 +15,12 @@ pub fn joined(name: Str) -> TestClient {
   as_user(name).with_login(post_join(name, mailed_code(name, since)))
 }
 
-// Returns someone who has joined under a name that needn't go with their address.
-pub fn joined_as(name: UserName, email: Str) -> TestClient {
+// Returns someone who has joined under a name that needn't go with their address. `mailbox` is
+// where their mail has to go, if that's spelled differently.
+pub fn joined_as(name: UserName, email: Str, mailbox: Str? = none) -> TestClient {
   since = checkpoint()
   _ = anonymous().post_call(Server.account.join(name, email, "a-password", none))
-  joining = Server.account.join(name, email, "a-password", code_sent_to(email, since))
+  joining = Server.account.join(name, email, "a-password", code_sent_to(mailbox else email, since))
   as_user(email).with_login(anonymous().post_call(joining))
 }
 

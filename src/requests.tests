@@ -2,7 +2,7 @@ import calls { Seen }
 import test_tabs { css }
 import server/scenarios { anonymous, becomes_true, wait }
 import ./account { joined_as }
-import ./desk { backup_details, day, open_desk, refusal, request_details }
+import ./desk { backup_details, column, day, open_desk, refusal, request_details }
 import ./main { play }
 import ./backups
 import ./history
@@ -166,5 +166,23 @@ test "the address stays when the request has ended and the account is disabled" 
     desk.olga.send(Server.people.set_disabled(ann.id, true))
     tab = desk.olga.open_tab("/requests/{id}")
     expect tab.texts(css(".facts dd"))[..2] == ["ann", "ann@example.com"]
+  })
+}
+
+test "an address with a look-alike letter is shown as its mail is sent" with test_tabs {
+  (typed, mailbox) = each(
+    ("ann@ex\u{430}mple.com", "ann@xn--exmple-4nf.com"),
+    ("jo@münchen.example", "jo@xn--mnchen-3ya.example"),
+  )
+
+  play(() => {
+    desk = open_desk()
+    details = request_details("/home/ann/thesis", desk.home, -9, -3)
+    anns = [copy desk.ann, joined_as("ann", typed, mailbox: mailbox)]
+    ids = anns.map(ann => ann.send(Server.requests.add(details)))
+    expect ids.map(id => desk.olga.open_tab("/requests/{id}").texts(css(".email dd"))[0])
+      == ["ann@example.com", Text(mailbox)]
+    expect column(desk.olga.open_tab("/people"), 2)[1..3] == ["ann@example.com", Text(mailbox)]
+    anonymous().send(Server.account.sign_in(typed, "a-password"))
   })
 }
