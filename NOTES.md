@@ -1,6 +1,10 @@
 # Notes
 
 ## Open questions
+- **How should an address be shown if mail has no ASCII form for it?** The ticket asks for the plain
+  ASCII form that its mail goes to, but mail to zoë@example.com goes to just that, and a look-alike
+  letter can come before the @ too. For now each such letter is shown by its number, as in
+  `zo\x{EB}@example.com`.
 - **What should "Mark all erased" do with a due backup that another operator has reserved?** The
   ticket says that it's for every backup in the tab, but SPEC.md says that nobody else can mark that
   one erased. For now it's left out, the dialog names it and doesn't count it, and the rest are
@@ -23,6 +27,7 @@
 - No reply tells a researcher anything of another's request, except that an overdue backup is
   reserved. They aren't told by whom, or for what.
 - No researcher is ever sent another person's email address.
+- Operators and admins are shown each address in ASCII, as its mail is sent.
 
 ### Candidates and the queue
 - A candidate covers the request's storage area, was taken between the last change and the
@@ -129,6 +134,8 @@
 - Anyone can join under any name, and ask for any path. So a request's page shows operators and
   admins the researcher's email address beside their name, also when the request has ended or the
   account is disabled.
+- There and on People, jo@münchen.example is shown as `jo@xn--mnchen-3ya.example`. People still join
+  and sign in with an address as they type it.
 - A request's page shows the newest 100 entries of its history, oldest first, and new ones appear at
   once. Going back shows the 100 before those in their place, and so on to the first, with none
   skipped or repeated. The box for a message is under the newest.

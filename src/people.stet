@@ -10,6 +10,7 @@ import server/password_reset
 import ./account
 import ./account { UserName }
 import ./account_mail
+import ./addresses
 import ./roles
 import ./roles { Role }
 import ./state { database, State }
@@ -37,10 +38,14 @@ pub data Person {
 }
 
 export query list(staff: Staff) -> List<Person> {
+  claim if succeeds {
+    every person in result { person.email.bytes.is_ascii() }
+  }
+
   database.members().list().items.map(member => Person {
     id: member.id,
     name: account.name_of(database.state(), member.id),
-    email: member.name,
+    email: addresses.in_ascii(member.name),
     role: roles.with_rank(member.role),
     is_invited: member.invited,
     is_disabled: member.disabled,

@@ -4,6 +4,7 @@ import time { Date }
 import server/backend { Now, Tx, User }
 import server/private_rows { Private }
 import ./access { RequestAction, Ticket }
+import ./addresses
 import ./brief
 import ./history
 import ./quotas
@@ -71,10 +72,11 @@ export query one(user: User, db: State, now: Now, id: Text) -> ShownRequest {
 // query that takes `db` can't read the accounts.
 export query researcher_email(user: User, id: Text) -> Text? {
   claim if succeeds and user.role < 1 { result is none }
+  claim if succeeds and result is some(address) { address.bytes.is_ascii() }
 
   ticket = access.ticket(database.state(), user, id)
   if not access.may_see_emails(user) { return none }
-  database.members().get(ticket.researcher_id)?.name
+  database.members().get(ticket.researcher_id).map(member => addresses.in_ascii(member.name))
 }
 
 export mutation add(user: User, edit db: State, edit tx: Tx, details: RequestDetails) -> Text {
