@@ -5,15 +5,6 @@
   ASCII form that its mail goes to, but mail to zoë@example.com goes to just that, and a look-alike
   letter can come before the @ too. For now each such letter is shown by its number, as in
   `zo\x{EB}@example.com`.
-- **What should "Mark all erased" do with a due backup that another operator has reserved?** The
-  ticket says that it's for every backup in the tab, but SPEC.md says that nobody else can mark that
-  one erased. For now it's left out, the dialog names it and doesn't count it, and the rest are
-  marked.
-- **Should a request that has ended have a timeline?** It had none, but the ticket says that a
-  confirmed copy's pin stays "Good". For now a recovered request has one, and a lost or closed one
-  doesn't.
-- **Should a table's search look for a whole phrase?** The ticket has "Tape A" find one row, but the
-  search looks for each word by itself, so it also finds Tape B and Tape C. For now it still does.
 
 ## Rules that must always hold
 
@@ -94,8 +85,9 @@
 - Requests with the same last chance go in the order that they were asked. Those with no candidate
   come last, and stay open in case a backup is listed later.
 - A reserved candidate counts as disappearing on its erase date, so reserving it doesn't move its
-  request down the queue. Nor does a copy that's waiting to be confirmed, since the researcher may
-  turn it down.
+  request down the queue.
+- A request whose copy is waiting stays in the queue, placed by the candidates that it has left. A
+  tried backup is no candidate, so a good try may move it down.
 - The queue marks a request once its researcher has written or turned a copy down, until someone
   else does something on that request's screen.
 
@@ -114,6 +106,7 @@
 - On the timeline, a good copy's pin is "Turned down" once its researcher has turned it down,
   whichever choice they made, or if there were none to make. It's "Good" while it waits for an answer,
   and once it's confirmed.
+- A recovered request has a timeline, and a lost or closed one doesn't.
 
 ### Reservations and tries
 - A backup can be reserved for several requests, but by only one operator for each. If two operators
@@ -174,7 +167,8 @@
 
 ### Marking the due backups erased
 - The "Due for erasure" tab has "Mark all erased" whenever it has a backup. It's for the whole tab,
-  whatever search or page the table shows, apart from those that another operator has reserved.
+  whatever search or page the table shows, apart from those that another operator has reserved. Its
+  dialog names those, and doesn't count them.
 - Its dialog says how many it will mark, and gives the first ten labels and how many more there are.
   The earliest erase date comes first, and ties go by label, ignoring case and with T2 before T10.
 - The dialog has the same warnings as for one backup, about losing all of these together.
@@ -182,3 +176,6 @@
   history entries and mail. Each can be put back singly.
 - It's refused, and marks none, unless the tab has the same backups as when the dialog opened, with
   the same ones left out and the same warning. An edit that changes none of those doesn't stop it.
+
+### Lists
+- A table's search looks for each word by itself, so "Tape A" also finds Tape B.
