@@ -1,12 +1,14 @@
-import calls { Seen }
+import calls { Edit, Seen }
 import tasks
 import test_tabs { BrowserTab, css }
-import server/scenarios { becomes_true, wait }
+import server/scenarios { becomes_true, checkpoint, move_clock, wait }
 import ./backups
 import ./desk {
-  Thesis, column, day, february_1, january, lose_thesis, november_4, open_desk, refusal, start_hunt,
+  Hunt, Thesis, column, day, february_1, january, lose_thesis, november_4, open_desk, refusal,
+  start_hunt,
 }
 import ./main { play }
+import ./rows { BackupDetails }
 
 with scenarios
 
@@ -300,5 +302,103 @@ test "when two operators erase the last two likely candidates at once, the secon
 
     expect answers.has("") and answers.any(answer => answer.contains("changed since"))
     expect desk.request(hunt.id).summary.likely_last_chance == day(january(9))
+  })
+}
+
+// ## Overdue backups that would be likely
+
+// J2 is missing, which makes J3, J4 and Monthly unlikely. Then this day of January comes.
+fn hunt_until(number: Int) -> Hunt {
+  hunt = start_hunt()
+  hunt.record("J2", :missing)
+  move_clock(24h * (number - 8))
+  hunt
+}
+
+// Returns the stage in the request's row of the queue, and the first sentence of any alert.
+fn shelf_advice(hunt: Hunt) -> List<Text> {
+  tab = hunt.desk.olga.open_tab("/queue")
+  stage = column(tab, 3)
+  tab.click("thesis")
+  stage + tab.texts(css(".expired")).map(words => Text(words.cut('.').0))
+}
+
+// Returns the lines of the dialog for marking all the due backups erased.
+fn warning_for_due(hunt: Hunt) -> List<Text> {
+  tab = hunt.desk.olga.open_tab("/backups?shelf=due")
+  tab.click("Mark all erased")
+  tab.texts(css("dialog h2, dialog li, dialog p"))
+}
+
+const three_to_look_for = "Past the erase date, but not marked erased: J1, D31, and D30"
+
+test "overdue backups that would be likely are pointed out, until one is saved" with test_tabs {
+  play(() => {
+    hunt = hunt_until(12)
+    queue = hunt.desk.olga.open_tab("/queue")
+    expect column(queue, 5)[0].ends_with("Nov 4")
+    expect column(queue, 6) == ["Only unlikely backups are left"]
+    expect shelf_advice(hunt) == ["In the queue Check the shelf", three_to_look_for]
+    expect warning_for_due(hunt) == ["Mark 4 backups erased?", "D30", "D31", "J1", "J2", of_likely]
+
+    tab = hunt.desk.olga.open_tab("/backups")
+    for way in Way.all {
+      expect ["J1", "D31", "D30", "J2", "J3"].filter(label => warning(tab, label, way) == of_likely)
+        == ["J1", "D31", "D30"]
+    }
+
+    was = hunt.desk.backup(hunt.tape("J1")).facts.details
+    moved = Edit.of(was, BackupDetails { ..was, erases_on: day(january(20)) })
+    _ = hunt.desk.olga.send(Server.backups.update(hunt.tape("J1"), moved))
+    expect shelf_advice(hunt) == ["In the queue"]
+    expect warning_for_due(hunt) == ["Mark 3 backups erased?", "D30", "D31", "J2"]
+  })
+}
+
+test "overdue backups aren't pointed out while a likely candidate is left" with test_tabs {
+  play(() => {
+    hunt = hunt_until(11)
+    expect shelf_advice(hunt) == ["In the queue"]
+    expect warning(hunt.desk.olga.open_tab("/backups"), "D31", :erasing) == harmless
+  })
+}
+
+test "each overdue backup that would be likely has a warning, and no other does" with test_tabs {
+  play(() => {
+    (hunt, since) = (hunt_until(15), checkpoint())
+    expect hunt.desk.request(hunt.id).summary.erase_dates == [day(november_4)]
+    expect shelf_advice(hunt) == ["In the queue Check the shelf", three_to_look_for]
+    tab = hunt.desk.olga.open_tab("/backups")
+    for label in ["J1", "D31", "D30"] {
+      expect open_warning(tab, label, :erasing) == of_likely
+      tab.click("Mark it erased")
+    }
+
+    expect shelf_advice(hunt) == ["In the queue"]
+    expect warning_for_due(hunt) == ["Mark 3 backups erased?", "J2", "J3", "J4"]
+    wait(1m)
+    expect since.outgoing_calls("MAIL").is_empty()
+  })
+}
+
+test "a waiting copy only takes the advice out of the queue" with test_tabs {
+  play(() => {
+    hunt = hunt_until(12)
+    hunt.record("J4", :good)
+    expect shelf_advice(hunt) == ["To confirm", three_to_look_for]
+    expect warning(hunt.desk.olga.open_tab("/backups"), "D30", :erasing) == of_likely
+  })
+}
+
+test "a request with no candidate is still told of every overdue backup" with test_tabs {
+  play(() => {
+    hunt = hunt_until(15)
+    hunt.record("Monthly", :unreadable)
+    expect shelf_advice(hunt) == [
+      "No candidates Check the shelf",
+      "Past the erase date, but not marked erased: J4, J3, J1, D31, and D30",
+    ]
+    expect warning(hunt.desk.olga.open_tab("/backups"), "J1", :erasing)
+      == "It's the last chance for 1 open request."
   })
 }
