@@ -96,6 +96,10 @@ export mutation mark_erased(staff: Staff, edit db: State, edit tx: Tx, seen: See
     brief.was_warned_of_likely(old db, db, seen.value.warning, (old db).date_at(tx.now))
   }
 
+  claim if succeeds {
+    brief.was_warned_of_overdue(old db, db, seen.value.warning, (old db).date_at(tx.now))
+  }
+
   id = seen.value.id
   saved = find(db, id)
   if saved.erasure is not none { fail calls.invalid("That backup is already marked erased.") }
@@ -188,6 +192,10 @@ export mutation remove(staff: Staff, edit db: State, edit tx: Tx, seen: Seen<Bac
 
   claim if succeeds {
     brief.was_warned_of_likely(old db, db, seen.value.warning, (old db).date_at(tx.now))
+  }
+
+  claim if succeeds {
+    brief.was_warned_of_overdue(old db, db, seen.value.warning, (old db).date_at(tx.now))
   }
 
   id = seen.value.id

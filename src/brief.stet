@@ -190,6 +190,31 @@ pub spec fn was_warned_of_likely(before: State, after: State, seen: Warning, tod
   }
 }
 
+// Says whether a backup would be a request's candidate if its erase date were moved.
+pub spec fn is_overdue(db: State, id: Str, backup_id: Str, today: Date) -> Bool {
+  would_fit(db, id, backup_id) and not is_candidate(db, id, backup_id, today)
+}
+
+// Says whether a request has only unlikely candidates, and this overdue backup would be likely.
+pub spec fn is_overdue_hope(db: State, id: Str, backup_id: Str, today: Date) -> Bool {
+  day = db.backups.row(backup_id)?.details.taken_on else return false
+  is_overdue(db, id, backup_id, today)
+    and (every tried_id: Text { not makes_unlikely(db, id, tried_id, day) })
+    and (any other: Text { is_candidate(db, id, other, today) })
+    and (every other: Text { not is_likely(db, id, other, today) })
+}
+
+// Says whether each such backup is just as it was, unless its request is in `last_likely_for`.
+pub spec fn was_warned_of_overdue(before: State, after: State, seen: Warning, today: Date) -> Bool {
+  every id: Text {
+    every backup_id: Text {
+      if is_overdue_hope(before, id, backup_id, today) and not seen.last_likely_for.has(id) {
+        after.backups.row(backup_id) == before.backups.row(backup_id)
+      }
+    }
+  }
+}
+
 // Says whether a summary has its request's own last chances and time of asking, and whether it
 // says that nothing is left, or that the folder is back, just when that's so.
 pub spec fn is_true(db: State, summary: Summary, today: Date) -> Bool {

@@ -52,6 +52,10 @@ export mutation mark_erased(staff: Staff, edit db: State, edit tx: Tx, seen: See
     brief.was_warned_of_likely(old db, db, seen.value.warning, day)
   }
 
+  claim if succeeds {
+    brief.was_warned_of_overdue(old db, db, seen.value.warning, day)
+  }
+
   (operator, today) = (User.of_staff(staff), db.date_at(tx.now))
   facts = facts_for(db, operator, tx.user_id, today)
   seen.check_unchanged(facts, message: has_changed)

@@ -95,10 +95,20 @@ pub fn Model.likely_last_chance(self, ask: Ask) -> Date? {
   @likely(ask).map(t => @tapes[t].details.erases_on).max()
 }
 
+// Returns the overdue tapes that someone should look for. If there's no candidate, that's all that
+// fit. If there are only unlikely ones, it's those that moving the date would make likely.
+pub fn Model.worth_a_look(self, ask: Ask) -> List<Int> {
+  if not @likely(ask).is_empty() { return [] }
+  var moved = copy self
+  for edit tape in moved.tapes { tape.details.erases_on = day(9_999) }
+  if @candidates(ask).is_empty() { moved.candidates(ask) } else { moved.likely(ask) }
+}
+
 // Takes some tapes away, and says whether that calls for a warning about the likely last chance.
 pub fn Model.loses_likely_time_without(self, ask: Ask, lost: [Int]) -> Bool {
   if @likely(ask) == @candidates(ask) { return false }
   @without(lost).likely_last_chance(ask) != @likely_last_chance(ask)
+    or @worth_a_look(ask).any(t => lost.has(t))
 }
 
 pub fn Model.try_next(self, ask: Ask, who: Person) -> Int? {

@@ -482,3 +482,40 @@ test "the server learns from each try just what a plain model does" with scenari
     run.expect_same_mail(since)
   })
 }
+
+// ## A neglected shelf
+// Here nobody marks anything erased until the end, so each request's candidates run out one by one.
+
+test "as erase dates pass, the server points out and warns of just what a plain model does"
+    with scenarios {
+  set_time_limit(5m)
+  var rng = random.new(each(1..=3))
+  play(() => {
+    var run = Run { desk: open_desk() }, looks_despite_candidates = 0
+    for t in 0..14 {
+      expect run.take_step(:olga, :list(run.draw_close_backup(edit rng, "T{t}")))
+    }
+
+    for a in 0..16 {
+      expect run.take_step(:ann, :ask(run.draw_close_request(edit rng)))
+      for _ in 0..4 {
+        _ = run.take_step(:olga, run.draw_work(edit rng, a))
+        _ = run.take_step(:ann, :on_ask(a, aim(edit rng, [:turn_down(:lacks_latest_work)], [:say])))
+      }
+    }
+
+    for _ in 0..6 {
+      expect run.take_step(:olga, :next_day)
+      run.expect_same_lists(:olga)
+      for a, ask in run.model.asks {
+        run.expect_same_request(:ann, a)
+        if not run.model.candidates(ask).is_empty() and not run.model.worth_a_look(ask).is_empty() {
+          looks_despite_candidates += 1
+        }
+      }
+    }
+
+    expect looks_despite_candidates >= 3 and run.take_step(:omar, :erase_due)
+    run.expect_same_lists(:omar)
+  })
+}
