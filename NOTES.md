@@ -48,6 +48,8 @@
 - No erasure or removal ends a request's last chance or its likely last chance, or brings either
   forward, without a warning. If the warning has changed since it was shown, the operator is refused
   and has to look again.
+- While a request has only unlikely candidates, no overdue backup that would be likely for it is
+  marked erased or removed without a warning.
 - "Mark all erased" marks exactly the backups that its dialog counted, or none. It never marks one
   whose erase date is still to come.
 - An operator reserves in their own name, and only a candidate of an open request. It stays a
@@ -98,6 +100,9 @@
 - Where the likely last chance is earlier than the last chance, the request's page, the queue and the
   researcher's list show both. Where there are candidates but none is likely, they say "Only unlikely
   backups are left". They do both while a copy is waiting too, since it may be turned down.
+- If such a request has overdue backups that would be likely if their erase dates were moved, its
+  page names just those, and the queue says "Check the shelf" unless a copy is waiting. For a request
+  with no candidate, that goes for every overdue backup that fits.
 - An operator can sort the queue by likely last chance: earliest first, those with none last, and
   ties in the queue's usual order.
 - Operators see one candidate marked "Try next". Of the likely ones that no other operator has
@@ -155,8 +160,9 @@
   no candidate without it. Apart from those, they say how many would keep a candidate but get an
   earlier last chance, and the earliest of those new dates. The operator can still go ahead.
 - Those dialogs also count the open requests that have an unlikely candidate, and whose likely last
-  chance would end or come earlier, unless there are none. A request can be in this count and another.
-  The warning has changed if it's about different requests, even just as many.
+  chance would end or come earlier, unless there are none. That count includes a request with only
+  unlikely candidates, if the backup is overdue and would be likely for it. A request can be in this
+  count and another. The warning has changed if it's about different requests, even just as many.
 - A backup covers one or more storage areas. It can't be taken in the future, or erased before it's
   taken, and damage can't be noticed in the future or before the last change.
 - Two backups can share a label only if one is marked erased. Storage areas have different names.

@@ -204,7 +204,20 @@ pub spec fn is_overdue_hope(db: State, id: Str, backup_id: Str, today: Date) -> 
     and (every other: Text { not is_likely(db, id, other, today) })
 }
 
-// Says whether each such backup is just as it was, unless its request is in `last_likely_for`.
+// Says whether someone should look on the shelf for a backup, for a request's sake.
+pub spec fn is_worth_a_look(db: State, id: Str, backup_id: Str, today: Date) -> Bool {
+  is_overdue_hope(db, id, backup_id, today)
+    or (is_overdue(db, id, backup_id, today) and is_last_chance(db, id, none, today))
+}
+
+// Says whether the queue should say "Check the shelf", which it doesn't while a copy is waiting.
+pub spec fn calls_for_a_look(db: State, id: Str, today: Date) -> Bool {
+  is_open(db, id)
+    and request(db, id)?.restore is none
+    and any backup_id: Text { is_worth_a_look(db, id, backup_id, today) }
+}
+
+// Says whether each overdue hope is just as it was, unless its request is in `last_likely_for`.
 pub spec fn was_warned_of_overdue(before: State, after: State, seen: Warning, today: Date) -> Bool {
   every id: Text {
     every backup_id: Text {
@@ -281,5 +294,16 @@ pub spec fn are_likely(db: State, id: Str, entries: [Entry], today: Date) -> Boo
     if is_likely(db, id, backup_id, today) {
       any entry in entries { entry.id == backup_id }
     }
+  }
+}
+
+// Says whether these are just the backups that `counts`, as they're saved.
+pub spec fn are_just(db: State, entries: [Entry], counts: fn(Text) -> Bool) -> Bool {
+  are_saved = every entry in entries {
+    db.backups.row(entry.id) == entry.backup and counts(entry.id)
+  }
+
+  are_saved and every backup_id: Text {
+    if counts(backup_id) { any entry in entries { entry.id == backup_id } }
   }
 }

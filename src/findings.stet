@@ -25,14 +25,18 @@ pub data ShownBackup {
   may: List<BackupAction>,
 }
 
+pub data Overdue { id: Text, label: Text }
+
 // Each list is newest first. `ruled_out` has the area's other backups from `first_day` through
-// `last_day`, which reach a little past the request's own dates. `try_next` is a candidate's id.
+// `last_day`, which reach a little past the request's own dates. `worth_a_look` has the overdue ones
+// among those that someone should look for on the shelf. `try_next` is a candidate's id.
 pub data Findings {
   first_day: Date,
   last_day: Date,
   candidates: List<ShownBackup>,
   tried: List<ShownBackup>,
   ruled_out: List<ShownBackup>,
+  worth_a_look: List<Overdue>,
   older_copy: Date?,
   try_next: Text?,
 }
@@ -72,6 +76,13 @@ export query for_request(user: User, db: State, now: Now, id: Text) -> Findings 
     }
   }
 
+  claim if succeeds {
+    every backup_id: Text {
+      result.worth_a_look.any(it => it.id == backup_id)
+        == brief.is_worth_a_look(db, id, backup_id, db.date_at(now))
+    }
+  }
+
   // Only an operator is told what to try next, and never a backup that they shouldn't try.
   claim if succeeds and result.try_next is some(next) {
     user.role >= 1
@@ -107,6 +118,7 @@ export query for_request(user: User, db: State, now: Now, id: Text) -> Findings 
     ruled_out: ruled_out.map(
       entry => shown(db, user, ticket, entry, search.standing(entry, today))
     ),
+    worth_a_look: worth_a_look(db, ticket, shelf, today),
     older_copy: older_copy(search, shelf, today),
   }
 }
@@ -115,6 +127,18 @@ spec fn is_as_saved(db: State, backup: ShownBackup) -> Bool {
   saved = db.backups.row(backup.id)?.details else return false
   (backup.label, backup.taken_on, backup.erases_on)
     == (saved.label, saved.taken_on, saved.erases_on)
+}
+
+fn worth_a_look(db: State, ticket: Ticket, shelf: [Entry], today: Date) -> List<Overdue> {
+  proved require ticket.is_saved_in(db) and brief.is_shelf(db, shelf)
+  claim every id: Text {
+    result.any(it => it.id == id) == brief.is_worth_a_look(db, ticket.id, id, today)
+  }
+
+  summaries.worth_a_look(db, ticket, shelf, today)
+    .sorted_by(entry => (entry.backup.details.taken_on, entry.id))
+    .reversed()
+    .map(entry => Overdue { id: entry.id, label: entry.backup.details.label })
 }
 
 pub data Outlook { candidate_count: Int, last_chance: Date?, older_copy: Date? }

@@ -90,3 +90,33 @@ pub fn last_likely(db: State, ticket: Ticket, found: [Entry]) -> Text? {
   if likely.size == found.size { return none }
   candidates.longest_kept(likely)
 }
+
+// If a request has only unlikely candidates, returns those of its overdue backups that would be
+// likely. `found` is its candidates.
+pub fn overdue_hopes(db: State, ticket: Ticket, found: [Entry], overdue: [Entry]) -> List<Entry> {
+  claim every today: Date {
+    if ticket.is_saved_in(db)
+        and brief.are_candidates(db, ticket.id, found, today)
+        and brief.are_just(db, overdue, id => brief.is_overdue(db, ticket.id, id, today)) {
+      brief.are_just(db, result, id => brief.is_overdue_hope(db, ticket.id, id, today))
+    }
+  }
+
+  if found.is_empty() or overdue.is_empty() { return [] }
+  if not likely_among(db, ticket, found).is_empty() { return [] }
+  undoubted(db, ticket, overdue)
+}
+
+// Returns those of these backups that no try of this request counts against.
+fn undoubted(db: State, ticket: Ticket, entries: [Entry]) -> List<Entry> {
+  claim if ticket.is_saved_in(db) {
+    every entry: Entry {
+      result.has(entry) == (entries.has(entry) and every tried_id: Text {
+        not brief.makes_unlikely(db, ticket.id, tried_id, entry.backup.details.taken_on)
+      })
+    }
+  }
+
+  clues = clues_of(db, ticket)
+  entries.filter(entry => unlikely_by(clues, entry) is none)
+}

@@ -12,8 +12,9 @@ import ./summaries
 
 // `is_last` says that the request has no other candidate. If it has others, but they're all erased
 // sooner, `falls_back_to` is its last chance without this one. `is_last_likely` says that it has an
-// unlikely candidate, and that its likely last chance rests on this one. There's one of these for
-// each backup that fits each request, so it holds nothing that a researcher has typed.
+// unlikely candidate, and that its likely last chance rests on this one, or that it has no likely
+// one and this is overdue but would be. There's one of these for each backup that fits each
+// request, so it holds nothing that a researcher has typed.
 pub data Need {
   key request_id: Text,
   is_last: Bool,
@@ -27,7 +28,7 @@ pub Need is Json { skip is_last_likely }
 
 // What an operator is told that a loss would cost. `last_for` has the ids of the requests that
 // would have no candidate. `last_likely_for` has those with an unlikely candidate whose likely last
-// chance would end or come earlier.
+// chance would end or come earlier, or that would lose an overdue hope of one.
 pub data Warning {
   last_for: List<Text>,
   brings_forward: EarlierChances?,
@@ -87,7 +88,8 @@ fn need_of_all(db: State, ticket: Ticket, shelf: [Entry], lost: Set<Text>, today
   claim result.request_id == ticket.id and is_true_of_all(db, result, lost, today)
 
   found = summaries.candidates_of(db, ticket, shelf, today)
-  expired = db.search_for(ticket.id, ticket.request.details).expired(shelf, today)
+  overdue = summaries.overdue_of(db, ticket, shelf, today)
+  hopes = likelihood.overdue_hopes(db, ticket, found, overdue)
   left = candidates.last_chance_without(found, lost)
   likely = likelihood.likely_among(db, ticket, found)
   likely_left = candidates.last_chance_without(likely, lost)
@@ -99,9 +101,10 @@ fn need_of_all(db: State, ticket: Ticket, shelf: [Entry], lost: Set<Text>, today
 
   Need {
     request_id: ticket.id,
-    is_last: left is none and (not found.is_empty() or expired.any(entry => lost.has(entry.id))),
+    is_last: left is none and (not found.is_empty() or overdue.any(entry => lost.has(entry.id))),
     falls_back_to: if left == candidates.last_chance(found) { none } else { left },
-    is_last_likely: likely.size != found.size and likely_left != candidates.last_chance(likely),
+    is_last_likely: (likely.size != found.size and likely_left != candidates.last_chance(likely))
+      or hopes.any(entry => lost.has(entry.id)),
     reserved_by: none,
   }
 }
@@ -155,7 +158,9 @@ fn add_needs_of(
   found = summaries.candidates_of(db, ticket, shelf, today)
   fallback = candidates.fallback(found)
   last_likely = likelihood.last_likely(db, ticket, found)
-  wanted = found + db.search_for(ticket.id, ticket.request.details).expired(shelf, today)
+  overdue = summaries.overdue_of(db, ticket, shelf, today)
+  hopes = Set.of(likelihood.overdue_hopes(db, ticket, found, overdue).map(entry => entry.id))
+  wanted = found + overdue
   prove every entry in shelf {
     if brief.would_fit(db, ticket.id, entry.id) { wanted.has(entry) }
   }
@@ -165,23 +170,24 @@ fn add_needs_of(
     invariant if are_true(db, old needs, today) { are_true(db, needs, today) }
     invariant every i in 0..done { lists(needs, wanted[i].id, ticket.id) }
 
-    need = need_of(db, ticket.id, entry.id, found, fallback, last_likely)
+    is_last_likely = last_likely == entry.id or hopes.has(entry.id)
+    need = need_of(db, ticket.id, entry.id, found, fallback, is_last_likely)
     prove is_true(db, need, entry.id, today) and is_true_of_likely(db, need, entry.id, today)
     needs.get_or_insert(entry.id, []).push(need)
   }
 }
 
-// `found` is the request's candidates. The last two are passed in so that they're only found once.
+// `found` is the request's candidates. `fallback` is passed in so that it's only found once.
 fn need_of(
   db: State,
   id: Text,
   backup_id: Text,
   found: [Entry],
   fallback: (Text, Date)?,
-  last_likely: Text?,
+  is_last_likely: Bool,
 ) -> Need {
   proved require fallback == candidates.fallback(found)
-  claim result.request_id == id and result.is_last_likely == (last_likely == backup_id)
+  claim result.request_id == id and result.is_last_likely == is_last_likely
   claim every today: Date {
     if brief.are_candidates(db, id, found, today) { is_true(db, result, backup_id, today) }
   }
@@ -194,7 +200,7 @@ fn need_of(
     } else {
       none
     },
-    is_last_likely: last_likely == backup_id,
+    is_last_likely,
     reserved_by: reservations.holder_name(db, backup_id, id),
   }
 }
@@ -205,6 +211,7 @@ pub spec fn covers(db: State, warning: Warning, id: Text, lost: Set<Text>, today
     and (warning.last_likely_for.has(id)
       or not brief.has_unlikely(db, id, today)
       or keeps_likely_time(db, id, lost, today))
+    and (warning.last_likely_for.has(id) or keeps_overdue_hopes(db, id, lost, today))
 }
 
 spec fn is_true_of_all(db: State, need: Need, lost: Set<Text>, today: Date) -> Bool {
@@ -213,6 +220,7 @@ spec fn is_true_of_all(db: State, need: Need, lost: Set<Text>, today: Date) -> B
     and (need.is_last_likely
       or not brief.has_unlikely(db, id, today)
       or keeps_likely_time(db, id, lost, today))
+    and (need.is_last_likely or keeps_overdue_hopes(db, id, lost, today))
 }
 
 // Says whether the request would keep a candidate for as long as it has one now, or until `told`.
@@ -244,6 +252,12 @@ spec fn keeps_likely_time(db: State, id: Text, lost: Set<Text>, today: Date) -> 
   }
 }
 
+spec fn keeps_overdue_hopes(db: State, id: Text, lost: Set<Text>, today: Date) -> Bool {
+  every backup_id: Text {
+    if brief.is_overdue_hope(db, id, backup_id, today) { not lost.has(backup_id) }
+  }
+}
+
 spec fn are_true(db: State, needs: Map<Text, List<Need>>, today: Date) -> Bool {
   every backup_id: Text {
     if needs.get(backup_id) is some(listed) {
@@ -264,9 +278,10 @@ spec fn is_true(db: State, need: Need, backup_id: Text, today: Date) -> Bool {
 }
 
 spec fn is_true_of_likely(db: State, need: Need, backup_id: Text, today: Date) -> Bool {
+  id = need.request_id
   need.is_last_likely
-    or not brief.has_unlikely(db, need.request_id, today)
-    or brief.can_spare(db, need.request_id, backup_id, today)
+    or (not brief.is_overdue_hope(db, id, backup_id, today)
+      and (not brief.has_unlikely(db, id, today) or brief.can_spare(db, id, backup_id, today)))
 }
 
 spec fn keeps_all(needs: Map<Text, List<Need>>, earlier: Map<Text, List<Need>>) -> Bool {

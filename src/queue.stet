@@ -3,13 +3,14 @@ import time { Date }
 import server/backend { Now, Staff, User }
 import ./access { Ticket }
 import ./brief
+import ./candidates { Entry }
 import ./rows { Event }
 import ./state { State }
 import ./summaries { Summary }
 
 // The last two have the ids of requests that call for something other than a try. `worth_a_look`
-// has those that an expired backup would fit, and `unanswered` those whose researcher is waiting
-// for an answer.
+// has those for which someone should check the shelf, and `unanswered` those whose researcher is
+// waiting for an answer.
 pub data Queue {
   today: Date,
   requests: List<Summary>,
@@ -34,20 +35,39 @@ export query open(staff: Staff, db: State, now: Now) -> Queue {
 
   claim if succeeds { brief.is_in_queue_order(result.requests) }
 
+  claim if succeeds {
+    every id: Text { result.worth_a_look.has(id) == brief.calls_for_a_look(db, id, result.today) }
+  }
+
   (operator, shelf, today) = (User.of_staff(staff), db.shelf(), db.date_at(now))
   tickets = access.all_tickets(db, operator)
-  with_expired = tickets.filter(ticket => {
-    not db.search_for(ticket.id, ticket.request.details).expired(shelf, today).is_empty()
-  })
-
   Queue {
     today,
     requests: most_urgent_first(summaries.list_of(db, tickets, today).requests),
-    worth_a_look: with_expired.map(ticket => ticket.id),
+    worth_a_look: calling_for_a_look(db, tickets, shelf, today),
     unanswered: tickets
       .filter(ticket => is_unanswered(db, operator, ticket))
       .map(ticket => ticket.id),
   }
+}
+
+fn calling_for_a_look(db: State, tickets: [Ticket], shelf: [Entry], today: Date) -> List<Text> {
+  proved require brief.is_shelf(db, shelf) and every it in tickets { it.is_saved_in(db) }
+  claim every id in result { brief.calls_for_a_look(db, id, today) }
+  claim every it in tickets { if brief.calls_for_a_look(db, it.id, today) { result.has(it.id) } }
+
+  var ids = List<Text>()
+  for done, ticket in tickets {
+    invariant every id in ids { brief.calls_for_a_look(db, id, today) }
+    invariant every i in 0..done {
+      if brief.calls_for_a_look(db, tickets[i].id, today) { ids.has(tickets[i].id) }
+    }
+
+    if ticket.request.restore is not none { continue }
+    if not summaries.worth_a_look(db, ticket, shelf, today).is_empty() { ids.push(ticket.id) }
+  }
+
+  ids
 }
 
 fn is_unanswered(db: State, operator: User, ticket: Ticket) -> Bool {

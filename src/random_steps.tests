@@ -179,6 +179,9 @@ fn Run.expect_same_lists(self, who: Person) {
   queued = @desk.olga.send(Server.queue.open())
   expect queued.unanswered
     == @asks_where(ask => ask.ending is none and ask.is_unanswered).map(a => @ask_ids[a])
+  expect queued.worth_a_look
+    == @asks_where(ask => ask.offer is none and not @model.worth_a_look(ask).is_empty())
+      .map(a => @ask_ids[a])
   expect queued.requests.map(it => (it.id, it.stage, it.last_chance, it.erase_dates))
     == rows.sorted_by(row => row.2 else day(9_999))
 
@@ -218,6 +221,8 @@ fn Run.expect_same_request(self, who: Person, a: Int) {
       .sorted()
       .map(t => (@tape_ids[t], ask.tried.get(t), ask.complaints.get(t), @work_on(viewer, a, t)))
 
+  expect found.worth_a_look.map(it => it.id).sorted()
+    == @model.worth_a_look(ask).sorted().map(t => @tape_ids[t])
   expect found.try_next == @model.try_next(ask, viewer).map(t => @tape_ids[t])
   for i, t in @model.candidates(ask) {
     causes =
@@ -484,7 +489,8 @@ test "the server learns from each try just what a plain model does" with scenari
 }
 
 // ## A neglected shelf
-// Here nobody marks anything erased until the end, so each request's candidates run out one by one.
+// Here all but one backup are kept for ten days, and nobody marks any erased until the end. So each
+// request's candidates run out one by one, and the likely ones often go first.
 
 test "as erase dates pass, the server points out and warns of just what a plain model does"
     with scenarios {
@@ -493,18 +499,20 @@ test "as erase dates pass, the server points out and warns of just what a plain 
   play(() => {
     var run = Run { desk: open_desk() }, looks_despite_candidates = 0
     for t in 0..14 {
-      expect run.take_step(:olga, :list(run.draw_close_backup(edit rng, "T{t}")))
+      taken = -2 - rng.below(9)
+      expect run.take_step(:olga, :list(backup_details("T{t}", run.desk.home, taken, taken + 10)))
     }
 
+    expect run.take_step(:olga, :list(backup_details("T14", run.desk.home, -4, 30)))
     for a in 0..16 {
       expect run.take_step(:ann, :ask(run.draw_close_request(edit rng)))
-      for _ in 0..4 {
-        _ = run.take_step(:olga, run.draw_work(edit rng, a))
-        _ = run.take_step(:ann, :on_ask(a, aim(edit rng, [:turn_down(:lacks_latest_work)], [:say])))
-      }
+      tried = aim(edit rng, run.model.candidates(run.model.asks[a]), run.model.positions())
+      _ = run.take_step(:olga, :work(a, tried, :record(pick(edit rng, [:good, :missing]))))
+      _ = run.take_step(:ann, :on_ask(a, :turn_down(pick(edit rng, Complaint.all))))
+      _ = run.take_step(:olga, run.draw_work(edit rng, a))
     }
 
-    for _ in 0..6 {
+    for _ in 0..9 {
       expect run.take_step(:olga, :next_day)
       run.expect_same_lists(:olga)
       for a, ask in run.model.asks {

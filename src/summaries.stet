@@ -52,6 +52,26 @@ pub fn candidates_of(db: State, ticket: Ticket, shelf: [Entry], today: Date) -> 
   db.search_for(ticket.id, ticket.request.details).candidates(shelf, today)
 }
 
+// Returns the backups that would be its candidates if their erase dates were moved.
+pub fn overdue_of(db: State, ticket: Ticket, shelf: [Entry], today: Date) -> List<Entry> {
+  proved require brief.request(db, ticket.id) == ticket.request and brief.is_shelf(db, shelf)
+  claim brief.are_just(db, result, id => brief.is_overdue(db, ticket.id, id, today))
+
+  if ticket.request.ending is not none { return [] }
+  db.search_for(ticket.id, ticket.request.details).expired(shelf, today)
+}
+
+// Returns the overdue backups that someone should look for on the shelf.
+pub fn worth_a_look(db: State, ticket: Ticket, shelf: [Entry], today: Date) -> List<Entry> {
+  proved require ticket.is_saved_in(db) and brief.is_shelf(db, shelf)
+  claim brief.are_just(db, result, id => brief.is_worth_a_look(db, ticket.id, id, today))
+
+  overdue = overdue_of(db, ticket, shelf, today)
+  if overdue.is_empty() { return [] }
+  found = candidates_of(db, ticket, shelf, today)
+  if found.is_empty() { overdue } else { likelihood.overdue_hopes(db, ticket, found, overdue) }
+}
+
 // `found` is the request's candidates.
 pub fn summary_of(db: State, ticket: Ticket, found: [Entry]) -> Summary {
   claim result.id == ticket.id and result.erase_dates.size == found.size

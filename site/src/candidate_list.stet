@@ -19,8 +19,8 @@ pub view Candidates(shown: ShownRequest, found: Findings) {
           " There's an older one from {short_date(day, shown.today)}, which would lack the last change. To have it tried, the researcher can correct “Last changed” to that day."
         }
       </p>
-      <ExpiredAlert backups={found.ruled_out}/>
     }
+    <ExpiredAlert labels={found.worth_a_look.map(backup => backup.label)}/>
     <ol class="list backups candidates">
       for backup in found.candidates {
         <CandidateRow
@@ -34,12 +34,10 @@ pub view Candidates(shown: ShownRequest, found: Findings) {
   </section>
 }
 
-view ExpiredAlert(backups: List<ShownBackup>) {
-  live labels = backups.filter(backup => backup.standing is :expired).map(backup => backup.label)
-
-  if @labels.is_empty() { return }
+view ExpiredAlert(labels: List<Text>) {
+  if labels.is_empty() { return }
   <p class="alert warning expired">
-    "Past the erase date, but not marked erased: {locale.list(@labels)}. If one is still on the shelf, an operator can make it a candidate by moving that date."
+    "Past the erase date, but not marked erased: {locale.list(labels)}. If one is still on the shelf, an operator can make it a candidate by moving that date."
   </p>
 }
 
