@@ -1,0 +1,95 @@
+// How the page draws a path. The tests that measure or copy one run in Chromium.
+import calls { Edit }
+import test_tabs { BrowserTab, css }
+import server/scenarios
+import ./desk { Hunt, january, start_hunt }
+import ./main { play }
+import ./requests
+import ./rows { RequestDetails }
+
+with scenarios, test_tabs
+
+fn Hunt.correct_path(self, folder: Str) {
+  was = @desk.request(@id).details
+  _ = @desk.ann.send(Server.requests.update(@id, Edit.of(was, RequestDetails { ..was, folder })))
+}
+
+// Drags across a path and copies it, and returns what can then be pasted.
+fn Hunt.copy_from(self, tab: BrowserTab, selector: Str) -> Text {
+  box = tab.bounding_box(css(selector))
+  tab.point_at(css(selector), 1.0, box.height / 2.0)
+  tab.pointer_down()
+  tab.point_at(css(selector), box.width - 1.0, box.height / 2.0)
+  tab.pointer_up()
+  tab.press("ctrl+c")
+
+  elsewhere = @desk.omar.open_tab("/requests/{@id}")
+  elsewhere.type("Message", "")
+  elsewhere.press_in("Message", "ctrl+v")
+  pasted = elsewhere.value("Message")
+  elsewhere.close()
+  pasted
+}
+
+const hebrew = "\u{5e2}\u{5d1}\u{5d5}\u{5d3}\u{5d4}"
+const unseen = "This path has something that can't be seen"
+
+test "a path with two spaces in a row is copied with both" {
+  set_time_limit(2m)
+  play(() => {
+    (hunt, path) = (start_hunt(), "/home/ann/run  7/final")
+    hunt.correct_path(path)
+    tab = hunt.desk.olga.open_tab("/requests/{hunt.id}")
+    expect hunt.copy_from(tab, "header .path") == path
+    tab.click("Record a try of J2")
+    expect hunt.copy_from(tab, "dialog .path") == path
+    expect hunt.copy_from(hunt.desk.ann.open_tab("/requests"), ".path") == path
+
+    hunt.correct_path("/home/ann/final")
+    tab.reload()
+    expect hunt.copy_from(tab, ".history li:last-child .path") == path
+  })
+}
+
+test "a Hebrew folder is drawn between its parent and the numbered folder inside it" {
+  set_time_limit(2m)
+  play(() => {
+    hunt = start_hunt()
+    hunt.correct_path("/home/ann/{hebrew}/2026/07")
+    tab = hunt.desk.olga.open_tab("/requests/{hunt.id}")
+    lefts = ["ann/", "{hebrew}/", "2026/", "07"].map(part => {
+      tab.bounding_box(css("header .path *", text: part)).x
+    })
+
+    expect lefts == lefts.sorted()
+  })
+}
+
+test "a path is taken as it's typed, and said to have something unseen just when it has" {
+  (path, has_unseen) = each(
+    ("/home/ann/thesis", false),
+    ("/home/ann/run  7/final", false),
+    ("/home/ann/{hebrew}/2026/07", false),
+    ("/home/ann/thesis ", true),
+    (" /home/ann/thesis", true),
+    ("/home/ann/the\tsis", true),
+    ("/home/ann/the\u{202e}sis", true),
+  )
+
+  play(() => {
+    desk = start_hunt().desk
+    hers = desk.ann.open_tab("/requests/new")
+    hers.paste("Folder", path)
+    hers.type("Storage area", "Home")
+    hers.type("Last changed on purpose", "2026-12-30")
+    hers.type("Noticed the damage", "2027-01-07")
+    hers.click("Send the request")
+    id = copy desk.ann.send(Server.requests.mine()).requests[0].id
+    expect desk.request(id).details.folder == path
+
+    tab = desk.olga.open_tab("/requests/{id}")
+    expect tab.has_text(css("main"), unseen) == has_unseen
+    tab.click("Record a try of J2")
+    expect tab.has_text(css("dialog"), unseen) == has_unseen
+  })
+}
