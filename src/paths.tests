@@ -1,11 +1,14 @@
 // How the page draws a path. The tests that measure or copy one run in Chromium.
-import calls { Edit }
+import calls { Edit, Seen }
+import random
 import test_tabs { BrowserTab, css }
 import server/scenarios
+import ./areas
 import ./desk { Hunt, january, start_hunt }
 import ./main { play }
 import ./requests
-import ./rows { RequestDetails }
+import ./results
+import ./rows { AreaDetails, RequestDetails }
 
 with scenarios, test_tabs
 
@@ -92,4 +95,78 @@ test "a path is taken as it's typed, and said to have something unseen just when
     tab.click("Record a try of J2")
     expect tab.has_text(css("dialog"), unseen) == has_unseen
   })
+}
+
+// ## Any path, on every screen
+
+// `parts` each end with their slash, if they have one.
+fn Hunt.expect_as_typed(self, tab: BrowserTab, selector: Str, parts: [Text]) {
+  expect @copy_from(tab, selector) == parts.join("")
+  boxes = tab.bounding_boxes(css("{selector} > *"))
+  expect boxes.size == parts.size
+  for i in 1..boxes.size {
+    expect boxes[i - 1].x + boxes[i - 1].width <= boxes[i].x + 1.0
+  }
+}
+
+test "wherever a path is shown, its parts run from left to right, and it's copied whole" {
+  set_time_limit(5m)
+  var rng = random.new(each(1..=4))
+  var names: List<Text> = ["\u{5d0}\u{5d1}", "\u{639}\u{645}", "26", " a  b ", "\u{5d2} 7"]
+  rng.shuffle(edit names)
+  parts = names[..4].map(name => Text("{name}{["/", "\\"][rng.below(2)]}")) + [names[4]]
+
+  play(() => {
+    (hunt, path) = (start_hunt(), parts.join(""))
+    hunt.correct_path(path)
+    tab = hunt.desk.olga.open_tab("/requests/{hunt.id}")
+    hunt.expect_as_typed(tab, "header .path", parts)
+    tab.click("Record a try of J2")
+    hunt.expect_as_typed(tab, "dialog .path", parts)
+    hunt.expect_as_typed(hunt.desk.ann.open_tab("/requests"), ".path", parts)
+
+    hunt.correct_path("/home/ann/final")
+    tab.reload()
+    hunt.expect_as_typed(tab, ".history li:last-child .path", parts)
+
+    _ = hunt.desk.olga.send(Server.areas.add(AreaDetails { name: "Archive", root: path }))
+    tab.visit("/areas")
+    hunt.expect_as_typed(tab, "li:first-child .path", parts)
+  })
+}
+
+test "wherever a folder goes by its name, each of its spaces takes up room" {
+  set_time_limit(2m)
+  play(() => {
+    hunt = start_hunt()
+    (desk, tab) = (copy hunt.desk, hunt.desk.olga.open_tab("/queue"))
+    names = ["run 7", "run  7", "run  7 ", " run  7 "]
+    ids = names.map(name => desk.ask("/home/ann/{name}", january(5), january(7)))
+    widths = ids.map(id => {
+      tab.visit("/requests/{id}")
+      tab.bounding_box(css("h1")).width
+    })
+
+    expect is_rising(widths)
+    expect is_rising(link_widths(desk.ann.open_tab("/requests"), ids))
+    for address in ["/queue", "/backups"] {
+      tab.visit("{address}")
+      expect is_rising(link_widths(tab, ids))
+    }
+
+    for id in ids {
+      desk.ann.send(Server.results.close(Seen.of(desk.request(id).situation), ""))
+    }
+
+    tab.visit("/ended")
+    expect is_rising(link_widths(tab, ids))
+  })
+}
+
+fn link_widths(tab: BrowserTab, ids: [Text]) -> List<F64> {
+  ids.map(id => tab.bounding_box(css("a[href$='{id}'] > *")).width)
+}
+
+fn is_rising(widths: [F64]) -> Bool {
+  List.filled_by(widths.size - 1, i => widths[i] < widths[i + 1]).all(it => it)
 }
