@@ -59,6 +59,7 @@
 
 ### Requests
 - Nobody asks in someone else's name, or changes what they asked for. No request is ever deleted.
+- A path is saved as it was typed, and that's what an operator is shown and copies.
 - No researcher changes another's request, or adds to its history.
 - Only a candidate can be tried, so no backup has two tries for one request.
 - Only the researcher confirms the result, and a folder only counts as recovered after a good try.
@@ -145,6 +146,14 @@
 - An operator can close a request without a result, giving a reason, and can reopen a closed one.
   Only its researcher reopens one whose result they confirmed.
 - Ending a request ends its reservations, and it takes no messages until it's reopened.
+
+### Paths
+- Wherever a path or a folder's name is shown, every space is kept. A path's parts, which end at a /
+  or a \, run from left to right. A click selects the whole path.
+- The request's page and the dialog for a try say if the path begins or ends with a space, or has a
+  character that can't be seen. That includes a no-break space, and the joiners in some emoji.
+- The field that a path is typed in, and the title of the browser's tab, are drawn by the browser's
+  own rules.
 
 ### Mail
 - The researcher is mailed when a copy is ready, when the last candidate is tried in vain, and when

@@ -6,6 +6,9 @@
 :root { --manila: #f0c674 }
 
 .path { font-family: var(--font-mono, ui-monospace, monospace); overflow-wrap: anywhere }
+/* A click selects all of a path, since a drag can miss either end of one that has Hebrew there. */
+span.path { white-space: break-spaces; user-select: all }
+.folder-name { white-space: break-spaces }
 .field { display: grid; gap: 0.25rem; align-content: start }
 .field > small { color: var(--muted-foreground) }
 .short-form { max-width: 28rem }
@@ -37,6 +40,8 @@ td dialog { text-align: start; white-space: normal }
 .request-cards h2 { font-size: 1.1rem; line-height: 1.3; overflow-wrap: anywhere }
 .request-cards a { color: inherit; text-decoration: none }
 .request-cards a::after { content: ""; position: absolute; inset: 0 }
+/* This lifts it over the card's link, so that it can be selected. */
+.request-cards .path { position: relative }
 .request-cards p { margin-top: 0.4rem }
 @media (max-width: 40rem) {
   .request-cards > li { grid-template-columns: auto 1fr; gap: 0.5rem 0.75rem }

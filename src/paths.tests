@@ -54,6 +54,15 @@ test "a path with two spaces in a row is copied with both" {
   })
 }
 
+test "what can't be seen in a path is copied too" {
+  set_time_limit(2m)
+  play(() => {
+    (hunt, path) = (start_hunt(), "/home/a\tb/c\u{a0}d/e\u{202e}f/g\u{200b}h ")
+    hunt.correct_path(path)
+    expect hunt.copy_from(hunt.desk.olga.open_tab("/requests/{hunt.id}"), "header .path") == path
+  })
+}
+
 test "a Hebrew folder is drawn between its parent and the numbered folder inside it" {
   set_time_limit(2m)
   play(() => {

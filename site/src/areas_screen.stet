@@ -7,6 +7,7 @@ import widgets/dialog
 import ../../src/areas { Coverage, ListedArea }
 import ../../src/rows { AreaDetails }
 import ./layout { Empty, Field, Shell }
+import ./paths { FolderPath }
 
 view AreasScreen() at "/areas" in Shell {
   live listed = await Server.areas.coverage()
@@ -47,7 +48,7 @@ view AreaRow(covered: Coverage) {
   }
 
   <li tabindex="-1">
-    <div><strong>{@name}</strong><small class="path">{@area.details.root}</small></div>
+    <div><strong>{@name}</strong><small><FolderPath path={@area.details.root}/></small></div>
     <span class="two-lines coverage">
       if covered.newest is some(day) {
         <span>"{covered.backup_count.with_noun("backup", "backups")} on the shelf"</span>

@@ -12,7 +12,7 @@ import ./candidate_list { Reserved }
 import ./deadlines { Deadline, short_date }
 import ./due_dialog { MarkAllErased }
 import ./layout { Shell }
-import ./paths
+import ./paths { FolderName }
 
 table Shelf | title: Str        | default_sort: Str | when_empty: Str {
   kept      | "On the shelf"    | "erases_on"       | "No backups are listed yet."
@@ -129,7 +129,7 @@ view Needs(needs: List<Need>, folders: Map<Text, Text>) {
     for need in needs {
       folder = folders.get(need.request_id) else panic("only an open request needs a backup")
       <li>
-        <a href="/requests/{need.request_id}">{paths.name_of(folder)}</a>
+        <a href="/requests/{need.request_id}"><FolderName path={folder}/></a>
         if need.is_last { <span class="badge danger">"Last chance"</span> }
         if need.reserved_by is some(name) { <Reserved by={name}/> }
       </li>

@@ -4,6 +4,7 @@ import router
 import widgets/relative_time { RelativeTime }
 import ../../src/history { HistoryPage, ShownEvent }
 import ../../src/rows { RequestDetails }
+import ./paths { FolderPath }
 import ./reason_dialogs { complaint_label }
 import ./try_dialog { outcome_label }
 
@@ -61,7 +62,11 @@ view EventRow(happened: ShownEvent) {
       " {deed}"
     </p>
     <small class="muted"><RelativeTime at={happened.at} is_past={true}/></small>
-    if not words.is_blank() { <blockquote class="prose">{words}</blockquote> }
+    if happened.what is :corrected(was) {
+      <WhatItHad was={was} area_name={happened.old_area}/>
+    } else if not words.is_blank() {
+      <blockquote class="prose">{words}</blockquote>
+    }
   </li>
 }
 
@@ -69,7 +74,7 @@ view EventRow(happened: ShownEvent) {
 fn describe(happened: ShownEvent) -> (Text, Text) {
   match happened.what {
     :asked => ("asked for this folder", "")
-    :corrected(was) => ("corrected the request", what_it_had(was, happened.old_area))
+    :corrected(_) => ("corrected the request", "")
     :said(message) => ("wrote", message)
     :reserved(label) => ("reserved {label}", "")
     :released(label) => ("released {label}", "")
@@ -85,9 +90,14 @@ fn describe(happened: ShownEvent) -> (Text, Text) {
   }
 }
 
-fn what_it_had(was: RequestDetails, area_name: Text?) -> Text {
+view WhatItHad(was: RequestDetails, area_name: Text?) {
   RequestDetails { folder, area_id: _, last_changed, noticed, story } = was
   area = area_name else "a storage area that has since been removed"
   said: Text = if story.is_blank() { "It didn't say what happened." } else { "It said: {story}" }
-  "It had {folder} in {area}, from {locale.date(last_changed)} to {locale.date(noticed)}.\n{said}"
+
+  <blockquote class="prose">
+    "It had "
+    <FolderPath path={folder}/>
+    " in {area}, from {locale.date(last_changed)} to {locale.date(noticed)}.\n{said}"
+  </blockquote>
 }

@@ -5,7 +5,7 @@ import time { Date }
 import ../../src/requests
 import ../../src/summaries { Summary }
 import ./layout { Empty, Shell }
-import ./paths
+import ./paths { FolderName, FolderPath }
 import ./stages { OtherProspects, StageBadge, prospects }
 
 view MyRequestsScreen() at "/requests" in Shell {
@@ -30,8 +30,8 @@ view RequestCard(request: Summary, today: Date) {
   <li class="card">
     <Icon name={icons.folder}/>
     <div>
-      <h2><a href="/requests/{request.id}">{paths.name_of(request.folder)}</a></h2>
-      <small class="path muted">{request.folder}</small>
+      <h2><a href="/requests/{request.id}"><FolderName path={request.folder}/></a></h2>
+      <small class="muted"><FolderPath path={request.folder}/></small>
       <p>{progress(request, today)}</p>
       <OtherProspects request={request} today={today}/>
     </div>

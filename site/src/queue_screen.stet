@@ -9,7 +9,7 @@ import ../../src/queue { Queue }
 import ../../src/summaries { Summary }
 import ./deadlines { Deadline, soon_days }
 import ./layout { Empty, Shell }
-import ./paths
+import ./paths { FolderName }
 import ./runway { Runway }
 import ./stages { StageBadge, only_unlikely, stage_label }
 
@@ -124,7 +124,7 @@ view LikelyChance(request: Summary, today: Date) {
 
 pub view RequestLink(request: Summary) {
   <span class="two-lines request-link">
-    <a class="row-link" href="/requests/{request.id}">{paths.name_of(request.folder)}</a>
+    <a class="row-link" href="/requests/{request.id}"><FolderName path={request.folder}/></a>
     <small>{request.researcher}</small>
   </span>
 }

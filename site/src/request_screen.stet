@@ -8,7 +8,7 @@ import ./candidate_list { Candidates, RuledOut }
 import ./history_panel { HistoryPanel, MessageBox }
 import ./layout { Shell }
 import ./next_step { NextStep }
-import ./paths
+import ./paths { FolderName, FolderPath, UnseenAlert }
 import ./reason_dialogs { CloseDialog }
 import ./stages { StageBadge }
 import ./timeline { Timeline }
@@ -20,15 +20,15 @@ view RequestScreen(id: Text, before: Text?) at "/requests/{id}" in Shell {
   live email = await Server.requests.researcher_email(id)
   live found = await Server.findings.for_request(id)
   live page = await Server.history.list(id, before)
-  live name = paths.name_of(@shown.details.folder)
+  live folder = @shown.details.folder
   live has_ended = @shown.summary.stage is :recovered | :lost | :closed
   var is_closing = false
 
-  <title>{@name}</title>
+  <title>{paths.name_of(@folder)}</title>
   <header class="request-header">
     <hgroup>
-      <div class="row"><h1>{@name}</h1><StageBadge stage={@shown.summary.stage}/></div>
-      <p class="path">{@shown.details.folder}</p>
+      <div class="row"><h1><FolderName path={@folder}/></h1><StageBadge stage={@shown.summary.stage}/></div>
+      <p><FolderPath path={@folder}/></p>
     </hgroup>
     if @shown.may.has(:correct) {
       <a class="button" href="/requests/{id}/edit"><Icon name={icons.pencil}/>"Correct"</a>
@@ -37,6 +37,7 @@ view RequestScreen(id: Text, before: Text?) at "/requests/{id}" in Shell {
       <button on.click={@is_closing = true}>"Close request"</button>
     }
   </header>
+  <UnseenAlert path={@folder}/>
   if @is_closing {
     <CloseDialog
       situation={@shown.situation}

@@ -5,6 +5,7 @@ import ../../src/findings { ShownBackup }
 import ../../src/requests { ShownRequest }
 import ../../src/rows { Outcome }
 import ../../src/tries
+import ./paths { FolderPath, UnseenAlert }
 
 pub view TryDialog(shown: ShownRequest, backup: ShownBackup, on.close) {
   live looked_for = calls.deciding_on(shown.details)
@@ -19,8 +20,9 @@ pub view TryDialog(shown: ShownRequest, backup: ShownBackup, on.close) {
     >
       <hgroup>
         <h2>"What was in {backup.label}?"</h2>
-        <p class="path">{shown.details.folder}</p>
+        <p><FolderPath path={shown.details.folder}/></p>
       </hgroup>
+      <UnseenAlert path={shown.details.folder}/>
       <fieldset class="outcomes" aria-label="Outcome">
         for outcome in [Outcome.good, :spoiled, :unreadable, :missing] {
           <label>
