@@ -59,14 +59,32 @@ pub fn ticket(db: State, user: User, id: Str) -> Ticket {
   fail calls.not_found("There's no such request, or it isn't yours.")
 }
 
-// Returns the user's own requests, oldest first.
-pub fn own_tickets(db: State, user: User) -> List<Ticket> {
+// Returns the user's own open requests, oldest first.
+pub fn own_open_tickets(db: State, user: User) -> List<Ticket> {
   claim succeeds and are_saved(db, result)
   claim succeeds and every id: Text {
-    result.any(it => it.id == id) == (db.requests.row(id)?.owner == user.id)
+    result.any(it => it.id == id)
+      == (db.requests.row(id)?.owner == user.id and brief.is_open(db, id))
   }
 
-  db.requests.all_with_key(it => it.researcher, user.id).keys().map(id => ticket(db, user, id))
+  db.requests.all_with_key(it => it.open_for, user.id).keys().map(id => ticket(db, user, id))
+}
+
+// Returns the ids of the newest `count` of the user's own ended requests, newest first.
+pub fn own_ended_ids(db: State, user: User, count: u32) -> List<Text> {
+  claim result.size <= count
+  claim every id in result { brief.is_own_ended(db, user, id) }
+  claim every i in 0..result.size {
+    every j in 0..i { result[i] < result[j] }
+  }
+
+  claim every id: Text {
+    if brief.is_own_ended(db, user, id) {
+      result.has(id) or (result.size == count and every listed in result { id < listed })
+    }
+  }
+
+  db.requests.all_with_key(it => it.ended_for, user.id).reversed().limit(count).keys()
 }
 
 // Returns everyone's open requests, or else those that have ended.

@@ -22,6 +22,10 @@ pub spec fn is_open(db: State, id: Str) -> Bool {
   request(db, id) is some(it) and it.ending is none
 }
 
+pub spec fn is_own_ended(db: State, user: User, id: Str) -> Bool {
+  db.requests.row(id)?.owner == user.id and not is_open(db, id)
+}
+
 pub spec fn is_reserved(db: State, backup_id: Str) -> Bool {
   any id: Text { db.reservations.row((backup_id, id)) is not none }
 }
@@ -304,6 +308,8 @@ pub spec fn are_just(db: State, entries: [Entry], counts: fn(Text) -> Bool) -> B
   }
 
   are_saved and every backup_id: Text {
-    if counts(backup_id) { any entry in entries { entry.id == backup_id } }
+    if counts(backup_id) {
+      any entry in entries { entry.id == backup_id }
+    }
   }
 }

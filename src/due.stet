@@ -80,7 +80,9 @@ export mutation mark_erased(staff: Staff, edit db: State, edit tx: Tx, seen: See
   }
 
   prove every id: Text { brief.erases_on(db, id) == brief.erases_on(old db, id) }
-  prove every id: Text { lost.has(id) or db.backups.row(id) == (old db).backups.row(id) }
+  prove every id: Text {
+    lost.has(id) or db.backups.row(id) == (old db).backups.row(id)
+  }
 }
 
 // Tells each request of these backups in turn, and ends their reservations.

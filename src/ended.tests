@@ -67,8 +67,8 @@ test "a researcher reaches each of a flood of their own requests once, the open 
     _ = hunt.flood()
     tab = hunt.desk.bo.open_tab("/requests")
     var reached = numbers(tab, ".card h2")
-    while tab.is_visible("Older requests") {
-      tab.click("Older requests")
+    while tab.is_enabled("Next page") {
+      tab.click("Next page")
       reached += numbers(tab, ".card h2")
     }
 

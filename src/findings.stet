@@ -28,8 +28,8 @@ pub data ShownBackup {
 pub data Overdue { id: Text, label: Text }
 
 // Each list is newest first. `ruled_out` has the area's other backups from `first_day` through
-// `last_day`, which reach a little past the request's own dates. `worth_a_look` has the overdue ones
-// among those that someone should look for on the shelf. `try_next` is a candidate's id.
+// `last_day`, which reach a little past the request's own dates. `worth_a_look` has the overdue
+// ones among those that someone should look for on the shelf. `try_next` is a candidate's id.
 pub data Findings {
   first_day: Date,
   last_day: Date,

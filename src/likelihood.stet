@@ -111,9 +111,10 @@ pub fn overdue_hopes(db: State, ticket: Ticket, found: [Entry], overdue: [Entry]
 fn undoubted(db: State, ticket: Ticket, entries: [Entry]) -> List<Entry> {
   claim if ticket.is_saved_in(db) {
     every entry: Entry {
-      result.has(entry) == (entries.has(entry) and every tried_id: Text {
-        not brief.makes_unlikely(db, ticket.id, tried_id, entry.backup.details.taken_on)
-      })
+      result.has(entry)
+        == (entries.has(entry) and every tried_id: Text {
+          not brief.makes_unlikely(db, ticket.id, tried_id, entry.backup.details.taken_on)
+        })
     }
   }
 

@@ -96,7 +96,7 @@ test "a path is taken as it's typed, and said to have something unseen just when
     hers.type("Last changed on purpose", "2026-12-30")
     hers.type("Noticed the damage", "2027-01-07")
     hers.click("Send the request")
-    id = copy desk.ann.send(Server.requests.mine()).requests[0].id
+    id = copy desk.ann.send(Server.requests.mine(1)).requests[0].id
     expect desk.request(id).details.folder == path
 
     tab = desk.olga.open_tab("/requests/{id}")

@@ -52,6 +52,7 @@ pub fn hides_events(
   user: User,
   now: Now,
   asked: Text,
+  page: Int,
   key: (Text, Text),
   row: Private<Event>,
 ) -> ProofOnly<Bool> fails nothing {
@@ -60,11 +61,11 @@ pub fn hides_events(
   if not is_outsider(db, user, key.0) { return proof_only(true) }
   shown = outcome_of(() => requests.one(user, db, now, asked))
   found = outcome_of(() => findings.for_request(user, db, now, asked))
-  listed = outcome_of(() => requests.mine(user, db, now))
+  listed = outcome_of(() => requests.mine(user, db, now, page))
   db.history.put(key, row)
   shown_after = outcome_of(() => requests.one(user, db, now, asked))
   found_after = outcome_of(() => findings.for_request(user, db, now, asked))
-  listed_after = outcome_of(() => requests.mine(user, db, now))
+  listed_after = outcome_of(() => requests.mine(user, db, now, page))
   proof_only(
     identical(shown, shown_after)
       and identical(found, found_after)

@@ -36,7 +36,9 @@ export query open(staff: Staff, db: State, now: Now) -> Queue {
   claim if succeeds { brief.is_in_queue_order(result.requests) }
 
   claim if succeeds {
-    every id: Text { result.worth_a_look.has(id) == brief.calls_for_a_look(db, id, result.today) }
+    every id: Text {
+      result.worth_a_look.has(id) == brief.calls_for_a_look(db, id, result.today)
+    }
   }
 
   (operator, shelf, today) = (User.of_staff(staff), db.shelf(), db.date_at(now))
@@ -54,7 +56,9 @@ export query open(staff: Staff, db: State, now: Now) -> Queue {
 fn calling_for_a_look(db: State, tickets: [Ticket], shelf: [Entry], today: Date) -> List<Text> {
   proved require brief.is_shelf(db, shelf) and every it in tickets { it.is_saved_in(db) }
   claim every id in result { brief.calls_for_a_look(db, id, today) }
-  claim every it in tickets { if brief.calls_for_a_look(db, it.id, today) { result.has(it.id) } }
+  claim every it in tickets {
+    if brief.calls_for_a_look(db, it.id, today) { result.has(it.id) }
+  }
 
   var ids = List<Text>()
   for done, ticket in tickets {

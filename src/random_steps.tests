@@ -167,7 +167,7 @@ fn Run.due_list(self, who: Person) -> DueList {
 }
 
 fn Run.expect_same_lists(self, who: Person) {
-  mine = @client(who).send(Server.requests.mine()).requests
+  mine = @client(who).send(Server.requests.mine(1)).requests
   expect mine.map(it => it.id).sorted()
     == @asks_where(ask => ask.owner == who).map(a => @ask_ids[a])
 

@@ -15,22 +15,45 @@ import ./summaries { RequestList, Situation, Summary }
 
 export query today(_: User, db: State, now: Now) -> Date { db.date_at(now) }
 
-// Gives the user's own requests, newest first. Those that wait for their answer go before the rest,
-// and those that have ended after.
-export query mine(user: User, db: State, now: Now) -> RequestList {
+pub data OwnRequests { today: Date, requests: List<Summary>, page: Size, page_count: Size }
+
+const ended_per_page = 100
+
+// Gives a page of the user's own requests, newest first. Those that wait for their answer go before
+// the rest, and those that have ended after. Any number may have ended, so only the page's are
+// read. If there's no such page, it gives the nearest.
+export query mine(user: User, db: State, now: Now, page: Int) -> OwnRequests {
   claim succeeds and result.today == db.date_at(now)
+  claim succeeds and every it in result.requests { db.requests.row(it.id)?.owner == user.id }
+
+  // The first page has all the open ones, and each has the next hundred that have ended.
   claim succeeds and every id: Text {
-    result.requests.any(it => it.id == id) == (db.requests.row(id)?.owner == user.id)
+    newest = access.own_ended_ids(db, user, u32(100 * result.page))
+    result.requests.any(it => it.id == id)
+      == ((result.page == 1 and db.requests.row(id)?.owner == user.id and brief.is_open(db, id))
+        or newest[min(100 * (result.page - 1), newest.size)..].has(id))
   }
 
   claim succeeds and every it in result.requests { brief.is_true(db, it, result.today) }
 
-  tickets = access.own_tickets(db, user).reversed().sorted_by(ticket => group_of(ticket.request))
-  summaries.list_of(db, tickets, db.date_at(now))
-}
+  page_count = max(1, db.requests.count_by(it => it.ended_for, user.id).ceil_div(ended_per_page))
+  shown = page.clamp(1, page_count)
+  newest = access.own_ended_ids(db, user, u32(shown * ended_per_page))
+  open: List<Ticket> = if shown == 1 { access.own_open_tickets(db, user) } else { [] }
+  ended_ids = newest[(shown - 1) * ended_per_page..]
+  ended = ended_ids.map(id => access.ticket(db, user, id))
+  prove every id: Text { ended.any(it => it.id == id) == ended_ids.has(id) }
+  tickets = open.reversed().sorted_by(ticket => ticket.request.restore is none) + ended
+  prove every id: Text {
+    tickets.any(it => it.id == id) == (open.any(it => it.id == id) or ended_ids.has(id))
+  }
 
-fn group_of(request: Request) -> Int {
-  if request.ending is not none { 2 } else if request.restore is none { 1 } else { 0 }
+  RequestList { today, requests } = summaries.list_of(db, tickets, db.date_at(now))
+  prove every id: Text {
+    requests.any(it => it.id == id) == tickets.any(it => it.id == id)
+  }
+
+  OwnRequests { today, requests, page: shown, page_count }
 }
 
 pub data ShownRequest {

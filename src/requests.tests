@@ -52,7 +52,7 @@ test "operators can read a request but not reword it, and other people can do ne
     expect refusal(desk.bo, rewording) == "There's no such request, or it isn't yours."
     expect refusal(desk.bo, Server.requests.one(id))
       == "There's no such request, or it isn't yours."
-    expect desk.bo.send(Server.requests.mine()).requests.is_empty()
+    expect desk.bo.send(Server.requests.mine(1)).requests.is_empty()
     expect anonymous().send(Server.requests.one(id)) fails e and e.kind is :signed_out
   })
 }
@@ -63,8 +63,32 @@ test "a researcher's list starts with what they have to answer, and ends with wh
     ids = ["restored", "older", "newer", "closed"].map(folder => desk.ask(folder, -9, -3))
     desk.olga.send(desk.trying(ids[0], desk.add_backup("T1", -5, 9), :good))
     desk.ann.send(Server.results.close(Seen.of(desk.request(ids[3]).situation), ""))
-    expect desk.ann.send(Server.requests.mine()).requests.map(it => it.folder)
+    expect desk.ann.send(Server.requests.mine(1)).requests.map(it => it.folder)
       == ["restored", "newer", "older", "closed"]
+  })
+}
+
+test "a researcher's list has another page for each hundred that have ended, and no empty one" {
+  set_time_limit(2m)
+  play(() => {
+    desk = open_desk()
+    ids = List.filled_by(
+      102,
+      n => desk.olga.send(Server.requests.add(request_details("/{n}", desk.home, -9, -3))),
+    )
+    for ended, id in ids {
+      if ended is 0 | 100 | 101 {
+        // Anyone can put any number in the address.
+        pages = [Int.min_value(), 1, 2, Int.max_value()].map(
+          page => desk.olga.send(Server.requests.mine(page))
+        )
+        expect pages[0] == pages[1] and pages[2] == pages[3]
+        expect pages.map(it => (it.page, it.page_count, it.requests.size))[1..3]
+          == if ended == 101 { [(1, 2, 101), (2, 2, 1)] } else { [(1, 1, 102), (1, 1, 102)] }
+      }
+
+      desk.olga.send(Server.results.close(Seen.of(desk.request(id).situation), ""))
+    }
   })
 }
 
@@ -129,7 +153,7 @@ test "a request whose reply is lost is only filed once" with test_tabs {
     tab.set_network(:lost_reply(1), only: "/_calls/requests/add")
     tab.click("Send the request")
     expect becomes_true(1m, () => tab.is_visible("No candidates"))
-    expect desk.ann.send(Server.requests.mine()).requests.size == 1
+    expect desk.ann.send(Server.requests.mine(1)).requests.size == 1
   })
 }
 

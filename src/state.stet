@@ -64,18 +64,18 @@ pub BackupIndexes is store.Indexes<Text, Backup> {
 }
 
 pub data RequestIndexes {
-  researcher: store.Index<Text>,
   area: store.Index<Text>,
   is_open: store.Index<Bool>,
-  open_for: store.Index<Text>,  // by researcher
+  open_for: store.Index<Text>,   // by researcher
+  ended_for: store.Index<Text>,  // by researcher
 }
 
 pub RequestIndexes is store.Indexes<Text, Private<Request>> {
   fn add_keys(edit self, _id: Text, row: Private<Request>) {
-    @researcher.add(row.owner)
     @is_open.add(row.read_for_index(@is_open).ending is none)
     @area.add(row.read_for_index(@area).details.area_id)
     if row.read_for_index(@open_for).ending is none { @open_for.add(row.owner) }
+    if row.read_for_index(@ended_for).ending is not none { @ended_for.add(row.owner) }
   }
 }
 

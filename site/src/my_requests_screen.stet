@@ -1,15 +1,17 @@
 // A researcher's own requests.
 import icons { Icon }
 import locale
+import router
 import time { Date }
+import extra/data_table/pagination { Pagination }
 import ../../src/requests
 import ../../src/summaries { Summary }
 import ./layout { Empty, Shell }
 import ./paths { FolderName, FolderPath }
 import ./stages { OtherProspects, StageBadge, prospects }
 
-view MyRequestsScreen() at "/requests" in Shell {
-  live mine = await Server.requests.mine()
+view MyRequestsScreen(page: Int = 1) at "/requests" in Shell {
+  live mine = await Server.requests.mine(page)
 
   <title>"My requests"</title>
   <header>
@@ -24,6 +26,13 @@ view MyRequestsScreen() at "/requests" in Shell {
   <ul class="request-cards">
     for request in @mine.requests { <RequestCard request={request} today={@mine.today}/> }
   </ul>
+  if @mine.page_count > 1 {
+    <Pagination
+      page={@mine.page}
+      page_count={@mine.page_count}
+      on.change={router.push("/requests?page={value}")}
+    />
+  }
 }
 
 view RequestCard(request: Summary, today: Date) {

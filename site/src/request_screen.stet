@@ -27,7 +27,9 @@ view RequestScreen(id: Text, before: Text?) at "/requests/{id}" in Shell {
   <title>{paths.name_of(@folder)}</title>
   <header class="request-header">
     <hgroup>
-      <div class="row"><h1><FolderName path={@folder}/></h1><StageBadge stage={@shown.summary.stage}/></div>
+      <div class="row">
+        <h1><FolderName path={@folder}/></h1><StageBadge stage={@shown.summary.stage}/>
+      </div>
       <p><FolderPath path={@folder}/></p>
     </hgroup>
     if @shown.may.has(:correct) {
