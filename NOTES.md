@@ -68,6 +68,7 @@
 - A request's history tells of each reservation and try, and of its end or undoing, in the name of
   whoever did it. It's never rewritten.
 - However much is written on a request, the desk can open it, close it and reach all of its history.
+- However many requests have ended, each can be reached from Ended, and from its researcher's list.
 
 ### Quotas
 - A researcher can't ask, or reopen a request, while they have 50 open.
@@ -194,3 +195,8 @@
 
 ### Lists
 - A table's search looks for each word by itself, so "Tape A" also finds Tape B.
+- Ended shows a page at a time, with the one that was asked last on top. Its search, filters and sorts
+  cover every ended request, and ties go to whoever asked first. The search reads the path, the
+  researcher, the storage area, the result, and the day of asking, as in "Jan 8, 2027".
+- "My requests" has those with a copy to check, then the other open ones, then those that have ended,
+  each newest first. All the open ones are on its first page, and each page has 100 that have ended.

@@ -47,14 +47,14 @@ def count_entries(id):
 def use_every_route(id, details):
     backup = {"area_ids": [details["area_id"]], "taken_on": day(-5), "erases_on": day(9), "location": ""}
     tape, spare = (call("backups/add", details=backup | {"label": label}) for label in ["T1", "T2"])
-    for route in ["queue/open", "requests/mine"]:
-        timed(route)
+    timed("queue/open")
+    timed("requests/mine", page=1)
 
     timed("reservations/reserve", id=id, backup_id=tape)
     timed("reservations/release", id=id, backup_id=tape, holder="Admin")
     timed("reservations/reserve", id=id, backup_id=tape)
     decide("close", id, reason="This ends the reservation too.")
-    timed("queue/ended")
+    timed("ended/list", query={"search": "home"})
     decide("reopen", id)
 
     good_try = {"id": id, "backup_id": tape, "looked_for": details, "outcome": "good", "note": "In /tmp"}

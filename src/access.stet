@@ -87,18 +87,15 @@ pub fn own_ended_ids(db: State, user: User, count: u32) -> List<Text> {
   db.requests.all_with_key(it => it.ended_for, user.id).reversed().limit(count).keys()
 }
 
-// Returns everyone's open requests, or else those that have ended.
-pub fn all_tickets(db: State, operator: User, is_open: Bool = true) -> List<Ticket> {
+// Returns everyone's open requests.
+pub fn all_tickets(db: State, operator: User) -> List<Ticket> {
   claim if operator.role >= 1 { succeeds }
   claim if succeeds { are_saved(db, result) }
   claim if succeeds {
-    every id: Text {
-      result.any(it => it.id == id)
-        == (db.requests.row(id) is not none and brief.is_open(db, id) == is_open)
-    }
+    every id: Text { result.any(it => it.id == id) == brief.is_open(db, id) }
   }
 
-  db.requests.all_with_key(it => it.is_open, is_open).keys().map(id => ticket(db, operator, id))
+  db.requests.all_with_key(it => it.is_open, true).keys().map(id => ticket(db, operator, id))
 }
 
 spec fn are_saved(db: State, tickets: [Ticket]) -> Bool {

@@ -49,6 +49,7 @@ fn set_up_users(name: Str) -> Customer {
       "/_calls/people/*",
       "/_calls/backups/*",
       "/_calls/due/*",
+      "/_calls/ended/*",
       "/_calls/queue/*",
       "/_calls/reservations/*",
       "/_calls/tries/*",

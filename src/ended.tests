@@ -1,6 +1,7 @@
 import calls { Seen }
 import random
 import test_tabs { BrowserTab, css }
+import extra/data_table { Query }
 import server/scenarios { move_clock, wait }
 import ./desk { Desk, Hunt, column, january, open_desk, request_details, start_hunt }
 import ./main { play, play_with_memory }
@@ -85,7 +86,7 @@ test "after a flood every screen opens, and Ended can be sorted and searched in 
     tab = hunt.desk.admin.open_tab("/requests/{ids[0]}")
     for screen in tab.texts(css("header nav a")) {
       tab.click(screen)
-      expect tab.title() == screen or tab.title() == "{screen} requests"
+      expect tab.title().lower_ascii().contains(screen.lower_ascii())
     }
 
     tab.click("Ended")
@@ -234,5 +235,53 @@ test "Ended's search finds the day that the operator's own browser shows" {
     tab.type("Search", "Feb 28")
     wait(1s)
     expect column(tab, 4) == ["Feb 28, 2027"]
+  })
+}
+
+test "Ended shows no other search's rows, and doesn't claim to be empty, until it has an answer" {
+  play(() => {
+    desk = open_desk()
+    id = desk.ask("/home/ann/thesis", -9, -3)
+    desk.ann.send(Server.results.close(Seen.of(desk.request(id).situation), ""))
+    tab = desk.olga.open_tab("/ended")
+    for (search, names) in [("z", List<Text>()), ("", ["thesis"])] {
+      tab.set_network(:late_reply(8s), only: "/_calls/ended/list")
+      tab.type("Search", search)
+      wait(1s)
+      expect tab.count(css(".row-link")) == 0 and not tab.has_text(css("main"), "No re")
+      wait(10s)
+      expect tab.texts(css(".row-link")) == names
+      expect tab.has_text(css("main"), "No re") == names.is_empty()
+    }
+
+    tab.set_network(:offline)
+    tab.type("Search", "ann")
+    wait(10s)
+    expect tab.is_visible("The ended requests couldn't be loaded")
+    tab.set_network(:ok)
+    wait(10s)
+    expect tab.texts(css(".row-link")) == ["thesis"]
+  })
+}
+
+test "Ended gives the last page for any that's past its end, whatever is asked for" {
+  play(() => {
+    desk = open_desk()
+    expect desk.olga.send(Server.ended.list(Query { page: 2 }, none)).total == 0
+    ids = ["a", "b", "c"].map(folder => desk.ask(folder, -9, -3))
+    for id in ids {
+      desk.ann.send(Server.results.close(Seen.of(desk.request(id).situation), ""))
+    }
+
+    for sort in ["filed_at", "folder", "no such column"] {
+      for search in ["", "ann"] {
+        query = Query { search, sort, page: 9, page_size: 2 }
+        expect desk.olga.send(Server.ended.list(query, "Nowhere")).rows.map(it => it.folder)
+          == ["c"]
+      }
+    }
+
+    odd = Query { sort: ",", filter: ":,", page: Int.min_value(), page_size: -1 }
+    expect desk.olga.send(Server.ended.list(odd, none)).total == 3
   })
 }

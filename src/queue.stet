@@ -89,12 +89,6 @@ fn takes_a_turn(ticket: Ticket, event: Event) -> Bool {
   }
 }
 
-// This doesn't take the time, so that an open screen only asks again when something has changed.
-export query ended(staff: Staff, db: State) -> List<Summary> {
-  tickets = access.all_tickets(db, User.of_staff(staff), is_open: false)
-  tickets.map(ticket => summaries.summary_of(db, ticket, []))
-}
-
 // Requests that have no candidate come last, since there's nothing to hurry for. Ties go to whoever
 // asked first.
 pub fn most_urgent_first(requests: [Summary]) -> List<Summary> {

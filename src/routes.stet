@@ -6,6 +6,7 @@ import ./account_mail
 import ./areas
 import ./backups
 import ./due
+import ./ended
 import ./findings
 import ./history
 import ./notices
@@ -30,6 +31,7 @@ pub fn add(edit router: backend.Router) {
   areas.add_routes(edit router)
   backups.add_routes(edit router)
   due.add_routes(edit router)
+  ended.add_routes(edit router)
   findings.add_routes(edit router)
   history.add_routes(edit router)
   people.add_routes(edit router)

@@ -66,8 +66,9 @@ pub BackupIndexes is store.Indexes<Text, Backup> {
 pub data RequestIndexes {
   area: store.Index<Text>,
   is_open: store.Index<Bool>,
-  open_for: store.Index<Text>,   // by researcher
-  ended_for: store.Index<Text>,  // by researcher
+  open_for: store.Index<Text>,         // by researcher
+  ended_for: store.Index<Text>,        // by researcher
+  ended_by_time: store.Index<Moment>,  // by when it was asked
 }
 
 pub RequestIndexes is store.Indexes<Text, Private<Request>> {
@@ -76,6 +77,8 @@ pub RequestIndexes is store.Indexes<Text, Private<Request>> {
     @area.add(row.read_for_index(@area).details.area_id)
     if row.read_for_index(@open_for).ending is none { @open_for.add(row.owner) }
     if row.read_for_index(@ended_for).ending is not none { @ended_for.add(row.owner) }
+    request = row.read_for_index(@ended_by_time)
+    if request.ending is not none { @ended_by_time.add(request.filed_at) }
   }
 }
 

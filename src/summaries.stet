@@ -1,4 +1,5 @@
 // How far a request has got, and how long it has left.
+import fields
 import time { Date }
 import ./access { Ticket }
 import ./account
@@ -10,7 +11,15 @@ import ./reservations
 import ./rows { BackupDetails, Ending, Request }
 import ./state { State }
 
-pub type Stage = queued | in_progress | to_confirm | nothing_left | recovered | lost | closed
+pub table Stage | label: Str {
+  queued        | "In the queue"
+  in_progress   | "Being tried"
+  to_confirm    | "To confirm"
+  nothing_left  | "No candidates"
+  recovered     | "Recovered"
+  lost          | "Not recovered"
+  closed        | "Closed"
+}
 
 // `erase_dates` has one date for each candidate, and `last_chance` is the latest of them.
 // `operators` names those who have reserved one.
@@ -26,6 +35,8 @@ pub data Summary {
   last_chance: Date?,
   likely_last_chance: Date?,
 }
+
+pub Summary is fields.Fields
 
 pub data RequestList { today: Date, requests: List<Summary> }
 

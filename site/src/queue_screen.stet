@@ -11,7 +11,7 @@ import ./deadlines { Deadline, soon_days }
 import ./layout { Empty, Shell }
 import ./paths { FolderName }
 import ./runway { Runway }
-import ./stages { StageBadge, only_unlikely, stage_label }
+import ./stages { StageBadge, only_unlikely }
 
 view QueueScreen() at "/queue" in Shell {
   live list = await Server.queue.open()
@@ -73,7 +73,7 @@ Line is fields.Fields
 
 fn Line.new(place: Int, request: Summary) -> Line {
   Summary { id, folder, researcher, area, likely_last_chance, .. } = request
-  (stage, candidate_count) = (stage_label(request.stage), request.erase_dates.size)
+  (stage, candidate_count) = (request.stage.label, request.erase_dates.size)
   Line { id, place, folder, researcher, area, stage, candidate_count, likely_last_chance }
 }
 

@@ -3,16 +3,6 @@ import time { Date }
 import ../../src/summaries { Stage, Summary }
 import ./deadlines { short_date }
 
-pub table stage_label(stage: Stage) -> Str {
-  :queued       => "In the queue"
-  :in_progress  => "Being tried"
-  :to_confirm   => "To confirm"
-  :nothing_left => "No candidates"
-  :recovered    => "Recovered"
-  :lost         => "Not recovered"
-  :closed       => "Closed"
-}
-
 pub table stage_tone(stage: Stage) -> Literal {
   :queued          => ""
   :in_progress     => "primary"
@@ -23,7 +13,7 @@ pub table stage_tone(stage: Stage) -> Literal {
 }
 
 pub view StageBadge(stage: Stage) {
-  <span class="badge {stage_tone(stage)}">{stage_label(stage)}</span>
+  <span class="badge {stage_tone(stage)}">{stage.label}</span>
 }
 
 pub const only_unlikely = "Only unlikely backups are left"
