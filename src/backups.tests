@@ -1,6 +1,6 @@
-import test_tabs
-import server/scenarios { kill, start }
-import ./desk { backup_details, column, day, open_desk, refusal }
+import test_tabs { BrowserTab, css }
+import server/scenarios { kill, start, wait }
+import ./desk { backup_details, column, day, open_desk, refusal, start_hunt }
 import ./main { play, play_in }
 import ./reservations
 
@@ -160,5 +160,32 @@ test "a reserved backup can be edited after an area is unticked and ticked again
     tab.type("To be erased on", "2027-03-09")
     tab.click("Save")
     expect desk.backup(tape).facts.details.erases_on == day(8)
+  })
+}
+
+// ## The tabs on a bad network
+
+const other_six: List<Text> = ["D31", "J1", "J2", "J3", "J4", "Monthly"]
+
+fn labels(tab: BrowserTab) -> List<Text> { tab.texts(css("tbody tr > :first-child strong")) }
+
+test "a tab doesn't list the last one's backups while it waits for its own" with test_tabs {
+  play(() => {
+    hunt = start_hunt()
+    hunt.desk.erase(hunt.tape("D30"))
+    tab = hunt.desk.olga.open_tab("/backups")
+    tab.set_network(:late_reply(8s), only: "/_calls/backups/list")
+    tab.click("Erased")
+    expect labels(tab).is_empty() and not tab.is_visible("No backup has been marked erased.")
+    wait(9s)
+    expect labels(tab) == ["D30"]
+
+    tab.set_network(:offline)
+    tab.click("On the shelf")
+    wait(1m)
+    expect labels(tab).is_empty() and not tab.is_visible("No backups are listed yet.")
+    tab.set_network(:ok)
+    wait(10s)
+    expect labels(tab) == other_six
   })
 }
