@@ -1,5 +1,6 @@
+import random
 import test_tabs { BrowserTab, css }
-import server/scenarios { kill, start, wait }
+import server/scenarios { kill, move_clock, start, wait }
 import ./desk { backup_details, column, day, open_desk, refusal, start_hunt }
 import ./main { play, play_in }
 import ./reservations
@@ -187,5 +188,53 @@ test "a tab doesn't list the last one's backups while it waits for its own" with
     tab.set_network(:ok)
     wait(10s)
     expect labels(tab) == other_six
+  })
+}
+
+const waiting = "Waiting for this tab's backups…"
+
+// Each tab has some backups, so none may ever say that it's empty.
+fn shows_its_own(tab: BrowserTab) -> Bool {
+  title = copy tab.texts(css("[role=tab][aria-selected=true]"))[0]
+  own: List<Text> = match title {
+    "On the shelf" => other_six
+    "Due for erasure" => ["D31"]
+    else => ["D30"]
+  }
+
+  if tab.is_visible(waiting) {
+    tab.texts(css("[role=tabpanel]")) == [waiting]
+  } else {
+    labels(tab) == own and tab.is_visible("Mark all erased") == (title == "Due for erasure")
+  }
+}
+
+test "whatever the network does, a tab shows just its own backups, or says that it's waiting"
+    with test_tabs {
+  set_time_limit(2m)
+  var rng = random.new(each(1..=3))
+  play(() => {
+    hunt = start_hunt()
+    move_clock(48h)
+    hunt.desk.erase(hunt.tape("D30"))
+    tab = hunt.desk.olga.open_tab("/backups")
+    always(
+      () => shows_its_own(tab),
+      () => for _ in 0..40 {
+        match rng.below(5) {
+          0 => tab.set_network(:offline)
+          1 => tab.set_network(:late_reply(8s), only: "/_calls/backups/list", optional: true)
+          2 => tab.set_network(:ok)
+          else => {}
+        }
+
+        tab.click(["On the shelf", "Due for erasure", "Erased"][rng.below(3)])
+        wait([100ms, 1s, 10s][rng.below(3)])
+      },
+    )
+
+    tab.set_network(:ok)
+    wait(1m)
+    expect shows_its_own(tab) and not tab.is_visible(waiting)
   })
 }
