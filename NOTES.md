@@ -200,3 +200,5 @@
   researcher, the storage area, the result, and the day of asking, as in "Jan 8, 2027".
 - "My requests" has those with a copy to check, then the other open ones, then those that have ended,
   each newest first. All the open ones are on its first page, and each page has 100 that have ended.
+- A tab on the Backups screen shows only its own backups. Until those have come it says that it's
+  waiting, and not that it's empty. So does Ended, when its search or a filter changes.

@@ -26,8 +26,13 @@ pub data ListedBackup {
   may_erase: Bool,
 }
 
-// `folders` has each open request's path, by its id.
-pub data BackupList { today: Date, backups: List<ListedBackup>, folders: Map<Text, Text> }
+// `is_erased` says which list this is. `folders` has each open request's path, by its id.
+pub data BackupList {
+  is_erased: Bool,
+  today: Date,
+  backups: List<ListedBackup>,
+  folders: Map<Text, Text>,
+}
 
 // Gives either the backups that are marked erased, or the rest.
 export query list(staff: Staff, db: State, now: Now, is_erased: Bool) -> BackupList {
@@ -47,7 +52,7 @@ export query list(staff: Staff, db: State, now: Now, is_erased: Bool) -> BackupL
   })
 
   folders = Map.of(access.all_tickets(db, operator), it => (it.id, Text(it.request.details.folder)))
-  BackupList { today, backups, folders }
+  BackupList { is_erased, today, backups, folders }
 }
 
 export mutation add(_: Staff, edit db: State, edit tx: Tx, details: BackupDetails) -> Text {

@@ -1,5 +1,5 @@
 import random
-import test_tabs { BrowserTab, css }
+import test_tabs { BrowserTab, css, role }
 import server/scenarios { kill, move_clock, start, wait }
 import ./desk { backup_details, column, day, open_desk, refusal, start_hunt }
 import ./main { play, play_in }
@@ -228,7 +228,7 @@ test "whatever the network does, a tab shows just its own backups, or says that 
           else => {}
         }
 
-        tab.click(["On the shelf", "Due for erasure", "Erased"][rng.below(3)])
+        tab.click(role(:tab, ["On the shelf", "Due for erasure", "Erased"][rng.below(3)]))
         wait([100ms, 1s, 10s][rng.below(3)])
       },
     )

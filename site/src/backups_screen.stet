@@ -22,6 +22,9 @@ table Shelf | title: Str        | default_sort: Str | when_empty: Str {
 
 view BackupsScreen(edit shelf: Shelf = :kept) at "/backups" in Shell {
   live list = await Server.backups.list(@shelf is :erased)
+
+  // The last tab's list stays until this one's has come, which on a bad network can be long.
+  live is_loaded = @list.is_erased == (@shelf is :erased)
   live shown = @list.backups.filter(backup => {
     @shelf is not :due or backup.facts.details.erases_on <= @list.today
   })
@@ -51,14 +54,18 @@ view BackupsScreen(edit shelf: Shelf = :kept) at "/backups" in Shell {
     view label(choice) { {choice.title} }
   </tabs.Tabs>
   <tabs.Panel id="shelves">
-    <MarkAllErased is_offered={@shelf is :due and not @shown.is_empty()}/>
-    <BackupTable
-      key={@shelf}
-      shelf={@shelf}
-      listed={@shown}
-      folders={@list.folders}
-      today={@list.today}
-    />
+    <MarkAllErased is_offered={@is_loaded and @shelf is :due and not @shown.is_empty()}/>
+    if @is_loaded {
+      <BackupTable
+        key={@shelf}
+        shelf={@shelf}
+        listed={@shown}
+        folders={@list.folders}
+        today={@list.today}
+      />
+    } else {
+      <p class="empty" role="status">"Waiting for this tab's backups…"</p>
+    }
   </tabs.Panel>
   if @is_adding {
     <NewBackupDialog today={@list.today} on.close={@is_adding = false}/>
