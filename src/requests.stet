@@ -25,6 +25,7 @@ const ended_per_page = 100
 export query mine(user: User, db: State, now: Now, page: Int) -> OwnRequests {
   claim succeeds and result.today == db.date_at(now)
   claim succeeds and every it in result.requests { db.requests.row(it.id)?.owner == user.id }
+  claim succeeds and if 1 <= page <= result.page_count { result.page == page }
 
   // The first page has all the open ones, and each has the next hundred that have ended.
   claim succeeds and every id: Text {

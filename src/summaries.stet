@@ -80,6 +80,7 @@ pub fn worth_a_look(db: State, ticket: Ticket, shelf: [Entry], today: Date) -> L
   overdue = overdue_of(db, ticket, shelf, today)
   if overdue.is_empty() { return [] }
   found = candidates_of(db, ticket, shelf, today)
+  prove found.is_empty() == brief.is_last_chance(db, ticket.id, none, today)
   if found.is_empty() { overdue } else { likelihood.overdue_hopes(db, ticket, found, overdue) }
 }
 
