@@ -102,9 +102,9 @@
 - Where the likely last chance is earlier than the last chance, the request's page, the queue and the
   researcher's list show both. Where there are candidates but none is likely, they say "Only unlikely
   backups are left". They do both while a copy is waiting too, since it may be turned down.
-- If such a request has overdue backups that would be likely if their erase dates were moved, its
-  page names just those, and the queue says "Check the shelf" unless a copy is waiting. For a request
-  with no candidate, that goes for every overdue backup that fits.
+- If only unlikely candidates are left, a request's page names just the overdue backups that would be
+  likely if their erase dates were moved. With no candidate, it names every overdue one that fits.
+  The queue says "Check the shelf" if it names any, unless a copy is waiting.
 - An operator can sort the queue by likely last chance: earliest first, those with none last, and
   ties in the queue's usual order.
 - Operators see one candidate marked "Try next". Of the likely ones that no other operator has
