@@ -4,7 +4,7 @@ import server/scenarios { TestClient }
 import ./account { joined, signed_in }
 import ./areas
 import ./backups
-import ./desk { backup_details, request_details }
+import ./desk { backup_details, request_details, seen_by }
 import ./main { play }
 import ./people { invited }
 import ./requests
@@ -74,15 +74,15 @@ fn add_requests(user: TestClient, operator: TestClient, name: Str) {
 
   hopeless =
     user.send(Server.requests.add(RequestDetails { ..details, last_changed: details.noticed }))
-  user.send(Server.results.accept_loss(Seen.of(user.send(Server.requests.one(hopeless)).situation)))
+  user.send(Server.results.accept_loss(seen_by(user, hopeless)))
 
-  situations = ids.map(id => Seen.of(user.send(Server.requests.one(id)).situation))
+  situations = ids.map(id => seen_by(user, id))
   for i, complaint in Complaint.all {
     user.send(Server.results.turn_down(situations[3 + i], complaint, "That isn't {name}'s."))
   }
 
   user.send(Server.results.confirm(situations[2]))
-  user.send(Server.results.reopen(Seen.of(user.send(Server.requests.one(ids[2])).situation)))
+  user.send(Server.results.reopen(seen_by(user, ids[2])))
 }
 
 fn play_with_a_backup(scene: fn()) {

@@ -4,7 +4,6 @@ import ./account { joined }
 import ./desk { open_desk }
 import ./main { play }
 import ./people { invited }
-import ./backups
 
 test "an operator adds, renames and removes storage areas" with scenarios, test_tabs {
   play(() => {
@@ -43,8 +42,7 @@ test "each storage area shows how many backups cover it, and the newest" with sc
   play(() => {
     desk = open_desk()
     for (label, taken) in [("T1", -3), ("T2", -9)] { desk.add_backup(label, taken, 9) }
-    erased = desk.backup(desk.add_backup("T3", -1, 9))
-    desk.olga.send(Server.backups.mark_erased(Seen.of(erased.facts)))
+    desk.erase(desk.add_backup("T3", -1, 9))
     tab = desk.olga.open_tab("/areas")
     expect tab.texts(css(".coverage"))
       == ["2 backups on the shelf The newest is from Feb 26, 2027", "No backups on the shelf"]

@@ -43,7 +43,7 @@ test "an erased backup frees its label, and can be put back while that's free" {
     second = desk.add_backup("T1", 0, 30)
     putting_back = Server.backups.put_back(Seen.of(desk.backup(first).facts))
     expect refusal(desk.olga, putting_back) == "Another backup that isn't erased has that label."
-    desk.olga.send(Server.backups.remove(Seen.of(desk.backup(second).facts)))
+    desk.remove(second)
     desk.olga.send(putting_back)
     expect not desk.backup(first).facts.is_erased
   })
@@ -53,9 +53,8 @@ test "a backup isn't marked erased from a screen that missed its new erase date"
   play(() => {
     desk = open_desk()
     seen = desk.backup(desk.add_backup("T1", -5, 0)).facts
-    postponed = BackupDetails { ..seen.details, erases_on: day(30) }
-    _ = desk.olga.send(Server.backups.update(seen.id, Edit.of(seen.details, postponed)))
-    expect refusal(desk.omar, Server.backups.mark_erased(Seen.of(seen))).contains("changed since")
+    desk.edit_backup(seen.id, it => it.erases_on = day(30))
+    expect refusal(desk.olga, Server.backups.mark_erased(Seen.of(seen))).contains("changed since")
   })
 }
 

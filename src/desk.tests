@@ -1,8 +1,8 @@
 // What the scenes share: a desk with its people and two storage areas, and short ways to use it.
-import calls { ExportCall, Seen }
+import calls { Edit, ExportCall, Seen }
 import test_tabs { BrowserTab, css }
 import time { Date }
-import server/scenarios { TestClient, move_clock }
+import server/scenarios { Checkpoint, TestClient, move_clock, wait }
 import ./account { joined, signed_in }
 import ./areas
 import ./backups { ListedBackup }
@@ -11,6 +11,7 @@ import ./people { invited }
 import ./requests { ShownRequest }
 import ./results
 import ./rows { AreaDetails, BackupDetails, Complaint, Happening, Note, Outcome, RequestDetails }
+import ./summaries { Situation }
 import ./tries
 
 // Ann and Bo are researchers, and Olga and Omar are operators. The areas are known by their ids.
@@ -63,6 +64,25 @@ pub fn Desk.backup(self, id: Str) -> ListedBackup {
   copy (listed.first_where(backup => backup.facts.id == id) else panic("it isn't listed"))
 }
 
+// Returns the call that edits a backup, from a form that opens now.
+pub fn Desk.editing(self, id: Str, change: fn(edit BackupDetails)) -> ExportCall<BackupDetails> {
+  Server.backups.update(id, edit_of(@backup(id).facts.details, change))
+}
+
+// Has Omar edit a backup.
+pub fn Desk.edit_backup(self, id: Str, change: fn(edit BackupDetails)) {
+  _ = @omar.send(@editing(id, change))
+}
+
+// Each of these is Olga's, from a screen that's up to date.
+pub fn Desk.erase(self, backup_id: Str) {
+  @olga.send(Server.backups.mark_erased(Seen.of(@backup(backup_id).facts)))
+}
+
+pub fn Desk.remove(self, backup_id: Str) {
+  @olga.send(Server.backups.remove(Seen.of(@backup(backup_id).facts)))
+}
+
 pub fn request_details(folder: Str, area_id: Str, changed: Int, noticed: Int) -> RequestDetails {
   RequestDetails { folder, area_id, last_changed: day(changed), noticed: day(noticed), story: "" }
 }
@@ -74,6 +94,33 @@ pub fn Desk.ask(self, folder: Str, changed: Int, noticed: Int) -> ignorable Text
 
 // Returns a request as an operator sees it now.
 pub fn Desk.request(self, id: Str) -> ShownRequest { @olga.send(Server.requests.one(id)) }
+
+// Returns what a screen that's up to date sends back, to answer, close or reopen a request.
+pub fn seen_by(client: TestClient, id: Str) -> Seen<Situation> {
+  Seen.of(client.send(Server.requests.one(id)).situation)
+}
+
+pub fn Desk.seen(self, id: Str) -> Seen<Situation> { seen_by(@olga, id) }
+
+// Returns the call that corrects a request, from a form that opens now.
+pub fn Desk.correcting(
+  self,
+  id: Str,
+  change: fn(edit RequestDetails),
+) -> ExportCall<RequestDetails> {
+  Server.requests.update(id, edit_of(@request(id).details, change))
+}
+
+// Has Ann correct one of her requests.
+pub fn Desk.correct(self, id: Str, change: fn(edit RequestDetails)) {
+  _ = @ann.send(@correcting(id, change))
+}
+
+fn edit_of<T: Copy + Owned>(was: T, change: fn(edit T)) -> Edit<T> {
+  var now = copy was
+  change(edit now)
+  Edit.of(was, now)
+}
 
 // Returns what Ann is told has happened to her request.
 pub fn Desk.happenings(self, id: Str) -> List<Happening> {
@@ -106,6 +153,20 @@ pub fn column(tab: BrowserTab, number: Int) -> List<Text> {
   tab.texts(css("tbody tr > :nth-child({number})"))
 }
 
+// Opens the dialog of "Mark all erased", and returns its title and then each of its lines.
+pub fn open_due_dialog(tab: BrowserTab) -> List<Text> {
+  tab.click("Mark all erased")
+  tab.texts(css("dialog h2, dialog li, dialog p"))
+}
+
+// Waits for the mail to go out, and returns the first line of each that went to anyone, or `to` one
+// person.
+pub fn mail_since(since: Checkpoint, to: Str? = none) -> List<Text> {
+  wait(30s)
+  pattern: Text = if to is some(name) { "MAIL {name}@example.com" } else { "MAIL" }
+  since.outgoing_calls(pattern).map(call => Text(call.body.lines()[0]))
+}
+
 // ## Ann's thesis
 // These scenes are on January 8, 2027. Ann has asked for her thesis, which has two candidates.
 
@@ -130,15 +191,6 @@ pub fn lose_thesis(story: Note = "") -> Thesis {
     monthly: desk.add_backup("Monthly", january(2), november_4),
     desk,
   }
-}
-
-// Each of these is Olga's, from a screen that's up to date.
-pub fn Desk.erase(self, backup_id: Str) {
-  @olga.send(Server.backups.mark_erased(Seen.of(@backup(backup_id).facts)))
-}
-
-pub fn Desk.remove(self, backup_id: Str) {
-  @olga.send(Server.backups.remove(Seen.of(@backup(backup_id).facts)))
 }
 
 // ## The hunt for it
@@ -169,5 +221,5 @@ pub fn Hunt.undo(self, label: Str, outcome: Outcome) {
 }
 
 pub fn Hunt.turn_down(self, complaint: Complaint) {
-  @desk.ann.send(Server.results.turn_down(Seen.of(@desk.request(@id).situation), complaint, "No."))
+  @desk.ann.send(Server.results.turn_down(@desk.seen(@id), complaint, "No."))
 }

@@ -1,15 +1,15 @@
-import calls { Edit, ExportCall }
+import calls { ExportCall }
 import tasks
 import test_tabs { BrowserTab, css }
-import server/scenarios { Checkpoint, TestClient, checkpoint, move_clock, wait }
+import server/scenarios { TestClient, checkpoint, move_clock, wait }
 import ./desk {
-  Desk, backup_details, column, day, january, november_4, open_desk, refusal, whole_history,
+  Desk, backup_details, column, day, january, mail_since, november_4, open_desk, open_due_dialog,
+  refusal, whole_history,
 }
 import ./findings
 import ./main { play }
 import ./requests
 import ./reservations
-import ./rows { BackupDetails }
 
 with scenarios
 
@@ -45,21 +45,9 @@ fn Crate.erased(self) -> List<Text> {
   listed.map(backup => Text(backup.facts.details.label)).sorted()
 }
 
-fn Crate.edit_tape(self, label: Str, change: fn(edit BackupDetails)) {
-  was = @desk.backup(@tape(label)).facts.details
-  var now = copy was
-  change(edit now)
-  _ = @desk.omar.send(Server.backups.update(@tape(label), Edit.of(was, now)))
-}
-
 // Returns the call that going ahead would send, from a dialog that this operator opens now.
 fn marking(operator: TestClient) -> ExportCall<()> {
   Server.due.mark_erased(Seen.of(operator.send(Server.due.list()).facts))
-}
-
-fn mail_since(since: Checkpoint) -> List<Text> {
-  wait(30s)
-  since.outgoing_calls("MAIL").map(call => Text(call.body.lines()[0]))
 }
 
 test "backups that are due on one day go by label, as people would sort them" {
@@ -142,8 +130,8 @@ test "none is marked if the count or the warning would no longer be true" {
     match surprise {
       :reserved => desk.omar.send(Server.reservations.reserve(id, crate.tape("Tape A")))
       :swapped => {
-        crate.edit_tape("Tape A", it => it.erases_on = day(january(10)))
-        crate.edit_tape("Tape D", it => it.erases_on = day(january(9)))
+        crate.desk.edit_backup(crate.tape("Tape A"), it => it.erases_on = day(january(10)))
+        crate.desk.edit_backup(crate.tape("Tape D"), it => it.erases_on = day(january(9)))
       }
       :last_chance => _ = desk.ask("/home/ann/data", january(2), january(2))
     }
@@ -157,8 +145,8 @@ test "a change that leaves the same backups due, with the same warning, doesn't 
     crate = fill_crate()
     call = marking(crate.desk.olga)
     _ = crate.ask()
-    crate.edit_tape("Tape A", it => it.erases_on = day(january(5)))
-    crate.edit_tape("Tape B", it => it.location = "Safe 2")
+    crate.desk.edit_backup(crate.tape("Tape A"), it => it.erases_on = day(january(5)))
+    crate.desk.edit_backup(crate.tape("Tape B"), it => it.location = "Safe 2")
     crate.desk.add_backup("Tape E", january(9), january(10))
     crate.desk.olga.send(call)
     expect crate.erased() == ["Tape A", "Tape B", "Tape C"]
@@ -197,25 +185,19 @@ fn open_due_tab(client: TestClient) -> BrowserTab {
   tab
 }
 
-// Opens the dialog, and returns its title and then each of its lines.
-fn open_dialog(tab: BrowserTab) -> List<Text> {
-  tab.click("Mark all erased")
-  tab.texts(css("dialog h2, dialog li, dialog p"))
-}
-
 const all_three: List<Text> = ["Mark 3 backups erased?", "Tape C", "Tape B", "Tape A"]
 
 test "an operator cancels, then marks the due backups erased, and puts one back" with test_tabs {
   play(() => {
     tab = open_due_tab(fill_crate().desk.olga)
-    expect open_dialog(tab) == all_three
+    expect open_due_dialog(tab) == all_three
     tab.click("Cancel")
     tab.click("On the shelf")
     expect column(tab, 1) == ["Tape C", "Tape B", "Tape A", "Tape D", "Monthly"]
     expect not tab.is_visible("Mark all erased")
 
     tab.click("Due for erasure")
-    expect open_dialog(tab) == all_three
+    expect open_due_dialog(tab) == all_three
     tab.click("Mark them erased")
     expect tab.is_visible("No backup has reached its erase date.")
     expect not tab.is_visible("Mark all erased")
@@ -229,7 +211,7 @@ test "an operator cancels, then marks the due backups erased, and puts one back"
     tab.click("Actions for Tape B")
     tab.click("Put back on the shelf")
     tab.click("Due for erasure")
-    expect open_dialog(tab) == ["Mark 1 backup erased?", "Tape B"]
+    expect open_due_dialog(tab) == ["Mark 1 backup erased?", "Tape B"]
   })
 }
 
@@ -243,7 +225,7 @@ test "a search doesn't narrow what's marked" with test_tabs {
     tab.type(css("input[type=search]"), search)
     wait(1s)
     expect column(tab, 1).join(", ") == found
-    expect open_dialog(tab) == all_three
+    expect open_due_dialog(tab) == all_three
     tab.click("Mark them erased")
     expect crate.erased() == ["Tape A", "Tape B", "Tape C"]
   })
@@ -258,7 +240,7 @@ test "the dialog gives ten labels, and says how many more there are" with test_t
     for label in reverse labels { crate.desk.add_backup(label, january(1), january(7)) }
 
     tab = open_due_tab(crate.desk.olga)
-    lines = open_dialog(tab)
+    lines = open_due_dialog(tab)
     expect lines[0] == "Mark {added + 3} backups erased?" and lines[1] == "Tape C"
     expect lines[2..].join(", ") == "X01, X02, X03, X04, X05, X06, X07, {rest}"
     tab.click("Mark them erased")
@@ -285,9 +267,10 @@ test "an operator has to look again if a backup has joined or left the tab" with
     desk = crate.desk
     move_clock(14h + 50m)
     tab = open_due_tab(desk.olga)
-    expect open_dialog(tab) == all_three
+    expect open_due_dialog(tab) == all_three
     match change {
-      :postponed => crate.edit_tape("Tape A", it => it.erases_on = day(january(20)))
+      :postponed =>
+        crate.desk.edit_backup(crate.tape("Tape A"), it => it.erases_on = day(january(20)))
       :erased =>
         desk.omar.send(Server.backups.mark_erased(Seen.of(desk.backup(crate.tape("Tape C")).facts)))
       :listed => _ = desk.omar.send(
@@ -301,7 +284,7 @@ test "an operator has to look again if a backup has joined or left the tab" with
     expect tab.screen().contains(has_changed)
     expect crate.erased() == (if change is :erased { ["Tape C"] } else { [] })
 
-    expect open_dialog(tab).join(", ") == change.next_dialog
+    expect open_due_dialog(tab).join(", ") == change.next_dialog
     tab.click("Mark them erased")
     expect tab.is_visible("No backup has reached its erase date.")
   })
@@ -311,7 +294,7 @@ test "an operator is refused in words if the tab has emptied behind the dialog" 
   play(() => {
     desk = fill_crate().desk
     tab = open_due_tab(desk.olga)
-    expect open_dialog(tab) == all_three
+    expect open_due_dialog(tab) == all_three
     desk.omar.send(marking(desk.omar))
     wait(5s)
     tab.click("Mark them erased")
@@ -331,12 +314,12 @@ test "the dialog names what's left out, and warns of what the rest would cost" w
     desk.ask("/home/ann/data", january(2), january(2))
 
     // Omar reserves Tape C while it's still a candidate, and so holds it past its erase date.
-    crate.edit_tape("Tape C", it => it.erases_on = day(january(9)))
+    crate.desk.edit_backup(crate.tape("Tape C"), it => it.erases_on = day(january(9)))
     desk.omar.send(Server.reservations.reserve(id, crate.tape("Tape C")))
-    crate.edit_tape("Tape C", it => it.erases_on = day(january(6)))
+    crate.desk.edit_backup(crate.tape("Tape C"), it => it.erases_on = day(january(6)))
 
     tab = open_due_tab(desk.olga)
-    expect open_dialog(tab) == [
+    expect open_due_dialog(tab) == [
       "Mark 4 backups erased?",
       "Tape B",
       "Spare",
@@ -349,7 +332,7 @@ test "the dialog names what's left out, and warns of what the rest would cost" w
 
     tab.click("Mark them erased")
     expect column(tab, 1) == ["Tape C"]
-    expect open_dialog(tab) == ["There's none that you can mark erased", left_out, "Tape C"]
+    expect open_due_dialog(tab) == ["There's none that you can mark erased", left_out, "Tape C"]
     expect tab.texts(css("dialog button")) == ["Cancel"]
   })
 }
@@ -360,7 +343,7 @@ test "the dialog warns of a likely last chance that the due backups hold togethe
     desk = crate.desk
     for label in ["Twin 1", "Twin 2"] { desk.add_backup(label, january(0), january(9)) }
     desk.olga.send(desk.trying(crate.ask(), crate.tape("Monthly"), :missing))
-    expect open_dialog(open_due_tab(desk.olga)).last()
+    expect open_due_dialog(open_due_tab(desk.olga)).last()
       == "The likely last chance of 1 open request would end or come earlier."
   })
 }

@@ -23,7 +23,7 @@ const flood_size = 1_650
 // as his quotas allow, and leaves one more open. Returns his ids, oldest first.
 fn Hunt.flood(self) -> List<Text> {
   desk = copy @desk
-  desk.olga.send(Server.results.close(Seen.of(desk.request(@id).situation), "It's turned up."))
+  desk.olga.send(Server.results.close(desk.seen(@id), "It's turned up."))
   var ids = List<Text>()
   for n in 0..=flood_size {
     if n % 150 == 0 { move_clock(24h) }
@@ -131,7 +131,7 @@ fn Desk.end_at_random(self, seed: Int) -> List<Asked> {
 
     is_closing = rng.below(2) == 0
     if not is_closing and area == "Home" { @olga.send(@trying(id, tape, :good)) }
-    seen = Seen.of(@request(id).situation)
+    seen = @seen(id)
     (result, ending) = match (is_closing, area) {
       (true, _) => ("Closed", Server.results.close(seen, ""))
       (_, "Home") => ("Recovered", Server.results.confirm(seen))
@@ -227,7 +227,7 @@ test "Ended's search finds the day that the operator's own browser shows" {
   play(() => {
     desk = open_desk()
     id = desk.ask("/home/ann/thesis", -9, -3)
-    desk.ann.send(Server.results.close(Seen.of(desk.request(id).situation), ""))
+    desk.ann.send(Server.results.close(desk.seen(id), ""))
     desk.olga.open_tab("/").close()
     tab = test_tabs.open_blank_tab(browser: "olga")
     tab.set_time_zone("Pacific/Honolulu")
@@ -242,7 +242,7 @@ test "Ended shows no other search's rows, and doesn't claim to be empty, until i
   play(() => {
     desk = open_desk()
     id = desk.ask("/home/ann/thesis", -9, -3)
-    desk.ann.send(Server.results.close(Seen.of(desk.request(id).situation), ""))
+    desk.ann.send(Server.results.close(desk.seen(id), ""))
     tab = desk.olga.open_tab("/ended")
     for (search, names) in [("z", List<Text>()), ("", ["thesis"])] {
       tab.set_network(:late_reply(8s), only: "/_calls/ended/list")
@@ -269,9 +269,7 @@ test "Ended gives the last page for any that's past its end, whatever is asked f
     desk = open_desk()
     expect desk.olga.send(Server.ended.list(Query { page: 2 }, none)).total == 0
     ids = ["a", "b", "c"].map(folder => desk.ask(folder, -9, -3))
-    for id in ids {
-      desk.ann.send(Server.results.close(Seen.of(desk.request(id).situation), ""))
-    }
+    for id in ids { desk.ann.send(Server.results.close(desk.seen(id), "")) }
 
     for sort in ["filed_at", "folder", "no such column"] {
       for search in ["", "ann"] {

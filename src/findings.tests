@@ -1,4 +1,4 @@
-import calls { Seen }
+import calls
 import test_tabs { BrowserTab, css }
 import server/scenarios { TestClient, wait }
 import ./backups
@@ -25,8 +25,7 @@ test "each backup of the area near a request's dates is a candidate, or says why
       desk.add_backup(label, taken, erases)
     }
 
-    erased = desk.backup(desk.add_backup("erased", -6, 9))
-    desk.olga.send(Server.backups.mark_erased(Seen.of(erased.facts)))
+    desk.erase(desk.add_backup("erased", -6, 9))
     _ = desk.olga.send(Server.backups.add(backup_details("elsewhere", desk.projects, -5, 9)))
 
     found = desk.ann.send(Server.findings.for_request(desk.ask("/home/ann/thesis", -10, -4)))
@@ -192,7 +191,7 @@ test "a good copy's pin changes if it's turned down, and not if it's confirmed" 
     expect tab.texts(css("figcaption span:has(.good)")) == ["Good"]
     expect tab.texts(css("figcaption span:has(.turned-down)")) == ["Turned down"]
 
-    desk.ann.send(Server.results.turn_down(Seen.of(desk.request(id).situation), complaint, "No."))
+    desk.ann.send(Server.results.turn_down(desk.seen(id), complaint, "No."))
     wait(5s)
     expect looks_of_a_and_d(tab)
       == ("turned-down", if complaint is :damaged_too { "unlikely" } else { "candidate" })

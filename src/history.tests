@@ -1,4 +1,4 @@
-import calls { Edit, Seen }
+import calls { Seen }
 import test_tabs { BrowserTab, css }
 import server/scenarios { becomes_true, wait }
 import ./account { joined_as }
@@ -47,11 +47,9 @@ test "a correction is recorded with what it replaced, unless it changes nothing"
   play(() => {
     desk = open_desk()
     id = desk.ask("/home/ann/thesis", -9, -3)
-    var details = desk.request(id).details
-    was = copy details
-    _ = desk.ann.send(Server.requests.update(id, Edit.of(was, details)))
-    details.folder = "/home/ann/paper"
-    _ = desk.ann.send(Server.requests.update(id, Edit.of(was, details)))
+    was = desk.request(id).details
+    desk.correct(id, _ => {})
+    desk.correct(id, it => it.folder = "/home/ann/paper")
     expect desk.happenings(id) == [:asked, :corrected(was)]
   })
 }
@@ -60,9 +58,11 @@ test "a correction's entry has the old storage area and story, or says that the 
     with test_tabs {
   play(() => {
     Thesis { desk, id, nightly, monthly } = lose_thesis(story: "I ran rm")
-    was = desk.request(id).details
-    corrected = RequestDetails { ..was, area_id: desk.projects, story: "It was a sync" }
-    _ = desk.ann.send(Server.requests.update(id, Edit.of(was, corrected)))
+    desk.correct(id, it => {
+      it.area_id = desk.projects
+      it.story = "It was a sync"
+    })
+
     tab = desk.olga.open_tab("/requests/{id}")
     expect messages(tab)
       == ["It had /home/ann/thesis in Home, from Dec 30, 2026 to Jan 7, 2027. It said: I ran rm"]
@@ -108,7 +108,7 @@ test "whichever details are corrected, the entry gives all that the request had"
       }
 
       if (bits & 16) != 0 { now.story = "Story {bits}." }
-      _ = desk.ann.send(Server.requests.update(id, Edit.of(was, now)))
+      desk.correct(id, it => it = copy now)
       expect becomes_true(5s, () => messages(tab).size == bits)
       entry = copy messages(tab)[bits - 1]
       for words in in_words(desk, was) { expect entry.contains(words) }
@@ -131,7 +131,7 @@ test "a request that has ended takes no messages" with test_tabs {
   play(() => {
     desk = open_desk()
     id = desk.ask("/home/ann/thesis", -9, -3)
-    desk.ann.send(Server.results.close(Seen.of(desk.request(id).situation), ""))
+    desk.ann.send(Server.results.close(desk.seen(id), ""))
     expect not desk.ann.open_tab("/requests/{id}").is_visible("Send")
     expect refusal(desk.ann, Server.history.say(id, "Hello")) == "That request has ended."
   })

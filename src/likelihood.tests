@@ -1,12 +1,11 @@
-import calls { Edit, Seen }
+import calls
 import test_tabs { css }
 import server/scenarios
-import ./backups
 import ./desk { Hunt, backup_details, day, february_1, january, request_details, start_hunt }
 import ./findings
 import ./main { play }
 import ./requests
-import ./rows { Backup, BackupDetails, Request, RequestDetails, Try }
+import ./rows { Backup, Request, RequestDetails, Try }
 
 with scenarios
 
@@ -88,29 +87,19 @@ test "a try counts once its backup is erased, but not against its own day or ano
   })
 }
 
-fn correct(hunt: Hunt, details: RequestDetails) {
-  change = Edit.of(hunt.desk.request(hunt.id).details, details)
-  _ = hunt.desk.ann.send(Server.requests.update(hunt.id, change))
-}
-
-fn edit_backup(hunt: Hunt, label: Str, make_edit: fn(BackupDetails) -> BackupDetails) {
-  was = hunt.desk.backup(hunt.tape(label)).facts.details
-  _ = hunt.desk.olga.send(Server.backups.update(hunt.tape(label), Edit.of(was, make_edit(was))))
-}
-
 test "a try counts only while its request has the path and the storage area that it had" {
   play(() => {
     hunt = start_hunt()
     (desk, first) = (copy hunt.desk, hunt.desk.request(hunt.id).details)
-    edit_backup(hunt, "J4", was => BackupDetails { ..was, area_ids: [desk.home, desk.projects] })
+    desk.edit_backup(hunt.tape("J4"), it => it.area_ids = [desk.home, desk.projects])
     hunt.record("J2", :missing)
     for elsewhere in [
       RequestDetails { ..first, folder: "/home/ann/book" },
       RequestDetails { ..first, area_id: desk.projects },
     ] {
-      correct(hunt, elsewhere)
+      desk.correct(hunt.id, it => it = elsewhere)
       expect unlikely(hunt).is_empty()
-      correct(hunt, RequestDetails { ..first, story: "I ran rm" })
+      desk.correct(hunt.id, it => it = RequestDetails { ..first, story: "I ran rm" })
       expect unlikely(hunt) == after_j2
     }
   })
@@ -120,13 +109,9 @@ test "a try goes by the request's and the backups' dates as they now stand" {
   play(() => {
     hunt = start_hunt()
     hunt.record("J2", :missing)
-    correct(hunt, RequestDetails {
-      ..hunt.desk.request(hunt.id).details,
-      last_changed: day(january(2)),
-    })
-
+    hunt.desk.correct(hunt.id, it => it.last_changed = day(january(2)))
     expect unlikely(hunt).is_empty()
-    edit_backup(hunt, "J2", was => BackupDetails { ..was, taken_on: day(january(4)) })
+    hunt.desk.edit_backup(hunt.tape("J2"), it => it.taken_on = day(january(4)))
     expect unlikely(hunt) == ["Monthly by J2"]
   })
 }

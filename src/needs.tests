@@ -4,11 +4,10 @@ import test_tabs { BrowserTab, css }
 import server/scenarios { becomes_true, checkpoint, move_clock, wait }
 import ./backups
 import ./desk {
-  Hunt, Thesis, column, day, february_1, january, lose_thesis, november_4, open_desk, refusal,
-  start_hunt,
+  Hunt, Thesis, column, day, february_1, january, lose_thesis, november_4, open_desk,
+  open_due_dialog, refusal, start_hunt,
 }
 import ./main { play }
-import ./rows { BackupDetails }
 
 with scenarios
 
@@ -323,13 +322,7 @@ fn shelf_advice(hunt: Hunt) -> List<Text> {
   stage + tab.texts(css(".expired")).map(words => Text(words.cut('.').0))
 }
 
-// Returns the lines of the dialog for marking all the due backups erased.
-fn warning_for_due(hunt: Hunt) -> List<Text> {
-  tab = hunt.desk.olga.open_tab("/backups?shelf=due")
-  tab.click("Mark all erased")
-  tab.texts(css("dialog h2, dialog li, dialog p"))
-}
-
+const due_tab: Href = "/backups?shelf=due"
 const three_to_look_for = "Past the erase date, but not marked erased: J1, D31, and D30"
 
 test "overdue backups that would be likely are pointed out, until one is saved" with test_tabs {
@@ -339,7 +332,8 @@ test "overdue backups that would be likely are pointed out, until one is saved" 
     expect column(queue, 5)[0].ends_with("Nov 4")
     expect column(queue, 6) == ["Only unlikely backups are left"]
     expect shelf_advice(hunt) == ["In the queue Check the shelf", three_to_look_for]
-    expect warning_for_due(hunt) == ["Mark 4 backups erased?", "D30", "D31", "J1", "J2", of_likely]
+    expect open_due_dialog(hunt.desk.olga.open_tab(due_tab))
+      == ["Mark 4 backups erased?", "D30", "D31", "J1", "J2", of_likely]
 
     tab = hunt.desk.olga.open_tab("/backups")
     for way in Way.all {
@@ -347,11 +341,10 @@ test "overdue backups that would be likely are pointed out, until one is saved" 
         == ["J1", "D31", "D30"]
     }
 
-    was = hunt.desk.backup(hunt.tape("J1")).facts.details
-    moved = Edit.of(was, BackupDetails { ..was, erases_on: day(january(20)) })
-    _ = hunt.desk.olga.send(Server.backups.update(hunt.tape("J1"), moved))
+    hunt.desk.edit_backup(hunt.tape("J1"), it => it.erases_on = day(january(20)))
     expect shelf_advice(hunt) == ["In the queue"]
-    expect warning_for_due(hunt) == ["Mark 3 backups erased?", "D30", "D31", "J2"]
+    expect open_due_dialog(hunt.desk.olga.open_tab(due_tab))
+      == ["Mark 3 backups erased?", "D30", "D31", "J2"]
   })
 }
 
@@ -375,7 +368,8 @@ test "each overdue backup that would be likely has a warning, and no other does"
     }
 
     expect shelf_advice(hunt) == ["In the queue"]
-    expect warning_for_due(hunt) == ["Mark 3 backups erased?", "J2", "J3", "J4"]
+    expect open_due_dialog(hunt.desk.olga.open_tab(due_tab))
+      == ["Mark 3 backups erased?", "J2", "J3", "J4"]
     wait(1m)
     expect since.outgoing_calls("MAIL").is_empty()
   })

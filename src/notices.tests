@@ -1,6 +1,6 @@
-import calls { Seen }
-import server/scenarios { Checkpoint, checkpoint, kill, set_peer, start, wait }
-import ./desk { Thesis, january, lose_thesis, open_desk, request_details }
+import calls
+import server/scenarios { checkpoint, kill, set_peer, start, wait }
+import ./desk { Thesis, january, lose_thesis, mail_since, open_desk, request_details }
 import ./history
 import ./main { play }
 import ./requests
@@ -9,12 +9,6 @@ import ./results
 
 with scenarios
 
-// Returns the first line of each mail that Ann has been sent.
-fn mail_to_ann(since: Checkpoint) -> List<Text> {
-  wait(30s)
-  since.outgoing_calls("MAIL ann@example.com").map(call => Text(call.body.lines()[0]))
-}
-
 test "a researcher is mailed when there's something for them to do, and not at every step" {
   play(() => {
     (desk, since) = (open_desk(), checkpoint())
@@ -22,19 +16,18 @@ test "a researcher is mailed when there's something for them to do, and not at e
     tapes = ["T1", "T2", "T3"].map(label => desk.add_backup(label, -5, 9))
     desk.ann.send(Server.history.say(id, "Please hurry."))
     desk.olga.send(desk.trying(id, tapes[0], :spoiled))
-    expect mail_to_ann(since).is_empty()
+    expect mail_since(since, to: "ann").is_empty()
 
     desk.olga.send(desk.trying(id, tapes[1], :good))
-    expect mail_to_ann(since) == ["A copy of your folder is ready to check."]
-    desk.ann.send(
-      Server.results.turn_down(Seen.of(desk.request(id).situation), :damaged_too, "It's empty.")
-    )
+    expect mail_since(since, to: "ann") == ["A copy of your folder is ready to check."]
+    desk.ann.send(Server.results.turn_down(desk.seen(id), :damaged_too, "It's empty."))
     desk.olga.send(desk.trying(id, tapes[2], :missing))
-    expect mail_to_ann(since)[1..] == ["The last backup has been tried, without a good copy."]
+    expect mail_since(since, to: "ann")[1..]
+      == ["The last backup has been tried, without a good copy."]
     desk.olga.send(Server.history.say(id, "Sorry about the secret folder."))
-    expect mail_to_ann(since)[2..] == ["The desk has written to you about your folder."]
-    desk.olga.send(Server.results.close(Seen.of(desk.request(id).situation), "It's gone."))
-    expect mail_to_ann(since)[3..] == ["The desk has closed your request."]
+    expect mail_since(since, to: "ann")[2..] == ["The desk has written to you about your folder."]
+    desk.olga.send(Server.results.close(desk.seen(id), "It's gone."))
+    expect mail_since(since, to: "ann")[3..] == ["The desk has closed your request."]
 
     for call in since.outgoing_calls("MAIL") {
       expect call.contains("https://app.example/requests/{id}") and not call.contains("secret")
@@ -53,7 +46,7 @@ test "a notice waits out a mail outage and a restart" {
     since = checkpoint()
     start([])
     wait(15m)
-    expect mail_to_ann(since) == ["The desk has written to you about your folder."]
+    expect mail_since(since, to: "ann") == ["The desk has written to you about your folder."]
   })
 }
 
@@ -66,9 +59,9 @@ test "a researcher gets one mail when their last candidate is erased or removed"
   play(() => {
     (Thesis { desk, id, nightly, monthly }, since) = (lose_thesis(), checkpoint())
     desk.erase(nightly)
-    expect mail_to_ann(since).is_empty()
+    expect mail_since(since, to: "ann").is_empty()
     if is_removed { desk.remove(monthly) } else { desk.erase(monthly) }
-    expect mail_to_ann(since) == [none_left]
+    expect mail_since(since, to: "ann") == [none_left]
 
     mail = since.outgoing_calls("MAIL")
     expect mail.size == 1 and mail[0].contains("https://app.example/requests/{id}")
@@ -82,11 +75,11 @@ test "each open request that loses its last candidate has its own mail, but not 
     details = request_details("/home/data", desk.home, january(2), january(7))
     (second, closed) =
       (desk.ann.send(Server.requests.add(details)), desk.ann.send(Server.requests.add(details)))
-    desk.ann.send(Server.results.close(Seen.of(desk.request(closed).situation), ""))
+    desk.ann.send(Server.results.close(desk.seen(closed), ""))
     _ = desk.olga.send(Server.requests.add(details))
     desk.erase(nightly)
     desk.erase(monthly)
-    expect mail_to_ann(since) == [none_left, none_left]
+    expect mail_since(since, to: "ann") == [none_left, none_left]
     mail = since.outgoing_calls("MAIL")
     expect mail.size == 2 and [id, second].all(it => mail.any(call => call.contains(it)))
   })
@@ -98,7 +91,7 @@ test "nobody is told that nothing is left while a copy waits for their answer" {
     since = checkpoint()
     desk.olga.send(desk.trying(id, nightly, :good))
     desk.erase(monthly)
-    expect mail_to_ann(since) == ["A copy of your folder is ready to check."]
+    expect mail_since(since, to: "ann") == ["A copy of your folder is ready to check."]
   })
 }
 
@@ -110,8 +103,8 @@ test "a backup that's past its erase date is only mailed about if it was still a
     if is_reserved { desk.olga.send(Server.reservations.reserve(id, nightly)) }
     wait(24h)
     expect (desk.request(id).summary.stage is :nothing_left) != is_reserved
-    expect mail_to_ann(since).is_empty()
+    expect mail_since(since, to: "ann").is_empty()
     desk.erase(nightly)
-    expect mail_to_ann(since) == (if is_reserved { [none_left] } else { [] })
+    expect mail_since(since, to: "ann") == (if is_reserved { [none_left] } else { [] })
   })
 }

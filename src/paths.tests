@@ -1,5 +1,5 @@
 // How the page draws a path. The tests that measure or copy one run in Chromium.
-import calls { Edit, Seen }
+import calls
 import random
 import test_tabs { BrowserTab, css }
 import server/scenarios
@@ -8,14 +8,9 @@ import ./desk { Hunt, january, start_hunt }
 import ./main { play }
 import ./requests
 import ./results
-import ./rows { AreaDetails, RequestDetails }
+import ./rows { AreaDetails }
 
 with scenarios, test_tabs
-
-fn Hunt.correct_path(self, folder: Str) {
-  was = @desk.request(@id).details
-  _ = @desk.ann.send(Server.requests.update(@id, Edit.of(was, RequestDetails { ..was, folder })))
-}
 
 // Drags across a path and copies it, and returns what can then be pasted.
 fn Hunt.copy_from(self, tab: BrowserTab, selector: Str) -> Text {
@@ -41,14 +36,14 @@ test "a path with two spaces in a row is copied with both" {
   set_time_limit(2m)
   play(() => {
     (hunt, path) = (start_hunt(), "/home/ann/run  7/final")
-    hunt.correct_path(path)
+    hunt.desk.correct(hunt.id, it => it.folder = path)
     tab = hunt.desk.olga.open_tab("/requests/{hunt.id}")
     expect hunt.copy_from(tab, "header .path") == path
     tab.click("Record a try of J2")
     expect hunt.copy_from(tab, "dialog .path") == path
     expect hunt.copy_from(hunt.desk.ann.open_tab("/requests"), ".path") == path
 
-    hunt.correct_path("/home/ann/final")
+    hunt.desk.correct(hunt.id, it => it.folder = "/home/ann/final")
     tab.reload()
     expect hunt.copy_from(tab, ".history li:last-child .path") == path
   })
@@ -58,7 +53,7 @@ test "what can't be seen in a path is copied too" {
   set_time_limit(2m)
   play(() => {
     (hunt, path) = (start_hunt(), "/home/a\tb/c\u{a0}d/e\u{202e}f/g\u{200b}h ")
-    hunt.correct_path(path)
+    hunt.desk.correct(hunt.id, it => it.folder = path)
     expect hunt.copy_from(hunt.desk.olga.open_tab("/requests/{hunt.id}"), "header .path") == path
   })
 }
@@ -67,7 +62,7 @@ test "a Hebrew folder is drawn between its parent and the numbered folder inside
   set_time_limit(2m)
   play(() => {
     hunt = start_hunt()
-    hunt.correct_path("/home/ann/{hebrew}/2026/07")
+    hunt.desk.correct(hunt.id, it => it.folder = "/home/ann/{hebrew}/2026/07")
     tab = hunt.desk.olga.open_tab("/requests/{hunt.id}")
     lefts = ["ann/", "{hebrew}/", "2026/", "07"].map(part => {
       tab.bounding_box(css("header .path *", text: part)).x
@@ -127,14 +122,14 @@ test "wherever a path is shown, its parts run from left to right, and it's copie
 
   play(() => {
     (hunt, path) = (start_hunt(), parts.join(""))
-    hunt.correct_path(path)
+    hunt.desk.correct(hunt.id, it => it.folder = path)
     tab = hunt.desk.olga.open_tab("/requests/{hunt.id}")
     hunt.expect_as_typed(tab, "header .path", parts)
     tab.click("Record a try of J2")
     hunt.expect_as_typed(tab, "dialog .path", parts)
     hunt.expect_as_typed(hunt.desk.ann.open_tab("/requests"), ".path", parts)
 
-    hunt.correct_path("/home/ann/final")
+    hunt.desk.correct(hunt.id, it => it.folder = "/home/ann/final")
     tab.reload()
     hunt.expect_as_typed(tab, ".history li:last-child .path", parts)
 
@@ -163,9 +158,7 @@ test "wherever a folder goes by its name, each of its spaces takes up room" {
       expect is_rising(link_widths(tab, ids))
     }
 
-    for id in ids {
-      desk.ann.send(Server.results.close(Seen.of(desk.request(id).situation), ""))
-    }
+    for id in ids { desk.ann.send(Server.results.close(desk.seen(id), "")) }
 
     tab.visit("/ended")
     expect is_rising(link_widths(tab, ids))

@@ -8,7 +8,7 @@ import ./brief
 import ./findings
 import ./history
 import ./requests
-import ./rows { Event, Request, Try }
+import ./rows { Event, Request }
 import ./state { State }
 
 type Outcome<T, E> = replied(T) | refused(E)

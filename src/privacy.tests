@@ -57,8 +57,7 @@ fn Scene.work_on(self, id: Str) -> Reply {
   Desk { ann, olga, omar, .. } = @desk
   ann.send(Server.history.say(id, "It's unpublished."))
   olga.send(Server.history.say(id, "We'll look."))
-  was = @desk.request(id).details
-  _ = ann.send(Server.requests.update(id, Edit.of(was, RequestDetails { ..was, story: "rm -rf" })))
+  @desk.correct(id, it => it.story = "rm -rf")
   omar.send(Server.reservations.reserve(id, @tapes[0]))
   olga.send(@desk.trying(id, @tapes[1], :spoiled))
   olga.post_call(@desk.trying(id, @tapes[2], :good))
@@ -97,7 +96,7 @@ test "another researcher can't tell how a request has ended" {
     scene = set_scene()
     (ann, id) = (copy scene.desk.ann, scene.desk.ask("/home/ann/secret", -9, -1))
     _ = scene.work_on(id)
-    seen = Seen.of(scene.desk.request(id).situation)
+    seen = scene.desk.seen(id)
     _ = worlds.secretly(
       owner: ann,
       outsiders: [scene.desk.bo, anonymous()],

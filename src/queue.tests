@@ -1,12 +1,10 @@
-import calls { Edit, Seen }
+import calls { Seen }
 import test_tabs { css }
 import server/scenarios { becomes_true, wait }
 import ./desk { Desk, column, day, open_desk }
 import ./main { play, play_in }
 import ./backups
 import ./history
-import ./requests
-import ./rows { RequestDetails }
 
 with scenarios
 
@@ -121,11 +119,7 @@ test "a message still shows after a backup is erased, or its researcher corrects
     if is_erasing {
       desk.omar.send(Server.backups.mark_erased(Seen.of(desk.backup(tape).facts)))
     } else {
-      was = desk.request(id).details
-      _ = desk.ann.send(Server.requests.update(id, Edit.of(was, RequestDetails {
-        ..was,
-        story: "rm",
-      })))
+      desk.correct(id, it => it.story = "rm")
     }
 
     expect desk.olga.send(Server.queue.open()).unanswered == [id]

@@ -99,7 +99,7 @@ fn Run.send_tape_step(self, client: TestClient, t: Int, step: TapeStep) {
 
 fn Run.send_ask_step(self, client: TestClient, a: Int, step: AskStep) {
   (id, was) = (@ask_ids[a], @model.asks[a].details)
-  seen = Seen.of(@desk.request(id).situation)
+  seen = @desk.seen(id)
   match step {
     :correct(new) => _ = client.send(Server.requests.update(id, Edit.of(was, new)))
     :say => client.send(Server.history.say(id, words))

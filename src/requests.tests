@@ -1,4 +1,4 @@
-import calls { Seen }
+import calls
 import test_tabs { css }
 import server/scenarios { anonymous, becomes_true, wait }
 import ./account { joined_as }
@@ -25,9 +25,7 @@ test "a request's candidates follow its dates, and the backups that are listed l
     expect desk.request(id).summary.erase_dates == [day(3), day(20)]
     expect desk.request(id).summary.last_chance == day(20)
 
-    was = desk.request(id).details
-    narrower = RequestDetails { ..was, last_changed: day(-7) }
-    _ = desk.ann.send(Server.requests.update(id, Edit.of(was, narrower)))
+    desk.correct(id, it => it.last_changed = day(-7))
     expect desk.request(id).summary.last_chance == day(3)
   })
 }
@@ -46,8 +44,7 @@ test "operators can read a request but not reword it, and other people can do ne
   play(() => {
     desk = open_desk()
     id = desk.ask("/home/ann/thesis", -9, -3)
-    was = desk.request(id).details
-    rewording = Server.requests.update(id, Edit.of(was, RequestDetails { ..was, folder: "/etc" }))
+    rewording = desk.correcting(id, it => it.folder = "/etc")
     expect refusal(desk.admin, rewording) == "Only the researcher who asked can do that."
     expect refusal(desk.bo, rewording) == "There's no such request, or it isn't yours."
     expect refusal(desk.bo, Server.requests.one(id))
@@ -62,7 +59,7 @@ test "a researcher's list starts with what they have to answer, and ends with wh
     desk = open_desk()
     ids = ["restored", "older", "newer", "closed"].map(folder => desk.ask(folder, -9, -3))
     desk.olga.send(desk.trying(ids[0], desk.add_backup("T1", -5, 9), :good))
-    desk.ann.send(Server.results.close(Seen.of(desk.request(ids[3]).situation), ""))
+    desk.ann.send(Server.results.close(desk.seen(ids[3]), ""))
     expect desk.ann.send(Server.requests.mine(1)).requests.map(it => it.folder)
       == ["restored", "newer", "older", "closed"]
   })
@@ -87,7 +84,7 @@ test "a researcher's list has another page for each hundred that have ended, and
           == if ended == 101 { [(1, 2, 101), (2, 2, 1)] } else { [(1, 1, 102), (1, 1, 102)] }
       }
 
-      desk.olga.send(Server.results.close(Seen.of(desk.request(id).situation), ""))
+      desk.olga.send(Server.results.close(desk.seen(id), ""))
     }
   })
 }
@@ -185,7 +182,7 @@ test "the address stays when the request has ended and the account is disabled" 
   play(() => {
     desk = open_desk()
     id = desk.ask("/home/ann/thesis", -9, -3)
-    desk.olga.send(Server.results.close(Seen.of(desk.request(id).situation), "That isn't yours."))
+    desk.olga.send(Server.results.close(desk.seen(id), "That isn't yours."))
     ann = desk.olga.send(Server.people.list()).filter(it => it.name == "ann")[0]
     desk.olga.send(Server.people.set_disabled(ann.id, true))
     tab = desk.olga.open_tab("/requests/{id}")

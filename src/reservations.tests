@@ -1,10 +1,8 @@
-import calls { Edit }
+import calls
 import tasks
 import server/scenarios { kill, start, wait }
 import ./desk { Desk, day, open_desk, refusal }
 import ./main { play }
-import ./requests
-import ./rows { BackupDetails, RequestDetails }
 
 with scenarios
 
@@ -53,9 +51,7 @@ test "another operator can't take a reservation away, but an admin can" {
     expect refusal(desk.omar, Server.reservations.reserve(id, tape))
       == "olga has already reserved that backup for this request."
 
-    was = desk.backup(tape).facts.details
-    redating =
-      Server.backups.update(tape, Edit.of(was, BackupDetails { ..was, taken_on: day(-20) }))
+    redating = desk.editing(tape, it => it.taken_on = day(-20))
     expect refusal(desk.omar, redating).starts_with("That backup is reserved")
 
     desk.admin.send(releasing)
@@ -68,8 +64,7 @@ test "another operator can't take a reservation away, but an admin can" {
 test "another operator can't free a reserved backup's label, to list it again and erase that" {
   play(() => {
     (desk, _, tape) = with_a_reservation()
-    was = desk.backup(tape).facts.details
-    relabeling = Server.backups.update(tape, Edit.of(was, BackupDetails { ..was, label: "T7" }))
+    relabeling = desk.editing(tape, it => it.label = "T7")
     for other in [copy desk.omar, copy desk.admin] {
       expect refusal(other, relabeling)
         == "olga has reserved that backup, so nobody else can change its label."
@@ -94,9 +89,7 @@ test "a correction ends just the reservations that no longer fit" {
   play(() => {
     (desk, id, _) = with_a_reservation()
     desk.omar.send(Server.reservations.reserve(id, desk.add_backup("T2", -4, 9)))
-    was = desk.request(id).details
-    later = RequestDetails { ..was, last_changed: day(-4) }
-    _ = desk.ann.send(Server.requests.update(id, Edit.of(was, later)))
+    desk.correct(id, it => it.last_changed = day(-4))
     expect desk.request(id).summary.operators == ["omar"]
   })
 }

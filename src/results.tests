@@ -1,12 +1,11 @@
-import calls { Edit }
+import calls
 import test_tabs { css }
 import server/scenarios { becomes_true, wait }
 import ./desk { Desk, column, open_desk, refusal }
 import ./main { play }
 import ./queue
-import ./rows { Outcome, RequestDetails }
+import ./rows { Outcome }
 import ./tries
-import ./requests
 
 with scenarios
 
@@ -18,13 +17,11 @@ fn with_a_good_copy() -> (Desk, Text, Text) {
   (desk, id, fallback)
 }
 
-fn seen(desk: Desk, id: Str) -> Seen<Situation> { Seen.of(desk.request(id).situation) }
-
 test "only the researcher confirms a copy, which ends the request and frees its backups" {
   play(() => {
     (desk, id, fallback) = with_a_good_copy()
     desk.omar.send(Server.reservations.reserve(id, fallback))
-    confirming = Server.results.confirm(seen(desk, id))
+    confirming = Server.results.confirm(desk.seen(id))
     expect refusal(desk.admin, confirming) == "Only the researcher who asked can do that."
     expect refusal(desk.bo, confirming) == "There's no such request, or it isn't yours."
 
@@ -35,7 +32,7 @@ test "only the researcher confirms a copy, which ends the request and frees its 
     expect refusal(desk.olga, Server.reservations.reserve(id, fallback))
       == "That request has ended."
     expect refusal(desk.olga, desk.trying(id, fallback, :spoiled)) == "That request has ended."
-    expect refusal(desk.olga, Server.results.reopen(seen(desk, id)))
+    expect refusal(desk.olga, Server.results.reopen(desk.seen(id)))
       == "Only the researcher who asked can do that."
   })
 }
@@ -43,8 +40,8 @@ test "only the researcher confirms a copy, which ends the request and frees its 
 test "a copy that's turned down stays tried, and an old screen can't confirm the next one" {
   play(() => {
     (desk, id, fallback) = with_a_good_copy()
-    stale = Server.results.confirm(seen(desk, id))
-    desk.ann.send(Server.results.turn_down(seen(desk, id), :damaged_too, "Chapter 4 is empty."))
+    stale = Server.results.confirm(desk.seen(id))
+    desk.ann.send(Server.results.turn_down(desk.seen(id), :damaged_too, "Chapter 4 is empty."))
     expect desk.request(id).summary.erase_dates.size == 1
     expect refusal(desk.ann, stale) == "No copy is waiting for an answer."
     desk.olga.send(desk.trying(id, fallback, :good))
@@ -55,8 +52,7 @@ test "a copy that's turned down stays tried, and an old screen can't confirm the
 test "a request can't be corrected while a copy is waiting for an answer" {
   play(() => {
     (desk, id, _) = with_a_good_copy()
-    was = desk.request(id).details
-    correcting = Server.requests.update(id, Edit.of(was, RequestDetails { ..was, folder: "/x" }))
+    correcting = desk.correcting(id, it => it.folder = "/x")
     expect refusal(desk.ann, correcting) == "First say whether the copy is right."
   })
 }
@@ -65,7 +61,7 @@ test "a loss can only be accepted while there's nothing left to try" {
   play(() => {
     desk = open_desk()
     id = desk.ask("/home/ann/thesis", -9, -3)
-    accepting = Server.results.accept_loss(seen(desk, id))
+    accepting = Server.results.accept_loss(desk.seen(id))
     desk.add_backup("T1", -5, 0)
     expect refusal(desk.ann, accepting) == "There's still hope for that folder."
     wait(24h)
@@ -80,11 +76,11 @@ test "an operator can't get around a reservation by closing its request" {
     desk = open_desk()
     (id, tape) = (desk.ask("/home/ann/thesis", -9, -3), desk.add_backup("T1", -5, 1))
     desk.olga.send(Server.reservations.reserve(id, tape))
-    expect refusal(desk.omar, Server.results.close(seen(desk, id), "I need the tape."))
+    expect refusal(desk.omar, Server.results.close(desk.seen(id), "I need the tape."))
       == "olga has reserved T1, and only they or an admin can release it."
-    expect refusal(desk.olga, Server.results.close(seen(desk, id), " "))
+    expect refusal(desk.olga, Server.results.close(desk.seen(id), " "))
       == "Tell the researcher why."
-    desk.ann.send(Server.results.close(seen(desk, id), ""))
+    desk.ann.send(Server.results.close(desk.seen(id), ""))
     expect desk.backup(tape).may_erase
   })
 }
@@ -92,11 +88,11 @@ test "an operator can't get around a reservation by closing its request" {
 test "a request that the desk closed unanswered still has its copy when it's reopened" {
   play(() => {
     (desk, id, _) = with_a_good_copy()
-    desk.olga.send(Server.results.close(seen(desk, id), "We haven't heard from you."))
+    desk.olga.send(Server.results.close(desk.seen(id), "We haven't heard from you."))
     offer = desk.request(id).situation.offer else panic("the copy is still there")
     expect refusal(desk.olga, Server.tries.undo(id, offer.backup_id, Seen.of(Outcome.good)))
       == "That request has ended."
-    desk.ann.send(Server.results.reopen(seen(desk, id)))
+    desk.ann.send(Server.results.reopen(desk.seen(id)))
     expect desk.request(id).summary.stage is :to_confirm
   })
 }

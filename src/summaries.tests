@@ -1,4 +1,4 @@
-import calls { Seen }
+import calls
 import test_tabs { BrowserTab, css }
 import server/scenarios { checkpoint, wait }
 import ./backups
@@ -72,7 +72,7 @@ test "a request with only unlikely backups says so, and can still be recovered" 
     )
     wait(1m)
     expect since.outgoing_calls("MAIL").is_empty()
-    expect refusal(desk.ann, Server.results.accept_loss(Seen.of(desk.request(id).situation)))
+    expect refusal(desk.ann, Server.results.accept_loss(desk.seen(id)))
       == "There's still hope for that folder."
 
     tab = desk.olga.open_tab("/requests/{id}")

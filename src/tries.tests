@@ -1,10 +1,9 @@
-import calls { Edit }
+import calls
 import tasks
 import test_tabs { css }
 import server/scenarios
 import ./desk { day, open_desk, refusal }
 import ./main { play }
-import ./requests
 
 with scenarios
 
@@ -52,10 +51,8 @@ test "a try isn't recorded if the path was corrected while the operator was look
   play(() => {
     desk = open_desk()
     id = desk.ask("/home/ann/tehsis", -9, -3)
-    (stale, was) =
-      (desk.trying(id, desk.add_backup("T1", -5, 9), :missing), desk.request(id).details)
-    corrected = RequestDetails { ..was, folder: "/home/ann/thesis" }
-    _ = desk.ann.send(Server.requests.update(id, Edit.of(was, corrected)))
+    stale = desk.trying(id, desk.add_backup("T1", -5, 9), :missing)
+    desk.correct(id, it => it.folder = "/home/ann/thesis")
     expect refusal(desk.olga, stale).contains("changed since")
   })
 }
@@ -142,9 +139,7 @@ test "a try stays listed when a correction leaves it outside the drawing" with t
     desk = open_desk()
     id = desk.ask("/home/ann/thesis", -30, -3)
     desk.olga.send(desk.trying(id, desk.add_backup("T1", -25, 9), :missing))
-    was = desk.request(id).details
-    later = RequestDetails { ..was, last_changed: day(-5) }
-    _ = desk.ann.send(Server.requests.update(id, Edit.of(was, later)))
+    desk.correct(id, it => it.last_changed = day(-5))
     tab = desk.ann.open_tab("/requests/{id}")
     expect tab.texts(css(".tried .label")) == ["T1"] and tab.count(css(".track .pin")) == 0
   })
