@@ -172,7 +172,7 @@ fn labels(tab: BrowserTab) -> List<Text> { tab.texts(css("tbody tr > :first-chil
 test "a tab doesn't list the last one's backups while it waits for its own" with test_tabs {
   play(() => {
     hunt = start_hunt()
-    hunt.desk.erase(hunt.tape("D30"))
+    hunt.erase("D30")
     tab = hunt.desk.olga.open_tab("/backups")
     tab.set_network(:late_reply(8s), only: "/_calls/backups/list")
     tab.click("Erased")
@@ -215,7 +215,7 @@ test "whatever the network does, a tab shows just its own backups, or says that 
   play(() => {
     hunt = start_hunt()
     move_clock(48h)
-    hunt.desk.erase(hunt.tape("D30"))
+    hunt.erase("D30")
     tab = hunt.desk.olga.open_tab("/backups")
     always(
       () => shows_its_own(tab),

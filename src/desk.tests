@@ -5,7 +5,7 @@ import time { Date }
 import server/scenarios { Checkpoint, TestClient, move_clock, wait }
 import ./account { joined, signed_in }
 import ./areas
-import ./backups { ListedBackup }
+import ./backups { BackupFacts, ListedBackup }
 import ./history { ShownEvent }
 import ./people { invited }
 import ./requests { ShownRequest }
@@ -43,6 +43,20 @@ pub fn day(offset: Int) -> Date {
   Date.of(2027, 3, 1)?.plus_days(offset) else panic("no such day")
 }
 
+type DayOfMonth = Int where 1 <= it <= 31
+
+// These give the other days that scenes use, as `day` counts them. December is in 2026.
+pub fn december(number: DayOfMonth) -> Int { number - 91 }
+pub fn january(number: DayOfMonth) -> Int { number - 60 }
+
+pub const february_1 = -28
+pub const november_1 = 245
+pub const november_4 = 248
+
+expect [december(30), january(8), february_1, november_1, november_4].map(
+  offset => Text("{day(offset)}")
+) == ["2026-12-30", "2027-01-08", "2027-02-01", "2027-11-01", "2027-11-04"]
+
 pub fn backup_details(label: Str, area_id: Str, taken: Int, erases: Int) -> BackupDetails {
   BackupDetails {
     label,
@@ -59,9 +73,16 @@ pub fn Desk.add_backup(self, label: Str, taken: Int, erases: Int) -> ignorable T
 }
 
 // Returns a backup as an operator's list shows it now.
-pub fn Desk.backup(self, id: Str) -> ListedBackup {
+pub fn Desk.backup(self, id: Str) -> ListedBackup { @backup_where(it => it.id == id) }
+
+// Returns the id of the backup that has this label.
+pub fn Desk.tape(self, label: Str) -> Text {
+  @backup_where(it => it.details.label == label).facts.id
+}
+
+fn Desk.backup_where(self, is_wanted: fn(BackupFacts) -> Bool) -> ListedBackup {
   listed = [false, true].flat_map(is_erased => @olga.send(Server.backups.list(is_erased)).backups)
-  copy (listed.first_where(backup => backup.facts.id == id) else panic("it isn't listed"))
+  copy (listed.first_where(backup => is_wanted(backup.facts)) else panic("it isn't listed"))
 }
 
 // Returns the call that edits a backup, from a form that opens now.
@@ -172,19 +193,10 @@ pub fn mail_since(since: Checkpoint, to: Str? = none) -> List<Text> {
 
 pub data Thesis { desk: Desk, id: Text, nightly: Text, monthly: Text }
 
-// Returns a day of that January, as `day` counts it.
-pub fn january(number: Int) -> Int { number - 60 }
-
-pub const february_1 = -28
-pub const november_4 = 248
-
-expect [january(8), february_1, november_4].map(offset => Text("{day(offset)}"))
-  == ["2027-01-08", "2027-02-01", "2027-11-04"]
-
 pub fn lose_thesis(story: Note = "") -> Thesis {
   move_clock(24h * january(8))
   desk = open_desk()
-  details = request_details("/home/ann/thesis", desk.home, january(-1), january(7))
+  details = request_details("/home/ann/thesis", desk.home, december(30), january(7))
   Thesis {
     id: desk.ann.send(Server.requests.add(RequestDetails { ..details, story })),
     nightly: desk.add_backup("Nightly", january(5), january(8)),
@@ -194,32 +206,60 @@ pub fn lose_thesis(story: Note = "") -> Thesis {
 }
 
 // ## The hunt for it
-// This is the same request on the same day, but with seven candidates. `tapes` has their ids.
+// This is the same request on the same day, but with seven candidates.
 
-pub data Hunt { desk: Desk, id: Text, tapes: Map<Text, Text> }
+pub data Hunt { desk: Desk, id: Text }
 
 pub fn start_hunt() -> Hunt {
   move_clock(24h * january(8))
   desk = open_desk()
-  var tapes = Map<Text, Text>()
-  tapes["Monthly"] = desk.add_backup("Monthly", january(5), november_4)
-  for i, label in ["J4", "J3", "J2", "J1", "D31", "D30"] {
-    tapes[label] = desk.add_backup(label, january(4 - i), january(14 - i))
+  for (label, taken, erases) in [
+    ("Monthly", january(5), november_4),
+    ("J4", january(4), january(14)),
+    ("J3", january(3), january(13)),
+    ("J2", january(2), january(12)),
+    ("J1", january(1), january(11)),
+    ("D31", december(31), january(10)),
+    ("D30", december(30), january(9)),
+  ] {
+    desk.add_backup(label, taken, erases)
   }
 
-  Hunt { id: desk.ask("/home/ann/thesis", january(-1), january(7)), tapes, desk }
+  Hunt { id: desk.ask("/home/ann/thesis", december(30), january(7)), desk }
 }
 
-pub fn Hunt.tape(self, label: Str) -> Text { @tapes.get(label) else panic("no such backup") }
-
 pub fn Hunt.record(self, label: Str, outcome: Outcome) {
-  @desk.olga.send(@desk.trying(@id, @tape(label), outcome))
+  @desk.olga.send(@desk.trying(@id, @desk.tape(label), outcome))
 }
 
 pub fn Hunt.undo(self, label: Str, outcome: Outcome) {
-  @desk.olga.send(Server.tries.undo(@id, @tape(label), Seen.of(outcome)))
+  @desk.olga.send(Server.tries.undo(@id, @desk.tape(label), Seen.of(outcome)))
 }
+
+pub fn Hunt.erase(self, label: Str) { @desk.erase(@desk.tape(label)) }
 
 pub fn Hunt.turn_down(self, complaint: Complaint) {
   @desk.ann.send(Server.results.turn_down(@desk.seen(@id), complaint, "No."))
 }
+
+// ## The crate
+// These scenes are on January 9, 2027, when tapes A, B and C are due. Nobody has asked yet.
+
+pub fn fill_crate() -> Desk {
+  move_clock(24h * january(9))
+  desk = open_desk()
+  for (label, taken, erases) in [
+    ("Tape A", january(2), january(9)),
+    ("Tape B", january(1), january(8)),
+    ("Tape C", december(30), january(6)),
+    ("Tape D", january(3), january(10)),
+    ("Monthly", january(1), november_1),
+  ] {
+    desk.add_backup(label, taken, erases)
+  }
+
+  desk
+}
+
+// Has Ann ask for a folder whose candidates are Tape D, Tape A and Monthly.
+pub fn Desk.ask_of_crate(self) -> Text { @ask("/home/ann/thesis", december(31), january(5)) }

@@ -3,8 +3,8 @@ import tasks
 import test_tabs { BrowserTab, css }
 import server/scenarios { TestClient, checkpoint, move_clock, wait }
 import ./desk {
-  Desk, backup_details, column, day, january, mail_since, november_4, open_desk, open_due_dialog,
-  refusal, whole_history,
+  Desk, backup_details, column, day, december, fill_crate, january, mail_since, november_1,
+  open_due_dialog, refusal, whole_history,
 }
 import ./findings
 import ./main { play }
@@ -13,35 +13,8 @@ import ./reservations
 
 with scenarios
 
-// These scenes are on January 9, 2027, when tapes A, B and C are due. `tapes` has their ids.
-pub data Crate { desk: Desk, tapes: Map<Text, Text> }
-
-const november_1 = november_4 - 3
-
-pub fn fill_crate() -> Crate {
-  move_clock(24h * january(9))
-  desk = open_desk()
-  var tapes = Map<Text, Text>()
-  for (label, taken, erases) in [
-    ("Tape A", january(2), january(9)),
-    ("Tape B", january(1), january(8)),
-    ("Tape C", january(-1), january(6)),
-    ("Tape D", january(3), january(10)),
-    ("Monthly", january(1), november_1),
-  ] {
-    tapes[label] = desk.add_backup(label, taken, erases)
-  }
-
-  Crate { desk, tapes }
-}
-
-pub fn Crate.tape(self, label: Str) -> Text { @tapes.get(label) else panic("no such backup") }
-
-// Has Ann ask for a folder whose candidates are Tape D, Tape A and Monthly.
-pub fn Crate.ask(self) -> Text { @desk.ask("/home/ann/thesis", january(0), january(5)) }
-
-fn Crate.erased(self) -> List<Text> {
-  listed = @desk.olga.send(Server.backups.list(true)).backups
+fn Desk.erased(self) -> List<Text> {
+  listed = @olga.send(Server.backups.list(true)).backups
   listed.map(backup => Text(backup.facts.details.label)).sorted()
 }
 
@@ -52,7 +25,7 @@ fn marking(operator: TestClient) -> ExportCall<()> {
 
 test "backups that are due on one day go by label, as people would sort them" {
   play(() => {
-    desk = fill_crate().desk
+    desk = fill_crate()
     for label in ["tape 10", "Tape 9", "TAPE c2"] { desk.add_backup(label, january(1), january(8)) }
     expect desk.olga.send(Server.due.list()).labels
       == ["Tape C", "Tape 9", "tape 10", "Tape B", "TAPE c2", "Tape A"]
@@ -61,8 +34,8 @@ test "backups that are due on one day go by label, as people would sort them" {
 
 test "a request is told of each backup that it could have used, and isn't mailed while it has more" {
   play(() => {
-    crate = fill_crate()
-    (desk, id, since) = (copy crate.desk, crate.ask(), checkpoint())
+    desk = fill_crate()
+    (id, since) = (desk.ask_of_crate(), checkpoint())
     finding = Server.findings.for_request(id)
     expect desk.ann.send(finding).candidates.map(it => it.label) == ["Tape D", "Tape A", "Monthly"]
     desk.olga.send(marking(desk.olga))
@@ -76,23 +49,22 @@ test "a request is told of each backup that it could have used, and isn't mailed
 
 test "a researcher can't mark them erased, or ask which are due" {
   play(() => {
-    crate = fill_crate()
-    expect crate.desk.ann.send(marking(crate.desk.olga)) fails e and e.kind is :forbidden
-    expect crate.desk.ann.send(Server.due.list()) fails e and e.kind is :forbidden
-    expect crate.erased().is_empty()
+    desk = fill_crate()
+    expect desk.ann.send(marking(desk.olga)) fails e and e.kind is :forbidden
+    expect desk.ann.send(Server.due.list()) fails e and e.kind is :forbidden
+    expect desk.erased().is_empty()
   })
 }
 
 test "a request whose last two candidates go together is warned of, and gets one mail" {
   play(() => {
-    crate = fill_crate()
-    desk = crate.desk
+    desk = fill_crate()
     twin = desk.add_backup("Twin", january(2), january(9))
     (id, since) = (desk.ask("/home/ann/thesis", january(2), january(2)), checkpoint())
-    expect [twin, crate.tape("Tape A")].all(it => desk.backup(it).facts.warning.last_for.is_empty())
+    expect [twin, desk.tape("Tape A")].all(it => desk.backup(it).facts.warning.last_for.is_empty())
 
     // Tape C was already presumed gone, so its request has no mail. Nor has Olga's own.
-    hopeless = desk.ask("/home/ann/data", january(-1), january(-1))
+    hopeless = desk.ask("/home/ann/data", december(30), december(30))
     own = desk.olga.send(Server.requests.add(desk.request(id).details))
     expect desk.olga.send(Server.due.list()).facts.warning.last_for == [id, hopeless, own]
     desk.olga.send(marking(desk.olga))
@@ -104,17 +76,17 @@ test "a request whose last two candidates go together is warned of, and gets one
 test "a backup that another operator has reserved is left out, even for an admin" {
   is_admin = each(false, true)
   play(() => {
-    crate = fill_crate()
-    (desk, id) = (copy crate.desk, crate.ask())
+    desk = fill_crate()
+    id = desk.ask_of_crate()
     operator = if is_admin { copy desk.admin } else { copy desk.olga }
-    desk.omar.send(Server.reservations.reserve(id, crate.tape("Tape A")))
+    desk.omar.send(Server.reservations.reserve(id, desk.tape("Tape A")))
     operator.send(marking(operator))
-    expect crate.erased() == ["Tape B", "Tape C"]
+    expect desk.erased() == ["Tape B", "Tape C"]
     expect desk.request(id).summary.operators == ["omar"]
 
     // Its own operator can mark it, which ends the reservation.
     desk.omar.send(marking(desk.omar))
-    expect crate.erased() == ["Tape A", "Tape B", "Tape C"]
+    expect desk.erased() == ["Tape A", "Tape B", "Tape C"]
     expect desk.request(id).summary.operators.is_empty()
   })
 }
@@ -124,49 +96,49 @@ type Surprise = reserved | swapped | last_chance
 test "none is marked if the count or the warning would no longer be true" {
   surprise = each(Surprise.all)
   play(() => {
-    crate = fill_crate()
-    (desk, id) = (copy crate.desk, crate.ask())
+    desk = fill_crate()
+    id = desk.ask_of_crate()
     stale = marking(desk.olga)
     match surprise {
-      :reserved => desk.omar.send(Server.reservations.reserve(id, crate.tape("Tape A")))
+      :reserved => desk.omar.send(Server.reservations.reserve(id, desk.tape("Tape A")))
       :swapped => {
-        crate.desk.edit_backup(crate.tape("Tape A"), it => it.erases_on = day(january(10)))
-        crate.desk.edit_backup(crate.tape("Tape D"), it => it.erases_on = day(january(9)))
+        desk.edit_backup(desk.tape("Tape A"), it => it.erases_on = day(january(10)))
+        desk.edit_backup(desk.tape("Tape D"), it => it.erases_on = day(january(9)))
       }
       :last_chance => _ = desk.ask("/home/ann/data", january(2), january(2))
     }
 
-    expect refusal(desk.olga, stale) == has_changed and crate.erased().is_empty()
+    expect refusal(desk.olga, stale) == has_changed and desk.erased().is_empty()
   })
 }
 
 test "a change that leaves the same backups due, with the same warning, doesn't stop it" {
   play(() => {
-    crate = fill_crate()
-    call = marking(crate.desk.olga)
-    _ = crate.ask()
-    crate.desk.edit_backup(crate.tape("Tape A"), it => it.erases_on = day(january(5)))
-    crate.desk.edit_backup(crate.tape("Tape B"), it => it.location = "Safe 2")
-    crate.desk.add_backup("Tape E", january(9), january(10))
-    crate.desk.olga.send(call)
-    expect crate.erased() == ["Tape A", "Tape B", "Tape C"]
+    desk = fill_crate()
+    call = marking(desk.olga)
+    _ = desk.ask_of_crate()
+    desk.edit_backup(desk.tape("Tape A"), it => it.erases_on = day(january(5)))
+    desk.edit_backup(desk.tape("Tape B"), it => it.location = "Safe 2")
+    desk.add_backup("Tape E", january(9), january(10))
+    desk.olga.send(call)
+    expect desk.erased() == ["Tape A", "Tape B", "Tape C"]
   })
 }
 
 test "a backup that isn't due can't be slipped into the call" {
   play(() => {
-    crate = fill_crate()
-    var facts = crate.desk.olga.send(Server.due.list()).facts
-    facts.ids.push(crate.tape("Tape D"))
-    expect refusal(crate.desk.olga, Server.due.mark_erased(Seen.of(facts))) == has_changed
-    expect crate.erased().is_empty()
+    desk = fill_crate()
+    var facts = desk.olga.send(Server.due.list()).facts
+    facts.ids.push(desk.tape("Tape D"))
+    expect refusal(desk.olga, Server.due.mark_erased(Seen.of(facts))) == has_changed
+    expect desk.erased().is_empty()
   })
 }
 
 test "when two operators go ahead at once, one marks them all and the other is refused" {
   play(() => {
-    crate = fill_crate()
-    (desk, id) = (copy crate.desk, crate.ask())
+    desk = fill_crate()
+    id = desk.ask_of_crate()
     call = marking(desk.olga)
     answers = tasks.map([copy desk.olga, copy desk.omar], operator => refusal(operator, call))
     expect answers.sorted() == ["", has_changed]
@@ -189,7 +161,7 @@ const all_three: List<Text> = ["Mark 3 backups erased?", "Tape C", "Tape B", "Ta
 
 test "an operator cancels, then marks the due backups erased, and puts one back" with test_tabs {
   play(() => {
-    tab = open_due_tab(fill_crate().desk.olga)
+    tab = open_due_tab(fill_crate().olga)
     expect open_due_dialog(tab) == all_three
     tab.click("Cancel")
     tab.click("On the shelf")
@@ -220,14 +192,14 @@ test "a search doesn't narrow what's marked" with test_tabs {
   // Tape A was taken to leave one row.
   (search, found) = each(("Tape A", "Tape C, Tape B, Tape A"), ("Tape A 2027-01-02", "Tape A"))
   play(() => {
-    crate = fill_crate()
-    tab = open_due_tab(crate.desk.olga)
+    desk = fill_crate()
+    tab = open_due_tab(desk.olga)
     tab.type(css("input[type=search]"), search)
     wait(1s)
     expect column(tab, 1).join(", ") == found
     expect open_due_dialog(tab) == all_three
     tab.click("Mark them erased")
-    expect crate.erased() == ["Tape A", "Tape B", "Tape C"]
+    expect desk.erased() == ["Tape A", "Tape B", "Tape C"]
   })
 }
 
@@ -235,16 +207,16 @@ test "the dialog gives ten labels, and says how many more there are" with test_t
   (added, rest) =
     each((7, "Tape B, Tape A"), (8, "X08, Tape B, and 1 more"), (40, "X08, X09, and 33 more"))
   play(() => {
-    crate = fill_crate()
+    desk = fill_crate()
     labels = List.filled_by(added, i => Text("X{(i + 1).zero_pad(2)}"))
-    for label in reverse labels { crate.desk.add_backup(label, january(1), january(7)) }
+    for label in reverse labels { desk.add_backup(label, january(1), january(7)) }
 
-    tab = open_due_tab(crate.desk.olga)
+    tab = open_due_tab(desk.olga)
     lines = open_due_dialog(tab)
     expect lines[0] == "Mark {added + 3} backups erased?" and lines[1] == "Tape C"
     expect lines[2..].join(", ") == "X01, X02, X03, X04, X05, X06, X07, {rest}"
     tab.click("Mark them erased")
-    expect crate.erased().join(", ") == "Tape A, Tape B, Tape C, {labels.join(", ")}"
+    expect desk.erased().join(", ") == "Tape A, Tape B, Tape C, {labels.join(", ")}"
     tab.click("On the shelf")
     expect column(tab, 1) == ["Tape D", "Monthly"]
   })
@@ -263,16 +235,14 @@ test "an operator has to look again if a backup has joined or left the tab" with
   // The page may or may not have heard of the change.
   (change, delay) = (each(Change.all), each(0s, 5s))
   play(() => {
-    crate = fill_crate()
-    desk = crate.desk
+    desk = fill_crate()
     move_clock(14h + 50m)
     tab = open_due_tab(desk.olga)
     expect open_due_dialog(tab) == all_three
     match change {
-      :postponed =>
-        crate.desk.edit_backup(crate.tape("Tape A"), it => it.erases_on = day(january(20)))
+      :postponed => desk.edit_backup(desk.tape("Tape A"), it => it.erases_on = day(january(20)))
       :erased =>
-        desk.omar.send(Server.backups.mark_erased(Seen.of(desk.backup(crate.tape("Tape C")).facts)))
+        desk.omar.send(Server.backups.mark_erased(Seen.of(desk.backup(desk.tape("Tape C")).facts)))
       :listed => _ = desk.omar.send(
         Server.backups.add(backup_details("Late", desk.home, january(1), january(8)))
       )
@@ -282,7 +252,7 @@ test "an operator has to look again if a backup has joined or left the tab" with
     wait(delay)
     tab.click("Mark them erased")
     expect tab.screen().contains(has_changed)
-    expect crate.erased() == (if change is :erased { ["Tape C"] } else { [] })
+    expect desk.erased() == (if change is :erased { ["Tape C"] } else { [] })
 
     expect open_due_dialog(tab).join(", ") == change.next_dialog
     tab.click("Mark them erased")
@@ -292,7 +262,7 @@ test "an operator has to look again if a backup has joined or left the tab" with
 
 test "an operator is refused in words if the tab has emptied behind the dialog" with test_tabs {
   play(() => {
-    desk = fill_crate().desk
+    desk = fill_crate()
     tab = open_due_tab(desk.olga)
     expect open_due_dialog(tab) == all_three
     desk.omar.send(marking(desk.omar))
@@ -306,17 +276,16 @@ const left_out = "Left out, because another operator has reserved it:"
 
 test "the dialog names what's left out, and warns of what the rest would cost" with test_tabs {
   play(() => {
-    crate = fill_crate()
-    desk = crate.desk
-    desk.add_backup("Twin", january(-1), january(9))
-    desk.add_backup("Spare", january(0), january(9))
-    id = desk.ask("/home/ann/thesis", january(-1), january(0))
+    desk = fill_crate()
+    desk.add_backup("Twin", december(30), january(9))
+    desk.add_backup("Spare", december(31), january(9))
+    id = desk.ask("/home/ann/thesis", december(30), december(31))
     desk.ask("/home/ann/data", january(2), january(2))
 
     // Omar reserves Tape C while it's still a candidate, and so holds it past its erase date.
-    crate.desk.edit_backup(crate.tape("Tape C"), it => it.erases_on = day(january(9)))
-    desk.omar.send(Server.reservations.reserve(id, crate.tape("Tape C")))
-    crate.desk.edit_backup(crate.tape("Tape C"), it => it.erases_on = day(january(6)))
+    desk.edit_backup(desk.tape("Tape C"), it => it.erases_on = day(january(9)))
+    desk.omar.send(Server.reservations.reserve(id, desk.tape("Tape C")))
+    desk.edit_backup(desk.tape("Tape C"), it => it.erases_on = day(january(6)))
 
     tab = open_due_tab(desk.olga)
     expect open_due_dialog(tab) == [
@@ -339,10 +308,9 @@ test "the dialog names what's left out, and warns of what the rest would cost" w
 
 test "the dialog warns of a likely last chance that the due backups hold together" with test_tabs {
   play(() => {
-    crate = fill_crate()
-    desk = crate.desk
-    for label in ["Twin 1", "Twin 2"] { desk.add_backup(label, january(0), january(9)) }
-    desk.olga.send(desk.trying(crate.ask(), crate.tape("Monthly"), :missing))
+    desk = fill_crate()
+    for label in ["Twin 1", "Twin 2"] { desk.add_backup(label, december(31), january(9)) }
+    desk.olga.send(desk.trying(desk.ask_of_crate(), desk.tape("Monthly"), :missing))
     expect open_due_dialog(open_due_tab(desk.olga)).last()
       == "The likely last chance of 1 open request would end or come earlier."
   })

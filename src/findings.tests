@@ -2,8 +2,7 @@ import calls
 import test_tabs { BrowserTab, css }
 import server/scenarios { TestClient, wait }
 import ./backups
-import ./desk { Hunt, backup_details, day, january, open_desk, start_hunt }
-import ./due { fill_crate }
+import ./desk { Hunt, backup_details, day, december, fill_crate, january, open_desk, start_hunt }
 import ./main { play }
 import ./results
 import ./rows { BackupDetails, Complaint }
@@ -109,8 +108,8 @@ test "nothing is next while a copy is waiting for an answer" {
 test "a reservation for another request doesn't change what's next" {
   play(() => {
     hunt = start_hunt()
-    other = hunt.desk.ask("/home/ann/data", january(-1), january(7))
-    hunt.desk.omar.send(Server.reservations.reserve(other, hunt.tape("J2")))
+    other = hunt.desk.ask("/home/ann/data", december(30), january(7))
+    hunt.desk.omar.send(Server.reservations.reserve(other, hunt.desk.tape("J2")))
     expect next(hunt) == "J2"
   })
 }
@@ -121,9 +120,9 @@ test "each operator is shown a next try that's free for them, and a researcher n
     with test_tabs {
   play(() => {
     hunt = start_hunt()
-    Hunt { desk, id, .. } = hunt
+    Hunt { desk, id } = hunt
     hunt.record("J2", :missing)
-    desk.olga.send(Server.reservations.reserve(id, hunt.tape("D31")))
+    desk.olga.send(Server.reservations.reserve(id, desk.tape("D31")))
     marked = css(".candidates li:has(.try-next) .label")
     expect desk.olga.open_tab("/requests/{id}").texts(marked) == ["D31"]
     omars = desk.omar.open_tab("/requests/{id}")
@@ -183,9 +182,9 @@ test "a request that reaches back to the first day of the calendar can be shown"
 test "a good copy's pin changes if it's turned down, and not if it's confirmed" with test_tabs {
   complaint = each(Complaint.all)
   play(() => {
-    crate = fill_crate()
-    (desk, id) = (copy crate.desk, crate.ask())
-    desk.olga.send(desk.trying(id, crate.tape("Tape A"), :good))
+    desk = fill_crate()
+    id = desk.ask_of_crate()
+    desk.olga.send(desk.trying(id, desk.tape("Tape A"), :good))
     tab = desk.ann.open_tab("/requests/{id}")
     expect looks_of_a_and_d(tab) == ("good", "candidate")
     expect tab.texts(css("figcaption span:has(.good)")) == ["Good"]
@@ -198,7 +197,7 @@ test "a good copy's pin changes if it's turned down, and not if it's confirmed" 
     expect tab.attribute(css(".track .turned-down"), "aria-label")
       == "Tape A, taken Jan 2, 2027. Turned down"
 
-    desk.olga.send(desk.trying(id, crate.tape("Tape D"), :good))
+    desk.olga.send(desk.trying(id, desk.tape("Tape D"), :good))
     tab.reload()
     expect looks_of_a_and_d(tab) == ("turned-down", "good")
     tab.click("Yes, that's my folder")

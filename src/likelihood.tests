@@ -78,7 +78,7 @@ test "a try counts once its backup is erased, but not against its own day or ano
     bos = desk.bo.send(Server.requests.add(desk.request(hunt.id).details))
     hunt.record("J2", if is_stale { :good } else { :missing })
     if is_stale { hunt.turn_down(:lacks_latest_work) }
-    desk.erase(hunt.tape("J2"))
+    desk.erase(desk.tape("J2"))
     desk.add_backup("Twin", january(2), february_1)
     expect unlikely(hunt) == (if is_stale { before_j2 } else { after_j2 })
     expect desk.bo.send(Server.findings.for_request(bos)).candidates
@@ -91,7 +91,7 @@ test "a try counts only while its request has the path and the storage area that
   play(() => {
     hunt = start_hunt()
     (desk, first) = (copy hunt.desk, hunt.desk.request(hunt.id).details)
-    desk.edit_backup(hunt.tape("J4"), it => it.area_ids = [desk.home, desk.projects])
+    desk.edit_backup(desk.tape("J4"), it => it.area_ids = [desk.home, desk.projects])
     hunt.record("J2", :missing)
     for elsewhere in [
       RequestDetails { ..first, folder: "/home/ann/book" },
@@ -111,7 +111,7 @@ test "a try goes by the request's and the backups' dates as they now stand" {
     hunt.record("J2", :missing)
     hunt.desk.correct(hunt.id, it => it.last_changed = day(january(2)))
     expect unlikely(hunt).is_empty()
-    hunt.desk.edit_backup(hunt.tape("J2"), it => it.taken_on = day(january(4)))
+    hunt.desk.edit_backup(hunt.desk.tape("J2"), it => it.taken_on = day(january(4)))
     expect unlikely(hunt) == ["Monthly by J2"]
   })
 }

@@ -4,7 +4,7 @@ import test_tabs { BrowserTab, css }
 import server/scenarios { becomes_true, checkpoint, move_clock, wait }
 import ./backups
 import ./desk {
-  Hunt, Thesis, column, day, february_1, january, lose_thesis, november_4, open_desk,
+  Hunt, Thesis, column, day, december, february_1, january, lose_thesis, november_4, open_desk,
   open_due_dialog, refusal, start_hunt,
 }
 import ./main { play }
@@ -262,7 +262,7 @@ test "a request whose two chances rest on one backup is in both warnings" with t
     hunt = start_hunt()
     hunt.record("J2", :good)
     hunt.turn_down(:lacks_latest_work)
-    hunt.desk.ask("/home/ann/data", january(-1), january(7))
+    hunt.desk.ask("/home/ann/data", december(30), january(7))
     expect warning(hunt.desk.omar.open_tab("/backups"), "Monthly", :erasing)
       == "This brings the last chance forward for 2 open requests, the earliest to Jan 14. {of_likely}"
   })
@@ -275,12 +275,12 @@ test "an operator who wasn't warned of a likely last chance has to look again" w
     hunt.record("J2", :missing)
     tab = hunt.desk.omar.open_tab("/backups")
     expect open_warning(tab, "D31", way) == harmless
-    hunt.desk.erase(hunt.tape("J1"))
+    hunt.erase("J1")
     wait(delay)
     tab.click(way.accept)
     wait(5s)
     expect tab.screen().contains("changed")
-      and not hunt.desk.backup(hunt.tape("D31")).facts.is_erased
+      and not hunt.desk.backup(hunt.desk.tape("D31")).facts.is_erased
     expect open_warning(tab, "D31", way) == of_likely
   })
 }
@@ -290,9 +290,9 @@ test "when two operators erase the last two likely candidates at once, the secon
     hunt = start_hunt()
     desk = hunt.desk
     hunt.record("D31", :missing)
-    twin = desk.add_backup("Twin", january(-1), january(9))
+    twin = desk.add_backup("Twin", december(30), january(9))
     erasures = [
-      (copy desk.olga, desk.backup(hunt.tape("D30")).facts),
+      (copy desk.olga, desk.backup(desk.tape("D30")).facts),
       (copy desk.omar, desk.backup(twin).facts),
     ]
     answers = tasks.map(erasures, ((operator, facts)) => {
@@ -341,7 +341,7 @@ test "overdue backups that would be likely are pointed out, until one is saved" 
         == ["J1", "D31", "D30"]
     }
 
-    hunt.desk.edit_backup(hunt.tape("J1"), it => it.erases_on = day(january(20)))
+    hunt.desk.edit_backup(hunt.desk.tape("J1"), it => it.erases_on = day(january(20)))
     expect shelf_advice(hunt) == ["In the queue"]
     expect open_due_dialog(hunt.desk.olga.open_tab(due_tab))
       == ["Mark 3 backups erased?", "D30", "D31", "J2"]

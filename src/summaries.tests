@@ -26,7 +26,7 @@ test "the likely last chance comes forward with each try, and the last chance st
     expect likely_last_chance(hunt) == day(january(9))
 
     hunt.undo("D31", :spoiled)
-    hunt.desk.erase(hunt.tape("J2"))
+    hunt.erase("J2")
     hunt.desk.add_backup("Twin", january(2), february_1)
     expect likely_last_chance(hunt) == day(february_1)
   })
@@ -61,7 +61,7 @@ test "both chances are shown just when the likely one is earlier" with test_tabs
 test "a request with only unlikely backups says so, and can still be recovered" with test_tabs {
   play(() => {
     (hunt, since) = (start_hunt(), checkpoint())
-    Hunt { desk, id, .. } = hunt
+    Hunt { desk, id } = hunt
     hunt.record("D31", :missing)
     hunt.record("D30", :unreadable)
     words = "Only unlikely backups are left"
@@ -110,7 +110,7 @@ test "the queue opens in its usual order, and can be sorted by likely last chanc
     expect by_likely_chance(hunt).texts(css(".row-link")) == ["thesis", "survey"]
 
     if is_reserved {
-      hunt.desk.olga.send(Server.reservations.reserve(hunt.id, hunt.tape("J1")))
+      hunt.desk.olga.send(Server.reservations.reserve(hunt.id, hunt.desk.tape("J1")))
     }
 
     scenarios.move_clock(4 * 24h)
@@ -134,7 +134,7 @@ test "requests with the same likely last chance, or none, keep their usual order
     hunt.record("J2", :missing)
     desk.ask("/home/ann/empty", january(6), january(7))
     doubtful = desk.ask("/home/ann/unlikely", january(3), january(7))
-    desk.olga.send(desk.trying(doubtful, hunt.tape("J4"), :missing))
+    desk.olga.send(desk.trying(doubtful, desk.tape("J4"), :missing))
     desk.ask("/home/ann/tied", january(1), january(1))
     desk.ask("/home/ann/later", january(3), january(3))
 
