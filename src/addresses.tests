@@ -1,12 +1,69 @@
+// How an operator is shown who is asking.
 import test_tabs { css }
 import server/scenarios { Checkpoint, anonymous, as_user, becomes_true, checkpoint, wait }
-import ./account
-import ./desk { column, open_desk, request_details }
+import ./account { joined_as }
+import ./desk { column, open_desk, refusal, request_details }
 import ./history
 import ./main { play }
+import ./people
 import ./requests
+import ./results
 
 with scenarios, test_tabs
+
+test "an operator tells two researchers of one name apart by their addresses" {
+  play(() => {
+    desk = open_desk()
+    details = request_details("/home/ann/thesis", desk.home, -9, -3)
+    emails: List<Text> = ["ann@example.com", "stranger@example.net"]
+    anns = [copy desk.ann, joined_as("ann", emails[1])]
+    ids = anns.map(ann => ann.send(Server.requests.add(details)))
+    for i, id in ids {
+      desk.olga.send(Server.history.say(id, "We'll look."))
+      for operator in [copy desk.olga, copy desk.admin] {
+        expect operator.open_tab("/requests/{id}").texts(css(".facts dd"))[..2]
+          == ["ann", emails[i]]
+      }
+
+      expect not anns[i].open_tab("/requests/{id}").screen().contains("@")
+      expect anns[i].send(Server.requests.researcher_email(id)) is none
+      expect refusal(anns[1 - i], Server.requests.researcher_email(id))
+        == "There's no such request, or it isn't yours."
+    }
+  })
+}
+
+test "the address stays when the request has ended and the account is disabled" {
+  play(() => {
+    desk = open_desk()
+    id = desk.ask("/home/ann/thesis", -9, -3)
+    desk.olga.send(Server.results.close(desk.seen(id), "That isn't yours."))
+    ann = desk.olga.send(Server.people.list()).filter(it => it.name == "ann")[0]
+    desk.olga.send(Server.people.set_disabled(ann.id, true))
+    tab = desk.olga.open_tab("/requests/{id}")
+    expect tab.texts(css(".facts dd"))[..2] == ["ann", "ann@example.com"]
+  })
+}
+
+// ## Look-alikes
+
+test "an address with a look-alike letter is shown as its mail is sent" {
+  (typed, mailbox) = each(
+    ("ann@ex\u{430}mple.com", "ann@xn--exmple-4nf.com"),
+    ("jo@münchen.example", "jo@xn--mnchen-3ya.example"),
+  )
+
+  play(() => {
+    desk = open_desk()
+    details = request_details("/home/ann/thesis", desk.home, -9, -3)
+    anns = [copy desk.ann, joined_as("ann", typed, mailbox: mailbox)]
+    ids = anns.map(ann => ann.send(Server.requests.add(details)))
+    expect ids.map(id => desk.olga.open_tab("/requests/{id}").texts(css(".email dd"))[0])
+      == ["ann@example.com", Text(mailbox)]
+    expect column(desk.olga.open_tab("/people"), 2)[1..3] == ["ann@example.com", Text(mailbox)]
+    anonymous().send(Server.account.sign_in(typed, "a-password"))
+  })
+}
 
 // Returns the address that the newest mail was sent to, and that mail's first line.
 fn newest_mail(since: Checkpoint) -> (Text, Text) {

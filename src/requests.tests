@@ -1,8 +1,8 @@
 import calls
 import test_tabs { css }
 import server/scenarios { anonymous, becomes_true, wait }
-import ./account { joined_as }
-import ./desk { backup_details, column, day, open_desk, refusal, request_details }
+import ./account
+import ./desk { backup_details, day, open_desk, refusal, request_details }
 import ./main { play }
 import ./backups
 import ./history
@@ -151,59 +151,5 @@ test "a request whose reply is lost is only filed once" with test_tabs {
     tab.click("Send the request")
     expect becomes_true(1m, () => tab.is_visible("No candidates"))
     expect desk.ann.send(Server.requests.mine(1)).requests.size == 1
-  })
-}
-
-// ## Who is asking
-
-test "an operator tells two researchers of one name apart by their addresses" with test_tabs {
-  play(() => {
-    desk = open_desk()
-    details = request_details("/home/ann/thesis", desk.home, -9, -3)
-    emails: List<Text> = ["ann@example.com", "stranger@example.net"]
-    anns = [copy desk.ann, joined_as("ann", emails[1])]
-    ids = anns.map(ann => ann.send(Server.requests.add(details)))
-    for i, id in ids {
-      desk.olga.send(Server.history.say(id, "We'll look."))
-      for operator in [copy desk.olga, copy desk.admin] {
-        expect operator.open_tab("/requests/{id}").texts(css(".facts dd"))[..2]
-          == ["ann", emails[i]]
-      }
-
-      expect not anns[i].open_tab("/requests/{id}").screen().contains("@")
-      expect anns[i].send(Server.requests.researcher_email(id)) is none
-      expect refusal(anns[1 - i], Server.requests.researcher_email(id))
-        == "There's no such request, or it isn't yours."
-    }
-  })
-}
-
-test "the address stays when the request has ended and the account is disabled" with test_tabs {
-  play(() => {
-    desk = open_desk()
-    id = desk.ask("/home/ann/thesis", -9, -3)
-    desk.olga.send(Server.results.close(desk.seen(id), "That isn't yours."))
-    ann = desk.olga.send(Server.people.list()).filter(it => it.name == "ann")[0]
-    desk.olga.send(Server.people.set_disabled(ann.id, true))
-    tab = desk.olga.open_tab("/requests/{id}")
-    expect tab.texts(css(".facts dd"))[..2] == ["ann", "ann@example.com"]
-  })
-}
-
-test "an address with a look-alike letter is shown as its mail is sent" with test_tabs {
-  (typed, mailbox) = each(
-    ("ann@ex\u{430}mple.com", "ann@xn--exmple-4nf.com"),
-    ("jo@münchen.example", "jo@xn--mnchen-3ya.example"),
-  )
-
-  play(() => {
-    desk = open_desk()
-    details = request_details("/home/ann/thesis", desk.home, -9, -3)
-    anns = [copy desk.ann, joined_as("ann", typed, mailbox: mailbox)]
-    ids = anns.map(ann => ann.send(Server.requests.add(details)))
-    expect ids.map(id => desk.olga.open_tab("/requests/{id}").texts(css(".email dd"))[0])
-      == ["ann@example.com", Text(mailbox)]
-    expect column(desk.olga.open_tab("/people"), 2)[1..3] == ["ann@example.com", Text(mailbox)]
-    anonymous().send(Server.account.sign_in(typed, "a-password"))
   })
 }
