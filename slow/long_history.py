@@ -5,18 +5,7 @@ holds a whole history. The admin writes it all, since they have no quota. A rese
 some months.
 
 It can take over a minute, so the gate doesn't run it. Run `stet build && slow/long_history.py`."""
-import os
-import pathlib
-import sys
-import tempfile
-
-PROJECT = pathlib.Path(__file__).resolve().parent.parent
-sys.dont_write_bytecode = True
-sys.path.insert(0, str(PROJECT / "test"))
-
-from built_server import call, day, running, timed
-
-EMOJI = "\N{CARD INDEX DIVIDERS}"
+from by_hand import EMOJI, call, day, running, timed
 
 
 def open_page(id):
@@ -74,11 +63,6 @@ def use_every_route(id, details):
     decide("accept_loss", id)
     assert open_page(id)["summary"]["stage"] == "lost"
 
-
-os.environ.setdefault("PROGRAM", str(PROJECT / "tmp/main"))
-os.environ.setdefault("PORT", "8089")
-scratch = tempfile.TemporaryDirectory()
-os.chdir(scratch.name)
 
 with running():
     area = call("areas/add", details={"name": "Home", "root": "/home"})

@@ -4,19 +4,9 @@ opens, searches and sorts Ended, and goes through every page of it and of the as
 admin asks for them all, since they have no quota. A researcher would need four months.
 
 It can take over a minute, so the gate doesn't run it. Run `stet build && slow/many_ended.py`."""
-import os
-import pathlib
-import sys
-import tempfile
-
-PROJECT = pathlib.Path(__file__).resolve().parent.parent
-sys.dont_write_bytecode = True
-sys.path.insert(0, str(PROJECT / "test"))
-
-from built_server import call, day, join, running, timed
+from by_hand import EMOJI, call, day, join, running, timed
 
 COUNT = 18_000
-EMOJI = "\N{CARD INDEX DIVIDERS}"
 
 
 def close(id):
@@ -28,11 +18,6 @@ def ended(send=timed, **query):
     query = {"search": "", "filter": "", "sort": "", "page": 1, "page_size": 25} | query
     return [row["id"] for row in send("ended/list", query=query)["rows"]]
 
-
-os.environ.setdefault("PROGRAM", str(PROJECT / "tmp/main"))
-os.environ.setdefault("PORT", "8089")
-scratch = tempfile.TemporaryDirectory()
-os.chdir(scratch.name)
 
 with running():
     area = call("areas/add", details={"name": "Home", "root": "/home"})
