@@ -47,10 +47,11 @@ test "the address stays when the request has ended and the account is disabled" 
 
 // ## Look-alikes
 
-test "an address with a look-alike letter is shown as its mail is sent" {
-  (typed, mailbox) = each(
-    ("ann@ex\u{430}mple.com", "ann@xn--exmple-4nf.com"),
-    ("jo@münchen.example", "jo@xn--mnchen-3ya.example"),
+test "an address with a look-alike letter is shown as its mail is sent, or else by its number" {
+  (typed, mailbox, shown) = each(
+    ("ann@ex\u{430}mple.com", "ann@xn--exmple-4nf.com", "ann@xn--exmple-4nf.com"),
+    ("jo@münchen.example", "jo@xn--mnchen-3ya.example", "jo@xn--mnchen-3ya.example"),
+    ("zoë@example.com", "zoë@example.com", `zo\x{EB}@example.com`),
   )
 
   play(() => {
@@ -59,8 +60,8 @@ test "an address with a look-alike letter is shown as its mail is sent" {
     anns = [copy desk.ann, joined_as("ann", typed, mailbox: mailbox)]
     ids = anns.map(ann => ann.send(Server.requests.add(details)))
     expect ids.map(id => desk.olga.open_tab("/requests/{id}").texts(css(".email dd"))[0])
-      == ["ann@example.com", Text(mailbox)]
-    expect column(desk.olga.open_tab("/people"), 2)[1..3] == ["ann@example.com", Text(mailbox)]
+      == ["ann@example.com", Text(shown)]
+    expect column(desk.olga.open_tab("/people"), 2)[1..3] == ["ann@example.com", Text(shown)]
     anonymous().send(Server.account.sign_in(typed, "a-password"))
   })
 }

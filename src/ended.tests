@@ -1,13 +1,14 @@
-import calls { Seen }
+import calls { Edit, Seen }
 import random
 import test_tabs { BrowserTab, css }
 import extra/data_table { Query }
 import server/scenarios { move_clock, wait }
+import ./areas
 import ./desk { Desk, Hunt, column, january, open_desk, request_details, start_hunt }
 import ./main { play, play_with_memory }
 import ./requests
 import ./results
-import ./rows { RequestDetails }
+import ./rows { AreaDetails, RequestDetails }
 import ./summaries { Situation }
 
 with scenarios, test_tabs
@@ -214,6 +215,32 @@ test "Ended's search and filters cover every ended request, and all that its row
     tick(tab, "Filter by Result", "Closed")
     tab.type("Search", "ann")
     expect_rows(tab, ended.filter(it => it.area == "Home" and it.who == "ann"))
+  })
+}
+
+test "Ended filters by an area whose name has punctuation, and follows it when it's renamed" {
+  play(() => {
+    Hunt { desk, id } = start_hunt()
+    lab = AreaDetails { name: "Lab, group: A", root: "" }
+    lab_id = desk.olga.send(Server.areas.add(lab))
+    details = request_details("/lab/data", lab_id, january(1), january(7))
+    for it in [desk.bo.send(Server.requests.add(details)), id] {
+      desk.olga.send(Server.results.close(desk.seen(it), "It's turned up."))
+    }
+
+    tab = desk.olga.open_tab("/ended")
+    expect column(tab, 1) == ["data bo", "thesis ann"]
+    tick(tab, "Filter by Area", lab.name)
+    wait(1s)
+    expect column(tab, 1) == ["data bo"]
+
+    renaming = Edit.of(lab, AreaDetails { ..lab, name: "Physics" })
+    _ = desk.olga.send(Server.areas.update(lab_id, renaming))
+    tab.reload()
+    expect column(tab, 2) == ["Physics", "Home"]
+    tab.type("Search", "physics")
+    wait(1s)
+    expect column(tab, 1) == ["data bo"]
   })
 }
 

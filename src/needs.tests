@@ -4,10 +4,11 @@ import test_tabs { BrowserTab, css }
 import server/scenarios { becomes_true, checkpoint, move_clock, wait }
 import ./backups
 import ./desk {
-  Hunt, Thesis, column, day, december, february_1, january, lose_thesis, november_4, open_desk,
-  open_due_dialog, refusal, start_hunt,
+  Hunt, Thesis, column, day, december, february_1, january, lose_thesis, mail_since, november_4,
+  open_desk, open_due_dialog, refusal, request_details, start_hunt, whole_history,
 }
 import ./main { play }
+import ./requests
 
 with scenarios
 
@@ -115,12 +116,14 @@ table Way  | choice: Str            | accept: Str {
   removing | "Remove from the list" | "Remove it"
 }
 
-// Opens the dialog, and returns what it says after its first sentence, which is about the backup.
+// Opens the dialog, and returns what it says, apart from any first sentence about the backup
+// itself.
 fn open_warning(tab: BrowserTab, label: Str, way: Way) -> Text {
   tab.click("Actions for {label}")
   tab.click(way.choice)
   words = copy tab.texts(css("dialog p"))[0]
-  Text(words.cut_text(". ").1 else words)
+  is_about_backup = words.starts_with("It isn't due") or words.starts_with("This is for a backup")
+  if is_about_backup and words.cut_text(". ").1 is some(rest) { Text(rest) } else { words }
 }
 
 fn warning(tab: BrowserTab, label: Str, way: Way) -> Text {
@@ -314,7 +317,7 @@ fn hunt_until(number: Int) -> Hunt {
   hunt
 }
 
-// Returns the stage in the request's row of the queue, and the first sentence of any alert.
+// Returns the stage in each row of the queue, and the first sentence of any alert on Ann's request.
 fn shelf_advice(hunt: Hunt) -> List<Text> {
   tab = hunt.desk.olga.open_tab("/queue")
   stage = column(tab, 3)
@@ -394,5 +397,79 @@ test "a request with no candidate is still told of every overdue backup" with te
     ]
     expect warning(hunt.desk.olga.open_tab("/backups"), "J1", :erasing)
       == "It's the last chance for 1 open request."
+  })
+}
+
+// ## One backup, and all that are due
+
+const last_for_one = "the last chance for 1 open request."
+
+fn Hunt.bo_asks(self, changed: Int, noticed: Int) -> ignorable Text {
+  @desk.bo.send(Server.requests.add(request_details("/home/bo/data", @desk.home, changed, noticed)))
+}
+
+test "one backup has the same warning whether it's erased, removed or the only one due"
+    with test_tabs {
+  play(() => {
+    hunt = start_hunt()
+    hunt.bo_asks(december(30), december(30))
+    hunt.record("D31", :missing)
+    move_clock(24h)
+    (tab, words) = (hunt.desk.olga.open_tab(due_tab), "It's {last_for_one} {of_likely}")
+    for way in Way.all { expect warning(tab, "D30", way) == words }
+    expect open_due_dialog(tab) == ["Mark 1 backup erased?", "D30", words]
+  })
+}
+
+test "a request with only overdue backups is in the warning of each, and once in that of all"
+    with test_tabs {
+  play(() => {
+    hunt = start_hunt()
+    (id, since) = (hunt.bo_asks(december(30), december(31)), checkpoint())
+    move_clock(3 * 24h)
+    tab = hunt.desk.olga.open_tab(due_tab)
+    expect column(tab, 1) == ["D30", "D31", "J1"]
+    expect column(tab, 5) == ["thesis data Last chance", "thesis data Last chance", "thesis"]
+    for label in ["D30", "D31"] {
+      expect warning(tab, label, :erasing) == "It's {last_for_one}"
+    }
+
+    expect open_due_dialog(tab)
+      == ["Mark 3 backups erased?", "D30", "D31", "J1", "They're {last_for_one}"]
+
+    tab.click("Mark them erased")
+    expect whole_history(hunt.desk.bo, id).map(event => event.what)
+      == [:asked, :erased("D30"), :erased("D31")]
+    tab.click("Queue")
+    expect column(tab, 3) == ["In the queue", "No candidates"]
+    expect mail_since(since).is_empty()
+  })
+}
+
+test "an overdue backup is everyone's candidate while it's reserved, and then worth a look"
+    with test_tabs {
+  play(() => {
+    hunt = start_hunt()
+    desk = hunt.desk
+    (id, tape) = (hunt.bo_asks(january(1), january(1)), desk.tape("J1"))
+    desk.omar.send(Server.reservations.reserve(id, tape))
+    hunt.record("J2", :missing)
+    move_clock(4 * 24h)
+    expect desk.request(hunt.id).summary.likely_last_chance == day(january(11))
+    expect shelf_advice(hunt) == ["Being tried by omar", "In the queue"]
+    expect open_due_dialog(desk.olga.open_tab(due_tab)) == [
+      "Mark 3 backups erased?",
+      "D30",
+      "D31",
+      "J2",
+      "Left out, because another operator has reserved it:",
+      "J1",
+    ]
+
+    desk.omar.send(Server.reservations.release(id, tape, Seen.of(some("omar"))))
+    expect shelf_advice(hunt)
+      == ["In the queue Check the shelf", "No candidates Check the shelf", three_to_look_for]
+    expect open_due_dialog(desk.olga.open_tab(due_tab))
+      == ["Mark 4 backups erased?", "D30", "D31", "J1", "J2", "They're {last_for_one} {of_likely}"]
   })
 }
