@@ -21,53 +21,53 @@ pub fn read<T>(user: User, stored: Private<T>) -> read T? {
   stored.read(private_rows.read_as(stored.owner))
 }
 
-// A request that the user may see, with its id and its researcher's.
-pub data Ticket { id: Text, researcher_id: Text, request: Request }
+// A request that the user may see: its row, with its id and its researcher's.
+pub data VisibleRequest { id: Text, researcher_id: Text, row: Request }
 
-pub spec fn Ticket.is_saved_in(self, db: State) -> Bool {
-  db.requests.row(@id)?.owner == @researcher_id and brief.request(db, @id) == @request
+pub spec fn VisibleRequest.is_saved_in(self, db: State) -> Bool {
+  db.requests.row(@id)?.owner == @researcher_id and brief.request(db, @id) == @row
 }
 
-pub fn Ticket.save(self, edit db: State) {
+pub fn VisibleRequest.save(self, edit db: State) {
   claim db.requests.differs_only_at(old db.requests, @id)
-  claim db.requests.row(@id)?.owner == @researcher_id and brief.request(db, @id) == @request
+  claim db.requests.row(@id)?.owner == @researcher_id and brief.request(db, @id) == @row
 
-  db.requests.put(@id, Private(@researcher_id, @request))
+  db.requests.put(@id, Private(@researcher_id, @row))
 }
 
 // Returns where the request says to look. Two of these can be compared without opening either.
-pub fn Ticket.place(self) -> Private<Place> {
+pub fn VisibleRequest.place(self) -> Private<Place> {
   Private(@researcher_id, Place {
-    folder: @request.details.folder,
-    area_id: @request.details.area_id,
+    folder: @row.details.folder,
+    area_id: @row.details.area_id,
   })
 }
 
 // Someone else's request gets the same answer as one that doesn't exist.
-pub fn ticket(db: State, user: User, id: Str) -> Ticket {
+pub fn request(db: State, user: User, id: Str) -> VisibleRequest {
   claim succeeds == brief.may_see(db, user, id)
   claim if succeeds {
     result.id == id
       and db.requests.row(id)?.owner == result.researcher_id
-      and brief.request(db, id) == result.request
+      and brief.request(db, id) == result.row
   }
 
-  if db.requests.get(id) is some(stored) and read(user, stored) is some(request) {
-    return Ticket { id, researcher_id: stored.owner, request }
+  if db.requests.get(id) is some(stored) and read(user, stored) is some(row) {
+    return VisibleRequest { id, researcher_id: stored.owner, row }
   }
 
   fail calls.not_found("There's no such request, or it isn't yours.")
 }
 
 // Returns the user's own open requests, oldest first.
-pub fn own_open_tickets(db: State, user: User) -> List<Ticket> {
+pub fn own_open_requests(db: State, user: User) -> List<VisibleRequest> {
   claim succeeds and are_saved(db, result)
   claim succeeds and every id: Text {
     result.any(it => it.id == id)
       == (db.requests.row(id)?.owner == user.id and brief.is_open(db, id))
   }
 
-  db.requests.all_with_key(it => it.open_for, user.id).keys().map(id => ticket(db, user, id))
+  db.requests.all_with_key(it => it.open_for, user.id).keys().map(id => request(db, user, id))
 }
 
 // Returns the ids of the newest `count` of the user's own ended requests, newest first.
@@ -88,39 +88,39 @@ pub fn own_ended_ids(db: State, user: User, count: u32) -> List<Text> {
 }
 
 // Returns everyone's open requests.
-pub fn all_tickets(db: State, operator: User) -> List<Ticket> {
+pub fn all_open_requests(db: State, operator: User) -> List<VisibleRequest> {
   claim if operator.role >= 1 { succeeds }
   claim if succeeds { are_saved(db, result) }
   claim if succeeds {
     every id: Text { result.any(it => it.id == id) == brief.is_open(db, id) }
   }
 
-  db.requests.all_with_key(it => it.is_open, true).keys().map(id => ticket(db, operator, id))
+  db.requests.all_with_key(it => it.is_open, true).keys().map(id => request(db, operator, id))
 }
 
-spec fn are_saved(db: State, tickets: [Ticket]) -> Bool {
-  tickets.all_distinct(it => it.id) and every it in tickets { it.is_saved_in(db) }
+spec fn are_saved(db: State, requests: [VisibleRequest]) -> Bool {
+  requests.all_distinct(it => it.id) and every it in requests { it.is_saved_in(db) }
 }
 
 // Refuses a request that has ended.
-pub fn open_ticket(db: State, user: User, id: Str) -> Ticket {
-  found = ticket(db, user, id)
-  if found.request.ending is not none { fail calls.invalid(has_ended) }
+pub fn open_request(db: State, user: User, id: Str) -> VisibleRequest {
+  found = request(db, user, id)
+  if found.row.ending is not none { fail calls.invalid(has_ended) }
   found
 }
 
-pub fn is_researcher_of(user: User, found: Ticket) -> Bool { found.researcher_id == user.id }
+pub fn is_researcher_of(user: User, found: VisibleRequest) -> Bool { found.researcher_id == user.id }
 
 pub type RequestAction = correct | confirm | turn_down | accept_loss | close | reopen
 
 // The page is sent this, so that it offers only what `permit` allows.
-pub fn request_actions(user: User, found: Ticket, stage: Stage) -> List<RequestAction> {
+pub fn request_actions(user: User, found: VisibleRequest, stage: Stage) -> List<RequestAction> {
   RequestAction.all.filter(
     action => objection(action, stage, is_researcher_of(user, found)) is none
   )
 }
 
-pub fn permit(user: User, found: Ticket, stage: Stage, action: RequestAction) {
+pub fn permit(user: User, found: VisibleRequest, stage: Stage, action: RequestAction) {
   if objection(action, stage, is_researcher_of(user, found)) is some(reason) {
     fail calls.forbidden(reason)
   }
@@ -151,7 +151,7 @@ pub fn history(db: State, user: User, id: Str, before: Text?, count: Size) -> Li
     every (event_id, event) in result { db.event((id, event_id)) == event }
   }
 
-  found = ticket(db, user, id)
+  found = request(db, user, id)
   events_before(db.history, user, found.id, before, count)
 }
 
@@ -177,7 +177,7 @@ fn events_before(
 pub fn latest_event(db: State, user: User, id: Str, counts: fn(Event) -> Bool) -> Event? {
   claim succeeds == brief.may_see(db, user, id)
 
-  found = ticket(db, user, id)
+  found = request(db, user, id)
   for row in db.history.all().under(found.id).reversed() {
     stored = row.value()
     event = read(user, stored) else panic("an event has its request's owner")
@@ -193,28 +193,28 @@ pub type BackupAction = reserve | release | record_try | undo_try
 pub fn backup_actions(
   db: State,
   user: User,
-  found: Ticket,
+  found: VisibleRequest,
   backup_id: Str,
   standing: Standing,
 ) -> List<BackupAction> {
   claim if result.has(:record_try) {
     user.role >= 1
-      and found.request.restore is none
+      and found.row.restore is none
       and (db.reservations.row((backup_id, found.id))?.operator_id else user.id) == user.id
   }
 
-  if not roles.is_operator(user.role) or found.request.ending is not none { return [] }
+  if not roles.is_operator(user.role) or found.row.ending is not none { return [] }
   reservation = db.reservations.get((backup_id, found.id))
   is_anothers = reservation is some(held) and held.operator_id != user.id
   BackupAction.all.filter(action => match action {
     :reserve => standing is :candidate and reservation is none
     :release => reservation is some(held) and may_release(user.id, user.role, found, held)
-    :record_try => standing is :candidate and not is_anothers and found.request.restore is none
+    :record_try => standing is :candidate and not is_anothers and found.row.restore is none
     :undo_try => standing is :tried
   })
 }
 
-pub fn may_release(user_id: Str, role: Int, found: Ticket, reservation: Reservation) -> Bool {
+pub fn may_release(user_id: Str, role: Int, found: VisibleRequest, reservation: Reservation) -> Bool {
   reservation.operator_id == user_id or found.researcher_id == user_id or roles.is_admin(role)
 }
 

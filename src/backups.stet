@@ -51,7 +51,7 @@ export query list(staff: Staff, db: State, now: Now, is_erased: Bool) -> BackupL
     }
   })
 
-  folders = Map.of(access.all_tickets(db, operator), it => (it.id, Text(it.request.details.folder)))
+  folders = Map.of(access.all_open_requests(db, operator), it => (it.id, Text(it.row.details.folder)))
   BackupList { is_erased, today, backups, folders }
 }
 
@@ -143,10 +143,10 @@ export mutation mark_erased(staff: Staff, edit db: State, edit tx: Tx, seen: See
 pub fn tell_of_last_candidates(db: State, edit tx: Tx, operator: User, warning: Warning) {
   (shelf, today) = (db.shelf(), db.date_at(tx.now))
   for request_id in warning.last_for {
-    ticket = access.ticket(db, operator, request_id)
-    has_candidate = not summaries.candidates_of(db, ticket, shelf, today).is_empty()
-    if has_candidate and ticket.request.restore is none {
-      notices.tell_researcher(edit tx, ticket, :last_gone)
+    request = access.request(db, operator, request_id)
+    has_candidate = not summaries.candidates_of(db, request, shelf, today).is_empty()
+    if has_candidate and request.row.restore is none {
+      notices.tell_researcher(edit tx, request, :last_gone)
     }
   }
 }
@@ -173,9 +173,9 @@ pub fn take_from_requests(
     invariant every i in 0..done { db.reservations.row((id, needed_by[i].request_id)) is none }
     invariant db.has_only_let_go(old db, tx.user_id)
 
-    ticket = access.ticket(db, operator, need.request_id)
+    request = access.request(db, operator, need.request_id)
     db.reservations.remove((id, need.request_id))
-    history.record(edit db, edit tx, ticket, :erased(label))
+    history.record(edit db, edit tx, request, :erased(label))
   }
 }
 

@@ -43,7 +43,7 @@ export query list(staff: Staff, db: State, query: Query, time_zone: Text?) -> Se
 }
 
 fn row_of(db: State, operator: User, id: Str) -> Summary {
-  summaries.summary_of(db, access.ticket(db, operator, id), [])
+  summaries.summary_of(db, access.request(db, operator, id), [])
 }
 
 // Returns the ids of the first `count` to be asked, or of the last.

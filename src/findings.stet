@@ -1,7 +1,7 @@
 // What the backups hold for one request: its candidates, and why the others around them aren't.
 import time { Date }
 import server/backend { Now, User }
-import ./access { BackupAction, Ticket }
+import ./access { BackupAction, VisibleRequest }
 import ./backups
 import ./brief
 import ./candidates { Entry, Search, Standing }
@@ -91,13 +91,13 @@ export query for_request(user: User, db: State, now: Now, id: Text) -> Findings 
       and (db.reservations.row((next, id))?.operator_id else user.id) == user.id
   }
 
-  ticket = access.ticket(db, user, id)
-  (search, shelf, today) = (db.search_for(id, ticket.request.details), db.shelf(), db.date_at(now))
+  request = access.request(db, user, id)
+  (search, shelf, today) = (db.search_for(id, request.row.details), db.shelf(), db.date_at(now))
   (first_day, last_day) = days_around(search)
-  found = summaries.candidates_of(db, ticket, shelf, today)
-  clues = likelihood.clues_of(db, ticket)
+  found = summaries.candidates_of(db, request, shelf, today)
+  clues = likelihood.clues_of(db, request)
   listed = found.map(entry => ShownBackup {
-    ..shown(db, user, ticket, entry, :candidate),
+    ..shown(db, user, request, entry, :candidate),
     unlikely_by: likelihood.unlikely_by(clues, entry),
   })
 
@@ -114,11 +114,11 @@ export query for_request(user: User, db: State, now: Now, id: Text) -> Findings 
     last_day,
     try_next: try_next(listed),
     candidates: listed,
-    tried: tried.map(entry => shown(db, user, ticket, entry, :tried)),
+    tried: tried.map(entry => shown(db, user, request, entry, :tried)),
     ruled_out: ruled_out.map(
-      entry => shown(db, user, ticket, entry, search.standing(entry, today))
+      entry => shown(db, user, request, entry, search.standing(entry, today))
     ),
-    worth_a_look: worth_a_look(db, ticket, shelf, today),
+    worth_a_look: worth_a_look(db, request, shelf, today),
     older_copy: older_copy(search, shelf, today),
   }
 }
@@ -129,13 +129,13 @@ spec fn is_as_saved(db: State, backup: ShownBackup) -> Bool {
     == (saved.label, saved.taken_on, saved.erases_on)
 }
 
-fn worth_a_look(db: State, ticket: Ticket, shelf: [Entry], today: Date) -> List<Overdue> {
-  proved require ticket.is_saved_in(db) and brief.is_shelf(db, shelf)
+fn worth_a_look(db: State, request: VisibleRequest, shelf: [Entry], today: Date) -> List<Overdue> {
+  proved require request.is_saved_in(db) and brief.is_shelf(db, shelf)
   claim every id: Text {
-    result.any(it => it.id == id) == brief.is_worth_a_look(db, ticket.id, id, today)
+    result.any(it => it.id == id) == brief.is_worth_a_look(db, request.id, id, today)
   }
 
-  summaries.worth_a_look(db, ticket, shelf, today)
+  summaries.worth_a_look(db, request, shelf, today)
     .sorted_by(entry => (entry.backup.details.taken_on, entry.id))
     .reversed()
     .map(entry => Overdue { id: entry.id, label: entry.backup.details.label })
@@ -168,9 +168,9 @@ export query outlook(
   }
 }
 
-fn shown(db: State, user: User, ticket: Ticket, entry: Entry, standing: Standing) -> ShownBackup {
+fn shown(db: State, user: User, request: VisibleRequest, entry: Entry, standing: Standing) -> ShownBackup {
   BackupDetails { label, taken_on, erases_on, .. } = entry.backup.details
-  made = db.tries.get((ticket.id, entry.id))
+  made = db.tries.get((request.id, entry.id))
   ShownBackup {
     id: entry.id,
     label,
@@ -178,10 +178,10 @@ fn shown(db: State, user: User, ticket: Ticket, entry: Entry, standing: Standing
     erases_on,
     location: access.location_of(user, entry.backup),
     standing,
-    reserved_by: reservations.holder_name(db, entry.id, ticket.id),
+    reserved_by: reservations.holder_name(db, entry.id, request.id),
     outcome: made?.outcome,
     complaint: made?.complaint,
-    may: access.backup_actions(db, user, ticket, entry.id, standing),
+    may: access.backup_actions(db, user, request, entry.id, standing),
   }
 }
 

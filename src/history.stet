@@ -1,7 +1,7 @@
 // What has happened to a request, and the messages between its researcher and the desk.
 import server/backend { Tx, User }
 import server/private_rows { Private }
-import ./access { Ticket }
+import ./access { VisibleRequest }
 import ./account
 import ./notices
 import ./quotas
@@ -32,7 +32,7 @@ export query list(user: User, db: State, id: Text, before: Text?) -> HistoryPage
     every shown in result.events { is_as_saved(db, id, shown) }
   }
 
-  researcher_id = access.ticket(db, user, id).researcher_id
+  researcher_id = access.request(db, user, id).researcher_id
   var newest = access.history(db, user, id, before, page_size + 1)
   has_earlier = newest.size > page_size
   newest.truncate(page_size)
@@ -61,21 +61,21 @@ fn old_area_of(db: State, what: Happening) -> Text? {
 
 // A request that has ended takes no messages, since nobody at the desk would notice them.
 export mutation say(user: User, edit db: State, edit tx: Tx, id: Text, message: Message) {
-  ticket = access.open_ticket(db, user, id)
+  request = access.open_request(db, user, id)
   quotas.check_may_write(db, tx)
-  record(edit db, edit tx, ticket, :said(message))
-  notices.tell_researcher(edit tx, ticket, :message)
+  record(edit db, edit tx, request, :said(message))
+  notices.tell_researcher(edit tx, request, :message)
 }
 
 // Adds something that the caller has just done to a request's history.
-pub fn record(edit db: State, edit tx: Tx, ticket: Ticket, what: Happening) {
+pub fn record(edit db: State, edit tx: Tx, request: VisibleRequest, what: Happening) {
   claim any id: Text {
-    (old db).history.row((ticket.id, id)) is none
-      and db.history.differs_only_at(old db.history, (ticket.id, id))
-      and db.history.row((ticket.id, id))?.owner == ticket.researcher_id
-      and db.event((ticket.id, id)) == Event { actor_id: tx.user_id, at: tx.now, what }
+    (old db).history.row((request.id, id)) is none
+      and db.history.differs_only_at(old db.history, (request.id, id))
+      and db.history.row((request.id, id))?.owner == request.researcher_id
+      and db.event((request.id, id)) == Event { actor_id: tx.user_id, at: tx.now, what }
   }
 
   event = Event { actor_id: tx.user_id, at: tx.now, what }
-  db.history.insert((ticket.id, tx.new_id()), Private(ticket.researcher_id, event))
+  db.history.insert((request.id, tx.new_id()), Private(request.researcher_id, event))
 }

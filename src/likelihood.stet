@@ -1,7 +1,7 @@
 // What a request's tries show about its other candidates. It's a guess, which assumes that the
 // folder was damaged once and stayed so.
 import time { Date }
-import ./access { Ticket }
+import ./access { VisibleRequest }
 import ./brief
 import ./candidates { Entry }
 import ./rows { Complaint, Outcome }
@@ -16,34 +16,34 @@ fn Clue.doubts(self, day: Date) -> Bool {
   if @against is :earlier { day < @taken_on } else { day > @taken_on }
 }
 
-pub fn clues_of(db: State, ticket: Ticket) -> List<Clue> {
-  claim if ticket.is_saved_in(db) {
+pub fn clues_of(db: State, request: VisibleRequest) -> List<Clue> {
+  claim if request.is_saved_in(db) {
     every day: Date {
       every tried_id: Text {
         result.any(clue => clue.backup_id == tried_id and clue.doubts(day))
-          == brief.makes_unlikely(db, ticket.id, tried_id, day)
+          == brief.makes_unlikely(db, request.id, tried_id, day)
       }
     }
   }
 
-  tried = db.search_for(ticket.id, ticket.request.details).tried
-  tried.filter_map(backup_id => clue_from(db, ticket, backup_id))
+  tried = db.search_for(request.id, request.row.details).tried
+  tried.filter_map(backup_id => clue_from(db, request, backup_id))
 }
 
-fn clue_from(db: State, ticket: Ticket, backup_id: Text) -> Clue? {
+fn clue_from(db: State, request: VisibleRequest, backup_id: Text) -> Clue? {
   claim if result is some(clue) { clue.backup_id == backup_id }
-  claim if ticket.is_saved_in(db) {
+  claim if request.is_saved_in(db) {
     every day: Date {
       (result is some(clue) and clue.doubts(day))
-        == brief.makes_unlikely(db, ticket.id, backup_id, day)
+        == brief.makes_unlikely(db, request.id, backup_id, day)
     }
   }
 
-  made = try db.tries.get((ticket.id, backup_id))
-  if made.looked_in != ticket.place() { return none }
+  made = try db.tries.get((request.id, backup_id))
+  if made.looked_in != request.place() { return none }
 
   taken_on = (try db.backups.get(backup_id)).details.taken_on
-  is_after_change = taken_on > ticket.request.details.last_changed
+  is_after_change = taken_on > request.row.details.last_changed
   against = try doubted_side(made.outcome, made.complaint, is_after_change)
   Clue { backup_id, taken_on, against }
 }
@@ -62,62 +62,67 @@ pub fn unlikely_by(clues: [Clue], candidate: Entry) -> Text? {
 }
 
 // Returns the likely ones among a request's candidates, in the same order.
-pub fn likely_among(db: State, ticket: Ticket, found: [Entry]) -> List<Entry> {
+pub fn likely_among(db: State, request: VisibleRequest, found: [Entry]) -> List<Entry> {
   claim every today: Date {
-    if ticket.is_saved_in(db) and brief.are_candidates(db, ticket.id, found, today) {
-      brief.are_likely(db, ticket.id, result, today)
-        and (result.size < found.size or not brief.has_unlikely(db, ticket.id, today))
+    if request.is_saved_in(db) and brief.are_candidates(db, request.id, found, today) {
+      brief.are_likely(db, request.id, result, today)
+        and (result.size < found.size or not brief.has_unlikely(db, request.id, today))
     }
   }
 
   if found.is_empty() { return [] }  // so that listing the ended requests reads no tries
-  clues = clues_of(db, ticket)
+  clues = clues_of(db, request)
   found.filter(entry => unlikely_by(clues, entry) is none)
 }
 
 // Returns the id of the candidate without which the likely last chance would end or come earlier.
 // It's none if they're all likely, since the warnings about the last chance then say as much.
-pub fn last_likely(db: State, ticket: Ticket, found: [Entry]) -> Text? {
+pub fn last_likely(db: State, request: VisibleRequest, found: [Entry]) -> Text? {
   claim every today: Date {
-    if ticket.is_saved_in(db)
-        and brief.are_candidates(db, ticket.id, found, today)
-        and brief.has_unlikely(db, ticket.id, today) {
-      every id: Text { result == id or brief.can_spare(db, ticket.id, id, today) }
+    if request.is_saved_in(db)
+        and brief.are_candidates(db, request.id, found, today)
+        and brief.has_unlikely(db, request.id, today) {
+      every id: Text { result == id or brief.can_spare(db, request.id, id, today) }
     }
   }
 
-  likely = likely_among(db, ticket, found)
+  likely = likely_among(db, request, found)
   if likely.size == found.size { return none }
   candidates.longest_kept(likely)
 }
 
 // If a request has only unlikely candidates, returns those of its overdue backups that would be
 // likely. `found` is its candidates.
-pub fn overdue_hopes(db: State, ticket: Ticket, found: [Entry], overdue: [Entry]) -> List<Entry> {
+pub fn overdue_hopes(
+  db: State,
+  request: VisibleRequest,
+  found: [Entry],
+  overdue: [Entry],
+) -> List<Entry> {
   claim every today: Date {
-    if ticket.is_saved_in(db)
-        and brief.are_candidates(db, ticket.id, found, today)
-        and brief.are_just(db, overdue, id => brief.is_overdue(db, ticket.id, id, today)) {
-      brief.are_just(db, result, id => brief.is_overdue_hope(db, ticket.id, id, today))
+    if request.is_saved_in(db)
+        and brief.are_candidates(db, request.id, found, today)
+        and brief.are_just(db, overdue, id => brief.is_overdue(db, request.id, id, today)) {
+      brief.are_just(db, result, id => brief.is_overdue_hope(db, request.id, id, today))
     }
   }
 
   if found.is_empty() or overdue.is_empty() { return [] }
-  if not likely_among(db, ticket, found).is_empty() { return [] }
-  undoubted(db, ticket, overdue)
+  if not likely_among(db, request, found).is_empty() { return [] }
+  undoubted(db, request, overdue)
 }
 
 // Returns those of these backups that no try of this request counts against.
-fn undoubted(db: State, ticket: Ticket, entries: [Entry]) -> List<Entry> {
-  claim if ticket.is_saved_in(db) {
+fn undoubted(db: State, request: VisibleRequest, entries: [Entry]) -> List<Entry> {
+  claim if request.is_saved_in(db) {
     every entry: Entry {
       result.has(entry)
         == (entries.has(entry) and every tried_id: Text {
-          not brief.makes_unlikely(db, ticket.id, tried_id, entry.backup.details.taken_on)
+          not brief.makes_unlikely(db, request.id, tried_id, entry.backup.details.taken_on)
         })
     }
   }
 
-  clues = clues_of(db, ticket)
+  clues = clues_of(db, request)
   entries.filter(entry => unlikely_by(clues, entry) is none)
 }

@@ -117,20 +117,20 @@ test "a try goes by the request's and the backups' dates as they now stand" {
 }
 
 test "a try that was saved before tries said where they looked shows nothing" {
-  request = Request {
+  row = Request {
     details: request_details("/home/ann/thesis", "home", -9, -1),
     filed_at: Moment.epoch(),
   }
 
-  ticket = Ticket { id: "thesis", researcher_id: "ann", request }
+  request = VisibleRequest { id: "thesis", researcher_id: "ann", row }
   var db = State {}
   db.backups.put("J2", Backup { details: backup_details("J2", "home", -5, 9) })
   older = Try { outcome: :missing, operator_id: "olga" }
   db.tries.put(("thesis", "J2"), older)
-  expect db.search_for("thesis", request.details).tried == ["J2"]
-  expect clues_of(db, ticket).is_empty()
-  db.tries.put(("thesis", "J2"), Try { ..older, looked_in: ticket.place() })
-  expect clues_of(db, ticket) == [Clue { backup_id: "J2", taken_on: day(-5), against: :later }]
+  expect db.search_for("thesis", row.details).tried == ["J2"]
+  expect clues_of(db, request).is_empty()
+  db.tries.put(("thesis", "J2"), Try { ..older, looked_in: request.place() })
+  expect clues_of(db, request) == [Clue { backup_id: "J2", taken_on: day(-5), against: :later }]
 }
 
 // ## Through the page

@@ -2,7 +2,7 @@
 import json { Json }
 import time { Date }
 import server/backend { User }
-import ./access { Ticket }
+import ./access { VisibleRequest }
 import ./brief
 import ./candidates { Entry }
 import ./likelihood
@@ -67,40 +67,40 @@ pub fn warning_for_all(db: State, operator: User, lost: Set<Text>, today: Date) 
   }
 
   shelf = db.shelf()
-  tickets = access.all_tickets(db, operator)
+  requests = access.all_open_requests(db, operator)
   var needs = List<Need>()
-  for done, ticket in tickets {
+  for done, request in requests {
     invariant every i in 0..done {
       any need in needs {
-        need.request_id == tickets[i].id and is_true_of_all(db, need, lost, today)
+        need.request_id == requests[i].id and is_true_of_all(db, need, lost, today)
       }
     }
 
-    needs.push(need_of_all(db, ticket, shelf, lost, today))
+    needs.push(need_of_all(db, request, shelf, lost, today))
   }
 
   warning_of(needs)
 }
 
 // Treats these backups as one. A request that could use none of them has nothing at stake.
-fn need_of_all(db: State, ticket: Ticket, shelf: [Entry], lost: Set<Text>, today: Date) -> Need {
-  proved require ticket.is_saved_in(db) and brief.is_shelf(db, shelf)
-  claim result.request_id == ticket.id and is_true_of_all(db, result, lost, today)
+fn need_of_all(db: State, request: VisibleRequest, shelf: [Entry], lost: Set<Text>, today: Date) -> Need {
+  proved require request.is_saved_in(db) and brief.is_shelf(db, shelf)
+  claim result.request_id == request.id and is_true_of_all(db, result, lost, today)
 
-  found = summaries.candidates_of(db, ticket, shelf, today)
-  overdue = summaries.overdue_of(db, ticket, shelf, today)
-  hopes = likelihood.overdue_hopes(db, ticket, found, overdue)
+  found = summaries.candidates_of(db, request, shelf, today)
+  overdue = summaries.overdue_of(db, request, shelf, today)
+  hopes = likelihood.overdue_hopes(db, request, found, overdue)
   left = candidates.last_chance_without(found, lost)
-  likely = likelihood.likely_among(db, ticket, found)
+  likely = likelihood.likely_among(db, request, found)
   likely_left = candidates.last_chance_without(likely, lost)
-  prove if left is not none { keeps_time(db, ticket.id, lost, left, today) }
-  prove if left == candidates.last_chance(found) { keeps_time(db, ticket.id, lost, none, today) }
+  prove if left is not none { keeps_time(db, request.id, lost, left, today) }
+  prove if left == candidates.last_chance(found) { keeps_time(db, request.id, lost, none, today) }
   prove if likely_left == candidates.last_chance(likely) {
-    keeps_likely_time(db, ticket.id, lost, today)
+    keeps_likely_time(db, request.id, lost, today)
   }
 
   Need {
-    request_id: ticket.id,
+    request_id: request.id,
     is_last: left is none and (not found.is_empty() or overdue.any(entry => lost.has(entry.id))),
     falls_back_to: if left == candidates.last_chance(found) { none } else { left },
     is_last_likely: (likely.size != found.size and likely_left != candidates.last_chance(likely))
@@ -125,17 +125,17 @@ pub fn by_backup(db: State, operator: User, today: Date) -> Map<Text, List<Need>
 
   shelf = db.shelf()
   var needs = Map<Text, List<Need>>()
-  tickets = access.all_tickets(db, operator)
-  for done, ticket in tickets {
+  requests = access.all_open_requests(db, operator)
+  for done, request in requests {
     invariant every i in 0..done {
       every backup_id: Text {
-        if brief.would_fit(db, tickets[i].id, backup_id) { lists(needs, backup_id, tickets[i].id) }
+        if brief.would_fit(db, requests[i].id, backup_id) { lists(needs, backup_id, requests[i].id) }
       }
     }
 
     invariant are_true(db, needs, today)
 
-    add_needs_of(edit needs, db, ticket, shelf, today)
+    add_needs_of(edit needs, db, request, shelf, today)
   }
 
   needs
@@ -144,34 +144,34 @@ pub fn by_backup(db: State, operator: User, today: Date) -> Map<Text, List<Need>
 fn add_needs_of(
   edit needs: Map<Text, List<Need>>,
   db: State,
-  ticket: Ticket,
+  request: VisibleRequest,
   shelf: [Entry],
   today: Date,
 ) {
-  proved require ticket.is_saved_in(db) and brief.is_shelf(db, shelf)
+  proved require request.is_saved_in(db) and brief.is_shelf(db, shelf)
   claim keeps_all(needs, old needs)
   claim if are_true(db, old needs, today) { are_true(db, needs, today) }
   claim every backup_id: Text {
-    if brief.would_fit(db, ticket.id, backup_id) { lists(needs, backup_id, ticket.id) }
+    if brief.would_fit(db, request.id, backup_id) { lists(needs, backup_id, request.id) }
   }
 
-  found = summaries.candidates_of(db, ticket, shelf, today)
+  found = summaries.candidates_of(db, request, shelf, today)
   fallback = candidates.fallback(found)
-  last_likely = likelihood.last_likely(db, ticket, found)
-  overdue = summaries.overdue_of(db, ticket, shelf, today)
-  hopes = Set.of(likelihood.overdue_hopes(db, ticket, found, overdue).map(entry => entry.id))
+  last_likely = likelihood.last_likely(db, request, found)
+  overdue = summaries.overdue_of(db, request, shelf, today)
+  hopes = Set.of(likelihood.overdue_hopes(db, request, found, overdue).map(entry => entry.id))
   wanted = found + overdue
   prove every entry in shelf {
-    if brief.would_fit(db, ticket.id, entry.id) { wanted.has(entry) }
+    if brief.would_fit(db, request.id, entry.id) { wanted.has(entry) }
   }
 
   for done, entry in wanted {
     invariant keeps_all(needs, old needs)
     invariant if are_true(db, old needs, today) { are_true(db, needs, today) }
-    invariant every i in 0..done { lists(needs, wanted[i].id, ticket.id) }
+    invariant every i in 0..done { lists(needs, wanted[i].id, request.id) }
 
     is_last_likely = last_likely == entry.id or hopes.has(entry.id)
-    need = need_of(db, ticket.id, entry.id, found, fallback, is_last_likely)
+    need = need_of(db, request.id, entry.id, found, fallback, is_last_likely)
     prove is_true(db, need, entry.id, today) and is_true_of_likely(db, need, entry.id, today)
     needs.get_or_insert(entry.id, []).push(need)
   }

@@ -6,7 +6,7 @@ import smtp
 import server/backend { Tx }
 import server/jobs
 import server/mail
-import ./access { Ticket }
+import ./access { VisibleRequest }
 import ./mail_settings { Mailer }
 import ./state { database }
 
@@ -31,10 +31,10 @@ Notices is jobs.Queue {
 }
 
 // The mail is sent once the change is saved. Nobody is told of what they did themselves.
-pub fn tell_researcher(edit tx: Tx, ticket: Ticket, news: News) {
-  if ticket.researcher_id == tx.user_id { return }
-  notice = Notice { request_id: ticket.id, researcher_id: ticket.researcher_id, news }
-  Notices {}.add(edit tx, ticket.researcher_id, notice)
+pub fn tell_researcher(edit tx: Tx, request: VisibleRequest, news: News) {
+  if request.researcher_id == tx.user_id { return }
+  notice = Notice { request_id: request.id, researcher_id: request.researcher_id, news }
+  Notices {}.add(edit tx, request.researcher_id, notice)
 }
 
 // Sends the notices until the server stops. account_mail.stet logs what's wrong with the settings.

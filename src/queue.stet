@@ -1,7 +1,7 @@
 // The operators' queue, in which the request that will lose its last chance first comes first.
 import time { Date }
 import server/backend { Now, Staff, User }
-import ./access { Ticket }
+import ./access { VisibleRequest }
 import ./brief
 import ./candidates { Entry }
 import ./rows { Event }
@@ -42,47 +42,47 @@ export query open(staff: Staff, db: State, now: Now) -> Queue {
   }
 
   (operator, shelf, today) = (User.of_staff(staff), db.shelf(), db.date_at(now))
-  tickets = access.all_tickets(db, operator)
+  requests = access.all_open_requests(db, operator)
   Queue {
     today,
-    requests: most_urgent_first(summaries.list_of(db, tickets, today).requests),
-    worth_a_look: calling_for_a_look(db, tickets, shelf, today),
-    unanswered: tickets
-      .filter(ticket => is_unanswered(db, operator, ticket))
-      .map(ticket => ticket.id),
+    requests: most_urgent_first(summaries.list_of(db, requests, today).requests),
+    worth_a_look: calling_for_a_look(db, requests, shelf, today),
+    unanswered: requests
+      .filter(request => is_unanswered(db, operator, request))
+      .map(request => request.id),
   }
 }
 
-fn calling_for_a_look(db: State, tickets: [Ticket], shelf: [Entry], today: Date) -> List<Text> {
-  proved require brief.is_shelf(db, shelf) and every it in tickets { it.is_saved_in(db) }
+fn calling_for_a_look(db: State, requests: [VisibleRequest], shelf: [Entry], today: Date) -> List<Text> {
+  proved require brief.is_shelf(db, shelf) and every it in requests { it.is_saved_in(db) }
   claim every id in result { brief.calls_for_a_look(db, id, today) }
-  claim every it in tickets {
+  claim every it in requests {
     if brief.calls_for_a_look(db, it.id, today) { result.has(it.id) }
   }
 
   var ids = List<Text>()
-  for done, ticket in tickets {
+  for done, request in requests {
     invariant every id in ids { brief.calls_for_a_look(db, id, today) }
     invariant every i in 0..done {
-      if brief.calls_for_a_look(db, tickets[i].id, today) { ids.has(tickets[i].id) }
+      if brief.calls_for_a_look(db, requests[i].id, today) { ids.has(requests[i].id) }
     }
 
-    if ticket.request.restore is not none { continue }
-    if not summaries.worth_a_look(db, ticket, shelf, today).is_empty() { ids.push(ticket.id) }
+    if request.row.restore is not none { continue }
+    if not summaries.worth_a_look(db, request, shelf, today).is_empty() { ids.push(request.id) }
   }
 
   ids
 }
 
-fn is_unanswered(db: State, operator: User, ticket: Ticket) -> Bool {
-  latest = access.latest_event(db, operator, ticket.id, event => takes_a_turn(ticket, event))
-  latest?.actor_id == ticket.researcher_id
+fn is_unanswered(db: State, operator: User, request: VisibleRequest) -> Bool {
+  latest = access.latest_event(db, operator, request.id, event => takes_a_turn(request, event))
+  latest?.actor_id == request.researcher_id
 }
 
 // Says whether an event is the researcher's words, or shows that the desk has been to look. A
 // backup is marked erased from another screen, so that shows nothing.
-fn takes_a_turn(ticket: Ticket, event: Event) -> Bool {
-  if event.actor_id == ticket.researcher_id {
+fn takes_a_turn(request: VisibleRequest, event: Event) -> Bool {
+  if event.actor_id == request.researcher_id {
     event.what is :said(_) | :turned_down(_) | :turned_down_as(_, _)
   } else {
     event.what is not :erased(_)

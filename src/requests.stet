@@ -3,7 +3,7 @@ import calls { Edit }
 import time { Date }
 import server/backend { Now, Tx, User }
 import server/private_rows { Private }
-import ./access { RequestAction, Ticket }
+import ./access { RequestAction, VisibleRequest }
 import ./addresses
 import ./brief
 import ./history
@@ -40,18 +40,18 @@ export query mine(user: User, db: State, now: Now, page: Int) -> OwnRequests {
   page_count = max(1, db.requests.count_by(it => it.ended_for, user.id).ceil_div(ended_per_page))
   shown = page.clamp(1, page_count)
   newest = access.own_ended_ids(db, user, u32(shown * ended_per_page))
-  open: List<Ticket> = if shown == 1 { access.own_open_tickets(db, user) } else { [] }
+  open: List<VisibleRequest> = if shown == 1 { access.own_open_requests(db, user) } else { [] }
   ended_ids = newest[(shown - 1) * ended_per_page..]
-  ended = ended_ids.map(id => access.ticket(db, user, id))
+  ended = ended_ids.map(id => access.request(db, user, id))
   prove every id: Text { ended.any(it => it.id == id) == ended_ids.has(id) }
-  tickets = open.reversed().sorted_by(ticket => ticket.request.restore is none) + ended
+  visible = open.reversed().sorted_by(request => request.row.restore is none) + ended
   prove every id: Text {
-    tickets.any(it => it.id == id) == (open.any(it => it.id == id) or ended_ids.has(id))
+    visible.any(it => it.id == id) == (open.any(it => it.id == id) or ended_ids.has(id))
   }
 
-  RequestList { today, requests } = summaries.list_of(db, tickets, db.date_at(now))
+  RequestList { today, requests } = summaries.list_of(db, visible, db.date_at(now))
   prove every id: Text {
-    requests.any(it => it.id == id) == tickets.any(it => it.id == id)
+    requests.any(it => it.id == id) == visible.any(it => it.id == id)
   }
 
   OwnRequests { today, requests, page: shown, page_count }
@@ -76,19 +76,19 @@ export query one(user: User, db: State, now: Now, id: Text) -> ShownRequest {
       and (result.situation.stage is :nothing_left) == (result.summary.stage is :nothing_left)
   }
 
-  (ticket, today) = (access.ticket(db, user, id), db.date_at(now))
-  situation = summaries.situation_of(db, ticket, today)
+  (request, today) = (access.request(db, user, id), db.date_at(now))
+  situation = summaries.situation_of(db, request, today)
   ShownRequest {
     today,
     summary: summaries.summary_of(
       db,
-      ticket,
-      summaries.candidates_of(db, ticket, db.shelf(), today),
+      request,
+      summaries.candidates_of(db, request, db.shelf(), today),
     ),
-    may: access.request_actions(user, ticket, situation.stage),
+    may: access.request_actions(user, request, situation.stage),
     situation,
-    details: ticket.request.details,
-    is_mine: access.is_researcher_of(user, ticket),
+    details: request.row.details,
+    is_mine: access.is_researcher_of(user, request),
   }
 }
 
@@ -98,9 +98,9 @@ export query researcher_email(user: User, id: Text) -> Text? {
   claim if succeeds and user.role < 1 { result is none }
   claim if succeeds and result is some(address) { address.bytes.is_ascii() }
 
-  ticket = access.ticket(database.state(), user, id)
+  request = access.request(database.state(), user, id)
   if not access.may_see_emails(user) { return none }
-  database.members().get(ticket.researcher_id).map(member => addresses.in_ascii(member.name))
+  database.members().get(request.researcher_id).map(member => addresses.in_ascii(member.name))
 }
 
 export mutation add(user: User, edit db: State, edit tx: Tx, details: RequestDetails) -> Text {
@@ -111,7 +111,7 @@ export mutation add(user: User, edit db: State, edit tx: Tx, details: RequestDet
 
   // The proofs of the store's rules need to be told what's inside the new row.
   prove brief.request(db, id) == Request { details, filed_at: tx.now }
-  history.record(edit db, edit tx, access.ticket(db, user, id), :asked)
+  history.record(edit db, edit tx, access.request(db, user, id), :asked)
   id
 }
 
@@ -122,16 +122,16 @@ export mutation update(
   id: Text,
   change: Edit<RequestDetails>,
 ) -> RequestDetails {
-  (ticket, day) = (access.ticket(db, user, id), db.date_at(tx.now))
-  access.permit(user, ticket, summaries.situation_of(db, ticket, day).stage, :correct)
-  details = change.over(ticket.request.details)
-  if details == ticket.request.details { return details }
+  (request, day) = (access.request(db, user, id), db.date_at(tx.now))
+  access.permit(user, request, summaries.situation_of(db, request, day).stage, :correct)
+  details = change.over(request.row.details)
+  if details == request.row.details { return details }
 
   check_details(db, details, day)
   quotas.check_may_write(db, tx)
-  corrected = Ticket { ..ticket, request: Request { ..ticket.request, details } }
+  corrected = VisibleRequest { ..request, row: Request { ..request.row, details } }
   corrected.save(edit db)
-  history.record(edit db, edit tx, ticket, :corrected(ticket.request.details))
+  history.record(edit db, edit tx, request, :corrected(request.row.details))
   reservations.end_unfit(edit db, edit tx, corrected, day)
   details
 }

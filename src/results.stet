@@ -1,7 +1,7 @@
 // How a request ends. Its researcher confirms the result, whether that's a copy or a loss.
 import calls { Seen }
 import server/backend { Tx, User }
-import ./access { RequestAction, Ticket }
+import ./access { RequestAction, VisibleRequest }
 import ./history
 import ./notices
 import ./quotas
@@ -11,9 +11,9 @@ import ./state { State }
 import ./summaries { Situation }
 
 export mutation confirm(user: User, edit db: State, edit tx: Tx, seen: Seen<Situation>) {
-  ticket = decide(db, user, tx, seen, :confirm)
-  history.record(edit db, edit tx, ticket, :confirmed)
-  finish(edit db, edit tx, ticket, :recovered)
+  request = decide(db, user, tx, seen, :confirm)
+  history.record(edit db, edit tx, request, :confirmed)
+  finish(edit db, edit tx, request, :recovered)
 }
 
 // The request goes back in the queue, and the backup stays tried.
@@ -25,17 +25,17 @@ export mutation turn_down(
   complaint: Complaint,
   reason: Message,
 ) {
-  var ticket = decide(db, user, tx, seen, :turn_down)
-  restore = ticket.request.restore.take() else panic("only a copy that's waiting is turned down")
-  _ = db.tries.update((ticket.id, restore.backup_id), made => made.complaint = complaint)
-  ticket.save(edit db)
-  history.record(edit db, edit tx, ticket, :turned_down_as(complaint, reason))
+  var request = decide(db, user, tx, seen, :turn_down)
+  restore = request.row.restore.take() else panic("only a copy that's waiting is turned down")
+  _ = db.tries.update((request.id, restore.backup_id), made => made.complaint = complaint)
+  request.save(edit db)
+  history.record(edit db, edit tx, request, :turned_down_as(complaint, reason))
 }
 
 export mutation accept_loss(user: User, edit db: State, edit tx: Tx, seen: Seen<Situation>) {
-  ticket = decide(db, user, tx, seen, :accept_loss)
-  history.record(edit db, edit tx, ticket, :accepted_loss)
-  finish(edit db, edit tx, ticket, :lost)
+  request = decide(db, user, tx, seen, :accept_loss)
+  history.record(edit db, edit tx, request, :accepted_loss)
+  finish(edit db, edit tx, request, :lost)
 }
 
 // Ends a request with no result, as when the folder turns up or its researcher never answers.
@@ -46,35 +46,41 @@ export mutation close(
   seen: Seen<Situation>,
   reason: Note,
 ) {
-  ticket = decide(db, user, tx, seen, :close)
-  if reason.is_blank() and not access.is_researcher_of(user, ticket) {
+  request = decide(db, user, tx, seen, :close)
+  if reason.is_blank() and not access.is_researcher_of(user, request) {
     fail calls.invalid("Tell the researcher why.", field: "reason")
   }
 
-  history.record(edit db, edit tx, ticket, :closed(reason))
-  notices.tell_researcher(edit tx, ticket, :closed)
-  finish(edit db, edit tx, ticket, :closed)
+  history.record(edit db, edit tx, request, :closed(reason))
+  notices.tell_researcher(edit tx, request, :closed)
+  finish(edit db, edit tx, request, :closed)
 }
 
 export mutation reopen(user: User, edit db: State, edit tx: Tx, seen: Seen<Situation>) {
-  var ticket = decide(db, user, tx, seen, :reopen)
+  var request = decide(db, user, tx, seen, :reopen)
   quotas.check_may_open(db, tx)
-  ticket.request.ending = none
-  ticket.save(edit db)
-  history.record(edit db, edit tx, ticket, :reopened)
+  request.row.ending = none
+  request.save(edit db)
+  history.record(edit db, edit tx, request, :reopened)
 }
 
 // Returns the request, if the user may do this to it and it's still as they saw it.
-fn decide(db: State, user: User, tx: Tx, seen: Seen<Situation>, action: RequestAction) -> Ticket {
-  ticket = access.ticket(db, user, seen.value.id)
-  situation = summaries.situation_of(db, ticket, db.date_at(tx.now))
-  access.permit(user, ticket, situation.stage, action)
+fn decide(
+  db: State,
+  user: User,
+  tx: Tx,
+  seen: Seen<Situation>,
+  action: RequestAction,
+) -> VisibleRequest {
+  request = access.request(db, user, seen.value.id)
+  situation = summaries.situation_of(db, request, db.date_at(tx.now))
+  access.permit(user, request, situation.stage, action)
   seen.check_unchanged(situation)
-  ticket
+  request
 }
 
-fn finish(edit db: State, edit tx: Tx, take ticket: Ticket, ending: Ending) {
-  ticket.request.ending = ending
-  ticket.save(edit db)
-  reservations.end_unfit(edit db, edit tx, ticket, db.date_at(tx.now))
+fn finish(edit db: State, edit tx: Tx, take request: VisibleRequest, ending: Ending) {
+  request.row.ending = ending
+  request.save(edit db)
+  reservations.end_unfit(edit db, edit tx, request, db.date_at(tx.now))
 }

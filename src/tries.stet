@@ -1,7 +1,7 @@
 // An operator records what they found in a candidate.
 import calls { Seen }
 import server/backend { Staff, Tx, User }
-import ./access { Ticket }
+import ./access { VisibleRequest }
 import ./account
 import ./backups
 import ./brief
@@ -28,10 +28,10 @@ export mutation record(
     outcome is not :damaged and brief.try_counts(db, id, backup_id)
   }
 
-  var ticket = access.open_ticket(db, User.of_staff(staff), id)
-  reservations.check_is_candidate(db, ticket, backup_id, db.date_at(tx.now))
-  check_is_free_to_try(db, ticket, backup_id, tx.user_id)
-  looked_for.check_unchanged(ticket.request.details)
+  var request = access.open_request(db, User.of_staff(staff), id)
+  reservations.check_is_candidate(db, request, backup_id, db.date_at(tx.now))
+  check_is_free_to_try(db, request, backup_id, tx.user_id)
+  looked_for.check_unchanged(request.row.details)
   if outcome is :damaged {
     fail calls.invalid(
       "Say whether the folder was spoiled or the backup was unreadable.",
@@ -44,18 +44,18 @@ export mutation record(
       fail calls.invalid("Tell the researcher where to find the copy.", field: "note")
     }
 
-    ticket.request.restore = Restore { backup_id, note }
-    ticket.save(edit db)
+    request.row.restore = Restore { backup_id, note }
+    request.save(edit db)
   }
 
-  made = Try { outcome, operator_id: tx.user_id, looked_in: ticket.place() }
+  made = Try { outcome, operator_id: tx.user_id, looked_in: request.place() }
   db.tries.insert((id, backup_id), made)
   db.reservations.remove((backup_id, id))
   label = backups.find(db, backup_id).details.label
-  history.record(edit db, edit tx, ticket, :tried(label, outcome, note))
-  match summaries.situation_of(db, ticket, db.date_at(tx.now)).stage {
-    :to_confirm => notices.tell_researcher(edit tx, ticket, :copy_ready)
-    :nothing_left => notices.tell_researcher(edit tx, ticket, :nothing_left)
+  history.record(edit db, edit tx, request, :tried(label, outcome, note))
+  match summaries.situation_of(db, request, db.date_at(tx.now)).stage {
+    :to_confirm => notices.tell_researcher(edit tx, request, :copy_ready)
+    :nothing_left => notices.tell_researcher(edit tx, request, :nothing_left)
     else => {}
   }
 }
@@ -70,24 +70,24 @@ export mutation undo(
   backup_id: Text,
   outcome: Seen<Outcome>,
 ) {
-  var ticket = access.open_ticket(db, User.of_staff(staff), id)
+  var request = access.open_request(db, User.of_staff(staff), id)
   saved = db.tries.get((id, backup_id)) else return
   outcome.check_unchanged(saved.outcome)
-  if ticket.request.restore?.backup_id == backup_id {
-    ticket.request.restore = none
-    ticket.save(edit db)
+  if request.row.restore?.backup_id == backup_id {
+    request.row.restore = none
+    request.save(edit db)
   }
 
   db.tries.remove((id, backup_id))
-  history.record(edit db, edit tx, ticket, :undid_try(backups.find(db, backup_id).details.label))
+  history.record(edit db, edit tx, request, :undid_try(backups.find(db, backup_id).details.label))
 }
 
-fn check_is_free_to_try(db: State, ticket: Ticket, backup_id: Str, operator_id: Str) {
-  if ticket.request.restore is not none {
+fn check_is_free_to_try(db: State, request: VisibleRequest, backup_id: Str, operator_id: Str) {
+  if request.row.restore is not none {
     fail calls.invalid("A good copy is already waiting for the researcher's answer.")
   }
 
-  holder_id = db.reservations.get((backup_id, ticket.id))?.operator_id else return
+  holder_id = db.reservations.get((backup_id, request.id))?.operator_id else return
   if holder_id != operator_id {
     name = account.name_of(db, holder_id)
     fail calls.forbidden("{name} has reserved that backup for this request, so the try is theirs.")
