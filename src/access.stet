@@ -3,12 +3,11 @@
 import calls
 import server/backend { User }
 import server/private_rows { Private }
-import server/store
 import ./brief
 import ./candidates { Standing }
 import ./roles
-import ./rows { Backup, Event, Place, Request, Reservation }
-import ./state { EventIndexes, State }
+import ./rows { Backup, Place, Request, Reservation }
+import ./state { State }
 import ./summaries { Stage }
 
 // Returns none unless the row is the user's own, or they're an operator.
@@ -37,10 +36,7 @@ pub fn VisibleRequest.save(self, edit db: State) {
 
 // Returns where the request says to look. Two of these can be compared without opening either.
 pub fn VisibleRequest.place(self) -> Private<Place> {
-  Private(@researcher_id, Place {
-    folder: @row.details.folder,
-    area_id: @row.details.area_id,
-  })
+  Private(@researcher_id, Place { folder: @row.details.folder, area_id: @row.details.area_id })
 }
 
 // Someone else's request gets the same answer as one that doesn't exist.
@@ -59,49 +55,6 @@ pub fn request(db: State, user: User, id: Str) -> VisibleRequest {
   fail calls.not_found("There's no such request, or it isn't yours.")
 }
 
-// Returns the user's own open requests, oldest first.
-pub fn own_open_requests(db: State, user: User) -> List<VisibleRequest> {
-  claim succeeds and are_saved(db, result)
-  claim succeeds and every id: Text {
-    result.any(it => it.id == id)
-      == (db.requests.row(id)?.owner == user.id and brief.is_open(db, id))
-  }
-
-  db.requests.all_with_key(it => it.open_for, user.id).keys().map(id => request(db, user, id))
-}
-
-// Returns the ids of the newest `count` of the user's own ended requests, newest first.
-pub fn own_ended_ids(db: State, user: User, count: u32) -> List<Text> {
-  claim result.size <= count
-  claim every id in result { brief.is_own_ended(db, user, id) }
-  claim every i in 0..result.size {
-    every j in 0..i { result[i] < result[j] }
-  }
-
-  claim every id: Text {
-    if brief.is_own_ended(db, user, id) {
-      result.has(id) or (result.size == count and every listed in result { id < listed })
-    }
-  }
-
-  db.requests.all_with_key(it => it.ended_for, user.id).reversed().limit(count).keys()
-}
-
-// Returns everyone's open requests.
-pub fn all_open_requests(db: State, operator: User) -> List<VisibleRequest> {
-  claim if operator.role >= 1 { succeeds }
-  claim if succeeds { are_saved(db, result) }
-  claim if succeeds {
-    every id: Text { result.any(it => it.id == id) == brief.is_open(db, id) }
-  }
-
-  db.requests.all_with_key(it => it.is_open, true).keys().map(id => request(db, operator, id))
-}
-
-spec fn are_saved(db: State, requests: [VisibleRequest]) -> Bool {
-  requests.all_distinct(it => it.id) and every it in requests { it.is_saved_in(db) }
-}
-
 // Refuses a request that has ended.
 pub fn open_request(db: State, user: User, id: Str) -> VisibleRequest {
   found = request(db, user, id)
@@ -109,7 +62,9 @@ pub fn open_request(db: State, user: User, id: Str) -> VisibleRequest {
   found
 }
 
-pub fn is_researcher_of(user: User, found: VisibleRequest) -> Bool { found.researcher_id == user.id }
+pub fn is_researcher_of(user: User, found: VisibleRequest) -> Bool {
+  found.researcher_id == user.id
+}
 
 pub type RequestAction = correct | confirm | turn_down | accept_loss | close | reopen
 
@@ -144,49 +99,6 @@ table objection(action: RequestAction, stage: Stage, is_researcher: Bool) -> Str
   :correct or :close     | _                              | _     => none
 }
 
-// Returns up to `count` of a request's events with their ids, newest first. They start from the
-// one that precedes the id `before`, or else from the newest.
-pub fn history(db: State, user: User, id: Str, before: Text?, count: Size) -> List<(Text, Event)> {
-  claim if succeeds {
-    every (event_id, event) in result { db.event((id, event_id)) == event }
-  }
-
-  found = request(db, user, id)
-  events_before(db.history, user, found.id, before, count)
-}
-
-// This takes only its own table, so that privacy.stet can prove that the others make no difference.
-fn events_before(
-  events: store.Table<(Text, Text), Private<Event>, store.InMemory, EventIndexes>,
-  user: User,
-  id: Text,
-  before: Text?,
-  count: Size,
-) -> List<(Text, Event)> {
-  claim every (event_id, event) in result {
-    events.row((id, event_id)) is some(stored) and read(user, stored) == event
-  }
-
-  end = before.map(event_id => (id, event_id))
-  events.all().under(id).before(end).reversed().limit(count).to_list().map(((key, stored)) => {
-    (key.1, read(user, stored) else panic("an event has its request's owner"))
-  })
-}
-
-// Returns the newest of a request's events that `counts`, without reading those before it.
-pub fn latest_event(db: State, user: User, id: Str, counts: fn(Event) -> Bool) -> Event? {
-  claim succeeds == brief.may_see(db, user, id)
-
-  found = request(db, user, id)
-  for row in db.history.all().under(found.id).reversed() {
-    stored = row.value()
-    event = read(user, stored) else panic("an event has its request's owner")
-    if counts(event) { return event }
-  }
-
-  none
-}
-
 pub type BackupAction = reserve | release | record_try | undo_try
 
 // Returns what the user may do with a backup, for this request.
@@ -214,7 +126,12 @@ pub fn backup_actions(
   })
 }
 
-pub fn may_release(user_id: Str, role: Int, found: VisibleRequest, reservation: Reservation) -> Bool {
+pub fn may_release(
+  user_id: Str,
+  role: Int,
+  found: VisibleRequest,
+  reservation: Reservation,
+) -> Bool {
   reservation.operator_id == user_id or found.researcher_id == user_id or roles.is_admin(role)
 }
 

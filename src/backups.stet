@@ -10,6 +10,7 @@ import ./brief
 import ./history
 import ./needs { Need, Warning }
 import ./notices
+import ./request_lists
 import ./rows { Backup, BackupDetails, Erasure }
 import ./state { State }
 import ./summaries
@@ -51,7 +52,7 @@ export query list(staff: Staff, db: State, now: Now, is_erased: Bool) -> BackupL
     }
   })
 
-  folders = Map.of(access.all_open_requests(db, operator), it => (it.id, Text(it.row.details.folder)))
+  folders = Map.of(request_lists.all_open(db, operator), it => (it.id, Text(it.row.details.folder)))
   BackupList { is_erased, today, backups, folders }
 }
 

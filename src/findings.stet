@@ -168,7 +168,13 @@ export query outlook(
   }
 }
 
-fn shown(db: State, user: User, request: VisibleRequest, entry: Entry, standing: Standing) -> ShownBackup {
+fn shown(
+  db: State,
+  user: User,
+  request: VisibleRequest,
+  entry: Entry,
+  standing: Standing,
+) -> ShownBackup {
   BackupDetails { label, taken_on, erases_on, .. } = entry.backup.details
   made = db.tries.get((request.id, entry.id))
   ShownBackup {

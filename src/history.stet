@@ -1,12 +1,14 @@
 // What has happened to a request, and the messages between its researcher and the desk.
 import server/backend { Tx, User }
 import server/private_rows { Private }
+import server/store
 import ./access { VisibleRequest }
 import ./account
+import ./brief
 import ./notices
 import ./quotas
 import ./rows { Event, Happening, Message }
-import ./state { State }
+import ./state { EventIndexes, State }
 
 // Anyone can take any name, so `is_researchers` says whether the request's researcher did this. For
 // a correction, `old_area` names the storage area that the request had, unless that's removed.
@@ -33,7 +35,7 @@ export query list(user: User, db: State, id: Text, before: Text?) -> HistoryPage
   }
 
   researcher_id = access.request(db, user, id).researcher_id
-  var newest = access.history(db, user, id, before, page_size + 1)
+  var newest = newest_events(db, user, id, before, page_size + 1)
   has_earlier = newest.size > page_size
   newest.truncate(page_size)
   events = newest.reversed().map(((event_id, event)) => ShownEvent {
@@ -48,6 +50,41 @@ export query list(user: User, db: State, id: Text, before: Text?) -> HistoryPage
   HistoryPage { earlier: if has_earlier { events[0].id } else { none }, events }
 }
 
+// Returns up to `count` of a request's events with their ids, newest first. They start from the
+// one that precedes the id `before`, or else from the newest.
+fn newest_events(
+  db: State,
+  user: User,
+  id: Str,
+  before: Text?,
+  count: Size,
+) -> List<(Text, Event)> {
+  claim if succeeds {
+    every (event_id, event) in result { db.event((id, event_id)) == event }
+  }
+
+  request = access.request(db, user, id)
+  events_before(db.history, user, request.id, before, count)
+}
+
+// This takes only its own table, so that privacy.stet can prove that the others make no difference.
+fn events_before(
+  events: store.Table<(Text, Text), Private<Event>, store.InMemory, EventIndexes>,
+  user: User,
+  id: Text,
+  before: Text?,
+  count: Size,
+) -> List<(Text, Event)> {
+  claim every (event_id, event) in result {
+    events.row((id, event_id)) is some(stored) and access.read(user, stored) == event
+  }
+
+  end = before.map(event_id => (id, event_id))
+  events.all().under(id).before(end).reversed().limit(count).to_list().map(((key, stored)) => {
+    (key.1, access.read(user, stored) else panic("an event has its request's owner"))
+  })
+}
+
 spec fn is_as_saved(db: State, id: Text, shown: ShownEvent) -> Bool {
   event = db.event((id, shown.id)) else return false
   (shown.at, shown.what) == (event.at, event.what)
@@ -57,6 +94,20 @@ spec fn is_as_saved(db: State, id: Text, shown: ShownEvent) -> Bool {
 fn old_area_of(db: State, what: Happening) -> Text? {
   :corrected(was) = what else return none
   db.areas.get(was.area_id)?.details.name
+}
+
+// Returns the newest of a request's events that `counts`, without reading those before it.
+pub fn latest_event(db: State, user: User, id: Str, counts: fn(Event) -> Bool) -> Event? {
+  claim succeeds == brief.may_see(db, user, id)
+
+  request = access.request(db, user, id)
+  for row in db.history.all().under(request.id).reversed() {
+    stored = row.value()
+    event = access.read(user, stored) else panic("an event has its request's owner")
+    if counts(event) { return event }
+  }
+
+  none
 }
 
 // A request that has ended takes no messages, since nobody at the desk would notice them.

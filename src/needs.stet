@@ -6,6 +6,7 @@ import ./access { VisibleRequest }
 import ./brief
 import ./candidates { Entry }
 import ./likelihood
+import ./request_lists
 import ./reservations
 import ./state { State }
 import ./summaries
@@ -67,7 +68,7 @@ pub fn warning_for_all(db: State, operator: User, lost: Set<Text>, today: Date) 
   }
 
   shelf = db.shelf()
-  requests = access.all_open_requests(db, operator)
+  requests = request_lists.all_open(db, operator)
   var needs = List<Need>()
   for done, request in requests {
     invariant every i in 0..done {
@@ -83,7 +84,13 @@ pub fn warning_for_all(db: State, operator: User, lost: Set<Text>, today: Date) 
 }
 
 // Treats these backups as one. A request that could use none of them has nothing at stake.
-fn need_of_all(db: State, request: VisibleRequest, shelf: [Entry], lost: Set<Text>, today: Date) -> Need {
+fn need_of_all(
+  db: State,
+  request: VisibleRequest,
+  shelf: [Entry],
+  lost: Set<Text>,
+  today: Date,
+) -> Need {
   proved require request.is_saved_in(db) and brief.is_shelf(db, shelf)
   claim result.request_id == request.id and is_true_of_all(db, result, lost, today)
 
@@ -125,11 +132,13 @@ pub fn by_backup(db: State, operator: User, today: Date) -> Map<Text, List<Need>
 
   shelf = db.shelf()
   var needs = Map<Text, List<Need>>()
-  requests = access.all_open_requests(db, operator)
+  requests = request_lists.all_open(db, operator)
   for done, request in requests {
     invariant every i in 0..done {
       every backup_id: Text {
-        if brief.would_fit(db, requests[i].id, backup_id) { lists(needs, backup_id, requests[i].id) }
+        if brief.would_fit(db, requests[i].id, backup_id) {
+          lists(needs, backup_id, requests[i].id)
+        }
       }
     }
 

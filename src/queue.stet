@@ -4,6 +4,8 @@ import server/backend { Now, Staff, User }
 import ./access { VisibleRequest }
 import ./brief
 import ./candidates { Entry }
+import ./history
+import ./request_lists
 import ./rows { Event }
 import ./state { State }
 import ./summaries { Summary }
@@ -42,7 +44,7 @@ export query open(staff: Staff, db: State, now: Now) -> Queue {
   }
 
   (operator, shelf, today) = (User.of_staff(staff), db.shelf(), db.date_at(now))
-  requests = access.all_open_requests(db, operator)
+  requests = request_lists.all_open(db, operator)
   Queue {
     today,
     requests: most_urgent_first(summaries.list_of(db, requests, today).requests),
@@ -53,7 +55,12 @@ export query open(staff: Staff, db: State, now: Now) -> Queue {
   }
 }
 
-fn calling_for_a_look(db: State, requests: [VisibleRequest], shelf: [Entry], today: Date) -> List<Text> {
+fn calling_for_a_look(
+  db: State,
+  requests: [VisibleRequest],
+  shelf: [Entry],
+  today: Date,
+) -> List<Text> {
   proved require brief.is_shelf(db, shelf) and every it in requests { it.is_saved_in(db) }
   claim every id in result { brief.calls_for_a_look(db, id, today) }
   claim every it in requests {
@@ -75,7 +82,7 @@ fn calling_for_a_look(db: State, requests: [VisibleRequest], shelf: [Entry], tod
 }
 
 fn is_unanswered(db: State, operator: User, request: VisibleRequest) -> Bool {
-  latest = access.latest_event(db, operator, request.id, event => takes_a_turn(request, event))
+  latest = history.latest_event(db, operator, request.id, event => takes_a_turn(request, event))
   latest?.actor_id == request.researcher_id
 }
 

@@ -8,6 +8,7 @@ import ./addresses
 import ./brief
 import ./history
 import ./quotas
+import ./request_lists
 import ./reservations
 import ./rows { Request, RequestDetails }
 import ./state { database, State }
@@ -29,7 +30,7 @@ export query mine(user: User, db: State, now: Now, page: Int) -> OwnRequests {
 
   // The first page has all the open ones, and each has the next hundred that have ended.
   claim succeeds and every id: Text {
-    newest = access.own_ended_ids(db, user, u32(100 * result.page))
+    newest = request_lists.own_ended_ids(db, user, u32(100 * result.page))
     result.requests.any(it => it.id == id)
       == ((result.page == 1 and db.requests.row(id)?.owner == user.id and brief.is_open(db, id))
         or newest[min(100 * (result.page - 1), newest.size)..].has(id))
@@ -39,8 +40,8 @@ export query mine(user: User, db: State, now: Now, page: Int) -> OwnRequests {
 
   page_count = max(1, db.requests.count_by(it => it.ended_for, user.id).ceil_div(ended_per_page))
   shown = page.clamp(1, page_count)
-  newest = access.own_ended_ids(db, user, u32(shown * ended_per_page))
-  open: List<VisibleRequest> = if shown == 1 { access.own_open_requests(db, user) } else { [] }
+  newest = request_lists.own_ended_ids(db, user, u32(shown * ended_per_page))
+  open: List<VisibleRequest> = if shown == 1 { request_lists.own_open(db, user) } else { [] }
   ended_ids = newest[(shown - 1) * ended_per_page..]
   ended = ended_ids.map(id => access.request(db, user, id))
   prove every id: Text { ended.any(it => it.id == id) == ended_ids.has(id) }

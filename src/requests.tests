@@ -1,12 +1,9 @@
 import calls
 import test_tabs { css }
 import server/scenarios { anonymous, becomes_true, wait }
-import ./account
 import ./desk { backup_details, day, open_desk, refusal, request_details }
 import ./main { play }
 import ./backups
-import ./history
-import ./people
 import ./reservations
 import ./results
 

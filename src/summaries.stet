@@ -47,12 +47,18 @@ pub fn list_of(db: State, visible: [VisibleRequest], today: Date) -> RequestList
   claim every summary in result.requests { brief.is_true(db, summary, today) }
 
   shelf = db.shelf()
-  requests = visible.map(request => summary_of(db, request, candidates_of(db, request, shelf, today)))
+  requests =
+    visible.map(request => summary_of(db, request, candidates_of(db, request, shelf, today)))
   RequestList { today, requests }
 }
 
 // Returns them newest first. A request that has ended has none.
-pub fn candidates_of(db: State, request: VisibleRequest, shelf: [Entry], today: Date) -> List<Entry> {
+pub fn candidates_of(
+  db: State,
+  request: VisibleRequest,
+  shelf: [Entry],
+  today: Date,
+) -> List<Entry> {
   proved require brief.request(db, request.id) == request.row and brief.is_shelf(db, shelf)
   claim brief.are_candidates(db, request.id, result, today)
   claim every i in 1..result.size {
@@ -73,7 +79,12 @@ pub fn overdue_of(db: State, request: VisibleRequest, shelf: [Entry], today: Dat
 }
 
 // Returns the overdue backups that someone should look for on the shelf.
-pub fn worth_a_look(db: State, request: VisibleRequest, shelf: [Entry], today: Date) -> List<Entry> {
+pub fn worth_a_look(
+  db: State,
+  request: VisibleRequest,
+  shelf: [Entry],
+  today: Date,
+) -> List<Entry> {
   proved require request.is_saved_in(db) and brief.is_shelf(db, shelf)
   claim brief.are_just(db, result, id => brief.is_worth_a_look(db, request.id, id, today))
 
@@ -94,7 +105,8 @@ pub fn summary_of(db: State, request: VisibleRequest, found: [Entry]) -> Summary
   }
 
   Request { details, filed_at, restore, ending } = request.row
-  holders = db.reserved_for(request.id).filter_map(id => reservations.holder_name(db, id, request.id))
+  holders =
+    db.reserved_for(request.id).filter_map(id => reservations.holder_name(db, id, request.id))
   Summary {
     id: request.id,
     folder: details.folder,

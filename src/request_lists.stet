@@ -1,0 +1,54 @@
+// Which requests are in each list. Every one is opened through access.stet.
+import server/backend { User }
+import ./access { VisibleRequest }
+import ./brief
+import ./state { State }
+
+// Returns the user's own open requests, oldest first.
+pub fn own_open(db: State, user: User) -> List<VisibleRequest> {
+  claim succeeds and are_saved(db, result)
+  claim succeeds and every id: Text {
+    result.any(it => it.id == id)
+      == (db.requests.row(id)?.owner == user.id and brief.is_open(db, id))
+  }
+
+  db.requests
+    .all_with_key(it => it.open_for, user.id)
+    .keys()
+    .map(id => access.request(db, user, id))
+}
+
+// Returns the ids of the newest `count` of the user's own ended requests, newest first.
+pub fn own_ended_ids(db: State, user: User, count: u32) -> List<Text> {
+  claim result.size <= count
+  claim every id in result { brief.is_own_ended(db, user, id) }
+  claim every i in 0..result.size {
+    every j in 0..i { result[i] < result[j] }
+  }
+
+  claim every id: Text {
+    if brief.is_own_ended(db, user, id) {
+      result.has(id) or (result.size == count and every listed in result { id < listed })
+    }
+  }
+
+  db.requests.all_with_key(it => it.ended_for, user.id).reversed().limit(count).keys()
+}
+
+// Returns everyone's open requests.
+pub fn all_open(db: State, operator: User) -> List<VisibleRequest> {
+  claim if operator.role >= 1 { succeeds }
+  claim if succeeds { are_saved(db, result) }
+  claim if succeeds {
+    every id: Text { result.any(it => it.id == id) == brief.is_open(db, id) }
+  }
+
+  db.requests
+    .all_with_key(it => it.is_open, true)
+    .keys()
+    .map(id => access.request(db, operator, id))
+}
+
+spec fn are_saved(db: State, requests: [VisibleRequest]) -> Bool {
+  requests.all_distinct(it => it.id) and every it in requests { it.is_saved_in(db) }
+}
