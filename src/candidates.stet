@@ -9,9 +9,9 @@ pub data Search { area_id: Text, last_changed: Date, noticed: Date, tried: List<
 // `is_reserved` says whether the backup is reserved for any request at all.
 pub data Entry { id: Text, backup: Backup, is_reserved: Bool }
 
-// Whether a backup is a candidate, or else the first reason that it isn't. One that's `expired` has
-// passed its erase date, though nobody has marked it erased.
-pub type Standing = candidate | tried | other_area | too_early | too_late | erased | expired
+// Whether a backup is a candidate, or else the first reason that it isn't. One that's `overdue` has
+// passed its erase date, and nobody has reserved it or marked it erased.
+pub type Standing = candidate | tried | other_area | too_early | too_late | erased | overdue
 
 pub fn Search.standing(self, entry: Entry, today: Date) -> Standing {
   claim (result is :candidate) == could_hold_good_copy(self, entry, today)
@@ -22,7 +22,7 @@ pub fn Search.standing(self, entry: Entry, today: Date) -> Standing {
   if details.taken_on < @last_changed { return :too_early }
   if details.taken_on > @noticed { return :too_late }
   if entry.backup.erasure is not none { return :erased }
-  if details.erases_on < today and not entry.is_reserved { return :expired }
+  if details.erases_on < today and not entry.is_reserved { return :overdue }
   :candidate
 }
 
@@ -49,8 +49,8 @@ pub fn Search.candidates(self, entries: [Entry], today: Date) -> List<Entry> {
 }
 
 // Returns the backups that would be candidates if their erase dates hadn't passed.
-pub fn Search.expired(self, entries: [Entry], today: Date) -> List<Entry> {
-  entries.filter(entry => @standing(entry, today) is :expired)
+pub fn Search.overdue(self, entries: [Entry], today: Date) -> List<Entry> {
+  entries.filter(entry => @standing(entry, today) is :overdue)
 }
 
 // Returns the day that the last of these candidates is to be erased. That needn't be the newest

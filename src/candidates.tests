@@ -24,7 +24,7 @@ test "the window includes the day of the last change, and the day of the discove
 
 test "a backup counts through its erase date, and after that only while it's reserved" {
   expect search.standing(entry("a", -5, 0), day(0)) is :candidate
-  expect search.standing(entry("a", -5, -1), day(0)) is :expired
+  expect search.standing(entry("a", -5, -1), day(0)) is :overdue
   expect search.standing(Entry { ..entry("a", -5, -1), is_reserved: true }, day(0)) is :candidate
 }
 

@@ -107,7 +107,7 @@ export query for_request(user: User, db: State, now: Now, id: Text) -> Findings 
   nearby = db.backups.all_by(it => it.taken_on).from(first_day).through(last_day).reversed()
   ruled_out = nearby
     .map(row => db.entry(row.key(), row.value()))
-    .filter(entry => search.standing(entry, today) is :too_early | :too_late | :erased | :expired)
+    .filter(entry => search.standing(entry, today) is :too_early | :too_late | :erased | :overdue)
 
   Findings {
     first_day,

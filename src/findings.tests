@@ -16,7 +16,7 @@ test "each backup of the area near a request's dates is a candidate, or says why
       ("long before", -14, 9),
       ("before", -13, 9),
       ("first day", -10, 9),
-      ("expired", -8, -1),
+      ("overdue", -8, -1),
       ("last day", -4, 0),
       ("after", -1, 9),
       ("long after", 0, 9),
@@ -30,7 +30,7 @@ test "each backup of the area near a request's dates is a candidate, or says why
     found = desk.ann.send(Server.findings.for_request(desk.ask("/home/ann/thesis", -10, -4)))
     expect found.candidates.map(it => it.label) == ["last day", "first day"]
     expect found.ruled_out.map(it => "{it.label}: {it.standing.name}")
-      == ["after: too_late", "erased: erased", "expired: expired", "before: too_early"]
+      == ["after: too_late", "erased: erased", "overdue: overdue", "before: too_early"]
     expect found.older_copy == day(-13)
   })
 }
@@ -39,7 +39,7 @@ test "the older copy that's suggested is one that's still there" {
   play(() => {
     desk = open_desk()
     desk.add_backup("monthly", -40, 300)
-    desk.add_backup("expired", -12, -1)
+    desk.add_backup("overdue", -12, -1)
     outlook = desk.bo.send(Server.findings.outlook(desk.home, day(-10), day(-4)))
     expect outlook == Outlook { candidate_count: 0, last_chance: none, older_copy: day(-40) }
   })

@@ -116,7 +116,7 @@ fn need_of_all(
   }
 }
 
-// The map's keys are the backups' ids. One that has expired counts here as well as a candidate
+// The map's keys are the backups' ids. An overdue one counts here as well as a candidate
 // does, since whoever is about to erase it has just found that it's still there.
 pub fn by_backup(db: State, operator: User, today: Date) -> Map<Text, List<Need>> {
   // No request that could use a backup is left out, and none has more at stake than it says.

@@ -73,7 +73,7 @@ test "a backup that's past its erase date is pointed out to whoever could save i
     tab = desk.olga.open_tab("/queue")
     expect column(tab, 3) == ["No candidates Check the shelf"]
     tab.click("thesis")
-    expect tab.has_text(css(".expired"), "not marked erased: T1.")
+    expect tab.has_text(css(".overdue"), "not marked erased: T1.")
 
     tab.click("Backups")
     expect column(tab, 5) == ["thesis Last chance"]
@@ -322,7 +322,7 @@ fn shelf_advice(hunt: Hunt) -> List<Text> {
   tab = hunt.desk.olga.open_tab("/queue")
   stage = column(tab, 3)
   tab.click("thesis")
-  stage + tab.texts(css(".expired")).map(words => Text(words.cut('.').0))
+  stage + tab.texts(css(".overdue")).map(words => Text(words.cut('.').0))
 }
 
 const due_tab: Href = "/backups?shelf=due"

@@ -10,13 +10,13 @@ import ./rows { Event }
 import ./state { State }
 import ./summaries { Summary }
 
-// The last two have the ids of requests that call for something other than a try. `worth_a_look`
-// has those for which someone should check the shelf, and `unanswered` those whose researcher is
-// waiting for an answer.
+// The last two have the ids of requests that call for something other than a try.
+// `calling_for_a_look` has those for which someone should check the shelf, and `unanswered` those
+// whose researcher is waiting for an answer.
 pub data Queue {
   today: Date,
   requests: List<Summary>,
-  worth_a_look: List<Text>,
+  calling_for_a_look: List<Text>,
   unanswered: List<Text>,
 }
 
@@ -39,7 +39,7 @@ export query open(staff: Staff, db: State, now: Now) -> Queue {
 
   claim if succeeds {
     every id: Text {
-      result.worth_a_look.has(id) == brief.calls_for_a_look(db, id, result.today)
+      result.calling_for_a_look.has(id) == brief.calls_for_a_look(db, id, result.today)
     }
   }
 
@@ -48,7 +48,7 @@ export query open(staff: Staff, db: State, now: Now) -> Queue {
   Queue {
     today,
     requests: most_urgent_first(summaries.list_of(db, requests, today).requests),
-    worth_a_look: calling_for_a_look(db, requests, shelf, today),
+    calling_for_a_look: calling_for_a_look(db, requests, shelf, today),
     unanswered: requests
       .filter(request => is_unanswered(db, operator, request))
       .map(request => request.id),

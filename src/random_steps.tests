@@ -179,7 +179,7 @@ fn Run.expect_same_lists(self, who: Person) {
   queued = @desk.olga.send(Server.queue.open())
   expect queued.unanswered
     == @asks_where(ask => ask.ending is none and ask.is_unanswered).map(a => @ask_ids[a])
-  expect queued.worth_a_look
+  expect queued.calling_for_a_look
     == @asks_where(ask => ask.offer is none and not @model.worth_a_look(ask).is_empty())
       .map(a => @ask_ids[a])
   expect queued.requests.map(it => (it.id, it.stage, it.last_chance, it.erase_dates))

@@ -119,5 +119,5 @@ table objection(standing: Standing) -> Str? {
   :too_early  => "That backup was taken before the folder's last change."
   :too_late   => "That backup was taken after the damage was noticed."
   :erased     => "That backup has been marked erased."
-  :expired    => "That backup is past its erase date. If it's still there, move that date first."
+  :overdue    => "That backup is past its erase date. If it's still there, move that date first."
 }

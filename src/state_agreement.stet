@@ -36,7 +36,7 @@ pub proof fn reserved_backup_is_always_a_candidate(
 }
 
 // There are only ever a few reservations, so this looks at all of them. The day makes no
-// difference, since a reserved backup doesn't expire.
+// difference, since a reserved backup stays a candidate past its erase date.
 fn State.reservations_still_fit(self) -> Bool {
   claim result == @has_fitting_reservations()
 

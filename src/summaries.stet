@@ -75,7 +75,7 @@ pub fn overdue_of(db: State, request: VisibleRequest, shelf: [Entry], today: Dat
   claim brief.are_just(db, result, id => brief.is_overdue(db, request.id, id, today))
 
   if request.row.ending is not none { return [] }
-  db.search_for(request.id, request.row.details).expired(shelf, today)
+  db.search_for(request.id, request.row.details).overdue(shelf, today)
 }
 
 // Returns the overdue backups that someone should look for on the shelf.

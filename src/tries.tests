@@ -32,7 +32,7 @@ test "only a candidate can be tried, and not one that another operator has reser
   play(() => {
     desk = open_desk()
     id = desk.ask("/home/ann/thesis", -9, -3)
-    tapes = [("early", -10, 9), ("late", -2, 9), ("expired", -5, -1), ("held", -5, 9)].map(
+    tapes = [("early", -10, 9), ("late", -2, 9), ("overdue", -5, -1), ("held", -5, 9)].map(
       ((label, taken, erases)) => desk.add_backup(label, taken, erases)
     )
     desk.olga.send(Server.reservations.reserve(id, tapes[3]))

@@ -14,13 +14,14 @@ import ./due_dialog { MarkAllErased }
 import ./layout { Shell }
 import ./paths { FolderName }
 
-table Shelf | title: Str        | default_sort: Str | when_empty: Str {
-  kept      | "On the shelf"    | "erases_on"       | "No backups are listed yet."
-  due       | "Due for erasure" | "erases_on"       | "No backup has reached its erase date."
-  erased    | "Erased"          | "-erases_on"      | "No backup has been marked erased."
+table Tab | title: Str        | default_sort: Str | when_empty: Str {
+  kept    | "On the shelf"    | "erases_on"       | "No backups are listed yet."
+  due     | "Due for erasure" | "erases_on"       | "No backup has reached its erase date."
+  erased  | "Erased"          | "-erases_on"      | "No backup has been marked erased."
 }
 
-view BackupsScreen(edit shelf: Shelf = :kept) at "/backups" in Shell {
+// `shelf` is the tab that's open. It has that name in people's bookmarks, as in /backups?shelf=due.
+view BackupsScreen(edit shelf: Tab = :kept) at "/backups" in Shell {
   live list = await Server.backups.list(@shelf is :erased)
 
   // The last tab's list stays until this one's has come, which on a bad network can be long.
@@ -45,20 +46,20 @@ view BackupsScreen(edit shelf: Shelf = :kept) at "/backups" in Shell {
     </button>
   </header>
   <tabs.Tabs
-    id="shelves"
+    id="backup-tabs"
     aria-label="Backups"
-    items={Shelf.all}
+    items={Tab.all}
     selected={@shelf}
     on.select={@shelf = value}
   >
     view label(choice) { {choice.title} }
   </tabs.Tabs>
-  <tabs.Panel id="shelves">
+  <tabs.Panel id="backup-tabs">
     <MarkAllErased is_offered={@is_loaded and @shelf is :due and not @shown.is_empty()}/>
     if @is_loaded {
       <BackupTable
         key={@shelf}
-        shelf={@shelf}
+        tab={@shelf}
         listed={@shown}
         folders={@list.folders}
         today={@list.today}
@@ -89,24 +90,24 @@ fn Line.new(backup: ListedBackup) -> Line {
   }
 }
 
-view BackupTable(shelf: Shelf, listed: List<ListedBackup>, folders: Map<Text, Text>, today: Date) {
+view BackupTable(tab: Tab, listed: List<ListedBackup>, folders: Map<Text, Text>, today: Date) {
   live by_id = Map.of(listed, backup => (backup.facts.id, backup))
   live columns = [
     data_table.column("label", "Backup", also_shows: ["location"]),
     data_table.column("areas", "Covers", cell_class: "wrap"),
     data_table.column("taken_on", "Taken"),
-    data_table.column("erases_on", if shelf is :erased { "Erased" } else { "Erase date" }),
-    data_table.column("needs", "Needed for", hidden: shelf is :erased, has_data: false),
+    data_table.column("erases_on", if tab is :erased { "Erased" } else { "Erase date" }),
+    data_table.column("needs", "Needed for", hidden: tab is :erased, has_data: false),
     data_table.actions_column("Actions"),
   ]
   live table = data_table.table(
     listed.map(backup => Line(backup)),
     line => line.id,
     @columns,
-    default_sort: shelf.default_sort,
+    default_sort: tab.default_sort,
   )
 
-  <data_table.DataTable table={@table} label={shelf.title} empty={shelf.when_empty}>
+  <data_table.DataTable table={@table} label={tab.title} empty={tab.when_empty}>
     view cell(line, field) {
       backup = @by_id.get(line.id) else return
       match field {

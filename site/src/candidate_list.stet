@@ -20,7 +20,7 @@ pub view Candidates(shown: ShownRequest, found: Findings) {
         }
       </p>
     }
-    <ExpiredAlert labels={found.worth_a_look.map(backup => backup.label)}/>
+    <OverdueAlert labels={found.worth_a_look.map(backup => backup.label)}/>
     <ol class="list backups candidates">
       for backup in found.candidates {
         <CandidateRow
@@ -34,9 +34,9 @@ pub view Candidates(shown: ShownRequest, found: Findings) {
   </section>
 }
 
-view ExpiredAlert(labels: List<Text>) {
+view OverdueAlert(labels: List<Text>) {
   if labels.is_empty() { return }
-  <p class="alert warning expired">
+  <p class="alert warning overdue">
     "Past the erase date, but not marked erased: {locale.list(labels)}. If one is still on the shelf, an operator can make it a candidate by moving that date."
   </p>
 }
@@ -126,7 +126,7 @@ table reason(standing: Standing) -> Str {
   :too_early  => "From before the last change"
   :too_late   => "From after the discovery"
   :erased     => "Erased"
-  :expired    => "Past its erase date"
+  :overdue    => "Past its erase date"
   :tried      => "Already tried"
   :other_area => "Of another storage area"
   :candidate  => ""

@@ -133,7 +133,7 @@ view StageCell(request: Summary, list: Queue) {
   <span class="two-lines">
     <span><StageBadge stage={request.stage}/></span>
     if request.stage is :in_progress { <small>"by {locale.list(request.operators)}"</small> }
-    if list.worth_a_look.has(request.id) {
+    if list.calling_for_a_look.has(request.id) {
       <small class="warning">"Check the shelf"</small>
     }
     if list.unanswered.has(request.id) {
