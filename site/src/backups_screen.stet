@@ -8,7 +8,7 @@ import ../../src/backups { ListedBackup }
 import ../../src/needs { Need }
 import ./backup_actions { BackupActions }
 import ./backup_forms { NewBackupDialog }
-import ./candidate_list { Reserved }
+import ./backup_labels { Reserved }
 import ./deadlines { Deadline, short_date }
 import ./due_dialog { MarkAllErased }
 import ./layout { Shell }

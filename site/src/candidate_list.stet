@@ -6,8 +6,10 @@ import ../../src/candidates { Standing }
 import ../../src/findings { Findings, ShownBackup }
 import ../../src/requests { ShownRequest }
 import ../../src/rows { RequestDetails }
+import ./backup_labels { BackupName, Reserved }
 import ./candidate_actions { CandidateActions }
 import ./deadlines { short_date }
+import ./try_words { why_unlikely }
 
 pub view Candidates(shown: ShownRequest, found: Findings) {
   <section>
@@ -64,31 +66,6 @@ view CandidateRow(shown: ShownRequest, backup: ShownBackup, clue: Text?, is_next
     </span>
     <div class="row buttons"><CandidateActions shown={shown} backup={backup}/></div>
   </li>
-}
-
-// Returns none unless the backup is an unlikely candidate.
-pub fn why_unlikely(backup: ShownBackup, tried: [ShownBackup]) -> Text? {
-  id = try backup.unlikely_by
-  cause = tried.first_where(it => it.id == id) else panic("a request's tries are all listed")
-  match (cause.complaint, cause.outcome) {
-    (some(:lacks_latest_work), _) => "The newer copy from {cause.label} lacked the latest work."
-    (some(:damaged_too), _) => "The older copy from {cause.label} was damaged too."
-    (_, some(:spoiled)) => "The folder was already spoiled in {cause.label}."
-    (_, some(:missing)) => "The folder was already missing in {cause.label}."
-    else => panic("no other try shows anything")
-  }
-}
-
-pub view Reserved(by: Str) {
-  <span class="badge primary"><Icon name={icons.lock}/>"Reserved by {by}"</span>
-}
-
-pub view BackupName(backup: ShownBackup, today: Date) {
-  <strong class="label">{backup.label}</strong>
-  <small>
-    "Taken {short_date(backup.taken_on, today)}"
-    if not backup.location.is_blank() { " · {backup.location}" }
-  </small>
 }
 
 fn lifetime(erases_on: Date, today: Date) -> Text {

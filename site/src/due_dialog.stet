@@ -2,7 +2,7 @@
 import calls { Seen }
 import widgets/dialog
 import ../../src/due { DueList }
-import ./backup_actions { warning_words }
+import ./warnings { warning_words }
 
 // The dialog stays open if the tab empties behind it, so that going ahead is refused in words.
 pub view MarkAllErased(is_offered: Bool) {

@@ -6,7 +6,7 @@ import ../../src/areas
 import ../../src/ended
 import ../../src/summaries { Stage }
 import ./layout { Empty, Shell }
-import ./queue_screen { RequestLink }
+import ./request_link { RequestLink }
 import ./stages { StageBadge }
 
 view EndedScreen() at "/ended" in Shell {

@@ -5,8 +5,7 @@ import widgets/relative_time { RelativeTime }
 import ../../src/history { HistoryPage, ShownEvent }
 import ../../src/rows { RequestDetails }
 import ./paths { FolderPath }
-import ./reason_dialogs { complaint_label }
-import ./try_dialog { outcome_label }
+import ./try_words { complaint_label, outcome_label }
 
 // Earlier entries take the place of the newest, since a browser couldn't hold them all either. The
 // children go after the newest only, where whatever is sent will appear.

@@ -9,7 +9,7 @@ import ../../src/queue { Queue }
 import ../../src/summaries { Summary }
 import ./deadlines { Deadline, soon_days }
 import ./layout { Empty, Shell }
-import ./paths { FolderName }
+import ./request_link { RequestLink }
 import ./runway { Runway }
 import ./stages { StageBadge, only_unlikely }
 
@@ -120,13 +120,6 @@ view LikelyChance(request: Summary, today: Date) {
   } else {
     <small class="warning">{only_unlikely}</small>
   }
-}
-
-pub view RequestLink(request: Summary) {
-  <span class="two-lines request-link">
-    <a class="row-link" href="/requests/{request.id}"><FolderName path={request.folder}/></a>
-    <small>{request.researcher}</small>
-  </span>
 }
 
 view StageCell(request: Summary, list: Queue) {

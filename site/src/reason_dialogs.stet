@@ -4,6 +4,7 @@ import widgets/dialog
 import ../../src/results
 import ../../src/rows { Complaint }
 import ../../src/summaries { Situation }
+import ./try_words { complaint_choice }
 
 pub view TurnDownDialog(situation: Situation, on.close) {
   live decision = calls.deciding_on(situation)
@@ -21,7 +22,7 @@ pub view TurnDownDialog(situation: Situation, on.close) {
         for complaint in Complaint.all {
           <label>
             <input type="radio" name="complaint" value={complaint} required/>
-            {choice_label(complaint)}
+            {complaint_choice(complaint)}
           </label>
         }
       </fieldset>
@@ -32,18 +33,6 @@ pub view TurnDownDialog(situation: Situation, on.close) {
       />
     </form>
   </dialog.AlertDialog>
-}
-
-table choice_label(complaint: Complaint) -> Str {
-  :damaged_too       => "It's damaged too"
-  :lacks_latest_work => "It lacks my latest work"
-  :something_else    => "Something else"
-}
-
-pub table complaint_label(complaint: Complaint) -> Str {
-  :damaged_too       => "damaged too"
-  :lacks_latest_work => "lacks the latest work"
-  :something_else    => "something else"
 }
 
 pub view CloseDialog(situation: Situation, is_mine: Bool, on.close) {

@@ -5,9 +5,8 @@ import time { Date }
 import ../../src/findings { Findings, ShownBackup }
 import ../../src/rows { RequestDetails }
 import ../../src/summaries { Offer }
-import ./candidate_list { why_unlikely }
 import ./deadlines { short_date }
-import ./tried_list { is_turned_down }
+import ./try_words { is_turned_down, why_unlikely }
 
 pub view Timeline(found: Findings, details: RequestDetails, offer: Offer?, today: Date) {
   live axis = Axis { first: found.first_day, last: found.last_day }

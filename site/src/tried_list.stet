@@ -4,11 +4,9 @@ import widgets/dialog
 import ../../src/findings { ShownBackup }
 import ../../src/requests { ShownRequest }
 import ../../src/rows { Outcome }
-import ../../src/summaries { Offer }
 import ../../src/tries
-import ./candidate_list { BackupName }
-import ./reason_dialogs { complaint_label }
-import ./try_dialog { outcome_label }
+import ./backup_labels { BackupName }
+import ./try_words { OutcomeBadge }
 
 pub view Tried(shown: ShownRequest, backups: List<ShownBackup>) {
   if backups.is_empty() { return }
@@ -22,12 +20,6 @@ pub view Tried(shown: ShownRequest, backups: List<ShownBackup>) {
       }
     </ul>
   </section>
-}
-
-// A good copy only stops being the one on offer when its researcher turns it down. This doesn't go
-// by the complaint, since older tries have none.
-pub fn is_turned_down(backup: ShownBackup, offer: Offer?) -> Bool {
-  backup.outcome == some(:good) and offer?.backup_id != backup.id
 }
 
 view TriedRow(shown: ShownRequest, backup: ShownBackup, outcome: Outcome) {
@@ -44,16 +36,7 @@ view TriedRow(shown: ShownRequest, backup: ShownBackup, outcome: Outcome) {
 
   <li tabindex="-1">
     <div><BackupName backup={backup} today={shown.today}/></div>
-    if is_turned_down(backup, shown.situation.offer) {
-      <span class="badge warning">
-        "Good, but turned down"
-        if backup.complaint is some(complaint) { ": {complaint_label(complaint)}" }
-      </span>
-    } else {
-      <span class="badge {if outcome is :good { "success" } else { "danger" }}">
-        {outcome_label(outcome)}
-      </span>
-    }
+    <OutcomeBadge backup={backup} outcome={outcome} offer={shown.situation.offer}/>
     if backup.may.has(:undo_try) {
       <button class="ghost" aria-label="Undo the try of {backup.label}" on.click={undo()}>
         "Undo"

@@ -6,6 +6,7 @@ import ../../src/requests { ShownRequest }
 import ../../src/rows { Outcome }
 import ../../src/tries
 import ./paths { FolderPath, UnseenAlert }
+import ./try_words { outcome_label, outcome_meaning }
 
 pub view TryDialog(shown: ShownRequest, backup: ShownBackup, on.close) {
   live looked_for = calls.deciding_on(shown.details)
@@ -35,7 +36,7 @@ pub view TryDialog(shown: ShownRequest, backup: ShownBackup, on.close) {
             />
             <span class="two-lines">
               <strong>{outcome_label(outcome)}</strong>
-              <small>{meaning(outcome)}</small>
+              <small>{outcome_meaning(outcome)}</small>
             </span>
           </label>
         }
@@ -50,20 +51,4 @@ pub view TryDialog(shown: ShownRequest, backup: ShownBackup, on.close) {
       </footer>
     </form>
   </dialog.AlertDialog>
-}
-
-pub table outcome_label(outcome: Outcome) -> Str {
-  :good       => "Good"
-  :damaged    => "Damaged"
-  :spoiled    => "Damaged (spoiled)"
-  :unreadable => "Damaged (unreadable)"
-  :missing    => "Missing"
-}
-
-table meaning(outcome: Outcome) -> Str {
-  :good       => "The folder is restored, for the researcher to check."
-  :damaged    => "The folder is there, but it's spoiled or can't be read."
-  :spoiled    => "The folder is there, but it's spoiled."
-  :unreadable => "The backup can't be read."
-  :missing    => "The folder isn't in this backup."
 }
