@@ -10,10 +10,10 @@ import ./brief
 import ./history
 import ./needs { Need, Warning }
 import ./notices
+import ./prospects
 import ./request_lists
 import ./rows { Backup, BackupDetails, Erasure }
 import ./state { State }
-import ./summaries
 
 // What an operator goes by when they erase or remove a backup.
 pub data BackupFacts { id: Text, details: BackupDetails, is_erased: Bool, warning: Warning }
@@ -145,7 +145,7 @@ pub fn tell_of_last_candidates(db: State, edit tx: Tx, operator: User, warning: 
   (shelf, today) = (db.shelf(), db.date_at(tx.now))
   for request_id in warning.last_for {
     request = access.request(db, operator, request_id)
-    has_candidate = not summaries.candidates_of(db, request, shelf, today).is_empty()
+    has_candidate = not prospects.candidates_of(db, request, shelf, today).all.is_empty()
     if has_candidate and request.row.restore is none {
       notices.tell_researcher(edit tx, request, :last_gone)
     }

@@ -9,6 +9,7 @@ import extra/data_table { Query, ServerPage, Sort }
 import extra/text_order
 import server/backend { Staff, User }
 import ./access
+import ./prospects { Candidates }
 import ./sorted_part
 import ./state { State }
 import ./summaries { Summary }
@@ -43,7 +44,7 @@ export query list(staff: Staff, db: State, query: Query, time_zone: Text?) -> Se
 }
 
 fn row_of(db: State, operator: User, id: Str) -> Summary {
-  summaries.summary_of(db, access.request(db, operator, id), [])
+  summaries.summary_of(db, access.request(db, operator, id), Candidates {})
 }
 
 // Returns the ids of the first `count` to be asked, or of the last.

@@ -6,10 +6,10 @@ import ./backups
 import ./brief
 import ./candidates { Entry, Search, Standing }
 import ./likelihood
+import ./prospects
 import ./reservations
 import ./rows { BackupDetails, Complaint, Outcome }
 import ./state { State }
-import ./summaries
 
 pub data ShownBackup {
   key id: Text,
@@ -94,9 +94,9 @@ export query for_request(user: User, db: State, now: Now, id: Text) -> Findings 
   request = access.request(db, user, id)
   (search, shelf, today) = (db.search_for(id, request.row.details), db.shelf(), db.date_at(now))
   (first_day, last_day) = days_around(search)
-  found = summaries.candidates_of(db, request, shelf, today)
+  found = prospects.of(db, request, shelf, today)
   clues = likelihood.clues_of(db, request)
-  listed = found.map(entry => ShownBackup {
+  listed = found.candidates.all.map(entry => ShownBackup {
     ..shown(db, user, request, entry, :candidate),
     unlikely_by: likelihood.unlikely_by(clues, entry),
   })
@@ -118,7 +118,7 @@ export query for_request(user: User, db: State, now: Now, id: Text) -> Findings 
     ruled_out: ruled_out.map(
       entry => shown(db, user, request, entry, search.standing(entry, today))
     ),
-    worth_a_look: worth_a_look(db, request, shelf, today),
+    worth_a_look: newest_first(found.worth_a_look()),
     older_copy: older_copy(search, shelf, today),
   }
 }
@@ -129,13 +129,12 @@ spec fn is_as_saved(db: State, backup: ShownBackup) -> Bool {
     == (saved.label, saved.taken_on, saved.erases_on)
 }
 
-fn worth_a_look(db: State, request: VisibleRequest, shelf: [Entry], today: Date) -> List<Overdue> {
-  proved require request.is_saved_in(db) and brief.is_shelf(db, shelf)
+fn newest_first(overdue: [Entry]) -> List<Overdue> {
   claim every id: Text {
-    result.any(it => it.id == id) == brief.is_worth_a_look(db, request.id, id, today)
+    result.any(it => it.id == id) == overdue.any(it => it.id == id)
   }
 
-  summaries.worth_a_look(db, request, shelf, today)
+  overdue
     .sorted_by(entry => (entry.backup.details.taken_on, entry.id))
     .reversed()
     .map(entry => Overdue { id: entry.id, label: entry.backup.details.label })

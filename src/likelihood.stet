@@ -61,59 +61,8 @@ pub fn unlikely_by(clues: [Clue], candidate: Entry) -> Text? {
   clues.first_where(clue => clue.doubts(candidate.backup.details.taken_on))?.backup_id
 }
 
-// Returns the likely ones among a request's candidates, in the same order.
-pub fn likely_among(db: State, request: VisibleRequest, found: [Entry]) -> List<Entry> {
-  claim every today: Date {
-    if request.is_saved_in(db) and brief.are_candidates(db, request.id, found, today) {
-      brief.are_likely(db, request.id, result, today)
-        and (result.size < found.size or not brief.has_unlikely(db, request.id, today))
-    }
-  }
-
-  if found.is_empty() { return [] }  // so that listing the ended requests reads no tries
-  clues = clues_of(db, request)
-  found.filter(entry => unlikely_by(clues, entry) is none)
-}
-
-// Returns the id of the candidate without which the likely last chance would end or come earlier.
-// It's none if they're all likely, since the warnings about the last chance then say as much.
-pub fn last_likely(db: State, request: VisibleRequest, found: [Entry]) -> Text? {
-  claim every today: Date {
-    if request.is_saved_in(db)
-        and brief.are_candidates(db, request.id, found, today)
-        and brief.has_unlikely(db, request.id, today) {
-      every id: Text { result == id or brief.can_spare(db, request.id, id, today) }
-    }
-  }
-
-  likely = likely_among(db, request, found)
-  if likely.size == found.size { return none }
-  candidates.longest_kept(likely)
-}
-
-// If a request has only unlikely candidates, returns those of its overdue backups that would be
-// likely. `found` is its candidates.
-pub fn overdue_hopes(
-  db: State,
-  request: VisibleRequest,
-  found: [Entry],
-  overdue: [Entry],
-) -> List<Entry> {
-  claim every today: Date {
-    if request.is_saved_in(db)
-        and brief.are_candidates(db, request.id, found, today)
-        and brief.are_just(db, overdue, id => brief.is_overdue(db, request.id, id, today)) {
-      brief.are_just(db, result, id => brief.is_overdue_hope(db, request.id, id, today))
-    }
-  }
-
-  if found.is_empty() or overdue.is_empty() { return [] }
-  if not likely_among(db, request, found).is_empty() { return [] }
-  undoubted(db, request, overdue)
-}
-
-// Returns those of these backups that no try of this request counts against.
-fn undoubted(db: State, request: VisibleRequest, entries: [Entry]) -> List<Entry> {
+// Returns those of these backups that no try of this request counts against, in the same order.
+pub fn undoubted(db: State, request: VisibleRequest, entries: [Entry]) -> List<Entry> {
   claim if request.is_saved_in(db) {
     every entry: Entry {
       result.has(entry)
@@ -123,6 +72,7 @@ fn undoubted(db: State, request: VisibleRequest, entries: [Entry]) -> List<Entry
     }
   }
 
+  if entries.is_empty() { return [] }
   clues = clues_of(db, request)
   entries.filter(entry => unlikely_by(clues, entry) is none)
 }

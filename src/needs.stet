@@ -5,11 +5,10 @@ import server/backend { User }
 import ./access { VisibleRequest }
 import ./brief
 import ./candidates { Entry }
-import ./likelihood
+import ./prospects
 import ./request_lists
 import ./reservations
 import ./state { State }
-import ./summaries
 
 // `is_last` says that the request has no other candidate. If it has others, but they're all erased
 // sooner, `falls_back_to` is its last chance without this one. `is_last_likely` says that it has an
@@ -94,11 +93,10 @@ fn need_of_all(
   proved require request.is_saved_in(db) and brief.is_shelf(db, shelf)
   claim result.request_id == request.id and is_true_of_all(db, result, lost, today)
 
-  found = summaries.candidates_of(db, request, shelf, today)
-  overdue = summaries.overdue_of(db, request, shelf, today)
-  hopes = likelihood.overdue_hopes(db, request, found, overdue)
+  all = prospects.of(db, request, shelf, today)
+  (found, likely) = (all.candidates.all, all.candidates.likely)
+  (overdue, hopes) = (all.overdue, all.overdue_hopes)
   left = candidates.last_chance_without(found, lost)
-  likely = likelihood.likely_among(db, request, found)
   likely_left = candidates.last_chance_without(likely, lost)
   prove if left is not none { keeps_time(db, request.id, lost, left, today) }
   prove if left == candidates.last_chance(found) { keeps_time(db, request.id, lost, none, today) }
@@ -164,12 +162,12 @@ fn add_needs_of(
     if brief.would_fit(db, request.id, backup_id) { lists(needs, backup_id, request.id) }
   }
 
-  found = summaries.candidates_of(db, request, shelf, today)
+  all = prospects.of(db, request, shelf, today)
+  (found, likely) = (all.candidates.all, all.candidates.likely)
   fallback = candidates.fallback(found)
-  last_likely = likelihood.last_likely(db, request, found)
-  overdue = summaries.overdue_of(db, request, shelf, today)
-  hopes = Set.of(likelihood.overdue_hopes(db, request, found, overdue).map(entry => entry.id))
-  wanted = found + overdue
+  last_likely = if likely.size == found.size { none } else { candidates.longest_kept(likely) }
+  hopes = Set.of(all.overdue_hopes.map(entry => entry.id))
+  wanted = found + all.overdue
   prove every entry in shelf {
     if brief.would_fit(db, request.id, entry.id) { wanted.has(entry) }
   }

@@ -5,6 +5,7 @@ import ./access { VisibleRequest }
 import ./brief
 import ./candidates { Entry }
 import ./history
+import ./prospects
 import ./request_lists
 import ./rows { Event }
 import ./state { State }
@@ -45,40 +46,29 @@ export query open(staff: Staff, db: State, now: Now) -> Queue {
 
   (operator, shelf, today) = (User.of_staff(staff), db.shelf(), db.date_at(now))
   requests = request_lists.all_open(db, operator)
+  lines = requests.map(request => line_of(db, request, shelf, today))
   Queue {
     today,
-    requests: most_urgent_first(summaries.list_of(db, requests, today).requests),
-    calling_for_a_look: calling_for_a_look(db, requests, shelf, today),
+    requests: most_urgent_first(lines.map(line => line.summary)),
+    calling_for_a_look: lines.filter(line => line.calls_for_a_look).map(line => line.summary.id),
     unanswered: requests
       .filter(request => is_unanswered(db, operator, request))
       .map(request => request.id),
   }
 }
 
-fn calling_for_a_look(
-  db: State,
-  requests: [VisibleRequest],
-  shelf: [Entry],
-  today: Date,
-) -> List<Text> {
-  proved require brief.is_shelf(db, shelf) and every it in requests { it.is_saved_in(db) }
-  claim every id in result { brief.calls_for_a_look(db, id, today) }
-  claim every it in requests {
-    if brief.calls_for_a_look(db, it.id, today) { result.has(it.id) }
+data Line { summary: Summary, calls_for_a_look: Bool }
+
+fn line_of(db: State, request: VisibleRequest, shelf: [Entry], today: Date) -> Line {
+  proved require request.is_saved_in(db) and brief.is_shelf(db, shelf)
+  claim result.summary.id == request.id and brief.is_true(db, result.summary, today)
+  claim result.calls_for_a_look == brief.calls_for_a_look(db, request.id, today)
+
+  found = prospects.of(db, request, shelf, today)
+  Line {
+    summary: summaries.summary_of(db, request, found.candidates),
+    calls_for_a_look: request.row.restore is none and not found.worth_a_look().is_empty(),
   }
-
-  var ids = List<Text>()
-  for done, request in requests {
-    invariant every id in ids { brief.calls_for_a_look(db, id, today) }
-    invariant every i in 0..done {
-      if brief.calls_for_a_look(db, requests[i].id, today) { ids.has(requests[i].id) }
-    }
-
-    if request.row.restore is not none { continue }
-    if not summaries.worth_a_look(db, request, shelf, today).is_empty() { ids.push(request.id) }
-  }
-
-  ids
 }
 
 fn is_unanswered(db: State, operator: User, request: VisibleRequest) -> Bool {

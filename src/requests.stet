@@ -12,7 +12,7 @@ import ./request_lists
 import ./reservations
 import ./rows { Request, RequestDetails }
 import ./state { database, State }
-import ./summaries { RequestList, Situation, Summary }
+import ./summaries { Situation, Summary }
 
 export query today(_: User, db: State, now: Now) -> Date { db.date_at(now) }
 
@@ -50,7 +50,8 @@ export query mine(user: User, db: State, now: Now, page: Int) -> OwnRequests {
     visible.any(it => it.id == id) == (open.any(it => it.id == id) or ended_ids.has(id))
   }
 
-  RequestList { today, requests } = summaries.list_of(db, visible, db.date_at(now))
+  today = db.date_at(now)
+  requests = summaries.list_of(db, visible, today)
   prove every id: Text {
     requests.any(it => it.id == id) == visible.any(it => it.id == id)
   }
@@ -78,16 +79,12 @@ export query one(user: User, db: State, now: Now, id: Text) -> ShownRequest {
   }
 
   (request, today) = (access.request(db, user, id), db.date_at(now))
-  situation = summaries.situation_of(db, request, today)
+  summary = summaries.one(db, request, today)
   ShownRequest {
     today,
-    summary: summaries.summary_of(
-      db,
-      request,
-      summaries.candidates_of(db, request, db.shelf(), today),
-    ),
-    may: access.request_actions(user, request, situation.stage),
-    situation,
+    situation: summaries.situation_at(db, request, summary.stage),
+    may: access.request_actions(user, request, summary.stage),
+    summary,
     details: request.row.details,
     is_mine: access.is_researcher_of(user, request),
   }

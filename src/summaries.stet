@@ -5,8 +5,8 @@ import ./access { VisibleRequest }
 import ./account
 import ./areas
 import ./brief
-import ./candidates { Entry }
-import ./likelihood
+import ./candidates
+import ./prospects { Candidates }
 import ./reservations
 import ./rows { BackupDetails, Ending, Request }
 import ./state { State }
@@ -38,68 +38,27 @@ pub data Summary {
 
 pub Summary is fields.Fields
 
-pub data RequestList { today: Date, requests: List<Summary> }
-
-pub fn list_of(db: State, visible: [VisibleRequest], today: Date) -> RequestList {
-  proved require every request in visible { request.is_saved_in(db) }
-  claim result.today == today and result.requests.size == visible.size
-  claim every i in 0..visible.size { result.requests[i].id == visible[i].id }
-  claim every summary in result.requests { brief.is_true(db, summary, today) }
+pub fn list_of(db: State, requests: [VisibleRequest], today: Date) -> List<Summary> {
+  proved require every request in requests { request.is_saved_in(db) }
+  claim result.size == requests.size
+  claim every i in 0..requests.size { result[i].id == requests[i].id }
+  claim every summary in result { brief.is_true(db, summary, today) }
 
   shelf = db.shelf()
-  requests =
-    visible.map(request => summary_of(db, request, candidates_of(db, request, shelf, today)))
-  RequestList { today, requests }
+  requests.map(it => summary_of(db, it, prospects.candidates_of(db, it, shelf, today)))
 }
 
-// Returns them newest first. A request that has ended has none.
-pub fn candidates_of(
-  db: State,
-  request: VisibleRequest,
-  shelf: [Entry],
-  today: Date,
-) -> List<Entry> {
-  proved require brief.request(db, request.id) == request.row and brief.is_shelf(db, shelf)
-  claim brief.are_candidates(db, request.id, result, today)
-  claim every i in 1..result.size {
-    result[i - 1].backup.details.taken_on >= result[i].backup.details.taken_on
-  }
+pub fn one(db: State, request: VisibleRequest, today: Date) -> Summary {
+  proved require request.is_saved_in(db)
+  claim result.id == request.id and brief.is_true(db, result, today)
 
-  if request.row.ending is not none { return [] }
-  db.search_for(request.id, request.row.details).candidates(shelf, today)
+  summary_of(db, request, prospects.candidates_of(db, request, db.shelf(), today))
 }
 
-// Returns the backups that would be its candidates if their erase dates were moved.
-pub fn overdue_of(db: State, request: VisibleRequest, shelf: [Entry], today: Date) -> List<Entry> {
-  proved require brief.request(db, request.id) == request.row and brief.is_shelf(db, shelf)
-  claim brief.are_just(db, result, id => brief.is_overdue(db, request.id, id, today))
-
-  if request.row.ending is not none { return [] }
-  db.search_for(request.id, request.row.details).overdue(shelf, today)
-}
-
-// Returns the overdue backups that someone should look for on the shelf.
-pub fn worth_a_look(
-  db: State,
-  request: VisibleRequest,
-  shelf: [Entry],
-  today: Date,
-) -> List<Entry> {
-  proved require request.is_saved_in(db) and brief.is_shelf(db, shelf)
-  claim brief.are_just(db, result, id => brief.is_worth_a_look(db, request.id, id, today))
-
-  overdue = overdue_of(db, request, shelf, today)
-  if overdue.is_empty() { return [] }
-  found = candidates_of(db, request, shelf, today)
-  prove found.is_empty() == brief.is_last_chance(db, request.id, none, today)
-  if found.is_empty() { overdue } else { likelihood.overdue_hopes(db, request, found, overdue) }
-}
-
-// `found` is the request's candidates.
-pub fn summary_of(db: State, request: VisibleRequest, found: [Entry]) -> Summary {
-  claim result.id == request.id and result.erase_dates.size == found.size
+pub fn summary_of(db: State, request: VisibleRequest, found: Candidates) -> Summary {
+  claim result.id == request.id and result.erase_dates.size == found.all.size
   claim every today: Date {
-    if request.is_saved_in(db) and brief.are_candidates(db, request.id, found, today) {
+    if request.is_saved_in(db) and found.belong_to(db, request.id, today) {
       brief.is_true(db, result, today)
     }
   }
@@ -116,13 +75,13 @@ pub fn summary_of(db: State, request: VisibleRequest, found: [Entry]) -> Summary
     stage: stage_of(
       ending,
       is_restored: restore is not none,
-      has_candidates: not found.is_empty(),
+      has_candidates: not found.all.is_empty(),
       has_reservations: not holders.is_empty(),
     ),
     operators: Set.of(holders).into_list(),
-    erase_dates: found.map(entry => entry.backup.details.erases_on),
-    last_chance: candidates.last_chance(found),
-    likely_last_chance: candidates.last_chance(likelihood.likely_among(db, request, found)),
+    erase_dates: found.all.map(entry => entry.backup.details.erases_on),
+    last_chance: candidates.last_chance(found.all),
+    likely_last_chance: candidates.last_chance(found.likely),
   }
 }
 
@@ -148,7 +107,7 @@ pub data Offer { backup_id: Text, label: Text, taken_on: Date, note: Text }
 pub data Situation { id: Text, stage: Stage, offer: Offer? }
 
 pub fn situation_of(db: State, request: VisibleRequest, today: Date) -> Situation {
-  proved require brief.request(db, request.id) == request.row
+  proved require request.is_saved_in(db)
   claim (result.stage is :recovered | :lost | :closed) == (request.row.ending is not none)
   claim (result.stage is :closed) == (request.row.ending == some(:closed))
 
@@ -158,12 +117,16 @@ pub fn situation_of(db: State, request: VisibleRequest, today: Date) -> Situatio
       and request.row.restore is none
       and brief.is_last_chance(db, request.id, none, today))
 
+  situation_at(db, request, one(db, request, today).stage)
+}
+
+// This is for a caller that already has the request's summary.
+pub fn situation_at(db: State, request: VisibleRequest, stage: Stage) -> Situation {
   offer = request.row.restore.map(restore => {
     backup = db.backups.get(restore.backup_id) else panic("a backup that was tried isn't removed")
     BackupDetails { label, taken_on, .. } = backup.details
     Offer { backup_id: restore.backup_id, label, taken_on, note: restore.note }
   })
 
-  summary = summary_of(db, request, candidates_of(db, request, db.shelf(), today))
-  Situation { id: request.id, stage: summary.stage, offer }
+  Situation { id: request.id, stage, offer }
 }
