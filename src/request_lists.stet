@@ -4,8 +4,46 @@ import ./access { VisibleRequest }
 import ./brief
 import ./state { State }
 
+// Returns everyone's open requests.
+pub fn all_open(db: State, operator: User) -> List<VisibleRequest> {
+  claim if operator.role >= 1 { succeeds }
+  claim if succeeds { are_saved(db, result) }
+  claim if succeeds {
+    every id: Text { result.any(it => it.id == id) == brief.is_open(db, id) }
+  }
+
+  db.requests
+    .all_with_key(it => it.is_open, true)
+    .keys()
+    .map(id => access.request(db, operator, id))
+}
+
+pub data OwnPage { requests: List<VisibleRequest>, number: Size, count: Size }
+
+const ended_per_page = 100
+
+// The first page starts with the user's open requests. Any number may have ended, so each page has
+// only some of those, and only its own are read.
+pub fn own_page(db: State, user: User, wanted: Int) -> OwnPage {
+  count = max(1, db.requests.count_by(it => it.ended_for, user.id).ceil_div(ended_per_page))
+  number = wanted.clamp(1, count)
+  open: List<VisibleRequest> = if number == 1 { waiting_first(own_open(db, user)) } else { [] }
+  OwnPage { requests: open + own_ended(db, user, number), number, count }
+}
+
+// Those with a copy to check go before the rest, and otherwise the newest comes first.
+fn waiting_first(oldest_first: [VisibleRequest]) -> List<VisibleRequest> {
+  oldest_first.reversed().sorted_by(request => request.row.restore is none)
+}
+
+// Returns the ended requests that are on this page, newest first.
+fn own_ended(db: State, user: User, page: Size) -> List<VisibleRequest> {
+  newest = own_ended_ids(db, user, u32(page * ended_per_page))
+  newest[(page - 1) * ended_per_page..].map(id => access.request(db, user, id))
+}
+
 // Returns the user's own open requests, oldest first.
-pub fn own_open(db: State, user: User) -> List<VisibleRequest> {
+fn own_open(db: State, user: User) -> List<VisibleRequest> {
   claim succeeds and are_saved(db, result)
   claim succeeds and every id: Text {
     result.any(it => it.id == id)
@@ -33,20 +71,6 @@ pub fn own_ended_ids(db: State, user: User, count: u32) -> List<Text> {
   }
 
   db.requests.all_with_key(it => it.ended_for, user.id).reversed().limit(count).keys()
-}
-
-// Returns everyone's open requests.
-pub fn all_open(db: State, operator: User) -> List<VisibleRequest> {
-  claim if operator.role >= 1 { succeeds }
-  claim if succeeds { are_saved(db, result) }
-  claim if succeeds {
-    every id: Text { result.any(it => it.id == id) == brief.is_open(db, id) }
-  }
-
-  db.requests
-    .all_with_key(it => it.is_open, true)
-    .keys()
-    .map(id => access.request(db, operator, id))
 }
 
 spec fn are_saved(db: State, requests: [VisibleRequest]) -> Bool {

@@ -18,11 +18,7 @@ export query today(_: User, db: State, now: Now) -> Date { db.date_at(now) }
 
 pub data OwnRequests { today: Date, requests: List<Summary>, page: Size, page_count: Size }
 
-const ended_per_page = 100
-
-// Gives a page of the user's own requests, newest first. Those that wait for their answer go before
-// the rest, and those that have ended after. Any number may have ended, so only the page's are
-// read. If there's no such page, it gives the nearest.
+// Gives a page of the user's own requests. If there's no such page, it gives the nearest.
 export query mine(user: User, db: State, now: Now, page: Int) -> OwnRequests {
   claim succeeds and result.today == db.date_at(now)
   claim succeeds and every it in result.requests { db.requests.row(it.id)?.owner == user.id }
@@ -38,25 +34,9 @@ export query mine(user: User, db: State, now: Now, page: Int) -> OwnRequests {
 
   claim succeeds and every it in result.requests { brief.is_true(db, it, result.today) }
 
-  page_count = max(1, db.requests.count_by(it => it.ended_for, user.id).ceil_div(ended_per_page))
-  shown = page.clamp(1, page_count)
-  newest = request_lists.own_ended_ids(db, user, u32(shown * ended_per_page))
-  open: List<VisibleRequest> = if shown == 1 { request_lists.own_open(db, user) } else { [] }
-  ended_ids = newest[(shown - 1) * ended_per_page..]
-  ended = ended_ids.map(id => access.request(db, user, id))
-  prove every id: Text { ended.any(it => it.id == id) == ended_ids.has(id) }
-  visible = open.reversed().sorted_by(request => request.row.restore is none) + ended
-  prove every id: Text {
-    visible.any(it => it.id == id) == (open.any(it => it.id == id) or ended_ids.has(id))
-  }
-
-  today = db.date_at(now)
-  requests = summaries.list_of(db, visible, today)
-  prove every id: Text {
-    requests.any(it => it.id == id) == visible.any(it => it.id == id)
-  }
-
-  OwnRequests { today, requests, page: shown, page_count }
+  (shown, today) = (request_lists.own_page(db, user, page), db.date_at(now))
+  requests = summaries.list_of(db, shown.requests, today)
+  OwnRequests { today, requests, page: shown.number, page_count: shown.count }
 }
 
 pub data ShownRequest {
