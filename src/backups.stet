@@ -7,16 +7,22 @@ import ./access
 import ./account
 import ./areas
 import ./brief
+import ./costs { Cost }
 import ./history
-import ./needs { Need, Warning }
+import ./needs { Warning }
 import ./notices
 import ./prospects
 import ./request_lists
+import ./reservations
 import ./rows { Backup, BackupDetails, Erasure }
 import ./state { State }
 
 // What an operator goes by when they erase or remove a backup.
 pub data BackupFacts { id: Text, details: BackupDetails, is_erased: Bool, warning: Warning }
+
+// A request that could use a backup, with what losing that would do to its last chance. There's one
+// of these for each backup that fits each request, so it holds nothing that a researcher has typed.
+pub data Need { key request_id: Text, is_last: Bool, falls_back_to: Date?, reserved_by: Text? }
 
 pub data ListedBackup {
   facts: BackupFacts,
@@ -47,13 +53,23 @@ export query list(staff: Staff, db: State, now: Now, is_erased: Bool) -> BackupL
       area_names: backup.details.area_ids.map(area_id => areas.name_of(db, area_id)),
       erased_by: backup.erasure.map(erasure => account.name_of(db, erasure.operator_id)),
       erased_on: backup.erasure?.day,
-      needed_by,
+      needed_by: needs_of(db, id, needed_by),
       may_erase: db.reservation_by_another(id, staff.id) is none,
     }
   })
 
   folders = Map.of(request_lists.all_open(db, operator), it => (it.id, Text(it.row.details.folder)))
   BackupList { is_erased, today, backups, folders }
+}
+
+fn needs_of(db: State, id: Str, costs: [Cost]) -> List<Need> {
+  is_reserved = db.is_reserved(id)  // Few are, so this saves a lookup for each request.
+  costs.map(cost => Need {
+    request_id: cost.request_id,
+    is_last: cost.is_last,
+    falls_back_to: cost.falls_back_to,
+    reserved_by: if is_reserved { reservations.holder_name(db, id, cost.request_id) } else { none },
+  })
 }
 
 export mutation add(_: Staff, edit db: State, edit tx: Tx, details: BackupDetails) -> Text {
@@ -98,14 +114,6 @@ export mutation mark_erased(staff: Staff, edit db: State, edit tx: Tx, seen: See
     brief.was_warned(old db, db, seen.value.warning, (old db).date_at(tx.now))
   }
 
-  claim if succeeds {
-    brief.was_warned_of_likely(old db, db, seen.value.warning, (old db).date_at(tx.now))
-  }
-
-  claim if succeeds {
-    brief.was_warned_of_overdue(old db, db, seen.value.warning, (old db).date_at(tx.now))
-  }
-
   id = seen.value.id
   saved = find(db, id)
   if saved.erasure is not none { fail calls.invalid("That backup is already marked erased.") }
@@ -117,13 +125,6 @@ export mutation mark_erased(staff: Staff, edit db: State, edit tx: Tx, seen: See
   (operator, today) = (User.of_staff(staff), db.date_at(tx.now))
   needed_by = needs.by_backup(db, operator, today).get(id) else []
   seen.check_unchanged(facts_of(id, saved, needed_by))
-  prove every request_id: Text {
-    if brief.has_unlikely(db, request_id, today)
-        and not seen.value.warning.last_likely_for.has(request_id) {
-      brief.can_spare(db, request_id, id, today)
-    }
-  }
-
   tell_of_last_candidates(db, edit tx, operator, seen.value.warning)
   take_from_requests(edit db, edit tx, operator, id, needed_by)
   erasure = Erasure { operator_id: tx.user_id, day: today }
@@ -158,7 +159,7 @@ pub fn take_from_requests(
   edit tx: Tx,
   operator: User,
   id: Text,
-  needed_by: [Need],
+  needed_by: [Cost],
 ) {
   claim if succeeds { db.has_only_let_go(old db, tx.user_id) }
   claim every key: (Text, Text) {
@@ -196,14 +197,6 @@ export mutation remove(staff: Staff, edit db: State, edit tx: Tx, seen: Seen<Bac
     brief.was_warned(old db, db, seen.value.warning, (old db).date_at(tx.now))
   }
 
-  claim if succeeds {
-    brief.was_warned_of_likely(old db, db, seen.value.warning, (old db).date_at(tx.now))
-  }
-
-  claim if succeeds {
-    brief.was_warned_of_overdue(old db, db, seen.value.warning, (old db).date_at(tx.now))
-  }
-
   id = seen.value.id
   if db.is_reserved(id) {
     fail calls.invalid("That backup is reserved, so it can't be removed.")
@@ -224,7 +217,7 @@ pub fn find(db: State, id: Str) -> Backup {
   db.backups.get(id) else fail calls.not_found("That backup has been removed from the list.")
 }
 
-fn facts_of(id: Str, backup: Backup, needed_by: [Need]) -> BackupFacts {
+fn facts_of(id: Str, backup: Backup, needed_by: [Cost]) -> BackupFacts {
   BackupFacts {
     id,
     details: backup.details,

@@ -87,34 +87,6 @@ pub spec fn is_last_erase_date(db: State, day: Date?, counts: fn(Text) -> Bool) 
   }
 }
 
-// Says whether a request has a candidate, besides this backup, that's kept until `day` or later.
-pub spec fn lasts_without(db: State, id: Str, backup_id: Str, day: Date, today: Date) -> Bool {
-  any other: Text {
-    other != backup_id
-      and is_candidate(db, id, other, today)
-      and erases_on(db, other) is some(erased)
-      and day <= erased
-  }
-}
-
-// Says whether an operator who saw this warning was told of all that the change has cost. Each
-// request that isn't in `last_for` has as long as it had, or at least until the date they were
-// told.
-pub spec fn was_warned(before: State, after: State, seen: Warning, today: Date) -> Bool {
-  every id: Text {
-    every had: Text {
-      if is_candidate(before, id, had, today) and not seen.last_for.has(id) {
-        any kept: Text {
-          is_candidate(after, id, kept, today)
-            and erases_on(before, had) is some(was)
-            and erases_on(after, kept) is some(now)
-            and (was <= now or (seen.brings_forward is some(told) and told.earliest <= now))
-        }
-      }
-    }
-  }
-}
-
 // Says whether a backup is in the "Due for erasure" tab.
 pub spec fn is_due(db: State, backup_id: Str, today: Date) -> Bool {
   db.backups.row(backup_id) is some(it) and it.erasure is none and it.details.erases_on <= today
@@ -162,38 +134,6 @@ pub spec fn has_unlikely(db: State, id: Str, today: Date) -> Bool {
   }
 }
 
-// Says whether a request's likely last chance would be the same without this backup.
-pub spec fn can_spare(db: State, id: Str, backup_id: Str, today: Date) -> Bool {
-  not is_likely(db, id, backup_id, today) or any other: Text {
-    other != backup_id
-      and is_likely(db, id, other, today)
-      and erases_on(db, backup_id) is some(lost)
-      and erases_on(db, other) is some(kept)
-      and lost <= kept
-  }
-}
-
-// Says whether each request with an unlikely candidate keeps its likely last chance, unless it's in
-// `last_likely_for`. For any other request the two chances are one, so `was_warned` covers it.
-pub spec fn was_warned_of_likely(before: State, after: State, seen: Warning, today: Date) -> Bool {
-  every id: Text {
-    if not has_unlikely(before, id, today) {
-      not has_unlikely(after, id, today)
-    } else if not seen.last_likely_for.has(id) {
-      every had: Text {
-        if is_likely(before, id, had, today) {
-          any kept: Text {
-            is_likely(after, id, kept, today)
-              and erases_on(before, had) is some(was)
-              and erases_on(after, kept) is some(now)
-              and was <= now
-          }
-        }
-      }
-    }
-  }
-}
-
 // Says whether a backup would be a request's candidate if its erase date were moved.
 pub spec fn is_overdue(db: State, id: Str, backup_id: Str, today: Date) -> Bool {
   would_fit(db, id, backup_id) and not is_candidate(db, id, backup_id, today)
@@ -221,17 +161,6 @@ pub spec fn calls_for_a_look(db: State, id: Str, today: Date) -> Bool {
     and any backup_id: Text { is_worth_a_look(db, id, backup_id, today) }
 }
 
-// Says whether each overdue hope is just as it was, unless its request is in `last_likely_for`.
-pub spec fn was_warned_of_overdue(before: State, after: State, seen: Warning, today: Date) -> Bool {
-  every id: Text {
-    every backup_id: Text {
-      if is_overdue_hope(before, id, backup_id, today) and not seen.last_likely_for.has(id) {
-        after.backups.row(backup_id) == before.backups.row(backup_id)
-      }
-    }
-  }
-}
-
 // Says whether a summary has its request's own last chances and time of asking, and whether it
 // says that nothing is left, or that the folder is back, just when that's so.
 pub spec fn is_true(db: State, summary: Summary, today: Date) -> Bool {
@@ -256,6 +185,64 @@ spec fn may_go_before(ahead: Summary, behind: Summary) -> Bool {
   if ahead.last_chance == behind.last_chance { return ahead.filed_at <= behind.filed_at }
   deadline = behind.last_chance else return true
   ahead.last_chance is some(earlier) and earlier < deadline
+}
+
+// ## The warnings
+
+// Says whether an operator who saw this warning was told of all that the change has cost.
+pub spec fn was_warned(before: State, after: State, seen: Warning, today: Date) -> Bool {
+  was_warned_of_last(before, after, seen, today)
+    and was_warned_of_likely(before, after, seen, today)
+    and was_warned_of_overdue(before, after, seen, today)
+}
+
+// Says whether each request that isn't in `last_for` has as long as it had, or at least until the
+// date that the operator was told.
+spec fn was_warned_of_last(before: State, after: State, seen: Warning, today: Date) -> Bool {
+  every id: Text {
+    every had: Text {
+      if is_candidate(before, id, had, today) and not seen.last_for.has(id) {
+        any kept: Text {
+          is_candidate(after, id, kept, today)
+            and erases_on(before, had) is some(was)
+            and erases_on(after, kept) is some(now)
+            and (was <= now or (seen.brings_forward is some(told) and told.earliest <= now))
+        }
+      }
+    }
+  }
+}
+
+// Says whether each request with an unlikely candidate keeps its likely last chance, unless it's in
+// `last_likely_for`. For any other request the two chances are one, so the last function covers it.
+spec fn was_warned_of_likely(before: State, after: State, seen: Warning, today: Date) -> Bool {
+  every id: Text {
+    if not has_unlikely(before, id, today) {
+      not has_unlikely(after, id, today)
+    } else if not seen.last_likely_for.has(id) {
+      every had: Text {
+        if is_likely(before, id, had, today) {
+          any kept: Text {
+            is_likely(after, id, kept, today)
+              and erases_on(before, had) is some(was)
+              and erases_on(after, kept) is some(now)
+              and was <= now
+          }
+        }
+      }
+    }
+  }
+}
+
+// Says whether each overdue hope is just as it was, unless its request is in `last_likely_for`.
+spec fn was_warned_of_overdue(before: State, after: State, seen: Warning, today: Date) -> Bool {
+  every id: Text {
+    every backup_id: Text {
+      if is_overdue_hope(before, id, backup_id, today) and not seen.last_likely_for.has(id) {
+        after.backups.row(backup_id) == before.backups.row(backup_id)
+      }
+    }
+  }
 }
 
 // ## The lists that the code passes along

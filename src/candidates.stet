@@ -65,53 +65,6 @@ pub fn last_chance(candidates: [Entry]) -> Date? {
   candidates.max_by(entry => entry.backup.details.erases_on.day_number())?.backup.details.erases_on
 }
 
-pub fn last_chance_without(candidates: [Entry], lost: Set<Text>) -> Date? {
-  claim (result is none) == every entry in candidates { lost.has(entry.id) }
-  claim if result is some(day) {
-    any entry in candidates {
-      not lost.has(entry.id) and entry.backup.details.erases_on == day
-    }
-  }
-
-  last_chance(candidates.filter(entry => not lost.has(entry.id)))
-}
-
-// If one of these candidates outlasts all the rest, returns its id, and the last chance without it.
-pub fn fallback(candidates: [Entry]) -> (Text, Date)? {
-  claim if result is some((id, day)) {
-    last_chance(candidates.filter(entry => entry.id != id)) == day
-      and last_chance(candidates) is some(last)
-      and day < last
-  }
-
-  // Losing any other leaves none, or leaves one that's kept as long.
-  claim every lost in candidates {
-    result?.0 == lost.id
-      or (every other in candidates { other.id == lost.id })
-      or any other in candidates {
-        other.id != lost.id and other.backup.details.erases_on >= lost.backup.details.erases_on
-      }
-  }
-
-  longest = try candidates.max_by(entry => entry.backup.details.erases_on.day_number())
-  day = try last_chance(candidates.filter(entry => entry.id != longest.id))
-  if day < longest.backup.details.erases_on { (longest.id, day) } else { none }
-}
-
-// Returns the id of the one candidate that outlasts any others, if there is one.
-pub fn longest_kept(candidates: [Entry]) -> Text? {
-  claim if candidates.all_distinct(entry => entry.id) {
-    every lost in candidates {
-      result == lost.id or any other in candidates {
-        other.id != lost.id and other.backup.details.erases_on >= lost.backup.details.erases_on
-      }
-    }
-  }
-
-  if candidates is [only] { return only.id }
-  fallback(candidates)?.0
-}
-
 // The harm to avoid is that the desk trusts the day that it's shown, and finds every copy gone.
 pub proof fn no_copy_is_lost_by_waiting(
   search: Search,

@@ -48,13 +48,6 @@ export mutation mark_erased(staff: Staff, edit db: State, edit tx: Tx, seen: See
   }
 
   claim if succeeds { brief.was_warned(old db, db, seen.value.warning, day) }
-  claim if succeeds {
-    brief.was_warned_of_likely(old db, db, seen.value.warning, day)
-  }
-
-  claim if succeeds {
-    brief.was_warned_of_overdue(old db, db, seen.value.warning, day)
-  }
 
   (operator, today) = (User.of_staff(staff), db.date_at(tx.now))
   facts = facts_for(db, operator, tx.user_id, today)
@@ -154,11 +147,7 @@ const has_changed = "The due backups, or who needs them, have changed since you 
 // The proofs can't tell that `operator_id` is the operator's own, so each export passes it.
 fn facts_for(db: State, operator: User, operator_id: Text, today: Date) -> DueFacts {
   claim if succeeds { are_the_tab(db, result, operator_id, today) }
-  claim if succeeds {
-    every id: Text {
-      needs.covers(db, result.warning, id, Set.of(result.ids), today)
-    }
-  }
+  claim if succeeds { result.warning.tells_all(db, Set.of(result.ids), today) }
 
   due = due_ids(db, today)
   ids = due.filter(id => db.reservation_by_another(id, operator_id) is none)

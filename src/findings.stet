@@ -134,10 +134,8 @@ fn newest_first(overdue: [Entry]) -> List<Overdue> {
     result.any(it => it.id == id) == overdue.any(it => it.id == id)
   }
 
-  overdue
-    .sorted_by(entry => (entry.backup.details.taken_on, entry.id))
-    .reversed()
-    .map(entry => Overdue { id: entry.id, label: entry.backup.details.label })
+  keyed = overdue.map(it => (it.backup.details.taken_on, it.id[..], it.backup.details.label[..]))
+  keyed.sorted().reversed().map(((_, id, label)) => Overdue { id, label })
 }
 
 pub data Outlook { candidate_count: Int, last_chance: Date?, older_copy: Date? }

@@ -9,6 +9,7 @@ import ./desk {
 }
 import ./main { play }
 import ./requests
+import ./reservations
 
 with scenarios
 

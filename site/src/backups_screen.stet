@@ -4,8 +4,7 @@ import icons { Icon }
 import time { Date }
 import extra/data_table
 import widgets/tabs
-import ../../src/backups { ListedBackup }
-import ../../src/needs { Need }
+import ../../src/backups { ListedBackup, Need }
 import ./backup_actions { BackupActions }
 import ./backup_forms { NewBackupDialog }
 import ./backup_labels { Reserved }
