@@ -123,21 +123,13 @@ export mutation mark_erased(staff: Staff, edit db: State, edit tx: Tx, seen: See
   }
 
   (operator, today) = (User.of_staff(staff), db.date_at(tx.now))
-  needed_by = needs.by_backup(db, operator, today).get(id) else []
+  needed_by = needs.of_backup(db, operator, id, today)
   seen.check_unchanged(facts_of(id, saved, needed_by))
   tell_of_last_candidates(db, edit tx, operator, seen.value.warning)
   take_from_requests(edit db, edit tx, operator, id, needed_by)
   erasure = Erasure { operator_id: tx.user_id, day: today }
   db.backups.put(id, Backup { ..saved, erasure })
-
-  // A try still counts once its backup is erased, so every other candidate is as likely as it was.
-  prove every request_id: Text {
-    every other: Text {
-      other == id
-        or brief.is_likely(db, request_id, other, today)
-          == brief.is_likely(old db, request_id, other, today)
-    }
-  }
+  proof needs.warning_is_enough(old db, db, seen.value.warning, it => it == id, today)
 }
 
 // Mails each researcher whose last candidate is about to go, unless they have a copy to check. Call
@@ -206,11 +198,15 @@ export mutation remove(staff: Staff, edit db: State, edit tx: Tx, seen: Seen<Bac
     fail calls.invalid("That backup has been tried for a request, so it has to stay listed.")
   }
 
-  operator = User.of_staff(staff)
-  needed_by = needs.by_backup(db, operator, db.date_at(tx.now)).get(id) else []
+  (operator, today) = (User.of_staff(staff), db.date_at(tx.now))
+  needed_by = needs.of_backup(db, operator, id, today)
   seen.check_unchanged(facts_of(id, find(db, id), needed_by))
   tell_of_last_candidates(db, edit tx, operator, seen.value.warning)
   db.backups.remove(id)
+
+  // It wasn't tried, so it made no other backup unlikely.
+  prove every request_id: Text { db.tries.row((request_id, id)) is none }
+  proof needs.warning_is_enough(old db, db, seen.value.warning, it => it == id, today)
 }
 
 pub fn find(db: State, id: Str) -> Backup {

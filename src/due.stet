@@ -55,27 +55,7 @@ export mutation mark_erased(staff: Staff, edit db: State, edit tx: Tx, seen: See
   backups.tell_of_last_candidates(db, edit tx, operator, facts.warning)
   take_all_from_requests(edit db, edit tx, operator, earliest_first(db, facts.ids))
   mark_each(edit db, facts.ids, Erasure { operator_id: tx.user_id, day: today })
-
-  // Each request keeps every other candidate, and each of those is as likely as it was.
-  spec lost = Set.of(facts.ids)
-  prove every id: Text {
-    every other: Text {
-      brief.is_candidate(db, id, other, today)
-        == (not lost.has(other) and brief.is_candidate(old db, id, other, today))
-    }
-  }
-
-  prove every id: Text {
-    every other: Text {
-      brief.is_likely(db, id, other, today)
-        == (not lost.has(other) and brief.is_likely(old db, id, other, today))
-    }
-  }
-
-  prove every id: Text { brief.erases_on(db, id) == brief.erases_on(old db, id) }
-  prove every id: Text {
-    lost.has(id) or db.backups.row(id) == (old db).backups.row(id)
-  }
+  proof needs.warning_is_enough(old db, db, facts.warning, id => facts.ids.has(id), today)
 }
 
 // Tells each request of these backups in turn, and ends their reservations.
@@ -147,7 +127,9 @@ const has_changed = "The due backups, or who needs them, have changed since you 
 // The proofs can't tell that `operator_id` is the operator's own, so each export passes it.
 fn facts_for(db: State, operator: User, operator_id: Text, today: Date) -> DueFacts {
   claim if succeeds { are_the_tab(db, result, operator_id, today) }
-  claim if succeeds { result.warning.tells_all(db, Set.of(result.ids), today) }
+  claim if succeeds {
+    result.warning.tells_all(db, id => result.ids.has(id), today)
+  }
 
   due = due_ids(db, today)
   ids = due.filter(id => db.reservation_by_another(id, operator_id) is none)

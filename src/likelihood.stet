@@ -72,6 +72,9 @@ pub fn undoubted(db: State, request: VisibleRequest, entries: [Entry]) -> List<E
     }
   }
 
+  claim if entries.all_distinct(it => it.id) { result.all_distinct(it => it.id) }
+  claim result.size < entries.size or every entry in entries { result.has(entry) }
+
   if entries.is_empty() { return [] }
   clues = clues_of(db, request)
   entries.filter(entry => unlikely_by(clues, entry) is none)

@@ -46,28 +46,48 @@ pub fn warning_of(costs: [Cost]) -> Warning {
   }
 }
 
-// Says whether losing these backups would cost no request anything that this leaves out.
-pub spec fn Warning.tells_all(self, db: State, lost: Set<Text>, today: Date) -> Bool {
-  every id: Text {
-    Cost {
-      request_id: id,
-      is_last: @last_for.has(id),
-      falls_back_to: @brings_forward?.earliest,
-      shortens_likely_chance: @last_likely_for.has(id),
-      loses_overdue_hope: @last_likely_for.has(id),
-    }.tells_all(db, lost, today)
-  }
-}
-
 // Returns the warning for losing these backups together.
 pub fn warning_for_all(db: State, operator: User, lost: Set<Text>, today: Date) -> Warning {
-  claim if succeeds { result.tells_all(db, lost, today) }
+  claim if succeeds { result.tells_all(db, id => lost.has(id), today) }
 
   shelf = db.shelf()
-  warning_of(request_lists.all_open(db, operator).filter_map(request => {
-    stakes = costs.stakes_of(db, request, shelf, today)
-    if stakes.usable_ids().any(id => lost.has(id)) { stakes.cost_of(lost) } else { none }
-  }))
+  requests = request_lists.all_open(db, operator)
+  at_stake = requests.filter_map(request => cost_if_any(db, request, shelf, lost, today))
+  proof warning_tells_all(db, at_stake, id => lost.has(id), today)
+  warning_of(at_stake)
+}
+
+// Returns none if the request could use none of these backups.
+fn cost_if_any(
+  db: State,
+  request: VisibleRequest,
+  shelf: [Entry],
+  lost: Set<Text>,
+  today: Date,
+) -> Cost? {
+  proved require request.is_saved_in(db) and brief.is_shelf(db, shelf)
+  claim if result is some(cost) {
+    cost.request_id == request.id and cost.tells_all(db, id => lost.has(id), today)
+  } else {
+    not could_use_any(db, request.id, id => lost.has(id))
+  }
+
+  stakes = costs.stakes_of(db, request, shelf, today)
+  if stakes.usable_ids().any(id => lost.has(id)) { stakes.cost_of(lost) } else { none }
+}
+
+// Returns what losing this backup would cost each request that could use it.
+pub fn of_backup(db: State, operator: User, id: Text, today: Date) -> List<Cost> {
+  claim if succeeds { warning_of(result).tells_all(db, it => it == id, today) }
+  claim if succeeds {
+    every request_id: Text {
+      if brief.would_fit(db, request_id, id) { result.any(cost => cost.request_id == request_id) }
+    }
+  }
+
+  at_stake: List<Cost> = by_backup(db, operator, today).get(id) else []
+  proof warning_tells_all(db, at_stake, it => it == id, today)
+  at_stake
 }
 
 // Returns what losing each backup alone would cost each request that could use it. The map's keys
@@ -129,10 +149,25 @@ fn add_costs_to(
   }
 }
 
+// ## For the proofs
+
+// Says whether losing these backups would cost no request anything that this leaves out.
+pub spec fn Warning.tells_all(self, db: State, is_lost: fn(Text) -> Bool, today: Date) -> Bool {
+  every id: Text {
+    Cost {
+      request_id: id,
+      is_last: @last_for.has(id),
+      falls_back_to: @brings_forward?.earliest,
+      shortens_likely_chance: @last_likely_for.has(id),
+      loses_overdue_hope: @last_likely_for.has(id),
+    }.tells_all(db, is_lost, today)
+  }
+}
+
 spec fn each_tells_all(db: State, needs: Map<Text, List<Cost>>, today: Date) -> Bool {
   every backup_id: Text {
     if needs.get(backup_id) is some(listed) {
-      every cost in listed { cost.tells_all(db, Set.of([backup_id]), today) }
+      every cost in listed { cost.tells_all(db, id => id == backup_id, today) }
     }
   }
 }
@@ -147,4 +182,51 @@ spec fn keeps_all(needs: Map<Text, List<Cost>>, earlier: Map<Text, List<Cost>>) 
 
 spec fn lists(needs: Map<Text, List<Cost>>, backup_id: Text, request_id: Text) -> Bool {
   needs.get(backup_id) is some(listed) and any cost in listed { cost.request_id == request_id }
+}
+
+spec fn could_use_any(db: State, id: Text, is_lost: fn(Text) -> Bool) -> Bool {
+  any backup_id: Text { is_lost(backup_id) and brief.would_fit(db, id, backup_id) }
+}
+
+// A warning only needs the costs to the requests that could use one of the backups.
+proof fn warning_tells_all(db: State, at_stake: [Cost], is_lost: fn(Text) -> Bool, today: Date) {
+  require every cost in at_stake { cost.tells_all(db, is_lost, today) }
+  require every id: Text {
+    if could_use_any(db, id, is_lost) {
+      any cost in at_stake { cost.request_id == id }
+    }
+  }
+
+  claim warning_of(at_stake).tells_all(db, is_lost, today)
+}
+
+// A warning is about the rows before a change. This carries it over to those after, so long as each
+// request keeps every other candidate, and each of those is as likely as it was.
+pub proof fn warning_is_enough(
+  before: State,
+  after: State,
+  seen: Warning,
+  is_lost: fn(Text) -> Bool,
+  today: Date,
+) {
+  require seen.tells_all(before, is_lost, today)
+  require every id: Text {
+    is_lost(id) or after.backups.row(id) == before.backups.row(id)
+  }
+
+  require every id: Text {
+    every other: Text {
+      brief.is_candidate(after, id, other, today)
+        == (not is_lost(other) and brief.is_candidate(before, id, other, today))
+    }
+  }
+
+  require every id: Text {
+    every other: Text {
+      brief.is_likely(after, id, other, today)
+        == (not is_lost(other) and brief.is_likely(before, id, other, today))
+    }
+  }
+
+  claim brief.was_warned(before, after, seen, today)
 }

@@ -16,6 +16,12 @@ pub spec fn Candidates.belong_to(self, db: State, id: Text, today: Date) -> Bool
     and (@likely.size < @all.size or not brief.has_unlikely(db, id, today))
 }
 
+pub spec fn Candidates.are_newest_first(self) -> Bool {
+  every i in 1..@all.size {
+    @all[i - 1].backup.details.taken_on >= @all[i].backup.details.taken_on
+  }
+}
+
 // This is all that a summary needs, and it saves the second pass over the shelf that `of` makes.
 pub fn candidates_of(
   db: State,
@@ -25,13 +31,20 @@ pub fn candidates_of(
 ) -> Candidates {
   proved require request.is_saved_in(db) and brief.is_shelf(db, shelf)
   claim result.belong_to(db, request.id, today)
-  claim every i in 1..result.all.size {
-    result.all[i - 1].backup.details.taken_on >= result.all[i].backup.details.taken_on
-  }
+  claim result.are_newest_first()
 
   if request.row.ending is not none { return Candidates {} }
   all = db.search_for(request.id, request.row.details).candidates(shelf, today)
-  Candidates { likely: likelihood.undoubted(db, request, all), all }
+  likely = likelihood.undoubted(db, request, all)
+
+  // The brief speaks of the saved rows and not of these lists, so these steps connect the two.
+  prove brief.are_candidates(db, request.id, all, today)
+  prove every entry in likely { all.has(entry) }
+  prove every entry in all {
+    likely.has(entry) == brief.is_likely(db, request.id, entry.id, today)
+  }
+
+  Candidates { all, likely }
 }
 
 // `overdue` has the backups that would be candidates if their erase dates were moved. If there are
@@ -42,16 +55,15 @@ pub data Prospects {
   overdue_hopes: List<Entry> = [],
 }
 
-pub spec fn Prospects.belong_to(self, db: State, id: Text, today: Date) -> Bool {
-  @candidates.belong_to(db, id, today)
-    and brief.are_just(db, @overdue, it => brief.is_overdue(db, id, it, today))
-    and brief.are_just(db, @overdue_hopes, it => brief.is_overdue_hope(db, id, it, today))
-}
-
 pub fn of(db: State, request: VisibleRequest, shelf: [Entry], today: Date) -> Prospects {
   proved require request.is_saved_in(db) and brief.is_shelf(db, shelf)
-  claim result.belong_to(db, request.id, today)
-  claim identical(result.candidates, candidates_of(db, request, shelf, today))
+  claim result.candidates.belong_to(db, request.id, today) and result.candidates.are_newest_first()
+  claim brief.are_just(db, result.overdue, it => brief.is_overdue(db, request.id, it, today))
+  claim brief.are_just(
+    db,
+    result.overdue_hopes,
+    it => brief.is_overdue_hope(db, request.id, it, today),
+  )
   claim brief.are_just(
     db,
     result.worth_a_look(),
@@ -62,11 +74,21 @@ pub fn of(db: State, request: VisibleRequest, shelf: [Entry], today: Date) -> Pr
   found = candidates_of(db, request, shelf, today)
   overdue = db.search_for(request.id, request.row.details).overdue(shelf, today)
   has_only_unlikely = found.likely.is_empty() and not found.all.is_empty()
-  Prospects {
-    candidates: found,
-    overdue_hopes: if has_only_unlikely { likelihood.undoubted(db, request, overdue) } else { [] },
-    overdue,
+  overdue_hopes: List<Entry> = if has_only_unlikely {
+    likelihood.undoubted(db, request, overdue)
+  } else {
+    []
   }
+
+  // These connect the lists with the saved rows, as in `candidates_of`.
+  prove found.all.is_empty() == brief.is_last_chance(db, request.id, none, today)
+  prove found.likely.is_empty() == brief.is_likely_last_chance(db, request.id, none, today)
+  prove every entry in overdue_hopes { overdue.has(entry) }
+  prove every entry in overdue {
+    overdue_hopes.has(entry) == brief.is_overdue_hope(db, request.id, entry.id, today)
+  }
+
+  Prospects { candidates: found, overdue, overdue_hopes }
 }
 
 // Returns the overdue backups that someone should look for on the shelf.

@@ -47,6 +47,16 @@ export query open(staff: Staff, db: State, now: Now) -> Queue {
   (operator, shelf, today) = (User.of_staff(staff), db.shelf(), db.date_at(now))
   requests = request_lists.all_open(db, operator)
   lines = requests.map(request => line_of(db, request, shelf, today))
+
+  // `line_of` speaks of one request, and the claims above of every id.
+  prove every line in lines {
+    line.calls_for_a_look == brief.calls_for_a_look(db, line.summary.id, today)
+  }
+
+  prove every id: Text {
+    lines.any(line => line.summary.id == id) == brief.is_open(db, id)
+  }
+
   Queue {
     today,
     requests: most_urgent_first(lines.map(line => line.summary)),

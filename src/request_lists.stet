@@ -25,21 +25,42 @@ const ended_per_page = 100
 // The first page starts with the user's open requests. Any number may have ended, so each page has
 // only some of those, and only its own are read.
 pub fn own_page(db: State, user: User, wanted: Int) -> OwnPage {
+  claim succeeds and if 1 <= wanted <= result.count { result.number == wanted }
+  claim succeeds
+    and every it in result.requests { it.is_saved_in(db) and it.researcher_id == user.id }
+  claim succeeds and every id: Text {
+    result.requests.any(it => it.id == id) == is_on_own_page(db, user, result.number, id)
+  }
+
   count = max(1, db.requests.count_by(it => it.ended_for, user.id).ceil_div(ended_per_page))
   number = wanted.clamp(1, count)
   open: List<VisibleRequest> = if number == 1 { waiting_first(own_open(db, user)) } else { [] }
-  OwnPage { requests: open + own_ended(db, user, number), number, count }
+  ended = with_ids(db, user, ended_ids_on(db, user, number))
+  OwnPage { requests: open + ended, number, count }
+}
+
+// The first page has all the open ones, and each has the next hundred that have ended.
+pub spec fn is_on_own_page(db: State, user: User, page: Size, id: Text) -> Bool {
+  newest = own_ended_ids(db, user, u32(100 * page))
+  (page == 1 and db.requests.row(id)?.owner == user.id and brief.is_open(db, id))
+    or newest[min(100 * (page - 1), newest.size)..].has(id)
 }
 
 // Those with a copy to check go before the rest, and otherwise the newest comes first.
 fn waiting_first(oldest_first: [VisibleRequest]) -> List<VisibleRequest> {
+  claim every id: Text {
+    result.any(it => it.id == id) == oldest_first.any(it => it.id == id)
+  }
+
+  claim every it in result { oldest_first.has(it) }
+
   oldest_first.reversed().sorted_by(request => request.row.restore is none)
 }
 
-// Returns the ended requests that are on this page, newest first.
-fn own_ended(db: State, user: User, page: Size) -> List<VisibleRequest> {
+// Returns the ids of the ended requests that are on this page, newest first.
+fn ended_ids_on(db: State, user: User, page: Size) -> List<Text> {
   newest = own_ended_ids(db, user, u32(page * ended_per_page))
-  newest[(page - 1) * ended_per_page..].map(id => access.request(db, user, id))
+  newest[(page - 1) * ended_per_page..].list()
 }
 
 // Returns the user's own open requests, oldest first.
@@ -57,7 +78,7 @@ fn own_open(db: State, user: User) -> List<VisibleRequest> {
 }
 
 // Returns the ids of the newest `count` of the user's own ended requests, newest first.
-pub fn own_ended_ids(db: State, user: User, count: u32) -> List<Text> {
+fn own_ended_ids(db: State, user: User, count: u32) -> List<Text> {
   claim result.size <= count
   claim every id in result { brief.is_own_ended(db, user, id) }
   claim every i in 0..result.size {
@@ -71,6 +92,19 @@ pub fn own_ended_ids(db: State, user: User, count: u32) -> List<Text> {
   }
 
   db.requests.all_with_key(it => it.ended_for, user.id).reversed().limit(count).keys()
+}
+
+fn with_ids(db: State, user: User, ids: [Text]) -> List<VisibleRequest> {
+  claim succeeds == every id in ids { brief.may_see(db, user, id) }
+  claim if succeeds {
+    every it in result { it.is_saved_in(db) }
+  }
+
+  claim if succeeds {
+    every id: Text { result.any(it => it.id == id) == ids.has(id) }
+  }
+
+  ids.map(id => access.request(db, user, id))
 }
 
 spec fn are_saved(db: State, requests: [VisibleRequest]) -> Bool {

@@ -23,13 +23,9 @@ export query mine(user: User, db: State, now: Now, page: Int) -> OwnRequests {
   claim succeeds and result.today == db.date_at(now)
   claim succeeds and every it in result.requests { db.requests.row(it.id)?.owner == user.id }
   claim succeeds and if 1 <= page <= result.page_count { result.page == page }
-
-  // The first page has all the open ones, and each has the next hundred that have ended.
   claim succeeds and every id: Text {
-    newest = request_lists.own_ended_ids(db, user, u32(100 * result.page))
     result.requests.any(it => it.id == id)
-      == ((result.page == 1 and db.requests.row(id)?.owner == user.id and brief.is_open(db, id))
-        or newest[min(100 * (result.page - 1), newest.size)..].has(id))
+      == request_lists.is_on_own_page(db, user, result.page, id)
   }
 
   claim succeeds and every it in result.requests { brief.is_true(db, it, result.today) }

@@ -42,6 +42,10 @@ pub fn list_of(db: State, requests: [VisibleRequest], today: Date) -> List<Summa
   proved require every request in requests { request.is_saved_in(db) }
   claim result.size == requests.size
   claim every i in 0..requests.size { result[i].id == requests[i].id }
+  claim every id: Text {
+    result.any(it => it.id == id) == requests.any(it => it.id == id)
+  }
+
   claim every summary in result { brief.is_true(db, summary, today) }
 
   shelf = db.shelf()
