@@ -13,7 +13,8 @@
 - An **admin** is an operator who also gives out roles.
 - Everyone asks, reserves, tries and marks a backup erased in their own name.
 - Operators are shown each email address in ASCII, as its mail is sent. A letter that mail has no
-  ASCII form for is shown by its number, as in `zo\x{EB}@example.com`.
+  ASCII form for is shown by its number, as in `zo\x{EB}@example.com`. Its owner signs in with it
+  as they typed it.
 
 ### Candidates and the queue
 - A backup is a candidate just when it covers the request's storage area, was taken between the last
