@@ -197,8 +197,11 @@ fn try_next(listed: [ShownBackup]) -> Text? {
     }
   }
 
-  choices = listed.filter(it => it.unlikely_by is none and it.may.has(:record_try))
-  choices.get(choices.size / 2)?.id
+  choices = listed.filter_map(it => {
+    if it.unlikely_by is none and it.may.has(:record_try) { it.id } else { none }
+  })
+
+  choices.get(choices.size / 2)
 }
 
 fn days_around(search: Search) -> (Date, Date) {
